@@ -1,0 +1,130 @@
+// Finds the limits that can't all be met. The search isn't proved. Instead it gives evidence for
+// each answer, which is checked on every call: a loop of limits for a conflict, and a year for each
+// slot to show that the other limits agree.
+import ./limits { Limit, meets }
+
+pub data Conflict {
+  // The positions of limits that form a loop, so that a year would come after itself. The first is
+  // the one that closed the loop.
+  chain: List<Size>,
+  // By how many years.
+  excess: Int,
+}
+
+spec fn cannot_be_met(all: [Limit], chain: [Size]) -> Bool {
+  every years: List<Int> { not meets_chain(years, all, chain) }
+}
+
+spec fn meets_chain(years: [Int], all: [Limit], chain: [Size]) -> Bool {
+  every at in chain { at < all.size and meets(years, all[at]) }
+}
+
+// Takes the limits in order, and returns a conflict for each that can't join those before it. Such
+// a limit is then left out, so that one mistake doesn't hide the others.
+pub fn find(slot_count: Size, all: [Limit]) -> List<Conflict> {
+  require slot_count > 0
+
+  // No conflict is a false alarm, and if there's none, then some years meet every limit.
+  claim every conflict in result { cannot_be_met(all, conflict.chain) }
+  claim if result.is_empty() {
+    any years: List<Int> {
+      every limit in all { meets(years, limit) }
+    }
+  }
+
+  var search = Search.new(slot_count), found = List<Conflict>()
+  for at in 0..all.size {
+    invariant every conflict in found { cannot_be_met(all, conflict.chain) }
+
+    if search.add(all, at) is some(chain) {
+      excess = excess_of(all, chain) else panic("the search blamed limits that can be met")
+      found.push(Conflict { chain, excess })
+    }
+  }
+
+  if found.is_empty() and not are_met(search.years, all) { panic("the search missed a conflict") }
+  found
+}
+
+// Returns by how much the chain's gaps exceed 0, if it's a loop and they do.
+fn excess_of(all: [Limit], chain: [Size]) -> Int? {
+  claim if result is not none { cannot_be_met(all, chain) }
+
+  start = all[try chain.first()].early
+  var slot = start, total = 0
+  for at in chain {
+    invariant every years: List<Int> {
+      if meets_chain(years, all, chain) {
+        meets(years, Limit { early: start, late: slot, gap: total })
+      }
+    }
+
+    if all[at].early != slot { return none }
+    slot = all[at].late
+    total += all[at].gap
+  }
+
+  if slot == start and total > 0 { total } else { none }
+}
+
+fn are_met(years: [Int], all: [Limit]) -> Bool {
+  claim if result {
+    every limit in all { meets(years, limit) }
+  }
+
+  all.all(limit => years[limit.late] - years[limit.early] >= limit.gap)
+}
+
+type Search {
+  // A year for each slot, such that all the limits that were accepted are met.
+  years: List<Int>,
+  // For each slot, the accepted limits in which it's the late one.
+  by_late: List<List<Size>>,
+}
+
+// Years only ever move earlier. Starting them far ahead of the calendar's slot keeps that one
+// still, and moving it would move every dated year with it.
+const far_future = 1 << 50
+
+fn Search.new(slot_count: Size) -> Search {
+  Search {
+    years: List.filled_by(slot_count, slot => if slot == 0 { 0 } else { far_future }),
+    by_late: List.filled(slot_count, List<Size>()),
+  }
+}
+
+// A slot's new year, and the limit that forced it.
+type Move { year: Int, cause: Size }
+
+// Accepts a limit by moving years earlier, or else returns the loop that it closes.
+fn Search.add(edit self, all: [Limit], added: Size) -> List<Size>? {
+  var moves = Map<Size, Move>(), waiting = Deque<Size>()
+  waiting.push_back(added)
+  while waiting.pop_front() is some(at) {
+    limit = all[at]
+    year = @year_after(moves, limit.late) - limit.gap
+    if year >= @year_after(moves, limit.early) { continue }
+    if limit.early == all[added].late { return loop_back(all, moves, added, at) }
+
+    moves[limit.early] = Move { year, cause: at }
+    for next in @by_late[limit.early] { waiting.push_back(next) }
+  }
+
+  for slot, move in moves { @years[slot] = move.year }
+  @by_late[all[added].late].push(added)
+  none
+}
+
+fn Search.year_after(self, moves: Map<Size, Move>, slot: Size) -> Int {
+  moves.get(slot)?.year else @years[slot]
+}
+
+fn loop_back(all: [Limit], moves: Map<Size, Move>, added: Size, closing: Size) -> List<Size> {
+  var chain: List<Size> = [added], at = closing
+  while at != added {
+    chain.push(at)
+    at = moves[all[at].late].cause
+  }
+
+  chain
+}
