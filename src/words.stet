@@ -1,0 +1,128 @@
+// Splits a story into sentences, and those into the tokens that the grammar reads.
+import unicode
+import ./people { Mention }
+
+pub data Token {
+  start: Size,
+  end: Size,
+  // A word or a number in lower case, a mark of punctuation, or `'s`. It's empty for a tag.
+  word: Str,
+  // The position of a tag among the story's mentions.
+  mention: Size? = none,
+  is_capitalized: Bool = false,
+}
+
+pub data Passage { tokens: List<Token>, follows_blank_line: Bool }
+
+// `lower` is the text with its ASCII letters in lower case, which the tokens borrow.
+pub fn split(text: Str, lower: Str, mentions: [Mention]) -> List<Passage> {
+  var passages = List<Passage>(), next_mention = 0, at = 0
+  var previous_end = 0, has_stopped = false
+  while text.bytes.decode_char(at) is some((char, char_size)) {
+    var token = Token { start: at, end: at + char_size, word: lower[at..at + char_size] }
+    if mentions.get(next_mention) is some(mention) and mention.tag.start == at {
+      token = Token { start: at, end: mention.tag.end, word: "", mention: next_mention }
+      next_mention += 1
+    } else if is_word_char(char) {
+      end = word_end(text, at)
+      token = Token { start: at, end, word: lower[at..end], is_capitalized: unicode.is_upper(char) }
+    } else if char is '\'' | '’' and is_suffix(lower, token.end) {
+      token.word = if lower[token.end] == 's' { "'s" } else { "'t" }
+      token.end += 1
+    } else if char.is_space() or is_inside_word(lower, at) {
+      at = token.end
+      continue
+    }
+
+    gap = text[previous_end..at]
+    line_breaks = gap.count("\n")
+    is_wrapped = line_breaks == 1 and continues_line(text, previous_end, char)
+    has_ended = (has_stopped and not gap.is_empty()) or (line_breaks > 0 and not is_wrapped)
+    if passages.is_empty() or has_ended {
+      passages.push(Passage { tokens: [], follows_blank_line: line_breaks > 1 })
+    }
+
+    has_stopped = token.word is "." | "!" | "?" or (has_stopped and is_closer(token.word))
+    if is_abbreviation(token.word, text[token.end..]) { token.end += 1 }
+    (at, previous_end) = (token.end, token.end)
+    passages[passages.size - 1].tokens.push(token)
+  }
+
+  passages
+}
+
+fn is_word_char(char: Char) -> Bool {
+  char is 'a'..='z' | 'A'..='Z' | '0'..='9' or (Int(char) > 127 and unicode.is_letter(char))
+}
+
+fn word_end(text: Str, start: Size) -> Size {
+  start + unicode.split_prefix_where(text[start..], is_word_char).0.size
+}
+
+// Whether an apostrophe is followed by just an s or a t.
+fn is_suffix(lower: Str, at: Size) -> Bool { lower[at..word_end(lower, at)] is "s" | "t" }
+
+// Dropping such a hyphen makes "half-brother" read as "half brother" does.
+fn is_inside_word(lower: Str, at: Size) -> Bool {
+  lower[at] == '-' and lower.get(at - 1) is some('a'..='z') and lower.get(at + 1) is some('a'..='z')
+}
+
+// A line break ends a sentence, as after a heading, unless the sentence plainly goes on.
+fn continues_line(text: Str, previous_end: Size, next: Char) -> Bool {
+  next is 'a'..='z' | '0'..='9' or text.get(previous_end - 1) == ','
+}
+
+fn is_closer(word: Str) -> Bool { word is "\"" | "'" | "”" | "’" | ")" }
+
+// Whether the period after a word belongs to it, and so doesn't end the sentence.
+fn is_abbreviation(word: Str, rest: Str) -> Bool {
+  after = rest.strip_prefix(".") else return false
+  if word is "mr" | "mrs" | "dr" | "rev" | "capt" { return true }
+  is_short_form = (word.size == 1 and word[0].is_letter()) or short_forms.has(word)
+  is_short_form and not after.trim_start().starts_with("[")
+}
+
+const short_forms: Set<Text> =
+  word_set("st jr sr ca abt bef aft jan feb mar apr jun jul aug sep sept oct nov dec")
+
+pub fn word_set(list: Str) -> Set<Text> { Set.of(list.words().map(word => Text(word))) }
+
+// A place in a sentence.
+pub data Cursor { tokens: [Token], at: Size = 0 }
+
+// Returns the word that's this far ahead. Past the end, that's a period.
+pub fn Cursor.peek(self, ahead: Size = 0) -> Str { @tokens.get(@at + ahead)?.word else "." }
+
+pub fn Cursor.is_done(self) -> Bool { @at >= @tokens.size }
+
+pub fn Cursor.mention(self, ahead: Size = 0) -> Size? { try @tokens.get(@at + ahead)?.mention }
+
+// Moves past a word, or several with spaces between them, if they all come next.
+pub fn Cursor.accept(edit self, phrase: Str) -> Bool {
+  var count = 0
+  for word in phrase.split(' ') {
+    if @peek(count) != word { return false }
+    count += 1
+  }
+
+  @at += count
+  true
+}
+
+pub fn Cursor.accept_any(edit self, phrases: [Str]) -> Bool {
+  for phrase in phrases {
+    if @accept(phrase) { return true }
+  }
+
+  false
+}
+
+pub fn Cursor.skip_any(edit self, phrases: [Str]) { _ = @accept_any(phrases) }
+
+// Runs a parser, and goes back to where it started if it finds nothing.
+pub fn Cursor.attempt<T: Owned>(edit self, parse: fn(edit Cursor) -> T?) -> T? {
+  start = @at
+  found = parse(edit self)
+  if found is none { @at = start }
+  found
+}

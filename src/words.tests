@@ -1,0 +1,40 @@
+import ./people { Cast }
+import ./tags
+
+// Returns each sentence's tokens, with a space between them and @ for a tag.
+fn sentences(text: Str) -> List<Text> {
+  lower = text.lower_ascii()
+  cast = Cast.of(tags.find_all(text))
+  split(text, lower, cast.mentions).map(passage => {
+    passage.tokens.map(token => if token.mention is none { token.word } else { "@" }).join(" ")
+  })
+}
+
+test "sentences end at their stops" {
+  expect sentences("One. Two? “Three!” Four") == ["one .", "two ?", "“ three ! ”", "four"]
+}
+
+test "abbreviations and tags don't end a sentence" {
+  expect sentences("Mrs. [A. Hale #1] was born c. 1820 at St. Ives.")
+    == ["mrs @ was born c 1820 at st ives ."]
+  expect sentences("It was in High St. [Ann #1] left.") == ["it was in high st .", "@ left ."]
+}
+
+test "a line break ends a heading, but not a wrapped sentence" {
+  expect sentences("The Hales\n[A #1] was born\nin 1820,\nLeeds.")
+    == ["the hales", "@ was born in 1820 , leeds ."]
+}
+
+test "apostrophes and hyphens" {
+  expect sentences("[A #1]’s half-brother Zoë wasn't 'sure', 1820-21")
+    == ["@ 's half brother zoë wasn 't ' sure ' , 1820 - 21"]
+}
+
+test "tokens are in order, and every tag is one" (before: Text, after: Text) {
+  text = "{before}[A #1]{after}"
+  lower = text.lower_ascii()
+  cast = Cast.of(tags.find_all(text))
+  tokens = split(text, lower, cast.mentions).flat_map(passage => passage.tokens)
+  expect tokens.count(token => token.mention is not none) == cast.mentions.size
+  for at in 1..tokens.size { expect tokens[at - 1].end <= tokens[at].start }
+}
