@@ -1,0 +1,209 @@
+// Reads dates and ages. Where words could mean more or fewer years, they're given the wider
+// meaning, and where they aren't understood to their end, they aren't read at all.
+import ./limits { Range }
+import ./words { Cursor, word_set }
+
+// How far off a year or an age may be when it's said to be "about" something.
+const about_margin = 5
+
+pub data Date {
+  years: Range,
+  // A census dates what it found, such as an age, and never a birth or a death that it mentions.
+  is_census: Bool = false,
+}
+
+// An age in whole years, from `least` to `most`.
+pub data Age { least: Int, most: Int }
+
+// A day, a season, a year or a decade. It `is_whole` if it has all of its years' days.
+data Period { first: Int, last: Int, is_whole: Bool, is_census: Bool = false }
+
+const about_words = ["about", "around", "circa", "c", "ca", "abt", "approximately"]
+
+const months = word_set(
+  "january february march april may june july august september october november december "
+    + "jan feb mar apr jun jul aug sep sept oct nov dec"
+)
+
+// After any other word, a number is likely to count something, as in "about 1500 miles".
+const words_after_number = word_set(
+  "in at on of to from near by with for as and but when while where after before during aged age "
+    + "he she they his her their leaving"
+)
+
+pub fn year_of(word: Str) -> Int? {
+  if word.size == 4 and word[0] is '1' | '2' { word.to_int() } else { none }
+}
+
+// Reads a date such as "in 1820" or "before March 1851". With `may_be_bare`, "1820" will do.
+pub fn read_date(edit cursor: Cursor, may_be_bare: Bool) -> Date? {
+  cursor.attempt((edit it) => {
+    date = try date_phrase(edit it, may_be_bare)
+    if ends_number(it) { date } else { none }
+  })
+}
+
+fn date_phrase(edit cursor: Cursor, may_be_bare: Bool) -> Date? {
+  if cursor.accept("between") {
+    from = try period(edit cursor)
+    if not cursor.accept("and") { return none }
+    return from.joined(try period(edit cursor)).date()
+  }
+
+  if cursor.accept_any(["by", "in or before", "on or before"]) {
+    return Date { years: Range { last: (try period(edit cursor)).last } }
+  }
+
+  if cursor.accept_any(["in or after", "on or after"]) {
+    return Date { years: Range { first: (try period(edit cursor)).first } }
+  }
+
+  if cursor.accept_any(["before", "bef"]) {
+    bound = try period(edit cursor)
+    return Date { years: Range { last: if bound.is_whole { bound.first - 1 } else { bound.last } } }
+  }
+
+  if cursor.accept_any(["after", "aft"]) {
+    bound = try period(edit cursor)
+    return Date {
+      years: Range { first: if bound.is_whole { bound.last + 1 } else { bound.first } },
+    }
+  }
+
+  has_preposition = cursor.accept_any(["in or", "in", "on", "during", "at"])
+  margin = if cursor.accept_any(about_words) { about_margin } else { 0 }
+  if not (has_preposition or margin > 0 or may_be_bare) { return none }
+
+  var found = try period(edit cursor)
+  while other_period(edit cursor, found) is some(other) { found = found.joined(other) }
+  var date = Period { ..found, first: found.first - margin, last: found.last + margin }.date()
+  if cursor.accept_any(["or later", "or after"]) { date.years.last = none }
+  if cursor.accept_any(["or earlier", "or before"]) { date.years.first = none }
+  date
+}
+
+// Reads the end of "1820 or 1821", "1820-25" or "1720/1".
+fn other_period(edit cursor: Cursor, before: Period) -> Period? {
+  cursor.attempt((edit it) => {
+    if not it.accept_any(["or in", "or", "-", "–", "/"]) { return none }
+    digits = it.peek()
+    if digits.size > 2 or months.has(it.peek(1)) { return period(edit it) }
+
+    step = Int(10).pow(digits.size)
+    year = before.last + (try digits.to_int() - before.last).floor_mod(step)
+    it.at += 1
+    Period { first: year, last: year, is_whole: true }
+  })
+}
+
+fn period(edit cursor: Cursor) -> Period? {
+  has_article = cursor.accept("the")
+  if cursor.accept("census of") or cursor.peek(1) == "census" {
+    year = try year_of(cursor.peek())
+    cursor.at += 1
+    cursor.skip_any(["census"])
+    return Period { first: year, last: year, is_whole: false, is_census: true }
+  }
+
+  start = cursor.at
+  cursor.skip_any(["early", "mid", "late", "spring", "summer", "autumn", "fall"])
+  is_winter = cursor.accept("winter")
+  skip_day_and_month(edit cursor)
+  if cursor.at > start { cursor.skip_any(["of", ",", "-"]) }
+  is_whole = cursor.at == start
+
+  word = cursor.peek()
+  cursor.at += 1
+  if word.strip_suffix("0s") is some(stem) {
+    // "The 1800s" may be a decade or a century.
+    first = try year_of("{stem}0")
+    return Period { first, last: first + (if first % 100 == 0 { 99 } else { 9 }), is_whole }
+  }
+
+  // In "the 1820 house", the year belongs to the house.
+  if has_article and is_whole { return none }
+  year = try year_of(word)
+  spill = if is_winter { 1 } else { 0 }
+  Period { first: year - spill, last: year + spill, is_whole }
+}
+
+fn skip_day_and_month(edit cursor: Cursor) {
+  if is_day(cursor.peek()) {
+    month_at = if cursor.peek(1) == "of" { 2 } else { 1 }
+    if months.has(cursor.peek(month_at)) { cursor.at += month_at + 1 }
+  } else if months.has(cursor.peek()) {
+    cursor.at += if is_day(cursor.peek(1)) { 2 } else { 1 }
+  }
+}
+
+fn is_day(word: Str) -> Bool {
+  word.trim_end_chars(ascii_set("stndrh")).to_int() is some(1..=31)
+}
+
+fn Period.joined(self, other: Period) -> Period {
+  Period { ..self, first: min(@first, other.first), last: max(@last, other.last) }
+}
+
+fn Period.date(self) -> Date {
+  Date { years: Range { first: @first, last: @last }, is_census: @is_census }
+}
+
+// Whether what follows a number leaves its meaning alone.
+fn ends_number(cursor: Cursor) -> Bool {
+  next = cursor.peek()
+  if next is "and" | "to" | "," | "." and cursor.peek(1).to_int() is not none { return false }
+  if next is "," | "(" and cursor.peek(1) is "or" | "give" { return false }
+  next is "" | "." | "," | ";" | ":" | "!" | "(" | ")" | "—" or words_after_number.has(next)
+}
+
+// Reads an age such as "30", "about twenty-five", "30 or 31 years old" or "3 months".
+pub fn read_age(edit cursor: Cursor) -> Age? {
+  cursor.attempt((edit it) => {
+    it.skip_any(["only", "just"])
+    margin = if it.accept_any(about_words) { about_margin } else { 0 }
+    first = try number(edit it)
+    second = if it.accept("or") { try number(edit it) } else { first }
+    (least, most) = (max(min(first, second) - margin, 0), max(first, second) + margin)
+
+    (fewest_a_year, most_a_year) = units_in_a_year(it.peek()) else (1, 1)
+    if units_in_a_year(it.peek()) is not none {
+      it.at += 1
+      it.skip_any(["old", "of age"])
+    }
+
+    // "Was one of them" and "was 30 years in the army" aren't ages.
+    is_a_count = it.peek() == "of" or it.tokens[it.at - 1].word == "years" and it.peek(1) == "the"
+    if is_a_count or not ends_number(it) { return none }
+    Age { least: least / most_a_year, most: most / fewest_a_year }
+  })
+}
+
+table units_in_a_year(unit: Str) -> (Int, Int)? {
+  "year" or "years"   => (1, 1)
+  "month" or "months" => (12, 12)
+  "week" or "weeks"   => (52, 53)
+  "day" or "days"     => (365, 366)
+  else                => none
+}
+
+const small_numbers = [
+  "one", "two", "three", "four", "five", "six", "seven", "eight", "nine", "ten", "eleven", "twelve",
+  "thirteen", "fourteen", "fifteen", "sixteen", "seventeen", "eighteen", "nineteen",
+]
+
+const tens = ["twenty", "thirty", "forty", "fifty", "sixty", "seventy", "eighty", "ninety"]
+
+// Reads up to three digits, or a number below 100 in words.
+pub fn number(edit cursor: Cursor) -> Int? {
+  word = cursor.peek()
+  if tens.find(word) is some(ten) {
+    units = small_numbers[..9].find(cursor.peek(1))
+    cursor.at += if units is none { 1 } else { 2 }
+    return 20 + ten * 10 + (units.map(unit => unit + 1) else 0)
+  }
+
+  in_digits = if word.size <= 3 { word.to_int() } else { none }
+  value = try (in_digits else small_numbers.find(word).map(at => at + 1))
+  cursor.at += 1
+  value
+}
