@@ -8,14 +8,14 @@ pub data Limit { early: Size, late: Size, gap: Int }
 // A missing end means that the range is open on that side.
 pub data Range { first: Int? = none, last: Int? = none }
 
+pub spec fn year_at(years: [Int], slot: Int) -> Int { years.get(slot) else 0 }
+
 pub spec fn meets(years: [Int], limit: Limit) -> Bool {
-  limit.early < years.size
-    and limit.late < years.size
-    and years[limit.late] - years[limit.early] >= limit.gap
+  year_at(years, limit.late) - year_at(years, limit.early) >= limit.gap
 }
 
 pub spec fn meets_all(years: [Int], limits: [Limit]) -> Bool {
-  years.size > 0 and years[0] == 0 and every limit in limits { meets(years, limit) }
+  year_at(years, 0) == 0 and every limit in limits { meets(years, limit) }
 }
 
 pub spec fn includes(range: Range, year: Int) -> Bool {
@@ -24,7 +24,7 @@ pub spec fn includes(range: Range, year: Int) -> Bool {
 }
 
 pub spec fn includes_all(ranges: [Range], years: [Int]) -> Bool {
-  every slot in 0..min(ranges.size, years.size) { includes(ranges[slot], years[slot]) }
+  every slot in 0..ranges.size { includes(ranges[slot], year_at(years, slot)) }
 }
 
 // Returns a range for each slot. If the limits can all be met, no range could be narrower.

@@ -1,0 +1,162 @@
+// What a sentence can be recognized to say, and what that means for the years.
+import ./dates { Age }
+import ./kinship { Kinship }
+import ./limits { Limit, Range, includes, meets, year_at }
+import ./people { Person, Sex }
+
+// An occasion is any other event, such as a wedding or a census. The story numbers them.
+pub type Event = birth(Person) | death(Person) | occasion(Size)
+
+pub type Fact =
+  // This goes without saying for everyone: they didn't die before they were born.
+  | lived(Person)
+  | dated(Event, Range)
+  | aged(Person, Event, Age)
+  | alive(Person, Event)
+  | buried(Person, Event)
+  | married(Person, Person, Event)
+  // The first person is this to the second.
+  | related(Person, Kinship, Person)
+  | sex(Person, Sex)
+
+// A fact, and the positions of the sentences that it rests on.
+pub data Clue { fact: Fact, sentences: List<Size> }
+
+// Where an event's year is kept.
+pub fn Event.slot(self) -> Size {
+  claim result == slot_of(self)
+
+  match self {
+    :birth(person) => 3 * person + 1
+    :death(person) => 3 * person + 2
+    :occasion(number) => 3 * number + 3
+  }
+}
+
+// No event is mixed up with another, or with the calendar's year 0.
+pub proof fn slots_are_apart(a: Event, b: Event) {
+  claim slot_of(a) > 0 and (slot_of(a) == slot_of(b)) == (a == b)
+}
+
+pub fn slot_count(people: Size, occasions: Size) -> Size {
+  claim result > 0
+
+  3 * max(people, occasions) + 1
+}
+
+spec fn year(years: [Int], event: Event) -> Int { year_at(years, slot_of(event)) }
+
+spec fn slot_of(event: Event) -> Int {
+  match event {
+    :birth(person) => 3 * person + 1
+    :death(person) => 3 * person + 2
+    :occasion(number) => 3 * number + 3
+  }
+}
+
+// Whether a fact could be true, if each event happened in the year that `years` gives it.
+pub spec fn allows(fact: Fact, years: [Int]) -> Bool {
+  match fact {
+    :lived(person) => year(years, :birth(person)) <= year(years, :death(person))
+    :dated(event, range) => includes(range, year(years, event))
+    :aged(person, event, age) => {
+      // That year's birthday may have come, or not yet.
+      after_birthday = year(years, event) - year(years, :birth(person))
+      is_living(years, person, event)
+        and (age.least <= after_birthday and after_birthday - 1 <= age.most)
+    }
+    :alive(person, event) => is_living(years, person, event)
+    :buried(person, event) => year(years, :death(person)) <= year(years, event)
+    :married(a, b, wedding) => is_living(years, a, wedding) and is_living(years, b, wedding)
+    :related(elder, :ancestor(generations), younger) => descends(years, elder, younger, generations)
+    :related(younger, :descendant(generations), elder) =>
+      descends(years, elder, younger, generations)
+    :related(..) | :sex(..) => true
+  }
+}
+
+spec fn is_living(years: [Int], person: Person, event: Event) -> Bool {
+  year(years, :birth(person)) <= year(years, event) <= year(years, :death(person))
+}
+
+// A parent is born in an earlier year than their child, who may be born the year after they die.
+spec fn descends(years: [Int], elder: Person, younger: Person, generations: Int) -> Bool {
+  year(years, :birth(elder)) + generations <= year(years, :birth(younger))
+    and (if generations == 1 {
+      year(years, :birth(younger)) <= year(years, :death(elder)) + 1
+    })
+}
+
+pub fn Fact.limits(self) -> List<Limit> {
+  claim every years: List<Int> {
+    if year_at(years, 0) == 0 {
+      allows(self, years) == every limit in result { meets(years, limit) }
+    }
+  }
+
+  match self {
+    :lived(person) => [gap(:birth(person), :death(person), 0)]
+    :dated(event, range) => {
+      var found = List<Limit>()
+      if range.first is some(first) {
+        found.push(Limit { early: 0, late: event.slot(), gap: first })
+      }
+
+      if range.last is some(last) {
+        found.push(Limit { early: event.slot(), late: 0, gap: -last })
+      }
+
+      found
+    }
+    :aged(person, event, age) => [
+      gap(:birth(person), event, max(age.least, 0)),
+      gap(event, :birth(person), -age.most - 1),
+      gap(event, :death(person), 0),
+    ]
+    :alive(person, event) => [gap(:birth(person), event, 0), gap(event, :death(person), 0)]
+    :buried(person, event) => [gap(:death(person), event, 0)]
+    :married(a, b, wedding) => [
+      gap(:birth(a), wedding, 0),
+      gap(wedding, :death(a), 0),
+      gap(:birth(b), wedding, 0),
+      gap(wedding, :death(b), 0),
+    ]
+    :related(..) => {
+      Descent { elder, younger, generations } = @descent() else return []
+      order = gap(:birth(elder), :birth(younger), generations)
+      if generations == 1 { [order, gap(:birth(younger), :death(elder), -1)] } else { [order] }
+    }
+    :sex(..) => []
+  }
+}
+
+// `late` is at least this many years after `early`.
+pub fn gap(early: Event, late: Event, years: Int) -> Limit {
+  Limit { early: early.slot(), late: late.slot(), gap: years }
+}
+
+pub data Descent { elder: Person, younger: Person, generations: Size }
+
+pub fn Fact.descent(self) -> Descent? {
+  match self {
+    :related(elder, :ancestor(generations), younger) => Descent { elder, younger, generations }
+    :related(younger, :descendant(generations), elder) => Descent { elder, younger, generations }
+    else => none
+  }
+}
+
+pub fn Fact.people(self) -> List<Person> {
+  match self {
+    :lived(person) | :buried(person, _) | :sex(person, _) => [person]
+    :dated(event, _) => event.people()
+    :aged(person, event, _) | :alive(person, event) => [person] + event.people()
+    :married(a, b, _) | :related(a, _, b) => [a, b]
+  }
+}
+
+fn Event.people(self) -> List<Person> {
+  match self {
+    :birth(person) | :death(person) => [person]
+    :occasion(_) => []
+  }
+}
