@@ -15,6 +15,10 @@ pub data Date {
 // An age in whole years, from `least` to `most`.
 pub data Age { least: Int, most: Int }
 
+pub fn Age.describe(self) -> Text {
+  if @least == @most { "{@least}" } else { "{@least}–{@most}" }
+}
+
 // A day, a season, a year or a decade. It `is_whole` if it has all of its years' days.
 data Period { first: Int, last: Int, is_whole: Bool, is_census: Bool = false }
 
@@ -30,6 +34,8 @@ const words_after_number = word_set(
   "in at on of to from near by with for as and but when while where after before during aged age "
     + "he she they his her their leaving"
 )
+
+pub const census_verbs = ["lists", "shows", "records", "gives"]
 
 pub fn year_of(word: Str) -> Int? {
   if word.size == 4 and word[0] is '1' | '2' { word.to_int() } else { none }
@@ -106,7 +112,7 @@ fn period(edit cursor: Cursor) -> Period? {
   }
 
   start = cursor.at
-  cursor.skip_any(["early", "mid", "late", "spring", "summer", "autumn", "fall"])
+  cursor.skip_any(["early", "mid", "late", "start", "end", "spring", "summer", "autumn", "fall"])
   is_winter = cursor.accept("winter")
   skip_day_and_month(edit cursor)
   if cursor.at > start { cursor.skip_any(["of", ",", "-"]) }
@@ -153,7 +159,9 @@ fn ends_number(cursor: Cursor) -> Bool {
   next = cursor.peek()
   if next is "and" | "to" | "," | "." and cursor.peek(1).to_int() is not none { return false }
   if next is "," | "(" and cursor.peek(1) is "or" | "give" { return false }
-  next is "" | "." | "," | ";" | ":" | "!" | "(" | ")" | "—" or words_after_number.has(next)
+  next is "" | "." | "," | ";" | ":" | "!" | "(" | ")" | "—"
+    or words_after_number.has(next)
+    or census_verbs.has(next)
 }
 
 // Reads an age such as "30", "about twenty-five", "30 or 31 years old" or "3 months".

@@ -1,0 +1,224 @@
+// Recognizes the facts in a sentence. A misread sentence would narrow a range wrongly, and an
+// unread one only leaves it wide, so wherever words could be taken in two ways, they're left
+// unread.
+//
+// A sentence is a row of clauses. A clause has an optional opening ("In 1845,"), its subjects, and
+// one or more predicates, each with details such as a date and an age.
+part noun_phrases, predicates
+
+import ./dates { Age, Date }
+import ./facts { Event, Fact }
+import ./limits { Range }
+import ./people { Mention, Person }
+import ./words { Cursor, Passage, word_set }
+
+pub type Occasion = wedding(Person, Person) | burial(Person) | other
+
+// What the writer may want to know about how a sentence was read.
+pub type Remark =
+  // This word makes the sentence doubtful or negative, so none of it was read.
+  | hedged(Text)
+  // This looks like a clue, but it's in no fact.
+  | unused(Text)
+
+pub type Reader {
+  mentions: [Mention],
+  pub readonly occasions: List<Occasion> = [],
+  // A couple has one wedding, however many sentences speak of it.
+  weddings: Map<(Person, Person), Event> = Map(),
+  // The rest is for the sentence that's being read.
+  cursor: Cursor,
+  found: List<Fact> = [],
+  remarks: List<Remark> = [],
+  // Ages such as ", aged 25," that are waiting for their clause's event.
+  ages: List<(Person, Age)> = [],
+  // The latest predicate's scene, which a "when" may still add to.
+  scene: Scene = Scene {},
+}
+
+// What's been said about one moment.
+type Scene {
+  // The births, deaths or wedding that mark it. With none, it gets an occasion of its own.
+  events: List<Event> = [],
+  dates: List<Date> = [],
+  ages: List<(Person, Age)> = [],
+  present: List<Person> = [],
+  // Whether its predicate says nothing but an age.
+  is_only_age: Bool = false,
+}
+
+const hedges = word_set(
+  "? 't not never cannot nor neither perhaps maybe possibly probably presumably supposedly "
+    + "reportedly allegedly apparently likely unlikely may might could would should if whether "
+    + "unless either respectively said believed thought claimed claims rumoured rumored wrongly "
+    + "mistakenly false untrue doubtful"
+)
+
+const clause_breaks = word_set(", ; : . — but when while where")
+
+pub fn Reader.new(mentions: [Mention]) -> Reader {
+  Reader { mentions, cursor: Cursor { tokens: [] } }
+}
+
+pub fn Reader.read(edit self, passage: Passage) -> (List<Fact>, List<Remark>) {
+  from passage
+
+  @cursor = Cursor { tokens: passage.tokens }
+  hedge = passage.tokens.first_where(token => {
+    hedges.has(token.word) and not (token.word == "may" and token.is_capitalized)
+  })
+
+  if hedge is some(token) {
+    @remarks.push(:hedged(if token.word == "'t" { "n't" } else { token.word }))
+  } else {
+    @clauses()
+  }
+
+  (replace(edit @found, []), replace(edit @remarks, []))
+}
+
+fn Reader.clauses(edit self) {
+  var follows_leading_when = false
+  while not @cursor.is_done() {
+    is_first = @cursor.at == 0
+    var is_when = false
+    while clause_breaks.has(@cursor.peek()) and not @cursor.is_done()
+        or @cursor.peek() is "and" | "then" {
+      is_when = is_when or @cursor.peek() == "when"
+      @cursor.at += 1
+    }
+
+    is_read = @clause(is_when or follows_leading_when)
+    follows_leading_when = is_first and is_when
+    if is_read and @cursor.peek() == "and" { continue }
+
+    // After words that weren't understood, "and" may only be joining two nouns, and "when" may
+    // belong to another verb.
+    end = @cursor.at
+    while not @cursor.is_done() and not clause_breaks.has(@cursor.peek()) { @skip() }
+    if not is_read or @cursor.at > end { @close_scene() }
+  }
+
+  @close_scene()
+}
+
+// Reads a clause. If it `is_same_time` as the one before, they may be one scene.
+fn Reader.clause(edit self, is_same_time: Bool) -> Bool {
+  start = @mark()
+  opening = @opening()
+  if opening.date is none { @cursor.skip_any(["after", "before"]) }
+  if @subjects() is some(subjects) and @predicates(subjects, opening, is_same_time) { return true }
+
+  @rewind(start)
+  false
+}
+
+// What comes before the subject or the verb, as in "In 1845, at the age of 25,".
+type Opening { date: Date? = none, age: Age? = none }
+
+fn Reader.opening(edit self) -> Opening {
+  var opening = Opening { age: @stated_age() }
+  if opening.age is not none { @cursor.skip_any([","]) }
+  opening.date = dates.read_date(edit @cursor, may_be_bare: true)
+  if opening.date is not none { @cursor.skip_any([",", ":"] + dates.census_verbs[..]) }
+  if opening.age is none and @stated_age() is some(age) {
+    opening.age = age
+    @cursor.skip_any([","])
+  }
+
+  opening
+}
+
+fn Reader.stated_age(edit self) -> Age? {
+  @cursor.attempt((edit it) => {
+    if not it.accept_any(["at the age of", "at age", "aged", "age"]) { return none }
+    dates.read_age(edit it)
+  })
+}
+
+// Moves past something that's no part of a clause.
+fn Reader.skip(edit self) {
+  if @objects(may_have_commas: false) is none { @skip_word() }
+  @drop_ages()
+}
+
+fn Reader.skip_word(edit self) {
+  word = @cursor.peek()
+  if dates.year_of(word) is not none { @remarks.push(:unused(word)) }
+  @cursor.at += 1
+}
+
+fn Reader.drop_ages(edit self) {
+  for (_, age) in replace(edit @ages, []) { @remarks.push(:unused("the age {age.describe()}")) }
+}
+
+fn Reader.add_scene(edit self, take scene: Scene, is_same_time: Bool) {
+  if is_same_time and (scene.is_only_age or @scene.is_only_age) {
+    @scene = Scene {
+      events: @scene.events + scene.events,
+      dates: @scene.dates + scene.dates,
+      ages: @scene.ages + scene.ages,
+      present: @scene.present + scene.present,
+    }
+  } else {
+    @close_scene()
+    @scene = scene
+  }
+}
+
+// Turns the scene into facts.
+fn Reader.close_scene(edit self) {
+  var scene = replace(edit @scene, Scene {})
+  is_own_occasion = scene.events.is_empty()
+  if is_own_occasion and scene.says_something() { scene.events.push(@new_occasion(:other)) }
+
+  for date in scene.dates {
+    if scene.events.is_empty() or (date.is_census and not is_own_occasion) {
+      @remarks.push(:unused(date.years.describe()))
+    } else {
+      for event in scene.events { @state(:dated(event, date.years)) }
+    }
+  }
+
+  for (person, age) in scene.ages {
+    // "Ann, aged 30, was born in Leeds" quotes a record. And people who were "born in the 1820s"
+    // weren't all born while someone was one age.
+    if scene.events is [event] and event != :birth(person) {
+      @state(:aged(person, event, age))
+    } else {
+      @remarks.push(:unused("the age {age.describe()}"))
+    }
+  }
+
+  for person in scene.present {
+    is_implied = scene.ages.any(((aged, _)) => aged == person)
+    if scene.events is [event] and not is_implied { @state(:alive(person, event)) }
+  }
+}
+
+fn Scene.says_something(self) -> Bool {
+  @ages.size > 1 or (@dates.size > 0 and @ages.size + @present.size > 0)
+}
+
+fn Reader.state(edit self, fact: Fact) {
+  if not @found.has(fact) { @found.push(fact) }
+}
+
+fn Reader.new_occasion(edit self, occasion: Occasion) -> Event {
+  @occasions.push(occasion)
+  :occasion(@occasions.size - 1)
+}
+
+// A point in the reading that can be gone back to.
+type Mark { at: Size, found: Size, remarks: Size, ages: List<(Person, Age)> }
+
+fn Reader.mark(self) -> Mark {
+  Mark { at: @cursor.at, found: @found.size, remarks: @remarks.size, ages: @ages }
+}
+
+fn Reader.rewind(edit self, mark: Mark) {
+  @cursor.at = mark.at
+  @found.truncate(mark.found)
+  @remarks.truncate(mark.remarks)
+  @ages = mark.ages
+}

@@ -1,0 +1,202 @@
+// What a clause says about its subjects.
+part of grammar
+
+// Whoever did these was alive at the time, which isn't so of "was remembered" or "left a fortune".
+const verbs_of_the_living = word_set(
+  "baptised baptized christened emigrated immigrated sailed arrived settled moved enlisted "
+    + "apprenticed graduated retired lived living alive worked working bought signed witnessed"
+)
+
+const irregular_verbs = word_set(
+  "was were is are had has have born wed became began bought brought built came drew fell fought "
+    + "found gave given held kept left lost made met ran sent sold stood took taken went won wrote "
+    + "written"
+)
+
+// A date that comes after one of these words may belong to something other than the predicate.
+const detail_stops = word_set(
+  "and or but so than that which who whom whose where when while he she they it after before since "
+    + "until till because like unlike aged age"
+)
+
+fn is_verb(word: Str) -> Bool {
+  irregular_verbs.has(word) or (word.ends_with("ed") and word.size > 3 and word != "aged")
+}
+
+// Reads predicates such as "was born in 1820 and died in 1890".
+fn Reader.predicates(edit self, subjects: [Person], opening: Opening, is_same_time: Bool) -> Bool {
+  @cursor.skip_any([","])
+  if not @predicate(subjects, opening, is_same_time) {
+    // "The 1851 census lists A, aged 30" has no verb after the name.
+    if @cursor.accept("as") and (@stated_age() else dates.read_age(edit @cursor)) is some(age) {
+      @ages.extend(subjects.map(person => (person, age)))
+    }
+
+    if opening.date is none or @ages.is_empty() { return false }
+    @add_scene(@scene_from(subjects, opening), is_same_time)
+    return true
+  }
+
+  loop {
+    end = @mark()
+
+    // In "married B, died 1850", it could be B who died.
+    follows_name = @cursor.tokens[@cursor.at - 1].mention is not none
+    is_joined = @cursor.accept_any([", and", "and"]) or (not follows_name and @cursor.accept(","))
+    if not (is_joined and @predicate(subjects, @opening(), false)) {
+      @rewind(end)
+      return true
+    }
+  }
+}
+
+fn Reader.scene_from(edit self, subjects: [Person], opening: Opening) -> Scene {
+  var scene = Scene { ages: replace(edit @ages, []) }
+  if opening.date is some(date) { scene.dates.push(date) }
+  if opening.age is some(age) and subjects is [person] { scene.ages.push((person, age)) }
+  scene
+}
+
+fn Reader.predicate(edit self, subjects: [Person], opening: Opening, is_same_time: Bool) -> Bool {
+  start = @mark()
+  var scene = @scene_from(subjects, opening)
+  if not @verb_phrase(subjects, edit scene) {
+    @rewind(start)
+    return false
+  }
+
+  scene.ages.append(replace(edit @ages, []))
+  @add_scene(scene, is_same_time)
+  true
+}
+
+fn Reader.verb_phrase(edit self, subjects: [Person], edit scene: Scene) -> Bool {
+  adverbs = ["then", "later", "also", "both", "all", "finally", "still"]
+  @cursor.skip_any(adverbs)
+  if @cursor.peek() == "was" and subjects.size > 1 { return false }
+  has_be = @cursor.accept_any(["was", "were", "is", "are", "had been"])
+  if is_verb(@cursor.peek(1)) { @cursor.skip_any(["had"]) }
+  @cursor.skip_any(adverbs)
+
+  if @cursor.accept_any(["born", "b"]) {
+    scene.events = subjects.map(person => Event.birth(person))
+    _ = @details(subjects, edit scene)
+  } else if @cursor.accept_any(["died", "d", "passed away"])
+      or (has_be and @cursor.accept("killed")) {
+    scene.events = subjects.map(person => Event.death(person))
+    _ = @details(subjects, edit scene)
+  } else if has_be and @cursor.accept("buried") {
+    return @burial(subjects, edit scene)
+  } else if @cursor.accept_any(["married", "remarried", "wed", "m"]) {
+    return @wedding(subjects, edit scene)
+  } else if has_be and (@stated_age() else dates.read_age(edit @cursor)) is some(age) {
+    scene.ages.extend(subjects.map(person => (person, age)))
+    scene.is_only_age = true
+    _ = @details(subjects, edit scene)
+  } else if is_verb(@cursor.peek()) or verbs_of_the_living.has(@cursor.peek()) {
+    if verbs_of_the_living.has(@cursor.peek()) { scene.present = subjects }
+    @cursor.at += 1
+    _ = @objects(may_have_commas: false)
+    _ = @details(subjects, edit scene, may_be_bare: false)
+  } else {
+    return false
+  }
+
+  true
+}
+
+// An age at a burial is the age at death.
+fn Reader.burial(edit self, subjects: [Person], edit scene: Scene) -> Bool {
+  [person] = subjects else return false
+  _ = @details(subjects, edit scene)
+  for (aged, age) in scene.ages {
+    if aged == person { @state(:aged(person, :death(person), age)) }
+  }
+
+  scene.ages.retain(((aged, _)) => aged != person)
+  burial = @new_occasion(:burial(person))
+  scene.events = [burial]
+  @state(:buried(person, burial))
+  true
+}
+
+fn Reader.wedding(edit self, subjects: [Person], edit scene: Scene) -> Bool {
+  var couple = copy subjects
+  @cursor.skip_any(["each other"])
+  if @objects(may_have_commas: false) is some(spouses) { couple += spouses }
+  couple += @details(subjects, edit scene)
+  match couple {
+    [_] => scene.present = couple
+    [a, b] => scene.events = [@marry(a, b)]
+    else => return false
+  }
+
+  true
+}
+
+fn Reader.marry(edit self, a: Person, b: Person) -> Event {
+  couple = (min(a, b), max(a, b))
+  wedding = @weddings.get(couple) else @new_occasion(:wedding(a, b))
+  @weddings[couple] = wedding
+  @state(:married(a, b, wedding))
+  wedding
+}
+
+// Reads a predicate's date and age, passing over a place or a cause. Returns the people who come
+// after "to", such as a child's parents.
+fn Reader.details(
+  edit self,
+  subjects: [Person],
+  edit scene: Scene,
+  may_be_bare: Bool = true,
+) -> List<Person> {
+  start = @cursor.at
+  var others = List<Person>(), has_date = false
+  loop {
+    before = @mark()
+    has_comma = @cursor.accept(",")
+    is_bare_allowed = may_be_bare and (has_comma or @cursor.at == start)
+    if not has_date and dates.read_date(edit @cursor, is_bare_allowed) is some(date) {
+      // Such a date opens the next clause.
+      if @cursor.peek() is "" | "he" | "she" | "they" and has_comma {
+        @rewind(before)
+        return others
+      }
+
+      scene.dates.push(date)
+      has_date = true
+    } else if subjects is [person] and not @follows_noun(start) and @stated_age() is some(age) {
+      scene.ages.push((person, age))
+    } else if others.is_empty() and @people_after_to() is some(found) {
+      others = found
+    } else if @is_at_filler(has_comma) {
+      @skip_word()
+    } else {
+      @rewind(before)
+      return others
+    }
+  }
+}
+
+// In "bought a horse aged 5" and "married B aged 20", the age may not be the subject's.
+fn Reader.follows_noun(self, details_start: Size) -> Bool {
+  previous = @cursor.tokens[@cursor.at - 1]
+  if @cursor.peek() == "at" or previous.word is "," | "as" { return false }
+  if previous.mention is not none { return true }
+  @cursor.at > details_start and not previous.is_capitalized and previous.word[0].is_letter()
+}
+
+fn Reader.people_after_to(edit self) -> List<Person>? {
+  start = @mark()
+  if @cursor.accept("to") and @objects(may_have_commas: false) is some(found) { return found }
+  @rewind(start)
+  none
+}
+
+fn Reader.is_at_filler(self, follows_comma: Bool) -> Bool {
+  token = @cursor.tokens.get(@cursor.at) else return false
+  if token.is_capitalized or token.word == "'s" { return true }
+  if follows_comma and token.word is not "in" | "at" | "near" { return false }
+  token.word.get(0) is some('a'..='z')
+    and not (detail_stops.has(token.word) or is_verb(token.word) or token.word.ends_with("ing"))
+}

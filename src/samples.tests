@@ -1,0 +1,27 @@
+// Helpers for writing short stories in tests.
+
+// Turns each capital from A to H that stands alone into a tag, so that "B" is `[B #2]`.
+pub fn tagged(text: Str) -> Text {
+  var out = ""
+  chars = text.char_list()
+  for at, char in chars {
+    is_alone = [at - 1, at + 1].all(near => chars.get(near) is not some('a'..='z' | '['))
+    if char is 'A'..='H' and is_alone {
+      out.add("[{char} #{Int(char) - 64}]")
+    } else {
+      out.push_char(char)
+    }
+  }
+
+  out
+}
+
+// The reverse, for what the program says about such people: "B #2" becomes "B".
+pub fn untagged(text: Str) -> Text {
+  var out = Text(text)
+  for number in 1..=8 {
+    out = out.replace("{Char(u8(64 + number))} #{number}", "{Char(u8(64 + number))}")
+  }
+
+  out
+}

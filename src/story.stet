@@ -1,0 +1,63 @@
+// A story as it's been read: its people, its sentences, and the facts that were recognized in them.
+import ./facts { Clue, Event, Fact }
+import ./grammar { Occasion, Reader, Remark }
+import ./people { Cast, Person }
+import ./tags
+import ./words
+
+pub data Sentence { start: Size, end: Size, facts: List<Fact>, remarks: List<Remark> }
+
+pub data Story { text: Text, cast: Cast, sentences: List<Sentence>, occasions: List<Occasion> }
+
+pub fn Story.read(text: Str) -> Story {
+  cast = Cast.of(tags.find_all(text))
+  lower = text.lower_ascii()
+  passages = words.split(text, lower, cast.mentions)
+  var reader = Reader.new(cast.mentions), sentences = List<Sentence>()
+  for passage in passages {
+    (found, remarks) = reader.read(passage)
+    (start, end) = (passage.tokens[0].start, passage.tokens[passage.tokens.size - 1].end)
+    sentences.push(Sentence { start, end, facts: found, remarks })
+  }
+
+  occasions = copy reader.occasions
+  Story { text, cast, sentences, occasions }
+}
+
+pub fn Story.clues(self) -> List<Clue> {
+  var clues = List<Clue>()
+  for at, sentence in @sentences {
+    for fact in sentence.facts { clues.push(Clue { fact, sentences: [at] }) }
+  }
+
+  clues
+}
+
+pub fn Story.describe(self, fact: Fact) -> Text {
+  match fact {
+    :lived(person) => "{@title(person)} didn't die before being born"
+    :dated(:birth(person), years) => "{@title(person)} was born in {years.describe()}"
+    :dated(:death(person), years) => "{@title(person)} died in {years.describe()}"
+    :dated(event, years) => "{@describe_event(event)} was in {years.describe()}"
+    :aged(person, event, age) => "{@title(person)} was {age.describe()} at {@describe_event(event)}"
+    :alive(person, event) => "{@title(person)} was alive at {@describe_event(event)}"
+    :buried(person, _) => "{@title(person)} had died before the burial"
+    :married(a, b, _) => "{@title(a)} married {@title(b)}"
+    :related(a, kinship, b) => "{@title(a)} was the {kinship.describe(none)} of {@title(b)}"
+    :sex(person, sex) => "{@title(person)} was {sex.name}"
+  }
+}
+
+fn Story.describe_event(self, event: Event) -> Text {
+  match event {
+    :birth(person) => "the birth of {@title(person)}"
+    :death(person) => "the death of {@title(person)}"
+    :occasion(number) => match @occasions[number] {
+      :wedding(a, b) => "the wedding of {@title(a)} and {@title(b)}"
+      :burial(person) => "the burial of {@title(person)}"
+      :other => "that time"
+    }
+  }
+}
+
+pub fn Story.title(self, person: Person) -> Text { @cast.title(person) }

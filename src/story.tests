@@ -1,0 +1,111 @@
+import ./samples { tagged, untagged }
+
+// Returns the facts of a story, apart from who is male or female.
+fn read(text: Str) -> Text {
+  story = Story.read(tagged(text))
+  found = story.clues().filter(clue => clue.fact is not :sex(..))
+  untagged(found.map(clue => story.describe(clue.fact)).join("; "))
+}
+
+fn remarks(text: Str) -> List<Remark> {
+  Story.read(tagged(text)).sentences.flat_map(sentence => sentence.remarks)
+}
+
+test "births" {
+  text = each(
+    "A was born in 1820.",
+    "In 1820, A was born.",
+    "A b. 1820",
+    "A (b. 1820) was a miller.",
+    "A was born in a small cottage near Leeds, Yorkshire, on 3 May 1820.",
+    "According to B, A was born in 1820.",
+    "A, born in 1820, was a miller.",
+  )
+  expect read(text) == "A was born in 1820"
+  expect read("A and B were born in the 1820s.")
+    == "A was born in 1820–1829; B was born in 1820–1829"
+}
+
+test "deaths and burials" {
+  expect read("A (1820–1890)") == "A was born in 1820; A died in 1890"
+  expect read("A was born in 1820 and died of fever in 1890.")
+    == "A was born in 1820; A died in 1890"
+  expect read("By 1890 A had died.") == "A died in 1890 or earlier"
+  expect read(each("A died in 1890, aged 70.", "A died aged seventy in 1890."))
+    == "A died in 1890; A was 70 at the death of A"
+  expect read("A was buried in 1890, aged 70.")
+    == "A was 70 at the death of A; A had died before the burial; the burial of A was in 1890"
+}
+
+test "weddings" {
+  wedding = "the wedding of A and B"
+  text = each(
+    "A married B in 1845.",
+    "In 1845 A and B were married at St. Mary's.",
+    "A was married in 1845 to B.",
+  )
+  expect read(text) == "A married B; {wedding} was in 1845"
+  expect read("A, aged 25, married B, aged 21.")
+    == "A married B; A was 25 at {wedding}; B was 21 at {wedding}"
+  expect read("A married B at the age of 25.") == "A married B; A was 25 at {wedding}"
+  expect read("A married B and C married D.") == "A married B; C married D"
+  expect Story.read(tagged("A married B. B married A in 1845.")).occasions.size == 1
+}
+
+test "ages at dated events" {
+  text = each(
+    "A was 30 in 1851.",
+    "In the 1851 census, A was thirty years old.",
+    "The 1851 census lists A, aged 30.",
+    "The census of 1851 gives A as 30.",
+    "A opened the mill in 1851, aged 30.",
+    "At the age of 30, A emigrated to Canada in 1851.",
+  )
+  expect read(text) == "that time was in 1851; A was 30 at that time"
+  expect read("A was baptised in 1820.") == "that time was in 1820; A was alive at that time"
+}
+
+test "when ties an age to another clause's event" {
+  text = each(
+    "A was 5 when B died in 1850.",
+    "B died in 1850, when A was 5.",
+    "When B died in 1850, A was 5.",
+  )
+  expect read(text) == "B died in 1850; A was 5 at the death of B"
+}
+
+test "what could mean something else isn't read" {
+  text = each(
+    "The friend of A was born in 1820.",
+    "The friends of A and B died in 1850.",
+    "The heir of Mary and A was born in 1820.",
+    "A's dog died in 1850.",
+    "A was born in a house built in 1700.",
+    "A died of wounds received in 1815.",
+    "A was remembered in 1950.",
+    "A bought a horse aged 5.",
+    "A was one of the millers in 1850.",
+    "A and B were born in 1820 and 1822.",
+    "A died two years after the fire in 1850.",
+    "In the 1851 census A, aged 30, was born in Leeds.",
+    "A was born before moving to York in 1850.",
+    "A died in the house that was new when B was 5.",
+  )
+  expect read(text) == ""
+}
+
+test "a doubtful or negative sentence isn't read, and says why" {
+  text = each(
+    "A was not born in 1820.",
+    "A wasn't born in 1820.",
+    "Perhaps A died in 1850.",
+    "A died in 1850?",
+  )
+  expect read(text) == "" and remarks(text) is [:hedged(_)]
+}
+
+test "a year or an age that's in no fact is pointed out" {
+  expect remarks("A was born in a house built in 1700.") == [:unused("1700")]
+  expect remarks("A was 30.") == [:unused("the age 30")]
+  expect remarks("A was born in 1820.") == []
+}
