@@ -4,12 +4,13 @@
 //
 // A sentence is a row of clauses. A clause has an optional opening ("In 1845,"), its subjects, and
 // one or more predicates, each with details such as a date and an age.
-part noun_phrases, predicates
+part noun_phrases, predicates, relations
 
 import ./dates { Age, Date }
 import ./facts { Event, Fact }
+import ./kinship { Term }
 import ./limits { Range }
-import ./people { Mention, Person }
+import ./people { Mention, Person, Sex }
 import ./words { Cursor, Passage, word_set }
 
 pub type Occasion = wedding(Person, Person) | burial(Person) | other
@@ -24,6 +25,7 @@ pub type Remark =
 pub type Reader {
   mentions: [Mention],
   pub readonly occasions: List<Occasion> = [],
+  pub readonly sexes: Map<Person, Sex> = Map(),
   // A couple has one wedding, however many sentences speak of it.
   weddings: Map<(Person, Person), Event> = Map(),
   // The rest is for the sentence that's being read.
@@ -34,6 +36,8 @@ pub type Reader {
   ages: List<(Person, Age)> = [],
   // The latest predicate's scene, which a "when" may still add to.
   scene: Scene = Scene {},
+  // The one person that a predicate has just ended with, and the place after them, for a "who".
+  last_object: (Person, Size)? = none,
 }
 
 // What's been said about one moment.
@@ -63,7 +67,7 @@ pub fn Reader.new(mentions: [Mention]) -> Reader {
 pub fn Reader.read(edit self, passage: Passage) -> (List<Fact>, List<Remark>) {
   from passage
 
-  @cursor = Cursor { tokens: passage.tokens }
+  (@cursor, @last_object) = (Cursor { tokens: passage.tokens }, none)
   hedge = passage.tokens.first_where(token => {
     hedges.has(token.word) and not (token.word == "may" and token.is_capitalized)
   })
@@ -74,12 +78,17 @@ pub fn Reader.read(edit self, passage: Passage) -> (List<Fact>, List<Remark>) {
     @clauses()
   }
 
+  for fact in @found {
+    if fact is :sex(person, sex) and not @sexes.has(person) { @sexes[person] = sex }
+  }
+
   (replace(edit @found, []), replace(edit @remarks, []))
 }
 
 fn Reader.clauses(edit self) {
   var follows_leading_when = false
   while not @cursor.is_done() {
+    if @who_clause() { continue }
     is_first = @cursor.at == 0
     var is_when = false
     while clause_breaks.has(@cursor.peek()) and not @cursor.is_done()
@@ -90,13 +99,8 @@ fn Reader.clauses(edit self) {
 
     is_read = @clause(is_when or follows_leading_when)
     follows_leading_when = is_first and is_when
-    if is_read and @cursor.peek() == "and" { continue }
-
-    // After words that weren't understood, "and" may only be joining two nouns, and "when" may
-    // belong to another verb.
-    end = @cursor.at
-    while not @cursor.is_done() and not clause_breaks.has(@cursor.peek()) { @skip() }
-    if not is_read or @cursor.at > end { @close_scene() }
+    if not is_read { @close_scene() }
+    if not (is_read and @cursor.peek() is "and" | "who") { @skip_to_break() }
   }
 
   @close_scene()
@@ -107,10 +111,44 @@ fn Reader.clause(edit self, is_same_time: Bool) -> Bool {
   start = @mark()
   opening = @opening()
   if opening.date is none { @cursor.skip_any(["after", "before"]) }
-  if @subjects() is some(subjects) and @predicates(subjects, opening, is_same_time) { return true }
+  if @inverted_relation() { return true }
+  if @subjects() is some(subjects) {
+    // In "In 1845 A, who was born in Leeds, married B", the opening isn't about the birth.
+    has_who = @cursor.accept_any([", who", "who"])
+    if has_who and opening.date is some(date) { @remarks.push(:unused(date.years.describe())) }
+    if @predicates(
+      subjects,
+      if has_who { Opening {} } else { opening },
+      is_same_time and not has_who,
+    ) {
+      return true
+    }
+  }
 
   @rewind(start)
   false
+}
+
+// Reads the end of "married B, who was born in 1825 and died in 1870". After a comma, a further
+// predicate could be about either person.
+fn Reader.who_clause(edit self) -> Bool {
+  (person, end) = @last_object else return false
+  if end != @cursor.at or not @cursor.accept_any([", who", "who"]) { return false }
+  if @predicate([person], Opening {}, false) {
+    while @further_predicate([person], ["and"]) {}
+  }
+
+  @skip_to_break()
+  true
+}
+
+// After words that weren't understood, "and" may only be joining two nouns, and "when" may belong
+// to another verb.
+fn Reader.skip_to_break(edit self) {
+  while not @cursor.is_done() and not clause_breaks.has(@cursor.peek()) {
+    @close_scene()
+    @skip()
+  }
 }
 
 // What comes before the subject or the verb, as in "In 1845, at the age of 25,".
@@ -139,12 +177,15 @@ fn Reader.stated_age(edit self) -> Age? {
 // Moves past something that's no part of a clause.
 fn Reader.skip(edit self) {
   if @objects(may_have_commas: false) is none { @skip_word() }
+
+  // In "a friend of B, who died", it isn't clear who did.
+  @last_object = none
   @drop_ages()
 }
 
 fn Reader.skip_word(edit self) {
   word = @cursor.peek()
-  if dates.year_of(word) is not none { @remarks.push(:unused(word)) }
+  if dates.year_of(word) is not none or kinship.is_kin_word(word) { @remarks.push(:unused(word)) }
   @cursor.at += 1
 }
 

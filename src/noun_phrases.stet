@@ -3,41 +3,71 @@ part of grammar
 
 const titles = ["mr", "mrs", "miss", "dr", "rev", "capt", "old", "young", "little"]
 
-fn Reader.subjects(edit self) -> List<Person>? { @people(may_have_commas: true, is_object: false) }
+// Where a list of people stands. Those who are `inner` are inside an aside, as B is in "A, son of
+// B, aged 25", so what comes after them isn't theirs.
+type Role = subject | object | inner
+
+fn Reader.subjects(edit self) -> List<Person>? { @people(:subject, may_have_commas: true) }
 
 fn Reader.objects(edit self, may_have_commas: Bool) -> List<Person>? {
-  @people(may_have_commas, is_object: true)
+  listed = try @people(:object, may_have_commas)
+  if listed is [person] and @latest_tagged() == person { @last_object = (person, @cursor.at) }
+  listed
+}
+
+fn Reader.latest_tagged(self) -> Person? {
+  token = try @cursor.tokens[..@cursor.at].last_where(it => it.mention is not none)
+  @mentions[try token.mention].person
 }
 
 // Reads "A", "A and B" or "A, B and C".
-fn Reader.people(edit self, may_have_commas: Bool, is_object: Bool) -> List<Person>? {
-  var listed = try @person()
-  var complete = copy listed, end = @mark()
+fn Reader.people(edit self, role: Role, may_have_commas: Bool) -> List<Person>? {
+  var listed = try @person(role)
+  var count = listed.size, end = @mark()
   loop {
     is_last = @cursor.accept("and") or (may_have_commas and @cursor.accept(", and"))
     if not is_last and not (may_have_commas and @cursor.accept(",")) { break }
-    listed += @person() else break
+
+    // "A and B's son C" may be one person or two.
+    if @cursor.peek(1) == "'s" {
+      if is_last and role is :subject { return none }
+      break
+    }
+
+    listed += @person(role) else break
 
     // In "the son of A, and B died", B begins another clause.
-    if is_object and is_verb(@cursor.peek()) { break }
+    if role is not :subject and is_verb(@cursor.peek()) { break }
     if is_last {
-      (complete, end) = (listed, @mark())
+      (count, end) = (listed.size, @mark())
       break
     }
   }
 
   @rewind(end)
-  complete
+  listed.truncate(count)
+  listed
 }
 
-fn Reader.person(edit self) -> List<Person>? {
+// Reads "A" or "A's cousin B". It returns several people for "A's sons B and C".
+fn Reader.person(edit self, role: Role) -> List<Person>? {
   start = @mark()
+  if @relatives(role) is some(found) { return found }
+  @rewind(start)
   if @tagged() is some(person) and @cursor.peek() != "'s" {
-    @asides(person)
+    @asides(person, role)
     return [person]
   }
 
   @rewind(start)
+  none
+}
+
+// Reads "A's", and returns A.
+fn Reader.owners(edit self) -> List<Person>? {
+  start = @cursor.at
+  if @tagged() is some(person) and @cursor.accept("'s") { return [person] }
+  @cursor.at = start
   none
 }
 
@@ -49,18 +79,41 @@ fn Reader.tagged(edit self) -> Person? {
 }
 
 // Reads what follows a name between commas or in parentheses.
-fn Reader.asides(edit self, person: Person) {
+fn Reader.asides(edit self, person: Person, role: Role) {
   start = @cursor.at
+
+  // In "A, son of B, son of C" or "A, son of B, born 1790", the last part could be about either.
+  var has_named_other = false
   loop {
     before = @mark()
     if @cursor.accept("(") and @parenthesis(person) { continue }
     @rewind(before)
-    if @cursor.accept(",") and @aside(person) { continue }
+    if role is :inner or not @cursor.accept(",") { break }
+    if not (has_named_other and @cursor.peek() is "born" | "b") and @aside(person) { continue }
     @rewind(before)
-    break
+    @cursor.at += 1
+    if not has_named_other and @relation_to_others([person], :inner) {
+      has_named_other = true
+      continue
+    }
+
+    if not @description() {
+      @rewind(before)
+      break
+    }
   }
 
-  if @cursor.at > start and @cursor.peek() == "," and is_verb(@cursor.peek(1)) { @cursor.at += 1 }
+  if role is :inner or @cursor.at == start { return }
+  if @cursor.peek() == "," and is_verb(@cursor.peek(1)) and @cursor.peek(1) != "born" {
+    @cursor.at += 1
+  }
+}
+
+// Passes over words such as "a miller of Leeds", up to the end of their phrase.
+fn Reader.description(edit self) -> Bool {
+  if not @cursor.accept_any(["a", "an"]) { return false }
+  while @is_at_filler(follows_comma: false) { @skip_word() }
+  @cursor.peek() is "," | "." | ";"
 }
 
 fn Reader.aside(edit self, person: Person) -> Bool {

@@ -25,6 +25,7 @@ fn is_verb(word: Str) -> Bool {
 
 // Reads predicates such as "was born in 1820 and died in 1890".
 fn Reader.predicates(edit self, subjects: [Person], opening: Opening, is_same_time: Bool) -> Bool {
+  has_who = @cursor.tokens[@cursor.at - 1].word == "who"
   @cursor.skip_any([","])
   if not @predicate(subjects, opening, is_same_time) {
     // "The 1851 census lists A, aged 30" has no verb after the name.
@@ -38,16 +39,23 @@ fn Reader.predicates(edit self, subjects: [Person], opening: Opening, is_same_ti
   }
 
   loop {
-    end = @mark()
-
     // In "married B, died 1850", it could be B who died.
     follows_name = @cursor.tokens[@cursor.at - 1].mention is not none
-    is_joined = @cursor.accept_any([", and", "and"]) or (not follows_name and @cursor.accept(","))
-    if not (is_joined and @predicate(subjects, @opening(), false)) {
-      @rewind(end)
+    joiners = [", and", "and", ","]
+    if not @further_predicate(
+      subjects,
+      joiners[..if follows_name and not has_who { 2 } else { 3 }],
+    ) {
       return true
     }
   }
+}
+
+fn Reader.further_predicate(edit self, subjects: [Person], joiners: [Str]) -> Bool {
+  end = @mark()
+  if @cursor.accept_any(joiners) and @predicate(subjects, @opening(), false) { return true }
+  @rewind(end)
+  false
 }
 
 fn Reader.scene_from(edit self, subjects: [Person], opening: Opening) -> Scene {
@@ -79,8 +87,7 @@ fn Reader.verb_phrase(edit self, subjects: [Person], edit scene: Scene) -> Bool 
   @cursor.skip_any(adverbs)
 
   if @cursor.accept_any(["born", "b"]) {
-    scene.events = subjects.map(person => Event.birth(person))
-    _ = @details(subjects, edit scene)
+    @birth(subjects, edit scene)
   } else if @cursor.accept_any(["died", "d", "passed away"])
       or (has_be and @cursor.accept("killed")) {
     scene.events = subjects.map(person => Event.death(person))
@@ -89,11 +96,17 @@ fn Reader.verb_phrase(edit self, subjects: [Person], edit scene: Scene) -> Bool 
     return @burial(subjects, edit scene)
   } else if @cursor.accept_any(["married", "remarried", "wed", "m"]) {
     return @wedding(subjects, edit scene)
+  } else if has_be and (@relation_to_others(subjects, :object) or @relation_among(subjects)) {
+    return true
+  } else if not has_be and @had_relatives(subjects, edit scene) {
+    return true
   } else if has_be and (@stated_age() else dates.read_age(edit @cursor)) is some(age) {
     scene.ages.extend(subjects.map(person => (person, age)))
     scene.is_only_age = true
     _ = @details(subjects, edit scene)
-  } else if is_verb(@cursor.peek()) or verbs_of_the_living.has(@cursor.peek()) {
+  } else if has_be and @cursor.peek() is "a" | "an" {
+    _ = @details(subjects, edit scene, may_be_bare: false)
+  } else if @is_at_other_verb() {
     if verbs_of_the_living.has(@cursor.peek()) { scene.present = subjects }
     @cursor.at += 1
     _ = @objects(may_have_commas: false)
@@ -103,6 +116,22 @@ fn Reader.verb_phrase(edit self, subjects: [Person], edit scene: Scene) -> Bool 
   }
 
   true
+}
+
+fn Reader.is_at_other_verb(self) -> Bool {
+  token = @cursor.tokens.get(@cursor.at) else return false
+  not token.is_capitalized and (is_verb(token.word) or verbs_of_the_living.has(token.word))
+}
+
+fn Reader.birth(edit self, subjects: [Person], edit scene: Scene) {
+  scene.events = subjects.map(person => Event.birth(person))
+  parents = @details(subjects, edit scene)
+  @relate(parents, Term { kinship: :ancestor(1), sex: none }, subjects)
+
+  // This is the end of "was born in 1850, the son of B".
+  end = @mark()
+  is_continued = parents.is_empty() and @cursor.accept(",")
+  if not (is_continued and @relation_to_others(subjects, :object)) { @rewind(end) }
 }
 
 // An age at a burial is the age at death.
@@ -169,7 +198,7 @@ fn Reader.details(
       scene.ages.push((person, age))
     } else if others.is_empty() and @people_after_to() is some(found) {
       others = found
-    } else if @is_at_filler(has_comma) {
+    } else if @is_at_filler(has_comma) and not @is_at_relative() {
       @skip_word()
     } else {
       @rewind(before)
@@ -191,6 +220,13 @@ fn Reader.people_after_to(edit self) -> List<Person>? {
   if @cursor.accept("to") and @objects(may_have_commas: false) is some(found) { return found }
   @rewind(start)
   none
+}
+
+// A date after "her son" may be the son's.
+fn Reader.is_at_relative(self) -> Bool {
+  var ahead = copy @cursor
+  ahead.skip_any(["his", "her", "their"])
+  kinship.read_term(edit ahead) is not none or kinship.is_kin_word(ahead.peek())
 }
 
 fn Reader.is_at_filler(self, follows_comma: Bool) -> Bool {

@@ -1,13 +1,20 @@
 // A story as it's been read: its people, its sentences, and the facts that were recognized in them.
 import ./facts { Clue, Event, Fact }
 import ./grammar { Occasion, Reader, Remark }
-import ./people { Cast, Person }
+import ./people { Cast, Person, Sex }
 import ./tags
 import ./words
 
 pub data Sentence { start: Size, end: Size, facts: List<Fact>, remarks: List<Remark> }
 
-pub data Story { text: Text, cast: Cast, sentences: List<Sentence>, occasions: List<Occasion> }
+pub data Story {
+  text: Text,
+  cast: Cast,
+  sentences: List<Sentence>,
+  occasions: List<Occasion>,
+  // What the story first says of each person.
+  sexes: Map<Person, Sex>,
+}
 
 pub fn Story.read(text: Str) -> Story {
   cast = Cast.of(tags.find_all(text))
@@ -20,8 +27,8 @@ pub fn Story.read(text: Str) -> Story {
     sentences.push(Sentence { start, end, facts: found, remarks })
   }
 
-  occasions = copy reader.occasions
-  Story { text, cast, sentences, occasions }
+  (occasions, sexes) = (copy reader.occasions, copy reader.sexes)
+  Story { text, cast, sentences, occasions, sexes }
 }
 
 pub fn Story.clues(self) -> List<Clue> {
@@ -43,7 +50,8 @@ pub fn Story.describe(self, fact: Fact) -> Text {
     :alive(person, event) => "{@title(person)} was alive at {@describe_event(event)}"
     :buried(person, _) => "{@title(person)} had died before the burial"
     :married(a, b, _) => "{@title(a)} married {@title(b)}"
-    :related(a, kinship, b) => "{@title(a)} was the {kinship.describe(none)} of {@title(b)}"
+    :related(a, kinship, b) =>
+      "{@title(a)} was the {kinship.describe(@sexes.get(a))} of {@title(b)}"
     :sex(person, sex) => "{@title(person)} was {sex.name}"
   }
 }

@@ -109,3 +109,79 @@ test "a year or an age that's in no fact is pointed out" {
   expect remarks("A was 30.") == [:unused("the age 30")]
   expect remarks("A was born in 1820.") == []
 }
+
+test "parents and children" {
+  text = each(
+    "A was the son of B and C.",
+    "A, eldest son of B and C, was a miller.",
+    "B and C had a son, A.",
+    "The son of B and C was A.",
+  )
+  expect read(text) == "A was the son of B; A was the son of C"
+  expect read(each("B was the father of A.", "A's father was B.", "B was A's father."))
+    == "B was the father of A"
+  expect read("A's parents were B and C.") == "B was the parent of A; C was the parent of A"
+  expect read("A was the mother of B, C and D.")
+    == "A was the mother of B; A was the mother of C; A was the mother of D"
+  expect read("A had two sons: B and C.") == "B was the son of A; C was the son of A"
+}
+
+test "a birth may name the parents" {
+  expect read(each("A was born to B in 1850.", "A was born in 1850 to B."))
+    == "B was the parent of A; A was born in 1850"
+  text = each(
+    "A was born in 1850, the son of B.",
+    "B's son A was born in 1850.",
+    "B had a son, A, in 1850.",
+    "In 1850 B gave birth to a son, A.",
+    "B's son, A, was born in 1850.",
+  )
+  expect read(text) == "A was the son of B; A was born in 1850"
+}
+
+test "other relatives" {
+  text = each(
+    "A was the first cousin of B.",
+    "A and B were first cousins.",
+    "C met B's first cousin A.",
+    "The letter mentions A, B's first cousin.",
+  )
+  expect read(text) == "A was the first cousin of B"
+  expect read(each("A was the widow of B.", "B's second wife was A.")) == "A married B"
+}
+
+test "each detail goes to the person that it's about" {
+  expect read("A, son of B, aged 25, married C, daughter of D, in 1845.")
+    == "A was the son of B; C was the daughter of D; A married C; "
+      + "the wedding of A and C was in 1845; A was 25 at the wedding of A and C"
+  expect read("A was the son of B and C died in 1850.") == "A was the son of B; C died in 1850"
+  expect read("A, a miller, married B, who died in 1870.") == "A married B; B died in 1870"
+  expect read("A, who married B, died in 1870.") == "A married B; A died in 1870"
+  expect read("A was a miller and died in 1870.") == "A died in 1870"
+  expect read("In 1851 A had a son, B, aged 3.")
+    == "B was the son of A; that time was in 1851; B was 3 at that time"
+}
+
+test "a detail that could be about either person isn't read" {
+  text = each(
+    "A, son of B, son of C, was a miller.",
+    "A was the son of B, died 1850.",
+    "C and B's son A died in 1850.",
+    "B's son A's wife died in 1850. B had a son, A.",
+    "The friend of A, son of B, who died in 1850, came.",
+  )
+  expect read(text) == "A was the son of B"
+}
+
+test "what only sounds like a relation isn't one" {
+  text = each(
+    "A was the stepson of B.",
+    "A was B's son-in-law.",
+    "A was B's father's friend.",
+    "A was the adopted son of B.",
+    "After the death of A's father, B left.",
+    "A's son died in 1850.",
+    "A married B's daughter.",
+  )
+  expect read(text) == "" and not remarks(text).is_empty()
+}

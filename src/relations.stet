@@ -1,0 +1,157 @@
+// The phrases that say how people are related.
+part of grammar
+
+// Records that each of `relatives` is this to each of `others`.
+fn Reader.relate(edit self, relatives: [Person], term: Term, others: [Person]) {
+  for relative in relatives {
+    if term.sex is some(sex) { @state(:sex(relative, sex)) }
+    for other in others {
+      if term.kinship is :spouse {
+        _ = @marry(relative, other)
+      } else {
+        @state(:related(relative, term.kinship, other))
+      }
+    }
+  }
+}
+
+// Reads "A's cousin B" or "A's sons, B and C,", and returns the relatives.
+fn Reader.relatives(edit self, role: Role) -> List<Person>? {
+  owners = try @owners()
+  term = try kinship.read_term(edit @cursor)
+  has_comma = @cursor.accept(",")
+
+  // In "After the death of A's father, B married", B isn't the father.
+  if has_comma and is_verb(@cursor.peek(1)) { return none }
+  named = try @named(term, role)
+  @relate(named, term, owners)
+  if has_comma and @cursor.peek() == "," and is_verb(@cursor.peek(1)) { @cursor.at += 1 }
+  named
+}
+
+// Reads the tags that come after a term: one, or a list if it's plural.
+fn Reader.named(edit self, term: Term, role: Role) -> List<Person>? {
+  if @cursor.mention() is none and @cursor.mention(1) is none { return none }
+  if term.is_plural { return @people(role, may_have_commas: true) }
+
+  person = try @tagged()
+  if @cursor.peek() == "'s" { return none }
+  @asides(person, role)
+  [person]
+}
+
+// Reads "the son of B and C" or "B's cousin", which describes `relatives`.
+fn Reader.relation_to_others(edit self, relatives: [Person], role: Role) -> Bool {
+  start = @mark()
+  if @term_and_others(role) is some((term, others)) and term.is_plural == (relatives.size > 1) {
+    @relate(relatives, term, others)
+    return true
+  }
+
+  @rewind(start)
+  false
+}
+
+fn Reader.term_and_others(edit self, role: Role) -> (Term, List<Person>)? {
+  if @owners() is some(owners) {
+    term = try kinship.read_term(edit @cursor)
+    is_named = @cursor.peek() == "," and @cursor.mention(1) is not none
+    has_ended =
+      @is_at_phrase_end() and not (role is :inner and (is_named or @cursor.peek() == "and"))
+    return if has_ended { (term, owners) } else { none }
+  }
+
+  @cursor.skip_any(["the", "a", "an"])
+  term = try kinship.read_term(edit @cursor)
+  if not @cursor.accept_any(["of", "to"]) { return none }
+
+  // Nobody has more parents than "B and C" can list.
+  may_have_commas = term.kinship is not :descendant(1) | :spouse
+  others = if role is :inner { @people(role, may_have_commas) } else { @objects(may_have_commas) }
+  (term, try others)
+}
+
+// This is false after "father" in "A's father figure" and "A's father's friend".
+fn Reader.is_at_phrase_end(self) -> Bool {
+  clause_breaks.has(@cursor.peek()) or @cursor.peek() is "and" | "in" | "!" | ")"
+}
+
+// Reads the end of "A and B were first cousins".
+fn Reader.relation_among(edit self, subjects: [Person]) -> Bool {
+  start = @cursor.at
+  if subjects.size > 1
+      and kinship.read_term(edit @cursor) is some(term)
+      and term.is_plural
+      and term.kinship is :sibling | :half_sibling | :cousin(..) | :any_cousin
+      and @is_at_phrase_end() {
+    for at, person in subjects { @relate([person], term, subjects[at + 1..]) }
+    return true
+  }
+
+  @cursor.at = start
+  false
+}
+
+// Reads "A's father was B" or "The parents of A were B and C".
+fn Reader.inverted_relation(edit self) -> Bool {
+  start = @mark()
+  if @inverted_subject() is some((term, others))
+      and @cursor.accept_any(["was", "were", "is", "are"])
+      and @objects(may_have_commas: term.is_plural) is some(relatives)
+      and term.is_plural == (relatives.size > 1) {
+    @relate(relatives, term, others)
+    @drop_ages()
+    @close_scene()
+    return true
+  }
+
+  @rewind(start)
+  false
+}
+
+fn Reader.inverted_subject(edit self) -> (Term, List<Person>)? {
+  if @owners() is some(owners) { return (try kinship.read_term(edit @cursor), owners) }
+  if not @cursor.accept("the") { return none }
+  term = try kinship.read_term(edit @cursor)
+  if not @cursor.accept("of") { return none }
+  (term, try @people(:subject, may_have_commas: false))
+}
+
+// Reads "had a son, C, in 1850" or "gave birth to C".
+fn Reader.had_relatives(edit self, subjects: [Person], edit scene: Scene) -> Bool {
+  start = @mark()
+  (term, relatives) = @relatives_had(subjects) else {
+    @rewind(start)
+    return false
+  }
+
+  @relate(relatives, term, subjects)
+  if relatives is [child] and term.kinship is :descendant(1) {
+    // "In 1851 they had a son, C, aged 3" isn't about his birth, and nor is "a son at school".
+    end = @cursor.at
+    @cursor.skip_any([","])
+    date = dates.read_date(edit @cursor, may_be_bare: false)
+    if date is some(found) { scene.dates.push(found) } else { @cursor.at = end }
+    has_age = @ages.any(((person, _)) => person == child)
+    is_dated = not scene.dates.is_empty()
+    if not has_age and (@is_at_phrase_end() or not is_dated) { scene.events = [:birth(child)] }
+  }
+
+  true
+}
+
+fn Reader.relatives_had(edit self, subjects: [Person]) -> (Term, List<Person>)? {
+  if subjects is [mother] and @cursor.accept("gave birth to") {
+    @state(:sex(mother, :female))
+    if @cursor.mention() is not none {
+      return (Term { kinship: :descendant(1), sex: none }, try @objects(may_have_commas: false))
+    }
+  } else if not @cursor.accept("had") {
+    return none
+  }
+
+  @cursor.skip_any(["a", "an", "another", "one"])
+  term = try kinship.read_term(edit @cursor)
+  @cursor.skip_any([",", ":", "named", "called"])
+  (term, try @named(term, :object))
+}
