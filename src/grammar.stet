@@ -11,6 +11,7 @@ import ./facts { Event, Fact }
 import ./kinship { Term }
 import ./limits { Range }
 import ./people { Mention, Person, Sex }
+import ./pronouns { Context, Mentioned }
 import ./words { Cursor, Passage, word_set }
 
 pub type Occasion = wedding(Person, Person) | burial(Person) | other
@@ -21,6 +22,8 @@ pub type Remark =
   | hedged(Text)
   // This looks like a clue, but it's in no fact.
   | unused(Text)
+  | pronoun(Text, Person)
+  | unclear_pronoun(Text)
 
 pub type Reader {
   mentions: [Mention],
@@ -28,6 +31,7 @@ pub type Reader {
   pub readonly sexes: Map<Person, Sex> = Map(),
   // A couple has one wedding, however many sentences speak of it.
   weddings: Map<(Person, Person), Event> = Map(),
+  context: Context = Context {},
   // The rest is for the sentence that's being read.
   cursor: Cursor,
   found: List<Fact> = [],
@@ -68,12 +72,14 @@ pub fn Reader.read(edit self, passage: Passage) -> (List<Fact>, List<Remark>) {
   from passage
 
   (@cursor, @last_object) = (Cursor { tokens: passage.tokens }, none)
+  @context.next_sentence(passage.follows_blank_line)
   hedge = passage.tokens.first_where(token => {
     hedges.has(token.word) and not (token.word == "may" and token.is_capitalized)
   })
 
   if hedge is some(token) {
     @remarks.push(:hedged(if token.word == "'t" { "n't" } else { token.word }))
+    @context.current.has_stranger = true
   } else {
     @clauses()
   }
@@ -185,8 +191,31 @@ fn Reader.skip(edit self) {
 
 fn Reader.skip_word(edit self) {
   word = @cursor.peek()
+  is_unclear =
+    word is "he" | "she" | "they" or (word is "his" | "her" | "their" and @names_relative())
+  if is_unclear { @remarks.push(:unclear_pronoun(word)) }
   if dates.year_of(word) is not none or kinship.is_kin_word(word) { @remarks.push(:unused(word)) }
+  if is_unclear or kinship.is_kin_word(word) or @is_at_untagged_name() {
+    @context.current.has_stranger = true
+  }
+
   @cursor.at += 1
+}
+
+// Whether a possessive pronoun is followed by words such as "cousin B".
+fn Reader.names_relative(self) -> Bool {
+  var ahead = Cursor { ..@cursor, at: @cursor.at + 1 }
+  kinship.read_term(edit ahead) is not none and ahead.mention() is not none
+}
+
+const words_before_place = word_set("in at on near of from to the , 's")
+const sentence_openers = word_set("in at on by after before according during later then when")
+
+// A capital may begin a name, unless it seems to begin a place or the sentence.
+fn Reader.is_at_untagged_name(self) -> Bool {
+  token = @cursor.tokens[@cursor.at]
+  previous = @cursor.tokens.get(@cursor.at - 1) else return not sentence_openers.has(token.word)
+  token.is_capitalized and not previous.is_capitalized and not words_before_place.has(previous.word)
 }
 
 fn Reader.drop_ages(edit self) {
@@ -251,10 +280,16 @@ fn Reader.new_occasion(edit self, occasion: Occasion) -> Event {
 }
 
 // A point in the reading that can be gone back to.
-type Mark { at: Size, found: Size, remarks: Size, ages: List<(Person, Age)> }
+type Mark { at: Size, found: Size, remarks: Size, ages: List<(Person, Age)>, mentioned: Mentioned }
 
 fn Reader.mark(self) -> Mark {
-  Mark { at: @cursor.at, found: @found.size, remarks: @remarks.size, ages: @ages }
+  Mark {
+    at: @cursor.at,
+    found: @found.size,
+    remarks: @remarks.size,
+    ages: @ages,
+    mentioned: @context.current,
+  }
 }
 
 fn Reader.rewind(edit self, mark: Mark) {
@@ -262,4 +297,5 @@ fn Reader.rewind(edit self, mark: Mark) {
   @found.truncate(mark.found)
   @remarks.truncate(mark.remarks)
   @ages = mark.ages
+  @context.current = mark.mentioned
 }

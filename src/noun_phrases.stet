@@ -46,10 +46,12 @@ fn Reader.people(edit self, role: Role, may_have_commas: Bool) -> List<Person>? 
 
   @rewind(end)
   listed.truncate(count)
+  if listed is [a, b] { @context.add_pair(a, b) }
+  if listed.size > 2 { @context.current.has_group = true }
   listed
 }
 
-// Reads "A" or "A's cousin B". It returns several people for "A's sons B and C".
+// Reads "A", "she" or "her cousin B". It returns several people for "A's sons B and C".
 fn Reader.person(edit self, role: Role) -> List<Person>? {
   start = @mark()
   if @relatives(role) is some(found) { return found }
@@ -60,21 +62,55 @@ fn Reader.person(edit self, role: Role) -> List<Person>? {
   }
 
   @rewind(start)
-  none
+  if role is :subject and @cursor.peek() is "he" | "she" | "they" { @pronoun([]) } else { none }
 }
 
-// Reads "A's", and returns A.
-fn Reader.owners(edit self) -> List<Person>? {
-  start = @cursor.at
-  if @tagged() is some(person) and @cursor.accept("'s") { return [person] }
-  @cursor.at = start
-  none
+// Reads a pronoun, if it's clear who it is. That can't be any of `others`.
+fn Reader.pronoun(edit self, others: [Person]) -> List<Person>? {
+  word = @cursor.peek()
+  var meant = List<Person>()
+  if people.pronoun_sex(word) is some(sex) {
+    meant = [try @context.one(sex, others, person => @sex_of(person))]
+    @state(:sex(meant[0], sex))
+  } else {
+    (a, b) = try @context.two(others)
+    meant = [a, b]
+    @context.add_pair(a, b)
+  }
+
+  for person in meant {
+    @remarks.push_unique(:pronoun(word, person))
+    @context.current.main.push_unique(person)
+  }
+
+  @cursor.at += 1
+  meant
+}
+
+fn Reader.sex_of(self, person: Person) -> Sex? {
+  @sexes.get(person) else Sex.all.first_where(sex => @found.has(:sex(person, sex)))
+}
+
+// Reads "A's", "her" or "their", and returns the people that it means.
+fn Reader.owners(edit self, others: [Person] = []) -> List<Person>? {
+  if @cursor.peek() is "his" | "her" | "their" { return @pronoun(others) }
+  label = @cursor.mention().map(at => @mentions[at].tag.label.lower_ascii())
+  is_possessive = label is some("his" | "her")
+  if not is_possessive and @cursor.peek(1) != "'s" { return none }
+
+  main_count = @context.current.main.size
+  person = try @tagged()
+  @cursor.skip_any(["'s"])
+  @context.demote_after(main_count)
+  [person]
 }
 
 fn Reader.tagged(edit self) -> Person? {
   ahead = if titles.has(@cursor.peek()) { 1 } else { 0 }
-  person = @mentions[try @cursor.mention(ahead)].person
+  Mention { tag, person } = @mentions[try @cursor.mention(ahead)]
   @cursor.at += ahead + 1
+  if people.pronoun_sex(tag.label.lower_ascii()) is some(sex) { @state(:sex(person, sex)) }
+  @context.current.main.push_unique(person)
   person
 }
 

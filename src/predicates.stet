@@ -26,7 +26,6 @@ fn is_verb(word: Str) -> Bool {
 // Reads predicates such as "was born in 1820 and died in 1890".
 fn Reader.predicates(edit self, subjects: [Person], opening: Opening, is_same_time: Bool) -> Bool {
   has_who = @cursor.tokens[@cursor.at - 1].word == "who"
-  @cursor.skip_any([","])
   if not @predicate(subjects, opening, is_same_time) {
     // "The 1851 census lists A, aged 30" has no verb after the name.
     if @cursor.accept("as") and (@stated_age() else dates.read_age(edit @cursor)) is some(age) {
@@ -125,7 +124,9 @@ fn Reader.is_at_other_verb(self) -> Bool {
 
 fn Reader.birth(edit self, subjects: [Person], edit scene: Scene) {
   scene.events = subjects.map(person => Event.birth(person))
+  main_count = @context.current.main.size
   parents = @details(subjects, edit scene)
+  @context.demote_after(main_count)
   @relate(parents, Term { kinship: :ancestor(1), sex: none }, subjects)
 
   // This is the end of "was born in 1850, the son of B".
@@ -153,6 +154,13 @@ fn Reader.wedding(edit self, subjects: [Person], edit scene: Scene) -> Bool {
   var couple = copy subjects
   @cursor.skip_any(["each other"])
   if @objects(may_have_commas: false) is some(spouses) { couple += spouses }
+  if couple.size == 1 and @cursor.peek() is "him" | "her" and not @is_at_relative() {
+    // This is "her" in "married her in 1845", and not in "married her neighbor".
+    var ahead = Cursor { ..@cursor, at: @cursor.at + 1 }
+    is_alone = clause_breaks.has(ahead.peek()) or ahead.accept_any(["in", "at", "on"])
+    if is_alone and @pronoun(subjects) is some(spouse) { couple += spouse }
+  }
+
   couple += @details(subjects, edit scene)
   match couple {
     [_] => scene.present = couple
@@ -167,6 +175,7 @@ fn Reader.marry(edit self, a: Person, b: Person) -> Event {
   couple = (min(a, b), max(a, b))
   wedding = @weddings.get(couple) else @new_occasion(:wedding(a, b))
   @weddings[couple] = wedding
+  @context.add_pair(a, b)
   @state(:married(a, b, wedding))
   wedding
 }

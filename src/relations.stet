@@ -43,7 +43,8 @@ fn Reader.named(edit self, term: Term, role: Role) -> List<Person>? {
 // Reads "the son of B and C" or "B's cousin", which describes `relatives`.
 fn Reader.relation_to_others(edit self, relatives: [Person], role: Role) -> Bool {
   start = @mark()
-  if @term_and_others(role) is some((term, others)) and term.is_plural == (relatives.size > 1) {
+  if @term_and_others(relatives, role) is some((term, others))
+      and term.is_plural == (relatives.size > 1) {
     @relate(relatives, term, others)
     return true
   }
@@ -52,8 +53,14 @@ fn Reader.relation_to_others(edit self, relatives: [Person], role: Role) -> Bool
   false
 }
 
-fn Reader.term_and_others(edit self, role: Role) -> (Term, List<Person>)? {
-  if @owners() is some(owners) {
+fn Reader.term_and_others(edit self, relatives: [Person], role: Role) -> (Term, List<Person>)? {
+  // "A, his wife, and B" is a list, in which "his" is A's.
+  has_nobody_else = @context.current.main.all(person => relatives.has(person))
+  if role is :inner and has_nobody_else and @cursor.peek() is "his" | "her" | "their" {
+    return none
+  }
+
+  if @owners(relatives) is some(owners) {
     term = try kinship.read_term(edit @cursor)
     is_named = @cursor.peek() == "," and @cursor.mention(1) is not none
     has_ended =
@@ -67,7 +74,9 @@ fn Reader.term_and_others(edit self, role: Role) -> (Term, List<Person>)? {
 
   // Nobody has more parents than "B and C" can list.
   may_have_commas = term.kinship is not :descendant(1) | :spouse
+  main_count = @context.current.main.size
   others = if role is :inner { @people(role, may_have_commas) } else { @objects(may_have_commas) }
+  @context.demote_after(main_count)
   (term, try others)
 }
 

@@ -185,3 +185,54 @@ test "what only sounds like a relation isn't one" {
   )
   expect read(text) == "" and not remarks(text).is_empty()
 }
+
+test "a pronoun is the one person that it can be" {
+  expect read("A was born in Leeds. She died in 1890.") == "A died in 1890"
+  expect read("A married her first cousin B.") == "B was the first cousin of A; A married B"
+  expect read("A married B, his cousin, in 1845.").starts_with("B was the cousin of A; A married B")
+  expect read("A was the son of B. He died in 1890.").ends_with("A died in 1890")
+  expect read("A was the daughter of B. He died in 1890.").ends_with("B died in 1890")
+  expect read("A died in 1890. B was her son.").ends_with("B was the son of A")
+  expect read("A was born in Leeds. B married her.") == "B married A"
+  expect read("A was 25 when he married B.") == "A married B; A was 25 at the wedding of A and B"
+  expect remarks("A left. She died.") == [:pronoun("she", 0)]
+}
+
+test "they are the latest couple" {
+  expect read("A married B. They had a son, C. Their daughter D died young.")
+    == "A married B; C was the son of A; C was the son of B; "
+      + "D was the daughter of A; D was the daughter of B"
+}
+
+test "a pronoun that could be someone else is nobody" {
+  text = each(
+    "A met B. She died in 1890.",
+    "A married Mary. She died in 1890.",
+    "A had a daughter. She died in 1890.",
+    "The vicar met A. He died in 1890.",
+    "A left.\n\nShe died in 1890.",
+    "A and B met C, D and E. They died in 1890.",
+    "A met B and her cousin C.",
+  )
+  expect read(text) == "" and remarks(text).any(remark => remark is :unclear_pronoun(_))
+}
+
+test "a tagged pronoun is never in doubt" {
+  expect read("A met B. [She #2] died in 1890.") == "B died in 1890"
+  expect read("A met B and [her #2] cousin C.") == "C was the cousin of B"
+}
+
+test "a name between commas isn't the subject" {
+  expect read("A, a friend of the vicar, B, died in 1850.") == ""
+  expect read("B left. A, his wife, and C stayed.") == ""
+}
+
+const vocabulary = [
+  "A", "B", "C", "was", "were", "born", "died", "married", "had", "buried", "moved", "a", "the",
+  "son", "sons", "father", "first cousin", "wife", "of", "to", "and", "when", "who", "he", "her",
+  "their", "they", "in 1850", "1850", "aged 5", "5", ",", ".", "'s", "(", ")", "-", "Leeds", "\n",
+]
+
+test "any jumble of the grammar's words can be read" (choices: List<u8>) {
+  _ = read(choices.map(choice => vocabulary[Int(choice) % vocabulary.size]).join(" "))
+}
