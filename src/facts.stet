@@ -18,6 +18,8 @@ pub type Fact =
   // The first person is this to the second.
   | related(Person, Kinship, Person)
   | sex(Person, Sex)
+  // No one sentence needs to say this: it's a parent who is known to be female, and her child.
+  | mother(Person, Person)
 
 // A fact, and the positions of the sentences that it rests on.
 pub data Clue { fact: Fact, sentences: List<Size> }
@@ -71,6 +73,8 @@ pub spec fn allows(fact: Fact, years: [Int]) -> Bool {
     :related(elder, :ancestor(generations), younger) => descends(years, elder, younger, generations)
     :related(younger, :descendant(generations), elder) =>
       descends(years, elder, younger, generations)
+    :mother(mother, child) =>
+      descends(years, mother, child, 1) and is_living(years, mother, :birth(child))
     :related(..) | :sex(..) => true
   }
 }
@@ -126,6 +130,10 @@ pub fn Fact.limits(self) -> List<Limit> {
       order = gap(:birth(elder), :birth(younger), generations)
       if generations == 1 { [order, gap(:birth(younger), :death(elder), -1)] } else { [order] }
     }
+    :mother(mother, child) => [
+      gap(:birth(mother), :birth(child), 1),
+      gap(:birth(child), :death(mother), 0),
+    ]
     :sex(..) => []
   }
 }
@@ -141,6 +149,7 @@ pub fn Fact.descent(self) -> Descent? {
   match self {
     :related(elder, :ancestor(generations), younger) => Descent { elder, younger, generations }
     :related(younger, :descendant(generations), elder) => Descent { elder, younger, generations }
+    :mother(elder, younger) => Descent { elder, younger, generations: 1 }
     else => none
   }
 }
@@ -150,7 +159,7 @@ pub fn Fact.people(self) -> List<Person> {
     :lived(person) | :buried(person, _) | :sex(person, _) => [person]
     :dated(event, _) => event.people()
     :aged(person, event, _) | :alive(person, event) => [person] + event.people()
-    :married(a, b, _) | :related(a, _, b) => [a, b]
+    :married(a, b, _) | :related(a, _, b) | :mother(a, b) => [a, b]
   }
 }
 

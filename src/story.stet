@@ -52,6 +52,7 @@ pub fn Story.describe(self, fact: Fact) -> Text {
     :married(a, b, _) => "{@title(a)} married {@title(b)}"
     :related(a, kinship, b) =>
       "{@title(a)} was the {kinship.describe(@sexes.get(a))} of {@title(b)}"
+    :mother(mother, child) => "{@title(mother)} was the mother of {@title(child)}"
     :sex(person, sex) => "{@title(person)} was {sex.name}"
   }
 }

@@ -30,7 +30,8 @@ spec fn chosen_allow(all: [Fact], chosen: [Size], years: [Int]) -> Bool {
   year_at(years, 0) == 0 and every at in chosen { at < all.size and allows(all[at], years) }
 }
 
-pub fn Timeline.of(slot_count: Size, all: [Fact]) -> Timeline {
+// `disputed` lists the facts that are already known to be in some other contradiction.
+pub fn Timeline.of(slot_count: Size, all: [Fact], disputed: [Size] = []) -> Timeline {
   require slot_count > 0
 
   // Every year that the facts allow is in its range. So is every year that they would allow
@@ -51,6 +52,7 @@ pub fn Timeline.of(slot_count: Size, all: [Fact]) -> Timeline {
 
   clashes = find_clashes(slot_count, all)
   var is_disputed = List.filled(all.size, false)
+  for at in disputed { is_disputed[at] = true }
   for clash in clashes {
     for at in clash.facts { is_disputed[at] = all[at] is not :lived(_) }
   }
