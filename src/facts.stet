@@ -153,19 +153,3 @@ pub fn Fact.descent(self) -> Descent? {
     else => none
   }
 }
-
-pub fn Fact.people(self) -> List<Person> {
-  match self {
-    :lived(person) | :buried(person, _) | :sex(person, _) => [person]
-    :dated(event, _) => event.people()
-    :aged(person, event, _) | :alive(person, event) => [person] + event.people()
-    :married(a, b, _) | :related(a, _, b) | :mother(a, b) => [a, b]
-  }
-}
-
-fn Event.people(self) -> List<Person> {
-  match self {
-    :birth(person) | :death(person) => [person]
-    :occasion(_) => []
-  }
-}

@@ -7,6 +7,7 @@ import ./limits { Range }
 import ./people { Person }
 import ./story { Story }
 import ./timeline { Clash, Timeline }
+import ./usual { Outlook, Surprise }
 
 pub table Severity | title: Str      | mark: Str {
   // The sentences can't all be true.
@@ -30,6 +31,7 @@ pub data Findings {
   // For each clue that's a phrase such as "her first cousin".
   verdicts: Map<Size, Verdict> = Map(),
   possible: List<Range> = [],
+  likely: List<Range> = [],
   // Contradictions come first.
   problems: List<Problem> = [],
   // Those who are in a contradiction.
@@ -51,11 +53,16 @@ pub fn Findings.of(text: Str) -> Findings {
   findings.check_years()
 
   findings.problems.sort_by(problem => (Int(problem.severity), problem.sentences.last() else 0))
-  for at in findings.disputed_clues() { findings.disputed.extend(findings.clues[at].fact.people()) }
+  for at in findings.disputed_clues() {
+    findings.disputed.extend(findings.story.people_in(findings.clues[at].fact))
+  }
+
   findings
 }
 
 pub fn Findings.years(self, event: Event) -> Range { @possible[event.slot()] }
+
+pub fn Findings.likely_years(self, event: Event) -> Range { @likely[event.slot()] }
 
 pub fn Findings.count(self, severity: Severity) -> Int {
   @problems.count(it => it.severity == severity)
@@ -127,7 +134,22 @@ fn Findings.check_years(edit self) {
     if not clash.facts.any(at => loop_closers.has(at)) { @report_clash(clash, all) }
   }
 
-  @possible = found.possible
+  outlook = Outlook.of(slot_count, all, found.is_disputed)
+  for surprise in outlook.surprises { @report_surprise(surprise, all) }
+  (@possible, @likely) = (found.possible, outlook.likely)
+}
+
+fn Findings.report_surprise(edit self, surprise: Surprise, all: [Fact]) {
+  oddities = surprise.broken.map(it => {
+    who = @title(it.person)
+    is_distant = all[it.fact].descent() is some(descent) and descent.generations > 1
+    subject = if is_distant { "{who} or a descendant" } else { who }
+    "{subject} would have been {it.assumption.otherwise} the age of {it.assumption.age}"
+  })
+
+  mothers = surprise.broken.filter(it => it.assumption is :old_mother)
+  sexes = mothers.filter_map(it => @female_clue(all[it.fact]))
+  @report(:doubt, oddities.join(", or "), surprise.facts + sexes)
 }
 
 // A mother is alive when her child is born, which a father needn't be.
@@ -141,7 +163,7 @@ fn Findings.report_clash(edit self, clash: Clash, all: [Fact]) {
   // Being a mother makes a year's difference, so in a close case the words that say so are a cause.
   sexes = clash.facts.filter_map(at => @female_clue(all[at]))
   causes = if clash.excess <= sexes.size { clash.facts + sexes } else { clash.facts }
-  who = @list_people(clash.facts.sorted().flat_map(at => all[at].people()))
+  who = @list_people(clash.facts.sorted().flat_map(at => @story.people_in(all[at])))
   @report(
     :contradiction,
     "The dates of {who} are out by {clash.excess.with_noun("year", "years")}",
@@ -156,7 +178,7 @@ fn Findings.female_clue(self, fact: Fact) -> Size? {
 
 fn Findings.list_people(self, people: [Person]) -> Text {
   match Set.of(people).keys()[..] {
-    [] => "one event"
+    [] => "an event"
     [a] => @title(a)
     [a, b] => "{@title(a)} and {@title(b)}"
     [a, b, ..] => "{@title(a)}, {@title(b)} and others"

@@ -27,7 +27,7 @@ test "a clash of years is shown with just its sentences" {
   expect problems("A died in 1840. B was born in 1850. B was the son of A.")
     == ["! The dates of A and B are out by 9 years [0, 1, 2]"]
   expect problems("A married B in 1845. B married A in 1846.")
-    == ["! The dates of one event are out by 1 year [0, 1]"]
+    == ["! The dates of A and B are out by 1 year [0, 1]"]
 }
 
 test "a father may die the year before a birth, and a mother may not" {
@@ -53,4 +53,23 @@ test "a contradiction takes no side, and leaves other people's years alone" {
   story = "A was born in 1790. A was born in 1820. A died in 1890. B was born in 1800."
   expect born(story, 1) == "1890 or earlier" and born(story, 2) == "1800"
   expect Findings.of(tagged(story)).disputed == Set.of([0])
+}
+
+test "what's unusual is a doubt, and leaves the possible years alone" {
+  young = "A was born in 1820. B was born to A in 1825."
+  expect problems(young) == ["? A would have been a parent before the age of 13 [0, 1]"]
+  expect born(young, 2) == "1825"
+  expect problems("A was born in 1760. A was the father of B. B was born in 1830.") == []
+  expect problems("A was born in 1760. A was the mother of B. B was born in 1830.")
+    == ["? A would have been a mother after the age of 55 [0, 1, 2]"]
+  expect problems("A was born in 1750. A emigrated in 1870.")
+    == ["? A would have been alive after the age of 110 [0, 1]"]
+  expect problems("A married B in 1830. B was 30 in 1851.")
+    == ["? B would have been married before the age of 14 [0, 1]"]
+}
+
+test "what's usual gives the likely years" {
+  findings = Findings.of(tagged("A was the mother of B. B was born in 1850."))
+  expect findings.years(:birth(0)).describe() == "1849 or earlier"
+  expect findings.likely_years(:birth(0)).describe() == "1794–1837"
 }

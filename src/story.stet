@@ -70,3 +70,24 @@ fn Story.describe_event(self, event: Event) -> Text {
 }
 
 pub fn Story.title(self, person: Person) -> Text { @cast.title(person) }
+
+// Returns the people that a fact is about.
+pub fn Story.people_in(self, fact: Fact) -> List<Person> {
+  match fact {
+    :lived(person) | :buried(person, _) | :sex(person, _) => [person]
+    :dated(event, _) => @people_at(event)
+    :aged(person, event, _) | :alive(person, event) => [person] + @people_at(event)
+    :married(a, b, _) | :related(a, _, b) | :mother(a, b) => [a, b]
+  }
+}
+
+fn Story.people_at(self, event: Event) -> List<Person> {
+  match event {
+    :birth(person) | :death(person) => [person]
+    :occasion(number) => match @occasions[number] {
+      :wedding(a, b) => [a, b]
+      :burial(person) => [person]
+      :other => []
+    }
+  }
+}
