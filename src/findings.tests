@@ -73,3 +73,7 @@ test "what's usual gives the likely years" {
   expect findings.years(:birth(0)).describe() == "1849 or earlier"
   expect findings.likely_years(:birth(0)).describe() == "1794–1837"
 }
+
+test "a father who is tagged as his own son isn't passed over" {
+  expect problems("A was 25 when A was born.") == ["! The dates of A are out by 25 years [0]"]
+}

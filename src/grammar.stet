@@ -219,8 +219,10 @@ fn Reader.is_at_untagged_name(self) -> Bool {
 }
 
 fn Reader.drop_ages(edit self) {
-  for (_, age) in replace(edit @ages, []) { @remarks.push(:unused("the age {age.describe()}")) }
+  for (_, age) in replace(edit @ages, []) { @drop_age(age) }
 }
+
+fn Reader.drop_age(edit self, age: Age) { @remarks.push(:unused("the age {age.describe()}")) }
 
 fn Reader.add_scene(edit self, take scene: Scene, is_same_time: Bool) {
   if is_same_time and (scene.is_only_age or @scene.is_only_age) {
@@ -251,13 +253,8 @@ fn Reader.close_scene(edit self) {
   }
 
   for (person, age) in scene.ages {
-    // "Ann, aged 30, was born in Leeds" quotes a record. And people who were "born in the 1820s"
-    // weren't all born while someone was one age.
-    if scene.events is [event] and event != :birth(person) {
-      @state(:aged(person, event, age))
-    } else {
-      @remarks.push(:unused("the age {age.describe()}"))
-    }
+    // People who were "born in the 1820s" weren't all born while someone was one age.
+    if scene.events is [event] { @state(:aged(person, event, age)) } else { @drop_age(age) }
   }
 
   for person in scene.present {

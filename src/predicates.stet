@@ -127,6 +127,12 @@ fn Reader.birth(edit self, subjects: [Person], edit scene: Scene) {
   main_count = @context.current.main.size
   parents = @details(subjects, edit scene)
   @context.demote_after(main_count)
+
+  // "Ann, aged 30, was born in Leeds" quotes a record.
+  for (person, age) in replace(edit scene.ages, []) {
+    if subjects.has(person) { @drop_age(age) } else { scene.ages.push((person, age)) }
+  }
+
   @relate(parents, Term { kinship: :ancestor(1), sex: none }, subjects)
 
   // This is the end of "was born in 1850, the son of B".

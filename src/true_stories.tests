@@ -1,0 +1,122 @@
+// Makes up a family whose every date is known, and writes true sentences about it. Nothing here
+// uses the program's idea of what a sentence means.
+import random
+import ./findings { Findings }
+
+// Days are counted from year 0, with 365 in every year.
+data Life { born: Int, died: Int, is_female: Bool, mother: Size? = none, father: Size? = none }
+
+fn year(day: Int) -> Int { day / 365 }
+
+fn age(life: Life, day: Int) -> Int { (day - life.born) / 365 }
+
+// Many lives are extreme, with parents who are hardly older than their child, or long gone.
+fn invent_lives(edit rng: random.Rng) -> List<Life> {
+  var lives = List<Life>(), day = 1700 * 365
+  for _ in 0..9 {
+    day += rng.below(25 * 365)
+    var life = Life { born: day, died: day + rng.below(125 * 365), is_female: rng.below(2) == 0 }
+    for at, elder in lives {
+      if age(elder, day) < 1 or rng.below(3) == 0 { continue }
+      if elder.is_female and elder.died >= day { life.mother = at }
+      if not elder.is_female and elder.died >= day - 300 { life.father = at }
+    }
+
+    lives.push(life)
+  }
+
+  lives
+}
+
+// Everyone has the same name.
+fn tag(person: Size) -> Text { "[John Hale #{person}]" }
+
+fn date_words(edit rng: random.Rng, day: Int) -> Text {
+  match rng.below(7) {
+    0 => "about {year(day) + rng.below(11) - 5}"
+    1 => "before {year(day) + 1 + rng.below(3)}"
+    2 => "after {year(day) - 1 - rng.below(3)}"
+    3 => "between {year(day) - rng.below(3)} and {year(day) + rng.below(3)}"
+    4 => "in the {year(day) / 10 * 10}s"
+    else => "in {year(day)}"
+  }
+}
+
+fn parents_of(life: Life) -> List<Size> { [life.mother, life.father].filter_map(it => it) }
+
+fn are_siblings(lives: [Life], a: Size, b: Size) -> Bool {
+  a != b and parents_of(lives[a]).any(parent => parents_of(lives[b]).has(parent))
+}
+
+fn true_sentence(edit rng: random.Rng, lives: [Life], tags_pronouns: Bool) -> Text? {
+  (a, b) = (rng.below(lives.size), rng.below(lives.size))
+  (life, other) = (lives[a], lives[b])
+  day = life.born + rng.below(life.died - life.born + 1)
+  pronouns = if life.is_female { ["she", "her"] } else { ["he", "his"] }
+  written = pronouns.map(word => if tags_pronouns { "[{word} #{a}]" } else { Text(word) })
+  (he, his) = (written[0], written[1])
+  match rng.below(11) {
+    0 => "{tag(a)} was born {date_words(edit rng, life.born)}."
+    1 => "{tag(a)} died {date_words(edit rng, life.died)}, aged {age(life, life.died)}."
+    2 => "In the {year(day)} census, {tag(a)} was {age(life, day)}."
+    3 => "{tag(a)} was the {if life.is_female { "daughter" } else { "son" }} of {tag(try life.father)}."
+    4 => "{tag(try life.mother)} gave birth to {tag(a)} {date_words(edit rng, life.born)}."
+    5 if life.born <= other.born <= life.died =>
+      "{tag(a)} was {age(life, other.born)} when {tag(b)} was born."
+    6 => "{tag(a)} was buried {date_words(edit rng, life.died + rng.below(400))}."
+    7 if a < b and other.born <= min(life.died, other.died) => {
+      wedding = (other.born + min(life.died, other.died)) / 2
+      "{tag(a)} was {age(life, wedding)} when {he} married {tag(b)} {date_words(edit rng, wedding)}."
+    }
+    8 if are_siblings(lives, a, b) => "{tag(a)} and {tag(b)} were siblings."
+    9
+      if a != b
+        and parents_of(life).any(x => parents_of(other).any(y => are_siblings(lives, x, y))) =>
+          "{tag(a)} wrote to {his} first cousin {tag(b)}."
+    10 => "{tag(a)} was a grandchild of {tag(try lives[try life.father].mother)}."
+    else => none
+  }
+}
+
+fn true_sentences(edit rng: random.Rng, lives: [Life], tags_pronouns: Bool = false) -> List<Text> {
+  var sentences = List<Text>()
+  for _ in 0..rng.below(120) {
+    if true_sentence(edit rng, lives, tags_pronouns) is some(sentence) { sentences.push(sentence) }
+  }
+
+  sentences
+}
+
+test "a true story has no contradiction, and its ranges include the true years" (seed: u64) {
+  var rng = random.new(seed)
+  lives = invent_lives(edit rng)
+  found = Findings.of(true_sentences(edit rng, lives).join(" "))
+  unread = found.story.sentences.filter(sentence => sentence.facts.is_empty())
+  expect unread.map(sentence => Text(found.story.text[sentence.start..sentence.end])) == []
+  expect found.count(:contradiction) == 0
+  for person, number in found.story.cast.numbers {
+    (born, died) = (found.years(:birth(person)), found.years(:death(person)))
+    expect (born.first else 0) <= year(lives[number].born) <= (born.last else 9999)
+    expect (died.first else 0) <= year(lives[number].died) <= (died.last else 9999)
+  }
+}
+
+test "a contradiction's sentences contradict each other by themselves" (seed: u64) {
+  var rng = random.new(seed)
+
+  // Two families are told under the same tags, as if every pair of namesakes had been confused.
+  // Pronouns are tagged, since a bare one is read in the light of other sentences.
+  var sentences = List<Text>()
+  for _ in 0..2 {
+    lives = invent_lives(edit rng)
+    sentences += true_sentences(edit rng, lives, tags_pronouns: true).first_items(20)
+  }
+
+  rng.shuffle(edit sentences)
+  for problem in Findings.of(sentences.join("\n\n")).problems {
+    alone = Findings.of(problem.sentences.map(at => sentences[at]).join("\n\n"))
+    if problem.severity is :contradiction and alone.count(:contradiction) == 0 {
+      panic("{problem.headline}, but not from: {alone.story.text}")
+    }
+  }
+}
