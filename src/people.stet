@@ -75,6 +75,16 @@ pub fn Cast.name(self, person: Person) -> Str {
 // Namesakes are common, so a name is never shown without its number.
 pub fn Cast.title(self, person: Person) -> Text { "{@name(person)} #{@numbers[person]}" }
 
+// Returns the label for a tag that's given to this person. Words such as "John" or "he" that suit
+// them too are kept.
+pub fn Cast.label_for(self, person: Person, label: Str) -> Text {
+  name = @name(person)
+  suits = not is_name(label)
+    or @labels[person].has(label)
+    or label.words().all(word => name.words().has(word))
+  if suits { label } else { name }
+}
+
 pub table pronoun_sex(word: Str) -> Sex? {
   "he" or "him" or "his" => :male
   "she" or "her"         => :female

@@ -91,3 +91,12 @@ fn Story.people_at(self, event: Event) -> List<Person> {
     }
   }
 }
+
+// Returns the position of a sentence's first mention, and the one after its last.
+pub fn Story.mentions_in(self, sentence: Size) -> (Size, Size) {
+  Sentence { start, end, .. } = @sentences[sentence]
+  (
+    @cast.mentions.partition_point(it => it.tag.start < start),
+    @cast.mentions.partition_point(it => it.tag.start < end),
+  )
+}
