@@ -130,6 +130,17 @@ pub fn Kinship.by_blood(mine: Size, theirs: Size) -> Kinship {
   }
 }
 
+// Returns what the second person is to the first.
+pub fn Kinship.reversed(self) -> Kinship {
+  match self {
+    :ancestor(generations) => :descendant(generations)
+    :descendant(generations) => :ancestor(generations)
+    :aunt(generations) => :niece(generations)
+    :niece(generations) => :aunt(generations)
+    :spouse | :sibling | :half_sibling | :cousin(..) | :any_cousin => self
+  }
+}
+
 pub fn Kinship.describe(self, sex: Sex?) -> Text {
   match self {
     :spouse => Noun.spouse.word(sex)
