@@ -3,16 +3,19 @@ import extra/tui { Editor }
 import ./findings { Findings }
 import ./page { Page }
 import ./people { Mention }
+import ./storage
 
 pub type App {
+  pub readonly name: Text,
+  pub saving: storage.Status = :saved,
   pub readonly editor: Editor,
   // These are always of the editor's text. They're frozen because each key copies the state.
   pub readonly findings: Frozen<Findings>,
   pub page: Page = Page.new(),
 }
 
-pub fn App.new(text: Str) -> App {
-  App { editor: Editor.with_text(text, []), findings: Frozen.of(Findings.of(text)) }
+pub fn App.new(name: Str, text: Str) -> App {
+  App { name, editor: Editor.with_text(text, []), findings: Frozen.of(Findings.of(text)) }
 }
 
 pub fn App.text(self) -> Str { @findings.story.text }

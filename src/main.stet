@@ -1,4 +1,4 @@
-// kinfolk
+// kinfolk STORY
 //
 // An editor for a family history, which builds the tree from its sentences.
 import cli
@@ -7,37 +7,66 @@ import screen_io { ScreenIo }
 import terminal
 import extra/term_ui as ui
 import ./app { App }
+import ./storage { StoryFile }
 import ./view
 
-// Edits a family history.
-data Options is cli.Cli {}
+// Edits the family history in STORY, a text file that's saved as you type.
+data Options { story: cli.File }
+
+Options is cli.Cli { story as "STORY" }
 
 // How long the program has to finish after a signal such as SIGTERM.
 const time_to_stop = 5s
+const save_interval = 1s
+
+type State { app: App, file: StoryFile }
+
+fn save(path: Path, edit state: State) {
+  state.app.saving = state.file.save(path, state.app.text())
+}
 
 // Takes over the terminal, runs the view until it ends, and then puts the terminal back.
-fn run_on_screen(edit app: App) -> ui.Ending {
-  (ending, received) = terminal.full_screen(time_to_stop, screen => with ScreenIo = screen.io() {
-    ui.run(edit app, (edit draft, edit provider) => with ui.View = edit provider {
-      view.show(edit draft)
+fn run_on_screen(path: Path, edit state: State) {
+  (_, received) = terminal.full_screen(time_to_stop, screen => with ScreenIo = screen.io() {
+    ui.run(edit state, (edit draft, edit provider) => with ui.View = edit provider {
+      view.show(edit draft.app)
+      if ui.every("save", save_interval) or ui.is_pressed(:char('s'), mods: :ctrl) {
+        save(path, edit draft)
+      }
     })
   })
 
   // If a signal stopped the program, it exits by that signal once main has returned.
   if received is some(signal) { Signals.exit_with_signal(signal) }
-  ending
+}
+
+fn file_name(path: Path) -> Text {
+  whole = path.display()
+  (before, after) = whole.cut_last('/')
+  after else before
 }
 
 fn main() -> u8 {
-  _ = cli.read<Options>("kinfolk") catch e { return cli.report(e) }
-  var app = App.new("")
-  ending = run_on_screen(edit app) catch e {
-    return io.report(1, "kinfolk: can't use the terminal: {e}")
+  options = cli.read<Options>("kinfolk") catch e { return cli.report(e) }
+  path = options.story.path()
+  file = StoryFile.open(path, file_name(path)) catch e {
+    return io.report(1, "kinfolk: can't read the story: {e}")
   }
 
-  // Save the user's work however it ended, but act on what they chose only after a quit.
-  match ending {
-    :quit => 0
-    :interrupted => 130  // as a shell reports Ctrl-C
+  var state = State { app: App.new(file.name, file.text()), file }, exit_code: u8 = 0
+  run_on_screen(path, edit state) catch e {
+    exit_code = io.report(1, "kinfolk: can't use the terminal: {e}")
+  }
+
+  // The story is saved however the editor ended.
+  save(path, edit state)
+  match state.app.saving {
+    :saved => exit_code
+    :in_spare(name, reason) =>
+      io.report(1, "kinfolk: the story was saved as {name} instead: {reason}")
+    :unsaved(reason) => {
+      Console.print(state.app.text())
+      io.report(1, "kinfolk: the story couldn't be saved, so it's printed above: {reason}")
+    }
   }
 }

@@ -1,29 +1,49 @@
 // These tests run the real main on a fake terminal. Time is simulated, so waiting takes no time.
 import sockets { FakeSignals }
-import system { FakeEnv, FakeLog, FakeStdin, FakeStdout }
+import system { FakeDisk, FakeEnv, FakeLog, FakeStdin, FakeStdout }
 import unix { FakeTerminal }
 
-with Env = FakeEnv.new(),
+with Env = FakeEnv { vars: Map(), arguments: ["hale.txt"] },
+  Fs, Disk, FileInfo, FileControl = FakeDisk.new(),
   Log = FakeLog.new(),
   Signals = FakeSignals.new(),
   Stdin = FakeStdin { input: [], stays_open: true },
   Stdout, Console = FakeStdout.new(),
   Terminal = FakeTerminal.new()
 
-test "Ctrl-Q quits, and the terminal is put back" {
+const quit = "\x11"
+
+test "Ctrl-Q or Ctrl-C saves and quits, and the terminal is put back" {
   // If the key were lost, the program would rightly keep running.
   run_as_written()
-  Stdin.after(1s, "Hale")
-  Stdin.after(2s, "\x11")
+  io.save("hale.txt", "One.\r\n")
+  Stdin.after(1s, "Two.{each(quit, "\x03")}")
   expect main() == 0 and Terminal.mode is :normal
-  expect Stdout.out.contains("Story")
+  expect io.read_text("hale.txt") == "One.\r\nTwo."
 }
 
-test "the terminal is put back after SIGTERM" {
+test "the story is saved and the terminal is put back after SIGTERM" {
   run_as_written()  // If the signal were lost, the program would rightly keep running.
-  Signals.after(1s, :term)
+  Stdin.after(100ms, "One.")
+  Signals.after(200ms, :term)
   _ = main()
   expect Terminal.mode is :normal and Signals.exit_signal == :term
+  expect io.read_text("hale.txt") == "One."
+}
+
+test "a story that can't be saved anywhere is printed" {
+  run_as_written()
+  Fs.free_bytes = 0
+  Stdin.after(100ms, "One.")
+  Stdin.after(3s, quit)
+  expect main() == 1
+  expect Stdout.out.contains("NOT SAVED") and Stdout.out.ends_with("One.\n")
+}
+
+test "a file that isn't text is left alone" {
+  run_as_written()
+  Fs.files["hale.txt"] = [0xff]
+  expect main() == 1 and Fs.files["hale.txt"] == [0xff]
 }
 
 test "it says so if there's no terminal" {

@@ -8,7 +8,8 @@ const muted = Style { dim: true }
 
 // This runs again after every key or timer, so it changes the story only inside a handler.
 pub fn show(edit app: App) {
-  ui.panel("Story", height: :fill, () => story_page(edit app))
+  ui.panel(copy app.name, height: :fill, () => story_page(edit app))
+  save_warning(app)
   ui.label("^Q quit", style: muted)
   ui.intercept_keys(event => {
     if event is :key(:char('q' | 'c'), :ctrl) {
@@ -18,6 +19,15 @@ pub fn show(edit app: App) {
 
     app.write(event)
   })
+}
+
+fn save_warning(app: App) {
+  style = Style { color: :red, bold: true }
+  match app.saving {
+    :saved => {}
+    :in_spare(name, reason) => ui.text("Saving to {name} instead: {reason}", style: style)
+    :unsaved(reason) => ui.text("NOT SAVED: {reason}", style: style)
+  }
 }
 
 fn story_page(edit app: App) {

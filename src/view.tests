@@ -3,7 +3,7 @@
 type Desk { app: App, session: ui.Session }
 
 fn Desk.new(text: Str, size: (Int, Int) = (100, 30)) -> Desk {
-  Desk { app: App.new(text), session: ui.Session.new(size) }
+  Desk { app: App.new("hale.txt", text), session: ui.Session.new(size) }
 }
 
 // Types the keys, and returns the screen.

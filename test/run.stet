@@ -25,11 +25,10 @@ fn main() {
     input_permit: exec.any_input(),
   }
 
-  // To pass arguments, write "{program} ARG" in place of `program`.
-  :started(child) = exec.start(program, options) else panic("it didn't start")
+  :started(child) = exec.start("{program} hale.txt", options) else panic("it didn't start")
   terminal = Exec.stream(child, :input) else panic("it has no terminal")
   var screen = tui.Pane.new(80, 24, 0)
-  wait_for(terminal, edit screen, "Story")
+  wait_for(terminal, edit screen, "hale.txt")
   terminal.add("Hale".bytes)
   wait_for(terminal, edit screen, "Hale")
   terminal.add("\x11".bytes)

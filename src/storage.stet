@@ -1,0 +1,69 @@
+// Keeps the story in its file, which is plain text. If that can't be saved, or someone else has
+// changed it, the story goes to a spare file in the working folder, so that neither version is
+// lost.
+import io
+
+pub type Status = saved | in_spare(name: Text, reason: Text) | unsaved(reason: Text)
+
+pub type StoryFile {
+  // The file's name without its folder.
+  pub readonly name: Text,
+  on_disk: Text,
+  // A save that reports a failure may still have happened, so the file may hold this instead.
+  attempted: Text? = none,
+  spare: Text? = none,
+}
+
+type ChangedElsewhere {}
+
+// A file that doesn't exist yet is an empty story.
+pub fn StoryFile.open(path: Path, name: Str) -> StoryFile {
+  bytes = io.read(path) catch io.Error { reason: :missing, .. } { [] }
+  StoryFile { name, on_disk: bytes.into_text() else fail io.error(path, :not_utf8) }
+}
+
+pub fn StoryFile.text(self) -> Str { @on_disk }
+
+pub fn StoryFile.save(edit self, path: Path, text: Str) -> Status {
+  if text == @on_disk and @attempted is none { return :saved }
+  @replace(path, text) catch e {
+    reason: Text = match e {
+      ChangedElsewhere(_) => "something else has changed {@name}"
+      io.Error(problem) => "{problem.unquoted()}"
+    }
+
+    spare = @save_spare(text) catch _ { return :unsaved(reason) }
+    return :in_spare(spare, reason)
+  }
+
+  :saved
+}
+
+fn StoryFile.replace(edit self, path: Path, text: Str) {
+  io.update(path, wait: 1s, found => {
+    if found is some(bytes) {
+      if @attempted is some(tried) and tried.bytes == bytes { @on_disk = tried }
+      if bytes != @on_disk.bytes { fail ChangedElsewhere {} }
+    }
+
+    @attempted = text
+    copy text.bytes
+  })
+
+  (@on_disk, @attempted) = (text, none)
+}
+
+// Each session has a spare file of its own, and never replaces an earlier one.
+fn StoryFile.save_spare(edit self, text: Str) -> Text {
+  if @spare is some(name) {
+    io.save("./{name}", text)
+    return name
+  }
+
+  var number = 1
+  while io.exists("./{@name}.spare{number}") { number += 1 }
+  name = "{@name}.spare{number}"
+  io.save_new("./{name}", text)
+  @spare = name
+  name
+}
