@@ -3,7 +3,11 @@ import extra/tui { Editor }
 import ./findings { Findings }
 import ./page { Page }
 import ./people { Mention }
+import ./picker { Picker }
 import ./storage
+import ./tags
+
+pub type Mode = writing | picking(Picker)
 
 pub type App {
   pub readonly name: Text,
@@ -12,6 +16,12 @@ pub type App {
   // These are always of the editor's text. They're frozen because each key copies the state.
   pub readonly findings: Frozen<Findings>,
   pub page: Page = Page.new(),
+  pub mode: Mode = :writing,
+  // A message that lasts until the next key.
+  pub notice: Text = "",
+  // A number isn't given out again in this session even when its tags are gone, since an undo or a
+  // paste could bring them back.
+  highest_number: Int = 0,
 }
 
 pub fn App.new(name: Str, text: Str) -> App {
@@ -40,6 +50,9 @@ pub fn App.write(edit self, event: tui.Event) -> Bool {
     :key(:home, _) => @move_to(@page.row_at(@text(), @caret()).start)
     :key(:end, _) => @move_to(@page.row_at(@text(), @caret()).offset_at(@text(), Int.max_value()))
     :key(:enter, _) | :key(:char('j'), :ctrl) => @replace(@caret(), @caret(), "\n")
+    :key(:char('@'), :plain) =>
+      @pick(@mention_at_caret()?.tag is some(tag) and tag.start < @caret() < tag.end)
+    :key(:char('t'), :ctrl) => @pick(is_retagging: true)
     :key(:char('z'), :ctrl) => _ = @editor.undo()
     :key(:char('r'), :ctrl) => _ = @editor.redo()
     // Rubbing out a tag digit by digit could leave another person's number.
@@ -52,6 +65,52 @@ pub fn App.write(edit self, event: tui.Event) -> Bool {
   true
 }
 
+fn App.pick(edit self, is_retagging: Bool) {
+  replaces = if is_retagging { @mention_at_caret()?.tag } else { none }
+  @mode = :picking(Picker.new(@findings.value, @caret(), replaces))
+}
+
+// Handles a key while the picker is open.
+pub fn App.choose(edit self, take picker: Picker, event: tui.Event) {
+  var query = copy picker.query
+  match event {
+    :key(:escape, _) => return @close_picker(picker)
+    :key(:backspace, _) => if query.pop() is none {
+      return @close_picker(picker, keeps_text: false)
+    }
+    :key(:char(char), :plain) => query.push_char(char)
+    :paste(text) => query.add(text.words().list().join(" "))
+    :key(:up, _) => picker.move(is_down: false)
+    :key(:down | :tab, _) => picker.move(is_down: true)
+    :key(:enter, _) => if @picked_tag(picker) is some(tag) {
+      @mode = :writing
+      return @put_tag(picker.replaces?.start else @caret(), picker.replaces?.end else @caret(), tag)
+    }
+    else => {}
+  }
+
+  if query != picker.query { picker.search(@findings.value, @caret(), query) }
+  @mode = :picking(picker)
+}
+
+pub fn App.picked_tag(self, picker: Picker) -> Text? {
+  picker.tag(@findings.story.cast, @highest_number)
+}
+
+// What was typed for a new tag is kept as plain text, so an @ can be written too.
+fn App.close_picker(edit self, picker: Picker, keeps_text: Bool = true) {
+  @mode = :writing
+  if keeps_text and picker.replaces is none { @replace(@caret(), @caret(), "@{picker.query}") }
+}
+
+fn App.put_tag(edit self, start: Size, end: Size, tag: Str) {
+  if tags.at(tag, 0) is none {
+    @notice = "That can't be a tag: its number would be too long."
+  } else {
+    @replace(start, end, tag)
+  }
+}
+
 // Makes a change that's one step to undo.
 fn App.replace(edit self, start: Size, end: Size, text: Str) {
   @editor.end_undo_step()
@@ -62,7 +121,9 @@ fn App.replace(edit self, start: Size, end: Size, text: Str) {
 
 fn App.reread(edit self) {
   text = @editor.text()
-  if text != @text() { @findings = Frozen.of(Findings.of(text)) }
+  if text == @text() { return }
+  @highest_number = max(@highest_number, @findings.story.cast.numbers.max() else 0)
+  @findings = Frozen.of(Findings.of(text))
 }
 
 // Returns the tag that the caret is in, or touches.

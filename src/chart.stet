@@ -212,3 +212,22 @@ pub fn describe_years(findings: Findings, event: facts.Event) -> Text {
     "{possible.describe()} (likely {likely.describe()})"
   }
 }
+
+// Returns what tells a person from their namesakes.
+pub fn summary(findings: Findings, person: Person) -> Text {
+  member = findings.family.members[person]
+  cast = findings.story.cast
+  var parts: List<Text> = [birth_note(findings, person)]
+  if member.parents.first() is some(parent) {
+    parts.push(
+      "{Kinship.descendant(1).describe(findings.family.sex(person))} of {cast.name(parent.person)}"
+    )
+  }
+
+  if member.spouses.first() is some(spouse) { parts.push("m. {cast.name(spouse.person)}") }
+  if member.children.first() is some(child) {
+    parts.push("{Kinship.ancestor(1).describe(findings.family.sex(person))} of {cast.name(child)}")
+  }
+
+  parts.filter(part => not part.is_empty()).join(", ")
+}

@@ -1,8 +1,10 @@
 // What the screen shows, and what each key does.
 import extra/term_ui as ui
 import extra/tui { Style, StyledRange }
-import ./app { App }
+import ./app { App, Mode }
+import ./chart
 import ./page
+import ./picker { Picker }
 
 const muted = Style { dim: true }
 
@@ -10,15 +12,64 @@ const muted = Style { dim: true }
 pub fn show(edit app: App) {
   ui.panel(copy app.name, height: :fill, () => story_page(edit app))
   save_warning(app)
-  ui.label("^Q quit", style: muted)
-  ui.intercept_keys(event => {
-    if event is :key(:char('q' | 'c'), :ctrl) {
-      ui.quit()
-      return true
+  status_line(app)
+  if app.mode is :picking(picker) { picker_dialog(app, picker) }
+  ui.intercept_keys(event => handle_key(edit app, event))
+}
+
+// Returns false for a key that's left for main, or for a list that scrolls.
+fn handle_key(edit app: App, event: tui.Event) -> Bool {
+  app.notice.clear()
+  match (event, copy app.mode) {
+    (:key(:char('q' | 'c'), :ctrl), _) => ui.quit()
+    (_, :picking(picker)) => app.choose(picker, event)
+    (_, :writing) => return app.write(event)
+  }
+
+  true
+}
+
+fn status_line(app: App) {
+  if not app.notice.is_empty() { return ui.text(app.notice, style: Style { bold: true }) }
+  ui.label(key_help(app.mode), style: muted)
+}
+
+fn key_help(mode: Mode) -> Str {
+  match mode {
+    :writing => "@ tag  ^T retag  ^Z undo  ^Q quit"
+    :picking(_) => "↑↓ choose  Enter tag  Esc close"
+  }
+}
+
+const picker_rows = 8
+
+fn picker_dialog(app: App, picker: Picker) {
+  findings = app.findings.value
+  ui.dialog("picker", "Who is this?", width: :fixed(72), () => {
+    ui.label("@{picker.query}▏", style: Style { bold: true })
+    first = max((picker.selected else 0) + 1 - picker_rows, 0)
+    for at, choice in picker.choices[first..].first_items(picker_rows) {
+      line = match choice {
+        :existing(person) => "{findings.title(person)}  {chart.summary(findings, person)}"
+        :someone_new => "Someone new, called {picker.query.trim()}"
+      }
+
+      ui.label(line, style: Style { reverse: picker.selected == first + at })
     }
 
-    app.write(event)
+    hidden = picker.choices.size - first - picker_rows
+    if hidden > 0 { ui.label("and {hidden} more", style: muted) }
+    ui.label(picker_hint(app, picker), style: muted)
   })
+}
+
+fn picker_hint(app: App, picker: Picker) -> Text {
+  if app.picked_tag(picker) is some(tag) { return "Enter writes {tag}" }
+  match picker.choices.last() {
+    some(:someone_new) => "Press ↓ for someone in the story, or ↑ for someone new."
+    some(:existing(_)) => "Press ↓ to choose, or type a name."
+    none => "Type a name."
+  }
 }
 
 fn save_warning(app: App) {
@@ -46,11 +97,13 @@ fn story_page(edit app: App) {
       }
 
       caret_row = page.row_of(rows, caret)
-      frame.cursor = (min(rows[caret_row].column_of(text, caret), columns - 1), caret_row)
+      if app.mode is :writing {
+        frame.cursor = (min(rows[caret_row].column_of(text, caret), columns - 1), caret_row)
+      }
     })
 
     ui.on_event(event => {
-      :mouse(mouse) = event else return false
+      (:mouse(mouse), :writing) = (event, app.mode) else return false
       match mouse.act {
         :press(:left) => if rows.get(mouse.row) is some(row) {
           app.move_to(row.offset_at(app.text(), mouse.column))

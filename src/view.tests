@@ -38,3 +38,44 @@ test "a click places the caret" {
   _ = desk.press("\x1b[<0;6;{row + 1}M+")
   expect desk.app.text() == "one +two"
 }
+
+const down = "\x1b[B"
+const left = "\x1b[D"
+
+test "a name that nobody has becomes someone new" {
+  var desk = Desk.new("")
+  _ = desk.press("@John Hale\r married @Zoë\r.")
+  expect desk.app.text() == "[John Hale #1] married [Zoë #2]."
+}
+
+test "a name that someone has is never taken for them without a choice" {
+  var desk = Desk.new("[John Hale #1] was born in 1790. ")
+  expect desk.press("@John Hale\r").contains("John Hale #1  b. 1790")
+  expect desk.app.mode is :picking(_)
+  _ = desk.press("{up}\r @jo{down}{down}\r @John{down}\r @he{down}\r @#2{down}\r")
+  expect desk.app.text()
+    .ends_with(". [John Hale #2] [John Hale #1] [John #1] [he #1] [John Hale #2]")
+}
+
+test "a number isn't given out again after its tag is removed" {
+  var desk = Desk.new("[Ann #1]")
+  _ = desk.press("\x7f@Ann\r")
+  expect desk.app.text() == "[Ann #2]"
+}
+
+test "a tag can be given to someone else" {
+  var desk = Desk.new("[John #1] and [John #1]")
+  _ = desk.press(each("\x14", "{left}@") + "{up}\r")
+  expect desk.app.text() == "[John #1] and [John #2]"
+}
+
+test "closing the picker keeps what was typed" {
+  var desk = Desk.new("")
+  _ = desk.press("ann@example\x1b")
+  expect desk.app.text() == "ann@example" and desk.app.mode is :writing
+}
+
+test "it says so if the numbers have run out" {
+  var desk = Desk.new("[Ann #999999999] ")
+  expect desk.press("@Tom\r").contains("can't be a tag")
+}
