@@ -1,13 +1,14 @@
 // The editor's state, and what the writer can do to it.
+import unicode
 import extra/tui { Editor }
 import ./findings { Findings }
 import ./page { Page }
-import ./people { Mention }
+import ./people { Mention, Person }
 import ./picker { Picker }
 import ./storage
 import ./tags
 
-pub type Mode = writing | picking(Picker)
+pub type Mode = writing | picking(Picker) | viewing_relatives(Person)
 
 pub type App {
   pub readonly name: Text,
@@ -53,6 +54,9 @@ pub fn App.write(edit self, event: tui.Event) -> Bool {
     :key(:char('@'), :plain) =>
       @pick(@mention_at_caret()?.tag is some(tag) and tag.start < @caret() < tag.end)
     :key(:char('t'), :ctrl) => @pick(is_retagging: true)
+    :key(:char('f'), :ctrl) => if @person_at_caret() is some(person) {
+      @mode = :viewing_relatives(person)
+    }
     :key(:char('z'), :ctrl) => _ = @editor.undo()
     :key(:char('r'), :ctrl) => _ = @editor.redo()
     // Rubbing out a tag digit by digit could leave another person's number.
@@ -131,4 +135,35 @@ pub fn App.mention_at_caret(self) -> Mention? {
   mentions = @findings.story.cast.mentions
   mention = try mentions.get(mentions.partition_point(it => it.tag.end < @caret()))
   if mention.tag.start <= @caret() { mention } else { none }
+}
+
+// Returns the sentence that the caret is in, or has just left.
+pub fn App.sentence_at_caret(self) -> Size? {
+  Size.of(@findings.story.sentences.partition_point(it => it.start <= @caret()) - 1)
+}
+
+// Returns the person whose tag or pronoun is at the caret, or else the one who is nearest.
+pub fn App.person_at_caret(self) -> Person? {
+  if @mention_at_caret() is some(mention) { return mention.person }
+
+  story = @findings.story
+  passed = story.cast.mentions.partition_point(it => it.tag.start < @caret())
+  if @sentence_at_caret() is some(at) {
+    (first, end) = story.mentions_in(at)
+    for remark in story.sentences[at].remarks {
+      if remark is :pronoun(word, person) and (passed == first or word == @word_at_caret()) {
+        return person
+      }
+    }
+
+    if passed == first and first < end { return story.cast.mentions[first].person }
+  }
+
+  story.cast.mentions.get(max(passed - 1, 0))?.person
+}
+
+fn App.word_at_caret(self) -> Text {
+  (_, start) = unicode.split_suffix_where(@editor.before_cursor, unicode.is_letter)
+  (end, _) = unicode.split_prefix_where(@editor.after_cursor, unicode.is_letter)
+  "{start}{end}".lower_ascii()
 }

@@ -68,6 +68,12 @@ pub fn Findings.count(self, severity: Severity) -> Int {
   @problems.count(it => it.severity == severity)
 }
 
+// Returns the position of a sentence's first clue, and the one after its last.
+pub fn Findings.clues_in(self, sentence: Size) -> (Size, Size) {
+  first = @clues.partition_point(clue => (clue.sentences.first() else -1) < sentence)
+  (first, first + @story.sentences[sentence].facts.size)
+}
+
 pub fn Findings.title(self, person: Person) -> Text { @story.title(person) }
 
 fn Findings.report(edit self, severity: Severity, headline: Str, causes: [Size]) {

@@ -4,13 +4,21 @@ import extra/tui { Style, StyledRange }
 import ./app { App, Mode }
 import ./chart
 import ./page
+import ./panels { muted }
+import ./people { Person }
 import ./picker { Picker }
 
-const muted = Style { dim: true }
+// On a smaller screen, the story needs all the room.
+const columns_for_side = 72
+const rows_for_reading = 16
 
 // This runs again after every key or timer, so it changes the story only inside a handler.
 pub fn show(edit app: App) {
-  ui.panel(copy app.name, height: :fill, () => story_page(edit app))
+  match copy app.mode {
+    :writing | :picking(_) => desk(edit app)
+    :viewing_relatives(person) => all_relatives(app, person)
+  }
+
   save_warning(app)
   status_line(app)
   if app.mode is :picking(picker) { picker_dialog(app, picker) }
@@ -24,9 +32,31 @@ fn handle_key(edit app: App, event: tui.Event) -> Bool {
     (:key(:char('q' | 'c'), :ctrl), _) => ui.quit()
     (_, :picking(picker)) => app.choose(picker, event)
     (_, :writing) => return app.write(event)
+    (:key(:escape, _), _) => app.mode = :writing
+    (_, :viewing_relatives(_)) => return false
   }
 
   true
+}
+
+fn desk(edit app: App) {
+  ui.with_size((columns, rows) => ui.row(height: :fill, () => {
+    ui.column(width: :fill, () => {
+      ui.panel(copy app.name, height: :fill, () => story_page(edit app))
+      if rows >= rows_for_reading { panels.reading(app, :fixed(rows / 3)) }
+    })
+
+    if columns >= columns_for_side { ui.column(width: :percent(44), () => panels.relatives(app)) }
+  }))
+}
+
+fn all_relatives(app: App, person: Person) {
+  findings = app.findings.value
+  rows = chart.relatives(findings, person)
+  ui.panel(findings.title(person), height: :fill, () => {
+    panels.life_years(findings, person)
+    ui.scroll_list("relatives", rows.size, at => panels.chart_row(findings, rows[at], person))
+  })
 }
 
 fn status_line(app: App) {
@@ -36,8 +66,9 @@ fn status_line(app: App) {
 
 fn key_help(mode: Mode) -> Str {
   match mode {
-    :writing => "@ tag  ^T retag  ^Z undo  ^Q quit"
+    :writing => "@ tag  ^T retag  ^F family  ^Z undo  ^Q quit"
     :picking(_) => "↑↓ choose  Enter tag  Esc close"
+    :viewing_relatives(_) => "↑↓ scroll  Esc back"
   }
 }
 

@@ -79,3 +79,37 @@ test "it says so if the numbers have run out" {
   var desk = Desk.new("[Ann #999999999] ")
   expect desk.press("@Tom\r").contains("can't be a tag")
 }
+
+const family = "[Tom #1] had two sons, [John #2] and [Will #3]. [Ann #4] was born to [John #2]. "
+  + "[Ned #5] was born to [Will #3] in 1820. [Ann #4] married her first cousin [Ned #5]"
+
+test "the relatives are those of the person at the caret" {
+  var desk = Desk.new(family)
+  screen = desk.press("")
+  expect screen.contains("● Ned #5 b. 1820") and screen.contains("┌─ Will #3 b. ≤1819 father")
+
+  // This moves onto "her".
+  expect desk.press(left.repeat(23)).contains("● Ann #4")
+  expect desk.press("\x1b[1;5H").contains("● Tom #1")
+}
+
+test "the years narrow as a sentence is typed" {
+  var desk = Desk.new("")
+  expect desk.press("@Ann\r was 30 in 1851.").contains("Born 1820–1821")
+  screen = desk.press(" She died in 1890, aged 68.")
+  expect screen.contains("Born 1821 ") and screen.contains("“she” is Ann #1")
+}
+
+test "the sentence's reading is shown, with what wasn't understood" {
+  var desk = Desk.new(family)
+  expect desk.press("").contains("Ned #5 was the first cousin of Ann #4 ✓")
+  expect desk.press(" in the hall built in 1700").contains("Not understood here: 1700")
+  expect desk.press(", perhaps").contains("Not used as evidence")
+}
+
+test "Ctrl-F gives the relatives the whole screen" {
+  var desk = Desk.new(family, (50, 14))
+  expect not desk.press("").contains("● Ned")
+  expect desk.press("\x06").contains("● Ned")
+  expect desk.press("x\x1b").contains("married") and desk.app.text() == family
+}
