@@ -2,13 +2,14 @@
 import unicode
 import extra/tui { Editor }
 import ./findings { Findings }
+import ./namesakes { Search, Suggestion }
 import ./page { Page }
 import ./people { Mention, Person }
 import ./picker { Picker }
 import ./storage
 import ./tags
 
-pub type Mode = writing | picking(Picker) | viewing_relatives(Person)
+pub type Mode = writing | picking(Picker) | viewing_relatives(Person) | reviewing(problem: Size)
 
 pub type App {
   pub readonly name: Text,
@@ -23,6 +24,8 @@ pub type App {
   // A number isn't given out again in this session even when its tags are gone, since an undo or a
   // paste could bring them back.
   highest_number: Int = 0,
+  // The search for namesakes, and the position of the problem that it's for.
+  search: (Size, Search)? = none,
 }
 
 pub fn App.new(name: Str, text: Str) -> App {
@@ -57,6 +60,7 @@ pub fn App.write(edit self, event: tui.Event) -> Bool {
     :key(:char('f'), :ctrl) => if @person_at_caret() is some(person) {
       @mode = :viewing_relatives(person)
     }
+    :key(:char('p'), :ctrl) => @start_review()
     :key(:char('z'), :ctrl) => _ = @editor.undo()
     :key(:char('r'), :ctrl) => _ = @editor.redo()
     // Rubbing out a tag digit by digit could leave another person's number.
@@ -127,7 +131,7 @@ fn App.reread(edit self) {
   text = @editor.text()
   if text == @text() { return }
   @highest_number = max(@highest_number, @findings.story.cast.numbers.max() else 0)
-  @findings = Frozen.of(Findings.of(text))
+  (@findings, @search) = (Frozen.of(Findings.of(text)), none)
 }
 
 // Returns the tag that the caret is in, or touches.
@@ -166,4 +170,78 @@ fn App.word_at_caret(self) -> Text {
   (_, start) = unicode.split_suffix_where(@editor.before_cursor, unicode.is_letter)
   (end, _) = unicode.split_prefix_where(@editor.after_cursor, unicode.is_letter)
   "{start}{end}".lower_ascii()
+}
+
+// Returns the problem that's being reviewed, or the caret's, or else the first.
+pub fn App.current_problem(self) -> Size? {
+  if @mode is :reviewing(selected) { return selected }
+  if @findings.problems.is_empty() { return none }
+  sentence = @sentence_at_caret() else return 0
+  @findings.problems.find_where(problem => problem.sentences.has(sentence)) else 0
+}
+
+fn App.start_review(edit self) {
+  match @current_problem() {
+    some(problem) => @mode = :reviewing(problem)
+    none => @notice = "There are no problems to review."
+  }
+}
+
+// Handles a key while a problem is being reviewed. Returns false for one that may scroll.
+pub fn App.review(edit self, selected: Size, event: tui.Event) -> Bool {
+  sentences = @findings.problems[selected].sentences
+  match event {
+    :key(:up, _) => @mode = :reviewing(max(selected - 1, 0))
+    :key(:down, _) => @mode = :reviewing(min(selected + 1, @findings.problems.size - 1))
+    :key(:enter, _) => @go_to_sentence(sentences[sentences.size - 1])
+    :key(:char(digit), :plain) if digit is '1'..='9' => if sentences.get(Int(digit) - '1')
+        is some(sentence) {
+      @go_to_sentence(sentence)
+    }
+    :key(:char(letter), :plain) if letter is 'a'..='z' => if @suggestions().get(Int(letter) - 'a')
+        is some(suggestion) {
+      @accept(suggestion)
+    }
+    else => return false
+  }
+
+  true
+}
+
+fn App.go_to_sentence(edit self, sentence: Size) {
+  @mode = :writing
+  @move_to(@findings.story.sentences[sentence].start)
+}
+
+fn App.accept(edit self, suggestion: Suggestion) {
+  before = copy @findings.story.cast.mentions[suggestion.mention].tag
+  after = suggestion.new_tag(@findings.story.cast, @highest_number)
+  @mode = :writing
+  @notice = "{@text()[before.start..before.end]} is now {after}. Ctrl-Z undoes that."
+  @put_tag(before.start, before.end, after)
+}
+
+// Returns what has been found so far for the current problem.
+pub fn App.suggestions(self) -> List<Suggestion> {
+  if @search is some((problem, search)) and @current_problem() == problem {
+    search.found
+  } else {
+    []
+  }
+}
+
+pub fn App.is_searching(self) -> Bool {
+  current = @current_problem() else return false
+  not (@search is some((problem, search)) and problem == current and search.is_done())
+}
+
+pub fn App.continue_search(edit self) {
+  current = @current_problem() else return
+  var search = match @search.take() {
+    some((problem, begun)) if problem == current => begun
+    else => Search.new(@findings.value, @findings.problems[current])
+  }
+
+  search.step(@findings.value)
+  @search = (current, search)
 }

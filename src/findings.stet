@@ -74,6 +74,17 @@ pub fn Findings.clues_in(self, sentence: Size) -> (Size, Size) {
   (first, first + @story.sentences[sentence].facts.size)
 }
 
+pub fn Findings.tally(self) -> Text {
+  contradictions = @count(:contradiction).with_noun("contradiction", "contradictions")
+  "{contradictions}, {@count(:doubt).with_noun("doubt", "doubts")}"
+}
+
+// Returns what one of a problem's sentences says that's part of the problem.
+pub fn Findings.reading_for(self, problem: Problem, sentence: Size) -> Text {
+  own = problem.clues.filter(at => @clues[at].sentences.has(sentence))
+  own.map(at => @story.describe(@clues[at].fact)).join("; ")
+}
+
 pub fn Findings.title(self, person: Person) -> Text { @story.title(person) }
 
 fn Findings.report(edit self, severity: Severity, headline: Str, causes: [Size]) {

@@ -100,3 +100,8 @@ pub fn Story.mentions_in(self, sentence: Size) -> (Size, Size) {
     @cast.mentions.partition_point(it => it.tag.start < end),
   )
 }
+
+// Returns a sentence on one line.
+pub fn Story.quote(self, sentence: Size) -> Text {
+  @text[@sentences[sentence].start..@sentences[sentence].end].words().list().join(" ")
+}

@@ -7,21 +7,28 @@ import ./page
 import ./panels { muted }
 import ./people { Person }
 import ./picker { Picker }
+import ./review
 
 // On a smaller screen, the story needs all the room.
 const columns_for_side = 72
 const rows_for_reading = 16
+
+const search_pause = 100ms
 
 // This runs again after every key or timer, so it changes the story only inside a handler.
 pub fn show(edit app: App) {
   match copy app.mode {
     :writing | :picking(_) => desk(edit app)
     :viewing_relatives(person) => all_relatives(app, person)
+    :reviewing(selected) => review.screen(app, selected)
   }
 
   save_warning(app)
   status_line(app)
   if app.mode is :picking(picker) { picker_dialog(app, picker) }
+
+  // The timer is named for the caret, so the search waits for a pause in the typing.
+  if app.is_searching() and ui.every("search {app.caret()}", search_pause) { app.continue_search() }
   ui.intercept_keys(event => handle_key(edit app, event))
 }
 
@@ -33,6 +40,7 @@ fn handle_key(edit app: App, event: tui.Event) -> Bool {
     (_, :picking(picker)) => app.choose(picker, event)
     (_, :writing) => return app.write(event)
     (:key(:escape, _), _) => app.mode = :writing
+    (_, :reviewing(selected)) => return app.review(selected, event)
     (_, :viewing_relatives(_)) => return false
   }
 
@@ -46,7 +54,11 @@ fn desk(edit app: App) {
       if rows >= rows_for_reading { panels.reading(app, :fixed(rows / 3)) }
     })
 
-    if columns >= columns_for_side { ui.column(width: :percent(44), () => panels.relatives(app)) }
+    if columns < columns_for_side { return }
+    ui.column(width: :percent(44), () => {
+      panels.relatives(app)
+      review.panel(app, if app.findings.problems.is_empty() { :fit } else { :fixed(rows / 3) })
+    })
   }))
 }
 
@@ -66,9 +78,10 @@ fn status_line(app: App) {
 
 fn key_help(mode: Mode) -> Str {
   match mode {
-    :writing => "@ tag  ^T retag  ^F family  ^Z undo  ^Q quit"
+    :writing => "@ tag  ^T retag  ^F family  ^P problems  ^Z undo  ^Q quit"
     :picking(_) => "↑↓ choose  Enter tag  Esc close"
     :viewing_relatives(_) => "↑↓ scroll  Esc back"
+    :reviewing(_) => "↑↓ problem  1-9 go to sentence  a-d retag  PgUp/PgDn scroll  Esc back"
   }
 }
 
@@ -152,6 +165,17 @@ fn story_page(edit app: App) {
 // Returns the styles for the part of the story that's on the screen.
 fn story_styles(app: App, start: Size, end: Size) -> List<StyledRange> {
   var styles = List<StyledRange>()
+
+  // Contradictions come first in the list, and a later style wins.
+  for problem in reverse app.findings.problems {
+    for at in problem.sentences {
+      sentence = app.findings.story.sentences[at]
+      if sentence.end <= start or sentence.start >= end { continue }
+      style = Style { ..panels.severity_style(problem.severity), underline: true }
+      styles.push(StyledRange { start: sentence.start, end: sentence.end, style })
+    }
+  }
+
   mentions = app.findings.story.cast.mentions
   for mention in mentions[mentions.partition_point(it => it.tag.end <= start)..] {
     if mention.tag.start >= end { break }

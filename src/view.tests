@@ -113,3 +113,43 @@ test "Ctrl-F gives the relatives the whole screen" {
   expect desk.press("\x06").contains("● Ned")
   expect desk.press("x\x1b").contains("married") and desk.app.text() == family
 }
+
+const confused = "[John Hale #1] was born in 1790.\n[John Hale #2] was born in 1822.\n"
+  + "[John Hale #1] was 29 in 1851."
+
+// Lets the search for namesakes run.
+fn Desk.pause(edit self) -> Text {
+  _ = @press("")
+  @session.advance(1s)
+  @press("")
+}
+
+test "a contradiction is shown beside the story, with its sentences and a namesake" {
+  var desk = Desk.new(confused, (140, 30))
+  screen = desk.pause()
+  expect screen.contains("1 contradiction, 0 doubts")
+  expect screen.contains("“[John Hale #1] was born in 1790.”")
+  expect screen.contains("“[John Hale #1] was 29 in 1851.”")
+  expect screen.contains("John Hale #1 may be John Hale #2")
+  expect desk.app.text() == confused
+}
+
+test "a suggestion can be accepted, and undone" {
+  var desk = Desk.new(confused)
+  _ = desk.press("\x10")
+  expect desk.pause().contains("a) In sentence 2, John Hale #1 may be John Hale #2 (b. 1822)")
+  expect desk.press("a").contains("0 contradictions")
+  expect desk.app.text().ends_with("[John Hale #2] was 29 in 1851.")
+  expect desk.press("\x10").contains("no problems")
+  _ = desk.press("\x1a")
+  expect desk.app.text() == confused
+}
+
+test "a digit goes to one of a problem's sentences" {
+  var desk = Desk.new("{confused}\n[Ann #3] was the daughter of [Ann #3].")
+  expect desk.press("\x10").contains("Contradiction 2 of 2")
+  expect desk.press("{up}").contains("2. [John Hale #1] was 29 in 1851.")
+  _ = desk.press("92")
+  expect desk.app.mode is :writing and desk.app.text()[desk.app.caret()..].contains("was 29")
+  expect desk.app.sentence_at_caret() == 2
+}
