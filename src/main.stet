@@ -9,6 +9,7 @@ import extra/term_ui as ui
 import ./app { App }
 import ./storage { StoryFile }
 import ./view
+import ./web_page
 
 // Edits the family history in STORY, a text file that's saved as you type.
 data Options { story: cli.File }
@@ -25,14 +26,39 @@ fn save(path: Path, edit state: State) {
   state.app.saving = state.file.save(path, state.app.text())
 }
 
+fn export_page(app: App) -> Text {
+  name = "{app.name}.html"
+  title = app.name.trim_suffix(".txt")
+  io.save("./{name}", web_page.render(title, app.findings.value)) catch e {
+    return "Couldn't export: {e.unquoted()}"
+  }
+
+  "Exported to {name}, with {app.findings.tally()}."
+}
+
+// These keys work on every screen.
+fn file_keys(path: Path, edit state: State) {
+  ui.intercept_keys(event => {
+    match event {
+      :key(:char('e'), :ctrl) => state.app.notice = export_page(state.app)
+      :key(:char('s'), :ctrl) => {
+        save(path, edit state)
+        if state.app.saving is :saved { state.app.notice = "Saved, as it is every second." }
+      }
+      else => return false
+    }
+
+    true
+  })
+}
+
 // Takes over the terminal, runs the view until it ends, and then puts the terminal back.
 fn run_on_screen(path: Path, edit state: State) {
   (_, received) = terminal.full_screen(time_to_stop, screen => with ScreenIo = screen.io() {
     ui.run(edit state, (edit draft, edit provider) => with ui.View = edit provider {
+      file_keys(path, edit draft)
       view.show(edit draft.app)
-      if ui.every("save", save_interval) or ui.is_pressed(:char('s'), mods: :ctrl) {
-        save(path, edit draft)
-      }
+      if ui.every("save", save_interval) { save(path, edit draft) }
     })
   })
 

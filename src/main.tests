@@ -50,3 +50,19 @@ test "it says so if there's no terminal" {
   Terminal.attached = false
   expect main() == 1 and Log.lines.any(line => line.contains("can't use the terminal"))
 }
+
+test "Ctrl-E exports the story as it is now" {
+  run_as_written()
+  Stdin.after(1s, "@Ann\r was 30 in 1851.\x05")
+  Stdin.after(2s, quit)
+  expect main() == 0 and Stdout.out.contains("Exported")
+  expect io.read_text("./hale.txt.html").contains("1820–1821")
+}
+
+test "it says so if the export fails" {
+  run_as_written()
+  Fs.free_bytes = 0
+  Stdin.after(1s, "\x05")
+  Stdin.after(2s, quit)
+  expect main() == 0 and Stdout.out.contains("Couldn't export")
+}

@@ -78,7 +78,7 @@ fn status_line(app: App) {
 
 fn key_help(mode: Mode) -> Str {
   match mode {
-    :writing => "@ tag  ^T retag  ^F family  ^P problems  ^Z undo  ^Q quit"
+    :writing => "@ tag  ^T retag  ^F family  ^P problems  ^E export  ^Z undo  ^Q quit"
     :picking(_) => "↑↓ choose  Enter tag  Esc close"
     :viewing_relatives(_) => "↑↓ scroll  Esc back"
     :reviewing(_) => "↑↓ problem  1-9 go to sentence  a-d retag  PgUp/PgDn scroll  Esc back"
