@@ -9,7 +9,12 @@ import ./picker { Picker }
 import ./storage
 import ./tags
 
-pub type Mode = writing | picking(Picker) | viewing_relatives(Person) | reviewing(problem: Size)
+pub type Mode =
+  | writing
+  | picking(Picker)
+  | viewing_relatives(Person)
+  | reviewing(problem: Size)
+  | reading_help
 
 pub type App {
   pub readonly name: Text,
@@ -61,6 +66,7 @@ pub fn App.write(edit self, event: tui.Event) -> Bool {
       @mode = :viewing_relatives(person)
     }
     :key(:char('p'), :ctrl) => @start_review()
+    :key(:function(1), _) | :key(:char('g'), :ctrl) => @mode = :reading_help
     :key(:char('z'), :ctrl) => _ = @editor.undo()
     :key(:char('r'), :ctrl) => _ = @editor.redo()
     // Rubbing out a tag digit by digit could leave another person's number.

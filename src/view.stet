@@ -15,12 +15,15 @@ const rows_for_reading = 16
 
 const search_pause = 100ms
 
+const help: Str = embed "help.txt"
+
 // This runs again after every key or timer, so it changes the story only inside a handler.
 pub fn show(edit app: App) {
   match copy app.mode {
     :writing | :picking(_) => desk(edit app)
     :viewing_relatives(person) => all_relatives(app, person)
     :reviewing(selected) => review.screen(app, selected)
+    :reading_help => ui.panel("Help", height: :fill, () => ui.scroll("help", () => ui.text(help)))
   }
 
   save_warning(app)
@@ -41,7 +44,7 @@ fn handle_key(edit app: App, event: tui.Event) -> Bool {
     (_, :writing) => return app.write(event)
     (:key(:escape, _), _) => app.mode = :writing
     (_, :reviewing(selected)) => return app.review(selected, event)
-    (_, :viewing_relatives(_)) => return false
+    (_, :viewing_relatives(_) | :reading_help) => return false
   }
 
   true
@@ -78,9 +81,9 @@ fn status_line(app: App) {
 
 fn key_help(mode: Mode) -> Str {
   match mode {
-    :writing => "@ tag  ^T retag  ^F family  ^P problems  ^E export  ^Z undo  ^Q quit"
+    :writing => "F1 help  @ tag  ^T retag  ^F family  ^P problems  ^E export  ^Z undo  ^Q quit"
     :picking(_) => "↑↓ choose  Enter tag  Esc close"
-    :viewing_relatives(_) => "↑↓ scroll  Esc back"
+    :viewing_relatives(_) | :reading_help => "↑↓ scroll  Esc back"
     :reviewing(_) => "↑↓ problem  1-9 go to sentence  a-d retag  PgUp/PgDn scroll  Esc back"
   }
 }

@@ -153,3 +153,13 @@ test "a digit goes to one of a problem's sentences" {
   expect desk.app.mode is :writing and desk.app.text()[desk.app.caret()..].contains("was 29")
   expect desk.app.sentence_at_caret() == 2
 }
+
+test "the help is shown, and each of its examples is understood in full" {
+  var desk = Desk.new("")
+  expect desk.press("\x07").contains("Sentences like these are recognized")
+
+  (_, some(rest)) = help.cut_text("recognized:\n\n") else panic("the help has no examples")
+  for sentence in App.new("", rest.cut_text("\n\n").0).findings.story.sentences {
+    expect not sentence.facts.is_empty() and sentence.remarks.all(it => it is :pronoun(..))
+  }
+}
