@@ -14,7 +14,7 @@ import ./people { Mention, Person, Sex }
 import ./pronouns { Context, Mentioned }
 import ./words { Cursor, Passage, word_set }
 
-pub type Occasion = wedding(Person, Person) | burial(Person) | other
+pub type Occasion = wedding(Person, Person) | burial(Person) | census | other
 
 // What the writer may want to know about how a sentence was read.
 pub type Remark =
@@ -242,7 +242,11 @@ fn Reader.add_scene(edit self, take scene: Scene, is_same_time: Bool) {
 fn Reader.close_scene(edit self) {
   var scene = replace(edit @scene, Scene {})
   is_own_occasion = scene.events.is_empty()
-  if is_own_occasion and scene.says_something() { scene.events.push(@new_occasion(:other)) }
+  if is_own_occasion and scene.says_something() {
+    scene.events.push(
+      @new_occasion(if scene.dates.any(date => date.is_census) { :census } else { :other })
+    )
+  }
 
   for date in scene.dates {
     if scene.events.is_empty() or (date.is_census and not is_own_occasion) {

@@ -25,7 +25,8 @@ pub fn Page.fit(edit self, text: Str, caret: Size, columns: Size, height: Size) 
   (@columns, @height) = (max(columns - 1, 1), max(height, 1))
   rows = @rows_near(text, caret)
   caret_row = row_of(rows, caret)
-  first = row_of(rows, @top).clamp(max(caret_row + 1 - @height, 0), caret_row)
+  filling = min(row_of(rows, @top), max(rows.size - @height, 0))
+  first = filling.clamp(max(caret_row + 1 - @height, 0), caret_row)
   @top = rows[first].start
   copy rows[first..].first_items(@height)
 }

@@ -14,6 +14,9 @@ test "it scrolls only when the caret would be out of view" {
   expect shown(edit page, text, 8, 2) == ["d", "e"]
   expect shown(edit page, text, 6, 2) == ["d", "e"]
   expect shown(edit page, text, 2, 2) == ["b", "c"]
+
+  // A taller page is filled.
+  expect shown(edit page, text, 8, 9).size == 5
 }
 
 test "Up and Down keep their column past a short row" {

@@ -1,4 +1,4 @@
-// The panels beside the story, which follow the caret.
+// The panels around the story, which follow the caret.
 import extra/term_ui as ui
 import extra/tui { Run, Style }
 import ./app { App }
@@ -24,12 +24,17 @@ pub fn relatives(app: App) {
     ui.text("Type @ and a name to tag someone. Their relatives are drawn here.", style: muted)
   })
 
-  ui.panel(findings.title(person), height: :fill, () => ui.with_size((_, height) => {
+  ui.panel(findings.title(person), height: :fill, () => {
     life_years(findings, person)
-    for row in chart.relatives(findings, person).first_items(height) {
-      chart_row(findings, row, person)
-    }
-  }))
+    ui.with_size((_, height) => {
+      // With little room, ancestors give way so that the person stays in view.
+      rows = chart.relatives(findings, person)
+      own = rows.find_where(row => row is :member(_, shown, _) and shown == person)
+        else panic("they're in their own chart")
+      first = (own - height / 2).clamp(0, max(rows.size - height, 0))
+      for row in rows[first..].first_items(height + 1) { chart_row(findings, row, person) }
+    })
+  })
 }
 
 pub fn life_years(findings: Findings, person: Person) {

@@ -1,4 +1,4 @@
-// The story's problems: a panel beside the story, and a screen for going through them.
+// The story's problems: a summary below the story, and a screen for going through them.
 import extra/term_ui as ui
 import extra/tui { Run, Style }
 import ./app { App }
@@ -7,17 +7,25 @@ import ./findings { Findings, Problem }
 import ./namesakes { Suggestion }
 import ./panels { muted, severity_style }
 
-pub fn panel(app: App, height: ui.Length) {
+// Shows the current problem in a few rows, with as many of its sentences as fit.
+pub fn summary(app: App, max_rows: Size) {
   findings = app.findings.value
-  ui.panel(findings.tally(), height: height, () => {
-    at = app.current_problem() else return ui.text("No two clues disagree.", style: muted)
-    problem = findings.problems[at]
-    ui.text(headline(problem), style: severity_style(problem.severity))
+  at = app.current_problem() else return ui.label(findings.tally(), style: muted)
+  problem = findings.problems[at]
+  ui.column(height: :fixed(max_rows), () => {
+    ui.styled_text(
+      [
+        Run { text: headline(problem), style: severity_style(problem.severity) },
+        Run { text: "  ({findings.tally()})", style: muted },
+      ],
+      wraps: false,
+    )
+
     if app.suggestions().first() is some(first) {
-      ui.text("Namesakes confused? {proposal(findings, first)}.", style: Style { color: :green })
+      ui.label("  Namesakes confused? {proposal(findings, first)}.", style: Style { color: :green })
     }
 
-    for sentence in problem.sentences { ui.label("“{findings.story.quote(sentence)}”") }
+    for sentence in problem.sentences { ui.label("  “{findings.story.quote(sentence)}”") }
   })
 }
 

@@ -64,7 +64,8 @@ fn Story.describe_event(self, event: Event) -> Text {
     :occasion(number) => match @occasions[number] {
       :wedding(a, b) => "the wedding of {@title(a)} and {@title(b)}"
       :burial(person) => "the burial of {@title(person)}"
-      :other => "that time"
+      :census => "the census"
+      :other => "the event"
     }
   }
 }
@@ -87,7 +88,7 @@ fn Story.people_at(self, event: Event) -> List<Person> {
     :occasion(number) => match @occasions[number] {
       :wedding(a, b) => [a, b]
       :burial(person) => [person]
-      :other => []
+      :census | :other => []
     }
   }
 }

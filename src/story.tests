@@ -55,14 +55,17 @@ test "weddings" {
 test "ages at dated events" {
   text = each(
     "A was 30 in 1851.",
-    "In the 1851 census, A was thirty years old.",
-    "The 1851 census lists A, aged 30.",
-    "The census of 1851 gives A as 30.",
     "A opened the mill in 1851, aged 30.",
     "At the age of 30, A emigrated to Canada in 1851.",
   )
-  expect read(text) == "that time was in 1851; A was 30 at that time"
-  expect read("A was baptised in 1820.") == "that time was in 1820; A was alive at that time"
+  expect read(text) == "the event was in 1851; A was 30 at the event"
+  census = each(
+    "In the 1851 census, A was thirty years old.",
+    "The 1851 census lists A, aged 30.",
+    "The census of 1851 gives A as 30.",
+  )
+  expect read(census) == "the census was in 1851; A was 30 at the census"
+  expect read("A was baptised in 1820.") == "the event was in 1820; A was alive at the event"
 }
 
 test "when ties an age to another clause's event" {
@@ -159,7 +162,7 @@ test "each detail goes to the person that it's about" {
   expect read("A, who married B, died in 1870.") == "A married B; A died in 1870"
   expect read("A was a miller and died in 1870.") == "A died in 1870"
   expect read("In 1851 A had a son, B, aged 3.")
-    == "B was the son of A; that time was in 1851; B was 3 at that time"
+    == "B was the son of A; the event was in 1851; B was 3 at the event"
 }
 
 test "a detail that could be about either person isn't read" {

@@ -51,18 +51,15 @@ fn handle_key(edit app: App, event: tui.Event) -> Bool {
 }
 
 fn desk(edit app: App) {
-  ui.with_size((columns, rows) => ui.row(height: :fill, () => {
-    ui.column(width: :fill, () => {
-      ui.panel(copy app.name, height: :fill, () => story_page(edit app))
-      if rows >= rows_for_reading { panels.reading(app, :fixed(rows / 3)) }
+  ui.with_size((columns, rows) => {
+    ui.row(height: :fill, () => {
+      ui.panel(copy app.name, width: :fill, () => story_page(edit app))
+      if columns >= columns_for_side { ui.column(width: :percent(46), () => panels.relatives(app)) }
     })
 
-    if columns < columns_for_side { return }
-    ui.column(width: :percent(44), () => {
-      panels.relatives(app)
-      review.panel(app, if app.findings.problems.is_empty() { :fit } else { :fixed(rows / 3) })
-    })
-  }))
+    if rows >= rows_for_reading { panels.reading(app, :fixed(min(rows / 3, 9))) }
+    review.summary(app, max_rows: max(rows / 7, 1))
+  })
 }
 
 fn all_relatives(app: App, person: Person) {

@@ -124,7 +124,7 @@ fn Desk.pause(edit self) -> Text {
   @press("")
 }
 
-test "a contradiction is shown beside the story, with its sentences and a namesake" {
+test "a contradiction is shown below the story, with its sentences and a namesake" {
   var desk = Desk.new(confused, (140, 30))
   screen = desk.pause()
   expect screen.contains("1 contradiction, 0 doubts")
