@@ -174,16 +174,23 @@ pub fn read_age(edit cursor: Cursor) -> Age? {
     (least, most) = (max(min(first, second) - margin, 0), max(first, second) + margin)
 
     (fewest_a_year, most_a_year) = units_in_a_year(it.peek()) else (1, 1)
-    if units_in_a_year(it.peek()) is not none {
-      it.at += 1
-      it.skip_any(["old", "of age"])
-    }
+    has_unit = units_in_a_year(it.peek()) is not none
+    if has_unit { it.at += 1 }
+    is_old = has_unit and it.accept_any(["old", "of age"])
 
-    // "Was one of them" and "was 30 years in the army" aren't ages.
-    is_a_count = it.peek() == "of" or it.tokens[it.at - 1].word == "years" and it.peek(1) == "the"
-    if is_a_count or not ends_number(it) { return none }
+    // "Was one of them" and "was 30 years in service" aren't ages.
+    is_a_span = has_unit
+      and not is_old
+      and it.peek() is "in" | "at" | "on" | "with" | "as" | "from"
+      and not is_at_date(it)
+    if it.peek() == "of" or is_a_span or not ends_number(it) { return none }
     Age { least: least / most_a_year, most: most / fewest_a_year }
   })
+}
+
+fn is_at_date(cursor: Cursor) -> Bool {
+  var ahead = copy cursor
+  read_date(edit ahead, may_be_bare: false) is not none
 }
 
 table units_in_a_year(unit: Str) -> (Int, Int)? {

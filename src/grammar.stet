@@ -59,7 +59,7 @@ const hedges = word_set(
   "? 't not never cannot nor neither perhaps maybe possibly probably presumably supposedly "
     + "reportedly allegedly apparently likely unlikely may might could would should if whether "
     + "unless either respectively said believed thought claimed claims rumoured rumored wrongly "
-    + "mistakenly false untrue doubtful"
+    + "mistakenly wrong false untrue doubtful doubted adopted adoptive foster fostered"
 )
 
 const clause_breaks = word_set(", ; : . — but when while where")

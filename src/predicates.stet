@@ -16,7 +16,7 @@ const irregular_verbs = word_set(
 // A date that comes after one of these words may belong to something other than the predicate.
 const detail_stops = word_set(
   "and or but so than that which who whom whose where when while he she they it after before since "
-    + "until till because like unlike aged age"
+    + "until till because like unlike aged age again anniversary centenary memory"
 )
 
 fn is_verb(word: Str) -> Bool {
@@ -78,12 +78,20 @@ fn Reader.predicate(edit self, subjects: [Person], opening: Opening, is_same_tim
 }
 
 fn Reader.verb_phrase(edit self, subjects: [Person], edit scene: Scene) -> Bool {
-  adverbs = ["then", "later", "also", "both", "all", "finally", "still"]
+  adverbs = ["then", "later", "also", "both", "all", "finally"]
   @cursor.skip_any(adverbs)
   if @cursor.peek() == "was" and subjects.size > 1 { return false }
-  has_be = @cursor.accept_any(["was", "were", "is", "are", "had been"])
-  if is_verb(@cursor.peek(1)) { @cursor.skip_any(["had"]) }
+  is_perfect = @cursor.peek() == "had" and (is_verb(@cursor.peek(1)) or @cursor.peek(1) == "been")
+  if is_perfect {
+    // In "In 1851 A, aged 30, had married", the wedding may have been long before.
+    @cursor.at += 1
+    for edit date in scene.dates { date.years.first = none }
+    for (_, age) in replace(edit scene.ages, []) { @drop_age(age) }
+  }
+
+  has_be = @cursor.accept_any(["was", "were", "is", "are", "been"])
   @cursor.skip_any(adverbs)
+  if verbs_of_the_living.has(@cursor.peek(1)) { @cursor.skip_any(["still"]) }
 
   if @cursor.accept_any(["born", "b"]) {
     @birth(subjects, edit scene)
@@ -93,7 +101,7 @@ fn Reader.verb_phrase(edit self, subjects: [Person], edit scene: Scene) -> Bool 
     _ = @details(subjects, edit scene)
   } else if has_be and @cursor.accept("buried") {
     return @burial(subjects, edit scene)
-  } else if @cursor.accept_any(["married", "remarried", "wed", "m"]) {
+  } else if @cursor.accept_any(["married", "wed", "m"]) {
     return @wedding(subjects, edit scene)
   } else if has_be and (@relation_to_others(subjects, :object) or @relation_among(subjects)) {
     return true

@@ -70,7 +70,10 @@ fn Reader.term_and_others(edit self, relatives: [Person], role: Role) -> (Term, 
 
   @cursor.skip_any(["the", "a", "an"])
   term = try kinship.read_term(edit @cursor)
-  if not @cursor.accept_any(["of", "to"]) { return none }
+
+  // One may be "a father to" somebody else's child.
+  is_cousin = term.kinship is :cousin(..) | :any_cousin
+  if not (@cursor.accept("of") or (is_cousin and @cursor.accept("to"))) { return none }
 
   // Nobody has more parents than "B and C" can list.
   may_have_commas = term.kinship is not :descendant(1) | :spouse

@@ -239,3 +239,19 @@ const vocabulary = [
 test "any jumble of the grammar's words can be read" (choices: List<u8>) {
   _ = read(choices.map(choice => vocabulary[Int(choice) % vocabulary.size]).join(" "))
 }
+
+test "words that change what a date or a relation means" {
+  text = each(
+    "A was 30 years in service in 1851.",
+    "A lived on in memory in 1950.",
+    "A was a father to B.",
+    "A died on the anniversary of the battle in 1815.",
+    "A was still married to B in 1851.",
+    "B and C adopted their son A.",
+    "The claim, A was born in 1820, is wrong.",
+  )
+  expect read(text) == ""
+  expect read("A married B again in 1860.") == "A married B"
+  expect read("In 1851 A, aged 30, had married B.")
+    == "A married B; the wedding of A and B was in 1851 or earlier"
+}
