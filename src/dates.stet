@@ -32,7 +32,7 @@ const months = word_set(
 // After any other word, a number is likely to count something, as in "about 1500 miles".
 const words_after_number = word_set(
   "in at on of to from near by with for as and but when while where after before during aged age "
-    + "he she they his her their leaving"
+    + "he she they his her their leaving according"
 )
 
 pub const census_verbs = ["lists", "shows", "records", "gives"]
@@ -134,7 +134,12 @@ fn period(edit cursor: Cursor) -> Period? {
 }
 
 fn skip_day_and_month(edit cursor: Cursor) {
-  if is_day(cursor.peek()) {
+  if is_day(cursor.peek())
+      and is_day(cursor.peek(2))
+      and cursor.peek(1) == "/"
+      and cursor.peek(3) == "/" {
+    cursor.at += 4
+  } else if is_day(cursor.peek()) {
     month_at = if cursor.peek(1) == "of" { 2 } else { 1 }
     if months.has(cursor.peek(month_at)) { cursor.at += month_at + 1 }
   } else if months.has(cursor.peek()) {

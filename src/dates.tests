@@ -16,6 +16,7 @@ test "a day, a month or a census gives its year" {
   phrase = each(
     "1851",
     "in 1851",
+    "on 12/3/1851",
     "on 3 March 1851",
     "on the 3rd of Mar. 1851",
     "on March 3, 1851",

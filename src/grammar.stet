@@ -115,10 +115,13 @@ fn Reader.clauses(edit self) {
 // Reads a clause. If it `is_same_time` as the one before, they may be one scene.
 fn Reader.clause(edit self, is_same_time: Bool) -> Bool {
   start = @mark()
+  birth = if @cursor.at == 0 { @leading_birth() } else { none }
   opening = @opening()
   if opening.date is none { @cursor.skip_any(["after", "before"]) }
   if @inverted_relation() { return true }
   if @subjects() is some(subjects) {
+    if birth is some(years) and subjects is [person] { @state(:dated(:birth(person), years)) }
+
     // In "In 1845 A, who was born in Leeds, married B", the opening isn't about the birth.
     has_who = @cursor.accept_any([", who", "who"])
     if has_who and opening.date is some(date) { @remarks.push(:unused(date.years.describe())) }
@@ -133,6 +136,22 @@ fn Reader.clause(edit self, is_same_time: Bool) -> Bool {
 
   @rewind(start)
   false
+}
+
+// Reads "Born in Leeds in 1820," before a subject.
+fn Reader.leading_birth(edit self) -> Range? {
+  start = @mark()
+  var scene = Scene {}
+  if @cursor.accept("born")
+      and @details([], edit scene).is_empty()
+      and @cursor.accept(",")
+      and scene.dates is [date]
+      and not date.is_census {
+    return date.years
+  }
+
+  @rewind(start)
+  none
 }
 
 // Reads the end of "married B, who was born in 1825 and died in 1870". After a comma, a further

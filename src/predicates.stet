@@ -115,9 +115,15 @@ fn Reader.verb_phrase(edit self, subjects: [Person], edit scene: Scene) -> Bool 
     _ = @details(subjects, edit scene, may_be_bare: false)
   } else if @is_at_other_verb() {
     if verbs_of_the_living.has(@cursor.peek()) { scene.present = subjects }
+    is_baptism = @cursor.peek() is "baptised" | "baptized" | "christened"
     @cursor.at += 1
-    _ = @objects(may_have_commas: false)
-    _ = @details(subjects, edit scene, may_be_bare: false)
+    if @cursor.mention(1) is not none or kinship.is_kin_word(@cursor.peek(2)) {
+      @cursor.skip_any(["with"])
+    }
+
+    has_object = @objects(may_have_commas: false) is not none
+    others = @details(subjects, edit scene, may_be_bare: is_baptism)
+    if is_baptism and not has_object and others.is_empty() { @trailing_relation(subjects) }
   } else {
     return false
   }
@@ -143,10 +149,13 @@ fn Reader.birth(edit self, subjects: [Person], edit scene: Scene) {
 
   @relate(parents, Term { kinship: :ancestor(1), sex: none }, subjects)
 
-  // This is the end of "was born in 1850, the son of B".
+  if parents.is_empty() { @trailing_relation(subjects) }
+}
+
+// Reads the end of "was born in 1850, the son of B".
+fn Reader.trailing_relation(edit self, subjects: [Person]) {
   end = @mark()
-  is_continued = parents.is_empty() and @cursor.accept(",")
-  if not (is_continued and @relation_to_others(subjects, :object)) { @rewind(end) }
+  if not (@cursor.accept(",") and @relation_to_others(subjects, :object)) { @rewind(end) }
 }
 
 // An age at a burial is the age at death.

@@ -37,6 +37,7 @@ fn Reader.named(edit self, term: Term, role: Role) -> List<Person>? {
   person = try @tagged()
   if @cursor.peek() == "'s" { return none }
   @asides(person, role)
+  if role is :object { @last_object = (person, @cursor.at) }
   [person]
 }
 

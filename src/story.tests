@@ -255,3 +255,13 @@ test "words that change what a date or a relation means" {
   expect read("In 1851 A, aged 30, had married B.")
     == "A married B; the wedding of A and B was in 1851 or earlier"
 }
+
+test "phrases from parish records and censuses" {
+  expect read("Born in Leeds in 1820, A was the son of B.")
+    == "A was born in 1820; A was the son of B"
+  expect read("A had a son, B, who died in 1850.") == "B was the son of A; B died in 1850"
+  expect read("A was baptised 3 May 1820, the son of B.")
+    == "A was the son of B; the event was in 1820; A was alive at the event"
+  expect read("In 1851 A was still living with his brother B, aged 20.")
+    == "B was the brother of A; the event was in 1851; B was 20 at the event; A was alive at the event"
+}
