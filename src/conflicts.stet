@@ -1,7 +1,7 @@
 // Finds the limits that can't all be met. The search isn't proved. Instead it gives evidence for
 // each answer, which is checked on every call: a loop of limits for a conflict, and a year for each
 // slot to show that the other limits agree.
-import ./limits { Limit, meets }
+import ./limits { Limit, meets, meets_all }
 
 pub data Conflict {
   // The positions of limits that form a loop, so that a year would come after itself. The first is
@@ -27,9 +27,7 @@ pub fn find(slot_count: Size, all: [Limit]) -> List<Conflict> {
   // No conflict is a false alarm, and if there's none, then some years meet every limit.
   claim every conflict in result { cannot_be_met(all, conflict.chain) }
   claim if result.is_empty() {
-    any years: List<Int> {
-      every limit in all { meets(years, limit) }
-    }
+    any years: List<Int> { meets_all(years, all) }
   }
 
   var search = Search.new(slot_count), found = List<Conflict>()
@@ -42,7 +40,8 @@ pub fn find(slot_count: Size, all: [Limit]) -> List<Conflict> {
     }
   }
 
-  if found.is_empty() and not are_met(search.years, all) { panic("the search missed a conflict") }
+  years = search.years.map(year => year - search.years[0])
+  if found.is_empty() and not are_met(years, all) { panic("the search missed a conflict") }
   found
 }
 
@@ -68,11 +67,9 @@ fn excess_of(all: [Limit], chain: [Size]) -> Int? {
 }
 
 fn are_met(years: [Int], all: [Limit]) -> Bool {
-  claim if result {
-    every limit in all { meets(years, limit) }
-  }
+  claim if result { meets_all(years, all) }
 
-  all.all(limit => years[limit.late] - years[limit.early] >= limit.gap)
+  years[0] == 0 and all.all(limit => years[limit.late] - years[limit.early] >= limit.gap)
 }
 
 type Search {

@@ -1,7 +1,7 @@
 // Combines facts into a range of years for each event, and finds those that can't all be true.
 import ./conflicts
 import ./facts { Fact, allows }
-import ./limits { Limit, Range, includes_all, meets, year_at }
+import ./limits { Limit, Range, includes_all, meets, meets_all, year_at }
 
 // Facts, by their positions, whose years are out by `excess`.
 pub data Clash { facts: List<Size>, excess: Int }
@@ -50,6 +50,11 @@ pub fn Timeline.of(slot_count: Size, all: [Fact], disputed: [Size] = []) -> Time
     every years: List<Int> { not chosen_allow(all, clash.facts, years) }
   }
 
+  // If there's no clash, some years allow all of the facts.
+  claim if result.clashes.is_empty() {
+    any years: List<Int> { all_allow(all, years) }
+  }
+
   clashes = find_clashes(slot_count, all)
   var is_disputed = List.filled(all.size, false)
   for at in disputed { is_disputed[at] = true }
@@ -67,6 +72,10 @@ fn find_clashes(slot_count: Size, all: [Fact]) -> List<Clash> {
     every years: List<Int> { not chosen_allow(all, clash.facts, years) }
   }
 
+  claim if result.is_empty() {
+    any years: List<Int> { all_allow(all, years) }
+  }
+
   sourced = limits_of(all, List.filled(all.size, false))
   conflicts.find(slot_count, sourced.limits).map(conflict => {
     Clash { facts: conflict.chain.map(at => sourced.sources[at]), excess: conflict.excess }
@@ -75,10 +84,12 @@ fn find_clashes(slot_count: Size, all: [Fact]) -> List<Clash> {
 
 pub fn limits_of(all: [Fact], is_left_out: [Bool]) -> Sourced {
   claim follows_from(result, all, is_left_out)
+  claim covers(result.limits, all, is_left_out, all.size)
 
   var sourced = Sourced {}
   for at, fact in all {
     invariant follows_from(sourced, all, is_left_out)
+    invariant covers(sourced.limits, all, is_left_out, at)
 
     if is_left_out[at] { continue }
     own = fact.limits()
@@ -95,6 +106,15 @@ spec fn follows_from(sourced: Sourced, all: [Fact], is_left_out: [Bool]) -> Bool
     source = sourced.sources[at]
     source < all.size and is_left_out.get(source) == false and every years: List<Int> {
       if year_at(years, 0) == 0 and allows(all[source], years) { meets(years, sourced.limits[at]) }
+    }
+  }
+}
+
+// The limits say all that the first `count` facts do, apart from those that are left out.
+spec fn covers(limits: [Limit], all: [Fact], is_left_out: [Bool], count: Int) -> Bool {
+  every years: List<Int> {
+    if meets_all(years, limits) {
+      every at in 0..min(count, all.size) { is_left_out.get(at) == true or allows(all[at], years) }
     }
   }
 }
