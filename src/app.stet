@@ -59,9 +59,11 @@ pub fn App.write(edit self, event: tui.Event) -> Bool {
     :key(:home, _) => @move_to(@page.row_at(@text(), @caret()).start)
     :key(:end, _) => @move_to(@page.row_at(@text(), @caret()).offset_at(@text(), Int.max_value()))
     :key(:enter, _) | :key(:char('j'), :ctrl) => @replace(@caret(), @caret(), "\n")
-    :key(:char('@'), :plain) =>
-      @pick(@mention_at_caret()?.tag is some(tag) and tag.start < @caret() < tag.end)
-    :key(:char('t'), :ctrl) => @pick(is_retagging: true)
+    // A new tag can't go inside another, so there an @ changes that one.
+    :key(:char('@'), :plain)
+      if @mention_at_caret()?.tag is some(tag) and tag.start < @caret() < tag.end => @retag()
+    :key(:char('@'), :plain) => @mode = :picking(Picker.new(@findings.value, @caret(), none))
+    :key(:char('t'), :ctrl) => @retag()
     :key(:char('f'), :ctrl) => if @person_at_caret() is some(person) {
       @mode = :viewing_relatives(person)
     }
@@ -79,9 +81,11 @@ pub fn App.write(edit self, event: tui.Event) -> Bool {
   true
 }
 
-fn App.pick(edit self, is_retagging: Bool) {
-  replaces = if is_retagging { @mention_at_caret()?.tag } else { none }
-  @mode = :picking(Picker.new(@findings.value, @caret(), replaces))
+fn App.retag(edit self) {
+  match @mention_at_caret() {
+    some(mention) => @mode = :picking(Picker.new(@findings.value, @caret(), mention.tag))
+    none => @notice = "Put the caret on a tag first."
+  }
 }
 
 // Handles a key while the picker is open.

@@ -33,6 +33,8 @@ pub fn Page.fit(edit self, text: Str, caret: Size, columns: Size, height: Size) 
 
 // Returns at least a page of rows on each side of the caret, where the text has them.
 fn Page.rows_near(self, text: Str, caret: Size) -> List<Row> {
+  require text.is_boundary(caret)
+
   var start = caret, end = caret
   for _ in 0..=@height {
     start = text.bytes[..start].find_last('\n') else 0

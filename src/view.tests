@@ -163,3 +163,57 @@ test "the help is shown, and each of its examples is understood in full" {
     expect not sentence.facts.is_empty() and sentence.remarks.all(it => it is :pronoun(..))
   }
 }
+
+const looking_keys = [
+  up,
+  down,
+  left,
+  "\x1b[C",
+  "\x1b[H",
+  "\x1b[F",
+  "\x1b[5~",
+  "\x1b[6~",
+  "\x1b[1;5H",
+  "\x06",
+  "\x07",
+  "\x10",
+  "\x14",
+  "\x1b",
+  "\x1b[<0;9;3M",
+  "\x1b[<64;9;3M",
+]
+
+const writing_keys = [
+  "@", "John", "a", "2", "\r", "\x7f", "\x1b[3~", "\x0b", "\x19", "\x12", "é", "漢", "[", "#", ".",
+]
+
+fn Desk.press_each(edit self, keys: [Str], choices: [u8]) {
+  for choice in choices.first_items(40) {
+    @session.advance(1s)
+    _ = @press(keys[Int(choice) % keys.size])
+  }
+}
+
+test "looking around never changes the story" (choices: List<u8>, columns: u8, rows: u8) {
+  var desk = Desk.new("{family}.\n{confused}", (columns % 100, rows % 30))
+  desk.press_each(looking_keys, choices)
+  expect desk.app.text() == "{family}.\n{confused}"
+}
+
+test "whatever is typed, the findings are of the text, and undo brings the story back" (
+  choices: List<u8>,
+) {
+  var desk = Desk.new(confused, (80, 20))
+  desk.press_each(looking_keys[..] + writing_keys[..], choices)
+  expect desk.app.findings.story.text == desk.app.editor.text()
+  desk.app.mode = :writing
+  _ = desk.press("\x1a".repeat(min(choices.size, 40) * 2))
+  expect desk.app.text() == confused
+}
+
+test "Ctrl-T away from a tag changes nothing" {
+  var desk = Desk.new("[Ann #1] left.")
+  expect desk.press("\x14").contains("Put the caret on a tag")
+  _ = desk.press("\x1b")
+  expect desk.app.text() == "[Ann #1] left."
+}

@@ -14,8 +14,12 @@ pub data Token {
 
 pub data Passage { tokens: List<Token>, follows_blank_line: Bool }
 
+const byte_order_mark: Char = '\u{feff}'
+
 // `lower` is the text with its ASCII letters in lower case, which the tokens borrow.
 pub fn split(text: Str, lower: Str, mentions: [Mention]) -> List<Passage> {
+  require lower.size == text.size
+
   var passages = List<Passage>(), next_mention = 0, at = 0
   var previous_end = 0, has_stopped = false
   while text.bytes.decode_char(at) is some((char, char_size)) {
@@ -29,7 +33,7 @@ pub fn split(text: Str, lower: Str, mentions: [Mention]) -> List<Passage> {
     } else if char is '\'' | '’' and is_suffix(lower, token.end) {
       token.word = if lower[token.end] == 's' { "'s" } else { "'t" }
       token.end += 1
-    } else if char.is_space() or is_inside_word(lower, at) {
+    } else if char.is_space() or char == byte_order_mark or is_inside_word(lower, at) {
       at = token.end
       continue
     }

@@ -38,3 +38,7 @@ test "tokens are in order, and every tag is one" (before: Text, after: Text) {
   expect tokens.count(token => token.mention is not none) == cast.mentions.size
   for at in 1..tokens.size { expect tokens[at - 1].end <= tokens[at].start }
 }
+
+test "a file from Windows reads the same" {
+  expect sentences("\u{feff}[A #1] was born\r\nin 1820.\r\n") == ["@ was born in 1820 ."]
+}

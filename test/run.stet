@@ -1,7 +1,6 @@
-// Types into the built program, PROGRAM, on a terminal of its own, and checks what it draws.
-//
-// Keep this to starting, a key or two and quitting. Test whole screens with a ui.Session.
+// Types into the built program, PROGRAM, on a terminal of its own, with a story as long as a book.
 import exec
+import io
 import net
 import settings
 import tasks
@@ -10,12 +9,32 @@ import extra/tui
 // Plays the program's output on `screen`, which is a terminal emulator, until that shows `text`.
 fn wait_for(terminal: net.Conn, edit screen: tui.Pane, text: Str) {
   while not screen.frame(0).text().contains(text) {
-    output = tasks.limit_waits(10s, () => terminal.next()) catch _ { none }
+    output = tasks.limit_waits(30s, () => terminal.next()) catch _ { none }
     _ = screen.push(output else panic("it didn't show {text}, but {screen.frame(0).text()}"))
   }
 }
 
+// Returns a consistent story of 5,000 people, half of whom are called John Hale.
+fn long_story() -> Text {
+  var story = "[John Hale #1] was born in 1530.\n\n"
+  for son in 2..=2500 {
+    (father, mother) = ("[John Hale #{son / 2}]", "[Mary Webb #{son + 2500}]")
+    born = 1500 + 30 * son.to_radix(2, 1).size
+    story.add(
+      "{father} married {mother} in {born - 1}. Their son [John Hale #{son}] was born about {born}. "
+    )
+    story.add(
+      "The mill stood by the river for many years, and the village brought its grain there. "
+    )
+    story.add("In the {born + 40} census, [John #{son}] was 40.\n\n")
+  }
+
+  story
+}
+
 fn main() {
+  story = long_story()
+  io.save("hale.txt", story)
   program = settings.program("PROGRAM") else panic("PROGRAM isn't set")
   options = exec.Start {
     input: :terminal,
@@ -28,12 +47,20 @@ fn main() {
   :started(child) = exec.start("{program} hale.txt", options) else panic("it didn't start")
   terminal = Exec.stream(child, :input) else panic("it has no terminal")
   var screen = tui.Pane.new(80, 24, 0)
-  wait_for(terminal, edit screen, "hale.txt")
-  terminal.add("Hale".bytes)
-  wait_for(terminal, edit screen, "Hale")
+  wait_for(terminal, edit screen, "0 contradictions, 0 doubts")
+
+  added = "[John Hale #1] was the son of [John Hale #2500]."
+  terminal.add("\x1b[200~{added}\x1b[201~".bytes)
+  wait_for(terminal, edit screen, "John Hale #1 would be their own ancestor")
+  terminal.add("\x05".bytes)
+  wait_for(terminal, edit screen, "Exported")
   terminal.add("\x11".bytes)
 
   // Read to the end, since it can't end while the terminal's buffer is full.
-  while tasks.limit_waits(10s, () => terminal.next()) is not none {}
+  while tasks.limit_waits(30s, () => terminal.next()) is not none {}
   if not exec.wait_for_end(child) is :exited(0) { panic("it didn't end cleanly") }
+  if io.read_text("hale.txt") != story + added { panic("the story wasn't saved as it was typed") }
+  if not io.read_text("hale.txt.html").contains(added) {
+    panic("the export lacks the contradiction")
+  }
 }
