@@ -88,8 +88,6 @@ fn tighten(edit ranges: [Range], limit: Limit) -> Bool {
   has_changed
 }
 
-pub fn Range.is_known(self) -> Bool { @first is not none or @last is not none }
-
 pub fn Range.describe(self) -> Text {
   match (@first, @last) {
     (some(first), some(last)) => if first == last { "{first}" } else { "{first}–{last}" }
