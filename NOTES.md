@@ -11,8 +11,53 @@
 ## Rules that must always hold
 1. Two people are never merged because their names match. Only the number in a tag says who it is.
 2. A year range includes every year that the recognized statements allow.
-3. When the recognized statements can't all be true, I'm told, and shown the sentences that cause
-   it. That includes someone who becomes their own ancestor.
+3. When the recognized dates, ages and parents can't all be true, I'm told, and shown the sentences
+   that cause it. That includes someone who becomes their own ancestor.
 4. Nothing is called a contradiction if it could be true.
 5. My words are never lost, or changed without my asking.
 6. The export has my whole story, everyone in it, and every contradiction that's still unresolved.
+
+## Other rules
+**Years**
+- Only years count, never days or months. An age of 30 in 1851 means a birth in 1820 or 1821.
+- "About" means within 5, for a year or an age. "Before 1820" ends at 1819, but "before March 1820"
+  includes 1820. "The 1800s" is the century, and "the winter of 1820" is 1819–1821. A year has four
+  digits and begins with 1 or 2.
+- A parent is born in an earlier year than their child. A child may be born the year after a father
+  dies, but not after a mother does.
+- People are alive at their wedding, at any event where their age is given, and when they are
+  baptised, emigrate, work and the like. An age at a burial is the age at death.
+- A couple has one wedding, so two different years for it are a contradiction.
+- Likely years assume a parent of 13 to 80, a mother of at most 55, a spouse of at least 14 and a
+  life of at most 110 years. A story that can't meet those gets a doubt.
+- Clues are taken in the story's order. One that conflicts in several ways is shown with one of
+  them, and the next appears when that's resolved.
+
+**Relatives**
+- Parents are birth parents: at most two, and not of one sex. Step-relatives and in-laws aren't
+  read, and nor is a sentence that speaks of adopting or fostering.
+- Only parents, children and spouses build the tree. Any other phrase is checked against it, though
+  a grandparent also counts for years and for being one's own ancestor.
+- A phrase that the tree doesn't bear out is a contradiction only if every ancestor who could make
+  it true is known. It's a doubt if the tree relates the two in another way, or gives siblings
+  different parents, and otherwise it waits. Phrases aren't checked against one another.
+- A brother may be a half-brother, an uncle may be an aunt's husband, and a plain "cousin" may be of
+  any degree.
+
+**Reading**
+- A pronoun is read only if one person, or one couple, fits it in its own sentence or else the one
+  before. It never reaches past a blank line. It then says what sex that person is.
+- A line break ends a sentence, unless it follows a comma or the next line begins with a small
+  letter or a digit.
+
+**Tags**
+- A tag's number has at most nine digits. A number isn't given out twice in a session.
+- A person is shown by their longest name. Namesakes are people with the same first name.
+- Up to three namesakes are suggested for a problem, and someone new if one tag may be two people.
+- Backspace after a tag removes all of it. Esc in the picker leaves what was typed as plain text.
+
+**Files**
+- If the story's file can't be saved, or something else has changed it, the story goes to a spare
+  file in the working folder, such as hale.txt.spare1. If that fails too, it's printed on quitting.
+  Either way the screen says so, and the exit code is 1.
+- A file that isn't UTF-8 is refused. An export replaces the last one.
