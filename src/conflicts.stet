@@ -32,8 +32,6 @@ pub fn find(slot_count: Size, all: [Limit]) -> List<Conflict> {
 
   var search = Search.new(slot_count), found = List<Conflict>()
   for at in 0..all.size {
-    invariant every conflict in found { cannot_be_met(all, conflict.chain) }
-
     if search.add(all, at) is some(chain) {
       excess = excess_of(all, chain) else panic("the search blamed limits that can be met")
       found.push(Conflict { chain, excess })

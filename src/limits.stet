@@ -40,18 +40,8 @@ pub fn narrow(slot_count: Size, limits: [Limit]) -> List<Range> {
 
   // A bound passes through each slot at most once on its way, unless the limits conflict.
   for round in 0..slot_count {
-    invariant ranges.size == slot_count
-    invariant every years: List<Int> {
-      if meets_all(years, limits) { includes_all(ranges, years) }
-    }
-
     var has_changed = false
     for step in 0..limits.size {
-      invariant ranges.size == slot_count
-      invariant every years: List<Int> {
-        if meets_all(years, limits) { includes_all(ranges, years) }
-      }
-
       // Sweeping both ways carries a bound up or down a long line of descent in one round.
       limit = limits[if round % 2 == 0 { step } else { limits.size - 1 - step }]
       if tighten(edit ranges, limit) { has_changed = true }

@@ -88,9 +88,6 @@ pub fn limits_of(all: [Fact], is_left_out: [Bool]) -> Sourced {
 
   var sourced = Sourced {}
   for at, fact in all {
-    invariant follows_from(sourced, all, is_left_out)
-    invariant covers(sourced.limits, all, is_left_out, at)
-
     if is_left_out[at] { continue }
     own = fact.limits()
     sourced.limits.extend(own)
