@@ -77,3 +77,10 @@ test "what's usual gives the likely years" {
 test "a father who is tagged as his own son isn't passed over" {
   expect problems("A was 25 when A was born.") == ["! The dates of A are out by 25 years [0]"]
 }
+
+test "a guessed year isn't taken as exact" {
+  doubt =
+    each(" (estimated)", ", at a guess", ", more or less", ", plus or minus two years", ", I think")
+  story = "A was born in 1820{doubt}. B was born in 1820 at the mill."
+  expect born(story, 1) == "unknown" and born(story, 2) == "1820"
+}

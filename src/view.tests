@@ -107,6 +107,13 @@ test "the sentence's reading is shown, with what wasn't understood" {
   expect desk.press(", perhaps").contains("Not used as evidence")
 }
 
+test "the panel says that a guessed year wasn't used" {
+  var desk = Desk.new("[John #1] was born in 1820, at a guess.")
+  screen = desk.press("")
+  expect screen.contains("Born unknown")
+  expect screen.contains("Not used as evidence, because of “guess”: its years and ages")
+}
+
 test "Ctrl-F gives the relatives the whole screen" {
   var desk = Desk.new(family, (50, 14))
   expect not desk.press("").contains("● Ned")
