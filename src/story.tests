@@ -265,3 +265,18 @@ test "phrases from parish records and censuses" {
   expect read("In 1851 A was still living with his brother B, aged 20.")
     == "B was the brother of A; the event was in 1851; B was 20 at the event; A was alive at the event"
 }
+
+test "ordinary detail leaves a year as it is" {
+  detail = each(
+    " at the mill",
+    ", at a farm",
+    " (Leeds)",
+    ", a miller",
+    ", weaver",
+    " at Guess Farm",
+    ", of fever",
+    ", about two miles from Leeds",
+    ", leaving an estate estimated at £500",
+  )
+  expect read("A died in 1820{detail}.") == "A died in 1820"
+}

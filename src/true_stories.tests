@@ -87,18 +87,102 @@ fn true_sentences(edit rng: random.Rng, lives: [Life], tags_pronouns: Bool = fal
   sentences
 }
 
-test "a true story has no contradiction, and its ranges include the true years" (seed: u64) {
-  var rng = random.new(seed)
-  lives = invent_lives(edit rng)
-  found = Findings.of(true_sentences(edit rng, lives).join(" "))
-  unread = found.story.sentences.filter(sentence => sentence.facts.is_empty())
-  expect unread.map(sentence => Text(found.story.text[sentence.start..sentence.end])) == []
+fn expect_truth(found: Findings, lives: [Life]) {
   expect found.count(:contradiction) == 0
   for person, number in found.story.cast.numbers {
     (born, died) = (found.years(:birth(person)), found.years(:death(person)))
     expect (born.first else 0) <= year(lives[number].born) <= (born.last else 9999)
     expect (died.first else 0) <= year(lives[number].died) <= (died.last else 9999)
   }
+}
+
+test "a true story has no contradiction, and its ranges include the true years" (seed: u64) {
+  var rng = random.new(seed)
+  lives = invent_lives(edit rng)
+  found = Findings.of(true_sentences(edit rng, lives).join(" "))
+  unread = found.story.sentences.filter(sentence => sentence.facts.is_empty())
+  expect unread.map(sentence => Text(found.story.text[sentence.start..sentence.end])) == []
+  expect_truth(found, lives)
+}
+
+fn pick(edit rng: random.Rng, choices: [Str]) -> Text { choices[rng.below(choices.size)] }
+
+// Puts words after a number, with or without punctuation.
+fn followed_by(edit rng: random.Rng, number: Str, words: Str) -> Text {
+  match rng.below(4) {
+    0 => "{number} {words}"
+    1 => "{number} ({words})"
+    2 => "{number} — {words} —"
+    else => "{number}, {words},"
+  }
+}
+
+// Writes a sentence about one person with a year, an age or both, in words that are given.
+fn dated_sentence(
+  edit rng: random.Rng,
+  lives: [Life],
+  date_of: fn(Int) -> Text,
+  age_of: fn(Int) -> Text,
+) -> Text {
+  person = rng.below(lives.size)
+  (who, life) = (tag(person), lives[person])
+  day = life.born + rng.below(life.died - life.born + 1)
+  (born, died, then) = (date_of(year(life.born)), date_of(year(life.died)), date_of(year(day)))
+  (age_then, last_age) = (age_of(age(life, day)), age_of(age(life, life.died)))
+  sentence = match rng.below(10) {
+    0 => "{who} was born {born}."
+    1 => "{who} was born {born} and died {died}."
+    2 => "{who} died {died}, aged {last_age}."
+    3 => "{who} died aged {last_age} {died}."
+    4 => "{who} was {age_then} {then}."
+    5 => "{then}, {who} was {age_then}."
+    6 => "{who}, aged {age_then}, emigrated {then}."
+    7 => "{who} (born {born}) married {then}."
+    8 => "Born {born}, {who} was a miller."
+    else => "{who} was buried {died}, aged {last_age}."
+  }
+
+  sentence.replace(",,", ",").replace(",.", ".").replace(",)", ")")
+}
+
+const guesses = [
+  "estimated",
+  "at a guess",
+  "more or less",
+  "plus or minus ten years",
+  "I think",
+  "I believe",
+  "give or take",
+  "or thereabouts",
+  "by my reckoning",
+  "as far as I know",
+  "it seems",
+]
+
+test "a guess, however wrong, makes no contradiction and no range that misses" (seed: u64) {
+  var rng = random.new(seed)
+  lives = invent_lives(edit rng)
+  var sentences = true_sentences(edit rng, lives)
+  for _ in 0..10 {
+    (error, guess) = (1 + rng.below(10), pick(edit rng, guesses))
+    guessed = followed_by(edit rng, "#", guess)
+    sentences.push(match rng.below(3) {
+      0 => dated_sentence(
+        edit rng,
+        lives,
+        year => "in " + guessed.replace("#", "{year + error}"),
+        age => guessed.replace("#", "{age + error}"),
+      )
+      1 => "{guess}, "
+        + dated_sentence(edit rng, lives, year => "in {year - error}", age => "{age + error}")
+      else => dated_sentence(edit rng, lives, year => "in {year - error}", age => "{age + error}")
+        .replace(".", ", {guess}.")
+    })
+  }
+
+  found = Findings.of(sentences.join(" "))
+  expect_truth(found, lives)
+  for sentence in found.story.sentences.last_items(10) { expect not sentence.remarks.is_empty() }
 }
 
 test "a contradiction's sentences contradict each other by themselves" (seed: u64) {
