@@ -1,24 +1,23 @@
 # Notes
 
 ## Open questions about the spec
-- **May a year range rest on what is usual?** The spec wants every year that the statements allow,
-  so a range assumes only what can't be otherwise. What is merely usual, such as that nobody lives
-  past 110, gives a second range that is marked "likely", and raises doubts, never contradictions.
-- **What is a range while its statements contradict each other?** Strictly, no year is allowed. Here
-  the statements in the contradiction are set aside, the rest give the range, and the person is
-  marked with "!".
+None.
 
 ## Rules that must always hold
 1. Two people are never merged because their names match. Only the number in a tag says who it is.
-2. A year range includes every year that the recognized statements allow.
+2. A year range includes every year that the recognized statements allow, with my words of
+   uncertainty counted.
 3. When the recognized dates, ages and parents can't all be true, I'm told, and shown the sentences
    that cause it. That includes someone who becomes their own ancestor.
-4. Nothing is called a contradiction if it could be true.
+4. Sentences that could all be true are never called a contradiction.
 5. My words are never lost, or changed without my asking.
 6. The export has my whole story, everyone in it, and every contradiction that's still unresolved.
 
 ## Other rules
 **Years**
+- A range rests only on what can't be otherwise. What is merely usual gives a second range that is
+  marked "likely", and raises doubts, never contradictions.
+- Statements in a contradiction are set aside for the ranges, and the person is marked "!".
 - Only years count, never days or months. An age of 30 in 1851 means a birth in 1820 or 1821.
 - "About" means within 5, for a year or an age. "Before 1820" ends at 1819, but "before March 1820"
   includes 1820. "The 1800s" is the century, and "the winter of 1820" is 1819–1821. A year has four

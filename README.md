@@ -20,6 +20,13 @@ who it is. If the name is already in the story, you choose between those people 
 That gives John 1820–1821, and then 1821. The panel below the story shows what each sentence was
 understood to say. A sentence with a word such as "perhaps" or "not" is never used as evidence.
 
+If a sentence has a word of doubt, such as "guess", "estimated", "think" or "more or less", all of
+its years and ages are left unread, and the panel says so. The rest of it is still read. The limit
+is that these words are a fixed list, in [src/guesses.stet](src/guesses.stet). Doubt that's worded
+another way ("in 1820, going by family legend") or put in another sentence isn't noticed, and the
+number is read as exact. A listed word counts even when it's about something else, unless it's in
+a name or gives an amount ("estimated at £500").
+
 | Key | What it does |
 |-|-|
 | `@` | Tags someone |

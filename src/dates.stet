@@ -213,6 +213,11 @@ const small_numbers = [
 
 const tens = ["twenty", "thirty", "forty", "fifty", "sixty", "seventy", "eighty", "ninety"]
 
+// Whether a word could be a year or an age, or begin one.
+pub fn is_number(word: Str) -> Bool { word.get(0) is some('0'..='9') or number_words.has(word) }
+
+const number_words = Set.of((small_numbers[..] + tens[..]).map(word => Text(word)))
+
 // Reads up to three digits, or a number below 100 in words.
 pub fn number(edit cursor: Cursor) -> Int? {
   word = cursor.peek()

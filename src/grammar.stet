@@ -8,6 +8,7 @@ part noun_phrases, predicates, relations
 
 import ./dates { Age, Date }
 import ./facts { Event, Fact }
+import ./guesses
 import ./kinship { Term }
 import ./limits { Range }
 import ./people { Mention, Person, Sex }
@@ -20,6 +21,8 @@ pub type Occasion = wedding(Person, Person) | burial(Person) | census | other
 pub type Remark =
   // This word makes the sentence doubtful or negative, so none of it was read.
   | hedged(Text)
+  // These words make the sentence's years and ages uncertain, so only the rest of it was read.
+  | uncertain(Text)
   // This looks like a clue, but it's in no fact.
   | unused(Text)
   | pronoun(Text, Person)
@@ -82,6 +85,10 @@ pub fn Reader.read(edit self, passage: Passage) -> (List<Fact>, List<Remark>) {
     @context.current.has_stranger = true
   } else {
     @clauses()
+    if guesses.find(passage.tokens) is some(doubt) {
+      @found.retain(fact => fact is not :dated(..) | :aged(..) | :alive(..))
+      @remarks.push(:uncertain(doubt))
+    }
   }
 
   for fact in @found {

@@ -101,6 +101,7 @@ pub fn reading(app: App, height: ui.Length) {
 fn warning(remark: Remark) -> Text? {
   match remark {
     :hedged(word) => "Not used as evidence, because of “{word}”"
+    :uncertain(words) => "Not used as evidence, because of “{words}”: its years and ages"
     :unused(words) => "Not understood here: {words}"
     :unclear_pronoun(word) => "Who is “{word}”? Tag the person to say."
     :pronoun(..) => none

@@ -280,3 +280,18 @@ test "ordinary detail leaves a year as it is" {
   )
   expect read("A died in 1820{detail}.") == "A died in 1820"
 }
+
+test "a word of doubt leaves a sentence's years and ages unread, and the rest is still read" {
+  expect read("In 1845, I think, A married her cousin B.") == "B was the cousin of A; A married B"
+  text = each(
+    "A was born in 1820 (circa).",
+    "A was born in 1820 (est.).",
+    "A was born in 1820 (Estimated).",
+    "A (1820–1890) was a miller; both years are approximate.",
+    "A was baptised in 1820 (+/- 2).",
+    "A was buried aged seventy, at a guess.",
+  )
+  expect not read(text).contains("18") and not read(text).contains("70")
+  expect remarks(text).any(remark => remark is :uncertain(_))
+  expect remarks("I think A was a miller.") == []
+}

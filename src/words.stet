@@ -12,6 +12,11 @@ pub data Token {
   is_capitalized: Bool = false,
 }
 
+// Whether it's punctuation, and not a word, a number or a tag.
+pub fn Token.is_mark(self) -> Bool {
+  @word.bytes.decode_char(0) is some((char, _)) and not is_word_char(char)
+}
+
 pub data Passage { tokens: List<Token>, follows_blank_line: Bool }
 
 const byte_order_mark: Char = '\u{feff}'
@@ -91,11 +96,38 @@ const short_forms: Set<Text> =
 
 pub fn word_set(list: Str) -> Set<Text> { Set.of(list.words().map(word => Text(word))) }
 
+// Phrases of one or more words, kept by their first so that a whole story is quick to search.
+pub type Phrases { by_first_word: Map<Text, List<Text>> }
+
+// The list has commas between its phrases.
+pub fn Phrases.of(list: Str) -> Phrases {
+  var by_first_word = Map<Text, List<Text>>()
+  for phrase in list.split_text(", ") {
+    by_first_word.get_or_insert(phrase.cut(' ').0, []).push(phrase)
+  }
+
+  Phrases { by_first_word }
+}
+
+// Returns the first phrase that comes next.
+pub fn Phrases.at(self, cursor: Cursor) -> Text? {
+  for phrase in try @by_first_word.get(cursor.peek()) {
+    var ahead = copy cursor
+    if ahead.accept(phrase) { return phrase }
+  }
+
+  none
+}
+
 // A place in a sentence.
 pub data Cursor { tokens: [Token], at: Size = 0 }
 
 // Returns the word that's this far ahead. Past the end, that's a period.
 pub fn Cursor.peek(self, ahead: Size = 0) -> Str { @tokens.get(@at + ahead)?.word else "." }
+
+pub fn Cursor.is_mark(self, ahead: Size = 0) -> Bool {
+  @tokens.get(@at + ahead)?.is_mark() else true
+}
 
 pub fn Cursor.is_done(self) -> Bool { @at >= @tokens.size }
 

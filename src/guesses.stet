@@ -1,0 +1,44 @@
+// Notices words that make a sentence's years and ages a guess, without saying how far off they are.
+import ./dates
+import ./words { Cursor, Phrases, Token, word_set }
+
+const doubts = Phrases.of(
+  "guess, guessed, guessing, guesswork, estimate, estimated, estimation, approximate, "
+    + "approximation, reckon, reckoned, reckoning, think, believe, suppose, presume, presumed, "
+    + "seem, seems, seemingly, reputedly, uncertain, unsure, unconfirmed, unverified, "
+    + "thereabouts, more or less, plus or minus, give or take, ±, + / -, and upwards, at best, "
+    + "at the outside, at the soonest, at the oldest, at the youngest, earliest possible, "
+    + "latest possible, i assume, i suspect, i imagine, i gather, i expect, i recall, i remember, "
+    + "it appears, they say, some say, memory serves, far as i, far as we, far as is known"
+)
+
+// These have other meanings, so they only count alone between marks, as in "1820 (circa)".
+const lone_doubts = word_set(
+  "about around circa c ca abt est say assumed calculated inferred latest earliest min minimum "
+    + "max maximum"
+)
+
+// Returns a sentence's first words of doubt, if it has a number for them to go with.
+pub fn find(tokens: [Token]) -> Text? {
+  if not tokens.any(token => dates.is_number(token.word)) { return none }
+  for at, token in tokens {
+    cursor = Cursor { tokens, at }
+    follows_word = tokens.get(at - 1) is some(previous) and not previous.is_mark()
+    if lone_doubts.has(token.word) and not follows_word and cursor.is_mark(1) { return token.word }
+
+    // "At Guess Farm" is a place.
+    is_name = follows_word and token.is_capitalized and token.word != "i"
+    if doubts.at(cursor) is some(phrase) and not is_name and not is_valuation(cursor) {
+      return phrase
+    }
+  }
+
+  none
+}
+
+// "An estate estimated at £500" and "an estimated 40 acres" have a number of their own.
+fn is_valuation(cursor: Cursor) -> Bool {
+  next = cursor.peek(if cursor.peek(1) == "at" { 2 } else { 1 })
+  is_amount = next is "£" | "$" | "€" or (dates.is_number(next) and dates.year_of(next) is none)
+  cursor.peek() == "estimated" and is_amount
+}
