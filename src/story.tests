@@ -295,3 +295,71 @@ test "a word of doubt leaves a sentence's years and ages unread, and the rest is
   expect remarks(text).any(remark => remark is :uncertain(_))
   expect remarks("I think A was a miller.") == []
 }
+
+// Every way to put words beside a number, whose place is marked with "_".
+const placings = ["W _", "_ W", "_, W,", "_ (W)", "(W) _", "_ [W]", "_ — W —", ", W, _"]
+
+fn placed(sentence: Str, number: Str, words: Str, placing: Str) -> Text {
+  text = sentence.replace("_", placing.replace("W", words).replace("_", number))
+  text.replace(" ,", ",").replace(",,", ",").replace(",.", ".").replace(",)", ")").trim_prefix(", ")
+}
+
+test "a year's words of uncertainty count wherever they stand, in every kind of event" {
+  sentence = each(
+    "A was born _.",
+    "A was born _ at the mill, the son of B.",
+    "A was born in Leeds _ to B.",
+    "A was born _ and died in 1890.",
+    "A was born in 1790 and died _ in Leeds.",
+    "Born _, A was a miller.",
+    "A (born _) was a miller.",
+    "A, born _, was a miller.",
+    "A was baptised _.",
+    "A was buried _.",
+    "A married B _.",
+    "_, A and B were married.",
+    "A had a son, B, _.",
+  )
+  (words, meaning) = each(
+    ("at the latest", "in 1820 or earlier"),
+    ("at the very latest", "in 1820 or earlier"),
+    ("at the earliest", "in 1820 or later"),
+    ("at the very earliest", "in 1820 or later"),
+    ("approximately", "about 1820"),
+    ("approx", "about 1820"),
+    ("roughly", "about 1820"),
+  )
+  expected = read(sentence.replace("_", meaning))
+  expect expected.contains("182")
+  for placing in placings {
+    for date in ["in 1820", "on 3 May 1820"] {
+      expect read(placed(sentence, date, words, placing)) == expected
+    }
+  }
+}
+
+test "an age's words of uncertainty count wherever they stand" {
+  sentence = each(
+    "In 1851, A was _.",
+    "In the 1851 census, A was _.",
+    "The 1851 census lists A, aged _.",
+    "A was _ when he married B in 1845.",
+    "A, aged _, married B.",
+    "A died at the age of _.",
+    "A was buried, aged _.",
+  )
+  (words, meaning) = each(
+    ("at least", "30 or more"),
+    ("at most", "0–30"),
+    ("approximately", "25–35"),
+    ("approx", "25–35"),
+    ("roughly", "25–35"),
+  )
+  expected = read(sentence.replace("_", "30")).replace("was 30", "was {meaning}")
+  expect expected.contains(meaning)
+  for placing in placings {
+    for age in ["30", "thirty years"] {
+      expect read(placed(sentence, age, words, placing)) == expected
+    }
+  }
+}

@@ -185,6 +185,49 @@ test "a guess, however wrong, makes no contradiction and no range that misses" (
   for sentence in found.story.sentences.last_items(10) { expect not sentence.remarks.is_empty() }
 }
 
+// Puts words before or after a number.
+fn beside(edit rng: random.Rng, number: Str, words: Str) -> Text {
+  if rng.below(3) == 0 { "{words} {number}" } else { followed_by(edit rng, number, words) }
+}
+
+// Returns a sentence whose years, or else its ages, are wrong but for its words of uncertainty.
+fn uncertain_sentence(edit rng: random.Rng, lives: [Life]) -> Text {
+  (far, near) = (rng.below(20), rng.below(11) - 5)
+  about = pick(edit rng, ["approximately", "approx", "roughly"])
+  (words, year_error, age_error) = match rng.below(6) {
+    0 => (pick(edit rng, ["at the latest", "at the very latest"]), far, 0)
+    1 => (pick(edit rng, ["at the earliest", "at the very earliest"]), -far, 0)
+    2 => (Text("at least"), 0, -far)
+    3 => (Text("at most"), 0, far)
+    4 => (about, near, 0)
+    else => (about, 0, near)
+  }
+
+  // The words go by each wrong number, or once for the whole sentence.
+  is_once = rng.below(3) == 0
+  date = if is_once or year_error == 0 { Text("in #") } else { beside(edit rng, "in #", words) }
+  stated = if is_once or age_error == 0 { Text("#") } else { beside(edit rng, "#", words) }
+  sentence = dated_sentence(
+    edit rng,
+    lives,
+    year => date.replace("#", "{year + year_error}"),
+    age => stated.replace("#", "{max(age + age_error, 0)}"),
+  )
+  if not is_once { return sentence }
+
+  // At the end of "In 1851, A was 30", they would only speak of the age.
+  is_last = rng.below(2) == 0 and not sentence.starts_with("in ")
+  if is_last { sentence.replace(".", ", {words}.") } else { "{words}, {sentence}" }
+}
+
+test "words of uncertainty make no contradiction and no range that misses" (seed: u64) {
+  var rng = random.new(seed)
+  lives = invent_lives(edit rng)
+  var sentences = true_sentences(edit rng, lives)
+  for _ in 0..20 { sentences.push(uncertain_sentence(edit rng, lives)) }
+  expect_truth(Findings.of(sentences.join(" ")), lives)
+}
+
 test "a contradiction's sentences contradict each other by themselves" (seed: u64) {
   var rng = random.new(seed)
 
