@@ -22,6 +22,15 @@ None.
 - "About" means within 5, for a year or an age. "Before 1820" ends at 1819, but "before March 1820"
   includes 1820. "The 1800s" is the century, and "the winter of 1820" is 1819–1821. A year has four
   digits and begins with 1 or 2.
+- "At the latest", "at the earliest" (each also with "very"), "at least" and "at most" include the
+  number itself. "Approximately", "approx" and "roughly" mean "about".
+- Those words go with the number that they touch, and with any other just before it that no comma or
+  verb parts from it. Set off by commas, they go with each number in their part of the sentence. If
+  they open that part they go with all later numbers, and if they close the sentence with all
+  earlier ones, except that "was 30, roughly" is only about the age, and an opening "In 1851,
+  roughly," about the year. A census year isn't made approximate if another number can be meant.
+- If they make no sense of their number ("in 1820 at least", "after 1820 at the latest"), they count
+  as a word of doubt. If they're about something else ("at least six children"), they're ignored.
 - A parent is born in an earlier year than their child. A child may be born the year after a father
   dies, but not after a mother does.
 - People are alive at their wedding, at any event where their age is given, and when they are

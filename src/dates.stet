@@ -1,7 +1,7 @@
 // Reads dates and ages. Where words could mean more or fewer years, they're given the wider
 // meaning, and where they aren't understood to their end, they aren't read at all.
-import ./limits { Range }
-import ./words { Cursor, word_set }
+import ./limits { Range, includes }
+import ./words { Cursor, Leeway, Token, months, word_set }
 
 // How far off a year or an age may be when it's said to be "about" something.
 const about_margin = 5
@@ -12,22 +12,20 @@ pub data Date {
   is_census: Bool = false,
 }
 
-// An age in whole years, from `least` to `most`.
-pub data Age { least: Int, most: Int }
+// An age in whole years, from `least` to `most`. "70 at least" has no most.
+pub data Age { least: Int, most: Int? }
 
 pub fn Age.describe(self) -> Text {
-  if @least == @most { "{@least}" } else { "{@least}–{@most}" }
+  most = @most else return "{@least} or more"
+  if @least == most { "{@least}" } else { "{@least}–{most}" }
 }
 
 // A day, a season, a year or a decade. It `is_whole` if it has all of its years' days.
 data Period { first: Int, last: Int, is_whole: Bool, is_census: Bool = false }
 
-const about_words = ["about", "around", "circa", "c", "ca", "abt", "approximately"]
-
-const months = word_set(
-  "january february march april may june july august september october november december "
-    + "jan feb mar apr jun jul aug sep sept oct nov dec"
-)
+const about_words = [
+  "about", "around", "circa", "c", "ca", "abt", "approximately", "approx", "roughly",
+]
 
 // After any other word, a number is likely to count something, as in "about 1500 miles".
 const words_after_number = word_set(
@@ -44,9 +42,31 @@ pub fn year_of(word: Str) -> Int? {
 // Reads a date such as "in 1820" or "before March 1851". With `may_be_bare`, "1820" will do.
 pub fn read_date(edit cursor: Cursor, may_be_bare: Bool) -> Date? {
   cursor.attempt((edit it) => {
+    start = it.at
     date = try date_phrase(edit it, may_be_bare)
-    if ends_number(it) { date } else { none }
+    if not ends_number(it) { return none }
+    Date { ..date, years: loosened(date.years, leeway_of(it.tokens[start..it.at])) }
   })
+}
+
+// Gathers all that's been said of how exact a number is, from its tokens.
+fn leeway_of(tokens: [Token]) -> Leeway {
+  var leeway = Leeway { is_about: tokens.any(token => about_words.has(token.word)) }
+  for token in tokens { leeway = leeway.joined(token.leeway) }
+  leeway
+}
+
+pub fn loosened(range: Range, leeway: Leeway) -> Range {
+  // Words of uncertainty never rule a year out.
+  claim every year: Int {
+    if includes(range, year) { includes(result, year) }
+  }
+
+  margin = if leeway.is_about { about_margin } else { 0 }
+  var wider = Range {}
+  if range.first is some(first) and not leeway.may_be_less { wider.first = first - margin }
+  if range.last is some(last) and not leeway.may_be_more { wider.last = last + margin }
+  wider
 }
 
 fn date_phrase(edit cursor: Cursor, may_be_bare: Bool) -> Date? {
@@ -77,12 +97,11 @@ fn date_phrase(edit cursor: Cursor, may_be_bare: Bool) -> Date? {
   }
 
   has_preposition = cursor.accept_any(["in or", "in", "on", "during", "at"])
-  margin = if cursor.accept_any(about_words) { about_margin } else { 0 }
-  if not (has_preposition or margin > 0 or may_be_bare) { return none }
+  if not (has_preposition or about_words.has(cursor.peek()) or may_be_bare) { return none }
 
   var found = try period(edit cursor)
   while other_period(edit cursor, found) is some(other) { found = found.joined(other) }
-  var date = Period { ..found, first: found.first - margin, last: found.last + margin }.date()
+  var date = found.date()
   if cursor.accept_any(["or later", "or after"]) { date.years.last = none }
   if cursor.accept_any(["or earlier", "or before"]) { date.years.first = none }
   date
@@ -103,6 +122,7 @@ fn other_period(edit cursor: Cursor, before: Period) -> Period? {
 }
 
 fn period(edit cursor: Cursor) -> Period? {
+  cursor.skip_any(about_words)
   has_article = cursor.accept("the")
   if cursor.accept("census of") or cursor.peek(1) == "census" {
     year = try year_of(cursor.peek())
@@ -172,11 +192,13 @@ fn ends_number(cursor: Cursor) -> Bool {
 // Reads an age such as "30", "about twenty-five", "30 or 31 years old" or "3 months".
 pub fn read_age(edit cursor: Cursor) -> Age? {
   cursor.attempt((edit it) => {
+    start = it.at
     it.skip_any(["only", "just"])
-    margin = if it.accept_any(about_words) { about_margin } else { 0 }
+    it.skip_any(about_words)
     first = try number(edit it)
     second = if it.accept("or") { try number(edit it) } else { first }
-    (least, most) = (max(min(first, second) - margin, 0), max(first, second) + margin)
+    stated = Range { first: min(first, second), last: max(first, second) }
+    units = loosened(stated, leeway_of(it.tokens[start..it.at]))
 
     (fewest_a_year, most_a_year) = units_in_a_year(it.peek()) else (1, 1)
     has_unit = units_in_a_year(it.peek()) is not none
@@ -187,15 +209,26 @@ pub fn read_age(edit cursor: Cursor) -> Age? {
     is_a_span = has_unit
       and not is_old
       and it.peek() is "in" | "at" | "on" | "with" | "as" | "from"
-      and not is_at_date(it)
+      and not is_at_date(it, may_be_bare: false)
     if it.peek() == "of" or is_a_span or not ends_number(it) { return none }
-    Age { least: least / most_a_year, most: most / fewest_a_year }
+    Age {
+      least: max(units.first else 0, 0) / most_a_year,
+      most: units.last.map(last => last / fewest_a_year),
+    }
   })
 }
 
-fn is_at_date(cursor: Cursor) -> Bool {
+// Reads "aged 30" or "at the age of 30".
+pub fn read_stated_age(edit cursor: Cursor) -> Age? {
+  cursor.attempt((edit it) => {
+    if not it.accept_any(["at the age of", "at age", "aged", "age"]) { return none }
+    read_age(edit it)
+  })
+}
+
+pub fn is_at_date(cursor: Cursor, may_be_bare: Bool) -> Bool {
   var ahead = copy cursor
-  read_date(edit ahead, may_be_bare: false) is not none
+  read_date(edit ahead, may_be_bare) is not none
 }
 
 table units_in_a_year(unit: Str) -> (Int, Int)? {

@@ -6,7 +6,7 @@ fn date(phrase: Str) -> Text {
   found.years.describe()
 }
 
-fn age(phrase: Str) -> (Int, Int)? {
+fn age(phrase: Str) -> (Int, Int?)? {
   passages = words.split(phrase, phrase, [])
   var cursor = Cursor { tokens: passages[0].tokens }
   read_age(edit cursor).map(found => (found.least, found.most))

@@ -65,7 +65,8 @@ pub spec fn allows(fact: Fact, years: [Int]) -> Bool {
       // That year's birthday may have come, or not yet.
       after_birthday = year(years, event) - year(years, :birth(person))
       is_living(years, person, event)
-        and (age.least <= after_birthday and after_birthday - 1 <= age.most)
+        and age.least <= after_birthday
+        and (if age.most is some(most) { after_birthday - 1 <= most })
     }
     :alive(person, event) => is_living(years, person, event)
     :buried(person, event) => year(years, :death(person)) <= year(years, event)
@@ -112,11 +113,12 @@ pub fn Fact.limits(self) -> List<Limit> {
 
       found
     }
-    :aged(person, event, age) => [
-      gap(:birth(person), event, max(age.least, 0)),
-      gap(event, :birth(person), -age.most - 1),
-      gap(event, :death(person), 0),
-    ]
+    :aged(person, event, age) => {
+      old_enough = gap(:birth(person), event, max(age.least, 0))
+      living = gap(event, :death(person), 0)
+      most = age.most else return [old_enough, living]
+      [old_enough, gap(event, :birth(person), -most - 1), living]
+    }
     :alive(person, event) => [gap(:birth(person), event, 0), gap(event, :death(person), 0)]
     :buried(person, event) => [gap(:death(person), event, 0)]
     :married(a, b, wedding) => [

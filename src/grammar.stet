@@ -4,7 +4,7 @@
 //
 // A sentence is a row of clauses. A clause has an optional opening ("In 1845,"), its subjects, and
 // one or more predicates, each with details such as a date and an age.
-part noun_phrases, predicates, relations
+part noun_phrases, predicates, qualifiers, relations
 
 import ./dates { Age, Date }
 import ./facts { Event, Fact }
@@ -13,7 +13,7 @@ import ./kinship { Term }
 import ./limits { Range }
 import ./people { Mention, Person, Sex }
 import ./pronouns { Context, Mentioned }
-import ./words { Cursor, Passage, word_set }
+import ./words { Cursor, Leeway, Passage, Token, word_set }
 
 pub type Occasion = wedding(Person, Person) | burial(Person) | census | other
 
@@ -85,7 +85,7 @@ pub fn Reader.read(edit self, passage: Passage) -> (List<Fact>, List<Remark>) {
     @context.current.has_stranger = true
   } else {
     @clauses()
-    if guesses.find(passage.tokens) is some(doubt) {
+    if (passage.doubt else guesses.find(passage.tokens)) is some(doubt) {
       @found.retain(fact => fact is not :dated(..) | :aged(..) | :alive(..))
       @remarks.push(:uncertain(doubt))
     }
@@ -199,12 +199,7 @@ fn Reader.opening(edit self) -> Opening {
   opening
 }
 
-fn Reader.stated_age(edit self) -> Age? {
-  @cursor.attempt((edit it) => {
-    if not it.accept_any(["at the age of", "at age", "aged", "age"]) { return none }
-    dates.read_age(edit it)
-  })
-}
+fn Reader.stated_age(edit self) -> Age? { dates.read_stated_age(edit @cursor) }
 
 // Moves past something that's no part of a clause.
 fn Reader.skip(edit self) {

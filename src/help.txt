@@ -20,5 +20,6 @@ In the 1851 census, [Mary #4] was 29.
 [Mary #4] married her first cousin [Ned #5].
 [Ann #2] was the great-aunt of [Joe #7].
 [Ann #2] died in the 1830s, aged 65 or 66.
+[Joe #7] died in 1890 at the latest, aged 70 at least.
 
 The panel below the story shows what was understood. A sentence with a word such as "perhaps" or "not" is never used as evidence, so that's how to keep a clue that you don't trust.

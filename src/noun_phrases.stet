@@ -165,8 +165,9 @@ fn Reader.aside(edit self, person: Person) -> Bool {
 fn Reader.parenthesis(edit self, person: Person) -> Bool {
   years = (dates.year_of(@cursor.peek()), dates.year_of(@cursor.peek(2)))
   if years is (some(born), some(died)) and @cursor.peek(1) is "-" | "–" and @cursor.peek(3) == ")" {
-    @state(:dated(:birth(person), Range { first: born, last: born }))
-    @state(:dated(:death(person), Range { first: died, last: died }))
+    leeway = @cursor.tokens[@cursor.at].leeway
+    @state(:dated(:birth(person), dates.loosened(Range { first: born, last: born }, leeway)))
+    @state(:dated(:death(person), dates.loosened(Range { first: died, last: died }, leeway)))
     @cursor.at += 3
   }
 

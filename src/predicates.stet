@@ -23,6 +23,21 @@ fn is_verb(word: Str) -> Bool {
   irregular_verbs.has(word) or (word.ends_with("ed") and word.size > 3 and word != "aged")
 }
 
+const prepositions = word_set(
+  "in at on of to into from near by with without for as during about around between within under "
+    + "over through via per against despite according following before after since until till"
+)
+
+const linking_words =
+  word_set("though although however anyway apart given yet then i we my our the his her their")
+
+// Whether the next word names or describes a thing, and doesn't carry the sentence on.
+fn is_at_thing(cursor: Cursor) -> Bool {
+  word = cursor.peek()
+  is_link = prepositions.has(word) or detail_stops.has(word) or linking_words.has(word)
+  not (cursor.is_mark() or word.is_empty() or is_link or is_verb(word) or word.ends_with("ing"))
+}
+
 // Reads predicates such as "was born in 1820 and died in 1890".
 fn Reader.predicates(edit self, subjects: [Person], opening: Opening, is_same_time: Bool) -> Bool {
   has_who = @cursor.tokens[@cursor.at - 1].word == "who"

@@ -19,12 +19,13 @@ pub data Story {
 pub fn Story.read(text: Str) -> Story {
   cast = Cast.of(tags.find_all(text))
   lower = text.lower_ascii()
-  passages = words.split(text, lower, cast.mentions)
+  var passages = words.split(text, lower, cast.mentions)
+  for edit passage in passages { grammar.place_qualifiers(edit passage) }
+
   var reader = Reader.new(cast.mentions), sentences = List<Sentence>()
   for passage in passages {
     (found, remarks) = reader.read(passage)
-    (start, end) = (passage.tokens[0].start, passage.tokens[passage.tokens.size - 1].end)
-    sentences.push(Sentence { start, end, facts: found, remarks })
+    sentences.push(Sentence { start: passage.start, end: passage.end, facts: found, remarks })
   }
 
   (occasions, sexes) = (copy reader.occasions, copy reader.sexes)

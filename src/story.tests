@@ -234,6 +234,7 @@ const vocabulary = [
   "A", "B", "C", "was", "were", "born", "died", "married", "had", "buried", "moved", "a", "the",
   "son", "sons", "father", "first cousin", "wife", "of", "to", "and", "when", "who", "he", "her",
   "their", "they", "in 1850", "1850", "aged 5", "5", ",", ".", "'s", "(", ")", "-", "Leeds", "\n",
+  "at the latest", "at least", "approx", "I think",
 ]
 
 test "any jumble of the grammar's words can be read" (choices: List<u8>) {
@@ -277,6 +278,14 @@ test "ordinary detail leaves a year as it is" {
     ", of fever",
     ", about two miles from Leeds",
     ", leaving an estate estimated at £500",
+    ", leaving at least six children",
+    ", leaving six children at least",
+    ", approximately 2 miles from Leeds",
+    ", roughly a mile from Leeds",
+    " in a roughly built cottage",
+    " at the most northerly farm",
+    " at the earliest opportunity",
+    ", at least 70 years old",
   )
   expect read("A died in 1820{detail}.") == "A died in 1820"
 }
@@ -362,4 +371,53 @@ test "an age's words of uncertainty count wherever they stand" {
       expect read(placed(sentence, age, words, placing)) == expected
     }
   }
+}
+
+test "words of uncertainty go with the number that they're beside" {
+  expect read("A died in 1890, aged 70 (approx).")
+    == "A died in 1890; A was 65–75 at the death of A"
+  expect read("A was born in 1820 and died in 1890 at the earliest.")
+    == "A was born in 1820; A died in 1890 or later"
+  expect read("A (b. 1820 at the latest, d. 1890) was a miller.")
+    == "A was born in 1820 or earlier; A died in 1890"
+  expect read("A was 5 at most when B died in 1850 at the latest.")
+    == "B died in 1850 or earlier; A was 0–5 at the death of B"
+  expect read("A was 30 in 1851{each("", ",")} at most.")
+    == "the event was in 1851; A was 0–30 at the event"
+  expect read("In 1851, roughly, A was 30.") == "the event was in 1846–1856; A was 30 at the event"
+  expect read("A was born in 1820 approx. He died in 1890.")
+    == "A was born in 1815–1825; A died in 1890"
+}
+
+test "words that might go with several numbers loosen them all" {
+  text = each(
+    "A died in 1890, aged 70, approximately.",
+    "A died in 1890, approximately, aged 70.",
+    "A died aged 70 approximately in 1890.",
+    "Roughly, A died in 1890, aged 70.",
+  )
+  expect read(text) == "A died in 1885–1895; A was 65–75 at the death of A"
+  lifetime =
+    each("A (1820–1890, approx) was a miller.", "A was born in 1820 and died in 1890, roughly.")
+  expect read("A, born in 1820, at the latest died in 1890.")
+    == "A was born in 1820 or earlier; A died in 1890 or earlier"
+  expect read(lifetime) == "A was born in 1815–1825; A died in 1885–1895"
+}
+
+test "words of uncertainty add to those of a date" {
+  expect read(each("A was born about 1820 at the latest.", "A was born by roughly 1820."))
+    == "A was born in 1825 or earlier"
+  expect read("A was born between 1820 and 1825, approximately.") == "A was born in 1815–1830"
+}
+
+test "words that make no sense of their number leave it unread, and say so" {
+  text = each(
+    "A was born in 1820 at least.",
+    "A was born after 1820 at the latest.",
+    "A was born in 1820 (1822 at the latest).",
+    "A died in 1890, aged 70 at the earliest.",
+    "At the latest, A died aged 70.",
+    "In 1851 A was thirty, at most thirty-five.",
+  )
+  expect read(text) == "" and remarks(text).any(remark => remark is :uncertain(_))
 }

@@ -10,6 +10,19 @@ pub data Token {
   // The position of a tag among the story's mentions.
   mention: Size? = none,
   is_capitalized: Bool = false,
+  // For part of a date or an age, what the sentence's other words say about it.
+  leeway: Leeway = Leeway {},
+}
+
+// How far the truth may be from a number.
+pub data Leeway { is_about: Bool = false, may_be_less: Bool = false, may_be_more: Bool = false }
+
+pub fn Leeway.joined(self, other: Leeway) -> Leeway {
+  Leeway {
+    is_about: @is_about or other.is_about,
+    may_be_less: @may_be_less or other.may_be_less,
+    may_be_more: @may_be_more or other.may_be_more,
+  }
 }
 
 // Whether it's punctuation, and not a word, a number or a tag.
@@ -17,7 +30,14 @@ pub fn Token.is_mark(self) -> Bool {
   @word.bytes.decode_char(0) is some((char, _)) and not is_word_char(char)
 }
 
-pub data Passage { tokens: List<Token>, follows_blank_line: Bool }
+pub data Passage {
+  start: Size,
+  end: Size,
+  tokens: List<Token>,
+  follows_blank_line: Bool,
+  // Words that were taken out of `tokens`, and that leave its years and ages in doubt.
+  doubt: Text? = none,
+}
 
 const byte_order_mark: Char = '\u{feff}'
 
@@ -48,13 +68,15 @@ pub fn split(text: Str, lower: Str, mentions: [Mention]) -> List<Passage> {
     is_wrapped = line_breaks == 1 and continues_line(text, previous_end, char)
     has_ended = (has_stopped and not gap.is_empty()) or (line_breaks > 0 and not is_wrapped)
     if passages.is_empty() or has_ended {
-      passages.push(Passage { tokens: [], follows_blank_line: line_breaks > 1 })
+      passages.push(Passage { start: at, end: at, tokens: [], follows_blank_line: line_breaks > 1 })
     }
 
     has_stopped = token.word is "." | "!" | "?" or (has_stopped and is_closer(token.word))
     if is_abbreviation(token.word, text[token.end..]) { token.end += 1 }
     (at, previous_end) = (token.end, token.end)
-    passages[passages.size - 1].tokens.push(token)
+    edit passage = passages[passages.size - 1]
+    passage.end = token.end
+    passage.tokens.push(token)
   }
 
   passages
@@ -87,9 +109,26 @@ fn is_closer(word: Str) -> Bool { word is "\"" | "'" | "”" | "’" | ")" }
 fn is_abbreviation(word: Str, rest: Str) -> Bool {
   after = rest.strip_prefix(".") else return false
   if word is "mr" | "mrs" | "dr" | "rev" | "capt" { return true }
+  if word == "approx" { return not begins_sentence(after.trim_start()) }
   is_short_form = (word.size == 1 and word[0].is_letter()) or short_forms.has(word)
   is_short_form and not after.trim_start().starts_with("[")
 }
+
+// "Approx." may end a sentence, but not in "approx. March 1820". Even without its capital, "at the
+// latest, [John #1] died" is a new one.
+fn begins_sentence(rest: Str) -> Bool {
+  if months.has(rest[..word_end(rest, 0)].lower_ascii()) { return false }
+  match rest.get(0) {
+    some('A'..='Z' | '[') => true
+    some('a'..='z') => rest.cut('.').0.contains(", [")
+    else => false
+  }
+}
+
+pub const months = word_set(
+  "january february march april may june july august september october november december "
+    + "jan feb mar apr jun jul aug sep sept oct nov dec"
+)
 
 const short_forms: Set<Text> =
   word_set("st jr sr ca abt bef aft jan feb mar apr jun jul aug sep sept oct nov dec")
@@ -124,6 +163,11 @@ pub data Cursor { tokens: [Token], at: Size = 0 }
 
 // Returns the word that's this far ahead. Past the end, that's a period.
 pub fn Cursor.peek(self, ahead: Size = 0) -> Str { @tokens.get(@at + ahead)?.word else "." }
+
+// Returns the word that's this far back. Before the start, that's a period.
+pub fn Cursor.behind(self, count: Size) -> Str { @tokens.get(@at - count)?.word else "." }
+
+pub fn Cursor.after(self, count: Size) -> Cursor { Cursor { ..self, at: @at + count } }
 
 pub fn Cursor.is_mark(self, ahead: Size = 0) -> Bool {
   @tokens.get(@at + ahead)?.is_mark() else true

@@ -20,6 +20,12 @@ test "abbreviations and tags don't end a sentence" {
   expect sentences("It was in High St. [Ann #1] left.") == ["it was in high st .", "@ left ."]
 }
 
+test "approx. ends a sentence only if another begins" {
+  expect sentences("Born approx. March 1820 (approx.) and 5 approx. in 1825.").size == 1
+  expect sentences("In 1808, approx. {each("He", "[A #1]", "at the latest, [A #1]")} died.").size
+    == 2
+}
+
 test "a line break ends a heading, but not a wrapped sentence" {
   expect sentences("The Hales\n[A #1] was born\nin 1820,\nLeeds.")
     == ["the hales", "@ was born in 1820 , leeds ."]
