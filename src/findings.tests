@@ -113,3 +113,27 @@ test "approximately means about" {
   story = "A was born approximately in 1820. A died in 1890, aged 73. B was born in 1820 (approx)."
   expect problems(story) == [] and born(story, 1) == "1816–1817" and born(story, 2) == "1815–1825"
 }
+
+fn couples(text: Str) -> List<Text> {
+  findings = Findings.of(tagged(text))
+  var found = List<Text>()
+  for person, member in findings.family.members {
+    for spouse in member.spouses.filter(link => link.person > person) {
+      found.push(untagged("{findings.title(person)} and {findings.title(spouse.person)}"))
+    }
+  }
+
+  found
+}
+
+test "two weddings aren't one couple" {
+  story = "A and his sister B both married in 1845. A married C in 1845. "
+    + "D and E married sisters in 1850."
+  expect couples(story) == ["A and C"]
+}
+
+test "brothers aren't a couple, but cousins may be" {
+  story = "A and his brother B were married in 1845. C and his cousin D married in 1846."
+  expect couples(story) == ["C and D"]
+  expect born(story, each(3, 4)) == "1846 or earlier"
+}
