@@ -247,3 +247,84 @@ test "a contradiction's sentences contradict each other by themselves" (seed: u6
     }
   }
 }
+
+// Writes of two people who each married someone else, in these years. They may be siblings.
+fn two_weddings(edit rng: random.Rng, a: Size, b: Size, years: (Int, Int)) -> Text {
+  (first, last) = (min(years.0, years.1), max(years.0, years.1))
+  date = pick(edit rng, ["between {first} and {last}", "by {last}", "in {first} or later"])
+  verb = pick(edit rng, ["married", "were married", "wed", "had married", "later married"])
+  whom = pick(edit rng, [
+    "sisters",
+    "two sisters",
+    "local girls",
+    "the Webb sisters",
+    "their cousins",
+    "Mary and Jane",
+    "the daughters of [Ned #90]",
+    "[Mary #91] and [Jane #92]",
+    "widowed sisters",
+  ])
+  kin = pick(edit rng, ["brother", "sister", "half-sister", "twin brother"])
+  (one, other) = (tag(a), tag(b))
+  his = "[his #{a}]"
+  match rng.below(14) {
+    0 => "{one} and {other} {pick(edit rng, ["both", "each", "were both"])} married {date}."
+    1 => "{one} and {other} {verb} {date}, {pick(edit rng, ["both", "each"])} at Leeds."
+    2 => "{one} and {other} married {whom} {date}."
+    3 => "{one} and {other} were married to {whom} {date}."
+    4 => "{one} and {other} {verb} {date} at Leeds, to {whom}."
+    5 => "{one} and {other} married, {date}, {whom}."
+    6 => "{one} and {other} {verb} {date}, {one} to Mary and {other} to Jane."
+    7 => "{one} and {other} {verb} in {years.0} and {years.1}."
+    8 => "{one} and {his} {kin} {other} {verb} {date}."
+    9 => "{one} and {other}{pick(edit rng, [" (#)", ", #,"]).replace("#", "{his} {kin}")} {verb} {date}."
+    10 => "{one} and {other} {verb} {date}; {other} was the {kin} of {one}."
+    11 => "{one} and {other}, who were siblings, {verb} {date}."
+    12 => "[Tom #93]'s children {one} and {other} {verb} {date}."
+    else => "The wives of {one} and {other} were [Mary #91] and [Jane #92]."
+  }
+}
+
+// Writes of two people who married each other.
+fn one_wedding(edit rng: random.Rng, a: Size, b: Size, year: Int) -> Text {
+  subjects = pick(edit rng, ["{tag(a)} and {tag(b)}", "{tag(a)} and [his #{a}] cousin {tag(b)}"])
+  verb = pick(edit rng, ["married", "were married", "married each other", "were married quietly"])
+  detail = pick(edit rng, [
+    "",
+    " at Otley, Yorkshire",
+    " at her father's house",
+    " and both lived in Leeds",
+    " and had six children",
+    ", aged 20 and 21",
+    " before moving to York",
+    ", according to Gran",
+    " in front of their parents",
+    ", and [Ned #90] and [Kate #94] married too",
+  ])
+  "{subjects} {verb} in {year}{detail}."
+}
+
+test "the tree's couples are those who are said to have married each other" (seed: u64) {
+  var rng = random.new(seed), sentences = List<Text>(), said = List<(Int, Int)>()
+  for pair in 0..8 {
+    (a, b, year) = (2 * pair, 2 * pair + 1, 1800 + rng.below(50))
+    if rng.below(2) == 0 {
+      sentences.push(two_weddings(edit rng, a, b, (year, year + 1 + rng.below(30))))
+    } else {
+      sentences.push(one_wedding(edit rng, a, b, year))
+      said.push((a, b))
+    }
+  }
+
+  found = Findings.of(sentences.join("\n\n"))
+  numbers = found.story.cast.numbers
+  var shown = List<(Int, Int)>()
+  for person, member in found.family.members {
+    for spouse in member.spouses {
+      (a, b) = (numbers[person], numbers[spouse.person])
+      if a < b and a < 90 { shown.push((a, b)) }
+    }
+  }
+
+  expect shown.sorted() == said
+}
