@@ -12,6 +12,7 @@ None.
 4. Sentences that could all be true are never called a contradiction.
 5. My words are never lost, or changed without my asking.
 6. The export has my whole story, everyone in it, and every contradiction that's still unresolved.
+7. The tree shows two people as married only if I said that they married each other.
 
 ## Other rules
 **Years**
@@ -49,6 +50,11 @@ None.
 - A phrase that the tree doesn't bear out is a contradiction only if every ancestor who could make
   it true is known. It's a doubt if the tree relates the two in another way, or gives siblings
   different parents, and otherwise it waits. Phrases aren't checked against one another.
+- "A and B married" makes no couple if it has "both" or "each", goes on to say whom or to give a
+  second year, or speaks of "wives", "weddings" and the like. Nor does it if the same sentence makes
+  them siblings, or one the other's parent or ancestor. Its year and ages are then left unread.
+  "A married B" and "married each other" always make a couple.
+- "The wives of A and B were C and D" marries nobody, since it doesn't say whose wife each was.
 - A brother may be a half-brother, an uncle may be an aunt's husband, and a plain "cousin" may be of
   any degree.
 

@@ -31,6 +31,10 @@ another way ("in 1820, going by family legend") or put in another sentence isn't
 number is read as exact. A listed word counts even when it's about something else, unless it's in
 a name or gives an amount ("estimated at £500").
 
+"A and B married" means each other, unless the same sentence shows otherwise, as with "both
+married", "married sisters" or "A and his sister B". The panel then says so. To be sure of a couple,
+write "A married B".
+
 | Key | What it does |
 |-|-|
 | `@` | Tags someone |
@@ -60,8 +64,9 @@ a name or gives an amount ("estimated at £500").
 
 **Only tested**
 - Reading sentences and pronouns. Made-up families, told in true sentences, never get a
-  contradiction or a range that misses the truth. But English has more turns than the grammar
-  knows, so keep an eye on the panel.
+  contradiction or a range that misses the truth, even with guesses and words of uncertainty, nor a
+  couple who didn't marry each other. But English has more turns than the grammar knows, so keep an
+  eye on the panel.
 - That ranges are no wider than they need be, and the likely years.
 - Being one's own ancestor, the other faults in a tree, kinship phrases and namesake suggestions.
 - The editor, the export and saving, including with a failing disk or two editors on one file.

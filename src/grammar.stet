@@ -4,16 +4,16 @@
 //
 // A sentence is a row of clauses. A clause has an optional opening ("In 1845,"), its subjects, and
 // one or more predicates, each with details such as a date and an age.
-part noun_phrases, predicates, qualifiers, relations
+part couples, noun_phrases, predicates, qualifiers, relations
 
 import ./dates { Age, Date }
 import ./facts { Event, Fact }
 import ./guesses
-import ./kinship { Term }
+import ./kinship { Kinship, Term }
 import ./limits { Range }
 import ./people { Mention, Person, Sex }
 import ./pronouns { Context, Mentioned }
-import ./words { Cursor, Leeway, Passage, Token, word_set }
+import ./words { Cursor, Leeway, Passage, Token, months, word_set }
 
 pub type Occasion = wedding(Person, Person) | burial(Person) | census | other
 
@@ -25,6 +25,8 @@ pub type Remark =
   | uncertain(Text)
   // This looks like a clue, but it's in no fact.
   | unused(Text)
+  // "A and B married" wasn't taken to mean each other.
+  | two_weddings
   | pronoun(Text, Person)
   | unclear_pronoun(Text)
 
@@ -41,6 +43,7 @@ pub type Reader {
   remarks: List<Remark> = [],
   // Ages such as ", aged 25," that are waiting for their clause's event.
   ages: List<(Person, Age)> = [],
+  assumed_couples: List<AssumedCouple> = [],
   // The latest predicate's scene, which a "when" may still add to.
   scene: Scene = Scene {},
   // The one person that a predicate has just ended with, and the place after them, for a "who".
@@ -85,6 +88,7 @@ pub fn Reader.read(edit self, passage: Passage) -> (List<Fact>, List<Remark>) {
     @context.current.has_stranger = true
   } else {
     @clauses()
+    @withdraw_false_couples()
     if (passage.doubt else guesses.find(passage.tokens)) is some(doubt) {
       @found.retain(fact => fact is not :dated(..) | :aged(..) | :alive(..))
       @remarks.push(:uncertain(doubt))

@@ -103,6 +103,7 @@ fn warning(remark: Remark) -> Text? {
     :hedged(word) => "Not used as evidence, because of “{word}”"
     :uncertain(words) => "Not used as evidence, because of “{words}”: its years and ages"
     :unused(words) => "Not understood here: {words}"
+    :two_weddings => "Not used as evidence that they married each other"
     :unclear_pronoun(word) => "Who is “{word}”? Tag the person to say."
     :pronoun(..) => none
   }

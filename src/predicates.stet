@@ -16,7 +16,7 @@ const irregular_verbs = word_set(
 // A date that comes after one of these words may belong to something other than the predicate.
 const detail_stops = word_set(
   "and or but so than that which who whom whose where when while he she they it after before since "
-    + "until till because like unlike aged age again anniversary centenary memory"
+    + "until till prior because like unlike aged age again anniversary centenary memory"
 )
 
 fn is_verb(word: Str) -> Bool {
@@ -25,7 +25,8 @@ fn is_verb(word: Str) -> Bool {
 
 const prepositions = word_set(
   "in at on of to into from near by with without for as during about around between within under "
-    + "over through via per against despite according following before after since until till"
+    + "over through via per against despite according following before after since until till upon "
+    + "outside among amid"
 )
 
 const linking_words =
@@ -189,6 +190,7 @@ fn Reader.burial(edit self, subjects: [Person], edit scene: Scene) -> Bool {
 }
 
 fn Reader.wedding(edit self, subjects: [Person], edit scene: Scene) -> Bool {
+  verb_end = @cursor.at
   var couple = copy subjects
   @cursor.skip_any(["each other"])
   if @objects(may_have_commas: false) is some(spouses) { couple += spouses }
@@ -202,7 +204,13 @@ fn Reader.wedding(edit self, subjects: [Person], edit scene: Scene) -> Bool {
   couple += @details(subjects, edit scene)
   match couple {
     [_] => scene.present = couple
-    [a, b] => scene.events = [@marry(a, b)]
+    [a, b] => {
+      wedding = @marry(a, b)
+      scene.events = [wedding]
+      if subjects.size == 2 {
+        @assumed_couples.push(AssumedCouple { a, b, wedding, verb_end })
+      }
+    }
     else => return false
   }
 

@@ -6,10 +6,13 @@ fn Reader.relate(edit self, relatives: [Person], term: Term, others: [Person]) {
   for relative in relatives {
     if term.sex is some(sex) { @state(:sex(relative, sex)) }
     for other in others {
-      if term.kinship is :spouse {
+      if term.kinship is not :spouse {
+        @state(:related(relative, term.kinship, other))
+      } else if relatives.size == 1 or others.size == 1 {
         _ = @marry(relative, other)
       } else {
-        @state(:related(relative, term.kinship, other))
+        // "The wives of A and B were C and D" doesn't say whose wife each was.
+        @remarks.push_unique(:unused("who married whom"))
       }
     }
   }

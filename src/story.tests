@@ -234,7 +234,7 @@ const vocabulary = [
   "A", "B", "C", "was", "were", "born", "died", "married", "had", "buried", "moved", "a", "the",
   "son", "sons", "father", "first cousin", "wife", "of", "to", "and", "when", "who", "he", "her",
   "their", "they", "in 1850", "1850", "aged 5", "5", ",", ".", "'s", "(", ")", "-", "Leeds", "\n",
-  "at the latest", "at least", "approx", "I think",
+  "at the latest", "at least", "approx", "I think", "both", "sisters",
 ]
 
 test "any jumble of the grammar's words can be read" (choices: List<u8>) {
@@ -420,4 +420,50 @@ test "words that make no sense of their number leave it unread, and say so" {
     "In 1851 A was thirty, at most thirty-five.",
   )
   expect read(text) == "" and remarks(text).any(remark => remark is :uncertain(_))
+}
+
+test "two weddings leave their year and ages unread, and the rest is still read" {
+  text = "A, aged 25, and his sister B both married in 1845 and died in 1890."
+  expect read(text) == "B was the sister of A; A died in 1890; B died in 1890"
+  expect remarks(text).last_items(3) == [:two_weddings, :unused("1845"), :unused("the age 25")]
+}
+
+test "what doesn't say that two people married each other makes no couple" {
+  text = each(
+    "A and B married a miller and a weaver in 1845.",
+    "A and B married into the Webb family.",
+    "A and B married each other's sisters.",
+    "A and B married at a meeting house to sisters.",
+    "A and B married in 1845: A married C and B married D.",
+    "A and B married in 1845; their wives were sisters.",
+    "A and B were both born in Leeds and married in 1845.",
+    "A and B left. They both married in 1845.",
+    "A and her father B married in 1845.",
+    "A and B, daughter of A, married in 1845.",
+    "C's brothers A and B married in 1845.",
+    "A and B married in 1845, though they were brother and sister.",
+    "A and B married in 1845; she was his sister.",
+    "A married prior to B.",
+  )
+  expect not read(text).contains("A married B")
+}
+
+test "ordinary detail leaves a couple as it is" {
+  text = each(
+    "A and B married sometime in 1845.",
+    "A and B married the following spring.",
+    "A and B married just after the war.",
+    "A and B married young.",
+    "A and B married Sunday 4 May 1845.",
+    "A and B married in 1845 I think.",
+    "A and B married in 1845 to the delight of their parents.",
+    "A and B married in 1845 with C, D and E as witnesses.",
+    "A and B married in 1845 and in 1847 moved to York.",
+    "A and B married in 1845; C and D married in 1846.",
+    "A and B were married to each other.",
+    "C's parents A and B married in 1845.",
+    "A, son of C, and B, daughter of D, married in 1845.",
+    "A married his sister B.",
+  )
+  expect read(text).contains("A married B") and not remarks(text).has(:two_weddings)
 }

@@ -114,6 +114,14 @@ test "the panel says that a guessed year wasn't used" {
   expect screen.contains("Not used as evidence, because of “guess”: its years and ages")
 }
 
+test "the panel says that two weddings weren't read as one, and the sister is still checked" {
+  var desk = Desk.new("[John #1] and his sister [Ann #2] both married in 1845.", (80, 24))
+  screen = desk.press("")
+  expect screen.contains("Not used as evidence that they married each other")
+  expect screen.contains("Not understood here: 1845")
+  expect screen.contains("Ann #2 was the sister of John #1 (not in the tree yet)")
+}
+
 test "Ctrl-F gives the relatives the whole screen" {
   var desk = Desk.new(family, (50, 14))
   expect not desk.press("").contains("● Ned")
