@@ -179,6 +179,9 @@ pub fn Cursor.mention(self, ahead: Size = 0) -> Size? { try @tokens.get(@at + ah
 
 // Moves past a word, or several with spaces between them, if they all come next.
 pub fn Cursor.accept(edit self, phrase: Str) -> Bool {
+  // Most tries fail here, without the cost of splitting the phrase.
+  if @peek().get(0) != phrase.get(0) { return false }
+
   var count = 0
   for word in phrase.split(' ') {
     if @peek(count) != word { return false }
