@@ -20,16 +20,16 @@ who it is. If the name is already in the story, you choose between those people 
 That gives John 1820–1821, and then 1821. The panel below the story shows what each sentence was
 understood to say. A sentence with a word such as "perhaps" or "not" is never used as evidence.
 
-A year may be "at the latest" or "at the earliest", an age "at least" or "at most", and either may be
-"approximately", "approx" or "roughly". These count before the number or after it, and loosen every
-number that they might go with.
+A year may be "at the latest" or "at the earliest", an age "at least" or "at most", and either may
+be "approximately", "approx" or "roughly". These count before the number or after it, and loosen
+every number that they might go with.
 
 If a sentence has a word of doubt, such as "guess", "estimated", "think" or "more or less", all of
 its years and ages are left unread, and the panel says so. The rest of it is still read. The limit
 is that these words are a fixed list, in [src/guesses.stet](src/guesses.stet). Doubt that's worded
 another way ("in 1820, going by family legend") or put in another sentence isn't noticed, and the
 number is read as exact. A listed word counts even when it's about something else, unless it's in
-a name or gives an amount ("estimated at £500").
+a name or a place, or gives an amount ("estimated at £500").
 
 "A and B married" means each other, unless the same sentence shows otherwise, as with "both
 married", "married sisters" or "A and his sister B". The panel then says so. To be sure of a couple,
@@ -53,8 +53,8 @@ write "A married B".
 - Two tags are one person exactly when they have the same number, whatever their names. Typing a
   name in the picker never selects someone who is already in the story, and the number for someone
   new is one that nobody has.
-- Loosening a number by its words of uncertainty keeps every year that it had. Finding which
-  number those words go with is only tested.
+- Loosening a date by its words of uncertainty keeps every year that it had. Which numbers those
+  words go with, and how far they loosen them, are only tested.
 - The range that's worked out for a birth or a death includes every year that the recognized facts
   allow. Finding those facts, such as who is a mother, and printing the range are only tested.
 

@@ -95,7 +95,10 @@ fn Reader.says_whom(self, start: Cursor, couple: AssumedCouple) -> Bool {
     } else if ends_phrase(word) or (is_at_verb_form(cursor) and cursor.at > start.at) {
       return false
     } else if position is :detail {
-      if token.is_capitalized and next.mention() is none { position = :aside }
+      // The place ends in "at Leeds two sisters", but not in "at Leeds barracks".
+      is_next_noun =
+        next.peek() is "the" | "their" or is_count(next.peek()) or kinship.is_kin_word(next.peek())
+      if token.is_capitalized and is_next_noun { position = :aside }
     } else if is_at_several_people(cursor) or (position is :object and begins_noun(token)) {
       if not @is_at_one_of(cursor, couple) { return true }
     } else if not word.ends_with("ly") {

@@ -28,9 +28,8 @@ pub fn find(tokens: [Token]) -> Text? {
 
     // "At Guess Farm" is a place.
     is_name = follows_word and token.is_capitalized and token.word != "i"
-    if doubts.at(cursor) is some(phrase) and not is_name and not is_valuation(cursor) {
-      return phrase
-    }
+    phrase = doubts.at(cursor) else continue
+    if not (is_name or is_valuation(cursor) or is_place(phrase, cursor)) { return phrase }
   }
 
   none
@@ -41,4 +40,10 @@ fn is_valuation(cursor: Cursor) -> Bool {
   next = cursor.peek(if cursor.peek(1) == "at" { 2 } else { 1 })
   is_amount = next is "£" | "$" | "€" or (dates.is_number(next) and dates.year_of(next) is none)
   cursor.peek() == "estimated" and is_amount
+}
+
+// "At the oldest" is a doubt, but "at the oldest farm" is a place.
+fn is_place(phrase: Str, cursor: Cursor) -> Bool {
+  end = cursor.after(phrase.count(" ") + 1)
+  phrase.starts_with("at ") and not end.is_mark() and end.peek() is not "in" | "on" | "and" | "when"
 }

@@ -104,8 +104,10 @@ fn read_looseness(edit cursor: Cursor) -> Looseness? {
     // "At the earliest opportunity"
     :latest | :earliest => is_before_thing and not is_before_date
 
-    // "At the most northerly farm", and "in 1890, at least 6 miles away"
-    :least | :most => is_before_thing or (is_before_number and follows_year(start))
+    // "At the most northerly farm", "at least 6 miles" and "in 1890, at least 70 years old"
+    :least | :most => is_before_thing
+      or figure_at(cursor)?.kind is some(:amount)
+      or (is_before_number and follows_year(start))
 
     // "Roughly a mile" and "a roughly built hut". In "roughly 1820", it's read with its number.
     :about => is_before_thing

@@ -286,8 +286,10 @@ test "ordinary detail leaves a year as it is" {
     " at the most northerly farm",
     " at the earliest opportunity",
     ", at least 70 years old",
+    " at the oldest farm in Otley",
   )
   expect read("A died in 1820{detail}.") == "A died in 1820"
+  expect read("A died aged 70, at least 3 miles from home.") == "A was 70 at the death of A"
 }
 
 test "a word of doubt leaves a sentence's years and ages unread, and the rest is still read" {
@@ -295,6 +297,7 @@ test "a word of doubt leaves a sentence's years and ages unread, and the rest is
   text = each(
     "A was born in 1820 (circa).",
     "A was born in 1820 (est.).",
+    "A died aged 70 at the oldest.",
     "A was born in 1820 (Estimated).",
     "A (1820–1890) was a miller; both years are approximate.",
     "A was baptised in 1820 (+/- 2).",
@@ -432,6 +435,7 @@ test "what doesn't say that two people married each other makes no couple" {
   text = each(
     "A and B married a miller and a weaver in 1845.",
     "A and B married into the Webb family.",
+    "A and B married at Leeds two sisters.",
     "A and B married each other's sisters.",
     "A and B married at a meeting house to sisters.",
     "A and B married in 1845: A married C and B married D.",
@@ -454,6 +458,7 @@ test "ordinary detail leaves a couple as it is" {
     "A and B married the following spring.",
     "A and B married just after the war.",
     "A and B married young.",
+    "A and B married in 1845 at Leeds barracks.",
     "A and B married Sunday 4 May 1845.",
     "A and B married in 1845 I think.",
     "A and B married in 1845 to the delight of their parents.",
