@@ -241,6 +241,14 @@ test "any jumble of the grammar's words can be read" (choices: List<u8>) {
   _ = read(choices.map(choice => vocabulary[Int(choice) % vocabulary.size]).join(" "))
 }
 
+test "any jumble of words after a wedding can be read" (choices: List<u8>) {
+  pieces = [
+    "in 1850", "aged 5", "at the latest", "at least", "approx", ",", "(", ")", "—", "and", "to",
+    "the", "of", "his", "sister", "B", "was", "Leeds",
+  ]
+  _ = read("A and B married " + choices.map(it => pieces[Int(it) % pieces.size]).join(" "))
+}
+
 test "words that change what a date or a relation means" {
   text = each(
     "A was 30 years in service in 1851.",
@@ -410,6 +418,7 @@ test "words that might go with several numbers loosen them all" {
 test "words of uncertainty add to those of a date" {
   expect read(each("A was born about 1820 at the latest.", "A was born by roughly 1820."))
     == "A was born in 1825 or earlier"
+  expect read("A was born in 1820 (roughly at the latest)") == "A was born in 1825 or earlier"
   expect read("A was born between 1820 and 1825, approximately.") == "A was born in 1815–1830"
 }
 
