@@ -74,7 +74,15 @@ fn take_qualifiers(edit passage: Passage) -> List<Qualifier> {
     is_enclosed = (before, after) is ("(", ")") | ("[", "]") | ("—", "—") | ("–", "–") | ("-", "-")
     is_parted = not is_enclosed and before is "," | "—" | "–" | "-"
     touches_after = not cursor.is_mark()
-    if is_enclosed or (is_parted and cursor.is_mark()) { _ = kept.pop() }
+    if is_enclosed or (is_parted and cursor.is_mark()) {
+      // In "(roughly at the latest)", "roughly" came after that mark too.
+      for edit earlier in qualifiers {
+        if earlier.at == kept.size { earlier.at -= 1 }
+      }
+
+      _ = kept.pop()
+    }
+
     is_interruption = is_parted and after == "," and continues_phrase(kept, cursor.after(1))
     if is_enclosed or is_interruption or (kept.is_empty() and after == ",") { cursor.at += 1 }
     qualifiers.push(Qualifier {
