@@ -137,3 +137,64 @@ test "brothers aren't a couple, but cousins may be" {
   expect couples(story) == ["C and D"]
   expect born(story, each(3, 4)) == "1846 or earlier"
 }
+
+// Returns someone's possible years of birth and of death.
+fn life(text: Str, number: Int) -> Text {
+  findings = Findings.of(tagged(text))
+  person = findings.story.cast.numbers.find(number) else panic("they aren't in the story")
+  [Event.birth(person), Event.death(person)].map(it => findings.years(it).describe()).join(", ")
+}
+
+test "a child who died young doesn't narrow the others who were baptised" {
+  story = "A married B in 1819. Their children C, D and E were baptised at Otley "
+    + "between 1820 and 1835. C died in 1822."
+  expect born(story, 3) == "1822 or earlier"
+  expect life(story, each(4, 5)) == "1835 or earlier, 1820 or later"
+  longer = "{story} E was born in 1834."
+  expect problems(longer) == [] and born(longer, 5) == "1834" and life(longer, 4) == life(story, 4)
+}
+
+test "brothers may be apprenticed at one age in different years" {
+  story = "A and his brother B were both 14 when they were apprenticed. "
+    + "A was born in 1820. B was born in 1825."
+  expect problems(story) == []
+  expect life(story, 1) == "1820, 1834 or later" and life(story, 2) == "1825, 1839 or later"
+}
+
+test "enlisting at one age doesn't mean being born in one year" {
+  story = "A and B were 20 when they enlisted. A was born in 1820."
+  expect born(story, 2) == "unknown" and died(story) == "1840 or later"
+}
+
+test "each one's age is their age in their own year" {
+  story = "A, aged 20, and B, aged 25, emigrated in the 1850s."
+  expect born(story, 1) == "1829–1839" and born(story, 2) == "1824–1834"
+  longer = "{story} A was born in 1830. B was born in 1832."
+  expect problems(longer) == []
+  expect life(longer, 1) == "1830, 1850 or later" and life(longer, 2) == "1832, 1857 or later"
+}
+
+test "the lives of people who are named together needn't overlap" {
+  story = each(
+    "By 1851, A and B had emigrated. A died in 1830. B was born in 1835.",
+    "A and B lived at Mill Farm in the 1850s. A died in 1851. B was born in 1855.",
+  )
+  expect problems(story) == []
+}
+
+test "someone who can't fit a shared date is a contradiction alone" {
+  story = "A and B were baptised in the 1820s. B was born in 1835."
+  expect problems(story) == ["! The dates of B are out by 6 years [0, 1]"]
+  expect born(story, 1) == "1829 or earlier"
+  expect Findings.of(tagged(story)).disputed == Set.of([1])
+}
+
+test "a couple's wedding is one event" {
+  expect problems("A and B married in the 1840s. A died in 1842. B was born in 1845.")
+    == ["! The dates of A and B are out by 3 years [0, 1, 2]"]
+}
+
+test "one person's death is one event" {
+  story = "A and B were 20 when C died. A was born in 1820."
+  expect born(story, 2) == "1819–1821" and life(story, 3).ends_with(", 1840–1841")
+}
