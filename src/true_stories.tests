@@ -328,3 +328,117 @@ test "the tree's couples are those who are said to have married each other" (see
 
   expect shown.sorted() == said
 }
+
+// Someone who did a thing in their own year, at this age.
+data Doer { person: Size, year: Int, age: Int }
+
+fn invent_doers(edit rng: random.Rng, lives: [Life]) -> List<Doer> {
+  var doers = List<Doer>()
+  for person, life in lives {
+    day = life.born + rng.below(life.died - life.born + 1)
+    doers.push(Doer { person, year: year(day), age: age(life, day) })
+  }
+
+  rng.shuffle(edit doers)
+  doers.first_items(2 + rng.below(4))
+}
+
+// Returns a date that has all of their years.
+fn shared_date(edit rng: random.Rng, doers: [Doer]) -> Text {
+  years = doers.map(it => it.year).sorted()
+  (first, last) = (years[0], years[years.size - 1])
+  match rng.below(6) {
+    0 => "before {last + 1}"
+    1 => "by {last}"
+    2 => "after {first - 1}"
+    3 if last - first <= 10 => "about {first + 5}"
+    4 if first / 100 == last / 100 => "in the {first / 100}00s"
+    else => "between {first} and {last}"
+  }
+}
+
+fn listed(names: [Text]) -> Text {
+  last = names.size - 1
+  if last == 0 { names[0] } else { "{names[..last].join(", ")} and {names[last]}" }
+}
+
+// Each has a plural and a singular.
+const deeds: List<(Text, Text)> = [
+  ("emigrated", "emigrated"),
+  ("both emigrated", "emigrated"),
+  ("sailed together", "sailed"),
+  ("lived at Mill Farm", "lived at Mill Farm"),
+  ("were all baptised at Otley", "was baptised at Otley"),
+  ("were alive", "was alive"),
+  ("had enlisted", "had enlisted"),
+  ("opened a shop", "opened a shop"),
+]
+
+// Returns one sentence about them all, and the same said in a sentence for each.
+fn together_and_apart(edit rng: random.Rng, doers: [Doer]) -> (Text, Text) {
+  date = shared_date(edit rng, doers)
+  (plural, singular) = deeds[rng.below(deeds.size)]
+  names = doers.map(it => tag(it.person))
+  aged = doers.map(it => "{tag(it.person)} (aged {it.age})")
+  ages = doers.map(it => it.age).sorted()
+  shared_age = "at least {ages[0]}"
+  (subjects, form) = match rng.below(8) {
+    0 => (names, Text("WHO DID {date}."))
+    1 => (names, Text("{date}, WHO DID."))
+    2 => (aged, Text("WHO DID {date}."))
+    3 => (aged, Text("{date}, WHO DID."))
+    4 => (names, Text("WHO WERE {shared_age} {date}."))
+    5 if doers.size == 2 => (names, Text("WHO WERE {shared_age} when THEY DID {date}."))
+    6 if doers.size == 2 => (names, Text("When WHO DID {date}, THEY WERE {shared_age}."))
+    7 if doers.size == 2 => (names, Text("WHO left Leeds. THEY DID {date}."))
+    else => (names, Text("WHO left Leeds and DID {date}."))
+  }
+
+  together = form.replace("WHO", listed(subjects)).replace("THEY", "they").replace("WERE", "were")
+  apart = subjects.map(it => form.replace("WHO", it).replace("THEY", it).replace("WERE", "was"))
+  (together.replace("DID", plural), apart.join("\n\n").replace("DID", singular))
+}
+
+test "people who are named together may each have done it in another year" (seed: u64) {
+  var rng = random.new(seed)
+  lives = invent_lives(edit rng)
+  var sentences = true_sentences(edit rng, lives)
+  for _ in 0..10 {
+    doers = invent_doers(edit rng, lives)
+    sentences.push(together_and_apart(edit rng, doers).0)
+  }
+
+  expect_truth(Findings.of(sentences.join("\n\n")), lives)
+}
+
+// Returns each person's ranges, and whether they're in a contradiction.
+fn conclusions(text: Str) -> List<Text> {
+  found = Findings.of(text)
+  var lines = List<Text>()
+  for person, number in found.story.cast.numbers {
+    (born, died) = (found.years(:birth(person)), found.years(:death(person)))
+    lines.push("{number}: {born.describe()}, {died.describe()}, {found.disputed.has(person)}")
+  }
+
+  lines.sorted()
+}
+
+test "a sentence about several people says just what one about each would" (seed: u64) {
+  var rng = random.new(seed)
+  lives = invent_lives(edit rng)
+  doers = invent_doers(edit rng, lives)
+  (together, apart) = together_and_apart(edit rng, doers)
+
+  // Some of these years are wrong, so that not everyone can fit the date.
+  var known = ""
+  for doer in doers {
+    (life, error) = (lives[doer.person], if rng.below(4) == 0 { rng.below(200) - 100 } else { 0 })
+    match rng.below(3) {
+      0 => known.add("{tag(doer.person)} was born in {year(life.born) + error}.\n\n")
+      1 => known.add("{tag(doer.person)} died in {year(life.died) + error}.\n\n")
+      else => {}
+    }
+  }
+
+  expect conclusions(known + together) == conclusions(known + apart)
+}
