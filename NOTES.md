@@ -1,7 +1,8 @@
 # Notes
 
 ## Open questions about the spec
-None.
+- In "C was 40 when A and B emigrated in the 1850s", must both have gone while C was 40? That would
+  let A's years narrow B's, so for now it only means that C was 40 at some time in the 1850s.
 
 ## Rules that must always hold
 1. Two people are never merged because their names match. Only the number in a tag says who it is.
@@ -13,6 +14,8 @@ None.
 5. My words are never lost, or changed without my asking.
 6. The export has my whole story, everyone in it, and every contradiction that's still unresolved.
 7. The tree shows two people as married only if I said that they married each other.
+8. When I say that several people did something, each has a year of their own, anywhere within my
+   date, and the date counts for each. One's years never narrow another's through that sentence.
 
 ## Other rules
 **Years**
@@ -36,6 +39,13 @@ None.
   dies, but not after a mother does.
 - People are alive at their wedding, at any event where their age is given, and when they are
   baptised, emigrate, work and the like. An age at a burial is the age at death.
+- Of people who are named together, each one's age is their age in their own year. Someone who can't
+  fit the date is a contradiction alone, and the date still counts for the rest.
+- One event has one year: a couple's wedding, or what one person does in "A and B were 20 when C
+  died" or "when C emigrated". "A and B were 20 when C was 50" is one moment too.
+- A "when" that isn't understood ("when the mill closed") may be another year for each, unless it's
+  the death of one parent, grandparent or named person ("when their father died").
+- With no date, C's age in "A, aged 20, and B, aged 18, emigrated when C was 40" holds for each.
 - A couple has one wedding, so two different years for it are a contradiction.
 - Likely years assume a parent of 13 to 80, a mother of at most 55, a spouse of at least 14 and a
   life of at most 110 years. A story that can't meet those gets a doubt.

@@ -35,6 +35,11 @@ a name or a place, or gives an amount ("estimated at £500").
 married", "married sisters" or "A and his sister B". The panel then says so. To be sure of a couple,
 write "A married B".
 
+When several people did something, as in "A, B and C were baptised between 1820 and 1835", each has
+a year of their own within the date, and their own age in it. "Together" isn't understood: "A and B
+emigrated together" is read in the same way. A wedding is one event, and so is C's death in "A and B
+were 20 when C died".
+
 | Key | What it does |
 |-|-|
 | `@` | Tags someone |

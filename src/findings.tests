@@ -198,3 +198,33 @@ test "one person's death is one event" {
   story = "A and B were 20 when C died. A was born in 1820."
   expect born(story, 2) == "1819–1821" and life(story, 3).ends_with(", 1840–1841")
 }
+
+test "one moment in someone's life is the same for all who are measured by it" {
+  story = each(
+    "A and B were 20 when C emigrated.",
+    "When C opened the mill, A and B were 20.",
+    "A and B were 20 when C married.",
+    "A and B were 20 when C was born.",
+    "A and B were 20 when C was 50.",
+    "A and B were 20 when their father died.",
+    "When Queen Victoria died, A and B were 20.",
+    "A and B were 20 when they married.",
+    "A and B were 20 when they had a son, C.",
+    "A was 20 when B was 20.",
+    "A, aged 20, emigrated with B, aged 20.",
+  )
+  expect born("{story} A was born in 1820.", 2) == "1819–1821"
+}
+
+test "an onlooker's age counts, and doesn't shrink the date of the others" {
+  story = "A and B were baptised in the 1820s, when C was 30. A died in 1822. B was born in 1828."
+  expect problems(story) == [] and born(story, 3) == "1789–1799"
+  undated = "A, aged 20, and B, aged 18, emigrated when C was 40. C was born in 1810."
+  expect born(undated, 1) == "1829–1831" and born(undated, 2) == "1831–1833"
+}
+
+test "a census still counts for the rest of a household when one age is wrong" {
+  story = "The 1851 census lists A, aged 30, and B, aged 25. B was born in 1800."
+  expect problems(story) == ["! The dates of B are out by 25 years [0, 1]"]
+  expect born(story, 1) == "1820–1821"
+}

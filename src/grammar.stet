@@ -15,7 +15,13 @@ import ./people { Mention, Person, Sex }
 import ./pronouns { Context, Mentioned }
 import ./words { Cursor, Leeway, Passage, Token, months, word_set }
 
-pub type Occasion = wedding(Person, Person) | burial(Person) | census | other
+pub type Occasion =
+  | wedding(Person, Person)
+  | burial(Person)
+  | census
+  // When this person did what several are said to have done.
+  | own(Person)
+  | other
 
 // What the writer may want to know about how a sentence was read.
 pub type Remark =
@@ -50,15 +56,19 @@ pub type Reader {
   last_object: (Person, Size)? = none,
 }
 
-// What's been said about one moment.
+// What's been said about one moment, or about the same moment in each of several lives.
 type Scene {
-  // The births, deaths or wedding that mark it. With none, it gets an occasion of its own.
+  // The births, deaths or wedding that mark it. With none, it gets new occasions.
   events: List<Event> = [],
   dates: List<Date> = [],
   ages: List<(Person, Age)> = [],
   present: List<Person> = [],
   // Whether its predicate says nothing but an age.
   is_only_age: Bool = false,
+  // People who are named together. Each has a year of their own, unless it's known to be one
+  // moment, as in "A and B were 20 when C emigrated".
+  several: List<Person> = [],
+  is_one_moment: Bool = false,
 }
 
 const hedges = word_set(
@@ -114,13 +124,31 @@ fn Reader.clauses(edit self) {
       @cursor.at += 1
     }
 
+    // Such a clause isn't read, but it makes one moment of the ages before it or after it.
+    is_one_death = is_when and is_at_untagged_death(@cursor)
+    if is_one_death and @scene.is_only_age { @scene.is_one_moment = true }
+
     is_read = @clause(is_when or follows_leading_when)
     follows_leading_when = is_first and is_when
     if not is_read { @close_scene() }
     if not (is_read and @cursor.peek() is "and" | "who") { @skip_to_break() }
+    if is_one_death and follows_leading_when { @scene.is_one_moment = true }
   }
 
   @close_scene()
+}
+
+// This is true at "their father died" and "Queen Victoria died", but not at "their wives died".
+fn is_at_untagged_death(start: Cursor) -> Bool {
+  var cursor = copy start
+  if cursor.accept_any(["his", "her", "their"]) {
+    term = kinship.read_term(edit cursor) else return false
+    if term.is_plural or term.kinship is not :ancestor(_) { return false }
+  } else {
+    while cursor.tokens.get(cursor.at)?.is_capitalized == true { cursor.at += 1 }
+  }
+
+  cursor.at > start.at and cursor.accept_any(["died", "passed away", "was killed"])
 }
 
 // Reads a clause. If it `is_same_time` as the one before, they may be one scene.
@@ -256,6 +284,10 @@ fn Reader.add_scene(edit self, take scene: Scene, is_same_time: Bool) {
       dates: @scene.dates + scene.dates,
       ages: @scene.ages + scene.ages,
       present: @scene.present + scene.present,
+      several: @scene.several + scene.several,
+      is_one_moment: @scene.is_one_moment
+        or scene.is_one_moment
+        or (@scene.is_only_age and scene.is_only_age),
     }
   } else {
     @close_scene()
@@ -265,14 +297,43 @@ fn Reader.add_scene(edit self, take scene: Scene, is_same_time: Bool) {
 
 // Turns the scene into facts.
 fn Reader.close_scene(edit self) {
-  var scene = replace(edit @scene, Scene {})
-  is_own_occasion = scene.events.is_empty()
-  if is_own_occasion and scene.says_something() {
-    scene.events.push(
-      @new_occasion(if scene.dates.any(date => date.is_census) { :census } else { :other })
-    )
+  scene = replace(edit @scene, Scene {})
+  if not scene.events.is_empty() or not scene.says_something() {
+    return @state_scene(scene, is_own_occasion: false)
   }
 
+  is_census = scene.dates.any(date => date.is_census)
+  for (occasion, moment) in scene.moments() {
+    event = @new_occasion(if is_census { :census } else { occasion })
+    @state_scene(Scene { ..moment, events: [event] }, is_own_occasion: true)
+  }
+}
+
+// Gives each person a moment of their own if several are named together, so that no year is shared.
+fn Scene.moments(self) -> List<(Occasion, Scene)> {
+  if @several.is_empty() or @is_one_moment { return [(:other, self)] }
+
+  everyone = Set.of(@ages.map(((person, _)) => person) + @present).keys()
+  named = everyone.filter(person => @several.has(person))
+  others = everyone.filter(person => not @several.has(person))
+
+  // With no date, "when C was 40" stands for one, and so holds for each of them.
+  if @dates.is_empty() and others is [onlooker] and not named.is_empty() {
+    return named.map(person => (Occasion.own(person), @only_about([person, onlooker])))
+  }
+
+  everyone.map(person => (Occasion.own(person), @only_about([person])))
+}
+
+fn Scene.only_about(self, chosen: [Person]) -> Scene {
+  Scene {
+    dates: @dates,
+    ages: @ages.filter(((person, _)) => chosen.has(person)),
+    present: @present.filter(person => chosen.has(person)),
+  }
+}
+
+fn Reader.state_scene(edit self, scene: Scene, is_own_occasion: Bool) {
   for date in scene.dates {
     if scene.events.is_empty() or (date.is_census and not is_own_occasion) {
       @remarks.push(:unused(date.years.describe()))

@@ -75,6 +75,7 @@ fn Reader.further_predicate(edit self, subjects: [Person], joiners: [Str]) -> Bo
 
 fn Reader.scene_from(edit self, subjects: [Person], opening: Opening) -> Scene {
   var scene = Scene { ages: replace(edit @ages, []) }
+  if subjects.size > 1 { scene.several = subjects }
   if opening.date is some(date) { scene.dates.push(date) }
   if opening.age is some(age) and subjects is [person] { scene.ages.push((person, age)) }
   scene
@@ -131,6 +132,7 @@ fn Reader.verb_phrase(edit self, subjects: [Person], edit scene: Scene) -> Bool 
     _ = @details(subjects, edit scene, may_be_bare: false)
   } else if @is_at_other_verb() {
     if verbs_of_the_living.has(@cursor.peek()) { scene.present = subjects }
+    scene.is_one_moment = subjects.size == 1
     is_baptism = @cursor.peek() is "baptised" | "baptized" | "christened"
     @cursor.at += 1
     if @cursor.mention(1) is not none or kinship.is_kin_word(@cursor.peek(2)) {
@@ -203,7 +205,7 @@ fn Reader.wedding(edit self, subjects: [Person], edit scene: Scene) -> Bool {
 
   couple += @details(subjects, edit scene)
   match couple {
-    [_] => scene.present = couple
+    [_] => (scene.present, scene.is_one_moment) = (couple, true)
     [a, b] => {
       wedding = @marry(a, b)
       scene.events = [wedding]

@@ -66,6 +66,7 @@ fn Story.describe_event(self, event: Event) -> Text {
       :wedding(a, b) => "the wedding of {@title(a)} and {@title(b)}"
       :burial(person) => "the burial of {@title(person)}"
       :census => "the census"
+      :own(person) => "the event for {@title(person)}"
       :other => "the event"
     }
   }
@@ -88,7 +89,7 @@ fn Story.people_at(self, event: Event) -> List<Person> {
     :birth(person) | :death(person) => [person]
     :occasion(number) => match @occasions[number] {
       :wedding(a, b) => [a, b]
-      :burial(person) => [person]
+      :burial(person) | :own(person) => [person]
       :census | :other => []
     }
   }

@@ -481,3 +481,17 @@ test "ordinary detail leaves a couple as it is" {
   )
   expect read(text).contains("A married B") and not remarks(text).has(:two_weddings)
 }
+
+test "people who are named together each have an event" {
+  text = each("A and B emigrated in 1850.", "In 1850 A and B emigrated together.")
+  expect read(text)
+    == "the event for A was in 1850; A was alive at the event for A; "
+      + "the event for B was in 1850; B was alive at the event for B"
+  ages = each(
+    "A and B were both 14.",
+    "A and B were both 14 when apprenticed.",
+    "A and B were both 14 when their fathers died.",
+    "When the smith took them on, A and B were 14.",
+  )
+  expect read(ages) == "A was 14 at the event for A; B was 14 at the event for B"
+}

@@ -390,8 +390,8 @@ fn together_and_apart(edit rng: random.Rng, doers: [Doer]) -> (Text, Text) {
     4 => (names, Text("WHO WERE {shared_age} {date}."))
     5 if doers.size == 2 => (names, Text("WHO WERE {shared_age} when THEY DID {date}."))
     6 if doers.size == 2 => (names, Text("When WHO DID {date}, THEY WERE {shared_age}."))
-    7 if doers.size == 2 => (names, Text("WHO left Leeds. THEY DID {date}."))
-    else => (names, Text("WHO left Leeds and DID {date}."))
+    7 if doers.size == 2 => (names, Text("WHO went to Leeds. THEY DID {date}."))
+    else => (names, Text("WHO went to Leeds and DID {date}."))
   }
 
   together = form.replace("WHO", listed(subjects)).replace("THEY", "they").replace("WERE", "were")
