@@ -228,3 +228,17 @@ test "a census still counts for the rest of a household when one age is wrong" {
   expect problems(story) == ["! The dates of B are out by 25 years [0, 1]"]
   expect born(story, 1) == "1820–1821"
 }
+
+test "what one person does to several, or for years, isn't one moment for them" {
+  sentence = each(
+    "A and B were both 14 when C apprenticed them.",
+    "A and B were both 14 when C lived at Otley.",
+    "When C was working at the mill, A and B were 14.",
+    "A and B were both 14 when C kept the inn.",
+    "C apprenticed his sons A, aged 14, and B, aged 14, in the 1830s.",
+    "C apprenticed A (aged 14) and B (aged 14).",
+  )
+  story = "{sentence} A was born in 1820. B was born in 1825."
+  expect problems(story) == []
+  expect life(story, 1) == "1820, 1834 or later" and life(story, 2) == "1825, 1839 or later"
+}
