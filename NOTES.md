@@ -43,6 +43,9 @@
   fit the date is a contradiction alone, and the date still counts for the rest.
 - One event has one year: a couple's wedding, or what one person does in "A and B were 20 when C
   died" or "when C emigrated". "A and B were 20 when C was 50" is one moment too.
+- Each still has their own year if one person did it to them ("C apprenticed A and B", "when C sent
+  them to sea"), or if the "when" has a verb from a list of those that last for years, such as
+  "lived", "worked" and "kept". "C emigrated with A and B" is one event.
 - A "when" that isn't understood ("when the mill closed") may be another year for each, unless it's
   the death of one parent, grandparent or named person ("when their father died").
 - With no date, C's age in "A, aged 20, and B, aged 18, emigrated when C was 40" holds for each.

@@ -212,6 +212,7 @@ test "one moment in someone's life is the same for all who are measured by it" {
     "A and B were 20 when they had a son, C.",
     "A was 20 when B was 20.",
     "A, aged 20, emigrated with B, aged 20.",
+    "C emigrated with his sons A, aged 20, and B, aged 20.",
   )
   expect born("{story} A was born in 1820.", 2) == "1819–1821"
 }

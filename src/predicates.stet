@@ -7,6 +7,10 @@ const verbs_of_the_living = word_set(
     + "apprenticed graduated retired lived living alive worked working bought signed witnessed"
 )
 
+// These go on for years, so "when C lived at Otley" is no one moment.
+const lasting_verbs =
+  word_set("lived living alive worked working had kept ran held owned farmed served")
+
 const irregular_verbs = word_set(
   "was were is are had has have born wed became began bought brought built came drew fell fought "
     + "found gave given held kept left lost made met ran sent sold stood took taken went won wrote "
@@ -131,17 +135,7 @@ fn Reader.verb_phrase(edit self, subjects: [Person], edit scene: Scene) -> Bool 
   } else if has_be and @cursor.peek() is "a" | "an" {
     _ = @details(subjects, edit scene, may_be_bare: false)
   } else if @is_at_other_verb() {
-    if verbs_of_the_living.has(@cursor.peek()) { scene.present = subjects }
-    scene.is_one_moment = subjects.size == 1
-    is_baptism = @cursor.peek() is "baptised" | "baptized" | "christened"
-    @cursor.at += 1
-    if @cursor.mention(1) is not none or kinship.is_kin_word(@cursor.peek(2)) {
-      @cursor.skip_any(["with"])
-    }
-
-    has_object = @objects(may_have_commas: false) is not none
-    others = @details(subjects, edit scene, may_be_bare: is_baptism)
-    if is_baptism and not has_object and others.is_empty() { @trailing_relation(subjects) }
+    @other_verb(subjects, edit scene)
   } else {
     return false
   }
@@ -152,6 +146,26 @@ fn Reader.verb_phrase(edit self, subjects: [Person], edit scene: Scene) -> Bool 
 fn Reader.is_at_other_verb(self) -> Bool {
   token = @cursor.tokens.get(@cursor.at) else return false
   not token.is_capitalized and (is_verb(token.word) or verbs_of_the_living.has(token.word))
+}
+
+fn Reader.other_verb(edit self, subjects: [Person], edit scene: Scene) {
+  (start, verb) = (@cursor.at, @cursor.peek())
+  if verbs_of_the_living.has(verb) { scene.present = subjects }
+  is_baptism = verb is "baptised" | "baptized" | "christened"
+  @cursor.at += 1
+  has_company = (@cursor.mention(1) is not none or kinship.is_kin_word(@cursor.peek(2)))
+    and @cursor.accept("with")
+
+  objects = @objects(may_have_commas: false) else []
+  others = @details(subjects, edit scene, may_be_bare: is_baptism)
+
+  // "C apprenticed A and B" is done once to each, but "C emigrated with A and B" is done once.
+  if objects.size > 1 and not has_company { scene.several += objects }
+  is_done_to_them = @cursor.tokens[start..@cursor.at].any(token => token.word == "them")
+  scene.is_one_moment =
+    scene.several.is_empty() and not (is_done_to_them or lasting_verbs.has(verb))
+
+  if is_baptism and objects.is_empty() and others.is_empty() { @trailing_relation(subjects) }
 }
 
 fn Reader.birth(edit self, subjects: [Person], edit scene: Scene) {
