@@ -343,8 +343,14 @@ fn Reader.state_scene(edit self, scene: Scene, is_own_occasion: Bool) {
   }
 
   for (person, age) in scene.ages {
-    // People who were "born in the 1820s" weren't all born while someone was one age.
-    if scene.events is [event] { @state(:aged(person, event, age)) } else { @drop_age(age) }
+    if scene.events is [event] {
+      @state(:aged(person, event, age))
+    } else if scene.events.has(:death(person)) {
+      @state(:aged(person, :death(person), age))
+    } else {
+      // People who were "born in the 1820s" weren't all born while someone was one age.
+      @drop_age(age)
+    }
   }
 
   for person in scene.present {

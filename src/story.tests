@@ -495,3 +495,9 @@ test "people who are named together each have an event" {
   )
   expect read(ages) == "A was 14 at the event for A; B was 14 at the event for B"
 }
+
+test "when several die, each one's age is at their own death" {
+  text = each("A and B were 20 when they died.", "A, aged 20, and B, aged 20, died.")
+  expect read(text) == "A was 20 at the death of A; B was 20 at the death of B"
+  expect read("C was 20 when A and B died.") == ""
+}
