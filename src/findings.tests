@@ -243,3 +243,21 @@ test "what one person does to several, or for years, isn't one moment for them" 
   expect problems(story) == []
   expect life(story, 1) == "1820, 1834 or later" and life(story, 2) == "1825, 1839 or later"
 }
+
+test "several people with a list of years aren't all given the first" {
+  sentence = each(
+    "A and B were baptised in 1820 and in 1825.",
+    "A and B were baptised in March 1820 and May 1825 at Otley.",
+    "A, B and C were baptised in 1820, in 1825 and in 1822.",
+  )
+  expect life(sentence, 2) == "1825 or earlier, 1820 or later"
+  expect born("A and B were born about 1820 and about 1835.", 2) == "1815–1840"
+  expect born("A and B were born in 1820 and in 1845 moved to York.", 2) == "1820"
+}
+
+test "several who are buried may have died before that date" {
+  story = "In the 1850s A, aged 20, and B, aged 25, were buried. A died in 1849."
+  expect problems(story) == [] and born(story, 1) == "1828–1829"
+  expect life(story, 2) == "1834 or earlier, 1859 or earlier"
+  expect born("C was 20 in 1850 when A and B were buried.", 3) == "1829–1830"
+}
