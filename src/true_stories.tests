@@ -442,3 +442,25 @@ test "a sentence about several people says just what one about each would" (seed
 
   expect conclusions(known + together) == conclusions(known + apart)
 }
+
+test "several people's births, deaths and burials may each be in another year" (seed: u64) {
+  var rng = random.new(seed)
+  lives = invent_lives(edit rng)
+  verb = pick(edit rng, ["were born", "died", "were buried"])
+  var doers = invent_doers(edit rng, lives)
+  for edit doer in doers {
+    life = lives[doer.person]
+    delay = if verb == "were buried" { rng.below(400) } else { 0 }
+    doer.year = year(if verb == "were born" { life.born } else { life.died + delay })
+    doer.age = age(life, life.died)
+  }
+
+  who = listed(doers.map(it => "{tag(it.person)} (aged {it.age})"))
+  sentence = match rng.below(3) {
+    0 => "{who} {verb} {shared_date(edit rng, doers)}."
+    1 => "{shared_date(edit rng, doers)}, {who} {verb}."
+    else => "{who} {verb} {listed(doers.map(it => "in {it.year}"))}."
+  }
+
+  expect_truth(Findings.of(sentence), lives)
+}
