@@ -41,6 +41,8 @@
   baptised, emigrate, work and the like. An age at a burial is the age at death.
 - Of people who are named together, each one's age is their age in their own year. Someone who can't
   fit the date is a contradiction alone, and the date still counts for the rest.
+- "A and B were baptised in 1820 and in 1825" gives each 1820–1825. With a verb that lasts, as in
+  "lived at Leeds in 1851 and at York in 1861", the first year holds for both.
 - One event has one year: a couple's wedding, or what one person does in "A and B were 20 when C
   died" or "when C emigrated". "A and B were 20 when C was 50" is one moment too.
 - Each still has their own year if one person did it to them ("C apprenticed A and B", "when C sent

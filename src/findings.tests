@@ -248,11 +248,15 @@ test "several people with a list of years aren't all given the first" {
   sentence = each(
     "A and B were baptised in 1820 and in 1825.",
     "A and B were baptised in March 1820 and May 1825 at Otley.",
+    "A and B were baptised at Otley in 1820 and at Leeds in 1825.",
     "A, B and C were baptised in 1820, in 1825 and in 1822.",
   )
   expect life(sentence, 2) == "1825 or earlier, 1820 or later"
   expect born("A and B were born about 1820 and about 1835.", 2) == "1815–1840"
   expect born("A and B were born in 1820 and in 1845 moved to York.", 2) == "1820"
+  expect born("A and B lived at Leeds in 1851 and at York in 1861.", 2) == "1851 or earlier"
+  opening = "A and B were born in 1820, and in 1851 C, aged 5, emigrated."
+  expect born(opening, 2) == "1820" and born(opening, 3) == "1845–1846"
 }
 
 test "several who are buried may have died before that date" {

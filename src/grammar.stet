@@ -145,7 +145,7 @@ fn is_at_untagged_death(start: Cursor) -> Bool {
     term = kinship.read_term(edit cursor) else return false
     if term.is_plural or term.kinship is not :ancestor(_) { return false }
   } else {
-    while cursor.tokens.get(cursor.at)?.is_capitalized == true { cursor.at += 1 }
+    while cursor.is_capitalized() { cursor.at += 1 }
   }
 
   cursor.at > start.at and cursor.accept_any(["died", "passed away", "was killed"])

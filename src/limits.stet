@@ -78,6 +78,17 @@ fn tighten(edit ranges: [Range], limit: Limit) -> Bool {
   has_changed
 }
 
+pub fn Range.joined(self, other: Range) -> Range {
+  claim every year: Int {
+    if includes(self, year) or includes(other, year) { includes(result, year) }
+  }
+
+  var wider = Range {}
+  if (@first, other.first) is (some(a), some(b)) { wider.first = min(a, b) }
+  if (@last, other.last) is (some(a), some(b)) { wider.last = max(a, b) }
+  wider
+}
+
 pub fn Range.describe(self) -> Text {
   match (@first, @last) {
     (some(first), some(last)) => if first == last { "{first}" } else { "{first}–{last}" }

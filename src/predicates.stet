@@ -121,7 +121,7 @@ fn Reader.verb_phrase(edit self, subjects: [Person], edit scene: Scene) -> Bool 
     scene.events = subjects.map(person => Event.death(person))
     _ = @details(subjects, edit scene)
   } else if has_be and @cursor.accept("buried") {
-    return @burial(subjects, edit scene)
+    @burial(subjects, edit scene)
   } else if @cursor.accept_any(["married", "wed", "m"]) {
     return @wedding(subjects, edit scene)
   } else if has_be and (@relation_to_others(subjects, :object) or @relation_among(subjects)) {
@@ -152,18 +152,18 @@ fn Reader.other_verb(edit self, subjects: [Person], edit scene: Scene) {
   (start, verb) = (@cursor.at, @cursor.peek())
   if verbs_of_the_living.has(verb) { scene.present = subjects }
   is_baptism = verb is "baptised" | "baptized" | "christened"
+  is_lasting = lasting_verbs.has(verb)
   @cursor.at += 1
   has_company = (@cursor.mention(1) is not none or kinship.is_kin_word(@cursor.peek(2)))
     and @cursor.accept("with")
 
   objects = @objects(may_have_commas: false) else []
-  others = @details(subjects, edit scene, may_be_bare: is_baptism)
+  others = @details(subjects, edit scene, may_be_bare: is_baptism, is_lasting: is_lasting)
 
   // "C apprenticed A and B" is done once to each, but "C emigrated with A and B" is done once.
   if objects.size > 1 and not has_company { scene.several += objects }
   is_done_to_them = @cursor.tokens[start..@cursor.at].any(token => token.word == "them")
-  scene.is_one_moment =
-    scene.several.is_empty() and not (is_done_to_them or lasting_verbs.has(verb))
+  scene.is_one_moment = scene.several.is_empty() and not (is_done_to_them or is_lasting)
 
   if is_baptism and objects.is_empty() and others.is_empty() { @trailing_relation(subjects) }
 }
@@ -191,18 +191,23 @@ fn Reader.trailing_relation(edit self, subjects: [Person]) {
 }
 
 // An age at a burial is the age at death.
-fn Reader.burial(edit self, subjects: [Person], edit scene: Scene) -> Bool {
-  [person] = subjects else return false
+fn Reader.burial(edit self, subjects: [Person], edit scene: Scene) {
   _ = @details(subjects, edit scene)
-  for (aged, age) in scene.ages {
-    if aged == person { @state(:aged(person, :death(person), age)) }
+  for (person, age) in scene.ages {
+    if subjects.has(person) { @state(:aged(person, :death(person), age)) }
   }
 
-  scene.ages.retain(((aged, _)) => aged != person)
-  burial = @new_occasion(:burial(person))
-  scene.events = [burial]
-  @state(:buried(person, burial))
-  true
+  scene.ages.retain(((person, _)) => not subjects.has(person))
+  for person in subjects {
+    burial = @new_occasion(:burial(person))
+    scene.events.push(burial)
+    @state(:buried(person, burial))
+  }
+
+  // Several burials are no one moment, so the ages of a "when" stay apart from them.
+  if subjects.size > 1 {
+    @state_scene(replace(edit scene, Scene { several: subjects }), is_own_occasion: false)
+  }
 }
 
 fn Reader.wedding(edit self, subjects: [Person], edit scene: Scene) -> Bool {
@@ -249,10 +254,17 @@ fn Reader.details(
   subjects: [Person],
   edit scene: Scene,
   may_be_bare: Bool = true,
+  is_lasting: Bool = false,
 ) -> List<Person> {
   start = @cursor.at
   var others = List<Person>(), has_date = false
   loop {
+    // Several years may be one for each, though those who "lived" somewhere did so in all of them.
+    if has_date and subjects.size > 1 and not is_lasting {
+      edit date = scene.dates[scene.dates.size - 1]
+      if read_other_years(edit @cursor, date.years) is some(years) { date.years = years }
+    }
+
     before = @mark()
     has_comma = @cursor.accept(",")
     is_bare_allowed = may_be_bare and (has_comma or @cursor.at == start)
@@ -276,6 +288,29 @@ fn Reader.details(
       return others
     }
   }
+}
+
+// Reads the rest of "in 1820, in 1822 and at Leeds in 1825", and returns a range that has them all.
+fn read_other_years(edit cursor: Cursor, first: Range) -> Range? {
+  cursor.attempt((edit it) => {
+    var years = first, is_last = false
+    while not is_last {
+      is_last = it.accept_any([", and", "and"])
+      if not is_last and not it.accept(",") { return none }
+      if not dates.is_at_date(it, may_be_bare: true) and it.accept_any(["at", "in"]) {
+        while it.is_capitalized() { it.at += 1 }
+      }
+
+      years = years.joined((try dates.read_date(edit it, may_be_bare: true)).years)
+    }
+
+    // In "and in 1845 moved to York", the date opens something new.
+    next = it.tokens[it.at..].first_where(token => {
+      token.word is ";" | "and" | "but" or token.mention is not none or is_verb(token.word)
+    })
+
+    if (next?.word else ";") is ";" | "and" | "but" { years } else { none }
+  })
 }
 
 // In "bought a horse aged 5" and "married B aged 20", the age may not be the subject's.

@@ -173,6 +173,8 @@ pub fn Cursor.is_mark(self, ahead: Size = 0) -> Bool {
   @tokens.get(@at + ahead)?.is_mark() else true
 }
 
+pub fn Cursor.is_capitalized(self) -> Bool { @tokens.get(@at)?.is_capitalized == true }
+
 pub fn Cursor.is_done(self) -> Bool { @at >= @tokens.size }
 
 pub fn Cursor.mention(self, ahead: Size = 0) -> Size? { try @tokens.get(@at + ahead)?.mention }
