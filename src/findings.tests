@@ -249,6 +249,7 @@ test "several people with a list of years aren't all given the first" {
     "A and B were baptised in 1820 and in 1825.",
     "A and B were baptised in March 1820 and May 1825 at Otley.",
     "A and B were baptised at Otley in 1820 and at Leeds in 1825.",
+    "A and B were baptised in 1820 and in 1825 when they were small.",
     "A, B and C were baptised in 1820, in 1825 and in 1822.",
   )
   expect life(sentence, 2) == "1825 or earlier, 1820 or later"

@@ -305,11 +305,9 @@ fn read_other_years(edit cursor: Cursor, first: Range) -> Range? {
     }
 
     // In "and in 1845 moved to York", the date opens something new.
-    next = it.tokens[it.at..].first_where(token => {
-      token.word is ";" | "and" | "but" or token.mention is not none or is_verb(token.word)
-    })
-
-    if (next?.word else ";") is ";" | "and" | "but" { years } else { none }
+    rest = it.tokens[it.at..]
+    part = rest[..rest.find_where(ends_part) else rest.size]
+    if part.any(token => token.mention is not none or is_verb(token.word)) { none } else { years }
   })
 }
 
