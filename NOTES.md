@@ -44,7 +44,8 @@
 - "A and B were baptised in 1820 and in 1825" gives each 1820–1825. With a verb that lasts, as in
   "lived at Leeds in 1851 and at York in 1861", the first year holds for both.
 - One event has one year: a couple's wedding, or what one person does in "A and B were 20 when C
-  died" or "when C emigrated". "A and B were 20 when C was 50" is one moment too.
+  died" or "when C emigrated". "A and B were 20 when C was 50" is one moment too, if it has
+  no date.
 - Each still has their own year if one person did it to them ("C apprenticed A and B", "when C sent
   them to sea"), or if the "when" has a verb from a list of those that last for years, such as
   "lived", "worked" and "kept". "C emigrated with A and B" is one event.

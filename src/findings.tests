@@ -220,6 +220,8 @@ test "one moment in someone's life is the same for all who are measured by it" {
 test "an onlooker's age counts, and doesn't shrink the date of the others" {
   story = "A and B were baptised in the 1820s, when C was 30. A died in 1822. B was born in 1828."
   expect problems(story) == [] and born(story, 3) == "1789–1799"
+  ages = "A and B were 14 in the 1830s, when C was 50. A was born in 1820. B was born in 1825."
+  expect problems(ages) == [] and born(ages, 3) == "1779–1789"
   undated = "A, aged 20, and B, aged 18, emigrated when C was 40. C was born in 1810."
   expect born(undated, 1) == "1829–1831" and born(undated, 2) == "1831–1833"
 }

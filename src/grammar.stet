@@ -279,15 +279,14 @@ fn Reader.drop_age(edit self, age: Age) { @remarks.push(:unused("the age {age.de
 
 fn Reader.add_scene(edit self, take scene: Scene, is_same_time: Bool) {
   if is_same_time and (scene.is_only_age or @scene.is_only_age) {
+    compares_ages = [@scene, scene].all(it => it.is_only_age and it.dates.is_empty())
     @scene = Scene {
       events: @scene.events + scene.events,
       dates: @scene.dates + scene.dates,
       ages: @scene.ages + scene.ages,
       present: @scene.present + scene.present,
       several: @scene.several + scene.several,
-      is_one_moment: @scene.is_one_moment
-        or scene.is_one_moment
-        or (@scene.is_only_age and scene.is_only_age),
+      is_one_moment: @scene.is_one_moment or scene.is_one_moment or compares_ages,
     }
   } else {
     @close_scene()
