@@ -38,7 +38,8 @@ write "A married B".
 When several people did something, as in "A, B and C were baptised between 1820 and 1835", each has
 a year of their own within the date, and their own age in it. "Together" isn't understood: "A and B
 emigrated together" is read in the same way. A wedding is one event, and so is C's death in "A and B
-were 20 when C died".
+were 20 when C died". What one person does is taken as one event too ("when C emigrated"), unless
+it's done to several, or its verb is one of a short list that last for years, such as "lived".
 
 | Key | What it does |
 |-|-|
@@ -72,6 +73,7 @@ were 20 when C died".
   contradiction or a range that misses the truth, even with guesses and words of uncertainty, nor a
   couple who didn't marry each other. But English has more turns than the grammar knows, so keep an
   eye on the panel.
+- That a sentence about several people gives each the years that a sentence of their own would.
 - That ranges are no wider than they need be, and the likely years.
 - Being one's own ancestor, the other faults in a tree, kinship phrases and namesake suggestions.
 - The editor, the export and saving, including with a failing disk or two editors on one file.

@@ -232,3 +232,10 @@ test "Ctrl-T away from a tag changes nothing" {
   _ = desk.press("\x1b")
   expect desk.app.text() == "[Ann #1] left."
 }
+
+test "the panel shows a year for each of several people" {
+  var desk = Desk.new("[John #1] and [Will #2] were baptised in the 1820s.")
+  screen = desk.press("")
+  expect screen.contains("the event for John #1 was in 1820–1829")
+  expect screen.contains("the event for Will #2 was in 1820–1829")
+}
