@@ -1,7 +1,7 @@
 // Finds the limits that can't all be met. The search isn't proved. Instead it gives evidence for
 // each answer, which is checked on every call: a loop of limits for a conflict, and a year for each
 // slot to show that the other limits agree.
-import ./limits { Limit, meets, meets_all }
+import ./limits { Limit, Years, meets, meets_all }
 
 pub data Conflict {
   // The positions of limits that form a loop, so that a year would come after itself. The first is
@@ -12,10 +12,10 @@ pub data Conflict {
 }
 
 spec fn cannot_be_met(all: [Limit], chain: [Size]) -> Bool {
-  every years: List<Int> { not meets_chain(years, all, chain) }
+  every years: Years { not meets_chain(years, all, chain) }
 }
 
-spec fn meets_chain(years: [Int], all: [Limit], chain: [Size]) -> Bool {
+spec fn meets_chain(years: Years, all: [Limit], chain: [Size]) -> Bool {
   every at in chain { at < all.size and meets(years, all[at]) }
 }
 
@@ -27,7 +27,7 @@ pub fn find(slot_count: Size, all: [Limit]) -> List<Conflict> {
   // No conflict is a false alarm, and if there's none, then some years meet every limit.
   claim every conflict in result { cannot_be_met(all, conflict.chain) }
   claim if result.is_empty() {
-    any years: List<Int> { meets_all(years, all) }
+    any years: Years { meets_all(years, all) }
   }
 
   var search = Search.new(slot_count), found = List<Conflict>()
@@ -50,7 +50,7 @@ fn excess_of(all: [Limit], chain: [Size]) -> Int? {
   start = all[try chain.first()].early
   var slot = start, total = 0
   for at in chain {
-    invariant every years: List<Int> {
+    invariant every years: Years {
       if meets_chain(years, all, chain) {
         meets(years, Limit { early: start, late: slot, gap: total })
       }
@@ -65,7 +65,7 @@ fn excess_of(all: [Limit], chain: [Size]) -> Int? {
 }
 
 fn are_met(years: [Int], all: [Limit]) -> Bool {
-  claim if result { meets_all(years, all) }
+  claim if result { meets_all(Years { by_slot: years }, all) }
 
   years[0] == 0 and all.all(limit => years[limit.late] - years[limit.early] >= limit.gap)
 }

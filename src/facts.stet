@@ -1,7 +1,7 @@
 // What a sentence can be recognized to say, and what that means for the years.
 import ./dates { Age }
 import ./kinship { Kinship }
-import ./limits { Limit, Range, includes, meets, year_at }
+import ./limits { Limit, Range, Years, includes, meets, year_at }
 import ./people { Person, Sex }
 
 // An occasion is any other event, such as a wedding or a census. The story numbers them.
@@ -46,7 +46,7 @@ pub fn slot_count(people: Size, occasions: Size) -> Size {
   3 * max(people, occasions) + 1
 }
 
-spec fn year(years: [Int], event: Event) -> Int { year_at(years, slot_of(event)) }
+spec fn year(years: Years, event: Event) -> Int { year_at(years, slot_of(event)) }
 
 spec fn slot_of(event: Event) -> Int {
   match event {
@@ -57,7 +57,7 @@ spec fn slot_of(event: Event) -> Int {
 }
 
 // Whether a fact could be true, if each event happened in the year that `years` gives it.
-pub spec fn allows(fact: Fact, years: [Int]) -> Bool {
+pub spec fn allows(fact: Fact, years: Years) -> Bool {
   match fact {
     :lived(person) => year(years, :birth(person)) <= year(years, :death(person))
     :dated(event, range) => includes(range, year(years, event))
@@ -80,12 +80,12 @@ pub spec fn allows(fact: Fact, years: [Int]) -> Bool {
   }
 }
 
-spec fn is_living(years: [Int], person: Person, event: Event) -> Bool {
+spec fn is_living(years: Years, person: Person, event: Event) -> Bool {
   year(years, :birth(person)) <= year(years, event) <= year(years, :death(person))
 }
 
 // A parent is born in an earlier year than their child, who may be born the year after they die.
-spec fn descends(years: [Int], elder: Person, younger: Person, generations: Int) -> Bool {
+spec fn descends(years: Years, elder: Person, younger: Person, generations: Int) -> Bool {
   year(years, :birth(elder)) + generations <= year(years, :birth(younger))
     and (if generations == 1 {
       year(years, :birth(younger)) <= year(years, :death(elder)) + 1
@@ -93,7 +93,7 @@ spec fn descends(years: [Int], elder: Person, younger: Person, generations: Int)
 }
 
 pub fn Fact.limits(self) -> List<Limit> {
-  claim every years: List<Int> {
+  claim every years: Years {
     if year_at(years, 0) == 0 {
       allows(self, years) == every limit in result { meets(years, limit) }
     }

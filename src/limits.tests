@@ -1,3 +1,5 @@
+import random
+
 test "a date narrows the years that are tied to it" {
   in_1851 = [Limit { early: 0, late: 1, gap: 1851 }, Limit { early: 1, late: 0, gap: -1851 }]
   aged_30 = [Limit { early: 2, late: 1, gap: 30 }, Limit { early: 1, late: 2, gap: -31 }]
@@ -23,8 +25,16 @@ test "each range has just the years that trying them all finds" (drawn: [(Slot, 
     if limits.all(it => years[it.late] - years[it.early] >= it.gap) { solutions.push(years) }
   }
 
+  if solutions.is_empty() { return }
   for slot, range in narrow(4, limits) {
     found = solutions.map(years => years[slot])
-    expect found.is_empty() or range == Range { first: found.min(), last: found.max() }
+    expect range == Range { first: found.min(), last: found.max() }
   }
+}
+
+test "a bound reaches the end of a line whose limits come in any order" (seed: u64) {
+  var line = List.filled_by(12, slot => Limit { early: slot, late: slot + 1, gap: 1 })
+  var rng = random.new(seed)
+  rng.shuffle(edit line)
+  expect narrow(13, line)[12] == Range { first: 12 }
 }
