@@ -1,7 +1,7 @@
 // Finds the limits that can't all be met. The search isn't proved. Instead it gives evidence for
 // each answer, which is checked on every call: a loop of limits for a conflict, and a year for each
 // slot to show that the other limits agree.
-import ./limits { Limit, Years, meets, meets_all }
+import ./limits { Limit, Years, meets, meets_all, year_at }
 
 pub data Conflict {
   // The positions of limits that form a loop, so that a year would come after itself. The first is
@@ -11,12 +11,19 @@ pub data Conflict {
   excess: Int,
 }
 
-spec fn cannot_be_met(all: [Limit], chain: [Size]) -> Bool {
+pub spec fn cannot_be_met(all: [Limit], chain: [Size]) -> Bool {
   every years: Years { not meets_chain(years, all, chain) }
 }
 
-spec fn meets_chain(years: Years, all: [Limit], chain: [Size]) -> Bool {
+pub spec fn meets_chain(years: Years, all: [Limit], chain: [Size]) -> Bool {
   every at in chain { at < all.size and meets(years, all[at]) }
+}
+
+// The years meet every limit but those that closed the loops of these conflicts.
+pub spec fn meets_unblamed(years: Years, all: [Limit], found: [Conflict]) -> Bool {
+  year_at(years, 0) == 0 and every at in 0..all.size {
+    meets(years, all[at]) or any conflict in found { conflict.chain.first() == at }
+  }
 }
 
 // Takes the limits in order, and returns a conflict for each that can't join those before it. Such
@@ -24,27 +31,33 @@ spec fn meets_chain(years: Years, all: [Limit], chain: [Size]) -> Bool {
 pub fn find(slot_count: Size, all: [Limit]) -> List<Conflict> {
   require slot_count > 0
 
-  // No conflict is a false alarm, and if there's none, then some years meet every limit.
+  // No conflict is a false alarm, and some years meet every limit that isn't left out.
   claim every conflict in result { cannot_be_met(all, conflict.chain) }
-  claim if result.is_empty() {
-    any years: Years { meets_all(years, all) }
-  }
+  claim any years: Years { meets_unblamed(years, all, result) }
 
-  var search = Search.new(slot_count), found = List<Conflict>()
+  var search = Search.new(slot_count), found = List<Conflict>(), accepted = List<Limit>()
   for at in 0..all.size {
-    if search.add(all, at) is some(chain) {
-      excess = excess_of(all, chain) else panic("the search blamed limits that can be met")
-      found.push(Conflict { chain, excess })
+    invariant every done in 0..at {
+      accepted.has(all[done]) or any conflict in found { conflict.chain.first() == done }
+    }
+
+    match search.add(all, at) {
+      some(others) => {
+        chain = [at] + others
+        excess = excess_of(all, chain) else panic("the search blamed limits that can be met")
+        found.push(Conflict { chain, excess })
+      }
+      none => accepted.push(all[at])
     }
   }
 
   years = search.years.map(year => year - search.years[0])
-  if found.is_empty() and not are_met(years, all) { panic("the search missed a conflict") }
+  if not are_met(years, accepted) { panic("the search missed a conflict") }
   found
 }
 
 // Returns by how much the chain's gaps exceed 0, if it's a loop and they do.
-fn excess_of(all: [Limit], chain: [Size]) -> Int? {
+pub fn excess_of(all: [Limit], chain: [Size]) -> Int? {
   claim if result is not none { cannot_be_met(all, chain) }
 
   start = all[try chain.first()].early
@@ -91,7 +104,7 @@ fn Search.new(slot_count: Size) -> Search {
 // A slot's new year, and the limit that forced it.
 type Move { year: Int, cause: Size }
 
-// Accepts a limit by moving years earlier, or else returns the loop that it closes.
+// Accepts a limit by moving years earlier, or else returns the rest of the loop that it closes.
 fn Search.add(edit self, all: [Limit], added: Size) -> List<Size>? {
   var moves = Map<Size, Move>(), waiting = Deque<Size>()
   waiting.push_back(added)
@@ -115,7 +128,7 @@ fn Search.year_after(self, moves: Map<Size, Move>, slot: Size) -> Int {
 }
 
 fn loop_back(all: [Limit], moves: Map<Size, Move>, added: Size, closing: Size) -> List<Size> {
-  var chain: List<Size> = [added], at = closing
+  var chain = List<Size>(), at = closing
   while at != added {
     chain.push(at)
     at = moves[all[at].late].cause

@@ -80,7 +80,29 @@ pub spec fn allows(fact: Fact, years: Years) -> Bool {
   }
 }
 
-spec fn is_living(years: Years, person: Person, event: Event) -> Bool {
+// Whether the clues at the chosen positions could all be true in these years. Taken together they
+// say more than each alone: a parent whom one of them calls female is alive at her child's birth.
+pub spec fn agree(clues: [Clue], chosen: [Size], years: Years) -> Bool {
+  year_at(years, 0) == 0 and every at in chosen {
+    at < clues.size and allows(clues[at].fact, years) and match clues[at].fact {
+      :related(parent, :ancestor(1), child)
+        | :related(child, :descendant(1), parent) => if is_called_female(clues, chosen, parent) {
+          is_living(years, parent, :birth(child))
+        }
+      else => true
+    }
+  }
+}
+
+pub spec fn could_be_true(clues: [Clue], chosen: [Size]) -> Bool {
+  any years: Years { agree(clues, chosen, years) }
+}
+
+pub spec fn is_called_female(clues: [Clue], chosen: [Size], person: Person) -> Bool {
+  any at in chosen { at < clues.size and clues[at].fact == :sex(person, :female) }
+}
+
+pub spec fn is_living(years: Years, person: Person, event: Event) -> Bool {
   year(years, :birth(person)) <= year(years, event) <= year(years, :death(person))
 }
 

@@ -1,12 +1,12 @@
 // All that's worked out from a story: its tree, its years and its problems.
-import ./facts { Clue, Event, Fact }
+import ./facts { Clue, Event }
 import ./family { Family, Flaw }
 import ./kin_check { Verdict }
 import ./kinship { Kinship }
 import ./limits { Range }
 import ./people { Person }
 import ./story { Story }
-import ./timeline { Clash, Timeline }
+import ./timeline { Clash }
 import ./usual { Outlook, Surprise }
 
 pub table Severity | title: Str      | mark: Str {
@@ -140,57 +140,50 @@ fn Findings.what_tree_says(self, person: Person, actual: Kinship?) -> Text {
 }
 
 fn Findings.check_years(edit self) {
-  all = @clues.map(clue => @with_mothers(clue.fact))
   slot_count = facts.slot_count(@story.cast.size(), @story.occasions.size)
-  found = Timeline.of(slot_count, all, @disputed_clues())
 
   // Being one's own ancestor also means being born before oneself, which needn't be said again.
   loops = @family.flaws.filter(flaw => flaw.fault is :own_ancestor)
-  loop_closers = Set.of(loops.filter_map(flaw => flaw.clues.last()))
-  for clash in found.clashes {
-    if not clash.facts.any(at => loop_closers.has(at)) { @report_clash(clash, all) }
-  }
+  searched = all_but(@clues.size, loops.filter_map(flaw => flaw.clues.last()))
+  for clash in timeline.find_clashes(slot_count, @clues, searched) { @report_clash(clash) }
 
-  outlook = Outlook.of(slot_count, all, found.is_disputed)
-  for surprise in outlook.surprises { @report_surprise(surprise, all) }
-  (@possible, @likely) = (found.possible, outlook.likely)
+  trusted = all_but(@clues.size, @disputed_clues())
+  @possible = timeline.ranges(slot_count, @clues, trusted)
+  outlook = Outlook.of(slot_count, @clues, trusted)
+  for surprise in outlook.surprises { @report_surprise(surprise) }
+  @likely = outlook.likely
 }
 
-fn Findings.report_surprise(edit self, surprise: Surprise, all: [Fact]) {
+// Returns the positions below `count`, apart from those that are left out.
+fn all_but(count: Size, left_out: [Size]) -> List<Size> {
+  var is_kept = List.filled(count, true), kept = List<Size>()
+  for at in left_out { is_kept[at] = false }
+  for at in 0..count {
+    if is_kept[at] { kept.push(at) }
+  }
+
+  kept
+}
+
+fn Findings.report_surprise(edit self, surprise: Surprise) {
   oddities = surprise.broken.map(it => {
     who = @title(it.person)
-    is_distant = all[it.fact].descent() is some(descent) and descent.generations > 1
+    is_distant = @clues[it.clue].fact.descent() is some(descent) and descent.generations > 1
     subject = if is_distant { "{who} or a descendant" } else { who }
     "{subject} would have been {it.assumption.otherwise} the age of {it.assumption.age}"
   })
 
-  mothers = surprise.broken.filter(it => it.assumption is :old_mother)
-  sexes = mothers.filter_map(it => @female_clue(all[it.fact]))
-  @report(:doubt, oddities.join(", or "), surprise.facts + sexes)
+  @report(:doubt, oddities.join(", or "), surprise.clues)
 }
 
-// A mother is alive when her child is born, which a father needn't be.
-fn Findings.with_mothers(self, fact: Fact) -> Fact {
-  descent = fact.descent() else return fact
-  is_mother = descent.generations == 1 and @family.sex(descent.elder) is some(:female)
-  if is_mother { :mother(descent.elder, descent.younger) } else { fact }
-}
-
-fn Findings.report_clash(edit self, clash: Clash, all: [Fact]) {
-  // Being a mother makes a year's difference, so in a close case the words that say so are a cause.
-  sexes = clash.facts.filter_map(at => @female_clue(all[at]))
-  causes = if clash.excess <= sexes.size { clash.facts + sexes } else { clash.facts }
-  who = @list_people(clash.facts.sorted().flat_map(at => @story.people_in(all[at])))
+fn Findings.report_clash(edit self, clash: Clash) {
+  stated = clash.clues.sorted().map(at => @clues[at].fact).filter(fact => fact is not :sex(..))
+  who = @list_people(stated.flat_map(fact => @story.people_in(fact)))
   @report(
     :contradiction,
     "The dates of {who} are out by {clash.excess.with_noun("year", "years")}",
-    causes,
+    clash.clues,
   )
-}
-
-fn Findings.female_clue(self, fact: Fact) -> Size? {
-  :mother(mother, _) = fact else return none
-  @family.members[mother].sex.map(stated => stated.1)
 }
 
 fn Findings.list_people(self, people: [Person]) -> Text {

@@ -268,3 +268,22 @@ test "several who are buried may have died before that date" {
   expect life(story, 2) == "1834 or earlier, 1859 or earlier"
   expect born("C was 20 in 1850 when A and B were buried.", 3) == "1829–1830"
 }
+
+test "someone whose sex is in a contradiction isn't taken for a mother" {
+  story = "A was the daughter of C. A died in 1849. B was born to A."
+  expect born(story, 2) == "1849 or earlier"
+  expect born("{story} A was the son of D.", 2) == "1850 or earlier"
+  expect born("{story} E was born to A. F was the mother of E.", 2) == "1850 or earlier"
+}
+
+test "being a mother is a cause only where it makes the difference" {
+  expect problems("A was born in 1850. B was born to A in 1850. A was the daughter of C.")
+    == ["! The dates of A and B are out by 1 year [0, 1]"]
+}
+
+test "a loop of ancestors doesn't set aside dates that it isn't shown with" {
+  story = "A was born in 1820. B was born in 1900. "
+    + "C was born to A. D was born to C. B was born to D. A was born to B."
+  expect problems(story) == ["! A would be their own ancestor [2, 3, 4, 5]"]
+  expect born(story, 1) == "1820" and born(story, 2) == "1900"
+}

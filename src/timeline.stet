@@ -1,117 +1,96 @@
-// Combines facts into a range of years for each event, and finds those that can't all be true.
-import ./conflicts
-import ./facts { Fact, allows }
-import ./limits { Limit, Range, Years, includes_all, meets, meets_all, year_at }
+// Combines clues into a range of years for each event, and finds those that can't all be true.
+// Clues are known by their positions.
+import ./conflicts { meets_unblamed }
+import ./evidence { Evidence, meets_limits_from }
+import ./facts { Clue, agree, could_be_true }
+import ./limits { Range, Years, includes, includes_all, year_at }
 
-// Facts, by their positions, whose years are out by `excess`.
-pub data Clash { facts: List<Size>, excess: Int }
+// Clues whose years are out by `excess`.
+pub data Clash { clues: List<Size>, excess: Int }
 
-pub data Timeline {
-  clashes: List<Clash>,
-  // The facts in a clash are set aside, since any of them may be the wrong one.
-  is_disputed: List<Bool>,
-  // By each event's slot.
-  possible: List<Range>,
-}
-
-// Limits, and the position of the fact that each comes from.
-pub data Sourced { limits: List<Limit> = [], sources: List<Size> = [] }
-
-spec fn all_allow(all: [Fact], years: Years) -> Bool {
-  year_at(years, 0) == 0 and every fact in all { allows(fact, years) }
-}
-
-spec fn undisputed_allow(all: [Fact], is_disputed: [Bool], years: Years) -> Bool {
-  year_at(years, 0) == 0
-    and every at in 0..all.size { is_disputed.get(at) == true or allows(all[at], years) }
-}
-
-spec fn chosen_allow(all: [Fact], chosen: [Size], years: Years) -> Bool {
-  year_at(years, 0) == 0 and every at in chosen { at < all.size and allows(all[at], years) }
-}
-
-// `disputed` lists the facts that are already known to be in some other contradiction.
-pub fn Timeline.of(slot_count: Size, all: [Fact], disputed: [Size] = []) -> Timeline {
+// Returns a range for each event's slot. The chosen clues must agree with one another.
+pub fn ranges(slot_count: Size, clues: [Clue], chosen: [Size]) -> List<Range> {
   require slot_count > 0
+  claim result.size == slot_count
 
-  // Every year that the facts allow is in its range. So is every year that they would allow
-  // without those that are disputed.
-  claim result.possible.size == slot_count
+  // Every year that they allow is in its range, and no other is.
   claim every years: Years {
-    if all_allow(all, years) { includes_all(result.possible, years) }
+    if agree(clues, chosen, years) { includes_all(result, years) }
   }
 
-  claim every years: Years {
-    if undisputed_allow(all, result.is_disputed, years) { includes_all(result.possible, years) }
-  }
-
-  // The facts of a clash can't all be true.
-  claim every clash in result.clashes {
-    every years: Years { not chosen_allow(all, clash.facts, years) }
-  }
-
-  // If there's no clash, some years allow all of the facts.
-  claim if result.clashes.is_empty() {
-    any years: Years { all_allow(all, years) }
-  }
-
-  clashes = find_clashes(slot_count, all)
-  var is_disputed = List.filled(all.size, false)
-  for at in disputed { is_disputed[at] = true }
-  for clash in clashes {
-    for at in clash.facts { is_disputed[at] = all[at] is not :lived(_) }
-  }
-
-  possible = limits.narrow(slot_count, limits_of(all, is_disputed).limits)
-  Timeline { clashes, is_disputed, possible }
-}
-
-fn find_clashes(slot_count: Size, all: [Fact]) -> List<Clash> {
-  require slot_count > 0
-  claim every clash in result {
-    every years: Years { not chosen_allow(all, clash.facts, years) }
-  }
-
-  claim if result.is_empty() {
-    any years: Years { all_allow(all, years) }
-  }
-
-  sourced = limits_of(all, List.filled(all.size, false))
-  conflicts.find(slot_count, sourced.limits).map(conflict => {
-    Clash { facts: conflict.chain.map(at => sourced.sources[at]), excess: conflict.excess }
-  })
-}
-
-pub fn limits_of(all: [Fact], is_left_out: [Bool]) -> Sourced {
-  claim follows_from(result, all, is_left_out)
-  claim covers(result.limits, all, is_left_out, all.size)
-
-  var sourced = Sourced {}
-  for at, fact in all {
-    if is_left_out[at] { continue }
-    own = fact.limits()
-    sourced.limits.extend(own)
-    sourced.sources.grow_by(own.size, at)
-  }
-
-  sourced
-}
-
-// Each limit follows from its source, which is a fact that isn't left out.
-spec fn follows_from(sourced: Sourced, all: [Fact], is_left_out: [Bool]) -> Bool {
-  sourced.limits.size == sourced.sources.size and every at in 0..sourced.limits.size {
-    source = sourced.sources[at]
-    source < all.size and is_left_out.get(source) == false and every years: Years {
-      if year_at(years, 0) == 0 and allows(all[source], years) { meets(years, sourced.limits[at]) }
+  claim if could_be_true(clues, chosen) {
+    every slot in 0..slot_count {
+      every year: Int {
+        if includes(result[slot], year) {
+          any years: Years { agree(clues, chosen, years) and year_at(years, slot) == year }
+        }
+      }
     }
   }
+
+  limits.narrow(slot_count, Evidence.of(clues, chosen).limits)
 }
 
-// The limits say all that the first `count` facts do, apart from those that are left out.
-spec fn covers(limits: [Limit], all: [Fact], is_left_out: [Bool], count: Int) -> Bool {
-  every years: Years {
-    if meets_all(years, limits) {
-      every at in 0..min(count, all.size) { is_left_out.get(at) == true or allows(all[at], years) }
+// A clash sets its clues aside, since any of them may be the wrong one.
+pub spec fn is_set_aside(clues: [Clue], clashes: [Clash], at: Size) -> Bool {
+  at < clues.size
+    and clues[at].fact is not :lived(_)
+    and any clash in clashes { clash.clues.has(at) }
+}
+
+// Takes the chosen clues in order. Those that go without saying must come first.
+pub fn find_clashes(slot_count: Size, clues: [Clue], chosen: [Size]) -> List<Clash> {
+  require slot_count > 0
+
+  // No clash is a false alarm, and the clues that are in none have no clash left among them.
+  claim every clash in result { not could_be_true(clues, clash.clues) }
+  claim every rest: List<Size> {
+    if every at in rest { chosen.has(at) and not is_set_aside(clues, result, at) } {
+      could_be_true(clues, rest)
     }
   }
+
+  evidence = Evidence.of(clues, chosen)
+  found = conflicts.find(slot_count, evidence.limits)
+  var clashes = List<Clash>()
+  if not found.is_empty() {
+    // These limits line up with the others, but take nobody for a mother.
+    sexless = Evidence.knowing(clues, chosen, Map())
+    for done, conflict in found {
+      invariant every clash in clashes { not could_be_true(clues, clash.clues) }
+      invariant every i in 0..done {
+        found[i].chain.first() is some(closer)
+          and closer < evidence.sources.size
+          and is_set_aside(clues, clashes, evidence.sources[closer])
+      }
+
+      // Being a mother makes a year's difference, so in a close case the words that say so are a
+      // cause.
+      is_close = conflicts.excess_of(sexless.limits, conflict.chain) is none
+      causes = if is_close {
+        evidence.causes(clues, conflict.chain)
+      } else {
+        sexless.causes(clues, conflict.chain)
+      }
+
+      prove not could_be_true(clues, causes)
+
+      closer = evidence.sources[conflict.chain[0]]
+      if not causes.has(closer) or clues[closer].fact is :lived(_) { panic("a clash would remain") }
+      clashes.push(Clash { clues: causes, excess: conflict.excess })
+    }
+  }
+
+  prove every years: Years {
+    every rest: List<Size> {
+      if meets_unblamed(years, evidence.limits, found)
+          and every at in rest { chosen.has(at) and not is_set_aside(clues, clashes, at) } {
+        agree(clues, rest, years)
+      }
+    }
+  } by {
+    prove every at in rest { meets_limits_from(years, evidence, at) }
+  }
+
+  clashes
 }

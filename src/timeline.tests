@@ -1,10 +1,16 @@
 import ./dates { Age }
-import ./facts { Event }
+import ./facts { Event, Fact }
 
 fn in_year(event: Event, year: Int) -> Fact { :dated(event, Range { first: year, last: year }) }
 
+fn clues_of(all: [Fact]) -> List<Clue> { all.map(fact => Clue { fact, sentences: [] }) }
+
+fn born_by(all: [Fact], chosen: [Size], person: Size) -> Text {
+  ranges(facts.slot_count(3, 3), clues_of(all), chosen)[Event.birth(person).slot()].describe()
+}
+
 fn born(all: [Fact], person: Size) -> Text {
-  Timeline.of(facts.slot_count(3, 3), all).possible[Event.birth(person).slot()].describe()
+  born_by(all, List.filled_by(all.size, at => at), person)
 }
 
 test "an age gives two birth years, and a second age may settle it" {
@@ -19,15 +25,14 @@ test "a child may be born the year after a parent dies, but no later" {
   expect born(all, 1) == "1801–1841"
 }
 
-test "the facts in a clash are set aside, and the others still count" {
+test "a clash has just its clues, and the others still count without them" {
   all = [
     Fact.lived(0),
     in_year(:birth(0), 1850),
     in_year(:death(0), 1840),
     in_year(:birth(1), 1799),
   ]
-  timeline = Timeline.of(facts.slot_count(2, 0), all)
-  expect timeline.clashes.map(clash => (clash.facts.sorted(), clash.excess)) == [([0, 1, 2], 10)]
-  expect timeline.is_disputed == [false, true, true, false]
-  expect born(all, 0) == "unknown" and born(all, 1) == "1799"
+  clashes = find_clashes(facts.slot_count(2, 0), clues_of(all), [0, 1, 2, 3])
+  expect clashes.map(clash => (clash.clues.sorted(), clash.excess)) == [([0, 1, 2], 10)]
+  expect born_by(all, [0, 3], 0) == "unknown" and born_by(all, [0, 3], 1) == "1799"
 }

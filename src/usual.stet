@@ -1,10 +1,10 @@
 // What's usual in a life. A story may break these without being wrong, so they never touch the
 // possible years. They give the likely ones, and doubts that often point to confused namesakes.
 import ./conflicts
-import ./facts { Fact, gap }
+import ./evidence { Evidence }
+import ./facts { Clue, Fact, gap }
 import ./limits { Limit, Range }
 import ./people { Person }
-import ./timeline
 
 pub table Assumption | age: Int | is_minimum: Bool | otherwise: Str {
   young_parent       | 13       | true             | "a parent before"
@@ -14,32 +14,34 @@ pub table Assumption | age: Int | is_minimum: Bool | otherwise: Str {
   long_life          | 110      | false            | "alive after"
 }
 
-// An assumption about one person, which is made because of the fact at this position.
-pub data Assumed { assumption: Assumption, person: Person, fact: Size, limit: Limit }
+// An assumption about one person, which is made because of the clue at this position.
+pub data Assumed { assumption: Assumption, person: Person, clue: Size, limit: Limit }
 
-// The facts can be true only if one of the assumptions is false.
-pub data Surprise { broken: List<Assumed>, facts: List<Size> }
+// The clues can be true only if one of the assumptions is false.
+pub data Surprise { broken: List<Assumed>, clues: List<Size> }
 
 pub data Outlook { likely: List<Range>, surprises: List<Surprise> }
 
-// The facts that aren't disputed must agree with one another.
-pub fn Outlook.of(slot_count: Size, all: [Fact], is_disputed: [Bool]) -> Outlook {
-  certain = timeline.limits_of(all, is_disputed)
-  var assumed = List<Assumed>()
-  for at, fact in all {
-    if not is_disputed[at] { assumed += assumptions(fact, at) }
-  }
+// The chosen clues must agree with one another.
+pub fn Outlook.of(slot_count: Size, clues: [Clue], chosen: [Size]) -> Outlook {
+  certain = Evidence.of(clues, chosen)
+  assumed = chosen.flat_map(at => assumptions(certain.with_mother(clues[at].fact), at))
 
   var surprises = List<Surprise>(), is_kept = List.filled(assumed.size, true)
   for conflict in conflicts.find(slot_count, certain.limits + assumed.map(it => it.limit)) {
-    var surprise = Surprise { broken: [], facts: [] }
+    var surprise = Surprise { broken: [], clues: [] }
     for at in conflict.chain {
       if Size.of(at - certain.limits.size) is some(which) {
         is_kept[which] = false
-        surprise.broken.push(assumed[which])
-        surprise.facts.push(assumed[which].fact)
+        broken = assumed[which]
+        surprise.broken.push(broken)
+        surprise.clues.push(broken.clue)
+        if broken.assumption is :old_mother
+            and certain.female_clue(clues[broken.clue].fact) is some(female) {
+          surprise.clues.push(female)
+        }
       } else {
-        surprise.facts.push(certain.sources[at])
+        surprise.clues.push(certain.sources[at])
       }
     }
 
@@ -73,7 +75,7 @@ fn assume(
   assumption: Assumption,
   person: Person,
   event: facts.Event,
-  fact: Size,
+  clue: Size,
   times: Int = 1,
 ) -> Assumed {
   limit = if assumption.is_minimum {
@@ -82,5 +84,5 @@ fn assume(
     gap(event, :birth(person), -(assumption.age + 1) * times)
   }
 
-  Assumed { assumption, person, fact, limit }
+  Assumed { assumption, person, clue, limit }
 }
