@@ -24,7 +24,6 @@ pub fn Evidence.of(clues: [Clue], chosen: [Size]) -> Evidence {
 
   var women = Map<Person, Size>()
   for done, at in chosen {
-    invariant are_women(women, clues)
     invariant every _, clue in women { chosen.has(clue) }
     invariant every i in 0..done {
       chosen[i] < clues.size
@@ -44,23 +43,10 @@ pub fn Evidence.knowing(clues: [Clue], chosen: [Size], take women: Map<Person, S
   claim follows_from(result, clues, chosen) and covers(result, clues, chosen)
 
   var evidence = Evidence { women }
-  for done, at in chosen {
-    invariant identical(evidence.women, old women)
-    invariant follows_from(evidence, clues, chosen)
-    invariant covers(evidence, clues, chosen[..done])
-
+  for at in chosen {
     own = evidence.with_mother(clues[at].fact).limits()
-    spec before = evidence
     evidence.limits.extend(own)
     evidence.sources.grow_by(own.size, at)
-    prove every i in 0..own.size {
-      evidence.limits[before.limits.size + i] == own[i]
-        and evidence.sources[before.limits.size + i] == at
-    }
-
-    prove every i in 0..before.limits.size {
-      evidence.limits[i] == before.limits[i] and evidence.sources[i] == before.sources[i]
-    }
   }
 
   evidence

@@ -152,8 +152,8 @@ fn have_different_parents(tree: Family, a: Person, b: Person) -> Bool {
 
 // Returns what `a` is to `b` through their nearest shared ancestor, and the clues that say so.
 fn nearest_relation(tree: Family, a: Person, b: Person) -> (Kinship, List<Size>)? {
-  mine = Ancestry.of(a, person => tree.parents(person))
-  theirs = Ancestry.of(b, person => tree.parents(person))
+  mine = Ancestry.of(tree.members, a, :parents)
+  theirs = Ancestry.of(tree.members, b, :parents)
   shared = mine.steps.keys().filter(person => theirs.steps.has(person))
   nearest = try shared.min_by(person => mine.steps[person].depth + theirs.steps[person].depth)
   kinship = Kinship.by_blood(mine.steps[nearest].depth, theirs.steps[nearest].depth)

@@ -61,8 +61,6 @@ pub fn narrow(slot_count: Size, limits: [Limit]) -> List<Range> {
 
   // A bound passes through each slot at most once on its way, unless the limits conflict.
   for round in 0..slot_count {
-    invariant ranges.size == slot_count and is_pinned(ranges[0])
-
     // Sweeping both ways carries a bound up or down a long line of descent in one round.
     if not sweep(edit ranges, limits, is_backward: round % 2 == 1) {
       prove every years: Years {

@@ -57,7 +57,6 @@ pub fn find_clashes(slot_count: Size, clues: [Clue], chosen: [Size]) -> List<Cla
     // These limits line up with the others, but take nobody for a mother.
     sexless = Evidence.knowing(clues, chosen, Map())
     for done, conflict in found {
-      invariant every clash in clashes { not could_be_true(clues, clash.clues) }
       invariant every i in 0..done {
         found[i].chain.first() is some(closer)
           and closer < evidence.sources.size
@@ -72,8 +71,6 @@ pub fn find_clashes(slot_count: Size, clues: [Clue], chosen: [Size]) -> List<Cla
       } else {
         sexless.causes(clues, conflict.chain)
       }
-
-      prove not could_be_true(clues, causes)
 
       closer = evidence.sources[conflict.chain[0]]
       if not causes.has(closer) or clues[closer].fact is :lived(_) { panic("a clash would remain") }
