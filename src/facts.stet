@@ -41,14 +41,14 @@ pub proof fn slots_are_apart(a: Event, b: Event) {
 }
 
 pub fn slot_count(people: Size, occasions: Size) -> Size {
-  claim result > 0
+  claim result > 3 * people
 
   3 * max(people, occasions) + 1
 }
 
 spec fn year(years: Years, event: Event) -> Int { year_at(years, slot_of(event)) }
 
-spec fn slot_of(event: Event) -> Int {
+pub spec fn slot_of(event: Event) -> Int {
   match event {
     :birth(person) => 3 * person + 1
     :death(person) => 3 * person + 2

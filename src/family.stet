@@ -49,12 +49,6 @@ pub fn Family.of(size: Size, clues: [Clue]) -> Family {
 
   var family = Family { members: List.filled(size, Member {}) }
   for at, clue in clues {
-    invariant every done in 0..at {
-      if clues[done].fact is :sex(..) {
-        is_in_tree(family.members, clues[done].fact) or is_blamed(family.flaws, done)
-      }
-    }
-
     if clue.fact is :sex(person, sex) { family.add_sex(person, sex, at, clues) }
   }
 
@@ -248,7 +242,6 @@ pub fn Ancestry.of(members: [Member], start: Person, through: Through) -> Ancest
   while done < reached.size {
     person = reached[done]
     for position, elder in members[person].above(through) {
-      invariant steps.has(start) and follows_links(steps, members, start, through)
       invariant done < reached.size
         and reached[done] == person
         and every each, _ in steps { reached.has(each) }

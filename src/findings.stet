@@ -1,11 +1,13 @@
 // All that's worked out from a story: its tree, its years and its problems.
-import ./facts { Clue, Event }
-import ./family { Family, Flaw }
+part findings_rules
+
+import ./facts { Clue, Event, agree, could_be_true, slot_of }
+import ./family { Family, Flaw, is_blamed, is_real, makes_own_ancestor }
 import ./kin_check { Verdict }
 import ./kinship { Kinship }
-import ./limits { Range }
+import ./limits { Range, Years, includes, year_at }
 import ./people { Person }
-import ./story { Story }
+import ./story { Story, has_all_facts, is_from_sentence }
 import ./timeline { Clash }
 import ./usual { Outlook, Surprise }
 
@@ -30,6 +32,8 @@ pub data Findings {
   family: Family,
   // For each clue that's a phrase such as "her first cousin".
   verdicts: Map<Size, Verdict> = Map(),
+  // The clues that the ranges rest on.
+  trusted: List<Size> = [],
   possible: List<Range> = [],
   likely: List<Range> = [],
   // Contradictions come first.
@@ -39,28 +43,88 @@ pub data Findings {
 }
 
 pub fn Findings.of(text: Str) -> Findings {
-  read = Story.read(text)
-  size = read.cast.size()
-  clues =
-    List.filled_by(size, person => Clue { fact: :lived(person), sentences: [] }) + read.clues()
-  tree = Family.of(size, clues)
-  var findings = Findings { story: read, clues, family: tree }
-  for flaw in copy findings.family.flaws {
-    findings.report(:contradiction, findings.describe_flaw(flaw), flaw.clues)
+  // Nothing that was recognized is overlooked, and only what's in a contradiction is set aside.
+  claim are_clues_of(result.story, result.clues)
+  claim identical(result.family, Family.of(result.story.cast.size(), result.clues))
+  claim every at: Size {
+    result.trusted.has(at) == is_undisputed(result.clues, result.problems, at)
   }
 
-  findings.check_phrases()
-  findings.check_years()
+  // A range has every year that the other clues allow, and no more.
+  claim every person in 0..result.story.cast.numbers.size {
+    has_exact_years(result, :birth(person)) and has_exact_years(result, :death(person))
+  }
 
-  findings.problems.sort_by(problem => (Int(problem.severity), problem.sentences.last() else 0))
-  for at in findings.disputed_clues() {
-    findings.disputed.extend(findings.story.people_in(findings.clues[at].fact))
+  // No contradiction is missed: what's left could all be true, and has no flaw in its tree.
+  claim could_be_true(result.clues, result.trusted)
+  claim every flaw in result.family.flaws { is_reported(result.problems, flaw.clues) }
+  claim every line: List<Size> {
+    every person: Person {
+      if makes_own_ancestor(result.clues, line, person) {
+        any at in line { is_in_contradiction(result.problems, at) }
+      }
+    }
+  }
+
+  // Each is shown with sentences that can't all be true.
+  claim every problem in result.problems { is_fair(problem, result.clues, result.verdicts) }
+
+  read = Story.read(text)
+  size = read.cast.size()
+  clues = all_clues(read)
+  tree = Family.of(size, clues)
+  verdicts = check_phrases(tree, clues)
+  var findings = Findings { story: read, clues, family: tree, verdicts }
+  slot_count = facts.slot_count(size, findings.story.occasions.size)
+
+  flaws = findings.report_flaws()
+  phrases = findings.report_phrases()
+  searched = all_but(findings.clues.size, findings.loop_closers())
+  clashes = timeline.find_clashes(slot_count, findings.clues, searched)
+  var problems = flaws + phrases + findings.report_clashes(clashes)
+
+  disputed = disputed_clues(findings.clues, problems)
+  findings.trusted = all_but(findings.clues.size, disputed)
+  prove every at in findings.trusted {
+    searched.has(at) and not timeline.is_set_aside(findings.clues, clashes, at)
+  }
+
+  findings.possible = timeline.ranges(slot_count, findings.clues, findings.trusted)
+  findings.disputed = findings.people_in(disputed)
+
+  outlook = Outlook.of(slot_count, findings.clues, findings.trusted)
+  spec contradictions = problems
+  problems += findings.report_surprises(outlook.surprises)
+  findings.likely = outlook.likely
+  findings.problems = in_order(problems)
+  prove every at: Size {
+    is_in_contradiction(findings.problems, at) == is_in_contradiction(contradictions, at)
   }
 
   findings
 }
 
-pub fn Findings.years(self, event: Event) -> Range { @possible[event.slot()] }
+// Puts first what goes without saying.
+fn all_clues(story: Story) -> List<Clue> {
+  claim are_clues_of(story, result)
+
+  lived = List.filled_by(story.cast.size(), person => Clue { fact: :lived(person), sentences: [] })
+  lived + story.clues()
+}
+
+fn in_order(take problems: List<Problem>) -> List<Problem> {
+  claim every problem in result { (old problems).has(problem) }
+  claim every problem in old problems { result.has(problem) }
+
+  problems.sort_by(problem => (Int(problem.severity), problem.sentences.last() else 0))
+  problems
+}
+
+pub fn Findings.years(self, event: Event) -> Range {
+  claim @possible.get(slot_of(event)) == result
+
+  @possible[event.slot()]
+}
 
 pub fn Findings.likely_years(self, event: Event) -> Range { @likely[event.slot()] }
 
@@ -87,15 +151,38 @@ pub fn Findings.reading_for(self, problem: Problem, sentence: Size) -> Text {
 
 pub fn Findings.title(self, person: Person) -> Text { @story.title(person) }
 
-fn Findings.report(edit self, severity: Severity, headline: Str, causes: [Size]) {
-  clues = Set.of(causes).keys().sorted()
-  sentences = Set.of(clues.flat_map(at => @clues[at].sentences)).keys().sorted()
-  @problems.push(Problem { severity, headline, clues, sentences })
+fn Problem.new(severity: Severity, headline: Str, all: [Clue], causes: [Size]) -> Problem {
+  claim result.severity == severity and has_its_sentences(result, all)
+  claim every at: Size { result.clues.has(at) == causes.has(at) }
+
+  clues = each_once(causes)
+  sentences = each_once(clues.flat_map(at => all[at].sentences))
+  Problem { severity, headline, clues, sentences }
 }
 
-fn Findings.disputed_clues(self) -> List<Size> {
-  contradictions = @problems.filter(problem => problem.severity is :contradiction)
-  contradictions.flat_map(problem => problem.clues).filter(at => @clues[at].fact is not :lived(_))
+fn each_once(positions: [Size]) -> List<Size> {
+  claim every at: Size { result.has(at) == positions.has(at) }
+
+  Set.of(positions).keys().sorted()
+}
+
+fn disputed_clues(clues: [Clue], problems: [Problem]) -> List<Size> {
+  claim every at in 0..clues.size { result.has(at) == not is_undisputed(clues, problems, at) }
+
+  contradictions = problems.filter(problem => problem.severity is :contradiction)
+  contradictions.flat_map(problem => problem.clues).filter(at => clues[at].fact is not :lived(_))
+}
+
+fn Findings.people_in(self, clues: [Size]) -> Set<Person> {
+  Set.of(clues.flat_map(at => @story.people_in(@clues[at].fact)))
+}
+
+fn Findings.report_flaws(self) -> List<Problem> {
+  proved require every flaw in @family.flaws { is_real(flaw, @clues) }
+  claim every problem in result { is_fair(problem, @clues, @verdicts) }
+  claim every flaw in @family.flaws { is_reported(result, flaw.clues) }
+
+  @family.flaws.map(flaw => Problem.new(:contradiction, @describe_flaw(flaw), @clues, flaw.clues))
 }
 
 fn Findings.describe_flaw(self, flaw: Flaw) -> Text {
@@ -109,29 +196,38 @@ fn Findings.describe_flaw(self, flaw: Flaw) -> Text {
   }
 }
 
-fn Findings.check_phrases(edit self) {
-  for at in 0..@clues.size {
-    :related(a, kinship, b) = copy @clues[at].fact else continue
+fn check_phrases(tree: Family, clues: [Clue]) -> Map<Size, Verdict> {
+  var verdicts = Map<Size, Verdict>()
+  for at, clue in clues {
+    :related(a, kinship, b) = clue.fact else continue
     if a == b or kinship is :ancestor(1) | :descendant(1) { continue }
+    verdicts[at] = kin_check.check(tree, a, kinship, b)
+  }
 
-    verdict = kin_check.check(@family, a, kinship, b)
+  verdicts
+}
+
+fn Findings.report_phrases(self) -> List<Problem> {
+  claim every problem in result { is_fair(problem, @clues, @verdicts) }
+
+  var problems = List<Problem>()
+  for at, verdict in @verdicts {
+    :related(a, kinship, b) = @clues[at].fact else panic("only a phrase has a verdict")
     phrase = "the {kinship.describe(@family.sex(a))} of {@title(b)}"
     match verdict {
       :confirmed | :open => {}
-      :doubtful(actual, causes) => @report(
-        :doubt,
-        "{@title(a)} is called {phrase}, but {@what_tree_says(a, actual)}",
-        causes + [at],
-      )
-      :impossible(actual, causes) => @report(
-        :contradiction,
-        "{@title(a)} can't be {phrase}: {@what_tree_says(a, actual)}",
-        causes + [at],
-      )
+      :doubtful(actual, causes) => {
+        headline = "{@title(a)} is called {phrase}, but {@what_tree_says(a, actual)}"
+        problems.push(Problem.new(:doubt, headline, @clues, causes + [at]))
+      }
+      :impossible(actual, causes) => {
+        headline = "{@title(a)} can't be {phrase}: {@what_tree_says(a, actual)}"
+        problems.push(Problem.new(:contradiction, headline, @clues, causes + [at]))
+      }
     }
-
-    @verdicts[at] = verdict
   }
+
+  problems
 }
 
 fn Findings.what_tree_says(self, person: Person, actual: Kinship?) -> Text {
@@ -139,25 +235,28 @@ fn Findings.what_tree_says(self, person: Person, actual: Kinship?) -> Text {
   "the tree says {kinship.describe(@family.sex(person))}"
 }
 
-fn Findings.check_years(edit self) {
-  slot_count = facts.slot_count(@story.cast.size(), @story.occasions.size)
+// Being one's own ancestor also means being born before oneself, which needn't be said again.
+fn Findings.loop_closers(self) -> List<Size> {
+  proved require every flaw in @family.flaws { is_real(flaw, @clues) }
+  claim every at in result {
+    is_blamed(@family.flaws, at) and at < @clues.size and @clues[at].fact is not :lived(_)
+  }
 
-  // Being one's own ancestor also means being born before oneself, which needn't be said again.
-  loops = @family.flaws.filter(flaw => flaw.fault is :own_ancestor)
-  searched = all_but(@clues.size, loops.filter_map(flaw => flaw.clues.last()))
-  for clash in timeline.find_clashes(slot_count, @clues, searched) { @report_clash(clash) }
-
-  trusted = all_but(@clues.size, @disputed_clues())
-  @possible = timeline.ranges(slot_count, @clues, trusted)
-  outlook = Outlook.of(slot_count, @clues, trusted)
-  for surprise in outlook.surprises { @report_surprise(surprise) }
-  @likely = outlook.likely
+  @family.flaws.filter(flaw => flaw.fault is :own_ancestor).filter_map(flaw => flaw.clues.last())
 }
 
 // Returns the positions below `count`, apart from those that are left out.
 fn all_but(count: Size, left_out: [Size]) -> List<Size> {
+  claim every at: Size { result.has(at) == (at < count and not left_out.has(at)) }
+
   var is_kept = List.filled(count, true), kept = List<Size>()
-  for at in left_out { is_kept[at] = false }
+  for done, at in left_out {
+    invariant is_kept.size == count
+      and every each in 0..count { is_kept[each] == not left_out[..done].has(each) }
+
+    is_kept[at] = false
+  }
+
   for at in 0..count {
     if is_kept[at] { kept.push(at) }
   }
@@ -165,7 +264,39 @@ fn all_but(count: Size, left_out: [Size]) -> List<Size> {
   kept
 }
 
-fn Findings.report_surprise(edit self, surprise: Surprise) {
+fn Findings.report_clashes(self, clashes: [Clash]) -> List<Problem> {
+  proved require every clash in clashes { not could_be_true(@clues, clash.clues) }
+  claim every problem in result { is_fair(problem, @clues, @verdicts) }
+  claim every clash in clashes { is_reported(result, clash.clues) }
+
+  var problems = List<Problem>()
+  for clash in clashes {
+    problem = Problem.new(:contradiction, @describe_clash(clash), @clues, clash.clues)
+    prove every years: Years {
+      if agree(@clues, problem.clues, years) { agree(@clues, clash.clues, years) }
+    }
+
+    problems.push(problem)
+  }
+
+  problems
+}
+
+fn Findings.describe_clash(self, clash: Clash) -> Text {
+  stated = clash.clues.sorted().map(at => @clues[at].fact).filter(fact => fact is not :sex(..))
+  who = @list_people(stated.flat_map(fact => @story.people_in(fact)))
+  "The dates of {who} are out by {clash.excess.with_noun("year", "years")}"
+}
+
+fn Findings.report_surprises(self, surprises: [Surprise]) -> List<Problem> {
+  claim every problem in result {
+    problem.severity is :doubt and has_its_sentences(problem, @clues)
+  }
+
+  surprises.map(it => Problem.new(:doubt, @describe_surprise(it), @clues, it.clues))
+}
+
+fn Findings.describe_surprise(self, surprise: Surprise) -> Text {
   oddities = surprise.broken.map(it => {
     who = @title(it.person)
     is_distant = @clues[it.clue].fact.descent() is some(descent) and descent.generations > 1
@@ -173,17 +304,7 @@ fn Findings.report_surprise(edit self, surprise: Surprise) {
     "{subject} would have been {it.assumption.otherwise} the age of {it.assumption.age}"
   })
 
-  @report(:doubt, oddities.join(", or "), surprise.clues)
-}
-
-fn Findings.report_clash(edit self, clash: Clash) {
-  stated = clash.clues.sorted().map(at => @clues[at].fact).filter(fact => fact is not :sex(..))
-  who = @list_people(stated.flat_map(fact => @story.people_in(fact)))
-  @report(
-    :contradiction,
-    "The dates of {who} are out by {clash.excess.with_noun("year", "years")}",
-    clash.clues,
-  )
+  oddities.join(", or ")
 }
 
 fn Findings.list_people(self, people: [Person]) -> Text {

@@ -32,7 +32,23 @@ pub fn Story.read(text: Str) -> Story {
   Story { text, cast, sentences, occasions, sexes }
 }
 
+pub spec fn is_from_sentence(story: Story, clue: Clue) -> Bool {
+  clue.sentences.size == 1
+    and story.sentences.get(clue.sentences[0]) is some(sentence)
+    and sentence.facts.has(clue.fact)
+}
+
+pub spec fn has_all_facts(story: Story, clues: [Clue]) -> Bool {
+  every at, sentence in story.sentences {
+    every fact in sentence.facts {
+      any clue in clues { clue.fact == fact and clue.sentences.has(at) }
+    }
+  }
+}
+
 pub fn Story.clues(self) -> List<Clue> {
+  claim has_all_facts(self, result) and every clue in result { is_from_sentence(self, clue) }
+
   var clues = List<Clue>()
   for at, sentence in @sentences {
     for fact in sentence.facts { clues.push(Clue { fact, sentences: [at] }) }
