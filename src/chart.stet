@@ -4,6 +4,7 @@ import ./family { Family }
 import ./findings { Findings }
 import ./kin_check
 import ./kinship { Kinship }
+import ./limits { Range, is_year, reads_as }
 import ./people { Person }
 
 pub type Row =
@@ -192,8 +193,23 @@ fn add_line(
   })
 }
 
+spec fn is_note_of(note: [u8], years: Range) -> Bool {
+  if note.is_empty() { return years.first is none and years.last is none }
+  if note.strip_prefix("b. ≥") is some(first) {
+    return is_year(first, years.first) and years.last is none
+  }
+
+  if note.strip_prefix("b. ≤") is some(last) {
+    return years.first is none and is_year(last, years.last)
+  }
+
+  note.strip_prefix("b. ") is some(rest) and reads_as(rest, years)
+}
+
 // Returns a person's birth years in few characters, or nothing if they're unknown.
 pub fn birth_note(findings: Findings, person: Person) -> Text {
+  claim is_note_of(result, findings.years(:birth(person)))
+
   years = findings.years(:birth(person))
   match (years.first, years.last) {
     (none, none) => ""
@@ -205,6 +221,12 @@ pub fn birth_note(findings: Findings, person: Person) -> Text {
 
 // Returns the possible years of a birth or a death, and the likely ones if they're fewer.
 pub fn describe_years(findings: Findings, event: facts.Event) -> Text {
+  // The possible years come first, and any others are marked as only likely.
+  claim any end in 0..=result.size {
+    reads_as(result.bytes[..end], findings.years(event))
+      and (end == result.size or result.bytes[end..].starts_with(" (likely "))
+  }
+
   (possible, likely) = (findings.years(event), findings.likely_years(event))
   if likely == possible {
     possible.describe()

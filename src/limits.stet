@@ -189,7 +189,34 @@ pub fn Range.joined(self, other: Range) -> Range {
   wider
 }
 
+// Whether someone who reads this text would take it for this range.
+pub spec fn reads_as(text: [u8], range: Range) -> Bool {
+  if text == "unknown" { return range.first is none and range.last is none }
+  if text.strip_suffix(" or later") is some(first) {
+    return is_year(first, range.first) and range.last is none
+  }
+
+  if text.strip_suffix(" or earlier") is some(last) {
+    return range.first is none and is_year(last, range.last)
+  }
+
+  if parsed_int(text) is some(year) { return range.first == year and range.last == year }
+  any dash in 0..text.size {
+    text[dash..].strip_prefix("–") is some(last)
+      and is_year(text[..dash], range.first)
+      and is_year(last, range.last)
+  }
+}
+
+pub spec fn is_year(digits: [u8], year: Int?) -> Bool {
+  year is some(known) and parsed_int(digits) == known
+}
+
 pub fn Range.describe(self) -> Text {
+  claim reads_as(result, self)
+
+  proof int_reads_back(@first else 0, 0)
+  proof int_reads_back(@last else 0, 0)
   match (@first, @last) {
     (some(first), some(last)) => if first == last { "{first}" } else { "{first}–{last}" }
     (some(first), none) => "{first} or later"
