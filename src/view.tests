@@ -1,4 +1,5 @@
 // A Session runs the view with no terminal.
+import ./mistakes { Muddle, Notice }
 
 type Desk { app: App, session: ui.Session }
 
@@ -238,4 +239,20 @@ test "the panel shows a year for each of several people" {
   screen = desk.press("")
   expect screen.contains("the event for John #1 was in 1820–1829")
   expect screen.contains("the event for Will #2 was in 1820–1829")
+}
+
+test "going through many mistakes shows each once, with just its sentences" (seed: u64) {
+  muddle = Muddle.new(seed)
+  var desk = Desk.new(muddle.text, (120, 40)), notices = List<Notice>()
+  count = desk.app.findings.problems.size
+  var screen = desk.press("\x10" + up.repeat(count))
+  for at in 0..count {
+    (above, some(panel)) = screen.cut_text(" {at + 1} of {count} ") else panic("it isn't shown")
+    lines = panel.replace("│", "").lines()[1..].map(line => Text(line.trim()))
+    sentences = lines.filter(line => line.get(1) == '.').map(line => Text(line[3..]))
+    notices.push(Notice { headline: lines[0], sentences, is_doubt: above.ends_with("Doubt") })
+    screen = desk.press(down)
+  }
+
+  muddle.expect_notices(notices)
 }

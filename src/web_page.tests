@@ -1,3 +1,4 @@
+import ./mistakes { Muddle, Notice }
 import ./samples { tagged }
 
 fn between(page: Str, start: Str, end: Str) -> Text {
@@ -56,5 +57,41 @@ test "every character of the story is exported" (before: Text, after: Text) {
   found = Findings.of("{before}[A #1]{after}")
   if found.story.cast.mentions.size == 1 {
     expect shown(between(render("", found), `<div class="story">`, "</div>")) == "{before}A1{after}"
+  }
+}
+
+fn notices_in(html: Str, is_doubt: Bool) -> List<Notice> {
+  html.split_text("<h3>").list()[1..].map(section => {
+    sentences = section.split_text("<li>").list()[1..].map(item => shown(item.cut_text("</a>").0))
+    Notice { headline: shown(section.cut_text("</h3>").0), sentences, is_doubt }
+  })
+}
+
+test "the export has each of many mistakes once, with just its sentences" (seed: u64) {
+  muddle = Muddle.new(seed)
+  page = render("Hales", Findings.of(muddle.text))
+  contradictions = notices_in(between(page, "Unresolved contradictions", "<h2>"), is_doubt: false)
+  doubts = notices_in(between(page, "<h2>Doubts", "</html>"), is_doubt: true)
+  muddle.expect_notices(contradictions + doubts)
+  expect page.contains("Unresolved: {contradictions.size} contradiction")
+}
+
+test "a story with many mistakes is exported whole, with everyone, and its links work" (seed: u64) {
+  text = Muddle.new(seed).text
+  page = render("Hales", Findings.of(text))
+  expect shown(between(page, `<div class="story">`, "</div>"))
+    == text.replace("[", "").replace(" #", "").replace("]", "")
+
+  tree = between(page, "<pre>", "</pre>")
+  for rest in text.split_text(" #").list()[1..] {
+    number = rest.cut(']').0
+    expect page.count("<tr id='p{number}'><td>John Hale #{number}") == 1
+    expect tree.contains("<a href='#p{number}'>John Hale #{number}")
+  }
+
+  for rest in page.split_text(`href="#s`).list()[1..] {
+    (number, link) = (rest.cut('"').0, between(rest, ">", "</a>"))
+    target = between(page, "<span id='s{number}'", "</span>")
+    expect shown("<" + target) == link.replace("[", "").replace(" #", "").replace("]", "")
   }
 }
