@@ -4,7 +4,7 @@
 //
 // A sentence is a row of clauses. A clause has an optional opening ("In 1845,"), its subjects, and
 // one or more predicates, each with details such as a date and an age.
-part couples, noun_phrases, predicates, qualifiers, relations
+part burials, couples, noun_phrases, predicates, qualifiers, relations
 
 import ./dates { Age, Date }
 import ./facts { Event, Fact }
@@ -69,6 +69,9 @@ type Scene {
   // moment, as in "A and B were 20 when C emigrated".
   several: List<Person> = [],
   is_one_moment: Bool = false,
+  // Those whose burial it is, and those who might not have lived to see it.
+  buried: List<Person> = [],
+  may_be_dead: List<Person> = [],
 }
 
 const hedges = word_set(
@@ -130,7 +133,15 @@ fn Reader.clauses(edit self) {
 
     is_read = @clause(is_when or follows_leading_when)
     follows_leading_when = is_first and is_when
-    if not is_read { @close_scene() }
+    if not is_read {
+      // This is "when buried".
+      if is_when and @word_of_the_dead(@cursor.at) is not none {
+        @scene.may_be_dead += @scene.ages.map(((person, _)) => person)
+      }
+
+      @close_scene()
+    }
+
     if not (is_read and @cursor.peek() is "and" | "who") { @skip_to_break() }
     if is_one_death and follows_leading_when { @scene.is_one_moment = true }
   }
@@ -286,6 +297,8 @@ fn Reader.add_scene(edit self, take scene: Scene, is_same_time: Bool) {
       ages: @scene.ages + scene.ages,
       present: @scene.present + scene.present,
       several: @scene.several + scene.several,
+      buried: @scene.buried + scene.buried,
+      may_be_dead: @scene.may_be_dead + scene.may_be_dead,
       is_one_moment: @scene.is_one_moment or scene.is_one_moment or compares_ages,
     }
   } else {
@@ -296,7 +309,8 @@ fn Reader.add_scene(edit self, take scene: Scene, is_same_time: Bool) {
 
 // Turns the scene into facts.
 fn Reader.close_scene(edit self) {
-  scene = replace(edit @scene, Scene {})
+  var scene = replace(edit @scene, Scene {})
+  @settle_ages_of_the_dead(edit scene)
   if not scene.events.is_empty() or not scene.says_something() {
     return @state_scene(scene, is_own_occasion: false)
   }

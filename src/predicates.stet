@@ -53,7 +53,9 @@ fn Reader.predicates(edit self, subjects: [Person], opening: Opening, is_same_ti
     }
 
     if opening.date is none or @ages.is_empty() { return false }
-    @add_scene(@scene_from(subjects, opening), is_same_time)
+    var scene = @scene_from(subjects, opening)
+    @notice_the_dead(subjects, @cursor.at, edit scene)
+    @add_scene(scene, is_same_time)
     return true
   }
 
@@ -94,6 +96,7 @@ fn Reader.predicate(edit self, subjects: [Person], opening: Opening, is_same_tim
   }
 
   scene.ages.append(replace(edit @ages, []))
+  @notice_the_dead(subjects, start.at, edit scene)
   @add_scene(scene, is_same_time)
   true
 }
@@ -120,8 +123,9 @@ fn Reader.verb_phrase(edit self, subjects: [Person], edit scene: Scene) -> Bool 
       or (has_be and @cursor.accept("killed")) {
     scene.events = subjects.map(person => Event.death(person))
     _ = @details(subjects, edit scene)
-  } else if has_be and @cursor.accept("buried") {
-    @burial(subjects, edit scene)
+  } else if has_be and @cursor.accept_any(burial_verbs) {
+    _ = @details(subjects, edit scene)
+    @bury(subjects, edit scene)
   } else if @cursor.accept_any(["married", "wed", "m"]) {
     return @wedding(subjects, edit scene)
   } else if has_be and (@relation_to_others(subjects, :object) or @relation_among(subjects)) {
@@ -135,7 +139,7 @@ fn Reader.verb_phrase(edit self, subjects: [Person], edit scene: Scene) -> Bool 
   } else if has_be and @cursor.peek() is "a" | "an" {
     _ = @details(subjects, edit scene, may_be_bare: false)
   } else if @is_at_other_verb() {
-    @other_verb(subjects, edit scene)
+    @other_verb(subjects, edit scene, is_passive: has_be)
   } else {
     return false
   }
@@ -148,17 +152,22 @@ fn Reader.is_at_other_verb(self) -> Bool {
   not token.is_capitalized and (is_verb(token.word) or verbs_of_the_living.has(token.word))
 }
 
-fn Reader.other_verb(edit self, subjects: [Person], edit scene: Scene) {
+fn Reader.other_verb(edit self, subjects: [Person], edit scene: Scene, is_passive: Bool) {
   (start, verb) = (@cursor.at, @cursor.peek())
   if verbs_of_the_living.has(verb) { scene.present = subjects }
   is_baptism = verb is "baptised" | "baptized" | "christened"
   is_lasting = lasting_verbs.has(verb)
+  is_in_memory = verbs_of_memory.has(verb)
   @cursor.at += 1
   has_company = (@cursor.mention(1) is not none or kinship.is_kin_word(@cursor.peek(2)))
     and @cursor.accept("with")
 
   objects = @objects(may_have_commas: false) else []
   others = @details(subjects, edit scene, may_be_bare: is_baptism, is_lasting: is_lasting)
+
+  if is_in_memory {
+    scene.may_be_dead += if is_passive { subjects } else { objects[..] }
+  }
 
   // "C apprenticed A and B" is done once to each, but "C emigrated with A and B" is done once.
   if objects.size > 1 and not has_company { scene.several += objects }
@@ -188,26 +197,6 @@ fn Reader.birth(edit self, subjects: [Person], edit scene: Scene) {
 fn Reader.trailing_relation(edit self, subjects: [Person]) {
   end = @mark()
   if not (@cursor.accept(",") and @relation_to_others(subjects, :object)) { @rewind(end) }
-}
-
-// An age at a burial is the age at death.
-fn Reader.burial(edit self, subjects: [Person], edit scene: Scene) {
-  _ = @details(subjects, edit scene)
-  for (person, age) in scene.ages {
-    if subjects.has(person) { @state(:aged(person, :death(person), age)) }
-  }
-
-  scene.ages.retain(((person, _)) => not subjects.has(person))
-  for person in subjects {
-    burial = @new_occasion(:burial(person))
-    scene.events.push(burial)
-    @state(:buried(person, burial))
-  }
-
-  // Several burials are no one moment, so the ages of a "when" stay apart from them.
-  if subjects.size > 1 {
-    @state_scene(replace(edit scene, Scene { several: subjects }), is_own_occasion: false)
-  }
 }
 
 fn Reader.wedding(edit self, subjects: [Person], edit scene: Scene) -> Bool {

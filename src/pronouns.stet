@@ -51,6 +51,19 @@ pub fn Context.one(self, sex: Sex, others: [Person], sex_of: fn(Person) -> Sex?)
   none
 }
 
+// Whether anyone else in this sentence or the one before it could be "he" or "she".
+pub fn Context.may_mean_another(
+  self,
+  sex: Sex,
+  person: Person,
+  sex_of: fn(Person) -> Sex?,
+) -> Bool {
+  [@current, @previous].any(mentioned => {
+    others = (mentioned.main + mentioned.background).filter(it => it != person)
+    mentioned.has_stranger or others.any(it => (sex_of(it) else sex) == sex)
+  })
+}
+
 // Returns who "they" are.
 pub fn Context.two(self, others: [Person]) -> (Person, Person)? {
   for mentioned in [@current, @previous] {
