@@ -192,6 +192,25 @@ fn ends_number(cursor: Cursor) -> Bool {
 // Reads an age such as "30", "about twenty-five", "30 or 31 years old" or "3 months".
 pub fn read_age(edit cursor: Cursor) -> Age? {
   cursor.attempt((edit it) => {
+    age = try age_phrase(edit it)
+    if is_at_further_age(it) { none } else { age }
+  })
+}
+
+// In "twenty and thirty" or "twenty to thirty", the first age isn't the whole of it.
+fn is_at_further_age(start: Cursor) -> Bool {
+  var cursor = copy start
+  if not cursor.accept_any([", and", "and", "to", ","]) { return false }
+  cursor.skip_any(["aged", "age"])
+  cursor.skip_any(["nearly", "almost", "over", "under"])
+
+  // "Aged 70, two years after his wife" has just one.
+  age_phrase(edit cursor) is not none and cursor.peek() is not "after" | "before"
+}
+
+// Reads an age, even if it's one of a list.
+pub fn age_phrase(edit cursor: Cursor) -> Age? {
+  cursor.attempt((edit it) => {
     start = it.at
     it.skip_any(["only", "just"])
     it.skip_any(about_words)

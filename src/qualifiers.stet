@@ -159,7 +159,7 @@ fn figure_at(start: Cursor) -> Figure? {
   var cursor = copy start
   kind: FigureKind = if dates.read_date(edit cursor, may_be_bare: true) is some(date) {
     :date(date)
-  } else if (dates.read_stated_age(edit cursor) else dates.read_age(edit cursor)) is not none {
+  } else if (dates.read_stated_age(edit cursor) else dates.age_phrase(edit cursor)) is not none {
     :age
   } else {
     _ = try dates.number(edit cursor)

@@ -501,3 +501,24 @@ test "when several die, each one's age is at their own death" {
   expect read(text) == "A was 20 at the death of A; B was 20 at the death of B"
   expect read("C was 20 when A and B died.") == ""
 }
+
+test "a list of ages isn't read as its first, in words or in digits" {
+  ages = each(
+    "twenty and thirty",
+    "20 and thirty",
+    "twenty and 30",
+    "twenty to thirty",
+    "twenty, thirty and forty",
+    "20 and about 30",
+    "20 and nearly 30",
+    "aged 20 and aged 30",
+    "twenty years old and thirty years old",
+  )
+  expect read("In 1851 A and B were {ages}.") == ""
+}
+
+test "an age is still read before a number that isn't another" {
+  expect read("A married B, in Leeds, aged twenty and thirty.") == "A married B"
+  text = each("A died aged 70, two years after B.", "A died aged seventy and two sons mourned.")
+  expect read(text) == "A was 70 at the death of A"
+}
