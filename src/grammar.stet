@@ -65,6 +65,8 @@ type Scene {
   present: List<Person> = [],
   // Whether its predicate says nothing but an age.
   is_only_age: Bool = false,
+  // Whether it "had" already happened, and so is before any "when".
+  is_earlier: Bool = false,
   // People who are named together. Each has a year of their own, unless it's known to be one
   // moment, as in "A and B were 20 when C emigrated".
   several: List<Person> = [],
@@ -119,23 +121,20 @@ fn Reader.clauses(edit self) {
   var follows_leading_when = false
   while not @cursor.is_done() {
     if @who_clause() { continue }
-    is_first = @cursor.at == 0
-    var is_when = false
-    while clause_breaks.has(@cursor.peek()) and not @cursor.is_done()
-        or @cursor.peek() is "and" | "then" {
-      is_when = is_when or @cursor.peek() == "when"
-      @cursor.at += 1
-    }
+    link = @link()
+    is_when = link is :leading_when | :trailing_when
 
     // Such a clause isn't read, but it makes one moment of the ages before it or after it.
     is_one_death = is_when and is_at_untagged_death(@cursor)
-    if is_one_death and @scene.is_only_age { @scene.is_one_moment = true }
+    if is_one_death and link is :trailing_when and @scene.is_only_age {
+      @scene.is_one_moment = true
+    }
 
-    is_read = @clause(is_when or follows_leading_when)
-    follows_leading_when = is_first and is_when
+    is_read = @clause(link is :trailing_when or (follows_leading_when and link is :pause))
+    follows_leading_when = link is :leading_when
     if not is_read {
       // This is "when buried".
-      if is_when and @word_of_the_dead(@cursor.at) is not none {
+      if link is :trailing_when and @word_of_the_dead(@cursor.at) is not none {
         @scene.may_be_dead += @scene.ages.map(((person, _)) => person)
       }
 
@@ -147,6 +146,28 @@ fn Reader.clauses(edit self) {
   }
 
   @close_scene()
+}
+
+// How a clause is joined to what comes before it. A leading "when" is about the clause after its
+// own, as in "A was born in 1820, and when she was 20, she left".
+type Link = pause | fresh_start | leading_when | trailing_when
+
+fn Reader.link(edit self) -> Link {
+  var link: Link = if @cursor.at == 0 { :fresh_start } else { :pause }
+  while clause_breaks.has(@cursor.peek()) and not @cursor.is_done()
+      or @cursor.peek() is "and" | "then" {
+    link = match (link, @cursor.peek()) {
+      (:pause, "when") => :trailing_when
+      (:fresh_start, "when") => :leading_when
+      (:pause, ";" | "and" | "but" | "while" | "where") => :fresh_start
+      (:pause, "then") if @cursor.peek(1) == "when" => :fresh_start
+      else => link
+    }
+
+    @cursor.at += 1
+  }
+
+  link
 }
 
 // This is true at "their father died" and "Queen Victoria died", but not at "their wives died".
@@ -289,7 +310,8 @@ fn Reader.drop_ages(edit self) {
 fn Reader.drop_age(edit self, age: Age) { @remarks.push(:unused("the age {age.describe()}")) }
 
 fn Reader.add_scene(edit self, take scene: Scene, is_same_time: Bool) {
-  if is_same_time and (scene.is_only_age or @scene.is_only_age) {
+  is_one_earlier = scene.is_earlier or @scene.is_earlier
+  if is_same_time and (scene.is_only_age or @scene.is_only_age) and not is_one_earlier {
     compares_ages = [@scene, scene].all(it => it.is_only_age and it.dates.is_empty())
     @scene = Scene {
       events: @scene.events + scene.events,

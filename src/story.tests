@@ -522,3 +522,15 @@ test "an age is still read before a number that isn't another" {
   text = each("A died aged 70, two years after B.", "A died aged seventy and two sons mourned.")
   expect read(text) == "A was 70 at the death of A"
 }
+
+test "a when that opens a new part of the sentence is about what follows it" {
+  link = each(", and", " and", ";", ", but", ", then", ", and then")
+  expect read("A was born in 1820{link} when she was 20 she left.") == "A was born in 1820"
+  expect read("A was 20 in 1850{link} when B died, C was 3.")
+    == "the event was in 1850; A was 20 at the event; C was 3 at the death of B"
+}
+
+test "what had already happened isn't at the time of a when" {
+  text = each("A was 20 when B had died.", "When B had died, A was 20.")
+  expect read(text) == "" and remarks(text) == [:unused("the age 20")]
+}
