@@ -94,12 +94,8 @@ pub fn Reader.read(edit self, passage: Passage) -> (List<Fact>, List<Remark>) {
 
   (@cursor, @last_object) = (Cursor { tokens: passage.tokens }, none)
   @context.next_sentence(passage.follows_blank_line)
-  hedge = passage.tokens.first_where(token => {
-    hedges.has(token.word) and not (token.word == "may" and token.is_capitalized)
-  })
-
-  if hedge is some(token) {
-    @remarks.push(:hedged(if token.word == "'t" { "n't" } else { token.word }))
+  if find_hedge(passage.tokens) is some(hedge) {
+    @remarks.push(:hedged(hedge))
     @context.current.has_stranger = true
   } else {
     @clauses()
@@ -115,6 +111,21 @@ pub fn Reader.read(edit self, passage: Passage) -> (List<Fact>, List<Remark>) {
   }
 
   (replace(edit @found, []), replace(edit @remarks, []))
+}
+
+fn find_hedge(tokens: [Token]) -> Text? {
+  for at, token in tokens {
+    if hedges.has(token.word) and not (token.word == "may" and token.is_capitalized) {
+      return if token.word == "'t" { "n't" } else { token.word }
+    }
+
+    if token.word != "name" { continue }
+    cursor = Cursor { tokens, at }
+    if (cursor.behind(2), cursor.behind(1)) == ("all", "but") { return "in all but name" }
+    if (cursor.behind(1), cursor.peek(1)) == ("in", "only") { return "in name only" }
+  }
+
+  none
 }
 
 fn Reader.clauses(edit self) {

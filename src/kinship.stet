@@ -85,6 +85,8 @@ pub fn read_term(edit cursor: Cursor) -> Term? {
     kinship: Kinship = match noun.kinship {
       :sibling if is_half and further == 0 => :half_sibling
       _ if is_half => return none
+      // "A second mother" is no birth parent.
+      :ancestor(_) if ordinal is not none => return none
       :ancestor(_) if is_grand => :ancestor(1 + further)
       :descendant(_) if is_grand => :descendant(1 + further)
       :aunt(_) => :aunt(1 + further)

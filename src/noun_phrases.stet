@@ -22,6 +22,7 @@ fn Reader.latest_tagged(self) -> Person? {
 
 // Reads "A", "A and B" or "A, B and C".
 fn Reader.people(edit self, role: Role, may_have_commas: Bool) -> List<Person>? {
+  start = @cursor.at
   var listed = try @person(role)
   var count = listed.size, end = @mark()
   loop {
@@ -37,7 +38,10 @@ fn Reader.people(edit self, role: Role, may_have_commas: Bool) -> List<Person>? 
     listed += @person(role) else break
 
     // In "the son of A, and B died", B begins another clause.
-    if role is not :subject and is_verb(@cursor.peek()) { break }
+    if role is not :subject and (is_verb(@cursor.peek()) or is_at_own_relation(@cursor, start)) {
+      break
+    }
+
     if is_last {
       (count, end) = (listed.size, @mark())
       break
@@ -49,6 +53,21 @@ fn Reader.people(edit self, role: Role, may_have_commas: Bool) -> List<Person>? 
   if listed is [a, b] { @context.add_pair(a, b) }
   if listed.size > 2 { @context.current.has_group = true }
   listed
+}
+
+// A second clause may leave out its verb, as in "A was the wife of B and C the wife of D", "and C
+// of D" or "A was born to B and C to D".
+fn is_at_own_relation(start: Cursor, list_start: Size) -> Bool {
+  var cursor = copy start
+  if cursor.mention() is not none and cursor.peek(1) == "'s" { return true }
+  if cursor.accept_any(["the", "a", "an"]) {
+    return kinship.read_term(edit cursor) is not none
+      and cursor.peek() == "of"
+      and cursor.mention(1) is not none
+  }
+
+  is_repeated = cursor.tokens.get(list_start - 1)?.word == cursor.peek()
+  cursor.peek() is "of" | "to" and is_repeated and cursor.mention(1) is not none
 }
 
 // Reads "A", "she" or "her cousin B". It returns several people for "A's sons B and C".

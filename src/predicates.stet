@@ -269,7 +269,7 @@ fn Reader.details(
       has_date = true
     } else if subjects is [person] and not @follows_noun(start) and @stated_age() is some(age) {
       scene.ages.push((person, age))
-    } else if others.is_empty() and @people_after_to() is some(found) {
+    } else if others.is_empty() and @people_after_to(start) is some(found) {
       others = found
     } else if @is_at_filler(has_comma) and not @is_at_relative() {
       @skip_word()
@@ -309,7 +309,24 @@ fn Reader.follows_noun(self, details_start: Size) -> Bool {
   @cursor.at > details_start and not previous.is_capitalized and previous.word[0].is_letter()
 }
 
-fn Reader.people_after_to(edit self) -> List<Person>? {
+const words_that_take_to =
+  word_set("next door close near nearest adjacent opposite previous due thanks heir")
+
+// Whether a "to" goes with the verb, as it does after a date or a place, and not with the word
+// before it, as in "born heir to B" or "married with a toast to B".
+fn Reader.is_to_of_verb(self, details_start: Size) -> Bool {
+  passed = @cursor.tokens[details_start..@cursor.at]
+  previous = passed.last() else return true
+  if previous.is_capitalized or previous.word.get(0) is not some('a'..='z') { return true }
+  if words_that_take_to.has(previous.word) { return false }
+  previous.word.ends_with("ly")
+    or previous.word is "young" | "old"
+    or passed.last_where(it => prepositions.has(it.word))?.word
+      is some("in" | "at" | "on" | "near" | "of")
+}
+
+fn Reader.people_after_to(edit self, details_start: Size) -> List<Person>? {
+  if @cursor.peek() != "to" or not @is_to_of_verb(details_start) { return none }
   start = @mark()
   if @cursor.accept("to") and @objects(may_have_commas: false) is some(found) { return found }
   @rewind(start)

@@ -87,9 +87,11 @@ fn Reader.term_and_others(edit self, relatives: [Person], role: Role) -> (Term, 
   (term, try others)
 }
 
-// This is false after "father" in "A's father figure" and "A's father's friend".
+// This is false after "father" in "A's father figure" and "A's father's friend", and in
+// "A's brother in arms".
 fn Reader.is_at_phrase_end(self) -> Bool {
-  clause_breaks.has(@cursor.peek()) or @cursor.peek() is "and" | "in" | "!" | ")"
+  if @cursor.peek() == "in" { return @cursor.peek(1) is not "arms" | "christ" | "spirit" }
+  clause_breaks.has(@cursor.peek()) or @cursor.peek() is "and" | "!" | ")"
 }
 
 // Reads the end of "A and B were first cousins".

@@ -534,3 +534,36 @@ test "what had already happened isn't at the time of a when" {
   text = each("A was 20 when B had died.", "When B had died, A was 20.")
   expect read(text) == "" and remarks(text) == [:unused("the age 20")]
 }
+
+test "a to that belongs to another word names no parent and no spouse" {
+  text = each(
+    "A was born next door to B.",
+    "A was born in a house close to B.",
+    "A was born heir to B.",
+    "A was born a rival to B.",
+    "A was married with a toast to B.",
+  )
+  expect read(text) == ""
+  place = each("", " at the mill", " in Leeds", " prematurely", " at the top of the lane")
+  expect read("A was born{place} to B.") == "B was the parent of A"
+}
+
+test "a second clause without its verb adds nobody to the first" {
+  ending = each("and C the wife of D", "and C D's wife", "and C of D")
+  expect read("A was the wife of B {ending}.") == "A married B"
+  expect read("A was the father of B, and C of D.") == "A was the father of B"
+  expect read("A was born to B and C to D.") == "B was the parent of A"
+  expect read("A sent A's sons B and C to D.") == "B was the son of A; C was the son of A"
+  expect read("A was the son of B and C{each(" his wife", " of Leeds", " the weaver")}.")
+    .starts_with("A was the son of B; A was the son of C")
+}
+
+test "a figure of speech makes no relative" {
+  text = each(
+    "A was B's wife in all but name.",
+    "A was the father of B in name only.",
+    "A was B's second mother.",
+    "A was B's brother in arms.",
+  )
+  expect read(text) == ""
+}
