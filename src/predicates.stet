@@ -20,7 +20,11 @@ const irregular_verbs = word_set(
 // A date that comes after one of these words may belong to something other than the predicate.
 const detail_stops = word_set(
   "and or but so than that which who whom whose where when while he she they it after before since "
-    + "until till prior because like unlike aged age again anniversary centenary memory"
+    + "until till prior because like unlike aged age again anniversary centenary memory "
+    // These are verbs, as in "the mill rebuilt in 1850", but too rarely a predicate to be read as
+    // one.
+    + "begun blown broken burnt caught done drawn dug got grown hung known laid paid put rebuilt "
+    + "seen shown struck sunk taught told torn"
 )
 
 fn is_verb(word: Str) -> Bool {
@@ -250,9 +254,12 @@ fn Reader.details(
   var others = List<Person>(), has_date = false
   loop {
     // Several years may be one for each, though those who "lived" somewhere did so in all of them.
-    if has_date and subjects.size > 1 and not is_lasting {
+    if has_date {
       edit date = scene.dates[scene.dates.size - 1]
-      if read_other_years(edit @cursor, date.years) is some(years) { date.years = years }
+      may_be_each = subjects.size > 1 and not is_lasting
+      if read_other_years(edit @cursor, date.years, may_be_each) is some(years) {
+        date.years = years
+      }
     }
 
     before = @mark()
@@ -281,11 +288,17 @@ fn Reader.details(
 }
 
 // Reads the rest of "in 1820, in 1822 and at Leeds in 1825", and returns a range that has them all.
-fn read_other_years(edit cursor: Cursor, first: Range) -> Range? {
+// Unless they `may_be_each` person's, they have to be rivals, as in "in 1820 at Leeds or in 1822".
+fn read_other_years(edit cursor: Cursor, first: Range, may_be_each: Bool) -> Range? {
   cursor.attempt((edit it) => {
     var years = first, is_last = false
+    if it.accept_any([", according to", "according to"]) {
+      while not it.is_mark() and it.peek() is not "or" | "but" | "and" { it.at += 1 }
+    }
+
     while not is_last {
-      is_last = it.accept_any([", and", "and"])
+      is_last = it.accept_any([", or", "or", ", but", "but", "("])
+        or (may_be_each and it.accept_any([", and", "and"]))
       if not is_last and not it.accept(",") { return none }
       if not dates.is_at_date(it, may_be_bare: true) and it.accept_any(["at", "in"]) {
         while it.is_capitalized() { it.at += 1 }

@@ -149,6 +149,11 @@ fn Reader.had_relatives(edit self, subjects: [Person], edit scene: Scene) -> Boo
     end = @cursor.at
     @cursor.skip_any([","])
     date = dates.read_date(edit @cursor, may_be_bare: false)
+    if date is none and is_at_later_life(@cursor) {
+      @cursor.at = end
+      return true
+    }
+
     if date is some(found) { scene.dates.push(found) } else { @cursor.at = end }
     has_age = @ages.any(((person, _)) => person == child)
     is_dated = not scene.dates.is_empty()
@@ -156,6 +161,18 @@ fn Reader.had_relatives(edit self, subjects: [Person], edit scene: Scene) -> Boo
   }
 
   true
+}
+
+// In "In 1851 A had a son, B, in the army" or "a son, B, and a daughter, C", A has them by then.
+fn is_at_later_life(start: Cursor) -> Bool {
+  var cursor = copy start
+  if cursor.accept("and") {
+    cursor.skip_any(["a", "an", "another", "one"])
+    return kinship.read_term(edit cursor) is not none
+  }
+
+  if cursor.accept_any(["in", "at"]) { return not cursor.is_capitalized() }
+  cursor.peek().ends_with("ing")
 }
 
 fn Reader.relatives_had(edit self, subjects: [Person]) -> (Term, List<Person>)? {

@@ -567,3 +567,25 @@ test "a figure of speech makes no relative" {
   )
   expect read(text) == ""
 }
+
+test "a year that belongs to a thing isn't the person's" {
+  thing = each("the mill rebuilt", "a cottage put up", "the house burnt down", "a barn torn down")
+  expect read("A {each("was born", "died", "lived")} in {thing} in 1700.") == ""
+}
+
+test "rival years for one event are all allowed" {
+  text = each(
+    "A was born in 1820 at Leeds or in 1822 at York.",
+    "A was born in 1820 (1822 in the census).",
+    "A was born in 1820 according to the census, but in 1822 according to her stone.",
+  )
+  expect read(text) == "A was born in 1820–1822"
+  expect read("A was born in 1820 but in 1822 was sent to York.") == "A was born in 1820"
+}
+
+test "having a child in some year isn't always their birth" {
+  ending = each("in the army", "at school", "living at York", "and a daughter, C")
+  expect read("In 1851 A had a son, B, {ending}.") == "B was the son of A"
+  expect read("In 1851 A had a son, B, {each("in Leeds", "who left", "and moved")}.")
+    == "B was the son of A; B was born in 1851"
+}
