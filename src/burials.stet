@@ -7,8 +7,8 @@ const burial_nouns = word_set("burial funeral interment cremation")
 
 // Beside one of these, it isn't clear that people were alive.
 const words_of_the_dead = word_set(
-  "burial funeral interment cremation buried interred cremated reburied dead body remains inquest "
-    + "grave gravestone headstone tombstone obituary probate posthumously"
+  "burial funeral interment cremation dead body remains inquest grave gravestone headstone "
+    + "tombstone obituary probate posthumously"
 )
 
 // Whoever these are done to may have died long before.
@@ -68,8 +68,8 @@ fn Reader.word_of_the_dead(self, start: Size) -> Cursor? {
     if at >= @cursor.at and (clause_breaks.has(token.word) or token.word == "and") { return none }
 
     // "A buried B" is read by its verb.
-    is_verb_read = at < @cursor.at and verbs_of_memory.has(token.word)
-    if words_of_the_dead.has(token.word) and not token.is_capitalized and not is_verb_read {
+    is_unread_verb = at >= @cursor.at and (verbs_of_memory.has(token.word) or token.word == "laid")
+    if (words_of_the_dead.has(token.word) or is_unread_verb) and not token.is_capitalized {
       return Cursor { tokens: @cursor.tokens, at }
     }
   }

@@ -203,9 +203,19 @@ fn is_at_further_age(start: Cursor) -> Bool {
   if not cursor.accept_any([", and", "and", "to", ","]) { return false }
   cursor.skip_any(["aged", "age"])
   cursor.skip_any(["nearly", "almost", "over", "under"])
+  cursor.skip_any(about_words)
+  if number(edit cursor) is none { return false }
 
-  // "Aged 70, two years after his wife" has just one.
-  age_phrase(edit cursor) is not none and cursor.peek() is not "after" | "before"
+  // "Aged 70, two years after his wife" has just one, and so does "aged 70, one of six".
+  if units_in_a_year(cursor.peek()) is not none {
+    cursor.at += 1
+    if cursor.accept_any(["old", "of age"]) { return true }
+    if cursor.peek() is "after" | "before" { return false }
+  }
+
+  next = cursor.peek()
+  is_link = words_after_number.has(next) or about_words.has(next) or next is "or" | "between"
+  cursor.is_mark() or (is_link and next != "of")
 }
 
 // Reads an age, even if it's one of a list.

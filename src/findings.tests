@@ -307,6 +307,7 @@ test "an age at a burial is the age at death, however it's worded" {
 test "an age that may be a dead person's doesn't make them alive at the date" {
   sentence = each(
     "In 1851 A was 20 when buried.",
+    "In 1900 A was 20 when commemorated.",
     "A was 20 in the burial register in 1851.",
     "A, aged 20, was given a funeral in 1851.",
     "A, aged 20, was found dead in 1851.",

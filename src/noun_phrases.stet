@@ -199,7 +199,7 @@ fn Reader.parenthesis(edit self, person: Person) -> Bool {
 }
 
 fn Reader.date_of(edit self, event: Event) -> Bool {
-  date = dates.read_date(edit @cursor, may_be_bare: true) else return false
+  date = read_date_and_rivals(edit @cursor, may_be_bare: true) else return false
   if not date.is_census { @state(:dated(event, date.years)) }
   not date.is_census
 }

@@ -291,27 +291,43 @@ fn Reader.details(
 // Unless they `may_be_each` person's, they have to be rivals, as in "in 1820 at Leeds or in 1822".
 fn read_other_years(edit cursor: Cursor, first: Range, may_be_each: Bool) -> Range? {
   cursor.attempt((edit it) => {
-    var years = first, is_last = false
+    var years = first, is_last = false, is_rival = false
+    skip_place(edit it)
     if it.accept_any([", according to", "according to"]) {
       while not it.is_mark() and it.peek() is not "or" | "but" | "and" { it.at += 1 }
     }
 
     while not is_last {
-      is_last = it.accept_any([", or", "or", ", but", "but", "("])
+      is_rival = it.accept_any([", or", "or", "("])
+      is_last = is_rival
+        or it.accept_any([", but", "but"])
         or (may_be_each and it.accept_any([", and", "and"]))
       if not is_last and not it.accept(",") { return none }
-      if not dates.is_at_date(it, may_be_bare: true) and it.accept_any(["at", "in"]) {
-        while it.is_capitalized() { it.at += 1 }
-      }
-
+      skip_place(edit it)
       years = years.joined((try dates.read_date(edit it, may_be_bare: true)).years)
     }
+
+    if is_rival { return years }
 
     // In "and in 1845 moved to York", the date opens something new.
     rest = it.tokens[it.at..]
     part = rest[..rest.find_where(ends_part) else rest.size]
     if part.any(token => token.mention is not none or is_verb(token.word)) { none } else { years }
   })
+}
+
+fn skip_place(edit cursor: Cursor) {
+  if cursor.peek() is not "at" | "in" or dates.is_at_date(cursor, may_be_bare: true) { return }
+  cursor.at += 1
+  while cursor.is_capitalized() { cursor.at += 1 }
+}
+
+fn read_date_and_rivals(edit cursor: Cursor, may_be_bare: Bool) -> Date? {
+  date = try dates.read_date(edit cursor, may_be_bare)
+  Date {
+    ..date,
+    years: read_other_years(edit cursor, date.years, may_be_each: false) else date.years,
+  }
 }
 
 // In "bought a horse aged 5" and "married B aged 20", the age may not be the subject's.

@@ -515,6 +515,7 @@ test "a list of ages isn't read as its first, in words or in digits" {
     "twenty years old and thirty years old",
   )
   expect read("In 1851 A and B were {ages}.") == ""
+  expect read("A and B were {ages} {each("after", "about")} 1851.") == ""
 }
 
 test "an age is still read before a number that isn't another" {
@@ -580,6 +581,13 @@ test "rival years for one event are all allowed" {
     "A was born in 1820 according to the census, but in 1822 according to her stone.",
   )
   expect read(text) == "A was born in 1820–1822"
+  other = each(
+    "A (born in 1820 at Leeds or in 1822 at York) was a miller.",
+    "A, born in 1820 (1822 in the census), was a miller.",
+    "B had a son, A, in 1820 (1822 in the register).",
+    "A was born in 1820 at Leeds or in 1822 in the house that B sold.",
+  )
+  expect read(other).ends_with("A was born in 1820–1822")
   expect read("A was born in 1820 but in 1822 was sent to York.") == "A was born in 1820"
 }
 

@@ -4,14 +4,14 @@ import random
 import ./findings { Findings }
 
 // Days are counted from year 0, with 365 in every year.
-data Life { born: Int, died: Int, is_female: Bool, mother: Size? = none, father: Size? = none }
+pub data Life { born: Int, died: Int, is_female: Bool, mother: Size? = none, father: Size? = none }
 
-fn year(day: Int) -> Int { day / 365 }
+pub fn year(day: Int) -> Int { day / 365 }
 
-fn age(life: Life, day: Int) -> Int { (day - life.born) / 365 }
+pub fn age(life: Life, day: Int) -> Int { (day - life.born) / 365 }
 
 // Many lives are extreme, with parents who are hardly older than their child, or long gone.
-fn invent_lives(edit rng: random.Rng) -> List<Life> {
+pub fn invent_lives(edit rng: random.Rng) -> List<Life> {
   var lives = List<Life>(), day = 1700 * 365
   for _ in 0..9 {
     day += rng.below(25 * 365)
@@ -29,9 +29,9 @@ fn invent_lives(edit rng: random.Rng) -> List<Life> {
 }
 
 // Everyone has the same name.
-fn tag(person: Size) -> Text { "[John Hale #{person}]" }
+pub fn tag(person: Size) -> Text { "[John Hale #{person}]" }
 
-fn date_words(edit rng: random.Rng, day: Int) -> Text {
+pub fn date_words(edit rng: random.Rng, day: Int) -> Text {
   match rng.below(7) {
     0 => "about {year(day) + rng.below(11) - 5}"
     1 => "before {year(day) + 1 + rng.below(3)}"
@@ -42,7 +42,7 @@ fn date_words(edit rng: random.Rng, day: Int) -> Text {
   }
 }
 
-fn parents_of(life: Life) -> List<Size> { [life.mother, life.father].filter_map(it => it) }
+pub fn parents_of(life: Life) -> List<Size> { [life.mother, life.father].filter_map(it => it) }
 
 fn are_siblings(lives: [Life], a: Size, b: Size) -> Bool {
   a != b and parents_of(lives[a]).any(parent => parents_of(lives[b]).has(parent))
@@ -87,7 +87,7 @@ fn true_sentences(edit rng: random.Rng, lives: [Life], tags_pronouns: Bool = fal
   sentences
 }
 
-fn expect_truth(found: Findings, lives: [Life]) {
+pub fn expect_truth(found: Findings, lives: [Life]) {
   expect found.count(:contradiction) == 0
   for person, number in found.story.cast.numbers {
     (born, died) = (found.years(:birth(person)), found.years(:death(person)))
@@ -105,7 +105,7 @@ test "a true story has no contradiction, and its ranges include the true years" 
   expect_truth(found, lives)
 }
 
-fn pick(edit rng: random.Rng, choices: [Str]) -> Text { choices[rng.below(choices.size)] }
+pub fn pick(edit rng: random.Rng, choices: [Str]) -> Text { choices[rng.below(choices.size)] }
 
 // Puts words after a number, with or without punctuation.
 fn followed_by(edit rng: random.Rng, number: Str, words: Str) -> Text {

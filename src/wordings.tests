@@ -1,0 +1,288 @@
+// Puts true sentences together from parts, so that they come in wordings that nobody wrote out: any
+// event, with its date and age in any place, any aside, and any way of joining it to the next.
+import random
+import ./findings { Findings }
+import ./true_stories {
+  Life, age, date_words, expect_truth, invent_lives, parents_of, pick, tag, year,
+}
+
+type Writer {
+  rng: random.Rng,
+  lives: List<Life>,
+  // Those whom the sentence has said to have married each other.
+  couples: List<(Int, Int)> = [],
+}
+
+// Something that happened to a person. `age` is theirs then, or at their death if that came first.
+data Happening { words: Text, day: Int, age: Int? }
+
+fn Writer.pick(edit self, choices: [Str]) -> Text { pick(edit @rng, choices) }
+
+fn Writer.anyone(edit self) -> Size { @rng.below(@lives.size) }
+
+fn Writer.by_sex(self, person: Size, female: Str, male: Str) -> Text {
+  if @lives[person].is_female { female } else { male }
+}
+
+fn Writer.happening(edit self, person: Size) -> Happening? {
+  (life, other) = (copy @lives[person], @anyone())
+  their = copy @lives[other]
+  day = life.born + @rng.below(life.died - life.born + 1)
+  his = @by_sex(person, "her", "his")
+  match @rng.below(9) {
+    0 => {
+      words = @pick(["was born", "was born at the mill", "was born next door to {tag(other)}"])
+      Happening { words, day: life.born, age: none }
+    }
+    1 => Happening { words: "was born to {tag(try life.mother)}", day: life.born, age: none }
+    2 => {
+      words = @pick(["died", "passed away", "was killed", "died of fever"])
+      Happening { words, day: life.died, age: age(life, life.died) }
+    }
+    3 => {
+      words = @pick([
+        "was buried",
+        "was interred",
+        "was laid to rest",
+        "was cremated",
+        "was given a funeral",
+        "was found dead",
+        "was commemorated",
+        "had {his} funeral",
+      ])
+      Happening { words, day: life.died + 1 + @rng.below(900), age: age(life, life.died) }
+    }
+    4 if other != person and max(life.born, their.born) <= min(life.died, their.died) => {
+      wedding = (max(life.born, their.born) + min(life.died, their.died)) / 2
+      @couples.push((person, other))
+      words = "{@pick(["married", "wed", "was married to"])} {tag(other)}"
+      Happening { words, day: wedding, age: age(life, wedding) }
+    }
+    5 if parents_of(their).has(person) and their.born <= life.died => {
+      words = "had a {@by_sex(other, "daughter", "son")}, {tag(other)},"
+      Happening { words, day: their.born, age: age(life, their.born) }
+    }
+    6 if their.died < day => {
+      verb = @pick(["buried", "mourned", "remembered"])
+      words = "{verb} {tag(other)} (aged {age(their, their.died)})"
+      Happening { words, day, age: age(life, day) }
+    }
+    7 | 8 => {
+      words = @pick([
+        "emigrated",
+        "was baptised",
+        "opened a shop",
+        "lived at Otley",
+        "moved to York",
+        "wrote to {tag(other)}",
+        "was a miller",
+        "enlisted",
+        "left {his} home",
+      ])
+      Happening { words, day, age: age(life, day) }
+    }
+    else => none
+  }
+}
+
+fn Writer.any_happening(edit self, person: Size) -> Happening {
+  loop {
+    if @happening(person) is some(found) { return found }
+  }
+}
+
+const number_names = [
+  "", "one", "two", "three", "four", "five", "six", "seven", "eight", "nine", "ten", "eleven",
+  "twelve", "thirteen", "fourteen", "fifteen", "sixteen", "seventeen", "eighteen", "nineteen",
+]
+
+const ten_names = ["twenty", "thirty", "forty", "fifty", "sixty", "seventy", "eighty", "ninety"]
+
+fn spelled(number: Int) -> Text {
+  match number {
+    1..=19 => number_names[number]
+    20..=99 => "{ten_names[number / 10 - 2]}-{number_names[number % 10]}".trim_suffix("-")
+    else => "{number}"
+  }
+}
+
+fn Writer.number(edit self, number: Int) -> Text {
+  if @rng.below(2) == 0 { spelled(number) } else { "{number}" }
+}
+
+fn Writer.age_words(edit self, years: Int) -> Text {
+  less = max(years - 1 - @rng.below(4), 0)
+  match @rng.below(8) {
+    0 => "about {@number(less)}"
+    1 => "{@number(less)} or {@number(years)}"
+    2 => "{@number(less)} to {@number(years)}"
+    3 => "{@number(years)} years old"
+    else => @number(years)
+  }
+}
+
+fn Writer.date(edit self, day: Int) -> Text {
+  wrong = year(day) + 3
+  match @rng.below(10) {
+    0 => "in {wrong} at Leeds or in {year(day)} at York"
+    1 => "in {wrong} ({year(day)} in the register)"
+    2 => "on 3 May {year(day)}"
+    else => date_words(edit @rng, day)
+  }
+}
+
+// These have years and people that are nothing to do with the event.
+fn Writer.detail(edit self) -> Text {
+  if @rng.below(2) == 0 { return "" }
+  @pick([
+    " at Leeds",
+    ", in Yorkshire,",
+    " in a house built in 1600",
+    " in the mill rebuilt in 2100",
+    " in a cottage put up in 1600",
+    " at a farm of 40 acres",
+    ", two miles from Leeds,",
+    " in a house close to {tag(@anyone())}",
+    " on a ship launched in 1600",
+    " in the house that {tag(@anyone())} sold in 2100",
+  ])
+}
+
+fn Writer.subject(edit self, person: Size) -> Text {
+  life = copy @lives[person]
+  aside = match @rng.below(10) {
+    0 => " ({year(life.born)}–{year(life.died)})"
+    1 => " (born {@date(life.born)})"
+    2 => ", born {@date(life.born)},"
+    3 => ", a weaver of Leeds,"
+    4 if life.father is some(father) => ", {@by_sex(person, "daughter", "son")} of {tag(father)},"
+    5 => ", who died {date_words(edit @rng, life.died)},"
+    else => ""
+  }
+
+  tag(person) + aside
+}
+
+// Writes one or two things that happened to someone.
+fn Writer.clause(edit self) -> Text {
+  person = @anyone()
+  (who, he) = (@subject(person), @by_sex(person, "she", "he"))
+  first = @any_happening(person)
+  (did, date, detail) = (first.words, @date(first.day), @detail())
+  years = first.age else return @pick(["{who} {did} {date}{detail}", "{date}, {who} {did}{detail}"])
+  stated = @age_words(years)
+  match @rng.below(12) {
+    0 => "{who} {did}{detail} {date}"
+    1 => "{who} {did} {date}{detail}, aged {stated}"
+    2 => "{date}, {who} {did}{detail}, at the age of {stated}"
+    3 => "{date}, at the age of {stated}, {who} {did}{detail}"
+    4 => "{tag(person)}, aged {stated}, {did} {date}{detail}"
+    5 => "{tag(person)} was {stated} when {he} {did} {date}{detail}"
+    6 => "{date} {tag(person)} was {stated} when {he} {did}{detail}"
+    7 => "when {who} {did} {date}, [{he} #{person}] was {stated}"
+    8 => "{who} {did} {date}, when [{he} #{person}] was {stated}"
+    9 => "when {who} was {stated}, [{he} #{person}] {did}{detail}"
+    else => {
+      second = @any_happening(person)
+      "{who} {did} {date}{detail} and {second.words} {@date(second.day)}"
+    }
+  }
+}
+
+// Writes what's said by ages alone, of one person or of two.
+fn Writer.ages(edit self) -> Text? {
+  (a, b) = (@anyone(), @anyone())
+  (life, other) = (copy @lives[a], copy @lives[b])
+  day = life.born + @rng.below(life.died - life.born + 1)
+  (stated, last_age) = (@age_words(age(life, day)), @age_words(age(life, life.died)))
+  is_shared = a != b and other.born <= day <= other.died
+  match @rng.below(4) {
+    0 => "{tag(a)} was {stated} {@date(day)}"
+    1 => {
+      rite = "{@pick(["at", "at the time of"])} {@by_sex(a, "her", "his")} {@pick(["burial", "funeral"])}"
+      "{tag(a)} was {last_age} {rite} {@date(life.died + 1 + @rng.below(900))}"
+    }
+    2 if is_shared => {
+      both = "{@pick(["", "aged "])}{stated} and {@age_words(age(other, day))}"
+      @pick([
+        "{@date(day)} {tag(a)} and {tag(b)} were {both}",
+        "{tag(a)} and {tag(b)} were {both} {@date(day)}",
+      ])
+    }
+    3 if is_shared => "{tag(a)} was {stated} when {tag(b)} was {@age_words(age(other, day))}"
+    else => none
+  }
+}
+
+fn Writer.sentence(edit self) -> Text {
+  @couples.clear()
+  var text = ""
+  for at in 0..1 + @rng.below(3) {
+    if at > 0 {
+      text.add(@pick([", and ", "; ", ", but ", ". ", ", and then ", ", while "]))
+    }
+
+    text.add((if @rng.below(4) == 0 { @ages() } else { none }) else @clause())
+  }
+
+  "{text}.".replace(",,", ",").replace(",.", ".").replace(",;", ";")
+}
+
+// Returns what the program has taken from a sentence that isn't so, if anything.
+fn Writer.misreading(self, sentence: Str) -> Text? {
+  // With everyone's years given, any wrong year or age makes a contradiction.
+  var known = ""
+  for person, life in @lives {
+    known.add("{tag(person)} ({year(life.born)}–{year(life.died)}).\n\n")
+  }
+
+  found = Findings.of(known + sentence)
+  if found.problems.first() is some(problem) and problem.severity is :contradiction {
+    return problem.headline
+  }
+
+  for person, member in found.family.members {
+    life = @lives[person]
+    if member.sex is some((sex, _)) and (sex is :female) != life.is_female {
+      return "{person}'s sex"
+    }
+
+    if member.parents.any(link => not parents_of(life).has(link.person)) {
+      return "{person}'s parent"
+    }
+
+    is_said = member.spouses.all(
+      link => @couples.has((person, link.person)) or @couples.has((link.person, person))
+    )
+    if not is_said { return "{person}'s spouse" }
+  }
+
+  none
+}
+
+fn Writer.new(seed: u64) -> Writer {
+  var rng = random.new(seed)
+  lives = invent_lives(edit rng)
+  Writer { rng, lives }
+}
+
+test "a true sentence is never misread, however it's put together" (seed: u64) {
+  var writer = Writer.new(seed)
+  for _ in 0..40 {
+    sentence = writer.sentence()
+    expect writer.misreading(sentence).map(wrong => "{wrong}: {sentence}") is none
+  }
+}
+
+test "most such sentences give a year, so that reading nothing wouldn't pass" {
+  var dated = 0
+  for seed in 0..200 {
+    var writer = Writer.new(u64(seed))
+    found = Findings.of(writer.clause())
+    expect_truth(found, writer.lives)
+    if found.clues.any(clue => clue.fact is :dated(..)) { dated += 1 }
+  }
+
+  // The rest have no date, or one in a wording that's left unread.
+  expect dated >= 140
+}
