@@ -65,8 +65,9 @@ type Scene {
   present: List<Person> = [],
   // Whether its predicate says nothing but an age.
   is_only_age: Bool = false,
-  // Whether it "had" already happened, and so is before any "when".
-  is_earlier: Bool = false,
+  // Whether it's told with "had", and whether it's a "when" that comes before its main clause.
+  is_perfect: Bool = false,
+  is_leading_when: Bool = false,
   // People who are named together. Each has a year of their own, unless it's known to be one
   // moment, as in "A and B were 20 when C emigrated".
   several: List<Person> = [],
@@ -143,6 +144,7 @@ fn Reader.clauses(edit self) {
 
     is_read = @clause(link is :trailing_when or (follows_leading_when and link is :pause))
     follows_leading_when = link is :leading_when
+    @scene.is_leading_when = follows_leading_when
     if not is_read {
       // This is "when buried".
       if link is :trailing_when and @word_of_the_dead(@cursor.at) is not none {
@@ -321,8 +323,9 @@ fn Reader.drop_ages(edit self) {
 fn Reader.drop_age(edit self, age: Age) { @remarks.push(:unused("the age {age.describe()}")) }
 
 fn Reader.add_scene(edit self, take scene: Scene, is_same_time: Bool) {
-  is_one_earlier = scene.is_earlier or @scene.is_earlier
-  if is_same_time and (scene.is_only_age or @scene.is_only_age) and not is_one_earlier {
+  // In "When A was 20, B had died", B may have died long before.
+  is_past = @scene.is_leading_when and scene.is_perfect
+  if is_same_time and (scene.is_only_age or @scene.is_only_age) and not is_past {
     compares_ages = [@scene, scene].all(it => it.is_only_age and it.dates.is_empty())
     @scene = Scene {
       events: @scene.events + scene.events,

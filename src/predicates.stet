@@ -113,7 +113,7 @@ fn Reader.verb_phrase(edit self, subjects: [Person], edit scene: Scene) -> Bool 
   if is_perfect {
     // In "In 1851 A, aged 30, had married", the wedding may have been long before.
     @cursor.at += 1
-    scene.is_earlier = true
+    scene.is_perfect = true
     for edit date in scene.dates { date.years.first = none }
     for (_, age) in replace(edit scene.ages, []) { @drop_age(age) }
   }

@@ -532,8 +532,13 @@ test "a when that opens a new part of the sentence is about what follows it" {
 }
 
 test "what had already happened isn't at the time of a when" {
-  text = each("A was 20 when B had died.", "When B had died, A was 20.")
+  text = "When A was 20, B had died."
   expect read(text) == "" and remarks(text) == [:unused("the age 20")]
+  at_once =
+    each("When A was 20, B died.", "B had died when A was 20.", "When B had died, A was 20.")
+  expect read(at_once) == "A was 20 at the death of B"
+  expect read("A and B were 20 when they had enlisted in 1850.")
+    .starts_with("the event for A was in 1850; A was 20")
 }
 
 test "a to that belongs to another word names no parent and no spouse" {
