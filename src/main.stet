@@ -85,8 +85,7 @@ fn main() -> u8 {
   }
 
   // The story is saved however the editor ended.
-  save(path, edit state)
-  match state.app.saving {
+  match state.file.close(path, state.app.text()) {
     :saved => exit_code
     :in_spare(name, reason) =>
       io.report(1, "kinfolk: the story was saved as {name} instead: {reason}")

@@ -1,6 +1,7 @@
 // These tests run the real main on a fake terminal. Time is simulated, so waiting takes no time.
 import sockets { FakeSignals }
 import system { FakeDisk, FakeEnv, FakeLog, FakeStdin, FakeStdout }
+import tasks
 import unix { FakeTerminal }
 
 with Env = FakeEnv { vars: Map(), arguments: ["hale.txt"] },
@@ -65,4 +66,20 @@ test "it says so if the export fails" {
   Stdin.after(1s, "\x05")
   Stdin.after(2s, quit)
   expect main() == 0 and Stdout.out.contains("Couldn't export")
+}
+
+test "words that were saved, and then written over by another program, are kept on quitting" {
+  run_as_written()
+  Stdin.after(100ms, "Mine.")
+  Stdin.after(5s, quit)
+  (exit_code, _) = tasks.all(
+    () => main(),
+    () => {
+      _ = tasks.sleep(3s)
+      io.save("hale.txt", "Theirs.")
+    },
+  )
+
+  expect exit_code == 1 and io.read_text("hale.txt") == "Theirs."
+  expect io.read_text("./hale.txt.spare1") == "Mine."
 }

@@ -12,6 +12,8 @@ pub type StoryFile {
   // A save that reports a failure may still have happened, so the file may hold this instead.
   attempted: Text? = none,
   spare: Text? = none,
+  // Whether the file has held words from this session.
+  was_written: Bool = false,
 }
 
 type ChangedElsewhere {}
@@ -25,7 +27,21 @@ pub fn StoryFile.open(path: Path, name: Str) -> StoryFile {
 pub fn StoryFile.text(self) -> Str { @on_disk }
 
 pub fn StoryFile.save(edit self, path: Path, text: Str) -> Status {
-  if text == @on_disk and @attempted is none { return :saved }
+  if text == @on_disk and @attempted is none { :saved } else { @write(path, text) }
+}
+
+// Saves for the last time. Something else may have written over the file since the last save, and
+// then this is the only copy of what was typed.
+pub fn StoryFile.close(edit self, path: Path, text: Str) -> Status {
+  is_intact = not @was_written or (io.read(path) catch _ { [] }) == @on_disk.bytes
+  if is_intact { @save(path, text) } else { @write(path, text) }
+}
+
+fn StoryFile.write(edit self, path: Path, text: Str) -> Status {
+  // It never says that the story is in a file unless writing that file succeeded.
+  claim if result is :saved { io.update returned _ }
+  claim if result is :in_spare(..) { io.save returned _ or io.save_new returned _ }
+
   @replace(path, text) catch e {
     reason: Text = match e {
       ChangedElsewhere(_) => "something else has changed {@name}"
@@ -50,7 +66,7 @@ fn StoryFile.replace(edit self, path: Path, text: Str) {
     copy text.bytes
   })
 
-  (@on_disk, @attempted) = (text, none)
+  (@on_disk, @attempted, @was_written) = (text, none, true)
 }
 
 // Each session has a spare file of its own, and never replaces an earlier one.

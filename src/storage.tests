@@ -39,3 +39,12 @@ test "a failing disk never tears the story, and saving works again afterward" {
   expect io.read_text("hale.txt") is "first" | "second" | "third"
   expect file.save("hale.txt", "last") is :saved
 }
+
+test "closing puts back a story that was removed, and leaves alone a file that it never wrote" {
+  run_as_written()
+  var writer = StoryFile.open("hale.txt", "hale.txt"), reader = copy writer
+  expect writer.save("hale.txt", "mine") is :saved
+  expect reader.close("hale.txt", "") is :saved and not io.exists("./hale.txt.spare1")
+  io.remove("hale.txt")
+  expect writer.close("hale.txt", "mine") is :saved and io.read_text("hale.txt") == "mine"
+}

@@ -256,3 +256,9 @@ test "going through many mistakes shows each once, with just its sentences" (see
 
   muddle.expect_notices(notices)
 }
+
+test "typing at the end of any story leaves the rest as it was" (text: Text) {
+  var desk = Desk.new(text)
+  _ = desk.press("x")
+  expect desk.app.text() == text + "x"
+}
