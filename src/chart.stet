@@ -1,6 +1,6 @@
 // Draws family trees as rows of text, for the screen and for the export.
 import ./facts
-import ./family { Family }
+import ./family { Family, links_to }
 import ./findings { Findings }
 import ./kin_check
 import ./kinship { Kinship }
@@ -44,6 +44,13 @@ fn related(tree: Family, lead: Str, person: Person, kinship: Kinship) -> Row {
 data Household { partner: Person?, is_married: Bool, children: List<Person> }
 
 fn households(tree: Family, person: Person) -> List<Household> {
+  // Having a child together doesn't make two people married.
+  claim every household in result {
+    if household.is_married {
+      household.partner is some(partner) and links_to(tree.members[person].spouses, partner)
+    }
+  }
+
   member = tree.members[person]
   var found =
     member.spouses.map(link => Household { partner: link.person, is_married: true, children: [] })

@@ -44,7 +44,7 @@ pub data Findings {
 
 pub fn Findings.of(text: Str) -> Findings {
   // Nothing that was recognized is overlooked, and only what's in a contradiction is set aside.
-  claim are_clues_of(result.story, result.clues)
+  claim identical(result.story, Story.read(text)) and are_clues_of(result.story, result.clues)
   claim identical(result.family, Family.of(result.story.cast.size(), result.clues))
   claim every at: Size {
     result.trusted.has(at) == is_undisputed(result.clues, result.problems, at)

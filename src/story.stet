@@ -17,6 +17,9 @@ pub data Story {
 }
 
 pub fn Story.read(text: Str) -> Story {
+  // Reading changes no word, and who is who comes from the tags alone.
+  claim result.text == text and result.cast == Cast.of(tags.find_all(text))
+
   cast = Cast.of(tags.find_all(text))
   lower = text.lower_ascii()
   var passages = words.split(text, lower, cast.mentions)

@@ -1,3 +1,4 @@
+import ./findings
 import ./samples { tagged, untagged }
 
 // Returns the facts of a story, apart from who is male or female.
@@ -234,11 +235,14 @@ const vocabulary = [
   "A", "B", "C", "was", "were", "born", "died", "married", "had", "buried", "moved", "a", "the",
   "son", "sons", "father", "first cousin", "wife", "of", "to", "and", "when", "who", "he", "her",
   "their", "they", "in 1850", "1850", "aged 5", "5", ",", ".", "'s", "(", ")", "-", "Leeds", "\n",
-  "at the latest", "at least", "approx", "I think", "both", "sisters",
+  "at the latest", "at least", "approx", "I think", "both", "sisters", "burial", "at", "or",
+  "twenty", "but", ";", "name",
 ]
 
 test "any jumble of the grammar's words can be read" (choices: List<u8>) {
-  _ = read(choices.map(choice => vocabulary[Int(choice) % vocabulary.size]).join(" "))
+  text = choices.map(choice => vocabulary[Int(choice) % vocabulary.size]).join(" ")
+  _ = read(text)
+  _ = findings.Findings.of(tagged(text))
 }
 
 test "any jumble of words after a wedding can be read" (choices: List<u8>) {

@@ -464,3 +464,50 @@ test "several people's births, deaths and burials may each be in another year" (
 
   expect_truth(Findings.of(sentence), lives)
 }
+
+// Two families are told under the same tags, so that there are many problems.
+fn confused_story(edit rng: random.Rng) -> Text {
+  var sentences = List<Text>()
+  for _ in 0..2 {
+    lives = invent_lives(edit rng)
+    sentences += true_sentences(edit rng, lives).first_items(1 + rng.below(30))
+  }
+
+  sentences.join(" ")
+}
+
+test "it makes no difference whether people share a name" (seed: u64) {
+  var rng = random.new(seed)
+  namesakes = confused_story(edit rng)
+  var renamed = copy namesakes
+  for person, name in ["Al", "Bo", "Cy", "Di", "Ed", "Flo", "Gus", "Hal", "Ivy"] {
+    renamed = renamed.replace(tag(person), "[{name} #{person}]")
+  }
+
+  expect conclusions(namesakes) == conclusions(renamed)
+  expect Findings.of(namesakes).family == Findings.of(renamed).family
+}
+
+test "the likely years are always some of the possible ones" (seed: u64) {
+  var rng = random.new(seed)
+  found = Findings.of(confused_story(edit rng))
+  for slot, likely in found.likely {
+    (first, last) = (likely.first else -9999, likely.last else 9999)
+    possible = found.possible[slot]
+    expect (possible.first else -9999) <= first <= last <= (possible.last else 9999)
+  }
+}
+
+test "a plain year or age narrows a range as far as it can" (seed: u64) {
+  var rng = random.new(seed)
+  life = invent_lives(edit rng)[0]
+  day = life.born + rng.below(life.died - life.born + 1)
+  (born, died, last_age) = (year(life.born), year(life.died), age(life, life.died))
+  (then, latest) = (year(day), year(day) - age(life, day))
+  expect conclusions("{tag(0)} was born in {born} and died in {died}.")
+    == ["0: {born}, {died}, false"]
+  expect conclusions("{tag(0)} was {age(life, day)} in {then}.")
+    == ["0: {latest - 1}–{latest}, {then} or later, false"]
+  expect conclusions("{tag(0)} died in {died}, aged {last_age}.")
+    == ["0: {died - last_age - 1}–{died - last_age}, {died}, false"]
+}
