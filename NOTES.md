@@ -3,6 +3,10 @@
 ## Open questions about the spec
 - In "C was 40 when A and B emigrated in the 1850s", must both have gone while C was 40? That would
   let A's years narrow B's, so for now it only means that C was 40 at some time in the 1850s.
+- If one parent is male, should the other count as a mother? For now nobody's sex is worked out from
+  the other parent's, so her death in the year before the birth passes until a word calls her female.
+- Is "In 1851 A was married to B" the wedding, or only that they were married by then? For now it's
+  the wedding, unless the date is a census. So too "In 1851 A had a son, B" is B's birth.
 
 ## Rules that must always hold
 1. Two people are never merged because their names match. Only the number in a tag says who it is.
@@ -21,7 +25,8 @@
 **Years**
 - A range rests only on what can't be otherwise. What is merely usual gives a second range that is
   marked "likely", and raises doubts, never contradictions.
-- Statements in a contradiction are set aside for the ranges, and the person is marked "!".
+- Statements in a contradiction are set aside for the ranges, and the person is marked "!". That
+  includes the words that make someone female, and so a mother. No other statement is set aside.
 - Only years count, never days or months. An age of 30 in 1851 means a birth in 1820 or 1821.
 - "About" means within 5, for a year or an age. "Before 1820" ends at 1819, but "before March 1820"
   includes 1820. "The 1800s" is the century, and "the winter of 1820" is 1819–1821. A year has four
@@ -39,6 +44,16 @@
   dies, but not after a mother does.
 - People are alive at their wedding, at any event where their age is given, and when they are
   baptised, emigrate, work and the like. An age at a burial is the age at death.
+- A funeral, an interment, a cremation and being "laid to rest" count as a burial. An age is left
+  unread if its owner may have been dead, as in "was found dead", "was commemorated", "A buried B,
+  aged 2", or "at her burial" when "her" could be someone else.
+- A list of ages ("twenty and thirty", "20 to 30") is left unread.
+- Rival years for one event ("in 1820 at Leeds or in 1822 at York", "in 1820 (1822 in the census)")
+  give a range that has both.
+- A "when" after "and", "but", "then" or a semicolon is about the clause that follows it. "When A was
+  20, B had died" doesn't date B's death.
+- "In 1851 A had a son, B" isn't a birth if it goes on "in the army", "at school", "living ..." or
+  "and a daughter".
 - Of people who are named together, each one's age is their age in their own year. Someone who can't
   fit the date is a contradiction alone, and the date still counts for the rest.
 - "A and B were baptised in 1820 and in 1825" gives each 1820–1825. With a verb that lasts, as in
@@ -60,7 +75,10 @@
 
 **Relatives**
 - Parents are birth parents: at most two, and not of one sex. Step-relatives and in-laws aren't
-  read, and nor is a sentence that speaks of adopting or fostering.
+  read, and nor is "a second mother", or a sentence that speaks of adopting or fostering, or that has
+  "in all but name" or "in name only".
+- "To B" names a parent or a spouse only if it goes with the verb, and so not in "born next door to
+  B". In "A was the wife of B and C the wife of D", only A and B are read.
 - Only parents, children and spouses build the tree. Any other phrase is checked against it, though
   a grandparent also counts for years and for being one's own ancestor.
 - A phrase that the tree doesn't bear out is a contradiction only if every ancestor who could make
@@ -90,4 +108,6 @@
 - If the story's file can't be saved, or something else has changed it, the story goes to a spare
   file in the working folder, such as hale.txt.spare1. If that fails too, it's printed on quitting.
   Either way the screen says so, and the exit code is 1.
+- A change that something else makes after the last save is noticed on quitting, with the same result.
+  If the file has been removed, it's written again.
 - A file that isn't UTF-8 is refused. An export replaces the last one.

@@ -55,28 +55,50 @@ it's done to several, or its verb is one of a short list that last for years, su
 [NOTES.md](NOTES.md) has the finer rules.
 
 ## How sure it is
+The proofs begin with the statements that were recognized, which the panel shows, and end with the
+text of a range and the parts of the exported page. They don't rule out a panic.
+[src/facts.stet](src/facts.stet) says what each statement is taken to mean, and the main claims are
+on `Findings.of`, in [src/findings.stet](src/findings.stet).
+
 **Proved**
 - Two tags are one person exactly when they have the same number, whatever their names. Typing a
   name in the picker never selects someone who is already in the story, and the number for someone
   new is one that nobody has.
+- The range for a birth or a death includes every year that the statements allow. A statement is
+  left out only if it's in a listed contradiction, and a parent counts as a mother only if one of the
+  other statements calls her female.
+- A range is printed as words that read back as that same range, and any likely years come after it.
+- If the statements make someone their own ancestor, at least one of those in the loop is in a listed
+  contradiction. When someone is said to be their own ancestor, or to have three parents, two fathers,
+  two mothers or both sexes, the statements that are blamed do say so.
+- Every statement of a parent, a spouse or a sex is in the tree, or else in a listed contradiction.
+  The tree has no parent or couple that no statement gives, and nobody in it has more than two
+  parents, or two of one sex.
+- Each problem lists the sentences of its statements, and no others.
+- The export has a row for everyone, with their ranges, and every contradiction and doubt, with its
+  headline and each of its sentences.
 - Loosening a date by its words of uncertainty keeps every year that it had. Which numbers those
   words go with, and how far they loosen them, are only tested.
-- The range that's worked out for a birth or a death includes every year that the recognized facts
-  allow. Finding those facts, such as who is a mother, and printing the range are only tested.
+- When the story is written, to its file or to a spare, it's called saved only if that succeeded.
 
 **Checked on every call,** by checks that are proved to be enough
-- Facts whose years are found to clash really can't all be true. If none are found to, there are
-  years that make them all true. Showing a clash with its sentences is only tested.
+- No clash of years is a false alarm: no years could make all of its statements true.
+- No clash is missed: some years make true all the statements that are in no listed contradiction.
+- A range is no wider than it need be: those statements allow each year in it.
 
 **Only tested**
-- Reading sentences and pronouns. Made-up families, told in true sentences, never get a
+- Reading sentences and pronouns. Made-up families are told in true sentences, some of which are put
+  together at random from events, dates, ages, asides and joining words. They never get a
   contradiction or a range that misses the truth, even with guesses and words of uncertainty, nor a
-  couple who didn't marry each other. But English has more turns than the grammar knows, so keep an
-  eye on the panel.
+  couple who didn't marry each other. But English has more turns than the grammar knows: "died a hero
+  of Waterloo in 1815" is taken for a death in 1815. So keep an eye on the panel.
 - That a sentence about several people gives each the years that a sentence of their own would.
-- That ranges are no wider than they need be, and the likely years.
-- Being one's own ancestor, the other faults in a tree, kinship phrases and namesake suggestions.
-- The editor, the export and saving, including with a failing disk or two editors on one file.
+- That a contradiction blames no more sentences than it needs, and the wording of its headline.
+- Kinship phrases, including when one is called a contradiction, the likely years, the doubts and
+  namesake suggestions.
+- Cutting a sentence out of the story to quote it, the "!" marks, and drawing the screen and the tree.
+- That the export has the whole story and the tree, and each problem under the right heading.
+- The editor and the rest of saving, including with a failing disk or two editors on one file.
 
 The whole story is read again at each key. That took 7 ms with 500 people in 13,000 words, and
 80 ms with 5,000 people in 130,000 words, or half a second if those had 1,000 contradictions.
