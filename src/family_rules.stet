@@ -89,6 +89,9 @@ pub spec fn is_blamed(flaws: [Flaw], at: Int) -> Bool {
 pub spec fn is_stated(member: Member, person: Person, clues: [Clue]) -> Bool {
   (if member.sex is some((sex, at)) { says_sex(clues, at, person, sex) })
     and (every link in member.parents { says_parent(clues, link.clue, link.person, person) })
+    and (every child in member.children {
+      any at in 0..clues.size { says_parent(clues, at, person, child) }
+    })
     and (every link in member.elders { says_descent(clues, link.clue, link.person, person) })
     and (every link in member.spouses { says_married(clues, link.clue, link.person, person) })
 }
