@@ -222,7 +222,11 @@ fn Findings.report_phrases(self) -> List<Problem> {
       }
       :impossible(actual, causes) => {
         headline = "{@title(a)} can't be {phrase}: {@what_tree_says(a, actual)}"
-        problems.push(Problem.new(:contradiction, headline, @clues, causes + [at]))
+        problem = Problem.new(:contradiction, headline, @clues, causes + [at])
+
+        // The phrase itself is what makes it fair. Without this step, the proof is slow.
+        prove problem.clues.has(at) and @verdicts.get(at) is some(:impossible(..))
+        problems.push(problem)
       }
     }
   }
@@ -242,7 +246,12 @@ fn Findings.loop_closers(self) -> List<Size> {
     is_blamed(@family.flaws, at) and at < @clues.size and @clues[at].fact is not :lived(_)
   }
 
-  @family.flaws.filter(flaw => flaw.fault is :own_ancestor).filter_map(flaw => flaw.clues.last())
+  var closers = List<Size>()
+  for flaw in @family.flaws {
+    if flaw.fault is :own_ancestor and flaw.clues.last() is some(at) { closers.push(at) }
+  }
+
+  closers
 }
 
 // Returns the positions below `count`, apart from those that are left out.
