@@ -83,3 +83,11 @@ test "words that were saved, and then written over by another program, are kept 
   expect exit_code == 1 and io.read_text("hale.txt") == "Theirs."
   expect io.read_text("./hale.txt.spare1") == "Mine."
 }
+
+test "words that follow an @ are kept on quitting" {
+  run_as_written()
+  Stdin.after(100ms, "Write to ann@example.org about the mill.")
+  Stdin.after(3s, quit)
+  expect main() == 0
+  expect io.read_text("hale.txt") == "Write to ann@example.org about the mill."
+}

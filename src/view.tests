@@ -262,3 +262,9 @@ test "typing at the end of any story leaves the rest as it was" (text: Text) {
   _ = desk.press("x")
   expect desk.app.text() == text + "x"
 }
+
+test "closing the picker keeps what was pasted into it" {
+  var desk = Desk.new("")
+  _ = desk.press("@\x1b[200~[Ann #1] left.\r\rShe  wrote.\x1b[201~\x1b")
+  expect desk.app.text() == "@[Ann #1] left.\n\nShe  wrote."
+}
