@@ -91,3 +91,40 @@ test "words that follow an @ are kept on quitting" {
   expect main() == 0
   expect io.read_text("hale.txt") == "Write to ann@example.org about the mill."
 }
+
+// Keys that only add words, and what each adds.
+const typing: List<(Text, Text)> = [
+  ("@", "@"),
+  ("Ann", "Ann"),
+  (" ", " "),
+  ("[", "["),
+  ("]", "]"),
+  ("#", "#"),
+  ("é", "é"),
+  ("\x1b[200~one\r\rtwo\x1b[201~", "one\n\ntwo"),
+  ("\x1b[200~[Ann #1]\t left.\r\n\x1b[201~", "[Ann #1]\t left.\n"),
+]
+
+type Ending = quit | escape_and_quit | signal
+
+test "all that's typed is in the file within seconds, and after any ending" (
+  choices: [u8; 6],
+  ending: Ending,
+) {
+  run_as_written()
+  keys = choices.map(choice => typing[Int(choice) % typing.size])
+  words = "One. " + keys.map(it => it.1).join("")
+  io.save("hale.txt", "One. ")
+  Stdin.after(100ms, keys.map(it => it.0).join(""))
+  if ending is :escape_and_quit { Stdin.after(4s, "\x1b") }
+  if ending is :signal { Signals.after(5s, :term) } else { Stdin.after(5s, quit) }
+  (_, meanwhile) = tasks.all(
+    () => main(),
+    () => {
+      _ = tasks.sleep(3s)
+      io.read_text("hale.txt")
+    },
+  )
+
+  expect meanwhile == words and io.read_text("hale.txt") == words
+}
