@@ -102,7 +102,8 @@
 - A tag's number has at most nine digits. A number isn't given out twice in a session.
 - A person is shown by their longest name. Namesakes are people with the same first name.
 - Up to three namesakes are suggested for a problem, and someone new if one tag may be two people.
-- Backspace after a tag removes all of it. Esc in the picker leaves what was typed as plain text.
+- Backspace after a tag removes all of it. Esc in the picker leaves what was typed as plain text, and
+  until someone is chosen it's saved in that way too.
 
 **Files**
 - If the story's file can't be saved, or something else has changed it, the story goes to a spare

@@ -39,6 +39,12 @@ pub fn App.new(name: Str, text: Str) -> App {
 
 pub fn App.text(self) -> Str { @findings.story.text }
 
+// Returns the story with any words that are still in the picker.
+pub fn App.text_to_save(self) -> Text {
+  :picking(picker) = @mode else return @text()
+  "{@editor.before_cursor}{picker.plain_text()}{@editor.after_cursor}"
+}
+
 pub fn App.caret(self) -> Size { @editor.before_cursor.size }
 
 pub fn App.move_to(edit self, offset: Size) { @editor.set_cursor(offset) }
@@ -97,7 +103,7 @@ pub fn App.choose(edit self, take picker: Picker, event: tui.Event) {
       return @close_picker(picker, keeps_text: false)
     }
     :key(:char(char), :plain) => query.push_char(char)
-    :paste(text) => query.add(text.words().list().join(" "))
+    :paste(text) => query.add(text.replace("\r\n", "\n").replace("\r", "\n"))
     :key(:up, _) => picker.move(is_down: false)
     :key(:down | :tab, _) => picker.move(is_down: true)
     :key(:enter, _) => if @picked_tag(picker) is some(tag) {
@@ -115,10 +121,9 @@ pub fn App.picked_tag(self, picker: Picker) -> Text? {
   picker.tag(@findings.story.cast, @highest_number)
 }
 
-// What was typed for a new tag is kept as plain text, so an @ can be written too.
 fn App.close_picker(edit self, picker: Picker, keeps_text: Bool = true) {
   @mode = :writing
-  if keeps_text and picker.replaces is none { @replace(@caret(), @caret(), "@{picker.query}") }
+  if keeps_text and picker.replaces is none { @replace(@caret(), @caret(), picker.plain_text()) }
 }
 
 fn App.put_tag(edit self, start: Size, end: Size, tag: Str) {

@@ -23,7 +23,7 @@ const save_interval = 1s
 type State { app: App, file: StoryFile }
 
 fn save(path: Path, edit state: State) {
-  state.app.saving = state.file.save(path, state.app.text())
+  state.app.saving = state.file.save(path, state.app.text_to_save())
 }
 
 fn export_page(app: App) -> Text {
@@ -85,12 +85,13 @@ fn main() -> u8 {
   }
 
   // The story is saved however the editor ended.
-  match state.file.close(path, state.app.text()) {
+  text = state.app.text_to_save()
+  match state.file.close(path, text) {
     :saved => exit_code
     :in_spare(name, reason) =>
       io.report(1, "kinfolk: the story was saved as {name} instead: {reason}")
     :unsaved(reason) => {
-      Console.print(state.app.text())
+      Console.print(text)
       io.report(1, "kinfolk: the story couldn't be saved, so it's printed above: {reason}")
     }
   }

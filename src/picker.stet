@@ -9,6 +9,7 @@ pub type Choice = existing(Person) | someone_new
 pub type Picker {
   // The tag that's being given to someone else, if this isn't for a new one.
   pub readonly replaces: Tag?,
+  // All that's been typed or pasted since the @.
   pub readonly query: Text = "",
   // Those who were mentioned most lately come first, and someone new comes last.
   pub readonly choices: List<Choice> = [],
@@ -25,8 +26,8 @@ pub fn Picker.search(edit self, findings: Findings, caret: Size, query: Str) {
   // Typing a name never selects someone who is already in the story.
   claim if @selected is some(at) { @choices.get(at) == :someone_new }
 
-  @query = query.replace("[", "").replace("]", "")
-  label = @query.trim()
+  @query = query
+  label = @label()
   sex = people.pronoun_sex(label.lower_ascii())
   wanted = keys(label)
   cast = findings.story.cast
@@ -42,6 +43,16 @@ pub fn Picker.search(edit self, findings: Findings, caret: Size, query: Str) {
     if matching.is_empty() { @selected = @choices.size }
     @choices.push(:someone_new)
   }
+}
+
+// Returns the query as a tag can hold it, on one line and with no brackets.
+pub fn Picker.label(self) -> Text {
+  @query.replace("[", "").replace("]", "").words().list().join(" ")
+}
+
+// Returns the words that go into the story if nobody is chosen, so that an @ can be written too.
+pub fn Picker.plain_text(self) -> Text {
+  if @replaces is none { "@{@query}" } else { "" }
 }
 
 fn keys(label: Str) -> List<Text> { label.words().map(word => unicode.lower(word)) }
@@ -63,7 +74,7 @@ pub fn Picker.move(edit self, is_down: Bool) {
 
 // Returns the tag for the selected choice. Someone new gets a number above `used`.
 pub fn Picker.tag(self, cast: Cast, used: Int) -> Text? {
-  label = @query.trim()
+  label = @label()
   match @choices[try @selected] {
     :someone_new => tags.written(label, cast.fresh_number(used))
     :existing(person) => {

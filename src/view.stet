@@ -90,12 +90,12 @@ const picker_rows = 8
 fn picker_dialog(app: App, picker: Picker) {
   findings = app.findings.value
   ui.dialog("picker", "Who is this?", width: :fixed(72), () => {
-    ui.label("@{picker.query}▏", style: Style { bold: true })
+    ui.label("@{picker.query.replace("\n", " ")}▏", style: Style { bold: true })
     first = max((picker.selected else 0) + 1 - picker_rows, 0)
     for at, choice in picker.choices[first..].first_items(picker_rows) {
       line = match choice {
         :existing(person) => "{findings.title(person)}  {chart.summary(findings, person)}"
-        :someone_new => "Someone new, called {picker.query.trim()}"
+        :someone_new => "Someone new, called {picker.label()}"
       }
 
       ui.label(line, style: Style { reverse: picker.selected == first + at })
