@@ -128,3 +128,19 @@ test "all that's typed is in the file within seconds, and after any ending" (
 
   expect meanwhile == words and io.read_text("hale.txt") == words
 }
+
+test "Ctrl-S puts back a story whose file was removed" {
+  run_as_written()
+  io.save("hale.txt", "Mine.")
+  Stdin.after(3s, "\x13")
+  Stdin.after(5s, quit)
+  (exit_code, _) = tasks.all(
+    () => main(),
+    () => {
+      _ = tasks.sleep(2s)
+      io.remove("hale.txt")
+    },
+  )
+
+  expect exit_code == 0 and Stdout.out.contains("Saved") and Fs.files.has("hale.txt")
+}

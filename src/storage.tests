@@ -48,3 +48,11 @@ test "closing puts back a story that was removed, and leaves alone a file that i
   io.remove("hale.txt")
   expect writer.close("hale.txt", "mine") is :saved and io.read_text("hale.txt") == "mine"
 }
+
+test "a story isn't called saved once something has written over it" {
+  run_as_written()
+  var file = StoryFile.open("hale.txt", "hale.txt")
+  expect file.save("hale.txt", "mine") is :saved
+  io.save("hale.txt", "theirs")
+  expect file.save("hale.txt", "mine") is :in_spare(..)
+}
