@@ -56,3 +56,29 @@ test "a story isn't called saved once something has written over it" {
   io.save("hale.txt", "theirs")
   expect file.save("hale.txt", "mine") is :in_spare(..)
 }
+
+type Happening = typing | undoing | waiting | overwriting | removal
+
+test "whatever else happens to the file, the story is where a save says it is" (
+  happenings: [Happening; 8],
+) {
+  run_as_written()
+  var file = StoryFile.open("hale.txt", "hale.txt"), text = "mine"
+  expect file.save("hale.txt", text) is :saved
+  for happening in happenings {
+    match happening {
+      :typing => text.add("!")
+      :undoing => text = text.trim_suffix("!")
+      :waiting => {}
+      :overwriting => io.save("hale.txt", "theirs")
+      :removal => io.remove("hale.txt")
+    }
+
+    was_theirs = Fs.files.get("hale.txt") == "theirs".bytes
+    match file.save("hale.txt", text) {
+      :saved => expect not was_theirs and io.read_text("hale.txt") == text
+      :in_spare(name, _) => expect was_theirs and io.read_text("./{name}") == text
+      :unsaved(reason) => panic("{reason}")
+    }
+  }
+}
