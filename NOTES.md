@@ -109,6 +109,6 @@
 - If the story's file can't be saved, or something else has changed it, the story goes to a spare
   file in the working folder, such as hale.txt.spare1. If that fails too, it's printed on quitting.
   Either way the screen says so, and the exit code is 1.
-- A change that something else makes after the last save is noticed on quitting, with the same result.
-  If the file has been removed, it's written again.
+- Once I've changed the story or pressed Ctrl-S, a change that something else makes is noticed within
+  a second, with the same result. If the file has been removed, it's written again.
 - A file that isn't UTF-8 is refused. An export replaces the last one.

@@ -79,7 +79,8 @@ on `Findings.of`, in [src/findings.stet](src/findings.stet).
   headline and each of its sentences.
 - Loosening a date by its words of uncertainty keeps every year that it had. Which numbers those
   words go with, and how far they loosen them, are only tested.
-- When the story is written, to its file or to a spare, it's called saved only if that succeeded.
+- When the story is written, to its file or to a spare, it's called saved only if that succeeded. A
+  story that has been edited is never called saved without reading or writing its file.
 
 **Checked on every call,** by checks that are proved to be enough
 - No clash of years is a false alarm: no years could make all of its statements true.

@@ -42,6 +42,7 @@ fn file_keys(path: Path, edit state: State) {
     match event {
       :key(:char('e'), :ctrl) => state.app.notice = export_page(state.app)
       :key(:char('s'), :ctrl) => {
+        state.file.guard()
         save(path, edit state)
         if state.app.saving is :saved { state.app.notice = "Saved, as it is every second." }
       }
@@ -86,7 +87,7 @@ fn main() -> u8 {
 
   // The story is saved however the editor ended.
   text = state.app.text_to_save()
-  match state.file.close(path, text) {
+  match state.file.save(path, text) {
     :saved => exit_code
     :in_spare(name, reason) =>
       io.report(1, "kinfolk: the story was saved as {name} instead: {reason}")

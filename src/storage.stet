@@ -12,8 +12,8 @@ pub type StoryFile {
   // A save that reports a failure may still have happened, so the file may hold this instead.
   attempted: Text? = none,
   spare: Text? = none,
-  // Whether the file has held words from this session.
-  was_written: Bool = false,
+  // Until the writer changes or saves the story, other programs may do as they like with its file.
+  is_guarded: Bool = false,
 }
 
 type ChangedElsewhere {}
@@ -26,15 +26,20 @@ pub fn StoryFile.open(path: Path, name: Str) -> StoryFile {
 
 pub fn StoryFile.text(self) -> Str { @on_disk }
 
-pub fn StoryFile.save(edit self, path: Path, text: Str) -> Status {
-  if text == @on_disk and @attempted is none { :saved } else { @write(path, text) }
-}
+pub fn StoryFile.guard(edit self) { @is_guarded = true }
 
-// Saves for the last time. Something else may have written over the file since the last save, and
-// then this is the only copy of what was typed.
-pub fn StoryFile.close(edit self, path: Path, text: Str) -> Status {
-  is_intact = not @was_written or (io.read(path) catch _ { [] }) == @on_disk.bytes
-  if is_intact { @save(path, text) } else { @write(path, text) }
+// Something else may have written over the file since the last save, so even a story that hasn't
+// changed is looked for.
+pub fn StoryFile.save(edit self, path: Path, text: Str) -> Status {
+  // It never says from memory that an edited story is still in its file.
+  claim if old @is_guarded or text != old @on_disk { @is_guarded }
+  claim if result is :saved and @is_guarded { io.update returned _ or io.read returned _ }
+
+  if text != @on_disk { @is_guarded = true }
+  if not @is_guarded { return :saved }
+  found = io.read(path) catch _ { return @write(path, text) }
+  is_there = text == @on_disk and @attempted is none and found == text.bytes
+  if is_there { :saved } else { @write(path, text) }
 }
 
 fn StoryFile.write(edit self, path: Path, text: Str) -> Status {
@@ -66,7 +71,7 @@ fn StoryFile.replace(edit self, path: Path, text: Str) {
     copy text.bytes
   })
 
-  (@on_disk, @attempted, @was_written) = (text, none, true)
+  (@on_disk, @attempted) = (text, none)
 }
 
 // Each session has a spare file of its own, and never replaces an earlier one.

@@ -40,13 +40,13 @@ test "a failing disk never tears the story, and saving works again afterward" {
   expect file.save("hale.txt", "last") is :saved
 }
 
-test "closing puts back a story that was removed, and leaves alone a file that it never wrote" {
+test "saving puts back a story that was removed, and leaves alone a file that it never wrote" {
   run_as_written()
   var writer = StoryFile.open("hale.txt", "hale.txt"), reader = copy writer
   expect writer.save("hale.txt", "mine") is :saved
-  expect reader.close("hale.txt", "") is :saved and not io.exists("./hale.txt.spare1")
+  expect reader.save("hale.txt", "") is :saved and not io.exists("./hale.txt.spare1")
   io.remove("hale.txt")
-  expect writer.close("hale.txt", "mine") is :saved and io.read_text("hale.txt") == "mine"
+  expect writer.save("hale.txt", "mine") is :saved and io.read_text("hale.txt") == "mine"
 }
 
 test "a story isn't called saved once something has written over it" {
