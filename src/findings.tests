@@ -334,3 +334,8 @@ test "a mourner is alive at the burial" {
   expect life(story, 1) == "1830–1831, 1851 or later"
   expect life("B died in 1850. A was 20 at her burial in 1851.", 1) == "unknown, unknown"
 }
+
+test "a contradiction has the sentence that says who a pronoun is" {
+  expect problems("A was born in 1790.\n\nA was a weaver. He moved to Otley. He was 29 in 1851.")
+    == ["! The dates of A are out by 31 years [0, 1, 3]"]
+}

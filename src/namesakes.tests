@@ -41,3 +41,13 @@ test "the same whole name comes first, and another name replaces the label" {
   ]).filter(it => it.0 == 1)
     == [(1, "[John Hale #3]"), (1, "[Rev. John Webb #2]"), (1, "[John Hale #4]")]
 }
+
+test "a wrong tag that a pronoun stands for" {
+  found = suggestions([
+    "[John Hale #1] was born in 1790.",
+    "[John Hale #2] was born in 1822.",
+    "[John Hale #1] was a weaver.",
+    "He was 29 in 1851.",
+  ])
+  expect found.has((2, "[John Hale #2]"))
+}
