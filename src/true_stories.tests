@@ -511,3 +511,31 @@ test "a plain year or age narrows a range as far as it can" (seed: u64) {
   expect conclusions("{tag(0)} died in {died}, aged {last_age}.")
     == ["0: {died - last_age - 1}–{died - last_age}, {died}, false"]
 }
+
+test "every contradiction shows a sentence with a wrong tag, even through pronouns" (seed: u64) {
+  var rng = random.new(seed)
+  lives = invent_lives(edit rng)
+  var paragraphs = List<Text>()
+  for sentence in true_sentences(edit rng, lives, tags_pronouns: true) {
+    (person, namesake) = (rng.below(lives.size), rng.below(lives.size))
+    if lives[person].is_female != lives[namesake].is_female { continue }
+    paragraphs.push(sentence)
+
+    // Only the first of these sentences has the mistake.
+    he = if lives[person].is_female { "She" } else { "He" }
+    between = "{he} worked hard. ".repeat(rng.below(3))
+    deed = pick(edit rng, [
+      "was born in {year(lives[person].born)}",
+      "died in {year(lives[person].died)}",
+      "was 0 in {year(lives[person].born)}",
+    ])
+    if rng.below(8) == 0 {
+      paragraphs.push("{tag(namesake)} was a weaver. {between}{he} {deed}.")
+    }
+  }
+
+  found = Findings.of(paragraphs.join("\n\n"))
+  for problem in found.problems.filter(it => it.severity is :contradiction) {
+    expect problem.sentences.any(at => found.story.quote(at).ends_with("was a weaver."))
+  }
+}
