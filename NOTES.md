@@ -94,7 +94,8 @@
 
 **Reading**
 - A pronoun is read only if one person, or one couple, fits it in its own sentence or else the one
-  before. It never reaches past a blank line. It then says what sex that person is.
+  before. It never reaches past a blank line. It then says what sex that person is. A problem that
+  rests on it is also shown with the latest sentence that tags them.
 - A line break ends a sentence, unless it follows a comma or the next line begins with a small
   letter or a digit.
 

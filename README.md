@@ -74,7 +74,8 @@ on `Findings.of`, in [src/findings.stet](src/findings.stet).
 - Every statement of a parent, a spouse or a sex is in the tree, or else in a listed contradiction.
   The tree has no parent or couple that no statement gives, and nobody in it has more than two
   parents, or two of one sex.
-- Each problem lists the sentences of its statements, and no others.
+- Each problem lists the sentences of its statements, and no others but those that were found to say
+  who a pronoun is. Finding those is only tested.
 - The export has a row for everyone, with their ranges, and every contradiction and doubt, with its
   headline and each of its sentences.
 - Loosening a date by its words of uncertainty keeps every year that it had. Which numbers those

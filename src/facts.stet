@@ -21,7 +21,7 @@ pub type Fact =
   // No one sentence needs to say this: it's a parent who is known to be female, and her child.
   | mother(Person, Person)
 
-// A fact, and the positions of the sentences that it rests on.
+// A fact, and the positions of the sentences that it rests on. The first is the one that states it.
 pub data Clue { fact: Fact, sentences: List<Size> }
 
 // Where an event's year is kept.

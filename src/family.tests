@@ -19,7 +19,7 @@ test "someone becomes their own ancestor" {
 
 test "too many parents" {
   expect flaws("B was a miller. He left. A was the son of B. C was the father of A.")
-    == [(:same_sex_parents(:male), [1, 2, 3])]
+    == [(:same_sex_parents(:male), [0, 1, 2, 3])]
   expect flaws("A was born to B and C. A was born to D.") == [(:third_parent, [0, 1])]
   expect flaws("A was born to B and C. B was the father of A. C was the mother of A.") == []
 }

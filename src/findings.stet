@@ -145,7 +145,8 @@ pub fn Findings.tally(self) -> Text {
 
 // Returns what one of a problem's sentences says that's part of the problem.
 pub fn Findings.reading_for(self, problem: Problem, sentence: Size) -> Text {
-  own = problem.clues.filter(at => @clues[at].sentences.has(sentence))
+  own = problem.clues.filter(at => @clues[at].sentences.first() == sentence)
+  if own.is_empty() { return "this says who a later pronoun is" }
   own.map(at => @story.describe(@clues[at].fact)).join("; ")
 }
 

@@ -5,7 +5,14 @@ import ./people { Cast, Person, Sex }
 import ./tags
 import ./words
 
-pub data Sentence { start: Size, end: Size, facts: List<Fact>, remarks: List<Remark> }
+pub data Sentence {
+  start: Size,
+  end: Size,
+  facts: List<Fact>,
+  remarks: List<Remark>,
+  // Those whom it only calls by a pronoun, and the latest sentence that tags each of them.
+  antecedents: Map<Person, Size>,
+}
 
 pub data Story {
   text: Text,
@@ -26,19 +33,42 @@ pub fn Story.read(text: Str) -> Story {
   for edit passage in passages { grammar.place_qualifiers(edit passage) }
 
   var reader = Reader.new(cast.mentions), sentences = List<Sentence>()
-  for passage in passages {
+  var latest_tags = Map<Person, Size>()
+  for at, passage in passages {
+    for token in passage.tokens {
+      if token.mention is some(mention) { latest_tags[cast.mentions[mention].person] = at }
+    }
+
     (found, remarks) = reader.read(passage)
-    sentences.push(Sentence { start: passage.start, end: passage.end, facts: found, remarks })
+    var antecedents = Map<Person, Size>()
+    for remark in remarks {
+      :pronoun(_, person) = remark else continue
+      if latest_tags[person] != at { antecedents[person] = latest_tags[person] }
+    }
+
+    sentences.push(Sentence {
+      start: passage.start,
+      end: passage.end,
+      facts: found,
+      remarks,
+      antecedents,
+    })
   }
 
   (occasions, sexes) = (copy reader.occasions, copy reader.sexes)
   Story { text, cast, sentences, occasions, sexes }
 }
 
+// Whether a clue's first sentence states it, and any others say who that one's pronouns are.
 pub spec fn is_from_sentence(story: Story, clue: Clue) -> Bool {
-  clue.sentences.size == 1
+  clue.sentences.size > 0
     and story.sentences.get(clue.sentences[0]) is some(sentence)
     and sentence.facts.has(clue.fact)
+    and every at in clue.sentences[1..] { is_antecedent(sentence, at) }
+}
+
+pub spec fn is_antecedent(sentence: Sentence, at: Size) -> Bool {
+  any person: Person { sentence.antecedents.get(person) == at }
 }
 
 pub spec fn has_all_facts(story: Story, clues: [Clue]) -> Bool {
@@ -54,10 +84,20 @@ pub fn Story.clues(self) -> List<Clue> {
 
   var clues = List<Clue>()
   for at, sentence in @sentences {
-    for fact in sentence.facts { clues.push(Clue { fact, sentences: [at] }) }
+    for fact in sentence.facts {
+      clues.push(Clue { fact, sentences: [at] + @antecedents_of(sentence, fact) })
+    }
   }
 
   clues
+}
+
+// A fact about "he" also rests on the sentence with his tag, which is where a mistake would be.
+fn Story.antecedents_of(self, sentence: Sentence, fact: Fact) -> List<Size> {
+  claim every at in result { is_antecedent(sentence, at) }
+
+  if sentence.antecedents.is_empty() { return [] }
+  @people_in(fact).filter_map(person => sentence.antecedents.get(person))
 }
 
 pub fn Story.describe(self, fact: Fact) -> Text {
