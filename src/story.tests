@@ -606,3 +606,15 @@ test "having a child in some year isn't always their birth" {
   expect read("In 1851 A had a son, B, {each("in Leeds", "who left", "and moved")}.")
     == "B was the son of A; B was born in 1851"
 }
+
+test "a line break or a title doesn't cut off the start of a sentence" {
+  text = each(
+    "The brother of\nA was born in 1820.",
+    "It is not true that\nA was born in 1820.",
+    "A was born in 1820\n(at a guess).",
+    "The son of Col. A was born in 1820.",
+    "Perhaps Sgt. A was born in 1820.",
+    "A was born in 1820 in Co. Cork, perhaps.",
+  )
+  expect read(text) == ""
+}
