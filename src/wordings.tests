@@ -286,3 +286,32 @@ test "most such sentences give a year, so that reading nothing wouldn't pass" {
   // The rest have no date, or one in a wording that's left unread.
   expect dated >= 140
 }
+
+// Says what isn't so of the person who is tagged, in words that make that plain.
+fn Writer.about_another(edit self) -> Text {
+  lead =
+    @pick(["The brother of", "A friend to", "It is untrue that", "Perhaps", "The man who met the"])
+  title = @pick(["", "", "Mr. ", "Ms. ", "Col. ", "Sgt. ", "Lt. ", "Prof. ", "Revd. "])
+  "{lead} {title}{tag(@anyone())} {@pick(["was born", "died", "emigrated"])} in 1600."
+}
+
+// Ends a line at one of the spaces that aren't in a tag.
+fn Writer.wrapped(edit self, sentence: Str) -> Text {
+  var spaces = List<Size>(), is_in_tag = false
+  for at, byte in sentence.bytes {
+    if byte is '[' | ']' { is_in_tag = byte == '[' }
+    if byte == ' ' and not is_in_tag { spaces.push(at) }
+  }
+
+  at = spaces[@rng.below(spaces.size)]
+  "{sentence[..at]}\n{sentence[at + 1..]}"
+}
+
+test "a true sentence is never misread, wherever its line is wrapped" (seed: u64) {
+  var writer = Writer.new(seed)
+  for _ in 0..20 {
+    whole = if writer.rng.below(3) == 0 { writer.about_another() } else { writer.sentence() }
+    sentence = writer.wrapped(whole)
+    expect writer.misreading(sentence).map(wrong => "{wrong}: {sentence}") is none
+  }
+}
