@@ -96,8 +96,9 @@
 - A pronoun is read only if one person, or one couple, fits it in its own sentence or else the one
   before. It never reaches past a blank line. It then says what sex that person is. A problem that
   rests on it is also shown with the latest sentence that tags them.
-- A line break ends a sentence, unless it follows a comma or the next line begins with a small
-  letter or a digit.
+- A line break ends a sentence, unless it follows a comma or a word such as "of", "and" or "that", or
+  the next line begins with a small letter, a digit or "(". So does the period of an abbreviation,
+  unless it's one of a list of common ones, such as "Col." and "Wm."
 
 **Tags**
 - A tag's number has at most nine digits. A number isn't given out twice in a session.

@@ -4,7 +4,7 @@ import unicode
 import ./findings { Findings, Problem }
 import ./people { Cast, Person }
 import ./tags
-import ./words { word_set }
+import ./words { short_titles, word_set }
 
 // Give this mention to a namesake, or to someone new if that's none.
 pub data Suggestion { sentence: Size, mention: Size, namesake: Person? }
@@ -72,7 +72,7 @@ fn likelihood(findings: Findings, swap: Suggestion) -> Int {
   (if is_same_name { 1_000_000 } else { 0 }) - spread
 }
 
-const titles = word_set("mr mrs miss dr rev capt sir old young little uncle aunt")
+const titles = short_titles.union(word_set("miss sir old young little uncle aunt"))
 
 fn first_name(name: Str) -> Text? {
   if not people.is_name(name) { return none }

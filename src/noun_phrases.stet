@@ -1,7 +1,7 @@
 // The words that stand for people, and what's said of them in passing.
 part of grammar
 
-const titles = ["mr", "mrs", "miss", "dr", "rev", "capt", "old", "young", "little"]
+const titles = short_titles.union(word_set("miss old young little"))
 
 // Where a list of people stands. Those who are `inner` are inside an aside, as B is in "A, son of
 // B, aged 25", so what comes after them isn't theirs.

@@ -46,7 +46,7 @@ pub fn split(text: Str, lower: Str, mentions: [Mention]) -> List<Passage> {
   require lower.size == text.size
 
   var passages = List<Passage>(), next_mention = 0, at = 0
-  var previous_end = 0, has_stopped = false
+  var previous_end = 0, previous_word = lower[..0], has_stopped = false
   while text.bytes.decode_char(at) is some((char, char_size)) {
     var token = Token { start: at, end: at + char_size, word: lower[at..at + char_size] }
     if mentions.get(next_mention) is some(mention) and mention.tag.start == at {
@@ -65,7 +65,7 @@ pub fn split(text: Str, lower: Str, mentions: [Mention]) -> List<Passage> {
 
     gap = text[previous_end..at]
     line_breaks = gap.count("\n")
-    is_wrapped = line_breaks == 1 and continues_line(text, previous_end, char)
+    is_wrapped = line_breaks == 1 and continues_line(previous_word, char)
     has_ended = (has_stopped and not gap.is_empty()) or (line_breaks > 0 and not is_wrapped)
     if passages.is_empty() or has_ended {
       passages.push(Passage { start: at, end: at, tokens: [], follows_blank_line: line_breaks > 1 })
@@ -73,7 +73,7 @@ pub fn split(text: Str, lower: Str, mentions: [Mention]) -> List<Passage> {
 
     has_stopped = token.word is "." | "!" | "?" or (has_stopped and is_closer(token.word))
     if is_abbreviation(token.word, text[token.end..]) { token.end += 1 }
-    (at, previous_end) = (token.end, token.end)
+    (at, previous_end, previous_word) = (token.end, token.end, token.word)
     edit passage = passages[passages.size - 1]
     passage.end = token.end
     passage.tokens.push(token)
@@ -99,16 +99,25 @@ fn is_inside_word(lower: Str, at: Size) -> Bool {
 }
 
 // A line break ends a sentence, as after a heading, unless the sentence plainly goes on.
-fn continues_line(text: Str, previous_end: Size, next: Char) -> Bool {
-  next is 'a'..='z' | '0'..='9' or text.get(previous_end - 1) == ','
+fn continues_line(last_word: Str, next: Char) -> Bool {
+  next is 'a'..='z' | '0'..='9' | '(' or open_words.has(last_word) or short_titles.has(last_word)
 }
+
+// No sentence or heading ends with one of these.
+const open_words = word_set(
+  ", ( 's the his her their my our of to in at on by for from with near about and or but that when "
+    + "where while who if whether unless because although after before than as perhaps maybe "
+    + "possibly probably not was were had"
+)
+
+pub const short_titles = word_set("mr mrs ms dr rev revd prof hon capt col gen maj lt sgt cpl pte")
 
 fn is_closer(word: Str) -> Bool { word is "\"" | "'" | "”" | "’" | ")" }
 
 // Whether the period after a word belongs to it, and so doesn't end the sentence.
 fn is_abbreviation(word: Str, rest: Str) -> Bool {
   after = rest.strip_prefix(".") else return false
-  if word is "mr" | "mrs" | "dr" | "rev" | "capt" { return true }
+  if short_titles.has(word) { return true }
   if word == "approx" { return not begins_sentence(after.trim_start()) }
   is_short_form = (word.size == 1 and word[0].is_letter()) or short_forms.has(word)
   is_short_form and not after.trim_start().starts_with("[")
@@ -130,8 +139,9 @@ pub const months = word_set(
     + "jan feb mar apr jun jul aug sep sept oct nov dec"
 )
 
-const short_forms: Set<Text> =
-  word_set("st jr sr ca abt bef aft jan feb mar apr jun jul aug sep sept oct nov dec")
+const short_forms: Set<Text> = word_set(
+  "st mt co jr sr wm jno thos geo chas ca abt bef aft jan feb mar apr jun jul aug sep sept oct nov dec"
+)
 
 pub fn word_set(list: Str) -> Set<Text> { Set.of(list.words().map(word => Text(word))) }
 
