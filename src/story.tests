@@ -618,3 +618,38 @@ test "a line break or a title doesn't cut off the start of a sentence" {
   )
   expect read(text) == ""
 }
+
+test "a name that's only part of a longer phrase isn't the relative" {
+  text = each(
+    "A married [James #2]' daughter.",
+    "A married [John #2] Hale's daughter.",
+    "A married [John's #2] daughter.",
+    "A married B and C's daughter.",
+    "A was the son of B or C.",
+    "A's father was B, or C.",
+    "A was the son of B by adoption.",
+    "A was the brother of B by marriage.",
+    "A was B's brother, by marriage.",
+    "A was the first cousin of B, once removed.",
+    "The mother of A, B and C died in 1850.",
+    "A and B were the fathers of C and D.",
+    "A and B both had sons, C and D.",
+  )
+  expect read(text) == ""
+}
+
+test "a list of relatives ends before the next clause or phrase" {
+  text = each(
+    "B was the father of A, and C later married.",
+    "B was the father of A and C grew up elsewhere.",
+    "B, father of A, and C, a weaver, left.",
+  )
+  expect read(text) == "B was the father of A"
+  expect not read("A met [his #1] sons B, C and [his #1] nephew D.").contains("D was the son")
+  expect read("Tom had a daughter, A, and B died in 1850.") == "B died in 1850"
+}
+
+test "many lists of relatives in a row don't take for ever to read" {
+  lists = List.filled_by(40, at => "[his #1] sons [Tom #{at + 2}]")
+  expect Story.read("[Ned #1] left the farm to {lists.join(", ")}.").sentences.size == 1
+}
