@@ -646,7 +646,7 @@ test "a list of relatives ends before the next clause or phrase" {
   )
   expect read(text) == "B was the father of A"
   expect not read("A met [his #1] sons B, C and [his #1] nephew D.").contains("D was the son")
-  expect read("Tom had a daughter, A, and B died in 1850.") == "B died in 1850"
+  expect not read("Tom had a daughter, A, and B died in 1850.").contains("A died")
 }
 
 test "many lists of relatives in a row don't take for ever to read" {

@@ -2,6 +2,7 @@
 // event, with its date and age in any place, any aside, and any way of joining it to the next.
 import random
 import ./findings { Findings }
+import ./samples { tagged }
 import ./true_stories {
   Life, age, date_words, expect_truth, invent_lives, parents_of, pick, tag, year,
 }
@@ -314,4 +315,81 @@ test "a true sentence is never misread, wherever its line is wrapped" (seed: u64
     sentence = writer.wrapped(whole)
     expect writer.misreading(sentence).map(wrong => "{wrong}: {sentence}") is none
   }
+}
+
+// Each relates A to whoever is named at the "_".
+const relating = [
+  "A married _",
+  "A was married to _",
+  "A was born to _",
+  "A was the son of _",
+  "A was the mother of _",
+  "A was the first cousin of _",
+  "A's father was _",
+  "A's sons were H and _",
+  "A had a son, _",
+  "A had two sons, H and _",
+  "H met A, brother of _",
+]
+
+// Whether a story relates A to the person with this number.
+fn is_related(text: Str, number: Int) -> Bool {
+  story = Findings.of(tagged(text)).story
+  story.clues().any(clue => {
+    (:related(a, _, b) | :married(a, b, _)) = clue.fact else return false
+    [a, b].map(person => story.cast.numbers[person]).sorted() == [1, number]
+  })
+}
+
+test "a name makes a relative only if it's the whole of its phrase" {
+  frame = relating[each(0..relating.size)]
+  expect is_related(frame.replace("_", "B"), 2)
+  phrase = each(
+    "B's neighbour",
+    "[James #2]' neighbour",
+    "[James #2]’ neighbour",
+    "[John's #2] neighbour",
+    "[John #2] Hale's neighbour",
+    "B or C",
+    "B, or C",
+    "B (or C)",
+    "B of Leeds or C of York",
+    "C or B",
+    "B by marriage",
+    "B, by adoption",
+    "B, once removed",
+  )
+  expect not is_related(frame.replace("_", phrase) + ".", 2)
+}
+
+test "whoever begins the next clause or phrase isn't one more relative" {
+  frame = relating[each(0..relating.size)]
+  ending = each(" and", ", and") + each(
+    " C died",
+    " C soon left",
+    " C then emigrated",
+    " C grew up there",
+    " C knew it",
+    " C's friend left",
+  )
+  expect not is_related(frame.replace("_", "B") + ending + ".", 3)
+}
+
+test "the last names of an unread phrase aren't the subjects of the next verb" {
+  phrase = each("The mother of", "A friend of", "Tom had a daughter,", "The man who taught")
+  names = each("A, B and C", "A, B, C and D", "A, B, and C")
+  facts = Findings.of(tagged("{phrase} {names} died in 1850.")).story.clues()
+  expect not facts.any(clue => clue.fact is :dated(..))
+}
+
+test "a sentence about several people's relatives never contradicts itself" {
+  (elders, children) = (each("A and B", "A, B and C"), each("D and E", "D, E and F"))
+  term = each("fathers", "mothers", "grandfathers", "wives")
+  sentence = each(
+    "{elders} were the {term} of {children}.",
+    "The {term} of {children} were {elders}.",
+    "{children} left. Their {term} {elders} stayed.",
+    "{elders} had sons, {children}.",
+  )
+  expect Findings.of(tagged(sentence)).count(:contradiction) == 0
 }
