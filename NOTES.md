@@ -88,7 +88,9 @@
   second year, or speaks of "wives", "weddings" and the like. Nor does it if the same sentence makes
   them siblings, or one the other's parent or ancestor. Its year and ages are then left unread.
   "A married B" and "married each other" always make a couple.
-- "The wives of A and B were C and D" marries nobody, since it doesn't say whose wife each was.
+- "The wives of A and B were C and D" marries nobody, since it doesn't say whose wife each was. So
+  too with "fathers", "mothers" and "A and B both had sons, C and D".
+- Nobody is made a relative by "B or C", "B by marriage", "B, once removed" or "B and C's son".
 - A brother may be a half-brother, an uncle may be an aunt's husband, and a plain "cousin" may be of
   any degree.
 

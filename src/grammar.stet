@@ -81,7 +81,8 @@ const hedges = word_set(
   "? 't not never cannot nor neither perhaps maybe possibly probably presumably supposedly "
     + "reportedly allegedly apparently likely unlikely may might could would should if whether "
     + "unless either respectively said believed thought claimed claims rumoured rumored wrongly "
-    + "mistakenly wrong false untrue doubtful doubted adopted adoptive foster fostered"
+    + "mistakenly wrong false untrue doubtful doubted adopt adopts adopted adopting adoption "
+    + "adoptive foster fostered fostering"
 )
 
 const clause_breaks = word_set(", ; : . — but when while where")
@@ -130,7 +131,7 @@ fn find_hedge(tokens: [Token]) -> Text? {
 }
 
 fn Reader.clauses(edit self) {
-  var follows_leading_when = false
+  var follows_leading_when = false, follows_fragment = false
   while not @cursor.is_done() {
     if @who_clause() { continue }
     link = @link()
@@ -142,7 +143,10 @@ fn Reader.clauses(edit self) {
       @scene.is_one_moment = true
     }
 
-    is_read = @clause(link is :trailing_when or (follows_leading_when and link is :pause))
+    is_opening = is_when or prepositions.has(@cursor.peek())
+    is_read = not (follows_fragment and link is :pause and @skip_rest_of_list())
+      and @clause(link is :trailing_when or (follows_leading_when and link is :pause))
+    follows_fragment = not is_read and not is_opening
     follows_leading_when = link is :leading_when
     @scene.is_leading_when = follows_leading_when
     if not is_read {
@@ -159,6 +163,20 @@ fn Reader.clauses(edit self) {
   }
 
   @close_scene()
+}
+
+// After unread words, the names in "The mother of A, B and C died" may go on with their list.
+fn Reader.skip_rest_of_list(edit self) -> Bool {
+  last = @cursor.behind(2)
+  if @cursor.behind(1) != "," or not (last.is_empty() or kinship.is_kin_word(last)) { return false }
+  start = @mark()
+  if @subjects() is some([_, _, ..]) {
+    @drop_ages()
+    return true
+  }
+
+  @rewind(start)
+  false
 }
 
 // How a clause is joined to what comes before it. A leading "when" is about the clause after its

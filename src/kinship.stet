@@ -107,12 +107,24 @@ fn ordinal_of(word: Str) -> Size? {
 
 const removals = ["once", "twice", "three times", "four times", "five times", "six times"]
 
+// Reads "once removed" and the like.
+pub fn read_removal(edit cursor: Cursor) -> Size? {
+  cursor.attempt((edit it) => {
+    it.skip_any([","])
+    for at, times in removals {
+      if it.accept(times) {
+        return if it.accept("removed") { at + 1 } else { none }
+      }
+    }
+
+    none
+  })
+}
+
 // Reads what follows "cousin".
 fn cousin(edit cursor: Cursor, degree: Size?) -> Kinship? {
-  for at, times in removals {
-    if cursor.accept_any(["{times} removed", ", {times} removed"]) {
-      return if degree is some(known) { :cousin(known, at + 1) } else { :any_cousin }
-    }
+  if read_removal(edit cursor) is some(removed) {
+    return if degree is some(known) { :cousin(known, removed) } else { :any_cousin }
   }
 
   if cursor.tokens[cursor.at..].first_items(4).any(token => token.word == "removed") { return none }

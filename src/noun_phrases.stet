@@ -10,7 +10,12 @@ type Role = subject | object | inner
 fn Reader.subjects(edit self) -> List<Person>? { @people(:subject, may_have_commas: true) }
 
 fn Reader.objects(edit self, may_have_commas: Bool) -> List<Person>? {
-  listed = try @people(:object, may_have_commas)
+  start = @mark()
+  listed = @people(:object, may_have_commas) else {
+    @rewind(start)
+    return none
+  }
+
   if listed is [person] and @latest_tagged() == person { @last_object = (person, @cursor.at) }
   listed
 }
@@ -20,25 +25,34 @@ fn Reader.latest_tagged(self) -> Person? {
   @mentions[try token.mention].person
 }
 
-// Reads "A", "A and B" or "A, B and C".
-fn Reader.people(edit self, role: Role, may_have_commas: Bool) -> List<Person>? {
+// Reads "A", "A and B" or "A, B and C". If they `are_names`, "her cousin C" isn't one of them.
+fn Reader.people(
+  edit self,
+  role: Role,
+  may_have_commas: Bool,
+  are_names: Bool = false,
+) -> List<Person>? {
   start = @cursor.at
-  var listed = try @person(role)
+  var listed = try @member(role, are_names)
   var count = listed.size, end = @mark()
   loop {
-    is_last = @cursor.accept("and") or (may_have_commas and @cursor.accept(", and"))
+    // "The father of A, and C" is no list, though "A, aged 3, and C" is.
+    is_bare_name = role is not :subject and listed.size == 1 and @cursor.behind(1).is_empty()
+    has_and = @cursor.accept("and")
+    is_last = has_and or (may_have_commas and not is_bare_name and @cursor.accept(", and"))
     if not is_last and not (may_have_commas and @cursor.accept(",")) { break }
 
     // "A and B's son C" may be one person or two.
     if @cursor.peek(1) == "'s" {
-      if is_last and role is :subject { return none }
+      is_other = @cursor.mention().map(at => listed.has(@mentions[at].person)) != true
+      if (is_last and role is :subject) or (has_and and is_other) { return none }
       break
     }
 
-    listed += @person(role) else break
+    listed += @member(role, are_names) else break
 
     // In "the son of A, and B died", B begins another clause.
-    if role is not :subject and (is_verb(@cursor.peek()) or is_at_own_relation(@cursor, start)) {
+    if role is not :subject and (is_at_predicate(@cursor) or is_at_own_relation(@cursor, start)) {
       break
     }
 
@@ -49,10 +63,42 @@ fn Reader.people(edit self, role: Role, may_have_commas: Bool) -> List<Person>? 
   }
 
   @rewind(end)
+  if role is not :subject and is_taken_back(@cursor) { return none }
   listed.truncate(count)
   if listed is [a, b] { @context.add_pair(a, b) }
   if listed.size > 2 { @context.current.has_group = true }
   listed
+}
+
+fn Reader.member(edit self, role: Role, is_name: Bool) -> List<Person>? {
+  if is_name { [try @name(role)] } else { @person(role) }
+}
+
+// Any plain word after a name may be a verb, or lead to one, as in "grew up" and "soon left".
+fn is_at_predicate(cursor: Cursor) -> Bool {
+  word = cursor.peek()
+  is_about_name = cursor.is_capitalized() or dates.is_number(word) or word is "a" | "an" | "née"
+  is_verb(word) or word == "then" or (is_at_thing(cursor) and not is_about_name)
+}
+
+// Whether the words after a relative or a name make it mean something else, as in "B by marriage"
+// and "B of Leeds or C of York".
+fn is_taken_back(start: Cursor) -> Bool {
+  var cursor = copy start
+  cursor.skip_any([",", "("])
+  if cursor.accept_any(["or", "by marriage"]) or kinship.read_removal(edit cursor) is not none {
+    return true
+  }
+
+  while not (cursor.is_mark() or is_verb(cursor.peek()) or dates.is_number(cursor.peek())) {
+    if cursor.peek() == "or" and (cursor.mention(1) else cursor.mention(2)) is not none {
+      return true
+    }
+
+    cursor.at += 1
+  }
+
+  false
 }
 
 // A second clause may leave out its verb, as in "A was the wife of B and C the wife of D", "and C
@@ -75,13 +121,26 @@ fn Reader.person(edit self, role: Role) -> List<Person>? {
   start = @mark()
   if @relatives(role) is some(found) { return found }
   @rewind(start)
-  if @tagged() is some(person) and @cursor.peek() != "'s" {
-    @asides(person, role)
-    return [person]
-  }
-
-  @rewind(start)
+  if @name(role) is some(person) { return [person] }
   if role is :subject and @cursor.peek() is "he" | "she" | "they" { @pronoun([]) } else { none }
+}
+
+// Reads a tag and its asides, unless it only says whose something is.
+fn Reader.name(edit self, role: Role) -> Person? {
+  if @is_at_owner() { return none }
+  person = try @tagged()
+  @asides(person, role)
+  person
+}
+
+// This is true at "A's", at "A Hale's", and at a tagged "his" or "John's".
+fn Reader.is_at_owner(self) -> Bool {
+  var ahead = @cursor.after(if titles.has(@cursor.peek()) { 1 } else { 0 })
+  label = @mentions[ahead.mention() else return false].tag.label.lower_ascii()
+  ahead.at += 1
+  if label == "his" or (label == "her" and is_at_thing(ahead)) { return true }
+  while ahead.is_capitalized() { ahead.at += 1 }
+  ahead.peek() == "'s" or label.ends_with("'s") or label.ends_with("’s")
 }
 
 // Reads a pronoun, if it's clear who it is. That can't be any of `others`.

@@ -3,16 +3,18 @@ part of grammar
 
 // Records that each of `relatives` is this to each of `others`.
 fn Reader.relate(edit self, relatives: [Person], term: Term, others: [Person]) {
+  // "The wives of A and B were C and D" doesn't say whose wife each was, and nor would "fathers".
+  is_one_each = term.kinship is :spouse or (term.kinship is :ancestor(1) and term.sex is not none)
+  is_unclear = is_one_each and relatives.size > 1 and others.size > 1
   for relative in relatives {
     if term.sex is some(sex) { @state(:sex(relative, sex)) }
     for other in others {
-      if term.kinship is not :spouse {
-        @state(:related(relative, term.kinship, other))
-      } else if relatives.size == 1 or others.size == 1 {
+      if is_unclear {
+        @remarks.push_unique(:unused("whose {term.kinship.describe(term.sex)} each was"))
+      } else if term.kinship is :spouse {
         _ = @marry(relative, other)
       } else {
-        // "The wives of A and B were C and D" doesn't say whose wife each was.
-        @remarks.push_unique(:unused("who married whom"))
+        @state(:related(relative, term.kinship, other))
       }
     }
   }
@@ -35,11 +37,10 @@ fn Reader.relatives(edit self, role: Role) -> List<Person>? {
 // Reads the tags that come after a term: one, or a list if it's plural.
 fn Reader.named(edit self, term: Term, role: Role) -> List<Person>? {
   if @cursor.mention() is none and @cursor.mention(1) is none { return none }
-  if term.is_plural { return @people(role, may_have_commas: true) }
+  if term.is_plural { return @people(role, may_have_commas: true, are_names: true) }
 
-  person = try @tagged()
-  if @cursor.peek() == "'s" { return none }
-  @asides(person, role)
+  person = try @name(role)
+  if is_taken_back(@cursor) { return none }
   if role is :object { @last_object = (person, @cursor.at) }
   [person]
 }
@@ -90,7 +91,11 @@ fn Reader.term_and_others(edit self, relatives: [Person], role: Role) -> (Term, 
 // This is false after "father" in "A's father figure" and "A's father's friend", and in
 // "A's brother in arms".
 fn Reader.is_at_phrase_end(self) -> Bool {
-  if @cursor.peek() == "in" { return @cursor.peek(1) is not "arms" | "christ" | "spirit" }
+  if is_taken_back(@cursor) { return false }
+  if @cursor.peek() == "in" {
+    return @cursor.peek(1) is not "arms" | "christ" | "god" | "spirit"
+  }
+
   clause_breaks.has(@cursor.peek()) or @cursor.peek() is "and" | "!" | ")"
 }
 
@@ -176,6 +181,8 @@ fn is_at_later_life(start: Cursor) -> Bool {
 }
 
 fn Reader.relatives_had(edit self, subjects: [Person]) -> (Term, List<Person>)? {
+  // In "A and B both had sons, C and D", or if there are three of them, each had their own.
+  if subjects.size > 2 or (subjects.size == 2 and @cursor.behind(1) == "both") { return none }
   if subjects is [mother] and @cursor.accept("gave birth to") {
     @state(:sex(mother, :female))
     if @cursor.mention() is not none {

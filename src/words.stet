@@ -58,6 +58,8 @@ pub fn split(text: Str, lower: Str, mentions: [Mention]) -> List<Passage> {
     } else if char is '\'' | '’' and is_suffix(lower, token.end) {
       token.word = if lower[token.end] == 's' { "'s" } else { "'t" }
       token.end += 1
+    } else if char is '\'' | '’' and follows_name_in_s(mentions[..next_mention], at) {
+      token.word = "'s"
     } else if char.is_space() or char == byte_order_mark or is_inside_word(lower, at) {
       at = token.end
       continue
@@ -92,6 +94,11 @@ fn word_end(text: Str, start: Size) -> Size {
 
 // Whether an apostrophe is followed by just an s or a t.
 fn is_suffix(lower: Str, at: Size) -> Bool { lower[at..word_end(lower, at)] is "s" | "t" }
+
+// After a tag such as `[James #1]`, an apostrophe alone stands for "'s".
+fn follows_name_in_s(passed: [Mention], at: Size) -> Bool {
+  passed.last()?.tag is some(tag) and tag.end == at and tag.label.ends_with("s")
+}
 
 // Dropping such a hyphen makes "half-brother" read as "half brother" does.
 fn is_inside_word(lower: Str, at: Size) -> Bool {
