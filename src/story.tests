@@ -653,3 +653,18 @@ test "many lists of relatives in a row don't take for ever to read" {
   lists = List.filled_by(40, at => "[his #1] sons [Tom #{at + 2}]")
   expect Story.read("[Ned #1] left the farm to {lists.join(", ")}.").sentences.size == 1
 }
+
+test "what follows a clause about someone else isn't said of them" {
+  text = each(
+    "A was born in 1820, when B was 30, and died in 1890.",
+    "A lived at York, where B was born, and died in 1890.",
+    "A, who was 20 when B emigrated, died in 1890.",
+    "A was born in 1820 and, when B left, died in 1890.",
+    "A left, after B emigrated, and died in 1890.",
+    "A married his cousin B, daughter of C, who died in 1890.",
+    "B, son of A, who died in 1890, was a miller.",
+    "B and A, who died in 1890, had a son.",
+  )
+  expect not read(text).contains("B died")
+  expect read("When A was 20, after B died, she left.") == ""
+}
