@@ -215,6 +215,30 @@ fn Writer.ages(edit self) -> Text? {
   }
 }
 
+// Writes of someone, breaks off to speak of another, and then goes on with the first.
+fn Writer.interrupted(edit self) -> Text? {
+  (person, other) = (@anyone(), @anyone())
+  (life, their) = (copy @lives[person], copy @lives[other])
+  (first, last, aside) = (@any_happening(person), @any_happening(person), @any_happening(other))
+  (who, began) = (tag(person), "{first.words} {@date(first.day)}")
+  (ended, they_did) = ("{last.words} {@date(last.day)}", "{tag(other)} {aside.words}")
+  is_then = person != other and life.born <= aside.day <= life.died
+  is_past = person != other and aside.day < last.day
+  parent = try parents_of(life).first()
+  their_death = "who died in {year(@lives[parent].died)}"
+  match @rng.below(7) {
+    0 if is_then => "{who} was {age(life, aside.day)} when {they_did}{@pick(["", ","])} and {ended}"
+    1 if is_then => "{who}, who was {age(life, aside.day)} when {they_did}, {ended}"
+    2 if their.born <= first.day <= their.died => "{who} {began}, {@pick(["when", "while"])} {tag(other)} was {age(their, first.day)}, and {ended}"
+    3 if is_past => "{who} {began} and, after {they_did}, {ended}"
+    4 if is_past and last.age is some(years) and last.day <= life.died =>
+      "when {who} was {years}, after {they_did}, {who} {ended}"
+    5 => "{who}, child of {tag(parent)}, {their_death}, {ended}"
+    6 => "{@pick(["{who} and", "{tag(other)} met {tag(parent)}'s child {who}, child of"])} {tag(parent)}, {their_death}"
+    else => none
+  }
+}
+
 fn Writer.sentence(edit self) -> Text {
   @couples.clear()
   var text = ""
@@ -223,7 +247,13 @@ fn Writer.sentence(edit self) -> Text {
       text.add(@pick([", and ", "; ", ", but ", ". ", ", and then ", ", while "]))
     }
 
-    text.add((if @rng.below(4) == 0 { @ages() } else { none }) else @clause())
+    special = match @rng.below(4) {
+      0 => @ages()
+      1 => @interrupted()
+      else => none
+    }
+
+    text.add(special else @clause())
   }
 
   "{text}.".replace(",,", ",").replace(",.", ".").replace(",;", ";")
