@@ -98,6 +98,8 @@
 - A pronoun is read only if one person, or one couple, fits it in its own sentence or else the one
   before. It never reaches past a blank line. It then says what sex that person is. A problem that
   rests on it is also shown with the latest sentence that tags them.
+- After a clause about someone else, as in "A was 20 when B left, and died in 1890", a verb with no
+  subject is left unread. So is a "who" that could be either, as in "A, son of B, who died".
 - A line break ends a sentence, unless it follows a comma or a word such as "of", "and" or "that", or
   the next line begins with a small letter, a digit or "(". So does the period of an abbreviation,
   unless it's one of a list of common ones, such as "Col." and "Wm."

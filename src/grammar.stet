@@ -54,6 +54,8 @@ pub type Reader {
   scene: Scene = Scene {},
   // The one person that a predicate has just ended with, and the place after them, for a "who".
   last_object: (Person, Size)? = none,
+  // The subjects of the latest clause that wasn't inside another, until one inside it has others.
+  main_subjects: List<Person> = [],
 }
 
 // What's been said about one moment, or about the same moment in each of several lives.
@@ -134,7 +136,12 @@ fn Reader.clauses(edit self) {
   var follows_leading_when = false, follows_fragment = false
   while not @cursor.is_done() {
     if @who_clause() { continue }
+    link_start = @cursor.at
     link = @link()
+    is_inner = link_start > 0
+      and @cursor.tokens[link_start..@cursor.at].any(
+        token => token.word is "when" | "while" | "where"
+      )
     is_when = link is :leading_when | :trailing_when
 
     // Such a clause isn't read, but it makes one moment of the ages before it or after it.
@@ -145,7 +152,7 @@ fn Reader.clauses(edit self) {
 
     is_opening = is_when or prepositions.has(@cursor.peek())
     is_read = not (follows_fragment and link is :pause and @skip_rest_of_list())
-      and @clause(link is :trailing_when or (follows_leading_when and link is :pause))
+      and @clause(link is :trailing_when or (follows_leading_when and link is :pause), is_inner)
     follows_fragment = not is_read and not is_opening
     follows_leading_when = link is :leading_when
     @scene.is_leading_when = follows_leading_when
@@ -214,23 +221,27 @@ fn is_at_untagged_death(start: Cursor) -> Bool {
   cursor.at > start.at and cursor.accept_any(["died", "passed away", "was killed"])
 }
 
-// Reads a clause. If it `is_same_time` as the one before, they may be one scene.
-fn Reader.clause(edit self, is_same_time: Bool) -> Bool {
+// Reads a clause. If it `is_same_time` as the one before, they may be one scene. If it
+// `is_inner`, that one may go on after it.
+fn Reader.clause(edit self, is_same_time: Bool, is_inner: Bool) -> Bool {
   start = @mark()
   birth = if @cursor.at == 0 { @leading_birth() } else { none }
   opening = @opening()
-  if opening.date is none { @cursor.skip_any(["after", "before"]) }
+  is_other_time = opening.date is none and @cursor.accept_any(["after", "before"])
+  is_main = not (is_inner or (is_other_time and start.at > 0))
+  if is_main { @main_subjects.clear() }
   if @inverted_relation() { return true }
   if @subjects() is some(subjects) {
     if birth is some(years) and subjects is [person] { @state(:dated(:birth(person), years)) }
+    @main_subjects = if is_main or subjects == @main_subjects { subjects } else { [] }
 
     // In "In 1845 A, who was born in Leeds, married B", the opening isn't about the birth.
-    has_who = @cursor.accept_any([", who", "who"])
+    has_who = @accept_who(subjects)
     if has_who and opening.date is some(date) { @remarks.push(:unused(date.years.describe())) }
     if @predicates(
       subjects,
       if has_who { Opening {} } else { opening },
-      is_same_time and not has_who,
+      is_same_time and not (has_who or is_other_time),
     ) {
       return true
     }
@@ -238,6 +249,19 @@ fn Reader.clause(edit self, is_same_time: Bool) -> Bool {
 
   @rewind(start)
   false
+}
+
+// In "A, son of B, who died" and "A and B, who died", it may be only B who did.
+fn Reader.accept_who(edit self, subjects: [Person]) -> Bool {
+  var ahead = copy @cursor
+  if not ahead.accept_any([", who", "who"]) { return false }
+  is_clear = match subjects {
+    [person] => @latest_tagged() == person
+    else => ahead.peek() is "were" | "both" | "all" | "married"
+  }
+
+  if is_clear { @cursor.at = ahead.at }
+  is_clear
 }
 
 // Reads "Born in Leeds in 1820," before a subject.

@@ -16,8 +16,13 @@ fn Reader.objects(edit self, may_have_commas: Bool) -> List<Person>? {
     return none
   }
 
-  if listed is [person] and @latest_tagged() == person { @last_object = (person, @cursor.at) }
+  if listed is [person] { @note_object(person) }
   listed
+}
+
+// A "who" that comes next is this person, unless an aside has named another.
+fn Reader.note_object(edit self, person: Person) {
+  if @latest_tagged() == person { @last_object = (person, @cursor.at) }
 }
 
 fn Reader.latest_tagged(self) -> Person? {

@@ -63,6 +63,9 @@ fn Reader.predicates(edit self, subjects: [Person], opening: Opening, is_same_ti
     return true
   }
 
+  // In "A was 20 when B left, and died in 1890", it may be A who died.
+  if subjects != @main_subjects { return true }
+
   loop {
     // In "married B, died 1850", it could be B who died.
     follows_name = @cursor.tokens[@cursor.at - 1].mention is not none

@@ -41,7 +41,7 @@ fn Reader.named(edit self, term: Term, role: Role) -> List<Person>? {
 
   person = try @name(role)
   if is_taken_back(@cursor) { return none }
-  if role is :object { @last_object = (person, @cursor.at) }
+  if role is :object { @note_object(person) }
   [person]
 }
 
