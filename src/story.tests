@@ -668,3 +668,17 @@ test "what follows a clause about someone else isn't said of them" {
   expect not read(text).contains("B died")
   expect read("When A was 20, after B died, she left.") == ""
 }
+
+test "what's said of someone who isn't tagged isn't given to someone who is" {
+  text = each(
+    "A married Mary Webb, aged 20, in 1845.",
+    "A married Mary Webb, born in 1820.",
+    "A married B of Leeds, born in 1820.",
+    "A married a local girl in 1845. She was born in 1820.",
+    "In 1851 A employed a servant, aged 20.",
+    "A had a baby, born in 1820.",
+    "A had a son, B, in 1819, baptised in 1820.",
+    "A worked on B's farm. She was born in 1820.",
+  )
+  expect not read(text).contains("20")
+}
