@@ -682,3 +682,19 @@ test "what's said of someone who isn't tagged isn't given to someone who is" {
   )
   expect not read(text).contains("20")
 }
+
+test "a thing, a place or the subject's own trade takes nobody's age or pronoun" {
+  deed = each(
+    "joined the army",
+    "worked as a servant",
+    "was a servant",
+    "died in a Leeds inn",
+    "sailed for Canada",
+  )
+  expect read("In 1851 A {deed}, aged 20.").contains("A was 20")
+  expect read(
+    "A {each("was a servant", "worked as a maid", "became a vicar", "opened a shop")}. She died in 1890."
+  ) == "A died in 1890"
+  expect read("A married Mary Webb in 1845, aged 20, died in 1890.")
+    .ends_with("A was 20 at the event; A died in 1890")
+}

@@ -239,6 +239,26 @@ fn Writer.interrupted(edit self) -> Text? {
   }
 }
 
+// Writes of a meeting with someone who has no tag, and then says something of that person.
+fn Writer.with_stranger(edit self) -> Text {
+  (person, owner) = (@anyone(), @anyone())
+  life = copy @lives[person]
+  date = @date(life.born + @rng.below(life.died - life.born + 1))
+  deed = @pick(["married", "was married to", "employed", "lived with", "was taught by", "had"])
+  stranger = @pick([
+    "Mary Webb", "a Miss Webb", "a local girl", "an old woman", "the dairymaid", "a servant",
+  ])
+  met = "{tag(person)} {deed} {stranger}{@pick(["", " of Leeds", " at Otley"])}"
+  match @rng.below(5) {
+    0 => "{date} {met}{@pick([",", ""])} aged 200"
+    1 => "{met}, {@pick(["born", "baptised", "died"])} in 1600"
+    2 => "{met} {date}, {@pick(["born", "baptised"])} in 1600"
+    3 if owner != person and not life.is_female and @lives[owner].is_female =>
+      "{tag(person)} worked at {tag(owner)}'s farm. She died in {year(@lives[owner].died)}"
+    else => "{met}. She died in 1600"
+  }
+}
+
 fn Writer.sentence(edit self) -> Text {
   @couples.clear()
   var text = ""
@@ -247,9 +267,10 @@ fn Writer.sentence(edit self) -> Text {
       text.add(@pick([", and ", "; ", ", but ", ". ", ", and then ", ", while "]))
     }
 
-    special = match @rng.below(4) {
+    special = match @rng.below(5) {
       0 => @ages()
       1 => @interrupted()
+      2 => @with_stranger()
       else => none
     }
 
