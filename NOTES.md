@@ -100,6 +100,8 @@
   rests on it is also shown with the latest sentence that tags them.
 - After a clause about someone else, as in "A was 20 when B left, and died in 1890", a verb with no
   subject is left unread. So is a "who" that could be either, as in "A, son of B, who died".
+- An age, a birth or a pronoun that follows someone with no tag is left unread, as in "A married Mary,
+  aged 20". Such a person is known by a name, by "married", or by a list of nouns such as "servant".
 - A line break ends a sentence, unless it follows a comma or a word such as "of", "and" or "that", or
   the next line begins with a small letter, a digit or "(". So does the period of an abbreviation,
   unless it's one of a list of common ones, such as "Col." and "Wm."

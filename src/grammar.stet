@@ -4,7 +4,7 @@
 //
 // A sentence is a row of clauses. A clause has an optional opening ("In 1845,"), its subjects, and
 // one or more predicates, each with details such as a date and an age.
-part burials, couples, noun_phrases, predicates, qualifiers, relations
+part burials, couples, noun_phrases, predicates, qualifiers, relations, strangers
 
 import ./dates { Age, Date }
 import ./facts { Event, Fact }
@@ -335,8 +335,13 @@ fn Reader.skip_word(edit self) {
     word is "he" | "she" | "they" or (word is "his" | "her" | "their" and @names_relative())
   if is_unclear { @remarks.push(:unclear_pronoun(word)) }
   if dates.year_of(word) is not none or kinship.is_kin_word(word) { @remarks.push(:unused(word)) }
-  if is_unclear or kinship.is_kin_word(word) or @is_at_untagged_name() {
+  if is_unclear or kinship.is_kin_word(word) or @is_at_untagged_name() or is_at_stranger(@cursor) {
     @context.current.has_stranger = true
+  }
+
+  // The owner in "at B's farm" may be the next "she".
+  if @cursor.mention() is some(at) {
+    @context.current.background.push_unique(@mentions[at].person)
   }
 
   @cursor.at += 1

@@ -67,8 +67,9 @@ fn Reader.predicates(edit self, subjects: [Person], opening: Opening, is_same_ti
   if subjects != @main_subjects { return true }
 
   loop {
-    // In "married B, died 1850", it could be B who died.
-    follows_name = @cursor.tokens[@cursor.at - 1].mention is not none
+    // In "married B, died 1850" and "married B in 1845, born 1820", that could be about B.
+    is_infancy = @cursor.peek(1) is "born" | "b" | "baptised" | "baptized" | "christened"
+    follows_name = @follows_another(subjects, looks_past_years: is_infancy)
     joiners = [", and", "and", ","]
     if not @further_predicate(
       subjects,
@@ -277,7 +278,9 @@ fn Reader.details(
 
       scene.dates.push(date)
       has_date = true
-    } else if subjects is [person] and not @follows_noun(start) and @stated_age() is some(age) {
+    } else if subjects is [person]
+        and not @follows_noun(person, start)
+        and @stated_age() is some(age) {
       scene.ages.push((person, age))
     } else if others.is_empty() and @people_after_to(start) is some(found) {
       others = found
@@ -333,11 +336,11 @@ fn read_date_and_rivals(edit cursor: Cursor, may_be_bare: Bool) -> Date? {
   }
 }
 
-// In "bought a horse aged 5" and "married B aged 20", the age may not be the subject's.
-fn Reader.follows_noun(self, details_start: Size) -> Bool {
+// In "bought a horse aged 5" and "married Mary, aged 20", the age may not be the subject's.
+fn Reader.follows_noun(self, subject: Person, details_start: Size) -> Bool {
   previous = @cursor.tokens[@cursor.at - 1]
-  if @cursor.peek() == "at" or previous.word is "," | "as" { return false }
-  if previous.mention is not none { return true }
+  if @cursor.peek() is not "aged" | "age" or previous.word == "as" { return false }
+  if previous.mention is not none or @follows_another([subject]) { return true }
   @cursor.at > details_start and not previous.is_capitalized and previous.word[0].is_letter()
 }
 
