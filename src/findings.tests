@@ -339,3 +339,17 @@ test "a contradiction has the sentence that says who a pronoun is" {
   expect problems("A was born in 1790.\n\nA was a weaver. He moved to Otley. He was 29 in 1851.")
     == ["! The dates of A are out by 31 years [0, 1, 3]"]
 }
+
+test "an age isn't moved to another event of its sentence" {
+  sentence = each(
+    "A (died 1890, aged 70) married B in 1845.",
+    "A (aged 30 in 1851) married B in 1845.",
+    "A married B in 1845. In the 1851 census A, aged 30, was married to B.",
+    "B was born in 1846. In the 1851 census A, aged 30, had a son, B.",
+    "A married B in 1845. A was 30 in 1851, when he had been married to B for six years.",
+    "A died in December 1890 and buried in January 1891, aged 70.",
+    "In 1900 B painted A, aged 20.",
+    "A died in 1890 and was moved to the vault in 1900.",
+  )
+  expect problems("A was born in 1820. {sentence}") == []
+}
