@@ -50,6 +50,7 @@ fn Writer.happening(edit self, person: Size) -> Happening? {
         "was found dead",
         "was commemorated",
         "had {his} funeral",
+        "was moved to the vault",
       ])
       Happening { words, day: life.died + 1 + @rng.below(900), age: age(life, life.died) }
     }
@@ -64,7 +65,7 @@ fn Writer.happening(edit self, person: Size) -> Happening? {
       Happening { words, day: their.born, age: age(life, their.born) }
     }
     6 if their.died < day => {
-      verb = @pick(["buried", "mourned", "remembered"])
+      verb = @pick(["buried", "mourned", "remembered", "painted", "described", "succeeded"])
       words = "{verb} {tag(other)} (aged {age(their, their.died)})"
       Happening { words, day, age: age(life, day) }
     }
@@ -149,6 +150,20 @@ fn Writer.detail(edit self) -> Text {
   ])
 }
 
+// Gives an age that has nothing to do with the rest of the sentence.
+fn Writer.age_apart(edit self, person: Size) -> Text {
+  life = copy @lives[person]
+  day = life.born + @rng.below(life.died - life.born + 1)
+  (died, last_age) = (year(life.died), age(life, life.died))
+  @pick([
+    "died {died}, aged {last_age}",
+    "b. {year(life.born)}, d. {died} aged {last_age}",
+    "aged {last_age}, died {died}",
+    "aged {last_age} at death",
+    "aged {age(life, day)} in {year(day)}",
+  ])
+}
+
 fn Writer.subject(edit self, person: Size) -> Text {
   life = copy @lives[person]
   aside = match @rng.below(10) {
@@ -158,6 +173,7 @@ fn Writer.subject(edit self, person: Size) -> Text {
     3 => ", a weaver of Leeds,"
     4 if life.father is some(father) => ", {@by_sex(person, "daughter", "son")} of {tag(father)},"
     5 => ", who died {date_words(edit @rng, life.died)},"
+    6 => " ({@age_apart(person)})"
     else => ""
   }
 
@@ -259,6 +275,32 @@ fn Writer.with_stranger(edit self) -> Text {
   }
 }
 
+// Writes of someone's age, and of what had happened some time before.
+fn Writer.looking_back(edit self) -> Text? {
+  person = @anyone()
+  (life, past) = (copy @lives[person], @any_happening(person))
+  if past.day > life.died { return none }
+  day = past.day + @rng.below(life.died - past.day + 1)
+  (who, stated) = (tag(person), age(life, day))
+  state = past.words.replace("wed ", "married ").replace("married [", "was married to [")
+  if @rng.below(4) == 0 {
+    burial = "buried {@date(life.died + 1 + @rng.below(900))}, aged {age(life, life.died)}"
+    return "{who} was born {@date(life.born)}{@pick([",", " and"])} {burial}"
+  }
+
+  is_married = state.starts_with("was married")
+  if is_married and @rng.below(2) == 0 {
+    long_since = "{who} {state.replace("was", "had been")} for years"
+    return @pick([
+      "{who} was {stated} in {year(day)}, when {long_since}",
+      "{long_since} when {who} was {stated}",
+    ])
+  }
+
+  if not (is_married or state.starts_with("had a")) { return none }
+  "in the {year(day)} census {who}, aged {stated}, {state}"
+}
+
 fn Writer.sentence(edit self) -> Text {
   @couples.clear()
   var text = ""
@@ -267,10 +309,11 @@ fn Writer.sentence(edit self) -> Text {
       text.add(@pick([", and ", "; ", ", but ", ". ", ", and then ", ", while "]))
     }
 
-    special = match @rng.below(5) {
+    special = match @rng.below(6) {
       0 => @ages()
       1 => @interrupted()
       2 => @with_stranger()
+      3 => @looking_back()
       else => none
     }
 
