@@ -47,6 +47,10 @@
 - A funeral, an interment, a cremation and being "laid to rest" count as a burial. An age is left
   unread if its owner may have been dead, as in "was found dead", "was commemorated", "A buried B,
   aged 2", or "at her burial" when "her" could be someone else.
+- The age of someone to whom a thing is done is read only with a short list of verbs, such as "met"
+  and "apprenticed", and so not in "A painted B, aged 20".
+- In "A (died 1890, aged 70)", the age is at death. A census age is left unread beside a wedding or a
+  birth, and "had been married" doesn't date the wedding by a "when".
 - A list of ages ("twenty and thirty", "20 to 30") is left unread.
 - Rival years for one event ("in 1820 at Leeds or in 1822 at York", "in 1820 (1822 in the census)")
   give a range that has both.

@@ -8,12 +8,18 @@ const burial_nouns = word_set("burial funeral interment cremation")
 // Beside one of these, it isn't clear that people were alive.
 const words_of_the_dead = word_set(
   "burial funeral interment cremation dead body remains inquest grave gravestone headstone "
-    + "tombstone obituary probate posthumously"
+    + "tombstone tomb vault obituary probate posthumously"
 )
 
 // Whoever these are done to may have died long before.
 const verbs_of_memory =
   word_set("buried interred cremated reburied exhumed mourned remembered recalled commemorated")
+
+// With any other verb, as in "painted B, aged 20", B needn't have been that age at the time.
+const verbs_done_to_the_living = word_set(
+  "apprenticed baptised baptized christened brought sent took met visited joined employed hired "
+    + "nursed left lost had"
+)
 
 // Makes the scene the burial of these people.
 fn Reader.bury(edit self, subjects: [Person], edit scene: Scene) {

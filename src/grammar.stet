@@ -70,6 +70,8 @@ type Scene {
   // Whether it's told with "had", and whether it's a "when" that comes before its main clause.
   is_perfect: Bool = false,
   is_leading_when: Bool = false,
+  // Whether its event came before the time that's spoken of, as in "had been married for years".
+  is_long_since: Bool = false,
   // People who are named together. Each has a year of their own, unless it's known to be one
   // moment, as in "A and B were 20 when C emigrated".
   several: List<Person> = [],
@@ -371,7 +373,8 @@ fn Reader.drop_age(edit self, age: Age) { @remarks.push(:unused("the age {age.de
 
 fn Reader.add_scene(edit self, take scene: Scene, is_same_time: Bool) {
   // In "When A was 20, B had died", B may have died long before.
-  is_past = @scene.is_leading_when and scene.is_perfect
+  is_past =
+    (@scene.is_leading_when and scene.is_perfect) or @scene.is_long_since or scene.is_long_since
   if is_same_time and (scene.is_only_age or @scene.is_only_age) and not is_past {
     compares_ages = [@scene, scene].all(it => it.is_only_age and it.dates.is_empty())
     @scene = Scene {
@@ -439,7 +442,10 @@ fn Reader.state_scene(edit self, scene: Scene, is_own_occasion: Bool) {
   }
 
   for (person, age) in scene.ages {
-    if scene.events is [event] {
+    if not is_own_occasion and scene.dates.any(date => date.is_census) {
+      // In "In the 1851 census A, aged 30, was married to B", that's no age at the wedding.
+      @drop_age(age)
+    } else if scene.events is [event] {
       @state(:aged(person, event, age))
     } else if scene.events.has(:death(person)) {
       @state(:aged(person, :death(person), age))

@@ -254,8 +254,22 @@ fn Reader.parenthesis(edit self, person: Person) -> Bool {
     @cursor.at += 3
   }
 
+  (start, earlier_ages) = (@cursor.at, @ages.size)
   while @aside(person) or (@cursor.accept_any(["died", "d"]) and @date_of(:death(person))) {
     @cursor.skip_any([",", ";"])
+  }
+
+  // In "(died 1890, aged 70)" and "(aged 30 in 1851)", the age isn't at the clause's event.
+  has_died = @cursor.tokens[start..@cursor.at].any(token => token.word is "died" | "d")
+  is_whole = @cursor.peek() == ")" or @cursor.behind(1) is "," | ";"
+  for (_, age) in @ages.split_off(earlier_ages) {
+    if not is_whole {
+      @drop_age(age)
+    } else if has_died {
+      @state(:aged(person, :death(person), age))
+    } else {
+      @ages.push((person, age))
+    }
   }
 
   while @cursor.peek() is not "" | "(" | ")" | "." { @skip_word() }

@@ -136,6 +136,7 @@ fn Reader.verb_phrase(edit self, subjects: [Person], edit scene: Scene) -> Bool 
     _ = @details(subjects, edit scene)
     @bury(subjects, edit scene)
   } else if @cursor.accept_any(["married", "wed", "m"]) {
+    scene.is_long_since = is_perfect and has_be
     return @wedding(subjects, edit scene)
   } else if has_be and (@relation_to_others(subjects, :object) or @relation_among(subjects)) {
     return true
@@ -167,6 +168,7 @@ fn Reader.other_verb(edit self, subjects: [Person], edit scene: Scene, is_passiv
   is_baptism = verb is "baptised" | "baptized" | "christened"
   is_lasting = lasting_verbs.has(verb)
   is_in_memory = verbs_of_memory.has(verb)
+  is_done_to_the_living = verbs_done_to_the_living.has(verb)
   @cursor.at += 1
   has_company = (@cursor.mention(1) is not none or kinship.is_kin_word(@cursor.peek(2)))
     and @cursor.accept("with")
@@ -174,9 +176,9 @@ fn Reader.other_verb(edit self, subjects: [Person], edit scene: Scene, is_passiv
   objects = @objects(may_have_commas: false) else []
   others = @details(subjects, edit scene, may_be_bare: is_baptism, is_lasting: is_lasting)
 
-  if is_in_memory {
-    scene.may_be_dead += if is_passive { subjects } else { objects[..] }
-  }
+  // "Buried in 1851" needs no "was" to be done to the subject.
+  if is_in_memory and (is_passive or objects.is_empty()) { scene.may_be_dead += subjects }
+  if not (has_company or is_done_to_the_living) { scene.may_be_dead += objects }
 
   // "C apprenticed A and B" is done once to each, but "C emigrated with A and B" is done once.
   if objects.size > 1 and not has_company { scene.several += objects }

@@ -46,7 +46,7 @@ pub fn split(text: Str, lower: Str, mentions: [Mention]) -> List<Passage> {
   require lower.size == text.size
 
   var passages = List<Passage>(), next_mention = 0, at = 0
-  var previous_end = 0, previous_word = lower[..0], has_stopped = false
+  var previous_end = 0, has_stopped = false
   while text.bytes.decode_char(at) is some((char, char_size)) {
     var token = Token { start: at, end: at + char_size, word: lower[at..at + char_size] }
     if mentions.get(next_mention) is some(mention) and mention.tag.start == at {
@@ -67,7 +67,8 @@ pub fn split(text: Str, lower: Str, mentions: [Mention]) -> List<Passage> {
 
     gap = text[previous_end..at]
     line_breaks = gap.count("\n")
-    is_wrapped = line_breaks == 1 and continues_line(previous_word, char)
+    is_wrapped =
+      line_breaks == 1 and passages.last() is some(begun) and continues_line(begun.tokens, char)
     has_ended = (has_stopped and not gap.is_empty()) or (line_breaks > 0 and not is_wrapped)
     if passages.is_empty() or has_ended {
       passages.push(Passage { start: at, end: at, tokens: [], follows_blank_line: line_breaks > 1 })
@@ -75,7 +76,7 @@ pub fn split(text: Str, lower: Str, mentions: [Mention]) -> List<Passage> {
 
     has_stopped = token.word is "." | "!" | "?" or (has_stopped and is_closer(token.word))
     if is_abbreviation(token.word, text[token.end..]) { token.end += 1 }
-    (at, previous_end, previous_word) = (token.end, token.end, token.word)
+    (at, previous_end) = (token.end, token.end)
     edit passage = passages[passages.size - 1]
     passage.end = token.end
     passage.tokens.push(token)
@@ -106,8 +107,13 @@ fn is_inside_word(lower: Str, at: Size) -> Bool {
 }
 
 // A line break ends a sentence, as after a heading, unless the sentence plainly goes on.
-fn continues_line(last_word: Str, next: Char) -> Bool {
-  next is 'a'..='z' | '0'..='9' | '(' or open_words.has(last_word) or short_titles.has(last_word)
+fn continues_line(so_far: [Token], next: Char) -> Bool {
+  last = so_far[so_far.size - 1].word
+
+  // "In the 1851 census" goes on, but "The 1851 census" is a heading.
+  is_in = so_far.last_items(4)[0].word is "in" | "at"
+  is_open = open_words.has(last) or short_titles.has(last) or (last == "census" and is_in)
+  is_open or next is 'a'..='z' | '0'..='9' | '('
 }
 
 // No sentence or heading ends with one of these.

@@ -29,6 +29,7 @@ test "approx. ends a sentence only if another begins" {
 test "a line break ends a heading, but not a wrapped sentence" {
   expect sentences("The Hales\n[A #1] was born\nin 1820,\nLeeds.")
     == ["the hales", "@ was born in 1820 , leeds ."]
+  expect sentences("The 1851 census\n[A #1] left. In the 1861 census\n[A #1] was 30.").size == 3
 }
 
 test "apostrophes and hyphens" {
