@@ -698,3 +698,25 @@ test "a thing, a place or the subject's own trade takes nobody's age or pronoun"
   expect read("A married Mary Webb in 1845, aged 20, died in 1890.")
     .ends_with("A was 20 at the event; A died in 1890")
 }
+
+test "a number isn't read without the words that change its meaning" {
+  text = each(
+    "In 1851 A was two years her senior.",
+    "In 1851 A was two years B's junior.",
+    "A was one in a million in 1851.",
+    "In 1851 A was three days before the mast.",
+    "A died aged 70 and over.",
+    "A died aged 30 (32 on her stone).",
+    "A was born in 1820—1825.",
+    "A was born in 1820 to about 1825.",
+    "A and B were born in the 1820s and 30s.",
+    "A and B were born in 1820 and two years later.",
+    "A and B died in 1850, B in 1860.",
+    "A was born in a cottage of about 1600.",
+    "A died a hero of Waterloo in 1815.",
+    "A was born in 1820, Gran thinks.",
+    "A was born in 1820, going by family legend.",
+  )
+  expect read(text) == ""
+  expect read("A was born on 1820-05-03.") == "A was born in 1820"
+}
