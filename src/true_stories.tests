@@ -157,6 +157,10 @@ const guesses = [
   "by my reckoning",
   "as far as I know",
   "it seems",
+  "Gran thinks",
+  "my aunt believes",
+  "going by family legend",
+  "by tradition",
 ]
 
 test "a guess, however wrong, makes no contradiction and no range that misses" (seed: u64) {

@@ -119,6 +119,8 @@ fn Writer.age_words(edit self, years: Int) -> Text {
     1 => "{@number(less)} or {@number(years)}"
     2 => "{@number(less)} to {@number(years)}"
     3 => "{@number(years)} years old"
+    4 if @rng.below(2) == 0 =>
+      @number(less) + @pick(["—{years}", " ({years} on the stone)", " and over"])
     else => @number(years)
   }
 }
@@ -129,6 +131,14 @@ fn Writer.date(edit self, day: Int) -> Text {
     0 => "in {wrong} at Leeds or in {year(day)} at York"
     1 => "in {wrong} ({year(day)} in the register)"
     2 => "on 3 May {year(day)}"
+    3 => {
+      (first, decade) = (year(day) - 3, year(day) / 10 * 10)
+      @pick([
+        "in {first}{@pick(["—", " — ", " to about "])}{year(day)}",
+        "in the {decade - 10}s to {decade}s",
+        "on {year(day)}-{(1 + @rng.below(12)).zero_pad(2)}-{(1 + @rng.below(28)).zero_pad(2)}",
+      ])
+    }
     else => date_words(edit @rng, day)
   }
 }
@@ -143,6 +153,7 @@ fn Writer.detail(edit self) -> Text {
     " in the mill rebuilt in 2100",
     " in a cottage put up in 1600",
     " at a farm of 40 acres",
+    " in a cottage of about 1600",
     ", two miles from Leeds,",
     " in a house close to {tag(@anyone())}",
     " on a ship launched in 1600",
@@ -301,6 +312,28 @@ fn Writer.looking_back(edit self) -> Text? {
   "in the {year(day)} census {who}, aged {stated}, {state}"
 }
 
+// Writes of a number that isn't the age or the year that it begins like.
+fn Writer.false_friend(edit self) -> Text {
+  (a, b) = (@anyone(), @anyone())
+  (life, other) = (copy @lives[a], copy @lives[b])
+  (date, count) = ("in {year(life.died)}", @number(2 + @rng.below(9)))
+  measure = @pick([
+    "{count} years {@pick(["his", "her", "their", "{tag(b)}'s"])} {@pick(["senior", "junior"])}",
+    "{count} {@pick(["days", "years"])} {@pick(["before the mast", "by the sea", "near the front"])}",
+    "one {@pick(["in a million", "with the land", "on the list"])}",
+    "{count} in the queue",
+  ])
+  later = @pick([" and some years later", " and soon after", " and the following years"])
+  match @rng.below(5) {
+    0 => "{date} {tag(a)} was {measure}"
+    1 => "{tag(a)} was {measure} {date}"
+    2 =>
+      "{tag(a)} died a {@pick(["hero", "proud veteran"])} of {@pick(["Naseby", "the war"])} in 1645"
+    3 if life.born < other.born => "{tag(a)} and {tag(b)} were born in {year(life.born)}{later}"
+    else => "{tag(a)} and {tag(b)} died {date}, {tag(b)} in {year(other.died)}"
+  }
+}
+
 fn Writer.sentence(edit self) -> Text {
   @couples.clear()
   var text = ""
@@ -309,11 +342,12 @@ fn Writer.sentence(edit self) -> Text {
       text.add(@pick([", and ", "; ", ", but ", ". ", ", and then ", ", while "]))
     }
 
-    special = match @rng.below(6) {
+    special = match @rng.below(8) {
       0 => @ages()
       1 => @interrupted()
       2 => @with_stranger()
       3 => @looking_back()
+      4 => @false_friend()
       else => none
     }
 
