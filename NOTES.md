@@ -51,7 +51,9 @@
   and "apprenticed", and so not in "A painted B, aged 20".
 - In "A (died 1890, aged 70)", the age is at death. A census age is left unread beside a wedding or a
   birth, and "had been married" doesn't date the wedding by a "when".
-- A list of ages ("twenty and thirty", "20 to 30") is left unread.
+- A list of ages ("twenty and thirty", "20 to 30", "70 and over") is left unread. So is a number that
+  may be no age ("was two years her senior"), a year that may be a thing's ("a cottage of about 1600",
+  "died a hero of Waterloo in 1815"), and several people's "in 1820 and soon after".
 - Rival years for one event ("in 1820 at Leeds or in 1822 at York", "in 1820 (1822 in the census)")
   give a range that has both.
 - A "when" after "and", "but", "then" or a semicolon is about the clause that follows it. "When A was
@@ -106,9 +108,9 @@
   subject is left unread. So is a "who" that could be either, as in "A, son of B, who died".
 - An age, a birth or a pronoun that follows someone with no tag is left unread, as in "A married Mary,
   aged 20". Such a person is known by a name, by "married", or by a list of nouns such as "servant".
-- A line break ends a sentence, unless it follows a comma or a word such as "of", "and" or "that", or
-  the next line begins with a small letter, a digit or "(". So does the period of an abbreviation,
-  unless it's one of a list of common ones, such as "Col." and "Wm."
+- A line break ends a sentence, unless it follows a comma, a word such as "of" or "that", or any word
+  in small letters after a tag, or the next line begins with a small letter, a digit, "(" or "—".
+- The period of an abbreviation ends a sentence, unless it's a common one such as "Col." or "Wm."
 
 **Tags**
 - A tag's number has at most nine digits. A number isn't given out twice in a session.

@@ -27,7 +27,7 @@ every number that they might go with.
 If a sentence has a word of doubt, such as "guess", "estimated", "think" or "more or less", all of
 its years and ages are left unread, and the panel says so. The rest of it is still read. The limit
 is that these words are a fixed list, in [src/guesses.stet](src/guesses.stet). Doubt that's worded
-another way ("in 1820, going by family legend") or put in another sentence isn't noticed, and the
+another way ("in 1820, going by Gran") or put in another sentence isn't noticed, and the
 number is read as exact. A listed word counts even when it's about something else, unless it's in
 a name or a place, or gives an amount ("estimated at £500").
 
@@ -92,8 +92,8 @@ on `Findings.of`, in [src/findings.stet](src/findings.stet).
 - Reading sentences and pronouns. Made-up families are told in true sentences, some of which are put
   together at random from events, dates, ages, asides and joining words. They never get a
   contradiction or a range that misses the truth, even with guesses and words of uncertainty, nor a
-  couple who didn't marry each other. But English has more turns than the grammar knows: "died a hero
-  of Waterloo in 1815" is taken for a death in 1815. So keep an eye on the panel.
+  couple who didn't marry each other. But English has more turns than the grammar knows: "died of
+  wounds from Waterloo in 1815" is taken for a death in 1815. So keep an eye on the panel.
 - That a sentence about several people gives each the years that a sentence of their own would.
 - That a contradiction blames no more sentences than it needs, and the wording of its headline.
 - Kinship phrases, including when one is called a contradiction, the likely years, the doubts and

@@ -110,7 +110,7 @@ fn date_phrase(edit cursor: Cursor, may_be_bare: Bool) -> Date? {
 // Reads the end of "1820 or 1821", "1820-25" or "1720/1".
 fn other_period(edit cursor: Cursor, before: Period) -> Period? {
   cursor.attempt((edit it) => {
-    if not it.accept_any(["or in", "or", "-", "–", "/"]) { return none }
+    if not it.accept_any(["or in", "or", "-", "–", "—", "/"]) { return none }
     digits = it.peek()
     if digits.size > 2 or months.has(it.peek(1)) { return period(edit it) }
 
@@ -149,8 +149,13 @@ fn period(edit cursor: Cursor) -> Period? {
   // In "the 1820 house", the year belongs to the house.
   if has_article and is_whole { return none }
   year = try year_of(word)
+  is_iso = cursor.peek() is "-" | "/"
+    and cursor.peek(2) == cursor.peek()
+    and is_day(cursor.peek(1))
+    and is_day(cursor.peek(3))
+  if is_iso { cursor.at += 4 }
   spill = if is_winter { 1 } else { 0 }
-  Period { first: year - spill, last: year + spill, is_whole }
+  Period { first: year - spill, last: year + spill, is_whole: is_whole and not is_iso }
 }
 
 fn skip_day_and_month(edit cursor: Cursor) {
@@ -182,11 +187,22 @@ fn Period.date(self) -> Date {
 // Whether what follows a number leaves its meaning alone.
 fn ends_number(cursor: Cursor) -> Bool {
   next = cursor.peek()
-  if next is "and" | "to" | "," | "." and cursor.peek(1).to_int() is not none { return false }
+  is_short_decade = cursor.peek(1).size == 3 and cursor.peek(1).ends_with("0s")
+  if next is "and" | "to" | "," | "." | "—"
+      and (cursor.peek(1).to_int() is not none or is_short_decade) {
+    return false
+  }
+
+  if next == "to" and is_at_period(cursor.after(1)) { return false }
   if next is "," | "(" and cursor.peek(1) is "or" | "give" { return false }
   next is "" | "." | "," | ";" | ":" | "!" | "(" | ")" | "—"
     or words_after_number.has(next)
     or census_verbs.has(next)
+}
+
+fn is_at_period(start: Cursor) -> Bool {
+  var cursor = copy start
+  period(edit cursor) is not none
 }
 
 // Reads an age such as "30", "about twenty-five", "30 or 31 years old" or "3 months".
@@ -200,7 +216,8 @@ pub fn read_age(edit cursor: Cursor) -> Age? {
 // In "twenty and thirty" or "twenty to thirty", the first age isn't the whole of it.
 fn is_at_further_age(start: Cursor) -> Bool {
   var cursor = copy start
-  if not cursor.accept_any([", and", "and", "to", ","]) { return false }
+  if not cursor.accept_any([", and", "and", "to", ",", "(", "—"]) { return false }
+  if cursor.peek() is "over" | "more" { return true }
   cursor.skip_any(["aged", "age"])
   cursor.skip_any(["nearly", "almost", "over", "under"])
   cursor.skip_any(about_words)
@@ -244,6 +261,22 @@ pub fn age_phrase(edit cursor: Cursor) -> Age? {
       least: max(units.first else 0, 0) / most_a_year,
       most: units.last.map(last => last / fewest_a_year),
     }
+  })
+}
+
+// Reads the age in "was 30". Without an "old", it takes more to show that the number is an age, and
+// not "two years her senior" or "one in a million".
+pub fn read_bare_age(edit cursor: Cursor) -> Age? {
+  cursor.attempt((edit it) => {
+    age = try read_age(edit it)
+    (last, next) = (it.behind(1), it.peek())
+    is_plain = last is "old" | "age"
+      or it.is_mark()
+      or next is "and" | "but" | "when" | "while" | "according"
+      or is_at_date(it, may_be_bare: false)
+    is_at_occasion = next is "at" | "on" or (next == "in" and it.after(1).is_capitalized())
+    is_count = age.most == 1 or units_in_a_year(last) is not none
+    if is_plain or (is_at_occasion and not is_count) { age } else { none }
   })
 }
 

@@ -9,7 +9,8 @@ const doubts = Phrases.of(
     + "thereabouts, more or less, plus or minus, give or take, ±, + / -, and upwards, at best, "
     + "at the outside, at the soonest, at the oldest, at the youngest, earliest possible, "
     + "latest possible, i assume, i suspect, i imagine, i gather, i expect, i recall, i remember, "
-    + "it appears, they say, some say, memory serves, far as i, far as we, far as is known"
+    + "it appears, they say, some say, memory serves, far as i, far as we, far as is known, "
+    + "guesses, estimates, reckons, thinks, believes, legend, tradition, hearsay, rumour, rumor"
 )
 
 // These have other meanings, so they only count alone between marks, as in "1820 (circa)".

@@ -52,7 +52,8 @@ fn Reader.predicates(edit self, subjects: [Person], opening: Opening, is_same_ti
   has_who = @cursor.tokens[@cursor.at - 1].word == "who"
   if not @predicate(subjects, opening, is_same_time) {
     // "The 1851 census lists A, aged 30" has no verb after the name.
-    if @cursor.accept("as") and (@stated_age() else dates.read_age(edit @cursor)) is some(age) {
+    if @cursor.accept("as")
+        and (@stated_age() else dates.read_bare_age(edit @cursor)) is some(age) {
       @ages.extend(subjects.map(person => (person, age)))
     }
 
@@ -131,7 +132,10 @@ fn Reader.verb_phrase(edit self, subjects: [Person], edit scene: Scene) -> Bool 
   } else if @cursor.accept_any(["died", "d", "passed away"])
       or (has_be and @cursor.accept("killed")) {
     scene.events = subjects.map(person => Event.death(person))
-    _ = @details(subjects, edit scene)
+
+    // In "died a hero of Waterloo in 1815", the year may be the battle's.
+    is_hero = @cursor.peek() is "a" | "an" and (@cursor.peek(2) == "of" or @cursor.peek(3) == "of")
+    if not is_hero { _ = @details(subjects, edit scene) }
   } else if has_be and @cursor.accept_any(burial_verbs) {
     _ = @details(subjects, edit scene)
     @bury(subjects, edit scene)
@@ -142,7 +146,7 @@ fn Reader.verb_phrase(edit self, subjects: [Person], edit scene: Scene) -> Bool 
     return true
   } else if not has_be and @had_relatives(subjects, edit scene) {
     return true
-  } else if has_be and (@stated_age() else dates.read_age(edit @cursor)) is some(age) {
+  } else if has_be and (@stated_age() else dates.read_bare_age(edit @cursor)) is some(age) {
     scene.ages.extend(subjects.map(person => (person, age)))
     scene.is_only_age = true
     _ = @details(subjects, edit scene)
@@ -271,9 +275,18 @@ fn Reader.details(
     before = @mark()
     has_comma = @cursor.accept(",")
     is_bare_allowed = may_be_bare and (has_comma or @cursor.at == start)
-    if not has_date and dates.read_date(edit @cursor, is_bare_allowed) is some(date) {
+
+    // "A cottage of about 1600" has its own year.
+    is_of_thing = @cursor.behind(1) == "of" or (@cursor.behind(1) == "from" and not is_lasting)
+    if not (has_date or is_of_thing)
+        and dates.read_date(edit @cursor, is_bare_allowed) is some(date) {
       // Such a date opens the next clause.
       if @cursor.peek() is "" | "he" | "she" | "they" and has_comma {
+        @rewind(before)
+        return others
+      }
+
+      if subjects.size > 1 and not is_lasting and @is_at_vague_other_year(subjects) {
         @rewind(before)
         return others
       }
@@ -322,6 +335,22 @@ fn read_other_years(edit cursor: Cursor, first: Range, may_be_each: Bool) -> Ran
     part = rest[..rest.find_where(ends_part) else rest.size]
     if part.any(token => token.mention is not none or is_verb(token.word)) { none } else { years }
   })
+}
+
+// In "A and B died in 1850 and soon after" or "in 1850, B in 1860", the first year isn't
+// everyone's.
+fn Reader.is_at_vague_other_year(self, subjects: [Person]) -> Bool {
+  var cursor = copy @cursor
+  skip_place(edit cursor)
+  if not cursor.accept_any([", and", "and", ","]) { return false }
+  if cursor.mention() is some(at) and subjects.has(@mentions[at].person) {
+    return dates.is_at_date(cursor.after(1), may_be_bare: true)
+  }
+
+  rest = cursor.tokens[cursor.at..]
+  part = rest[..rest.find_where(token => token.is_mark() or ends_part(token)) else rest.size]
+  part.any(token => token.word is "later" | "earlier" | "after" | "afterwards" | "following")
+    and not part.any(token => is_verb(token.word))
 }
 
 fn skip_place(edit cursor: Cursor) {

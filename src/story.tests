@@ -707,7 +707,6 @@ test "a number isn't read without the words that change its meaning" {
     "In 1851 A was three days before the mast.",
     "A died aged 70 and over.",
     "A died aged 30 (32 on her stone).",
-    "A was born in 1820—1825.",
     "A was born in 1820 to about 1825.",
     "A and B were born in the 1820s and 30s.",
     "A and B were born in 1820 and two years later.",
@@ -718,5 +717,6 @@ test "a number isn't read without the words that change its meaning" {
     "A was born in 1820, going by family legend.",
   )
   expect read(text) == ""
+  expect read("A was born in 1820—1825.") == "A was born in 1820–1825"
   expect read("A was born on 1820-05-03.") == "A was born in 1820"
 }

@@ -108,12 +108,16 @@ fn is_inside_word(lower: Str, at: Size) -> Bool {
 
 // A line break ends a sentence, as after a heading, unless the sentence plainly goes on.
 fn continues_line(so_far: [Token], next: Char) -> Bool {
-  last = so_far[so_far.size - 1].word
+  last = so_far[so_far.size - 1]
+  is_open = open_words.has(last.word) or short_titles.has(last.word)
 
   // "In the 1851 census" goes on, but "The 1851 census" is a heading.
-  is_in = so_far.last_items(4)[0].word is "in" | "at"
-  is_open = open_words.has(last) or short_titles.has(last) or (last == "census" and is_in)
-  is_open or next is 'a'..='z' | '0'..='9' | '('
+  is_in_census = last.word == "census" and so_far.last_items(4)[0].word is "in" | "at"
+
+  // A line with a tag is seldom a heading, and a note with no period ends in a year or a name.
+  is_small = last.word.get(0) is some('a'..='z') and not last.is_capitalized
+  is_prose = is_small and so_far.any(token => token.mention is not none)
+  is_open or is_in_census or is_prose or next is 'a'..='z' | '0'..='9' | '(' | '—'
 }
 
 // No sentence or heading ends with one of these.

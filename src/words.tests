@@ -30,6 +30,7 @@ test "a line break ends a heading, but not a wrapped sentence" {
   expect sentences("The Hales\n[A #1] was born\nin 1820,\nLeeds.")
     == ["the hales", "@ was born in 1820 , leeds ."]
   expect sentences("The 1851 census\n[A #1] left. In the 1861 census\n[A #1] was 30.").size == 3
+  expect sentences("How they lived\n[A #1] married\n[B #2] in 1850\n[C #3] left.").size == 3
 }
 
 test "apostrophes and hyphens" {
