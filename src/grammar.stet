@@ -341,11 +341,7 @@ fn Reader.skip_word(edit self) {
     @context.current.has_stranger = true
   }
 
-  // The owner in "at B's farm" may be the next "she".
-  if @cursor.mention() is some(at) {
-    @context.current.background.push_unique(@mentions[at].person)
-  }
-
+  if @cursor.mention() is some(at) { @context.add_owner(@mentions[at].person) }
   @cursor.at += 1
 }
 

@@ -25,6 +25,13 @@ pub fn Context.add_pair(edit self, a: Person, b: Person) {
   @current.pairs.push_unique((min(a, b), max(a, b)))
 }
 
+// The owner in "at B's farm" may be the next "she". They only give way in a sentence that's about
+// one person.
+pub fn Context.add_owner(edit self, person: Person) {
+  edit among = if @current.main.size > 1 { @current.main } else { @current.background }
+  among.push_unique(person)
+}
+
 // Moves to the background everyone who came after the first `count` main people.
 pub fn Context.demote_after(edit self, count: Size) {
   @current.background.append(@current.main.split_off(count))

@@ -679,6 +679,7 @@ test "what's said of someone who isn't tagged isn't given to someone who is" {
     "A had a baby, born in 1820.",
     "A had a son, B, in 1819, baptised in 1820.",
     "A worked on B's farm. She was born in 1820.",
+    "[She #3] left, and [he #1] worked on B's farm. She was born in 1820.",
   )
   expect not read(text).contains("20")
 }
