@@ -721,3 +721,8 @@ test "a number isn't read without the words that change its meaning" {
   expect read("A was born in 1820—1825.") == "A was born in 1820–1825"
   expect read("A was born on 1820-05-03.") == "A was born in 1820"
 }
+
+test "the end of an unread date doesn't open the next clause" {
+  date = each("in 1776—1779", "in 1776 — 1779", "on March 3, 1779")
+  expect read("The mill was built {date}, A was 25.") == ""
+}
