@@ -324,7 +324,14 @@ fn Reader.stated_age(edit self) -> Age? { dates.read_stated_age(edit @cursor) }
 
 // Moves past something that's no part of a clause.
 fn Reader.skip(edit self) {
-  if @objects(may_have_commas: false) is none { @skip_word() }
+  var date_end = copy @cursor
+  if dates.read_date(edit date_end, may_be_bare: true) is not none {
+    // The mark in "1776—1779" or "March 3, 1779" is no break.
+    end = date_end.at
+    while @cursor.at < end { @skip_word() }
+  } else if @objects(may_have_commas: false) is none {
+    @skip_word()
+  }
 
   // In "a friend of B, who died", it isn't clear who did.
   @last_object = none
