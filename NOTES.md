@@ -109,7 +109,8 @@
 - An age, a birth or a pronoun that follows someone with no tag is left unread, as in "A married Mary,
   aged 20". Such a person is known by a name, by "married", or by a list of nouns such as "servant".
 - A line break ends a sentence, unless it follows a comma, a word such as "of" or "that", or any word
-  in small letters after a tag, or the next line begins with a small letter, a digit, "(" or "—".
+  in small letters after a tag, or the next line begins with a small letter, a digit, "(" or "—",
+  or it's inside a date.
 - The period of an abbreviation ends a sentence, unless it's a common one such as "Col." or "Wm."
 
 **Tags**

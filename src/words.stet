@@ -68,7 +68,7 @@ pub fn split(text: Str, lower: Str, mentions: [Mention]) -> List<Passage> {
     gap = text[previous_end..at]
     line_breaks = gap.count("\n")
     is_wrapped =
-      line_breaks == 1 and passages.last() is some(begun) and continues_line(begun.tokens, char)
+      line_breaks == 1 and passages.last() is some(begun) and continues_line(begun.tokens, token)
     has_ended = (has_stopped and not gap.is_empty()) or (line_breaks > 0 and not is_wrapped)
     if passages.is_empty() or has_ended {
       passages.push(Passage { start: at, end: at, tokens: [], follows_blank_line: line_breaks > 1 })
@@ -107,7 +107,7 @@ fn is_inside_word(lower: Str, at: Size) -> Bool {
 }
 
 // A line break ends a sentence, as after a heading, unless the sentence plainly goes on.
-fn continues_line(so_far: [Token], next: Char) -> Bool {
+fn continues_line(so_far: [Token], next: Token) -> Bool {
   last = so_far[so_far.size - 1]
   is_open = open_words.has(last.word) or short_titles.has(last.word)
 
@@ -115,9 +115,19 @@ fn continues_line(so_far: [Token], next: Char) -> Bool {
   is_in_census = last.word == "census" and so_far.last_items(4)[0].word is "in" | "at"
 
   // A line with a tag is seldom a heading, and a note with no period ends in a year or a name.
-  is_small = last.word.get(0) is some('a'..='z') and not last.is_capitalized
-  is_prose = is_small and so_far.any(token => token.mention is not none)
-  is_open or is_in_census or is_prose or next is 'a'..='z' | '0'..='9' | '(' | '—'
+  is_prose = is_small(last) and so_far.any(token => token.mention is not none)
+  is_in_date = last.word.to_int() is some(1..=31) and months.has(next.word)
+  is_open
+    or is_in_census
+    or is_prose
+    or is_in_date
+    or is_small(next)
+    or next.word.get(0) is some('0'..='9')
+    or next.word is "(" | "—"
+}
+
+fn is_small(token: Token) -> Bool {
+  token.word.get(0) is some('a'..='z') and not token.is_capitalized
 }
 
 // No sentence or heading ends with one of these.

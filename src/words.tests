@@ -33,6 +33,10 @@ test "a line break ends a heading, but not a wrapped sentence" {
   expect sentences("How they lived\n[A #1] married\n[B #2] in 1850\n[C #3] left.").size == 3
 }
 
+test "a line may be wrapped inside a date" {
+  expect sentences("It was on 3\nMay 1820\n— 1821.").size == 1
+}
+
 test "apostrophes and hyphens" {
   expect sentences("[A #1]’s half-brother Zoë wasn't 'sure', 1820-21")
     == ["@ 's half brother zoë wasn 't ' sure ' , 1820 - 21"]
