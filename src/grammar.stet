@@ -152,10 +152,9 @@ fn Reader.clauses(edit self) {
       @scene.is_one_moment = true
     }
 
-    is_opening = is_when or prepositions.has(@cursor.peek())
+    start = @cursor.at
     is_read = not (follows_fragment and link is :pause and @skip_rest_of_list())
       and @clause(link is :trailing_when or (follows_leading_when and link is :pause), is_inner)
-    follows_fragment = not is_read and not is_opening
     follows_leading_when = link is :leading_when
     @scene.is_leading_when = follows_leading_when
     if not is_read {
@@ -168,10 +167,18 @@ fn Reader.clauses(edit self) {
     }
 
     if not (is_read and @cursor.peek() is "and" | "who") { @skip_to_break() }
+    follows_fragment = not is_read and not is_opening_phrase(@cursor.tokens[start..@cursor.at])
     if is_one_death and follows_leading_when { @scene.is_one_moment = true }
   }
 
   @close_scene()
+}
+
+// This is true of "After the death of A" and "According to A".
+fn is_opening_phrase(tokens: [Token]) -> Bool {
+  tokens.first() is some(first)
+    and prepositions.has(first.word)
+    and not tokens.any(token => is_verb(token.word))
 }
 
 // After unread words, the names in "The mother of A, B and C died" may go on with their list.

@@ -649,6 +649,11 @@ test "a list of relatives ends before the next clause or phrase" {
   expect not read("Tom had a daughter, A, and B died in 1850.").contains("A died")
 }
 
+test "a list of subjects may follow an opening that ends in a name" {
+  opening = each("According to C", "After the death of C")
+  expect read("{opening}, A and B died in 1850.") == "A died in 1850; B died in 1850"
+}
+
 test "many lists of relatives in a row don't take for ever to read" {
   lists = List.filled_by(40, at => "[his #1] sons [Tom #{at + 2}]")
   expect Story.read("[Ned #1] left the farm to {lists.join(", ")}.").sentences.size == 1

@@ -504,7 +504,14 @@ test "whoever begins the next clause or phrase isn't one more relative" {
 }
 
 test "the last names of an unread phrase aren't the subjects of the next verb" {
-  phrase = each("The mother of", "A friend of", "Tom had a daughter,", "The man who taught")
+  phrase = each(
+    "The mother of",
+    "A friend of",
+    "Tom had a daughter,",
+    "In 1840 Tom had a daughter,",
+    "H left when Tom had a daughter,",
+    "The man who taught",
+  )
   names = each("A, B and C", "A, B, C and D", "A, B, and C")
   facts = Findings.of(tagged("{phrase} {names} died in 1850.")).story.clues()
   expect not facts.any(clue => clue.fact is :dated(..))
