@@ -351,10 +351,11 @@ fn Reader.skip_word(edit self) {
     word is "he" | "she" | "they" or (word is "his" | "her" | "their" and @names_relative())
   if is_unclear { @remarks.push(:unclear_pronoun(word)) }
   if dates.year_of(word) is not none or kinship.is_kin_word(word) { @remarks.push(:unused(word)) }
-  if is_unclear or kinship.is_kin_word(word) or @is_at_untagged_name() or is_at_stranger(@cursor) {
+  if is_unclear or kinship.is_kin_word(word) or @is_at_untagged_name() {
     @context.current.has_stranger = true
   }
 
+  if is_at_stranger(@cursor) { @context.current.has_bystander = true }
   if @cursor.mention() is some(at) { @context.add_owner(@mentions[at].person) }
   @cursor.at += 1
 }

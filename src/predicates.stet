@@ -342,14 +342,16 @@ fn read_other_years(edit cursor: Cursor, first: Range, may_be_each: Bool) -> Ran
 fn Reader.is_at_vague_other_year(self, subjects: [Person]) -> Bool {
   var cursor = copy @cursor
   skip_place(edit cursor)
-  if not cursor.accept_any([", and", "and", ","]) { return false }
+  has_and = cursor.accept_any([", and", "and"])
+  if not has_and and not cursor.accept(",") { return false }
   if cursor.mention() is some(at) and subjects.has(@mentions[at].person) {
     return dates.is_at_date(cursor.after(1), may_be_bare: true)
   }
 
   rest = cursor.tokens[cursor.at..]
   part = rest[..rest.find_where(token => token.is_mark() or ends_part(token)) else rest.size]
-  part.any(token => token.word is "later" | "earlier" | "after" | "afterwards" | "following")
+  has_and
+    and part.any(token => token.word is "later" | "earlier" | "after" | "afterwards" | "following")
     and not part.any(token => is_verb(token.word))
 }
 

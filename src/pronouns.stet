@@ -10,6 +10,8 @@ pub data Mentioned {
   pairs: List<(Person, Person)> = [],
   // Whether it also seems to speak of someone who has no tag.
   has_stranger: Bool = false,
+  // Whether it has a noun such as "the vicar", who may be "he" or "she", or one of "they".
+  has_bystander: Bool = false,
   // Whether it lists more than two people, who might be "they".
   has_group: Bool = false,
 }
@@ -41,7 +43,7 @@ pub fn Context.demote_after(edit self, count: Size) {
 // Returns who "he" or "she" is. It can't be one of `others`, as in "A was her son".
 pub fn Context.one(self, sex: Sex, others: [Person], sex_of: fn(Person) -> Sex?) -> Person? {
   for mentioned in [@current, @previous] {
-    if mentioned.has_stranger { return none }
+    if mentioned.has_stranger or mentioned.has_bystander { return none }
     main = mentioned.main.filter(it => not others.has(it) and (sex_of(it) else sex) == sex)
     background = mentioned.background.filter(it => {
       not others.has(it) and not main.has(it) and (sex_of(it) else sex) == sex
@@ -67,7 +69,9 @@ pub fn Context.may_mean_another(
 ) -> Bool {
   [@current, @previous].any(mentioned => {
     others = (mentioned.main + mentioned.background).filter(it => it != person)
-    mentioned.has_stranger or others.any(it => (sex_of(it) else sex) == sex)
+    mentioned.has_stranger
+      or mentioned.has_bystander
+      or others.any(it => (sex_of(it) else sex) == sex)
   })
 }
 
@@ -76,7 +80,7 @@ pub fn Context.two(self, others: [Person]) -> (Person, Person)? {
   for mentioned in [@current, @previous] {
     if mentioned.has_stranger or mentioned.has_group { return none }
     match mentioned.pairs.filter(((a, b)) => not others.has(a) and not others.has(b))[..] {
-      [] => {}
+      [] if not mentioned.has_bystander => {}
       [only] => return only
       else => return none
     }

@@ -731,3 +731,11 @@ test "the end of an unread date doesn't open the next clause" {
   date = each("in 1776—1779", "in 1776 — 1779", "on March 3, 1779")
   expect read("The mill was built {date}, A was 25.") == ""
 }
+
+test "ordinary detail leaves two people their year, and their they" {
+  detail = each(", after a long illness", ", a year later", ", following their uncle")
+  expect read("A and B died in 1850{detail}.") == "A died in 1850; B died in 1850"
+  expect read("A and B were married by the vicar. They had a son, C.")
+    .ends_with("C was the son of B")
+  expect read("A married B. D married a local girl and they had a son, C.") == "A married B"
+}
