@@ -217,7 +217,7 @@ pub fn read_age(edit cursor: Cursor) -> Age? {
 fn is_at_further_age(start: Cursor) -> Bool {
   var cursor = copy start
   if not cursor.accept_any([", and", "and", "to", ",", "(", "—"]) { return false }
-  if cursor.peek() is "over" | "more" { return true }
+  if cursor.behind(1) == "and" and cursor.peek() is "over" | "more" { return true }
   cursor.skip_any(["aged", "age"])
   cursor.skip_any(["nearly", "almost", "over", "under"])
   cursor.skip_any(about_words)

@@ -140,10 +140,8 @@ fn Reader.clauses(edit self) {
     if @who_clause() { continue }
     link_start = @cursor.at
     link = @link()
-    is_inner = link_start > 0
-      and @cursor.tokens[link_start..@cursor.at].any(
-        token => token.word is "when" | "while" | "where"
-      )
+    joiners = @cursor.tokens[link_start..@cursor.at]
+    is_inner = link_start > 0 and joiners.any(token => token.word is "when" | "while" | "where")
     is_when = link is :leading_when | :trailing_when
 
     // Such a clause isn't read, but it makes one moment of the ages before it or after it.
@@ -331,10 +329,8 @@ fn Reader.stated_age(edit self) -> Age? { dates.read_stated_age(edit @cursor) }
 
 // Moves past something that's no part of a clause.
 fn Reader.skip(edit self) {
-  var date_end = copy @cursor
-  if dates.read_date(edit date_end, may_be_bare: true) is not none {
+  if end_of_date(@cursor) is some(end) {
     // The mark in "1776—1779" or "March 3, 1779" is no break.
-    end = date_end.at
     while @cursor.at < end { @skip_word() }
   } else if @objects(may_have_commas: false) is none {
     @skip_word()
@@ -343,6 +339,13 @@ fn Reader.skip(edit self) {
   // In "a friend of B, who died", it isn't clear who did.
   @last_object = none
   @drop_ages()
+}
+
+fn end_of_date(start: Cursor) -> Size? {
+  if not (dates.is_number(start.peek()) or months.has(start.peek())) { return none }
+  var cursor = copy start
+  _ = try dates.read_date(edit cursor, may_be_bare: true)
+  cursor.at
 }
 
 fn Reader.skip_word(edit self) {

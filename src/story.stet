@@ -40,12 +40,7 @@ pub fn Story.read(text: Str) -> Story {
     }
 
     (found, remarks) = reader.read(passage)
-    var antecedents = Map<Person, Size>()
-    for remark in remarks {
-      :pronoun(_, person) = remark else continue
-      if latest_tags[person] != at { antecedents[person] = latest_tags[person] }
-    }
-
+    antecedents = find_antecedents(remarks, latest_tags, at)
     sentences.push(Sentence {
       start: passage.start,
       end: passage.end,
@@ -57,6 +52,21 @@ pub fn Story.read(text: Str) -> Story {
 
   (occasions, sexes) = (copy reader.occasions, copy reader.sexes)
   Story { text, cast, sentences, occasions, sexes }
+}
+
+// Everyone whom a pronoun means has been tagged, in this sentence or an earlier one.
+fn find_antecedents(
+  remarks: [Remark],
+  latest_tags: Map<Person, Size>,
+  sentence: Size,
+) -> Map<Person, Size> {
+  var antecedents = Map<Person, Size>()
+  for remark in remarks {
+    :pronoun(_, person) = remark else continue
+    if latest_tags[person] != sentence { antecedents[person] = latest_tags[person] }
+  }
+
+  antecedents
 }
 
 // Whether a clue's first sentence states it, and any others say who that one's pronouns are.

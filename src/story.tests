@@ -524,7 +524,11 @@ test "a list of ages isn't read as its first, in words or in digits" {
 
 test "an age is still read before a number that isn't another" {
   expect read("A married B, in Leeds, aged twenty and thirty.") == "A married B"
-  text = each("A died aged 70, two years after B.", "A died aged seventy and two sons mourned.")
+  text = each(
+    "A died aged 70, two years after B.",
+    "A died aged 70, over a year after B.",
+    "A died aged seventy and two sons mourned.",
+  )
   expect read(text) == "A was 70 at the death of A"
 }
 
