@@ -6,7 +6,14 @@
 - If one parent is male, should the other count as a mother? For now nobody's sex is worked out from
   the other parent's, so her death in the year before the birth passes until a word calls her female.
 - Is "In 1851 A was married to B" the wedding, or only that they were married by then? For now it's
-  the wedding, unless the date is a census. So too "In 1851 A had a son, B" is B's birth.
+  the wedding, unless the date is a census. So too "In 1851 A had a son, B" is B's birth, and
+  "A was married to B during the 1850s" puts the wedding in that decade.
+- Are the years in "A (1820–1830) was the vicar" a life or a term of office? For now, years in
+  brackets straight after a name are always a life.
+- Should a kinship phrase be checked against the years, and against other phrases? For now only the
+  tree checks it, so brothers born 200 years apart raise no doubt until their parents are given.
+- Is a "second great-grandson" the second to be born, or a great-great-grandson? For now he's a
+  great-grandson.
 
 ## Rules that must always hold
 1. Two people are never merged because their names match. Only the number in a tag says who it is.

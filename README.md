@@ -62,8 +62,9 @@ on `Findings.of`, in [src/findings.stet](src/findings.stet).
 
 **Proved**
 - Two tags are one person exactly when they have the same number, whatever their names. Typing a
-  name in the picker never selects someone who is already in the story, and the number for someone
-  new is one that nobody has.
+  name in the picker never selects someone who is already in the story, and the number that's drawn
+  for someone new is one that nobody has. Finding the tags in the text, and writing that number into
+  a new one, are only tested.
 - The range for a birth or a death includes every year that the statements allow. A statement is
   left out only if it's in a listed contradiction, and a parent counts as a mother only if one of the
   other statements calls her female.
@@ -90,10 +91,11 @@ on `Findings.of`, in [src/findings.stet](src/findings.stet).
 
 **Only tested**
 - Reading sentences and pronouns. Made-up families are told in true sentences, some of which are put
-  together at random from events, dates, ages, asides and joining words. They never get a
-  contradiction or a range that misses the truth, even with guesses and words of uncertainty, nor a
-  couple who didn't marry each other. But English has more turns than the grammar knows: "died of
-  wounds from Waterloo in 1815" is taken for a death in 1815. So keep an eye on the panel.
+  together at random from events, dates, ages, asides, untagged people and joining words, and wrapped
+  at any space. They never get a contradiction or a range that misses the truth, even with guesses
+  and words of uncertainty, nor a couple who didn't marry each other. But English has more turns than
+  the grammar knows: "died of wounds from Waterloo in 1815" is taken for a death in 1815, and
+  "employed a cobbler, aged 60" for the employer's age. So keep an eye on the panel.
 - That a sentence about several people gives each the years that a sentence of their own would.
 - That a contradiction blames no more sentences than it needs, and the wording of its headline.
 - Kinship phrases, including when one is called a contradiction, the likely years, the doubts and
