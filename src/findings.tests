@@ -353,3 +353,17 @@ test "an age isn't moved to another event of its sentence" {
   )
   expect problems("A was born in 1820. {sentence}") == []
 }
+
+test "the age of someone who is employed, lodged with or served isn't the subject's" {
+  employer = "In 1851 A, aged 31, employed a cobbler, aged 60."
+  expect problems(employer) == [] and born(employer, 1) == "1819–1820"
+  expect born("In 1851 A lodged with an old carter, aged 60.", 1) == "unknown"
+  link = each("of", "to")
+  expect problems("In 1851 A was a servant {link} Tom Webb, aged 60. A was born in 1830.") == []
+}
+
+test "an age after the subject's own job, an illness or a place is still theirs" {
+  deed =
+    each("was a cobbler", "was a weaver of Otley", "died of a fever", "emigrated to New Zealand")
+  expect born("In 1851 A {deed}, aged 60.", 1) == "1790–1791"
+}
