@@ -286,6 +286,60 @@ fn Writer.with_stranger(edit self) -> Text {
   }
 }
 
+// Makes up a noun, so that no list in the program can have it.
+fn Writer.noun(edit self) -> Text {
+  @pick(["cob", "fell", "wain", "hig", "cord"]) + @pick(["ler", "monger", "wright", "ist", "ard"])
+}
+
+// Returns a deed that ends in someone who has no tag.
+fn Writer.deed_with_another(edit self) -> Text {
+  noun = @noun()
+  if @rng.below(4) == 0 {
+    name = @pick(["Tom Webb", "Alfred King", "Mary Ann de Lacy", "old Tom Webb", "T. Webb of York"])
+    return "was {@pick(["a", "a young", "then a"])} {noun} {@pick(["of", "to"])} {name}"
+  }
+
+  verb = @pick([
+    "employed",
+    "hired",
+    "met",
+    "kept",
+    "took on",
+    "took in",
+    "brought up",
+    "was given",
+    "lodged with",
+    "was living with",
+    "emigrated to York with",
+    "was a {@noun()} with",
+  ])
+  "{verb} {@pick(["a", "an old", "a Leeds", "a day", "a {@noun()}'s"])} {noun}"
+    + @pick(["", "", " of Leeds", " from York", " of the parish", ", Tom Webb"])
+}
+
+// Returns a deed that ends in words about the subject, or about a place or a time.
+fn Writer.deed_alone(edit self) -> Text {
+  verb = @pick([
+    "was", "became", "remained", "died", "was made", "was appointed", "worked as", "returned",
+    "died of", "lived in", "sailed aboard", "was apprenticed to",
+  ])
+  @pick([
+    "{verb} {@pick(["a", "an old"])} {@noun()}",
+    "was a {@noun()} {@pick(["of Otley", "of Otley, Yorkshire", "in New York", "at Mill Farm"])}",
+    "{@pick(["emigrated", "took a ship", "sailed as a {@noun()}"])} to New Zealand",
+    "emigrated {@pick(["a year later", "a few weeks earlier", "a second time"])}",
+  ])
+}
+
+// Writes of what someone did with another person, and then gives that person's age.
+fn Writer.with_anothers_age(edit self) -> Text {
+  person = @anyone()
+  life = copy @lives[person]
+  day = life.born + @rng.below(life.died - life.born + 1)
+  who = tag(person) + @pick(["", ", aged {age(life, day)},"])
+  "{@date(day)} {who} {@deed_with_another()}{@pick([", aged", " aged", ", age"])} 200"
+}
+
 // Writes of someone's age, and of what had happened some time before.
 fn Writer.looking_back(edit self) -> Text? {
   person = @anyone()
@@ -342,12 +396,13 @@ fn Writer.sentence(edit self) -> Text {
       text.add(@pick([", and ", "; ", ", but ", ". ", ", and then ", ", while "]))
     }
 
-    special = match @rng.below(8) {
+    special = match @rng.below(9) {
       0 => @ages()
       1 => @interrupted()
       2 => @with_stranger()
       3 => @looking_back()
       4 => @false_friend()
+      5 => @with_anothers_age()
       else => none
     }
 
@@ -414,6 +469,20 @@ test "most such sentences give a year, so that reading nothing wouldn't pass" {
 
   // The rest have no date, or one in a wording that's left unread.
   expect dated >= 140
+}
+
+// Returns the first person's possible years of birth and of death.
+fn first_life(text: Str) -> Text {
+  found = Findings.of(tagged(text))
+  "{found.years(:birth(0)).describe()}, {found.years(:death(0)).describe()}"
+}
+
+test "an age is the subject's unless it follows someone else, whatever the noun" (seed: u64) {
+  var writer = Writer.new(seed)
+  (alone, with_another) = (writer.deed_alone(), writer.deed_with_another())
+  expect first_life("In 1851 A {alone}, aged 60.").starts_with("1790–1791")
+  expect first_life("In 1851 A, aged 31, {with_another}, aged 60.").starts_with("1819–1820")
+  expect first_life("In 1851 A {with_another}, at the age of 60.").starts_with("1790–1791")
 }
 
 // Says what isn't so of the person who is tagged, in words that make that plain.
