@@ -115,6 +115,10 @@
   subject is left unread. So is a "who" that could be either, as in "A, son of B, who died".
 - An age, a birth or a pronoun that follows someone with no tag is left unread, as in "A married Mary,
   aged 20". Such a person is known by a name, by "married", or by a list of nouns such as "servant".
+- The phrase with "a" or "an" that leaves "aged" unread goes on through "of", "from" and a name after
+  a comma. A year or any other preposition ends it, so "opened a shop in 1851, aged 60" is read. A
+  time is no object ("emigrated a year later"), and what follows a passive describes the subject
+  ("was made a freeman"), unless the verb is one of giving.
 - A line break ends a sentence, unless it follows a comma, a word such as "of" or "that", or any word
   in small letters after a tag, or the next line begins with a small letter, a digit, "(" or "—",
   or it's inside a date.

@@ -31,6 +31,14 @@ another way ("in 1820, going by Gran") or put in another sentence isn't noticed,
 number is read as exact. A listed word counts even when it's about something else, unless it's in
 a name or a place, or gives an amount ("estimated at £500").
 
+"Aged 60" is left unread straight after a phrase with "a" or "an" that's a verb's object or follows
+"with", as in "employed a cobbler of Leeds" and "lodged with an old carter", unless it describes the
+subject ("became a cobbler"). That loses "opened a shop, aged 60" too, but never "at the age of 60".
+It's also left unread after a name of two or more words in "was a servant of (or to) Tom Webb", even
+if that's a place ("of New York"). The limit is that other wordings may still give the subject
+someone else's age: "employed the cobbler", "worked for a cobbler", "employed a cobbler at Otley",
+"was a servant of Webb" and "worked as a servant to Tom Webb". Tag that person to be sure.
+
 "A and B married" means each other, unless the same sentence shows otherwise, as with "both
 married", "married sisters" or "A and his sister B". The panel then says so. To be sure of a couple,
 write "A married B".
@@ -94,8 +102,7 @@ on `Findings.of`, in [src/findings.stet](src/findings.stet).
   together at random from events, dates, ages, asides, untagged people and joining words, and wrapped
   at any space. They never get a contradiction or a range that misses the truth, even with guesses
   and words of uncertainty, nor a couple who didn't marry each other. But English has more turns than
-  the grammar knows: "died of wounds from Waterloo in 1815" is taken for a death in 1815, and
-  "employed a cobbler, aged 60" for the employer's age. So keep an eye on the panel.
+  the grammar knows, as the limits above show. So keep an eye on the panel.
 - That a sentence about several people gives each the years that a sentence of their own would.
 - That a contradiction blames no more sentences than it needs, and the wording of its headline.
 - Kinship phrases, including when one is called a contradiction, the likely years, the doubts and

@@ -237,8 +237,10 @@ fn Reader.description(edit self) -> Bool {
 
 fn Reader.aside(edit self, person: Person) -> Bool {
   // "At the age of" speaks of the subject, even after another name.
+  start = copy @cursor
   if @cursor.peek() != "at" and @stated_age() is some(age) {
-    @ages.push((person, age))
+    // The age in "A, a lodger with a carter, aged 60," may be the carter's.
+    if follows_object(start, :description) { @drop_age(age) } else { @ages.push((person, age)) }
     return true
   }
 

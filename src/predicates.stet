@@ -151,7 +151,7 @@ fn Reader.verb_phrase(edit self, subjects: [Person], edit scene: Scene) -> Bool 
     scene.is_only_age = true
     _ = @details(subjects, edit scene)
   } else if has_be and @cursor.peek() is "a" | "an" {
-    _ = @details(subjects, edit scene, may_be_bare: false)
+    _ = @details(subjects, edit scene, may_be_bare: false, complement: :job)
   } else if @is_at_other_verb() {
     @other_verb(subjects, edit scene, is_passive: has_be)
   } else {
@@ -172,13 +172,20 @@ fn Reader.other_verb(edit self, subjects: [Person], edit scene: Scene, is_passiv
   is_baptism = verb is "baptised" | "baptized" | "christened"
   is_lasting = lasting_verbs.has(verb)
   is_in_memory = verbs_of_memory.has(verb)
+  complement = complement_of(verb, is_passive)
   is_done_to_the_living = verbs_done_to_the_living.has(verb)
   @cursor.at += 1
   has_company = (@cursor.mention(1) is not none or kinship.is_kin_word(@cursor.peek(2)))
     and @cursor.accept("with")
 
   objects = @objects(may_have_commas: false) else []
-  others = @details(subjects, edit scene, may_be_bare: is_baptism, is_lasting: is_lasting)
+  others = @details(
+    subjects,
+    edit scene,
+    may_be_bare: is_baptism,
+    is_lasting: is_lasting,
+    complement: complement,
+  )
 
   // "Buried in 1851" needs no "was" to be done to the subject.
   if is_in_memory and (is_passive or objects.is_empty()) { scene.may_be_dead += subjects }
@@ -226,7 +233,7 @@ fn Reader.wedding(edit self, subjects: [Person], edit scene: Scene) -> Bool {
     if is_alone and @pronoun(subjects) is some(spouse) { couple += spouse }
   }
 
-  couple += @details(subjects, edit scene)
+  couple += @details(subjects, edit scene, complement: :object)
   match couple {
     [_] => (scene.present, scene.is_one_moment) = (couple, true)
     [a, b] => {
@@ -259,6 +266,7 @@ fn Reader.details(
   edit scene: Scene,
   may_be_bare: Bool = true,
   is_lasting: Bool = false,
+  complement: Complement = :description,
 ) -> List<Person> {
   start = @cursor.at
   var others = List<Person>(), has_date = false
@@ -275,6 +283,8 @@ fn Reader.details(
     before = @mark()
     has_comma = @cursor.accept(",")
     is_bare_allowed = may_be_bare and (has_comma or @cursor.at == start)
+
+    is_anothers_age = is_at_anothers_age(@cursor, complement, start)
 
     // "A cottage of about 1600" has its own year.
     is_of_thing = @cursor.behind(1) == "of" or (@cursor.behind(1) == "from" and not is_lasting)
@@ -296,7 +306,7 @@ fn Reader.details(
     } else if subjects is [person]
         and not @follows_noun(person, start)
         and @stated_age() is some(age) {
-      scene.ages.push((person, age))
+      if is_anothers_age { @drop_age(age) } else { scene.ages.push((person, age)) }
     } else if others.is_empty() and @people_after_to(start) is some(found) {
       others = found
     } else if @is_at_filler(has_comma) and not @is_at_relative() {

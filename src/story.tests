@@ -743,3 +743,12 @@ test "ordinary detail leaves two people their year, and their they" {
     .ends_with("C was the son of B")
   expect read("A married B. D married a local girl and they had a son, C.") == "A married B"
 }
+
+test "an age that's left unread after an object is pointed out, and the rest is still read" {
+  text = "A bought a farm, aged 60, in 1851 and died in 1860."
+  expect read(text) == "the event was in 1851; A was alive at the event; A died in 1860"
+  expect remarks(text) == [:unused("the age 60")]
+  expect read("A, a lodger with a carter, aged 60, died in 1860.") == "A died in 1860"
+  expect not read("A married in 1851 a cobbler, aged 60.").contains("60")
+  expect read("A opened a shop in 1851, aged 60.").contains("A was 60")
+}
