@@ -367,3 +367,15 @@ test "an age after the subject's own job, an illness or a place is still theirs"
     each("was a cobbler", "was a weaver of Otley", "died of a fever", "emigrated to New Zealand")
   expect born("In 1851 A {deed}, aged 60.", 1) == "1790–1791"
 }
+
+test "the year of a battle isn't that of a death from its wounds" {
+  story = "A died of wounds from Waterloo in 1815. A married B in 1816."
+  expect problems(story) == [] and died(story) == "1816 or later"
+  expect died("A died of cholera at Leeds in 1849.") == "1849"
+}
+
+test "a place doesn't hide that the year may be another" {
+  other = each("a year later", "soon after", "the year before", "the following spring")
+  expect born("A was born in 1820 at Leeds or {other}.", 1) == "unknown"
+  expect born("A was born in 1820 at Leeds or York.", 1) == "1820"
+}
