@@ -143,6 +143,26 @@ fn Writer.date(edit self, day: Int) -> Text {
   }
 }
 
+// Gives the year before or after the true one, then a place, and only then the true time.
+fn Writer.year_beside(edit self, truth: Int) -> Text {
+  place = @pick(["at Leeds", "in New York", "at the mill", "near Otley, Yorkshire", "at sea"])
+  link = @pick([" or", " or", ", or", " or at York"])
+  if @rng.below(2) == 0 {
+    earlier = @pick(["the year before", "a year earlier", "shortly before", "the previous winter"])
+    return "in {truth + 1} {place}{link} {earlier}"
+  }
+
+  later = @pick([
+    "a year later",
+    "soon after",
+    "the following spring",
+    "later",
+    "early the next year",
+    "a few months afterwards",
+  ])
+  "in {truth - 1} {place}{link} {later}"
+}
+
 // These have years and people that are nothing to do with the event.
 fn Writer.detail(edit self) -> Text {
   if @rng.below(2) == 0 { return "" }
@@ -366,6 +386,30 @@ fn Writer.looking_back(edit self) -> Text? {
   "in the {year(day)} census {who}, aged {stated}, {state}"
 }
 
+// Writes of an event whose year is only the first of two choices.
+fn Writer.second_thought(edit self) -> Text {
+  person = @anyone()
+  (life, event) = (copy @lives[person], @any_happening(person))
+  (who, date) = (tag(person), @year_beside(year(event.day)))
+  match @rng.below(4) {
+    0 => "{who} (born {@year_beside(year(life.born))}) {event.words} {@date(event.day)}"
+    1 if event.age is some(years) => "{who}, aged {years}, {event.words} {date}"
+    else => "{who} {event.words} {date}"
+  }
+}
+
+// Writes of a death, and of the earlier year in which its cause began.
+fn Writer.lingering_death(edit self) -> Text {
+  person = @anyone()
+  life = copy @lives[person]
+  died = @pick(["died", "passed away", "died at Leeds", "died aged {age(life, life.died)}"])
+  by = @pick(["of", "of", "from", "as a result of", "from the effects of"])
+  cause = @pick(["wounds", "a fever", "his old injuries", "{@noun()}'s lung", "a kick"])
+  source = @pick(["Waterloo", "the war", "a {@noun()}", "the siege of Delhi", "a fall at the mill"])
+  began = year(life.died) - 1 - @rng.below(20)
+  "{tag(person)} {died} {by} {cause} from {source}{@pick([" in", ",", " before"])} {began}"
+}
+
 // Writes of a number that isn't the age or the year that it begins like.
 fn Writer.false_friend(edit self) -> Text {
   (a, b) = (@anyone(), @anyone())
@@ -396,13 +440,15 @@ fn Writer.sentence(edit self) -> Text {
       text.add(@pick([", and ", "; ", ", but ", ". ", ", and then ", ", while "]))
     }
 
-    special = match @rng.below(9) {
+    special = match @rng.below(12) {
       0 => @ages()
       1 => @interrupted()
       2 => @with_stranger()
       3 => @looking_back()
       4 => @false_friend()
       5 => @with_anothers_age()
+      6 => @lingering_death()
+      7 => @second_thought()
       else => none
     }
 
