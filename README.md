@@ -39,6 +39,15 @@ if that's a place ("of New York"). The limit is that other wordings may still gi
 someone else's age: "employed the cobbler", "worked for a cobbler", "employed a cobbler at Otley",
 "was a servant of Webb" and "worked as a servant to Tom Webb". Tag that person to be sure.
 
+A year is left unread if it follows a cause of death and then "from", as in "died of wounds from
+Waterloo in 1815". That loses "died of a fall from a horse in 1850" too, so put the year first. The
+limit is that it takes a "from": "died of wounds at Waterloo in 1815" is a death in 1815.
+
+A year is also left unread if "or" goes on to another time, with or without a place between them, as
+in "in 1820 at Leeds or a year later". The limit is that the time is known by words such as "later",
+"soon after", "the year before" and "the following spring". "In 1820 at Leeds or during the war" is
+read as 1820, as "at Leeds or York" is.
+
 "A and B married" means each other, unless the same sentence shows otherwise, as with "both
 married", "married sisters" or "A and his sister B". The panel then says so. To be sure of a couple,
 write "A married B".

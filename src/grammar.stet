@@ -4,7 +4,7 @@
 //
 // A sentence is a row of clauses. A clause has an optional opening ("In 1845,"), its subjects, and
 // one or more predicates, each with details such as a date and an age.
-part burials, couples, noun_phrases, predicates, qualifiers, relations, strangers
+part burials, couples, noun_phrases, other_years, predicates, qualifiers, relations, strangers
 
 import ./dates { Age, Date }
 import ./facts { Event, Fact }
@@ -244,7 +244,7 @@ fn Reader.clause(edit self, is_same_time: Bool, is_inner: Bool) -> Bool {
 
     // In "In 1845 A, who was born in Leeds, married B", the opening isn't about the birth.
     has_who = @accept_who(subjects)
-    if has_who and opening.date is some(date) { @remarks.push(:unused(date.years.describe())) }
+    if has_who and opening.date is some(date) { @drop_date(date) }
     if @predicates(
       subjects,
       if has_who { Opening {} } else { opening },
@@ -385,6 +385,8 @@ fn Reader.drop_ages(edit self) {
 
 fn Reader.drop_age(edit self, age: Age) { @remarks.push(:unused("the age {age.describe()}")) }
 
+fn Reader.drop_date(edit self, date: Date) { @remarks.push(:unused(date.years.describe())) }
+
 fn Reader.add_scene(edit self, take scene: Scene, is_same_time: Bool) {
   // In "When A was 20, B had died", B may have died long before.
   is_past =
@@ -449,7 +451,7 @@ fn Scene.only_about(self, chosen: [Person]) -> Scene {
 fn Reader.state_scene(edit self, scene: Scene, is_own_occasion: Bool) {
   for date in scene.dates {
     if scene.events.is_empty() or (date.is_census and not is_own_occasion) {
-      @remarks.push(:unused(date.years.describe()))
+      @drop_date(date)
     } else {
       for event in scene.events { @state(:dated(event, date.years)) }
     }

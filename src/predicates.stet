@@ -269,11 +269,11 @@ fn Reader.details(
   complement: Complement = :description,
 ) -> List<Person> {
   start = @cursor.at
-  var others = List<Person>(), has_date = false
+  is_death = scene.events.first() is some(:death(_))
+  var others = List<Person>(), dated: Date? = none, is_of_cause = false
   loop {
     // Several years may be one for each, though those who "lived" somewhere did so in all of them.
-    if has_date {
-      edit date = scene.dates[scene.dates.size - 1]
+    if edit dated is some(date) {
       may_be_each = subjects.size > 1 and not is_lasting
       if read_other_years(edit @cursor, date.years, may_be_each) is some(years) {
         date.years = years
@@ -283,26 +283,22 @@ fn Reader.details(
     before = @mark()
     has_comma = @cursor.accept(",")
     is_bare_allowed = may_be_bare and (has_comma or @cursor.at == start)
-
     is_anothers_age = is_at_anothers_age(@cursor, complement, start)
 
     // "A cottage of about 1600" has its own year.
     is_of_thing = @cursor.behind(1) == "of" or (@cursor.behind(1) == "from" and not is_lasting)
-    if not (has_date or is_of_thing)
+    if dated is none
+        and not is_of_thing
         and dates.read_date(edit @cursor, is_bare_allowed) is some(date) {
-      // Such a date opens the next clause.
-      if @cursor.peek() is "" | "he" | "she" | "they" and has_comma {
+      opens_next_clause = @cursor.peek() is "" | "he" | "she" | "they" and has_comma
+      if opens_next_clause
+          or (subjects.size > 1 and not is_lasting and @is_at_vague_other_year(subjects)) {
         @rewind(before)
-        return others
+        break
       }
 
-      if subjects.size > 1 and not is_lasting and @is_at_vague_other_year(subjects) {
-        @rewind(before)
-        return others
-      }
-
-      scene.dates.push(date)
-      has_date = true
+      dated = copy date
+      is_of_cause = is_death and has_source_of_cause(@cursor.tokens[start..before.at])
     } else if subjects is [person]
         and not @follows_noun(person, start)
         and @stated_age() is some(age) {
@@ -313,70 +309,19 @@ fn Reader.details(
       @skip_word()
     } else {
       @rewind(before)
-      return others
+      break
     }
   }
-}
 
-// Reads the rest of "in 1820, in 1822 and at Leeds in 1825", and returns a range that has them all.
-// Unless they `may_be_each` person's, they have to be rivals, as in "in 1820 at Leeds or in 1822".
-fn read_other_years(edit cursor: Cursor, first: Range, may_be_each: Bool) -> Range? {
-  cursor.attempt((edit it) => {
-    var years = first, is_last = false, is_rival = false
-    skip_place(edit it)
-    if it.accept_any([", according to", "according to"]) {
-      while not it.is_mark() and it.peek() is not "or" | "but" | "and" { it.at += 1 }
+  if dated is some(date) {
+    if is_of_cause or offers_other_time(@cursor) {
+      @drop_date(date)
+    } else {
+      scene.dates.push(date)
     }
-
-    while not is_last {
-      is_rival = it.accept_any([", or", "or", "("])
-      is_last = is_rival
-        or it.accept_any([", but", "but"])
-        or (may_be_each and it.accept_any([", and", "and"]))
-      if not is_last and not it.accept(",") { return none }
-      skip_place(edit it)
-      years = years.joined((try dates.read_date(edit it, may_be_bare: true)).years)
-    }
-
-    if is_rival { return years }
-
-    // In "and in 1845 moved to York", the date opens something new.
-    rest = it.tokens[it.at..]
-    part = rest[..rest.find_where(ends_part) else rest.size]
-    if part.any(token => token.mention is not none or is_verb(token.word)) { none } else { years }
-  })
-}
-
-// In "A and B died in 1850 and soon after" or "in 1850, B in 1860", the first year isn't
-// everyone's.
-fn Reader.is_at_vague_other_year(self, subjects: [Person]) -> Bool {
-  var cursor = copy @cursor
-  skip_place(edit cursor)
-  has_and = cursor.accept_any([", and", "and"])
-  if not has_and and not cursor.accept(",") { return false }
-  if cursor.mention() is some(at) and subjects.has(@mentions[at].person) {
-    return dates.is_at_date(cursor.after(1), may_be_bare: true)
   }
 
-  rest = cursor.tokens[cursor.at..]
-  part = rest[..rest.find_where(token => token.is_mark() or ends_part(token)) else rest.size]
-  has_and
-    and part.any(token => token.word is "later" | "earlier" | "after" | "afterwards" | "following")
-    and not part.any(token => is_verb(token.word))
-}
-
-fn skip_place(edit cursor: Cursor) {
-  if cursor.peek() is not "at" | "in" or dates.is_at_date(cursor, may_be_bare: true) { return }
-  cursor.at += 1
-  while cursor.is_capitalized() { cursor.at += 1 }
-}
-
-fn read_date_and_rivals(edit cursor: Cursor, may_be_bare: Bool) -> Date? {
-  date = try dates.read_date(edit cursor, may_be_bare)
-  Date {
-    ..date,
-    years: read_other_years(edit cursor, date.years, may_be_each: false) else date.years,
-  }
+  others
 }
 
 // In "bought a horse aged 5" and "married Mary, aged 20", the age may not be the subject's.

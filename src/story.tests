@@ -752,3 +752,54 @@ test "an age that's left unread after an object is pointed out, and the rest is 
   expect not read("A married in 1851 a cobbler, aged 60.").contains("60")
   expect read("A opened a shop in 1851, aged 60.").contains("A was 60")
 }
+
+test "a year that may be a cause's is pointed out, and the rest is still read" {
+  cause = each("died of wounds", "was killed by a fever", "died of Asiatic cholera")
+  text = "In 1820 A {cause} from Waterloo in 1815, aged 30."
+  expect read(text) == "A died in 1820; A was 30 at the death of A"
+  expect remarks(text) == [:unused("1815")]
+}
+
+test "a from that follows no cause of death leaves the year as it is" {
+  detail = each(
+    "from cholera",
+    "far from home",
+    "away from home from cholera",
+    "two miles from Leeds of cholera",
+    "on the Isle of Man from cholera",
+    "at the age of seventy from cholera",
+    "on the voyage from India",
+  )
+  expect read("A died {detail} in 1849.").starts_with("A died in 1849")
+  expect read("A died in 1849 of wounds from Waterloo in 1815.") == "A died in 1849"
+}
+
+test "a year with another time after its place is unread, and says so" {
+  text = each(
+    "A was born in 1820 at Leeds (or a year later).",
+    "A was born in 1820 at Leeds or that winter.",
+    "A was born in 1820 at Easter or two years later.",
+    "A was born in 1820 to Mary or soon after the war.",
+    "A (born in 1820 at the mill or in 1822) was a miller.",
+    "A died in 1820 of fever or a year later.",
+    "A was 30 in 1820 at Leeds or a year later.",
+  )
+  expect read(text) == "" and remarks(text).has(:unused("1820"))
+  expect read("A married B in 1820 at Leeds or soon after.") == "A married B"
+}
+
+test "an or that offers no other time leaves the year as it is" {
+  detail = each(
+    " at Leeds or at York",
+    " at Ely or March",
+    " at Leeds or York in the spring",
+    " at the mill or next door",
+    " of cholera or typhus after a long illness",
+    " at Leeds or York, a year after B",
+    " at Leeds or York and was buried a week later",
+    ", a day or two after B",
+    ", two or three years later than B",
+    ", shortly before or after the move",
+  )
+  expect read("A died in 1849{detail}.").starts_with("A died in 1849")
+}

@@ -1,0 +1,132 @@
+// The words around a date that give its event other years, or give the date to something else.
+part of grammar
+
+// Reads the rest of "in 1820, in 1822 and at Leeds in 1825", and returns a range that has them all.
+// Unless they `may_be_each` person's, they have to be rivals, as in "in 1820 at Leeds or in 1822".
+fn read_other_years(edit cursor: Cursor, first: Range, may_be_each: Bool) -> Range? {
+  cursor.attempt((edit it) => {
+    var years = first, is_last = false, is_rival = false
+    skip_place(edit it)
+    if it.accept_any([", according to", "according to"]) {
+      while not it.is_mark() and it.peek() is not "or" | "but" | "and" { it.at += 1 }
+    }
+
+    while not is_last {
+      is_rival = it.accept_any([", or", "or", "("])
+      is_last = is_rival
+        or it.accept_any([", but", "but"])
+        or (may_be_each and it.accept_any([", and", "and"]))
+      if not is_last and not it.accept(",") { return none }
+      skip_place(edit it)
+      years = years.joined((try dates.read_date(edit it, may_be_bare: true)).years)
+    }
+
+    if is_rival { return years }
+
+    // In "and in 1845 moved to York", the date opens something new.
+    rest = it.tokens[it.at..]
+    part = rest[..rest.find_where(ends_part) else rest.size]
+    if part.any(token => token.mention is not none or is_verb(token.word)) { none } else { years }
+  })
+}
+
+// In "A and B died in 1850 and soon after" or "in 1850, B in 1860", the first year isn't
+// everyone's.
+fn Reader.is_at_vague_other_year(self, subjects: [Person]) -> Bool {
+  var cursor = copy @cursor
+  skip_place(edit cursor)
+  has_and = cursor.accept_any([", and", "and"])
+  if not has_and and not cursor.accept(",") { return false }
+  if cursor.mention() is some(at) and subjects.has(@mentions[at].person) {
+    return dates.is_at_date(cursor.after(1), may_be_bare: true)
+  }
+
+  rest = cursor.tokens[cursor.at..]
+  part = rest[..rest.find_where(token => token.is_mark() or ends_part(token)) else rest.size]
+  has_and
+    and part.any(token => token.word is "later" | "earlier" | "after" | "afterwards" | "following")
+    and not part.any(token => is_verb(token.word))
+}
+
+fn skip_place(edit cursor: Cursor) {
+  if cursor.peek() is not "at" | "in" or dates.is_at_date(cursor, may_be_bare: true) { return }
+  cursor.at += 1
+  while cursor.is_capitalized() { cursor.at += 1 }
+}
+
+fn read_date_and_rivals(edit cursor: Cursor, may_be_bare: Bool) -> Date? {
+  cursor.attempt((edit it) => {
+    date = try dates.read_date(edit it, may_be_bare)
+    years = read_other_years(edit it, date.years, may_be_each: false) else date.years
+    if offers_other_time(it) { none } else { Date { ..date, years } }
+  })
+}
+
+// Whether the words after a date go on to another time, as in "at Leeds or a year later".
+fn offers_other_time(start: Cursor) -> Bool {
+  var cursor = copy start, is_choice = false
+  while not ends_details(cursor) {
+    if is_choice and is_at_other_time(cursor) { return true }
+    if dates.year_of(cursor.peek()) is not none { return false }
+    if cursor.is_mark() { is_choice = false }
+    if cursor.peek() == "or" and not is_at_idle_or(cursor) { is_choice = true }
+    cursor.at += 1
+  }
+
+  false
+}
+
+fn ends_details(cursor: Cursor) -> Bool {
+  token = cursor.tokens.get(cursor.at) else return true
+  ends_part(token)
+    or token.word is ")" | "where"
+    or (is_verb(token.word) and not token.is_capitalized)
+}
+
+// "A day or two after B" and "before or after the move" don't question the year.
+fn is_at_idle_or(cursor: Cursor) -> Bool {
+  (before, after) = (cursor.behind(1), cursor.peek(1))
+  ends_amount = (is_count(after) or after is "so" | "more") and not time_words.has(cursor.peek(2))
+  is_amount = (is_count(before) and is_count(after)) or (time_words.has(before) and ends_amount)
+  is_amount or prepositions.has(before) or before == "sooner"
+}
+
+// This is true at a word that makes a time of what follows an "or".
+fn is_at_other_time(cursor: Cursor) -> Bool {
+  (before, word) = (cursor.behind(1), cursor.peek())
+  var ahead = copy cursor
+  match word {
+    _ if cursor.is_capitalized() => false
+    "later" | "earlier" | "sooner" | "afterward" | "afterwards" | "thereafter" | "beforehand" =>
+      true
+
+    // "Or typhus after a long illness" is no time.
+    "after" | "before" => before is "or" | "soon" | "shortly" | "just" | "sometime"
+      or time_words.has(before)
+      or cursor.is_mark(1)
+    "next" | "following" | "previous" | "preceding" => {
+      ahead.at += 1
+      skip_time_words(edit ahead)
+    }
+    else => (before == "or" and skip_time_words(edit ahead))
+      or (dates.year_of(word) is not none and before != "of")
+  }
+}
+
+// This is true of "of wounds from Waterloo", after "died".
+fn has_source_of_cause(details: [Token]) -> Bool {
+  last_from = details.find_last_where(token => token.word == "from") else return false
+  for at in 0..last_from {
+    if is_at_cause(Cursor { tokens: details, at }) { return true }
+  }
+
+  false
+}
+
+// This is false in "far from home", "on the Isle of Man" and "at the age of 70".
+fn is_at_cause(cursor: Cursor) -> Bool {
+  cursor.peek() is "of" | "from" | "by" | "through" | "due"
+    and cursor.behind(1) is not "far" | "away" | "mile" | "miles"
+    and (cursor.behind(2), cursor.behind(1)) != ("the", "age")
+    and (cursor.at == 0 or not cursor.after(1).is_capitalized())
+}
