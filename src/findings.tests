@@ -379,3 +379,12 @@ test "a place doesn't hide that the year may be another" {
   expect born("A was born in 1820 at Leeds or {other}.", 1) == "unknown"
   expect born("A was born in 1820 at Leeds or York.", 1) == "1820"
 }
+
+test "a second great-grandson raises no doubt, since he may be a great-great-grandson" {
+  line = "A was the father of B. B was the father of C. C was the father of D. "
+    + "D was the father of E."
+  expect problems("{line} E was the second great-grandson of A.") == []
+  expect problems("{line} E was the great-grandson of A.") == [
+    "? E is called the great-grandson of A, but the tree says great-great-grandson [0, 1, 2, 3, 4]",
+  ]
+}
