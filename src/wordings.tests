@@ -605,6 +605,28 @@ test "a name makes a relative only if it's the whole of its phrase" {
   expect not is_related(frame.replace("_", phrase) + ".", 2)
 }
 
+// Each says that B is a relative of A, and that B died in 1950.
+const dated_relatives = [
+  "A's _ B died in 1950.",
+  "A left. His _, B, died in 1950.",
+  "B, _ of A, died in 1950.",
+  "B was the _ of A and died in 1950.",
+  "B was A's _ and died in 1950.",
+  "A had a _, B, who died in 1950.",
+]
+
+test "an ordinal before great relates nobody, and the rest of the sentence is still read" {
+  frame = dated_relatives[each(0..dated_relatives.size)]
+  term = each("great-grandson", "great great granddaughter", "great-aunt", "great-nephew")
+  expect is_related(frame.replace("_", term), 2)
+
+  text = frame.replace("_", each("first ", "second ", "2nd-", "third maternal ") + term)
+  found = Findings.of(tagged(text))
+  expect not is_related(text, 2)
+  expect found.clues.any(clue => clue.fact is :dated(:death(_), _))
+  expect found.story.sentences.any(it => it.remarks.any(remark => remark is :unused(_)))
+}
+
 test "whoever begins the next clause or phrase isn't one more relative" {
   frame = relating[each(0..relating.size)]
   ending = each(" and", ", and") + each(
