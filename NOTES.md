@@ -12,8 +12,6 @@
   brackets straight after a name are always a life.
 - Should a kinship phrase be checked against the years, and against other phrases? For now only the
   tree checks it, so brothers born 200 years apart raise no doubt until their parents are given.
-- Is a "second great-grandson" the second to be born, or a great-great-grandson? For now he's a
-  great-grandson.
 
 ## Rules that must always hold
 1. Two people are never merged because their names match. Only the number in a tag says who it is.
@@ -104,6 +102,7 @@
 - "The wives of A and B were C and D" marries nobody, since it doesn't say whose wife each was. So
   too with "fathers", "mothers" and "A and B both had sons, C and D".
 - Nobody is made a relative by "B or C", "B by marriage", "B, once removed" or "B and C's son".
+- A "second great-grandson" is related to nobody, but he's still male, and his dates still count.
 - A brother may be a half-brother, an uncle may be an aunt's husband, and a plain "cousin" may be of
   any degree.
 

@@ -48,6 +48,10 @@ in "in 1820 at Leeds or a year later". The limit is that the time is known by wo
 "soon after", "the year before" and "the following spring". "In 1820 at Leeds or during the war" is
 read as 1820, as "at Leeds or York" is.
 
+A kinship phrase is left unread if an ordinal comes before "great", since a "second great-grandson"
+may be the second to be born or a great-great-grandson. Write out each "great" to have it checked.
+The limit is that it takes a "great": a "second grandson" is a grandson.
+
 "A and B married" means each other, unless the same sentence shows otherwise, as with "both
 married", "married sisters" or "A and his sister B". The panel then says so. To be sure of a couple,
 write "A married B".

@@ -35,7 +35,7 @@ fn Reader.were_two_weddings(self, couple: AssumedCouple) -> Bool {
   rest.tokens[subject_end..rest.at].any(token => token.word is "both" | "each")
     or rest.tokens[rest.at..].any(token => signs_of_two_weddings.has(token.word))
     or @says_whom(rest, couple)
-    or are_close_kin(@found, couple)
+    or are_close_kin(@found + @withheld, couple)
     or @has_unread_close_kin(couple)
 }
 

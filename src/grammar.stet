@@ -46,6 +46,9 @@ pub type Reader {
   // The rest is for the sentence that's being read.
   cursor: Cursor,
   found: List<Fact> = [],
+  // Relations that may be meant. They're no evidence, but they can keep two people from being taken
+  // for a couple.
+  withheld: List<Fact> = [],
   remarks: List<Remark> = [],
   // Ages such as ", aged 25," that are waiting for their clause's event.
   ages: List<(Person, Age)> = [],
@@ -99,6 +102,7 @@ pub fn Reader.read(edit self, passage: Passage) -> (List<Fact>, List<Remark>) {
   from passage
 
   (@cursor, @last_object) = (Cursor { tokens: passage.tokens }, none)
+  @withheld.clear()
   @context.next_sentence(passage.follows_blank_line)
   if find_hedge(passage.tokens) is some(hedge) {
     @remarks.push(:hedged(hedge))
@@ -491,12 +495,20 @@ fn Reader.new_occasion(edit self, occasion: Occasion) -> Event {
 }
 
 // A point in the reading that can be gone back to.
-type Mark { at: Size, found: Size, remarks: Size, ages: List<(Person, Age)>, mentioned: Mentioned }
+type Mark {
+  at: Size,
+  found: Size,
+  withheld: Size,
+  remarks: Size,
+  ages: List<(Person, Age)>,
+  mentioned: Mentioned,
+}
 
 fn Reader.mark(self) -> Mark {
   Mark {
     at: @cursor.at,
     found: @found.size,
+    withheld: @withheld.size,
     remarks: @remarks.size,
     ages: @ages,
     mentioned: @context.current,
@@ -506,6 +518,7 @@ fn Reader.mark(self) -> Mark {
 fn Reader.rewind(edit self, mark: Mark) {
   @cursor.at = mark.at
   @found.truncate(mark.found)
+  @withheld.truncate(mark.withheld)
   @remarks.truncate(mark.remarks)
   @ages = mark.ages
   @context.current = mark.mentioned

@@ -17,7 +17,13 @@ pub type Kinship =
   | cousin(degree: Size, removed: Size)
   | any_cousin
 
-pub data Term { kinship: Kinship, sex: Sex?, is_plural: Bool = false }
+pub data Term {
+  kinship: Kinship,
+  sex: Sex?,
+  is_plural: Bool = false,
+  // A "second great-grandson" may be the second to be born, or a great-great-grandson.
+  is_ambiguous: Bool = false,
+}
 
 table Noun | kinship: Kinship | female: Str | male: Str | neutral: Str {
   spouse   | :spouse          | "wife"      | "husband" | "spouse"
@@ -67,9 +73,10 @@ pub fn is_kin_word(word: Str) -> Bool {
 
 pub fn read_term(edit cursor: Cursor) -> Term? {
   cursor.attempt((edit it) => {
-    var ordinal: Size? = none
+    var ordinal: Size? = none, has_ordinal = false
     while adjectives.has(it.peek()) or ordinal_of(it.peek()) is not none {
       ordinal = ordinal_of(it.peek())
+      if ordinal is not none { has_ordinal = true }
       it.at += 1
     }
 
@@ -96,7 +103,7 @@ pub fn read_term(edit cursor: Cursor) -> Term? {
       else => noun.kinship
     }
 
-    Term { ..noun, kinship }
+    Term { ..noun, kinship, is_ambiguous: has_ordinal and greats > 0 }
   })
 }
 

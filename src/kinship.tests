@@ -8,6 +8,7 @@ test "terms" {
   expect term("eldest son") == Term { kinship: :descendant(1), sex: :male }
   expect term("second wife") == Term { kinship: :spouse, sex: :female }
   expect term("great grandchildren") == Term { kinship: :descendant(3), sex: none, is_plural: true }
+  expect term("second grandson") == Term { kinship: :descendant(2), sex: :male }
   expect term("half-sister")?.kinship == :half_sibling
   expect term(each("great-uncle", "grand-uncle", "granduncle"))?.kinship == :aunt(2)
   expect term("cousin") == Term { kinship: :any_cousin, sex: none }

@@ -3,6 +3,11 @@ part of grammar
 
 // Records that each of `relatives` is this to each of `others`.
 fn Reader.relate(edit self, relatives: [Person], term: Term, others: [Person]) {
+  if term.is_ambiguous {
+    @remarks.push_unique(:unused("an ordinal before “great”"))
+    return @withhold(relatives, term, others)
+  }
+
   // "The wives of A and B were C and D" doesn't say whose wife each was, and nor would "fathers".
   is_one_each = term.kinship is :spouse or (term.kinship is :ancestor(1) and term.sex is not none)
   is_unclear = is_one_each and relatives.size > 1 and others.size > 1
@@ -17,6 +22,14 @@ fn Reader.relate(edit self, relatives: [Person], term: Term, others: [Person]) {
         @state(:related(relative, term.kinship, other))
       }
     }
+  }
+}
+
+// Relates nobody, though a "son" is still male.
+fn Reader.withhold(edit self, relatives: [Person], term: Term, others: [Person]) {
+  for relative in relatives {
+    if term.sex is some(sex) { @state(:sex(relative, sex)) }
+    for other in others { @withheld.push(:related(relative, term.kinship, other)) }
   }
 }
 

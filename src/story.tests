@@ -456,6 +456,7 @@ test "what doesn't say that two people married each other makes no couple" {
     "A and B were both born in Leeds and married in 1845.",
     "A and B left. They both married in 1845.",
     "A and her father B married in 1845.",
+    "A and her second great-grandson B married in 1845.",
     "A and B, daughter of A, married in 1845.",
     "C's brothers A and B married in 1845.",
     "A and B married in 1845, though they were brother and sister.",
