@@ -388,3 +388,10 @@ test "a second great-grandson raises no doubt, since he may be a great-great-gra
     "? E is called the great-grandson of A, but the tree says great-great-grandson [0, 1, 2, 3, 4]",
   ]
 }
+
+test "both ends of a date count, unless they leave no year" {
+  story = "A was born after 1820 but before 1830. A died before April 1861 and after March 1851."
+  expect life(story, 1) == "1821–1829, 1851–1861"
+  backward = "A was born after 1830 but before 1820."
+  expect born(backward, 1) == "unknown" and problems(backward) == []
+}
