@@ -395,3 +395,8 @@ test "both ends of a date count, unless they leave no year" {
   backward = "A was born after 1830 but before 1820."
   expect born(backward, 1) == "unknown" and problems(backward) == []
 }
+
+test "a second end doesn't date the next verb, if that has a year of its own" {
+  story = "A {each("was born", "emigrated")} after 1820 and before 1830, died in 1890."
+  expect problems(story) == [] and died(story) == "1890"
+}

@@ -139,8 +139,17 @@ fn Writer.date(edit self, day: Int) -> Text {
         "on {year(day)}-{(1 + @rng.below(12)).zero_pad(2)}-{(1 + @rng.below(28)).zero_pad(2)}",
       ])
     }
+    4 => @both_ends(year(day) - @rng.below(3), year(day) + @rng.below(3))
     else => date_words(edit @rng, day)
   }
+}
+
+// Gives the years from `first` to `last` by their two ends.
+fn Writer.both_ends(edit self, first: Int, last: Int) -> Text {
+  lower = @pick(["after {first - 1}", "after March {first}", "in or after {first}"])
+  upper = @pick(["before {last + 1}", "before 3 April {last}", "by {last}"])
+  link = @pick([" but ", " and ", ", but "])
+  if @rng.below(2) == 0 { lower + link + upper } else { upper + link + lower }
 }
 
 // Gives the year before or after the true one, then a place, and only then the true time.
@@ -529,6 +538,44 @@ test "an age is the subject's unless it follows someone else, whatever the noun"
   expect first_life("In 1851 A {alone}, aged 60.").starts_with("1790–1791")
   expect first_life("In 1851 A, aged 31, {with_another}, aged 60.").starts_with("1819–1820")
   expect first_life("In 1851 A {with_another}, at the age of 60.").starts_with("1790–1791")
+}
+
+// Each has one event, whose date goes at the "_".
+const single_events = [
+  "A was born _.",
+  "A was born at Leeds _, the son of B.",
+  "A was born _ to B and died in 1890.",
+  "A, born _, was a miller.",
+  "A (born _, died 1890) was a miller.",
+  "Born _, A was a miller.",
+  "B had a son, A, _.",
+  "A was baptised _ at Otley.",
+  "A died _, aged 70.",
+  "A died of fever _, leaving six children.",
+  "_, A died.",
+  "A was buried _.",
+  "A was 20 at her burial _.",
+  "A married B _.",
+  "A and B were married _.",
+  "B was 5 when A died _.",
+]
+
+fn facts_of(text: Str) -> List<Text> {
+  story = Findings.of(tagged(text)).story
+  story.clues().map(clue => story.describe(clue.fact))
+}
+
+test "two ends say of one event just what a between would, if they leave a year" (seed: u64) {
+  var writer = Writer.new(seed)
+  for frame in single_events {
+    last = 1821 + writer.rng.below(9)
+    expected = facts_of(frame.replace("_", "between 1821 and {last}"))
+    expect expected.any(fact => fact.contains("1821"))
+    expect facts_of(frame.replace("_", writer.both_ends(1821, last))) == expected
+
+    backward = facts_of(frame.replace("_", writer.both_ends(last + 1, 1821)))
+    expect not backward.any(fact => fact.contains("182") or fact.contains("unknown"))
+  }
 }
 
 // Says what isn't so of the person who is tagged, in words that make that plain.
