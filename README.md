@@ -24,6 +24,10 @@ A year may be "at the latest" or "at the earliest", an age "at least" or "at mos
 be "approximately", "approx" or "roughly". These count before the number or after it, and loosen
 every number that they might go with.
 
+A date may have two ends, as in "after 1820 but before 1830", in either order and with "but" or
+"and". Both count for one person's birth, baptism, death or burial, and for a couple's wedding. If
+they leave no year, the date is unread. For anything else, write "between".
+
 If a sentence has a word of doubt, such as "guess", "estimated", "think" or "more or less", all of
 its years and ages are left unread, and the panel says so. The rest of it is still read. The limit
 is that these words are a fixed list, in [src/guesses.stet](src/guesses.stet). Doubt that's worded

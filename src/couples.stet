@@ -63,7 +63,14 @@ type Position =
 fn Reader.says_whom(self, start: Cursor, couple: AssumedCouple) -> Bool {
   var cursor = copy start, position = Position.object
   while cursor.tokens.get(cursor.at) is some(token) {
-    if dates.read_date(edit cursor, may_be_bare: true) is not none {
+    if dates.read_date(edit cursor, may_be_bare: true) is some(date) {
+      // "After 1820 and before 1830" is one date, but "before 1820 and after 1830" is two.
+      var ahead = copy cursor
+      if read_closing_end(edit ahead, date.years) is some(end)
+          and date.years.overlap(end.years) is not none {
+        cursor.at = ahead.at
+      }
+
       position = :object
       continue
     }

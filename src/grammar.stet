@@ -280,7 +280,7 @@ fn Reader.leading_birth(edit self) -> Range? {
   start = @mark()
   var scene = Scene {}
   if @cursor.accept("born")
-      and @details([], edit scene).is_empty()
+      and @details([], edit scene, is_one_event: true).is_empty()
       and @cursor.accept(",")
       and scene.dates is [date]
       and not date.is_census {
@@ -317,9 +317,10 @@ fn Reader.skip_to_break(edit self) {
 type Opening { date: Date? = none, age: Age? = none }
 
 fn Reader.opening(edit self) -> Opening {
+  before = @cursor.behind(1)
   var opening = Opening { age: @stated_age() }
   if opening.age is not none { @cursor.skip_any([","]) }
-  opening.date = dates.read_date(edit @cursor, may_be_bare: true)
+  opening.date = @opening_date(before)
   if opening.date is not none { @cursor.skip_any([",", ":"] + dates.census_verbs[..]) }
   if opening.age is none and @stated_age() is some(age) {
     opening.age = age

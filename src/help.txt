@@ -14,6 +14,7 @@ Sentences like these are recognized:
 [Tom #1] (1764–1830) married [Ann #2] in 1788, at the age of 24.
 [Tom #1] and [Ann #2] had a son, [John #3], about 1790.
 [Mary #4] was born to [John #3] between 1820 and 1825.
+[Will #6] died after 1850 but before 1860.
 [Ned #5], son of [Will #6], was baptised before March 1823.
 In the 1851 census, [Mary #4] was 29.
 [Ned #5] was 40 when [John #3] died.

@@ -189,6 +189,22 @@ pub fn Range.joined(self, other: Range) -> Range {
   wider
 }
 
+// Returns the years that are in both, if there are any.
+pub fn Range.overlap(self, other: Range) -> Range? {
+  claim every year: Int {
+    (includes(self, year) and includes(other, year))
+      == (result is some(shared) and includes(shared, year))
+  }
+
+  claim if result is some(shared) { includes(shared, shared.first else shared.last else 0) }
+
+  var shared = Range { first: @first else other.first, last: @last else other.last }
+  if (@first, other.first) is (some(a), some(b)) { shared.first = max(a, b) }
+  if (@last, other.last) is (some(a), some(b)) { shared.last = min(a, b) }
+  if (shared.first, shared.last) is (some(first), some(last)) and first > last { return none }
+  shared
+}
+
 // Whether someone who reads this text would take it for this range.
 pub spec fn reads_as(text: [u8], range: Range) -> Bool {
   if text == "unknown" { return range.first is none and range.last is none }

@@ -1,6 +1,99 @@
 // The words around a date that give its event other years, or give the date to something else.
 part of grammar
 
+// The second half of "after 1820 but before 1830". It `has_pause` if a comma comes first.
+type OtherEnd { years: Range, is_after_but: Bool, has_pause: Bool }
+
+// Reads the second half of a date with two ends, which may come in either order.
+fn read_other_end(edit cursor: Cursor, first: Range) -> OtherEnd? {
+  cursor.attempt((edit it) => {
+    skip_place(edit it)
+    has_pause = it.accept(",")
+    is_after_but = it.accept("but")
+    if not (is_after_but or it.accept("and")) { return none }
+
+    years = (try dates.read_date(edit it, may_be_bare: false)).years
+    (lower, upper) = if first.last is none { (first, years) } else { (years, first) }
+    if lower.last is not none or upper.first is not none { return none }
+    OtherEnd { years, is_after_but, has_pause }
+  })
+}
+
+// Does the same after a verb, where the second date may instead open the next clause, as in "was
+// born after 1820, but before 1830 his father died".
+fn read_closing_end(edit cursor: Cursor, first: Range) -> OtherEnd? {
+  cursor.attempt((edit it) => {
+    end = try read_other_end(edit it, first)
+    is_closed = if it.peek() == "," and is_verb(it.peek(1)) {
+      end.is_after_but or not end.has_pause or is_at_dated_verb(it)
+    } else {
+      not is_at_next_clause(it, end.has_pause)
+    }
+
+    if is_closed { end } else { none }
+  })
+}
+
+fn Reader.end_of_event(edit self, subjects: [Person], first: Range) -> Range? {
+  // "Born after 1820 but before 1830, A was a miller" has no subject yet, so no clause can follow.
+  if subjects.is_empty() { return read_other_end(edit @cursor, first)?.years }
+  read_closing_end(edit @cursor, first)?.years
+}
+
+// Passes over a second end that doesn't count, where it would be taken for the date of the next
+// verb, as in "emigrated after 1820 and before 1830, died in 1890".
+fn skip_other_end(edit cursor: Cursor, first: Range) -> Bool {
+  var ahead = copy cursor
+  is_stray = read_other_end(edit ahead, first) is not none and is_at_dated_verb(ahead)
+  if is_stray { cursor.at = ahead.at }
+  is_stray
+}
+
+// Reads a date that comes before its subject or its verb. `before` is the word before its clause.
+fn Reader.opening_date(edit self, before: Str) -> Date? {
+  date = try dates.read_date(edit @cursor, may_be_bare: true)
+  var ahead = copy @cursor
+  end = read_other_end(edit ahead, date.years) else return date
+
+  // Inside a sentence, the first date may be left over from the clause before.
+  if before == "," or (end.has_pause and before is not "." | ";") { return date }
+  @cursor.at = ahead.at
+  if date.years.overlap(end.years) is some(years) { return Date { years } }
+
+  @drop_date(date)
+  @cursor.skip_any([","])
+  none
+}
+
+// This is true at ", died in 1890".
+fn is_at_dated_verb(cursor: Cursor) -> Bool {
+  cursor.peek() == ","
+    and is_verb(cursor.peek(1))
+    and rest_of_part(cursor).any(token => dates.year_of(token.word) is not none)
+}
+
+// Whether a subject or a verb follows a date. If the date `has_pause` before it, any noun with
+// "the" may be a subject.
+fn is_at_next_clause(start: Cursor, has_pause: Bool) -> Bool {
+  var cursor = Cursor { tokens: rest_of_part(start) }
+  cursor.skip_any([","])
+  if cursor.peek() is "" | "his" | "her" | "their" { return true }
+  if has_pause and cursor.accept("the") and kinship.read_term(edit cursor) is none { return true }
+  for at, token in cursor.tokens {
+    is_adjective = Cursor { ..cursor, at }.behind(1) is "a" | "an" | "the"
+    if is_verb(token.word) and not (token.is_capitalized or is_adjective) { return true }
+    if token.word is "he" | "she" | "they" { return true }
+  }
+
+  false
+}
+
+fn rest_of_part(cursor: Cursor) -> [Token] {
+  rest = cursor.tokens[cursor.at..]
+  end = rest.find_where(token => ends_part(token) or token.word is ")" | "that" | "which" | "where")
+  rest[..end else rest.size]
+}
+
 // Reads the rest of "in 1820, in 1822 and at Leeds in 1825", and returns a range that has them all.
 // Unless they `may_be_each` person's, they have to be rivals, as in "in 1820 at Leeds or in 1822".
 fn read_other_years(edit cursor: Cursor, first: Range, may_be_each: Bool) -> Range? {
@@ -54,10 +147,13 @@ fn skip_place(edit cursor: Cursor) {
   while cursor.is_capitalized() { cursor.at += 1 }
 }
 
+// Reads the whole date of one birth or death.
 fn read_date_and_rivals(edit cursor: Cursor, may_be_bare: Bool) -> Date? {
   cursor.attempt((edit it) => {
     date = try dates.read_date(edit it, may_be_bare)
-    years = read_other_years(edit it, date.years, may_be_each: false) else date.years
+    var years = date.years
+    if read_closing_end(edit it, years) is some(end) { years = try years.overlap(end.years) }
+    years = read_other_years(edit it, years, may_be_each: false) else years
     if offers_other_time(it) { none } else { Date { ..date, years } }
   })
 }

@@ -135,9 +135,11 @@ fn Reader.verb_phrase(edit self, subjects: [Person], edit scene: Scene) -> Bool 
 
     // In "died a hero of Waterloo in 1815", the year may be the battle's.
     is_hero = @cursor.peek() is "a" | "an" and (@cursor.peek(2) == "of" or @cursor.peek(3) == "of")
-    if not is_hero { _ = @details(subjects, edit scene) }
+    if not is_hero {
+      _ = @details(subjects, edit scene, is_one_event: subjects.size == 1)
+    }
   } else if has_be and @cursor.accept_any(burial_verbs) {
-    _ = @details(subjects, edit scene)
+    _ = @details(subjects, edit scene, is_one_event: subjects.size == 1)
     @bury(subjects, edit scene)
   } else if @cursor.accept_any(["married", "wed", "m"]) {
     scene.is_long_since = is_perfect and has_be
@@ -149,7 +151,8 @@ fn Reader.verb_phrase(edit self, subjects: [Person], edit scene: Scene) -> Bool 
   } else if has_be and (@stated_age() else dates.read_bare_age(edit @cursor)) is some(age) {
     scene.ages.extend(subjects.map(person => (person, age)))
     scene.is_only_age = true
-    _ = @details(subjects, edit scene)
+    is_at_burial = subjects.size == 1 and @word_of_the_dead(@cursor.at) is not none
+    _ = @details(subjects, edit scene, is_one_event: is_at_burial)
   } else if has_be and @cursor.peek() is "a" | "an" {
     _ = @details(subjects, edit scene, may_be_bare: false, complement: :job)
   } else if @is_at_other_verb() {
@@ -185,6 +188,7 @@ fn Reader.other_verb(edit self, subjects: [Person], edit scene: Scene, is_passiv
     may_be_bare: is_baptism,
     is_lasting: is_lasting,
     complement: complement,
+    is_one_event: is_baptism and subjects.size == 1 and objects.size <= 1,
   )
 
   // "Buried in 1851" needs no "was" to be done to the subject.
@@ -202,7 +206,7 @@ fn Reader.other_verb(edit self, subjects: [Person], edit scene: Scene, is_passiv
 fn Reader.birth(edit self, subjects: [Person], edit scene: Scene) {
   scene.events = subjects.map(person => Event.birth(person))
   main_count = @context.current.main.size
-  parents = @details(subjects, edit scene)
+  parents = @details(subjects, edit scene, is_one_event: subjects.size == 1)
   @context.demote_after(main_count)
 
   // "Ann, aged 30, was born in Leeds" quotes a record.
@@ -233,7 +237,7 @@ fn Reader.wedding(edit self, subjects: [Person], edit scene: Scene) -> Bool {
     if is_alone and @pronoun(subjects) is some(spouse) { couple += spouse }
   }
 
-  couple += @details(subjects, edit scene, complement: :object)
+  couple += @details(subjects, edit scene, complement: :object, is_one_event: true)
   match couple {
     [_] => (scene.present, scene.is_one_moment) = (couple, true)
     [a, b] => {
@@ -259,7 +263,7 @@ fn Reader.marry(edit self, a: Person, b: Person) -> Event {
 }
 
 // Reads a predicate's date and age, passing over a place or a cause. Returns the people who come
-// after "to", such as a child's parents.
+// after "to", such as a child's parents. If it `is_one_event`, both ends of a date count.
 fn Reader.details(
   edit self,
   subjects: [Person],
@@ -267,14 +271,16 @@ fn Reader.details(
   may_be_bare: Bool = true,
   is_lasting: Bool = false,
   complement: Complement = :description,
+  is_one_event: Bool = false,
 ) -> List<Person> {
   start = @cursor.at
   is_death = scene.events.first() is some(:death(_))
-  var others = List<Person>(), dated: Date? = none, is_of_cause = false
+
+  // Several years may be one for each, though those who "lived" somewhere did so in all of them.
+  may_be_each = subjects.size > 1 and not is_lasting
+  var others = List<Person>(), dated: Date? = none, is_unread = false
   loop {
-    // Several years may be one for each, though those who "lived" somewhere did so in all of them.
     if edit dated is some(date) {
-      may_be_each = subjects.size > 1 and not is_lasting
       if read_other_years(edit @cursor, date.years, may_be_each) is some(years) {
         date.years = years
       }
@@ -291,14 +297,21 @@ fn Reader.details(
         and not is_of_thing
         and dates.read_date(edit @cursor, is_bare_allowed) is some(date) {
       opens_next_clause = @cursor.peek() is "" | "he" | "she" | "they" and has_comma
-      if opens_next_clause
-          or (subjects.size > 1 and not is_lasting and @is_at_vague_other_year(subjects)) {
+      end = if is_one_event { @end_of_event(subjects, date.years) } else { none }
+      if end is none
+          and (opens_next_clause or (may_be_each and @is_at_vague_other_year(subjects))) {
         @rewind(before)
         break
       }
 
-      dated = copy date
-      is_of_cause = is_death and has_source_of_cause(@cursor.tokens[start..before.at])
+      years = date.years.overlap(end else Range {})
+      dated = Date { ..date, years: years else date.years }
+      is_unread =
+        years is none or (is_death and has_source_of_cause(@cursor.tokens[start..before.at]))
+      if end is none and skip_other_end(edit @cursor, date.years) {
+        if may_be_each { is_unread = true }
+        break
+      }
     } else if subjects is [person]
         and not @follows_noun(person, start)
         and @stated_age() is some(age) {
@@ -314,11 +327,7 @@ fn Reader.details(
   }
 
   if dated is some(date) {
-    if is_of_cause or offers_other_time(@cursor) {
-      @drop_date(date)
-    } else {
-      scene.dates.push(date)
-    }
+    if is_unread or offers_other_time(@cursor) { @drop_date(date) } else { scene.dates.push(date) }
   }
 
   others

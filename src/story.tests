@@ -804,3 +804,23 @@ test "an or that offers no other time leaves the year as it is" {
   )
   expect read("A died in 1849{detail}.").starts_with("A died in 1849")
 }
+
+test "a date that opens the next clause is no second end" {
+  next = each(
+    ", but before 1830 his father died",
+    " and before 1830 B left",
+    " and before 1830, he grew ill",
+    ", and before 1830, the mill shut",
+    ", and before 1830, moved to York",
+  )
+  expect read("A died after 1820{next}.").starts_with("A died in 1821 or later")
+  expect read("A lived at York after 1820 and before 1830, and after 1825 B died.")
+    .ends_with("B died in 1826 or later")
+}
+
+test "two ends aren't one date for several people, or for what goes on for years" {
+  expect not read("A and B were born before 1830 and after 1820.").contains("182")
+  expect read("A lived at York before 1820 and after 1830.").starts_with("the event was in 1819 or")
+  expect read("A and B married before 1820 and after 1830.") == ""
+  expect read("A and B married after 1820 but before 1830 to sisters.") == ""
+}
