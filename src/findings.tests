@@ -400,3 +400,10 @@ test "a second end doesn't date the next verb, if that has a year of its own" {
   story = "A {each("was born", "emigrated")} after 1820 and before 1830, died in 1890."
   expect problems(story) == [] and died(story) == "1890"
 }
+
+test "relatives are dated, and linked to nobody, when it isn't clear whose they are" {
+  story = "A married B in 1819.\n\nTheir children C, D and E were baptised between 1820 and 1835."
+  expect life(story, each(3, 4, 5)) == "1835 or earlier, 1820 or later"
+  expect Findings.of(tagged(story)).family.members.all(member => member.parents.is_empty())
+  expect born("His son C was born in 1820.", 3) == "1820"
+}
