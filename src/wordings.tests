@@ -578,6 +578,27 @@ test "two ends say of one event just what a between would, if they leave a year"
   }
 }
 
+test "a relative of nobody known has just the facts that their name alone would" (seed: u64) {
+  var writer = Writer.new(seed)
+  owner = writer.pick(["His", "Her", "Their"])
+  term = writer.pick(["son", "daughter", "brother", "cousin", "grandchild", "aunt", "parent"])
+  plural = "{term}s".replace("childs", "children")
+  (phrase, names) = match writer.rng.below(6) {
+    0 => ("{owner} {term} A", "A")
+    1 => ("{owner} {writer.pick([term, "wife"])}, A,", "A")
+    2 => ("A, {owner.lower_ascii()} {term},", "A")
+    3 => ("{owner} {plural} A and B", "A and B")
+    4 => ("{owner} {plural}, A (aged 3), B and C,", "A (aged 3), B and C")
+    else => ("{owner} {term} A and {owner.lower_ascii()} {term} B", "A and B")
+  }
+
+  deed = writer.pick(["born", "baptised", "buried", "killed", "living at York", "20"])
+  date = writer.date(1820 * 365)
+  said = "{if names == "A" { "was" } else { "were" }} {deed} {date} and died in 1890."
+  expected = facts_of("{names} {said}")
+  expect facts_of("{phrase} {said}").filter(fact => not fact.ends_with("male")) == expected
+}
+
 // Says what isn't so of the person who is tagged, in words that make that plain.
 fn Writer.about_another(edit self) -> Text {
   lead =
