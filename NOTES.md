@@ -113,6 +113,9 @@
 - A pronoun is read only if one person, or one couple, fits it in its own sentence or else the one
   before. It never reaches past a blank line. It then says what sex that person is. A problem that
   rests on it is also shown with the latest sentence that tags them.
+- After a "his", "her" or "their" that isn't understood, a "son" is still male, a wedding of his own
+  still counts, and "Their children A and B married" still makes no couple. A later "he" is unread.
+  So is such a relative at the end of a list that follows the verb ("born to B and his wife C").
 - After a clause about someone else, as in "A was 20 when B left, and died in 1890", a verb with no
   subject is left unread. So is a "who" that could be either, as in "A, son of B, who died".
 - An age, a birth or a pronoun that follows someone with no tag is left unread, as in "A married Mary,

@@ -56,6 +56,10 @@ A kinship phrase is left unread if an ordinal comes before "great", since a "sec
 may be the second to be born or a great-great-grandson. Write out each "great" to have it checked.
 The limit is that it takes a "great": a "second grandson" is a grandson.
 
+If it isn't clear who "his", "her" or "their" is, as in "Their children A and B were born in the
+1820s" at the start of a paragraph, what's said of A and B still counts, but the tree doesn't say
+whose children they are. Tag the pronoun to say.
+
 "A and B married" means each other, unless the same sentence shows otherwise, as with "both
 married", "married sisters" or "A and his sister B". The panel then says so. To be sure of a couple,
 write "A married B".

@@ -216,6 +216,7 @@ fn Reader.asides(edit self, person: Person, role: Role) {
       continue
     }
 
+    if role is :subject and @relation_to_nobody([person], is_aside: true) { continue }
     if not @description() {
       @rewind(before)
       break
@@ -223,9 +224,12 @@ fn Reader.asides(edit self, person: Person, role: Role) {
   }
 
   if role is :inner or @cursor.at == start { return }
-  if @cursor.peek() == "," and is_verb(@cursor.peek(1)) and @cursor.peek(1) != "born" {
-    @cursor.at += 1
-  }
+  if is_at_comma_before_verb(@cursor) { @cursor.at += 1 }
+}
+
+// This is true where an aside ends. A "born" would begin another.
+fn is_at_comma_before_verb(cursor: Cursor) -> Bool {
+  cursor.peek() == "," and is_verb(cursor.peek(1)) and cursor.peek(1) != "born"
 }
 
 // Passes over words such as "a miller of Leeds", up to the end of their phrase.

@@ -35,16 +35,54 @@ fn Reader.withhold(edit self, relatives: [Person], term: Term, others: [Person])
 
 // Reads "A's cousin B" or "A's sons, B and C,", and returns the relatives.
 fn Reader.relatives(edit self, role: Role) -> List<Person>? {
-  owners = try @owners()
+  // In "born to B and his brother C in 1825", C may begin another clause.
+  goes_on_with_list = role is not :subject and @cursor.behind(1) is "and" | ","
+  known = @owners()
+  if known is none and goes_on_with_list { return none }
+  owners = known else try @unclear_owners()
   term = try kinship.read_term(edit @cursor)
   has_comma = @cursor.accept(",")
 
   // In "After the death of A's father, B married", B isn't the father.
   if has_comma and is_verb(@cursor.peek(1)) { return none }
   named = try @named(term, role)
-  @relate(named, term, owners)
   if has_comma and @cursor.peek() == "," and is_verb(@cursor.peek(1)) { @cursor.at += 1 }
+  if known is not none {
+    @relate(named, term, owners)
+  } else {
+    // "His mother, A and B left" may be three people.
+    is_list = has_comma and not term.is_plural and not is_verb(@cursor.peek())
+    @withhold(named, Term { ..term, sex: if is_list { none } else { term.sex } }, owners)
+  }
+
   named
+}
+
+// Reads a "his", "her" or "their" that isn't understood. Returns whom it may mean: someone just
+// named, or a stand-in for anyone else. They're only for relations that are withheld.
+fn Reader.unclear_owners(edit self) -> List<Person>? {
+  word = @cursor.peek()
+  if word is not "his" | "her" | "their" { return none }
+  @cursor.at += 1
+  @remarks.push(:unclear_pronoun(word))
+  @context.current.has_stranger = true
+  stand_in = @mentions.size
+  @context.current.main.last_items(2) + [stand_in]
+}
+
+// Reads "his son" after "A was", or in "A, his son, died", when it isn't clear whose son he is.
+fn Reader.relation_to_nobody(edit self, relatives: [Person], is_aside: Bool) -> Bool {
+  start = @mark()
+  if @unclear_owners() is some(owners)
+      and kinship.read_term(edit @cursor) is some(term)
+      and term.is_plural == (relatives.size > 1)
+      and (if is_aside { is_at_comma_before_verb(@cursor) } else { @is_at_phrase_end() }) {
+    @withhold(relatives, term, owners)
+    return true
+  }
+
+  @rewind(start)
+  false
 }
 
 // Reads the tags that come after a term: one, or a list if it's plural.

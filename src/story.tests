@@ -824,3 +824,28 @@ test "two ends aren't one date for several people, or for what goes on for years
   expect read("A and B married before 1820 and after 1830.") == ""
   expect read("A and B married after 1820 but before 1830 to sisters.") == ""
 }
+
+test "an unclear his or their is pointed out, and only its link is left unread" {
+  expect remarks("His son A was born in 1820.") == [:unclear_pronoun("his")]
+  expect read("A was his son and died in 1890.") == "A died in 1890"
+  expect read("His son A married B in 1845.") == "A married B; the wedding of A and B was in 1845"
+  expect read("Their parents A and B married.") == "A married B"
+  expect read("In 1851 A and B visited his son C, aged 3.").contains("C was 3")
+  expect read("His son A was born in 1820. He died in 1821.") == "A was born in 1820"
+  expect read("A was born to B and his brother C in 1825.") == "B was the parent of A"
+  expect Story.read(tagged("Their daughter A left.")).sexes.get(0) == :female
+  expect Story.read(tagged("His mother, A and B left.")).sexes.is_empty()
+}
+
+test "relatives of nobody known aren't taken for a couple" {
+  who = each(
+    "their children A and B",
+    "his son A and his daughter B",
+    "her brothers A and B",
+    "A and his sister B",
+    "A and his mother B",
+    "A and B, his sister,",
+    "A and B were their children and",
+  )
+  expect read("The vicar came, and {who} married in 1845.") == ""
+}
