@@ -1,4 +1,4 @@
-// Types into the built program, PROGRAM, on a terminal of its own, with a story as long as a book.
+// Types into the built program, PROGRAM, on a terminal of its own, with very long stories.
 import exec
 import io
 import net
@@ -32,8 +32,9 @@ fn long_story() -> Text {
   story
 }
 
-fn main() {
-  story = long_story()
+// Opens a story with no problems, and lets `use` type into it. Then exports it, quits, and returns
+// the exported page.
+fn edit_and_export<E>(story: Str, use: fn(net.Conn, edit tui.Pane) fails E) -> Text {
   io.save("hale.txt", story)
   program = settings.program("PROGRAM") else panic("PROGRAM isn't set")
   options = exec.Start {
@@ -49,9 +50,7 @@ fn main() {
   var screen = tui.Pane.new(80, 24, 0)
   wait_for(terminal, edit screen, "0 contradictions, 0 doubts")
 
-  added = "[John Hale #1] was the son of [John Hale #2500]."
-  terminal.add("\x1b[200~{added}\x1b[201~".bytes)
-  wait_for(terminal, edit screen, "John Hale #1 would be their own ancestor")
+  use(terminal, edit screen)
   terminal.add("\x05".bytes)
   wait_for(terminal, edit screen, "Exported")
   terminal.add("\x11".bytes)
@@ -59,8 +58,32 @@ fn main() {
   // Read to the end, since it can't end while the terminal's buffer is full.
   while tasks.limit_waits(30s, () => terminal.next()) is not none {}
   if not exec.wait_for_end(child) is :exited(0) { panic("it didn't end cleanly") }
+  io.read_text("hale.txt.html")
+}
+
+fn type_into_long_story() {
+  story = long_story()
+  added = "[John Hale #1] was the son of [John Hale #2500]."
+  page = edit_and_export(story, (terminal, edit screen) => {
+    terminal.add("\x1b[200~{added}\x1b[201~".bytes)
+    wait_for(terminal, edit screen, "John Hale #1 would be their own ancestor")
+  })
+
   if io.read_text("hale.txt") != story + added { panic("the story wasn't saved as it was typed") }
-  if not io.read_text("hale.txt.html").contains(added) {
-    panic("the export lacks the contradiction")
-  }
+  if not page.contains(added) { panic("the export lacks the contradiction") }
+}
+
+fn export_thousand(relatives: Str) {
+  names = List.filled_by(999, at => "[P{at + 1} #{at + 1}]").join(", ")
+  start = Clock.monotonic()
+  page = edit_and_export("{names} and [P1000 #1000] were {relatives}.", (_, edit _) => {})
+  taken = Clock.monotonic() - start
+  if taken >= 2s { panic("1,000 {relatives} took {taken} to open and export") }
+  if page.count("<tr id=") != 1000 { panic("the export lacks some of the {relatives}") }
+}
+
+fn main() {
+  type_into_long_story()
+  export_thousand("cousins")
+  export_thousand("brothers")
 }
