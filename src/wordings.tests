@@ -733,3 +733,23 @@ test "a sentence about several people's relatives never contradicts itself" {
   )
   expect Findings.of(tagged(sentence)).count(:contradiction) == 0
 }
+
+// Lists this many people, whose numbers begin at `first`.
+fn crowd(first: Int, count: Size) -> Text {
+  names = List.filled_by(count, at => "[P #{first + at}]")
+  "{names[..count - 1].join(", ")} and {names[count - 1]}"
+}
+
+test "a sentence about a crowd has just a few facts for each name in it" {
+  (some_people, more) = (crowd(10, 40), crowd(50, 40))
+  term = each("cousins", "brothers", "half-sisters", "second cousins", "aunts", "grandparents")
+  sentence = each(
+    "{crowd(10, 80)} were {term}.",
+    "{some_people} were the {term} of {more}.",
+    "{some_people} were the {term} of A's sons {more}.",
+    "The {term} of A's sons {more} were {some_people}.",
+    "{some_people} were born in the 1820s to A's {term} {more}.",
+    "A met B. Their {term} {crowd(10, 80)}, were baptised in the 1820s.",
+  )
+  expect Findings.of(tagged(sentence)).story.clues().size <= 5 * 80
+}
