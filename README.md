@@ -56,6 +56,10 @@ A kinship phrase is left unread if an ordinal comes before "great", since a "sec
 may be the second to be born or a great-great-grandson. Write out each "great" to have it checked.
 The limit is that it takes a "great": a "second grandson" is a grandson.
 
+A kinship phrase among more than 50 people, as in "A, B, ... and Z were cousins", is left unread, and
+the panel says so. It's still read if one side has just one or two, as in "were the children of A
+and B".
+
 If it isn't clear who "his", "her" or "their" is, as in "Their children A and B were born in the
 1820s" at the start of a paragraph, what's said of A and B still counts, but the tree doesn't say
 whose children they are. Tag the pronoun to say.

@@ -33,6 +33,8 @@ pub type Remark =
   | unused(Text)
   // "A and B married" wasn't taken to mean each other.
   | two_weddings
+  // A kinship phrase was among too many people to be read.
+  | crowd
   | pronoun(Text, Person)
   | unclear_pronoun(Text)
 

@@ -104,6 +104,7 @@ fn warning(remark: Remark) -> Text? {
     :uncertain(words) => "Not used as evidence, because of “{words}”: its years and ages"
     :unused(words) => "Not understood here: {words}"
     :two_weddings => "Not used as evidence that they married each other"
+    :crowd => "Not read: a kinship phrase among more than {grammar.most_in_phrase} people"
     :unclear_pronoun(word) => "Who is “{word}”? Tag the person to say."
     :pronoun(..) => none
   }

@@ -1,8 +1,16 @@
 // The phrases that say how people are related.
 part of grammar
 
+// Each pair in a kinship phrase is a fact, so a crowd would be too slow to read at every key.
+pub const most_in_phrase = 50
+
 // Records that each of `relatives` is this to each of `others`.
 fn Reader.relate(edit self, relatives: [Person], term: Term, others: [Person]) {
+  // The parents of a large family make few pairs.
+  if relatives.size + others.size > most_in_phrase and min(relatives.size, others.size) > 2 {
+    return @withhold_crowd(relatives, term)
+  }
+
   if term.is_ambiguous {
     @remarks.push_unique(:unused("an ordinal before “great”"))
     return @withhold(relatives, term, others)
@@ -32,6 +40,14 @@ fn Reader.withhold(edit self, relatives: [Person], term: Term, others: [Person])
     for other in others { @withheld.push(:related(relative, term.kinship, other)) }
   }
 }
+
+fn Reader.withhold_crowd(edit self, relatives: [Person], term: Term) {
+  @remarks.push_unique(:crowd)
+  @withhold(relatives, term, [@stand_in()])
+}
+
+// Someone who isn't in the story, for a relation that's withheld.
+fn Reader.stand_in(self) -> Person { @mentions.size }
 
 // Reads "A's cousin B" or "A's sons, B and C,", and returns the relatives.
 fn Reader.relatives(edit self, role: Role) -> List<Person>? {
@@ -66,8 +82,7 @@ fn Reader.unclear_owners(edit self) -> List<Person>? {
   @cursor.at += 1
   @remarks.push(:unclear_pronoun(word))
   @context.current.has_stranger = true
-  stand_in = @mentions.size
-  @context.current.main.last_items(2) + [stand_in]
+  @context.current.main.last_items(2) + [@stand_in()]
 }
 
 // Reads "his son" after "A was", or in "A, his son, died", when it isn't clear whose son he is.
@@ -158,7 +173,12 @@ fn Reader.relation_among(edit self, subjects: [Person]) -> Bool {
       and term.is_plural
       and term.kinship is :sibling | :half_sibling | :cousin(..) | :any_cousin
       and @is_at_phrase_end() {
-    for at, person in subjects { @relate([person], term, subjects[at + 1..]) }
+    if subjects.size > most_in_phrase {
+      @withhold_crowd(subjects, term)
+    } else {
+      for at, person in subjects { @relate([person], term, subjects[at + 1..]) }
+    }
+
     return true
   }
 

@@ -123,6 +123,12 @@ test "the panel says that two weddings weren't read as one, and the sister is st
   expect screen.contains("Ann #2 was the sister of John #1 (not in the tree yet)")
 }
 
+test "the panel says that a kinship phrase has too many people" {
+  names = List.filled_by(50, at => "[P #{at + 1}]").join(", ")
+  var desk = Desk.new("{names} and [P #51] were brothers.", (80, 24))
+  expect desk.press("").contains("Not read: a kinship phrase among more than 50 people")
+}
+
 test "Ctrl-F gives the relatives the whole screen" {
   var desk = Desk.new(family, (50, 14))
   expect not desk.press("").contains("● Ned")

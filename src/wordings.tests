@@ -753,3 +753,12 @@ test "a sentence about a crowd has just a few facts for each name in it" {
   )
   expect Findings.of(tagged(sentence)).story.clues().size <= 5 * 80
 }
+
+test "a kinship phrase is read among 50 people, or among more if one side is small" {
+  expect facts_of("{crowd(10, 50)} were cousins.").size == 50 * 49 / 2
+  expect facts_of("{crowd(10, 25)} were the cousins of {crowd(40, 25)}.").size == 25 * 25
+  expect facts_of("{crowd(10, 80)} were the children of A and B.").size == 2 * 80
+  expect facts_of("{crowd(10, 25)} were the cousins of {crowd(40, 26)}.") == []
+  expect facts_of("{crowd(10, 51)} were cousins and died in 1890.")
+    == List.filled_by(51, at => "P #{10 + at} died in 1890")
+}
