@@ -110,6 +110,8 @@ on `Findings.of`, in [src/findings.stet](src/findings.stet).
   parents, or two of one sex.
 - Each problem lists the sentences of its statements, and no others but those that were found to say
   who a pronoun is. Finding those is only tested.
+- The check of a kinship phrase never finds an aunt, an uncle, a niece or a nephew impossible, however
+  much of the tree is known. Someone who is called their own is still a contradiction.
 - The export has a row for everyone, with their ranges, and every contradiction and doubt, with its
   headline and each of its sentences.
 - Loosening a date by its words of uncertainty keeps every year that it had. Which numbers those
@@ -130,7 +132,7 @@ on `Findings.of`, in [src/findings.stet](src/findings.stet).
   the grammar knows, as the limits above show. So keep an eye on the panel.
 - That a sentence about several people gives each the years that a sentence of their own would.
 - That a contradiction blames no more sentences than it needs, and the wording of its headline.
-- Kinship phrases, including when one is called a contradiction, the likely years, the doubts and
+- The rest of checking kinship phrases, including when one is called a contradiction, the likely years, the doubts and
   namesake suggestions.
 - Cutting a sentence out of the story to quote it, the "!" marks, and drawing the screen and the tree.
 - That the export has the whole story and the tree, and each problem under the right heading.

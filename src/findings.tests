@@ -407,3 +407,12 @@ test "relatives are dated, and linked to nobody, when it isn't clear whose they 
   expect Findings.of(tagged(story)).family.members.all(member => member.parents.is_empty())
   expect born("His son C was born in 1820.", 3) == "1820"
 }
+
+// A's parents and grandparents are all known.
+const pedigree = "A was born to B and C. B was born to D and E. C was born to F and G."
+
+test "an uncle who is no blood relative may be an aunt's husband" {
+  parents = "H was born to [Bob #9] and [Kit #10]."
+  phrase = each("H was the uncle of A.", "A was the nephew of H.")
+  expect problems("{pedigree} {parents} {phrase}") == []
+}

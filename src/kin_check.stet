@@ -17,6 +17,9 @@ pub type Verdict =
 
 // Checks that `a` is this to `b`.
 pub fn check(tree: Family, a: Person, kinship: Kinship, b: Person) -> Verdict {
+  // However much of the tree is known, a marriage that isn't in it could make an aunt or an uncle.
+  claim if kinship is :aunt(_) | :niece(_) { result is not :impossible(..) }
+
   if is_shown(tree, a, kinship, b) { return :confirmed }
 
   nearest = nearest_relation(tree, a, b)
