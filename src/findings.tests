@@ -416,3 +416,8 @@ test "an uncle who is no blood relative may be an aunt's husband" {
   phrase = each("H was the uncle of A.", "A was the nephew of H.")
   expect problems("{pedigree} {parents} {phrase}") == []
 }
+
+test "an impossible grandfather is shown with the sentences of both generations" {
+  expect problems("{pedigree} H was the grandfather of A.")
+    == ["! H can't be the grandfather of A: the tree gives them different ancestors [0, 1, 2, 3]"]
+}

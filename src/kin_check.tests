@@ -96,3 +96,29 @@ test "no later clue confirms what was called impossible" (drawn: [(Few, Few); 30
     }
   }
 }
+
+// Gives each of the first 15 people two parents among the later ones, so that pedigrees are deep.
+fn deep_clues(drawn: [(Few, Few); 15]) -> List<Clue> {
+  var clues = List<Clue>()
+  for child, (a, b) in drawn {
+    for parent in [child + 1 + 2 * a, child + 2 + 2 * b] {
+      clues.push(Clue { fact: :related(parent, :ancestor(1), child), sentences: [] })
+    }
+  }
+
+  clues
+}
+
+test "the clues of an impossible phrase rule it out by themselves" (drawn: [(Few, Few); 15]) {
+  clues = deep_clues(drawn)
+  tree = Family.of(33, clues)
+  for kinship in [Kinship.sibling, :ancestor(2), :descendant(3), :cousin(1, 0), :cousin(1, 1)] {
+    for a in 0..5 {
+      for b in 0..a {
+        :impossible(_, causes) = check(tree, a, kinship, b) else continue
+        alone = Family.of(33, causes.map(at => clues[at]))
+        expect check(alone, a, kinship, b) is :impossible(..)
+      }
+    }
+  }
+}
