@@ -421,3 +421,8 @@ test "an impossible grandfather is shown with the sentences of both generations"
   expect problems("{pedigree} H was the grandfather of A.")
     == ["! H can't be the grandfather of A: the tree gives them different ancestors [0, 1, 2, 3]"]
 }
+
+test "a contradiction has the sentence that says whose relative someone is" {
+  expect problems("A was a weaver. B was his son. B was born in 1800. A was born in 1820.")
+    == ["! The dates of B and A are out by 21 years [0, 1, 2, 3]"]
+}
