@@ -160,12 +160,16 @@ fn read_date_and_rivals(edit cursor: Cursor, may_be_bare: Bool) -> Date? {
 
 // Whether the words after a date go on to another time, as in "at Leeds or a year later".
 fn offers_other_time(start: Cursor) -> Bool {
-  var cursor = copy start, is_choice = false
+  var cursor = copy start, is_choice = false, has_place = false
   while not ends_details(cursor) {
-    if is_choice and is_at_other_time(cursor) { return true }
+    if is_choice and is_at_other_time(cursor, has_place) { return true }
     if dates.year_of(cursor.peek()) is not none { return false }
     if cursor.is_mark() { is_choice = false }
-    if cursor.peek() == "or" and not is_at_idle_or(cursor) { is_choice = true }
+    if cursor.is_capitalized() { has_place = true }
+    if cursor.peek() == "or" and not is_at_idle_or(cursor) {
+      (is_choice, has_place) = (true, false)
+    }
+
     cursor.at += 1
   }
 
@@ -176,7 +180,7 @@ fn ends_details(cursor: Cursor) -> Bool {
   token = cursor.tokens.get(cursor.at) else return true
   ends_part(token)
     or token.word is ")" | "where"
-    or (is_verb(token.word) and not token.is_capitalized)
+    or (is_at_verb_form(cursor) and not time_words.has(token.word))
 }
 
 // "A day or two after B" and "before or after the move" don't question the year.
@@ -187,8 +191,9 @@ fn is_at_idle_or(cursor: Cursor) -> Bool {
   is_amount or prepositions.has(before) or before == "sooner"
 }
 
-// This is true at a word that makes a time of what follows an "or".
-fn is_at_other_time(cursor: Cursor) -> Bool {
+// This is true at a word that makes a time of what follows an "or", which `has_place` if a name has
+// come between them.
+fn is_at_other_time(cursor: Cursor, has_place: Bool) -> Bool {
   (before, word) = (cursor.behind(1), cursor.peek())
   var ahead = copy cursor
   match word {
@@ -196,10 +201,11 @@ fn is_at_other_time(cursor: Cursor) -> Bool {
     "later" | "earlier" | "sooner" | "afterward" | "afterwards" | "thereafter" | "beforehand" =>
       true
 
-    // "Or typhus after a long illness" is no time.
-    "after" | "before" => before is "or" | "soon" | "shortly" | "just" | "sometime"
-      or time_words.has(before)
-      or cursor.is_mark(1)
+    // "Or typhus after a long illness" and "or York a year after B" offer no time.
+    "after" | "before" => {
+      is_timed = before is "or" | "soon" | "shortly" | "just" | "sometime" or time_words.has(before)
+      (is_timed and not has_place) or cursor.is_mark(1) or ends_details(cursor.after(1))
+    }
     "next" | "following" | "previous" | "preceding" => {
       ahead.at += 1
       skip_time_words(edit ahead)
@@ -223,6 +229,7 @@ fn has_source_of_cause(details: [Token]) -> Bool {
 fn is_at_cause(cursor: Cursor) -> Bool {
   cursor.peek() is "of" | "from" | "by" | "through" | "due"
     and cursor.behind(1) is not "far" | "away" | "mile" | "miles"
-    and (cursor.behind(2), cursor.behind(1)) != ("the", "age")
+    and not (cursor.behind(2) == "the"
+      and cursor.behind(1) is "age" | "home" | "house" | "care" | "arms")
     and (cursor.at == 0 or not cursor.after(1).is_capitalized())
 }

@@ -329,7 +329,11 @@ fn Reader.details(
   }
 
   if dated is some(date) {
-    if is_unread or offers_other_time(@cursor) { @drop_date(date) } else { scene.dates.push(date) }
+    if is_unread { @drop_date(date) } else { scene.dates.push(date) }
+  }
+
+  if not scene.dates.is_empty() and offers_other_time(@cursor) {
+    for date in replace(edit scene.dates, []) { @drop_date(date) }
   }
 
   others

@@ -770,6 +770,7 @@ test "a from that follows no cause of death leaves the year as it is" {
     "on the Isle of Man from cholera",
     "at the age of seventy from cholera",
     "on the voyage from India",
+    "at the home of friends from cholera",
   )
   expect read("A died {detail} in 1849.").starts_with("A died in 1849")
   expect read("A died in 1849 of wounds from Waterloo in 1815.") == "A died in 1849"
@@ -779,6 +780,7 @@ test "a year with another time after its place is unread, and says so" {
   text = each(
     "A was born in 1820 at Leeds (or a year later).",
     "A was born in 1820 at Leeds or that winter.",
+    "In 1820 A was born at Leeds or a year later at York.",
     "A was born in 1820 at Easter or two years later.",
     "A was born in 1820 to Mary or soon after the war.",
     "A (born in 1820 at the mill or in 1822) was a miller.",
@@ -797,6 +799,8 @@ test "an or that offers no other time leaves the year as it is" {
     " at the mill or next door",
     " of cholera or typhus after a long illness",
     " at Leeds or York, a year after B",
+    " at Leeds or York a year after B",
+    ", hoping to farm or trade later",
     " at Leeds or York and was buried a week later",
     ", a day or two after B",
     ", two or three years later than B",
