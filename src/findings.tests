@@ -426,3 +426,10 @@ test "a contradiction has the sentence that says whose relative someone is" {
   expect problems("A was a weaver. B was his son. B was born in 1800. A was born in 1820.")
     == ["! The dates of B and A are out by 21 years [0, 1, 2, 3]"]
 }
+
+test "a second end in an opening when isn't the date of the main clause" {
+  dead = "When A was found dead before 1857 and after 1852, she was 60. A died in 1850."
+  expect problems(dead) == []
+  story = "When A {each("died", "emigrated")} after 1850 but before 1860, B was 20."
+  expect born(story, 2) == "1830–1839"
+}
