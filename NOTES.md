@@ -61,9 +61,10 @@
   "died a hero of Waterloo in 1815"), and several people's "in 1820 and soon after".
 - Rival years for one event ("in 1820 at Leeds or in 1822 at York", "in 1820 (1822 in the census)")
   give a range that has both.
-- Both ends of "After 1820 but before 1830, ..." count for any event, since the date comes first. After
-  a verb, the second is no end if it opens a clause ("but before 1830 his father died"). "A and B
-  married before 1820 and after 1830" is two weddings.
+- Both ends of "After 1820 but before 1830, ..." count for any event, since the date comes first,
+  and so they do for one person's deed in an opening "when". After a verb, the second is no end if
+  it may open a clause ("but before 1830 his father died"), or if more than a place's name parts it
+  from the first. "A and B married before 1820 and after 1830" is two weddings.
 - A "when" after "and", "but", "then" or a semicolon is about the clause that follows it. "When A was
   20, B had died" doesn't date B's death.
 - "In 1851 A had a son, B" isn't a birth if it goes on "in the army", "at school", "living ..." or

@@ -61,6 +61,8 @@ pub type Reader {
   last_object: (Person, Size)? = none,
   // The subjects of the latest clause that wasn't inside another, until one inside it has others.
   main_subjects: List<Person> = [],
+  // Whether the clause that's being read is a "when" that comes before its main clause.
+  is_in_leading_when: Bool = false,
 }
 
 // What's been said about one moment, or about the same moment in each of several lives.
@@ -149,6 +151,7 @@ fn Reader.clauses(edit self) {
     joiners = @cursor.tokens[link_start..@cursor.at]
     is_inner = link_start > 0 and joiners.any(token => token.word is "when" | "while" | "where")
     is_when = link is :leading_when | :trailing_when
+    @is_in_leading_when = link is :leading_when
 
     // Such a clause isn't read, but it makes one moment of the ages before it or after it.
     is_one_death = is_when and is_at_untagged_death(@cursor)
@@ -159,7 +162,7 @@ fn Reader.clauses(edit self) {
     start = @cursor.at
     is_read = not (follows_fragment and link is :pause and @skip_rest_of_list())
       and @clause(link is :trailing_when or (follows_leading_when and link is :pause), is_inner)
-    follows_leading_when = link is :leading_when
+    follows_leading_when = replace(edit @is_in_leading_when, false)
     @scene.is_leading_when = follows_leading_when
     if not is_read {
       // This is "when buried".

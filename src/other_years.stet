@@ -35,8 +35,12 @@ fn read_closing_end(edit cursor: Cursor, first: Range) -> OtherEnd? {
 }
 
 fn Reader.end_of_event(edit self, subjects: [Person], first: Range) -> Range? {
-  // "Born after 1820 but before 1830, A was a miller" has no subject yet, so no clause can follow.
-  if subjects.is_empty() { return read_other_end(edit @cursor, first)?.years }
+  // "Born after 1820 but before 1830, A ..." and "When A died ..., B ..." are whole before their
+  // main clause begins.
+  if subjects.is_empty() or @is_in_leading_when {
+    return read_other_end(edit @cursor, first)?.years
+  }
+
   read_closing_end(edit @cursor, first)?.years
 }
 
