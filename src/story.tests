@@ -617,6 +617,7 @@ test "a line break or a title doesn't cut off the start of a sentence" {
     "The brother of\nA was born in 1820.",
     "It is not true that\nA was born in 1820.",
     "A was born in 1820\n(at a guess).",
+    "A was born in 1820 in New\nYork or a year later.",
     "The son of Col. A was born in 1820.",
     "Perhaps Sgt. A was born in 1820.",
     "A was born in 1820 in Co. Cork, perhaps.",
