@@ -127,7 +127,7 @@
   ("was made a freeman"), unless the verb is one of giving.
 - A line break ends a sentence, unless it follows a comma, a word such as "of" or "that", or any word
   in small letters after a tag, or the next line begins with a small letter, a digit, "(" or "—",
-  or it's inside a date.
+  or it's inside a date, or before the last word of a name that "or" follows.
 - The period of an abbreviation ends a sentence, unless it's a common one such as "Col." or "Wm."
 
 **Tags**

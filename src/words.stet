@@ -67,8 +67,9 @@ pub fn split(text: Str, lower: Str, mentions: [Mention]) -> List<Passage> {
 
     gap = text[previous_end..at]
     line_breaks = gap.count("\n")
-    is_wrapped =
-      line_breaks == 1 and passages.last() is some(begun) and continues_line(begun.tokens, token)
+    is_wrapped = line_breaks == 1
+      and passages.last() is some(begun)
+      and continues_line(begun.tokens, token, text[token.end..])
     has_ended = (has_stopped and not gap.is_empty()) or (line_breaks > 0 and not is_wrapped)
     if passages.is_empty() or has_ended {
       passages.push(Passage { start: at, end: at, tokens: [], follows_blank_line: line_breaks > 1 })
@@ -107,7 +108,7 @@ fn is_inside_word(lower: Str, at: Size) -> Bool {
 }
 
 // A line break ends a sentence, as after a heading, unless the sentence plainly goes on.
-fn continues_line(so_far: [Token], next: Token) -> Bool {
+fn continues_line(so_far: [Token], next: Token, rest: Str) -> Bool {
   last = so_far[so_far.size - 1]
   is_open = open_words.has(last.word) or short_titles.has(last.word)
 
@@ -117,7 +118,13 @@ fn continues_line(so_far: [Token], next: Token) -> Bool {
   // A line with a tag is seldom a heading, and a note with no period ends in a year or a name.
   is_prose = is_small(last) and so_far.any(token => token.mention is not none)
   is_in_date = last.word.to_int() is some(1..=31) and months.has(next.word)
+
+  // "In 1820 in New" goes on with "York or a year later".
+  is_in_place = last.is_capitalized
+    and next.is_capitalized
+    and (rest.starts_with(" or ") or rest.starts_with(", or "))
   is_open
+    or is_in_place
     or is_in_census
     or is_prose
     or is_in_date
