@@ -428,8 +428,10 @@ test "a contradiction has the sentence that says whose relative someone is" {
 }
 
 test "a second end in an opening when isn't the date of the main clause" {
-  dead = "When A was found dead before 1857 and after 1852, she was 60. A died in 1850."
+  deed = each("was found dead", "had her funeral")
+  dead = "When A {deed} before 1857 and after 1852, she was 60. A died in 1850."
   expect problems(dead) == []
-  story = "When A {each("died", "emigrated")} after 1850 but before 1860, B was 20."
+  story =
+    "When A {each("died", "emigrated", "had a son, C,")} after 1850 but before 1860, B was 20."
   expect born(story, 2) == "1830–1839"
 }

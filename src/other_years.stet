@@ -34,14 +34,11 @@ fn read_closing_end(edit cursor: Cursor, first: Range) -> OtherEnd? {
   })
 }
 
-fn Reader.end_of_event(edit self, subjects: [Person], first: Range) -> Range? {
-  // "Born after 1820 but before 1830, A ..." and "When A died ..., B ..." are whole before their
-  // main clause begins.
-  if subjects.is_empty() or @is_in_leading_when {
-    return read_other_end(edit @cursor, first)?.years
-  }
-
-  read_closing_end(edit @cursor, first)?.years
+// No clause opens inside words that lead up to the main one, such as "Born after 1820 but before
+// 1830," or "When A died after 1850 but before 1860,".
+fn read_end_of_event(edit cursor: Cursor, first: Range, is_leading: Bool) -> Range? {
+  if is_leading { return read_other_end(edit cursor, first)?.years }
+  read_closing_end(edit cursor, first)?.years
 }
 
 // Passes over a second end that doesn't count, where it would be taken for the date of the next
@@ -152,11 +149,11 @@ fn skip_place(edit cursor: Cursor) {
 }
 
 // Reads the whole date of one birth or death.
-fn read_date_and_rivals(edit cursor: Cursor, may_be_bare: Bool) -> Date? {
+fn read_date_and_rivals(edit cursor: Cursor, may_be_bare: Bool, is_leading: Bool = false) -> Date? {
   cursor.attempt((edit it) => {
     date = try dates.read_date(edit it, may_be_bare)
     var years = date.years
-    if read_closing_end(edit it, years) is some(end) { years = try years.overlap(end.years) }
+    if read_end_of_event(edit it, years, is_leading) is some(end) { years = try years.overlap(end) }
     years = read_other_years(edit it, years, may_be_each: false) else years
     if offers_other_time(it) { none } else { Date { ..date, years } }
   })

@@ -224,7 +224,7 @@ fn Reader.had_relatives(edit self, subjects: [Person], edit scene: Scene) -> Boo
     // "In 1851 they had a son, C, aged 3" isn't about his birth, and nor is "a son at school".
     end = @cursor.at
     @cursor.skip_any([","])
-    date = read_date_and_rivals(edit @cursor, may_be_bare: false)
+    date = read_date_and_rivals(edit @cursor, may_be_bare: false, is_leading: @is_in_leading_when)
     if date is none and is_at_later_life(@cursor) {
       @cursor.at = end
       return true
