@@ -76,12 +76,21 @@ fn is_at_dated_verb(cursor: Cursor) -> Bool {
 // Whether a subject or a verb follows a date. If the date `has_pause` before it, any noun with
 // "the" may be a subject.
 fn is_at_next_clause(start: Cursor, has_pause: Bool) -> Bool {
-  var cursor = Cursor { tokens: rest_of_part(start) }
+  var cursor = copy start
   cursor.skip_any([","])
-  if cursor.peek() is "" | "his" | "her" | "their" { return true }
+
+  // An age may stand between a clause's date and its subject.
+  if cursor.accept_any(["at the age of", "at age", "aged"]) {
+    while cursor.peek() is not "," | ";" | "." { cursor.at += 1 }
+    cursor.skip_any([","])
+  }
+
+  if cursor.peek() is "" | "he" | "she" | "they" | "his" | "her" | "their" { return true }
   if has_pause and cursor.accept("the") and kinship.read_term(edit cursor) is none { return true }
-  for at, token in cursor.tokens {
-    is_adjective = Cursor { ..cursor, at }.behind(1) is "a" | "an" | "the"
+
+  part = Cursor { tokens: rest_of_part(start) }
+  for at, token in part.tokens {
+    is_adjective = part.after(at).behind(1) is "a" | "an" | "the"
     if is_verb(token.word) and not (token.is_capitalized or is_adjective) { return true }
     if token.word is "he" | "she" | "they" { return true }
   }
