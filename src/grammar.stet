@@ -143,7 +143,7 @@ fn find_hedge(tokens: [Token]) -> Text? {
 }
 
 fn Reader.clauses(edit self) {
-  var follows_leading_when = false, follows_fragment = false
+  var follows_leading_when = false, follows_fragment = false, awaits_main_clause = false
   while not @cursor.is_done() {
     if @who_clause() { continue }
     link_start = @cursor.at
@@ -173,7 +173,8 @@ fn Reader.clauses(edit self) {
       @close_scene()
     }
 
-    if not (is_read and @cursor.peek() is "and" | "who") { @skip_to_break() }
+    awaits_main_clause = follows_leading_when or (awaits_main_clause and not is_read)
+    if not (is_read and @cursor.peek() is "and" | "who") { @skip_to_break(awaits_main_clause) }
     follows_fragment = not is_read and not is_opening_phrase(@cursor.tokens[start..@cursor.at])
     if is_one_death and follows_leading_when { @scene.is_one_moment = true }
   }
@@ -311,10 +312,14 @@ fn Reader.who_clause(edit self) -> Bool {
 
 // After words that weren't understood, "and" may only be joining two nouns, and "when" may belong
 // to another verb.
-fn Reader.skip_to_break(edit self) {
+fn Reader.skip_to_break(edit self, is_leading: Bool = false) {
   while not @cursor.is_done() and not clause_breaks.has(@cursor.peek()) {
     @close_scene()
-    @skip()
+    if is_leading and end_of_both_ends(@cursor) is some(end) {
+      while @cursor.at < end { @skip_word() }
+    } else {
+      @skip()
+    }
   }
 }
 

@@ -50,6 +50,15 @@ fn skip_other_end(edit cursor: Cursor, first: Range) -> Bool {
   is_stray
 }
 
+// Finds the comma after an unread "before 1857 but after 1852,", so that its second end doesn't
+// open the main clause.
+fn end_of_both_ends(start: Cursor) -> Size? {
+  var cursor = copy start
+  first = try dates.read_date(edit cursor, may_be_bare: false)
+  _ = try read_other_end(edit cursor, first.years)
+  if cursor.peek() == "," { cursor.at } else { none }
+}
+
 // Reads a date that comes before its subject or its verb. `before` is the word before its clause.
 fn Reader.opening_date(edit self, before: Str) -> Date? {
   date = try dates.read_date(edit @cursor, may_be_bare: true)

@@ -879,3 +879,8 @@ test "a clue rests on the tag of everyone it names, whichever of them is a prono
   expect about_him.any(clue => clue.fact is not :sex(..))
   for clue in about_him { expect clue.sentences.has(0) }
 }
+
+test "the second end of an unread when doesn't date its main clause" {
+  deed = each("the sexton dug her grave", "A, the elder, was given a funeral")
+  expect read("When {deed} before 1857{each("", ",")} but after 1852, [she #1] was 60.") == ""
+}
