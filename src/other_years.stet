@@ -24,6 +24,14 @@ fn read_other_end(edit cursor: Cursor, first: Range) -> OtherEnd? {
 fn read_closing_end(edit cursor: Cursor, first: Range) -> OtherEnd? {
   cursor.attempt((edit it) => {
     end = try read_other_end(edit it, first)
+
+    // In "after 1820, and before 1830 but after 1810, B left", the last two may be the pair.
+    var ahead = copy it
+    third = read_other_end(edit ahead, end.years)
+    if end.has_pause and third is some(next) and end.years.overlap(next.years) is not none {
+      return none
+    }
+
     is_closed = if it.peek() == "," and is_verb(it.peek(1)) {
       end.is_after_but or not end.has_pause or is_at_dated_verb(it)
     } else {

@@ -816,6 +816,7 @@ test "a date that opens the next clause is no second end" {
     " and before 1830 B left",
     " and before 1830, he grew ill",
     ", and before 1830, the mill shut",
+    ", and before 1830 and after 1810, B left",
     ", and before 1830, at the age of 20 and over, B, who was a miller, left",
     ", and before 1830, moved to York",
   )
