@@ -1,17 +1,9 @@
 # Notes
 
 ## Open questions about the spec
-- In "C was 40 when A and B emigrated in the 1850s", must both have gone while C was 40? That would
-  let A's years narrow B's, so for now it only means that C was 40 at some time in the 1850s.
-- If one parent is male, should the other count as a mother? For now nobody's sex is worked out from
-  the other parent's, so her death in the year before the birth passes until a word calls her female.
-- Is "In 1851 A was married to B" the wedding, or only that they were married by then? For now it's
-  the wedding, unless the date is a census. So too "In 1851 A had a son, B" is B's birth, and
-  "A was married to B during the 1850s" puts the wedding in that decade.
-- Are the years in "A (1820–1830) was the vicar" a life or a term of office? For now, years in
-  brackets straight after a name are always a life.
-- Should a kinship phrase be checked against the years, and against other phrases? For now only the
-  tree checks it, so brothers born 200 years apart raise no doubt until their parents are given.
+- Is the age in "employed a cobbler at Otley, aged 60" straight after the object? For now it isn't, so
+  it's read as the employer's, just as in "opened a shop at Otley, aged 60". Leaving the one unread
+  would lose the other.
 
 ## Rules that must always hold
 1. Two people are never merged because their names match. Only the number in a tag says who it is.
@@ -59,6 +51,8 @@
 - A list of ages ("twenty and thirty", "20 to 30", "70 and over") is left unread. So is a number that
   may be no age ("was two years her senior"), a year that may be a thing's ("a cottage of about 1600",
   "died a hero of Waterloo in 1815"), and several people's "in 1820 and soon after".
+- A cause of death is what follows "of", "from", "by", "through" or "due to", so "was killed by a fall
+  from a horse in 1850" has no year, and "died far from home in 1850" has one.
 - Rival years for one event ("in 1820 at Leeds or in 1822 at York", "in 1820 (1822 in the census)")
   give a range that has both.
 - Both ends of "After 1820 but before 1830, ..." count for any event, since the date comes first,
@@ -67,8 +61,11 @@
   from the first. "A and B married before 1820 and after 1830" is two weddings.
 - A "when" after "and", "but", "then" or a semicolon is about the clause that follows it. "When A was
   20, B had died" doesn't date B's death.
-- "In 1851 A had a son, B" isn't a birth if it goes on "in the army", "at school", "living ..." or
-  "and a daughter".
+- "In 1851 A was married to B" is the wedding, unless the date is a census. "A was married to B
+  during the 1850s" puts the wedding in that decade.
+- "In 1851 A had a son, B" is B's birth, unless it goes on "in the army", "at school", "living ..."
+  or "and a daughter".
+- Years in brackets straight after a name are always a life, even in "A (1820–1830) was the vicar".
 - Of people who are named together, each one's age is their age in their own year. Someone who can't
   fit the date is a contradiction alone, and the date still counts for the rest.
 - "A and B were baptised in 1820 and in 1825" gives each 1820–1825. With a verb that lasts, as in
@@ -81,6 +78,7 @@
   "lived", "worked" and "kept". "C emigrated with A and B" is one event.
 - A "when" that isn't understood ("when the mill closed") may be another year for each, unless it's
   the death of one parent, grandparent or named person ("when their father died").
+- "C was 40 when A and B emigrated in the 1850s" means only that C was 40 at some time in the 1850s.
 - With no date, C's age in "A, aged 20, and B, aged 18, emigrated when C was 40" holds for each.
 - A couple has one wedding, so two different years for it are a contradiction.
 - Likely years assume a parent of 13 to 80, a mother of at most 55, a spouse of at least 14 and a
@@ -92,13 +90,16 @@
 - Parents are birth parents: at most two, and not of one sex. Step-relatives and in-laws aren't
   read, and nor is "a second mother", or a sentence that speaks of adopting or fostering, or that has
   "in all but name" or "in name only".
+- One parent's sex says nothing of the other's, so nobody is a mother until a word calls her female.
 - "To B" names a parent or a spouse only if it goes with the verb, and so not in "born next door to
   B". In "A was the wife of B and C the wife of D", only A and B are read.
 - Only parents, children and spouses build the tree. Any other phrase is checked against it, though
   a grandparent also counts for years and for being one's own ancestor.
 - A phrase that the tree doesn't bear out is a contradiction only if every ancestor who could make
   it true is known. It's a doubt if the tree relates the two in another way, or gives siblings
-  different parents, and otherwise it waits. Phrases aren't checked against one another.
+  different parents, and otherwise it waits.
+- Only the tree checks a kinship phrase, and not the years or other phrases. So brothers born 200
+  years apart raise no doubt until their parents are given.
 - "A and B married" makes no couple if it has "both" or "each", goes on to say whom or to give a
   second year, or speaks of "wives", "weddings" and the like. Nor does it if the same sentence makes
   them siblings, or one the other's parent or ancestor. Its year and ages are then left unread.

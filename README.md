@@ -11,6 +11,8 @@ The story is a plain text file, saved every second. Name one that doesn't exist 
 The sample has one mistake: press Ctrl-P to see it, and then `a` to give the census entry to the
 right John Hale.
 
+A story that's a link to a file in another folder is refused. Give its real path instead.
+
 ## Writing
 Type `@` and a name to tag someone. A tag looks like `[John Hale #3]`, and its number alone says
 who it is. If the name is already in the story, you choose between those people and someone new.
@@ -19,6 +21,11 @@ who it is. If the name is already in the story, you choose between those people 
 
 That gives John 1820–1821, and then 1821. The panel below the story shows what each sentence was
 understood to say. A sentence with a word such as "perhaps" or "not" is never used as evidence.
+
+### Years and ages
+"In 1851 A was married to B" is the year of the wedding, and "In 1851 A had a son, B" that of B's
+birth. Years in brackets after a name, as in "A (1820–1890)", are always a life, and never a term of
+office.
 
 A year may be "at the latest" or "at the earliest", an age "at least" or "at most", and either may
 be "approximately", "approx" or "roughly". These count before the number or after it, and loosen
@@ -52,6 +59,7 @@ in "in 1820 at Leeds or a year later". The limit is that the time is known by wo
 "soon after", "the year before" and "the following spring". "In 1820 at Leeds or during the war" is
 read as 1820, as "at Leeds or York" is.
 
+### Relatives and groups
 A kinship phrase is left unread if an ordinal comes before "great", since a "second great-grandson"
 may be the second to be born or a great-great-grandson. Write out each "great" to have it checked.
 The limit is that it takes a "great": a "second grandson" is a grandson.
@@ -74,6 +82,7 @@ emigrated together" is read in the same way. A wedding is one event, and so is C
 were 20 when C died". What one person does is taken as one event too ("when C emigrated"), unless
 it's done to several, or its verb is one of a short list that last for years, such as "lived".
 
+### Keys
 | Key | What it does |
 |-|-|
 | `@` | Tags someone |
@@ -111,11 +120,13 @@ on `Findings.of`, in [src/findings.stet](src/findings.stet).
 - Each problem lists the sentences of its statements, and no others but those that were found to say
   who a pronoun is. Finding those is only tested.
 - The check of a kinship phrase never finds an aunt, an uncle, a niece or a nephew impossible, however
-  much of the tree is known. Someone who is called their own is still a contradiction.
+  much of the tree is known.
 - The export has a row for everyone, with their ranges, and every contradiction and doubt, with its
   headline and each of its sentences.
 - Loosening a date by its words of uncertainty keeps every year that it had. Which numbers those
   words go with, and how far they loosen them, are only tested.
+- Putting two ends of a date together gives just the years that are within both, or else says that
+  there are none. Which two dates are the ends of one is only tested.
 - When the story is written, to its file or to a spare, it's called saved only if that succeeded. A
   story that has been edited is never called saved without reading or writing its file.
 
