@@ -280,7 +280,9 @@ fn Reader.details(
 
   // Several years may be one for each, though those who "lived" somewhere did so in all of them.
   may_be_each = subjects.size > 1 and not is_lasting
-  is_one_moment = is_one_event or (@is_in_leading_when and subjects.size == 1)
+
+  // What one person does in an opening "when" is one event, whatever its verb.
+  takes_both_ends = is_one_event or (@is_in_leading_when and subjects.size == 1)
   is_leading = @is_in_leading_when or subjects.is_empty()
   var others = List<Person>(), dated: Date? = none, is_unread = false
   loop {
@@ -301,7 +303,7 @@ fn Reader.details(
         and not is_of_thing
         and dates.read_date(edit @cursor, is_bare_allowed) is some(date) {
       opens_next_clause = @cursor.peek() is "" | "he" | "she" | "they" and has_comma
-      end = if is_one_moment {
+      end = if takes_both_ends {
         read_end_of_event(edit @cursor, date.years, is_leading)
       } else {
         none
