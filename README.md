@@ -143,8 +143,8 @@ on `Findings.of`, in [src/findings.stet](src/findings.stet).
   the grammar knows, as the limits above show. So keep an eye on the panel.
 - That a sentence about several people gives each the years that a sentence of their own would.
 - That a contradiction blames no more sentences than it needs, and the wording of its headline.
-- The rest of checking kinship phrases, including when one is called a contradiction, the likely years, the doubts and
-  namesake suggestions.
+- The rest of checking kinship phrases, including when one is called a contradiction, the likely
+  years, the doubts and namesake suggestions.
 - Cutting a sentence out of the story to quote it, the "!" marks, and drawing the screen and the tree.
 - That the export has the whole story and the tree, and each problem under the right heading.
 - The editor and the rest of saving, including with a failing disk or two editors on one file.
