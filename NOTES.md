@@ -1,9 +1,12 @@
 # Notes
 
 ## Open questions about the spec
-- Is the age in "employed a cobbler at Otley, aged 60" straight after the object? For now it isn't, so
-  it's read as the employer's, just as in "opened a shop at Otley, aged 60". Leaving the one unread
-  would lose the other.
+- Does a sentence that names an event to count from tell of two? For now "A was born before B died"
+  and "after B's death" do, so a "two years later" after them is unread. "A died three years after B"
+  tells only of A's death.
+- Rule 8 and a gap: in "C died. A and B emigrated two years later", A's year narrows C's death, since
+  they're tied, and that narrows B's year. For now that's allowed, as it rules out no possible year.
+- In "A was born two years after B died, in 1850", whose year is it? For now it's unread.
 
 ## Rules that must always hold
 1. Two people are never merged because their names match. Only the number in a tag says who it is.
@@ -16,7 +19,10 @@
 6. The export has my whole story, everyone in it, and every contradiction that's still unresolved.
 7. The tree shows two people as married only if I said that they married each other.
 8. When I say that several people did something, each has a year of their own, anywhere within my
-   date, and the date counts for each. One's years never narrow another's through that sentence.
+   date or gap, and that counts for each. One's years never narrow another's through that sentence,
+   except by narrowing the event that the gap counts from.
+9. A date told from another event is tied to that event alone, or else is unread. A problem that
+   rests on it is also shown with the sentence that it counts from.
 
 ## Other rules
 **Years**
@@ -86,6 +92,16 @@
 - Clues are taken in the story's order. One that conflicts in several ways is shown with one of
   them, and the next appears when that's resolved.
 
+**One event from another**
+- Whatever can have a date can have a gap instead, or as well. The two events then narrow each other.
+- A gap is in calendar years, and never less than 0. N years is N−1 to N+1, "the following year" is 1,
+  "the same year" is 0, and less than a year is 0 or 1. Any other gap, or none, gives only the order.
+- "At least" and "at most" keep one end of a gap, and "about" makes it N−5 to N+5. A word of doubt
+  leaves a sentence's gaps and order unread.
+- "Two years later" counts from the event told earlier in its sentence, or else in the one before,
+  never past a blank line. There must be just one there, and no unread year or gap.
+- "Older than", and an "elder", "older" or "younger" brother or sister, compare births.
+
 **Relatives**
 - Parents are birth parents: at most two, and not of one sex. Step-relatives and in-laws aren't
   read, and nor is "a second mother", or a sentence that speaks of adopting or fostering, or that has
@@ -103,7 +119,8 @@
 - "A and B married" makes no couple if it has "both" or "each", goes on to say whom or to give a
   second year, or speaks of "wives", "weddings" and the like. Nor does it if the same sentence makes
   them siblings, or one the other's parent or ancestor. Its year and ages are then left unread.
-  "A married B" and "married each other" always make a couple.
+  "A married B" and "married each other" always make a couple. A "his" or "her" is one person's, so
+  "with her brother C as witness" doesn't make them siblings, even if it isn't clear whose he is.
 - "The wives of A and B were C and D" marries nobody, since it doesn't say whose wife each was. So
   too with "fathers", "mothers" and "A and B both had sons, C and D".
 - Nobody is made a relative by "B or C", "B by marriage", "B, once removed" or "B and C's son".
@@ -123,9 +140,10 @@
 - An age, a birth or a pronoun that follows someone with no tag is left unread, as in "A married Mary,
   aged 20". Such a person is known by a name, by "married", or by a list of nouns such as "servant".
 - The phrase with "a" or "an" that leaves "aged" unread goes on through "of", "from" and a name after
-  a comma. A year or any other preposition ends it, so "opened a shop in 1851, aged 60" is read. A
-  time is no object ("emigrated a year later"), and what follows a passive describes the subject
-  ("was made a freeman"), unless the verb is one of giving.
+  a comma. A year or any other preposition ends it, so "opened a shop in 1851, aged 60" is read, and
+  "employed a cobbler at Otley, aged 60" gives the employer's age. A time is no object ("emigrated a
+  year later"), and what follows a passive describes the subject ("was made a freeman"), unless the
+  verb is one of giving.
 - A line break ends a sentence, unless it follows a comma, a word such as "of" or "that", or any word
   in small letters after a tag, or the next line begins with a small letter, a digit, "(" or "—",
   or it's inside a date, or before the last word of a name that "or" follows.
