@@ -35,7 +35,7 @@ fn Reader.were_two_weddings(self, couple: AssumedCouple) -> Bool {
   rest.tokens[subject_end..rest.at].any(token => token.word is "both" | "each")
     or rest.tokens[rest.at..].any(token => signs_of_two_weddings.has(token.word))
     or @says_whom(rest, couple)
-    or are_close_kin(@found + @withheld, couple)
+    or @may_be_close_kin(couple)
     or @has_unread_close_kin(couple)
 }
 
@@ -196,6 +196,14 @@ fn is_at_several_people(cursor: Cursor) -> Bool {
 
 fn is_close(kinship: Kinship) -> Bool {
   kinship is :sibling | :half_sibling | :ancestor(_) | :descendant(_)
+}
+
+// "Her brother C" may be the brother of either of them, but that doesn't make him the brother of
+// both.
+fn Reader.may_be_close_kin(self, couple: AssumedCouple) -> Bool {
+  [couple.a, couple.b].any(not_meant => {
+    are_close_kin(@withheld.filter(it => it.owner != not_meant).map(it => it.fact) + @found, couple)
+  })
 }
 
 // Two children or siblings of one person are siblings too, as in "C's sons A and B".

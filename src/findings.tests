@@ -435,3 +435,20 @@ test "a second end in an opening when isn't the date of the main clause" {
     "When A {each("died", "emigrated", "had a son, C,")} after 1850 but before 1860, B was 20."
   expect born(story, 2) == "1830–1839"
 }
+
+test "a relative of one of a couple doesn't make them siblings" {
+  relative = "{each("her", "his")} {each("brother", "sister", "father", "mother")} C"
+  detail = each(", with _ as witness", " at the house of _", " and lived with _")
+  story = "A and B married in 1845{detail.replace("_", relative)}."
+  expect couples(story) == ["A and B"] and born(story, each(1, 2)) == "1845 or earlier"
+}
+
+test "a relative of both still does" {
+  story = each(
+    "A and his sister B married in 1845.",
+    "A and his sister B married in 1845, with her brother C as witness.",
+    "A and B married in 1845 at the house of their father C.",
+    "The vicar came, and A and B married in 1845 at the house of their father C.",
+  )
+  expect couples(story) == []
+}

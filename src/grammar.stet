@@ -50,7 +50,7 @@ pub type Reader {
   found: List<Fact> = [],
   // Relations that may be meant. They're no evidence, but they can keep two people from being taken
   // for a couple.
-  withheld: List<Fact> = [],
+  withheld: List<Withheld> = [],
   remarks: List<Remark> = [],
   // Ages such as ", aged 25," that are waiting for their clause's event.
   ages: List<(Person, Age)> = [],

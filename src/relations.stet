@@ -33,11 +33,25 @@ fn Reader.relate(edit self, relatives: [Person], term: Term, others: [Person]) {
   }
 }
 
-// Relates nobody, though a "son" is still male.
-fn Reader.withhold(edit self, relatives: [Person], term: Term, others: [Person]) {
+// A relation that may be meant. With an `owner`, it's meant only if a "his" or "her" is that
+// person.
+type Withheld { fact: Fact, owner: Person? }
+
+// Relates nobody, though a "son" is still male. If it `is_one_owner`, just one of `others` is
+// meant.
+fn Reader.withhold(
+  edit self,
+  relatives: [Person],
+  term: Term,
+  others: [Person],
+  is_one_owner: Bool = false,
+) {
   for relative in relatives {
     if term.sex is some(sex) { @state(:sex(relative, sex)) }
-    for other in others { @withheld.push(:related(relative, term.kinship, other)) }
+    for other in others {
+      fact = Fact.related(relative, term.kinship, other)
+      @withheld.push(Withheld { fact, owner: if is_one_owner { other } else { none } })
+    }
   }
 }
 
@@ -53,6 +67,7 @@ fn Reader.stand_in(self) -> Person { @mentions.size }
 fn Reader.relatives(edit self, role: Role) -> List<Person>? {
   // In "born to B and his brother C in 1825", C may begin another clause.
   goes_on_with_list = role is not :subject and @cursor.behind(1) is "and" | ","
+  is_one_owner = @cursor.peek() is "his" | "her"
   known = @owners()
   if known is none and goes_on_with_list { return none }
   owners = known else try @unclear_owners()
@@ -68,7 +83,12 @@ fn Reader.relatives(edit self, role: Role) -> List<Person>? {
   } else {
     // "His mother, A and B left" may be three people.
     is_list = has_comma and not term.is_plural and not is_verb(@cursor.peek())
-    @withhold(named, Term { ..term, sex: if is_list { none } else { term.sex } }, owners)
+    @withhold(
+      named,
+      Term { ..term, sex: if is_list { none } else { term.sex } },
+      owners,
+      is_one_owner,
+    )
   }
 
   named
