@@ -202,7 +202,9 @@ fn is_close(kinship: Kinship) -> Bool {
 // both.
 fn Reader.may_be_close_kin(self, couple: AssumedCouple) -> Bool {
   [couple.a, couple.b].any(not_meant => {
-    are_close_kin(@withheld.filter(it => it.owner != not_meant).map(it => it.fact) + @found, couple)
+    var possible = @withheld.filter(it => it.owner != not_meant).map(it => it.fact)
+    possible.extend(@found)
+    are_close_kin(possible, couple)
   })
 }
 

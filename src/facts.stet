@@ -11,6 +11,8 @@ pub type Fact =
   // This goes without saying for everyone: they didn't die before they were born.
   | lived(Person)
   | dated(Event, Range)
+  // The first event is this many years after the second, or before it if they're negative.
+  | tied(Event, Range, Event)
   | aged(Person, Event, Age)
   | alive(Person, Event)
   | buried(Person, Event)
@@ -61,6 +63,7 @@ pub spec fn allows(fact: Fact, years: Years) -> Bool {
   match fact {
     :lived(person) => year(years, :birth(person)) <= year(years, :death(person))
     :dated(event, range) => includes(range, year(years, event))
+    :tied(event, apart, origin) => includes(apart, year(years, event) - year(years, origin))
     :aged(person, event, age) => {
       // That year's birthday may have come, or not yet.
       after_birthday = year(years, event) - year(years, :birth(person))
@@ -133,6 +136,12 @@ pub fn Fact.limits(self) -> List<Limit> {
         found.push(Limit { early: event.slot(), late: 0, gap: -last })
       }
 
+      found
+    }
+    :tied(event, apart, origin) => {
+      var found = List<Limit>()
+      if apart.first is some(first) { found.push(gap(origin, event, first)) }
+      if apart.last is some(last) { found.push(gap(event, origin, -last)) }
       found
     }
     :aged(person, event, age) => {

@@ -8,6 +8,7 @@ part burials, couples, noun_phrases, other_years, predicates, qualifiers, relati
 
 import ./dates { Age, Date }
 import ./facts { Event, Fact }
+import ./gaps
 import ./guesses
 import ./kinship { Kinship, Term }
 import ./limits { Range }
@@ -29,6 +30,8 @@ pub type Remark =
   | hedged(Text)
   // These words make the sentence's years and ages uncertain, so only the rest of it was read.
   | uncertain(Text)
+  // They do the same to its gaps, and to the order of its events.
+  | uncertain_gaps(Text)
   // This looks like a clue, but it's in no fact.
   | unused(Text)
   // "A and B married" wasn't taken to mean each other.
@@ -114,9 +117,13 @@ pub fn Reader.read(edit self, passage: Passage) -> (List<Fact>, List<Remark>) {
   } else {
     @clauses()
     @withdraw_false_couples()
-    if (passage.doubt else guesses.find(passage.tokens)) is some(doubt) {
-      @found.retain(fact => fact is not :dated(..) | :aged(..) | :alive(..))
-      @remarks.push(:uncertain(doubt))
+    has_number = passage.tokens.any(token => dates.is_number(token.word))
+    has_tie = @found.any(fact => fact is :tied(..))
+    if (has_number or has_tie)
+        and (passage.doubt else guesses.find(passage.tokens)) is some(doubt) {
+      @found.retain(fact => fact is not :dated(..) | :tied(..) | :aged(..) | :alive(..))
+      if has_number { @remarks.push(:uncertain(doubt)) }
+      if has_tie { @remarks.push(:uncertain_gaps(doubt)) }
     }
   }
 

@@ -19,9 +19,8 @@ const lone_doubts = word_set(
     + "max maximum"
 )
 
-// Returns a sentence's first words of doubt, if it has a number for them to go with.
+// Returns a sentence's first words of doubt.
 pub fn find(tokens: [Token]) -> Text? {
-  if not tokens.any(token => dates.is_number(token.word)) { return none }
   for at, token in tokens {
     cursor = Cursor { tokens, at }
     follows_word = tokens.get(at - 1) is some(previous) and not previous.is_mark()

@@ -1,4 +1,5 @@
 // The words for relatives, such as "great-aunt" and "second cousin once removed".
+import ./gaps { Direction }
 import ./people { Sex }
 import ./words { Cursor, word_set }
 
@@ -23,6 +24,8 @@ pub data Term {
   is_plural: Bool = false,
   // A "second great-grandson" may be the second to be born, or a great-great-grandson.
   is_ambiguous: Bool = false,
+  // An elder brother was born before the one whose brother he is.
+  born: Direction? = none,
 }
 
 table Noun | kinship: Kinship | female: Str | male: Str | neutral: Str {
@@ -57,7 +60,7 @@ fn nouns_by_word() -> Map<Text, Term> {
   terms
 }
 
-// These say nothing that's checked. Words such as "adopted" and "step" mustn't be among them.
+// These don't change the kinship. Words such as "adopted" and "step" mustn't be among them.
 const adjectives = word_set(
   "eldest elder oldest older youngest younger only late twin own maternal paternal little baby "
     + "infant beloved last surviving future two three four five six seven eight nine ten"
@@ -73,10 +76,12 @@ pub fn is_kin_word(word: Str) -> Bool {
 
 pub fn read_term(edit cursor: Cursor) -> Term? {
   cursor.attempt((edit it) => {
-    var ordinal: Size? = none, has_ordinal = false
+    var ordinal: Size? = none, has_ordinal = false, born: Direction? = none
     while adjectives.has(it.peek()) or ordinal_of(it.peek()) is not none {
       ordinal = ordinal_of(it.peek())
       if ordinal is not none { has_ordinal = true }
+      if it.peek() is "elder" | "older" { born = :before }
+      if it.peek() == "younger" { born = :after }
       it.at += 1
     }
 
@@ -103,7 +108,9 @@ pub fn read_term(edit cursor: Cursor) -> Term? {
       else => noun.kinship
     }
 
-    Term { ..noun, kinship, is_ambiguous: has_ordinal and greats > 0 }
+    // An "elder daughter" is compared with her sisters, and not with her parent.
+    if noun.kinship is not :sibling { born = none }
+    Term { ..noun, kinship, is_ambiguous: has_ordinal and greats > 0, born }
   })
 }
 

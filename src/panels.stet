@@ -102,6 +102,7 @@ fn warning(remark: Remark) -> Text? {
   match remark {
     :hedged(word) => "Not used as evidence, because of “{word}”"
     :uncertain(words) => "Not used as evidence, because of “{words}”: its years and ages"
+    :uncertain_gaps(words) => "Not used as evidence, because of “{words}”: its gaps and order"
     :unused(words) => "Not understood here: {words}"
     :two_weddings => "Not used as evidence that they married each other"
     :crowd => "Not read: a kinship phrase among more than {grammar.most_in_phrase} people"

@@ -28,6 +28,9 @@ fn Reader.relate(edit self, relatives: [Person], term: Term, others: [Person]) {
         _ = @marry(relative, other)
       } else {
         @state(:related(relative, term.kinship, other))
+        if term.born is some(direction) {
+          @state(:tied(:birth(relative), direction.apart(gaps.any_size), :birth(other)))
+        }
       }
     }
   }
@@ -196,7 +199,9 @@ fn Reader.relation_among(edit self, subjects: [Person]) -> Bool {
     if subjects.size > most_in_phrase {
       @withhold_crowd(subjects, term)
     } else {
-      for at, person in subjects { @relate([person], term, subjects[at + 1..]) }
+      // "A and B were elder brothers" doesn't compare them with each other.
+      plain = Term { ..term, born: none }
+      for at, person in subjects { @relate([person], plain, subjects[at + 1..]) }
     }
 
     return true

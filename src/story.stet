@@ -1,5 +1,6 @@
 // A story as it's been read: its people, its sentences, and the facts that were recognized in them.
 import ./facts { Clue, Event, Fact }
+import ./gaps
 import ./grammar { Occasion, Reader, Remark }
 import ./people { Cast, Person, Sex }
 import ./tags
@@ -116,6 +117,8 @@ pub fn Story.describe(self, fact: Fact) -> Text {
     :dated(:birth(person), years) => "{@title(person)} was born in {years.describe()}"
     :dated(:death(person), years) => "{@title(person)} died in {years.describe()}"
     :dated(event, years) => "{@describe_event(event)} was in {years.describe()}"
+    :tied(event, apart, origin) =>
+      "{@describe_event(event)} was {gaps.describe(apart)} {@describe_event(origin)}"
     :aged(person, event, age) => "{@title(person)} was {age.describe()} at {@describe_event(event)}"
     :alive(person, event) => "{@title(person)} was alive at {@describe_event(event)}"
     :buried(person, _) => "{@title(person)} had died before the burial"
@@ -148,6 +151,7 @@ pub fn Story.people_in(self, fact: Fact) -> List<Person> {
   match fact {
     :lived(person) | :buried(person, _) | :sex(person, _) => [person]
     :dated(event, _) => @people_at(event)
+    :tied(event, _, origin) => @people_at(event) + @people_at(origin)
     :aged(person, event, _) | :alive(person, event) => [person] + @people_at(event)
     :married(a, b, _) | :related(a, _, b) | :mother(a, b) => [a, b]
   }
