@@ -4,7 +4,7 @@ import ./limits { Range, includes }
 import ./words { Cursor, Leeway, Token, months, word_set }
 
 // How far off a year or an age may be when it's said to be "about" something.
-const about_margin = 5
+pub const about_margin = 5
 
 pub data Date {
   years: Range,
@@ -23,7 +23,7 @@ pub fn Age.describe(self) -> Text {
 // A day, a season, a year or a decade. It `is_whole` if it has all of its years' days.
 data Period { first: Int, last: Int, is_whole: Bool, is_census: Bool = false }
 
-const about_words = [
+pub const about_words = [
   "about", "around", "circa", "c", "ca", "abt", "approximately", "approx", "roughly",
 ]
 
@@ -50,7 +50,7 @@ pub fn read_date(edit cursor: Cursor, may_be_bare: Bool) -> Date? {
 }
 
 // Gathers all that's been said of how exact a number is, from its tokens.
-fn leeway_of(tokens: [Token]) -> Leeway {
+pub fn leeway_of(tokens: [Token]) -> Leeway {
   var leeway = Leeway { is_about: tokens.any(token => about_words.has(token.word)) }
   for token in tokens { leeway = leeway.joined(token.leeway) }
   leeway

@@ -1,5 +1,7 @@
-// How far one event is from another. That's a range of calendar years, negative for "before".
+// Reads how far one event is from another. That's a range of calendar years, negative for "before".
+import ./dates { about_margin, about_words }
 import ./limits { Range, includes }
+import ./words { Cursor, Leeway, Token, word_set }
 
 pub type Direction = before | after
 
@@ -16,6 +18,204 @@ pub fn Direction.apart(self, size: Range) -> Range {
     :after => size
     :before => Range { first: size.last.map(last => -last), last: size.first.map(first => -first) }
   }
+}
+
+// What a gap counts from.
+pub type Origin =
+  // The birth of whoever follows "older than".
+  | compared
+
+pub data Gap {
+  // This is none if words such as "at the latest" make no sense of it.
+  apart: Range?,
+  origin: Origin,
+  // Whether it has no words for its size.
+  is_bare: Bool = false,
+}
+
+// Reads a gap, as far as the words for the event that it counts from.
+pub fn read(edit cursor: Cursor) -> Gap? { cursor.attempt(measured_gap) }
+
+pub fn is_at_gap(cursor: Cursor) -> Bool {
+  var ahead = copy cursor
+  read(edit ahead) is not none
+}
+
+// Reads "three years older than".
+fn measured_gap(edit cursor: Cursor) -> Gap? {
+  start = cursor.at
+  if not skip_measure(edit cursor) { return none }
+  measure = cursor.tokens[start..cursor.at]
+  (direction, origin) = try read_direction(edit cursor)
+
+  leeway = dates.leeway_of(cursor.tokens[start..cursor.at])
+  apart = size_of(measure, leeway).map(size => direction.apart(size))
+  Gap { apart, origin, is_bare: measure.is_empty() }
+}
+
+fn read_direction(edit cursor: Cursor) -> (Direction, Origin)? {
+  if cursor.accept("older than") { return (:before, :compared) }
+  if cursor.accept("younger than") { return (:after, :compared) }
+  none
+}
+
+// The most days that there are in one of these.
+table days_in(unit: Str) -> Int? {
+  "day" or "days"             => 1
+  "week" or "weeks"           => 7
+  "fortnight" or "fortnights" => 14
+  "month" or "months"         => 31
+  else                        => none
+}
+
+fn is_unit(word: Str) -> Bool {
+  days_in(word) is not none
+    or word.trim_suffix("s") is "year" | "decade" | "generation" | "hour" | "minute" | "century"
+}
+
+// These are a measure by themselves, as in "soon after" and "a little older".
+const vague_measures = word_set(
+  "soon shortly long just only immediately directly straight right well much little while time "
+    + "sometime bit lot slightly far considerably somewhat"
+)
+
+// These begin a measure, or are inside one.
+const words_in_measure = word_set(
+  "a an the some few several many couple half quarter more less fewer over under nearly almost "
+    + "barely scarcely hardly exactly precisely at least most very good full fully whole hundred "
+    + "dozen up upwards within between in on during all"
+)
+
+// These are only inside one.
+const links_in_measure = word_set("of or to than so odd - – — / ½")
+
+pub fn is_measure_word(word: Str) -> Bool {
+  is_unit(word) or vague_measures.has(word) or words_in_measure.has(word) or about_words.has(word)
+}
+
+// Moves past all the words for a gap's size, so that "more than two years" and "two and a half
+// years" aren't taken for their last few. Returns false if they can't be the whole of a measure.
+fn skip_measure(edit cursor: Cursor) -> Bool {
+  var has_unit = false, follows_count = false
+  start = cursor.at
+  loop {
+    word = cursor.peek()
+    is_link = cursor.at > start and (links_in_measure.has(word) or is_at_rest_of_count(cursor))
+
+    // In "30 two years later" and "30 a year later", the 30 is something else.
+    if follows_count and not (is_link or is_unit(word) or word is "hundred" | "dozen" | "more") {
+      break
+    }
+
+    follows_count = dates.number(edit cursor) is not none
+    if follows_count { continue }
+    if not (is_link or is_measure_word(word)) { break }
+    if is_unit(word) { has_unit = true }
+    cursor.at += 1
+  }
+
+  last = cursor.behind(1)
+  cursor.at == start
+    or is_unit(last)
+    or vague_measures.has(last)
+    or (has_unit and (follows_count or last is "half" | "so" | "more" | "less"))
+}
+
+// This is true inside "2.5 years", "a year and a half" and "two years and three months", but not
+// in "worked ten years and a year later".
+fn is_at_rest_of_count(cursor: Cursor) -> Bool {
+  (before, after) = (cursor.behind(1), cursor.peek(1))
+  if cursor.peek() == "." {
+    return before.to_int() is not none and after.to_int() is not none
+  }
+
+  cursor.peek() == "and"
+    and (cursor.peek(2) == "half"
+      or before == "hundred"
+      or cursor.behind(2) == "between"
+      or (is_unit(before) and days_in(cursor.peek(2)) is not none))
+}
+
+// Returns how many calendar years a measure allows.
+fn size_of(measure: [Token], said: Leeway) -> Range? {
+  var cursor = Cursor { tokens: measure }, leeway = said
+  if cursor.accept("at least") { leeway.may_be_more = true }
+  if cursor.accept("at most") { leeway.may_be_less = true }
+  if leeway.may_be_less and leeway.may_be_more { return none }
+
+  cursor.skip_any(["just", "only", "exactly", "precisely"])
+  cursor.skip_any(about_words)
+  if dates.is_number(cursor.peek(1)) and cursor.accept("some") { leeway.is_about = true }
+
+  var ahead = copy cursor
+  if read_count(edit ahead) is some(count)
+      and ahead.accept_any(["year", "years"])
+      and ahead.is_done() {
+    return years_around(count, if leeway.is_about { about_margin } else { 1 }, leeway)
+  }
+
+  days = most_days(cursor, leeway) else return any_size
+  size_of_days(days)
+}
+
+fn read_count(edit cursor: Cursor) -> Int? {
+  count = if cursor.accept("a") { 1 } else { try dates.number(edit cursor) }
+  if not cursor.accept("hundred") { return count }
+  100 * count + (if cursor.accept("and") { try dates.number(edit cursor) } else { 0 })
+}
+
+// Returns the years within a margin of a count. "At least" and "at most" keep just one end.
+fn years_around(count: Int, margin: Int, leeway: Leeway) -> Range {
+  claim every years: Int {
+    includes(result, years)
+      == (years >= 0
+        and (leeway.may_be_less or years >= count - margin)
+        and (leeway.may_be_more or years <= count + margin))
+  }
+
+  // However the count was rounded, and whichever days the events were on, the gap allows them.
+  claim every from: Size {
+    every to: Size {
+      if margin >= 1 and from <= to and 365 * (count - 1) <= to - from <= 365 * (count + 1) {
+        includes(result, to / 365 - from / 365)
+      }
+    }
+  }
+
+  var size = any_size
+  if not leeway.may_be_less { size.first = max(count - margin, 0) }
+  if not leeway.may_be_more { size.last = count + margin }
+  size
+}
+
+// Returns the most days that "three weeks", "a few months" or "a day or two" can come to.
+fn most_days(start: Cursor, leeway: Leeway) -> Int? {
+  var cursor = copy start, count = 1
+  if cursor.accept_any(["a few", "a couple of"]) {
+    count = 6
+  } else if cursor.attempt(read_count) is some(stated) {
+    count = stated
+  } else {
+    // "Some months" may be more than twelve.
+    cursor.skip_any(["some", "several"])
+    if cursor.peek() == "months" { return none }
+  }
+
+  if cursor.accept_any(["or", "to", "-", "–"]) { count = max(count, try read_count(edit cursor)) }
+  days = try days_in(cursor.peek())
+  cursor.at += 1
+  if cursor.accept("or") { count = max(count, try read_count(edit cursor)) }
+  if leeway.may_be_more or not cursor.is_done() { return none }
+  days * (count + (if leeway.is_about { about_margin } else { 0 }))
+}
+
+// Returns the calendar years between two events that are at most this many days apart.
+fn size_of_days(days: Int) -> Range {
+  claim every from: Size {
+    every to in from..=from + days { includes(result, to / 365 - from / 365) }
+  }
+
+  if days < 365 { Range { first: 0, last: 1 } } else { any_size }
 }
 
 // Returns words that go between two events, such as "1–3 years after".

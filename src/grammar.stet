@@ -4,11 +4,11 @@
 //
 // A sentence is a row of clauses. A clause has an optional opening ("In 1845,"), its subjects, and
 // one or more predicates, each with details such as a date and an age.
-part burials, couples, noun_phrases, other_years, predicates, qualifiers, relations, strangers
+part burials, couples, noun_phrases, other_years, predicates, qualifiers, relations, strangers, ties
 
 import ./dates { Age, Date }
 import ./facts { Event, Fact }
-import ./gaps
+import ./gaps { Gap }
 import ./guesses
 import ./kinship { Kinship, Term }
 import ./limits { Range }

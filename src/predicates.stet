@@ -148,6 +148,8 @@ fn Reader.verb_phrase(edit self, subjects: [Person], edit scene: Scene) -> Bool 
     return true
   } else if has_be and @relation_to_nobody(subjects, is_aside: false) {
     return true
+  } else if has_be and @compared_births(subjects) {
+    return true
   } else if not has_be and @had_relatives(subjects, edit scene) {
     return true
   } else if has_be and (@stated_age() else dates.read_bare_age(edit @cursor)) is some(age) {

@@ -33,12 +33,15 @@ type Qualifier {
 
 // The tokens of a number, with their "in" or "aged". An amount is one such as "six children".
 type Figure { kind: FigureKind, start: Size, end: Size, is_second_try: Bool = false }
-type FigureKind = date(Date) | age | amount
+type FigureKind = date(Date) | age | amount | gap
 
 // A qualifier that makes no sense of its number becomes the passage's `doubt`.
 pub fn place_qualifiers(edit passage: Passage) {
   if not passage.tokens.any(token => looseness_of(token.word) is not none) { return }
-  if not passage.tokens.any(token => dates.is_number(token.word)) { return }
+  if not passage.tokens.any(token => dates.is_number(token.word))
+      and not find_figures(passage.tokens).any(figure => figure.kind is :gap) {
+    return
+  }
 
   qualifiers = take_qualifiers(edit passage)
   figures = find_figures(passage.tokens)
@@ -49,7 +52,7 @@ pub fn place_qualifiers(edit passage: Passage) {
     }
 
     for figure in targets {
-      leeway = passage.tokens[figure.start].leeway.joined(qualifier.looseness.leeway)
+      leeway = passage.tokens[figure.start].leeway.joined(qualifier.leeway_for(figure))
       for edit token in passage.tokens[figure.start..figure.end] { token.leeway = leeway }
       if figure.is_unbounded(leeway) { passage.doubt = qualifier.words }
     }
@@ -142,7 +145,8 @@ fn continues_phrase(before: [Token], next: Cursor) -> Bool {
 fn find_figures(tokens: [Token]) -> List<Figure> {
   var figures = List<Figure>(), at = 0
   while at < tokens.size {
-    var figure = figure_at(Cursor { tokens, at }) else {
+    cursor = Cursor { tokens, at }
+    var figure = (gap_at(cursor) else figure_at(cursor)) else {
       at += 1
       continue
     }
@@ -153,6 +157,12 @@ fn find_figures(tokens: [Token]) -> List<Figure> {
   }
 
   figures
+}
+
+fn gap_at(start: Cursor) -> Figure? {
+  var cursor = copy start
+  if (try gaps.read(edit cursor)).is_bare { return none }
+  Figure { kind: :gap, start: start.at, end: cursor.at }
 }
 
 fn figure_at(start: Cursor) -> Figure? {
@@ -170,14 +180,27 @@ fn figure_at(start: Cursor) -> Figure? {
   Figure { kind, start: start.at, end: cursor.at }
 }
 
-// "After 1820 at the latest" has no end on either side.
+// "After 1820 at the latest" has no end on either side. Such a gap is left unread by itself.
 fn Figure.is_unbounded(self, leeway: Leeway) -> Bool {
-  :date(date) = @kind else return leeway.may_be_less and leeway.may_be_more
-  dates.loosened(date.years, leeway) == Range {}
+  match @kind {
+    :date(date) => dates.loosened(date.years, leeway) == Range {}
+    :age | :amount => leeway.may_be_less and leeway.may_be_more
+    :gap => false
+  }
 }
 
 fn Qualifier.fits(self, figure: Figure) -> Bool {
-  if figure.kind is :date(_) { @looseness.fits_date } else { @looseness.fits_age }
+  match figure.kind {
+    :date(_) => @looseness.fits_date
+    :age | :amount => @looseness.fits_age
+    :gap => true
+  }
+}
+
+// "The following year at the latest" may even be an earlier year, so that keeps neither end.
+fn Qualifier.leeway_for(self, figure: Figure) -> Leeway {
+  is_about_time = figure.kind is :gap and not @looseness.fits_age
+  if is_about_time { Leeway { may_be_less: true, may_be_more: true } } else { @looseness.leeway }
 }
 
 // Returns every figure that it might go with, or none if it can't be placed.

@@ -4,12 +4,14 @@ part of grammar
 // Each pair in a kinship phrase is a fact, so a crowd would be too slow to read at every key.
 pub const most_in_phrase = 50
 
+// The parents of a large family make few pairs.
+fn is_crowd(relatives: [Person], others: [Person]) -> Bool {
+  relatives.size + others.size > most_in_phrase and min(relatives.size, others.size) > 2
+}
+
 // Records that each of `relatives` is this to each of `others`.
 fn Reader.relate(edit self, relatives: [Person], term: Term, others: [Person]) {
-  // The parents of a large family make few pairs.
-  if relatives.size + others.size > most_in_phrase and min(relatives.size, others.size) > 2 {
-    return @withhold_crowd(relatives, term)
-  }
+  if is_crowd(relatives, others) { return @withhold_crowd(relatives, term) }
 
   if term.is_ambiguous {
     @remarks.push_unique(:unused("an ordinal before “great”"))

@@ -70,3 +70,93 @@ test "a word of doubt leaves the order unread, and the brother is still read" {
   expect ties(text) == [] and remarks(text) == [:uncertain_gaps("think")]
   expect Findings.of(tagged(text)).clues.any(clue => clue.fact is :related(..))
 }
+
+test "births are compared by their gaps" {
+  story = "A was born in 1820. B was three years older than A. C was A's younger brother. "
+    + "C was at most five years younger than B. D was about two years younger than A. "
+    + "E was the elder daughter of A."
+  expect problems(story) == []
+  expect [2, 3, 4, 5].map(number => born(story, number))
+    == ["1816–1818", "1820–1824", "1820–1827", "1821 or later"]
+}
+
+// Each measure, and the years that it allows after 1820.
+const measures: List<(Text, Text)> = [
+  ("three years", "1822–1824"),
+  ("3 years", "1822–1824"),
+  ("just twenty-one years", "1840–1842"),
+  ("a hundred and two years", "1921–1923"),
+  ("a year", "1820–1822"),
+  ("one year", "1820–1822"),
+  ("three weeks", "1820–1821"),
+  ("a few days", "1820–1821"),
+  ("a day or two", "1820–1821"),
+  ("a fortnight", "1820–1821"),
+  ("11 months", "1820–1821"),
+  ("at most six months", "1820–1821"),
+  ("at least ten years", "1829 or later"),
+  ("at least a year", "1820 or later"),
+  ("at most ten years", "1820–1831"),
+  ("about ten years", "1825–1835"),
+  ("roughly ten years", "1825–1835"),
+  ("some ten years", "1825–1835"),
+  ("approximately a year", "1820–1826"),
+  ("twelve months", "1820 or later"),
+  ("400 days", "1820 or later"),
+  ("about ten months", "1820 or later"),
+  ("at least six months", "1820 or later"),
+  ("some months", "1820 or later"),
+  ("some years", "1820 or later"),
+  ("a few years", "1820 or later"),
+  ("a decade", "1820 or later"),
+  ("much", "1820 or later"),
+  ("more than ten years", "1820 or later"),
+  ("nearly ten years", "1820 or later"),
+  ("up to ten years", "1820 or later"),
+  ("ten or twelve years", "1820 or later"),
+  ("10-12 years", "1820 or later"),
+  ("between ten and twelve years", "1820 or later"),
+  ("ten years or so", "1820 or later"),
+  ("ten and a half years", "1820 or later"),
+  ("2.5 years", "1820 or later"),
+  ("ten years and three months", "1820 or later"),
+]
+
+test "a measure gives its years" {
+  (measure, years) = measures[each(0..measures.size)]
+  sentence = each("B was _ younger than A.", "A was _ older than B.")
+  expect born("A was born in 1820. {sentence.replace("_", measure)}", 2) == years
+}
+
+test "words of uncertainty loosen a gap from wherever they stand" {
+  (words, years) =
+    each(("at least", "1829 or later"), ("at most", "1820–1831"), ("roughly", "1825–1835"))
+  sentence = each(
+    "B was ten years younger than A _.",
+    "B was ten years younger than A, _.",
+    "B was ten years (_) younger than A.",
+    "B was, _, ten years younger than A.",
+  )
+  expect born("A was born in 1820. {sentence.replace("_", words)}", 2) == years
+  expect born("A was born in 1820. B was a year younger than A, roughly.", 2) == "1820–1826"
+}
+
+test "several people may be compared, and so may a pronoun" {
+  expect ties("A and B were two years older than C.").size == 2
+  expect born("A (b. 1820) married B, who was ten years younger than him.", 2) == "1829–1831"
+  expect born("A (b. 1820) was older than B when they married.", 2) == "1820 or later"
+}
+
+test "what only sounds like a comparison of births isn't one" {
+  text = each(
+    "A was no older than B.",
+    "A was older than B when he died.",
+    "A was older than B was at her wedding.",
+    "A was older than B's father.",
+    "A was older than her husband.",
+    "A was older than B or C.",
+    "A looked older than B.",
+    "A was three years older than B, at a guess.",
+  )
+  expect ties(text) == []
+}
