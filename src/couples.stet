@@ -135,11 +135,6 @@ fn begins_noun(token: Token) -> Bool {
 
 const words_before_time = word_set("the that this same next following last a few some")
 
-const time_words = word_set(
-  "time day days week weeks month months year years morning evening spring summer autumn winter "
-    + "christmas easter monday tuesday wednesday thursday friday saturday sunday"
-)
-
 // Moves past words such as "the following spring" or "two years".
 fn skip_time_words(edit cursor: Cursor) -> Bool {
   var ahead = copy cursor

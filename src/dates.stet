@@ -121,6 +121,20 @@ fn other_period(edit cursor: Cursor, before: Period) -> Period? {
   })
 }
 
+const parts_of_year = ["early", "mid", "late", "start", "end", "spring", "summer", "autumn", "fall"]
+
+// Moves past "the spring of" or "3 May", but not past a winter, which is in two years.
+pub fn skip_part_of_year(edit cursor: Cursor) {
+  var ahead = copy cursor
+  ahead.skip_any(["the"])
+  start = ahead.at
+  ahead.skip_any(parts_of_year)
+  skip_day_and_month(edit ahead)
+  if ahead.at == start { return }
+  ahead.skip_any(["of"])
+  cursor.at = ahead.at
+}
+
 fn period(edit cursor: Cursor) -> Period? {
   cursor.skip_any(about_words)
   has_article = cursor.accept("the")
@@ -132,7 +146,7 @@ fn period(edit cursor: Cursor) -> Period? {
   }
 
   start = cursor.at
-  cursor.skip_any(["early", "mid", "late", "start", "end", "spring", "summer", "autumn", "fall"])
+  cursor.skip_any(parts_of_year)
   is_winter = cursor.accept("winter")
   skip_day_and_month(edit cursor)
   if cursor.at > start { cursor.skip_any(["of", ",", "-"]) }

@@ -1,12 +1,15 @@
 // Reads how far one event is from another. That's a range of calendar years, negative for "before".
 import ./dates { about_margin, about_words }
+import ./grammar
 import ./limits { Range, includes }
-import ./words { Cursor, Leeway, Token, word_set }
+import ./words { Cursor, Leeway, Token, months, time_words, word_set }
 
 pub type Direction = before | after
 
 // A gap of unknown size gives only the order, and allows the same year.
 pub const any_size = Range { first: 0 }
+
+const within_a_year = Range { first: 0, last: 1 }
 
 // Returns how far apart two events are, if one is a gap of this size before or after the other.
 pub fn Direction.apart(self, size: Range) -> Range {
@@ -22,6 +25,12 @@ pub fn Direction.apart(self, size: Range) -> Range {
 
 // What a gap counts from.
 pub type Origin =
+  // The event that was just told, as in "two years later".
+  | told
+  // Whatever the next words name, as in "two years after".
+  | named
+  // Either of those, as in "the same year B died".
+  | told_or_named
   // The birth of whoever follows "older than".
   | compared
 
@@ -34,19 +43,98 @@ pub data Gap {
 }
 
 // Reads a gap, as far as the words for the event that it counts from.
-pub fn read(edit cursor: Cursor) -> Gap? { cursor.attempt(measured_gap) }
-
-pub fn is_at_gap(cursor: Cursor) -> Bool {
-  var ahead = copy cursor
-  read(edit ahead) is not none
+pub fn read(edit cursor: Cursor) -> Gap? {
+  cursor.attempt(calendar_gap) else cursor.attempt(measured_gap)
 }
 
-// Reads "three years older than".
+const key_words = word_set(
+  "later earlier after before afterwards afterward thereafter previously beforehand following next "
+    + "previous preceding year month day than"
+)
+
+// Most sentences have no gap, and this is quick to tell so.
+pub fn may_have_gap(tokens: [Token]) -> Bool { tokens.any(token => key_words.has(token.word)) }
+
+// This is true at "two years later", but not at "later" or at "years later", which may only be the
+// end of a gap.
+pub fn is_at_whole_gap(start: Cursor) -> Bool {
+  var cursor = copy start
+  not is_unit(start.peek()) and read(edit cursor) is some(gap) and not gap.is_bare
+}
+
+// Reads "the following year", "in May of that year" or "the year that".
+fn calendar_gap(edit cursor: Cursor) -> Gap? {
+  start = cursor.at
+  if cursor.accept_any(["later in the year", "earlier in the year"]) {
+    return Gap { apart: same_year(cursor.tokens[start..cursor.at]), origin: :told }
+  }
+
+  cursor.skip_any(["later", "earlier", "early", "late"])
+  cursor.skip_any(["in", "on", "during"])
+  cursor.skip_any(about_words)
+  dates.skip_part_of_year(edit cursor)
+  direction: Direction = if cursor.accept_any(["the following", "the next", "next"]) {
+    :after
+  } else if cursor.accept_any(["the previous", "the preceding"]) {
+    :before
+  } else {
+    origin = try read_same_year(edit cursor)
+    return Gap { apart: same_year(cursor.tokens[start..cursor.at]), origin }
+  }
+
+  unit = cursor.peek()
+  if not (time_words.has(unit) or months.has(unit)) or unit == "time" { return none }
+  cursor.at += 1
+  size = size_of_next(unit, dates.leeway_of(cursor.tokens[start..cursor.at]))
+  Gap { apart: size.map(it => direction.apart(it)), origin: :told }
+}
+
+fn read_same_year(edit cursor: Cursor) -> Origin? {
+  is_same = cursor.accept("the same")
+  is_that = not is_same and cursor.accept_any(["that same", "that very", "that"])
+  if not (is_same or is_that or cursor.accept("the")) { return none }
+  if not cursor.accept_any(["year", "month", "day"]) { return none }
+
+  if cursor.accept_any(["that", "in which"]) { return :named }
+  if cursor.behind(2) == "same" and cursor.accept("as") { return :named }
+  if is_that { return :told }
+  if is_same {
+    return if is_at_person(cursor) { :told_or_named } else { :told }
+  }
+
+  if cursor.accept_any(["of", "when"]) or is_at_person(cursor) { :named } else { none }
+}
+
+pub fn is_at_person(cursor: Cursor) -> Bool {
+  cursor.peek() is "" | "he" | "she" | "they" | "his" | "her" | "their"
+    or cursor.mention(1) is not none and words.short_titles.has(cursor.peek())
+}
+
+fn same_year(phrase: [Token]) -> Range? {
+  leeway = dates.leeway_of(phrase)
+  if leeway.may_be_less or leeway.may_be_more { return none }
+  dates.loosened(Range { first: 0, last: 0 }, leeway)
+}
+
+// Returns the size of "the next year" or "the day before".
+fn size_of_next(unit: Str, leeway: Leeway) -> Range? {
+  if leeway.may_be_less and leeway.may_be_more { return none }
+  margin = if leeway.is_about { about_margin } else { 0 }
+  if unit == "year" { return years_around(1, margin, leeway) }
+  is_short = unit is "day" | "week" | "month" | "morning" | "evening"
+  if is_short and not leeway.may_be_more { within_a_year } else { any_size }
+}
+
+// Reads "two years later", "soon after" or "three years older than".
 fn measured_gap(edit cursor: Cursor) -> Gap? {
   start = cursor.at
   if not skip_measure(edit cursor) { return none }
   measure = cursor.tokens[start..cursor.at]
   (direction, origin) = try read_direction(edit cursor)
+
+  // "A much later house" has no gap, though "two years later still" has.
+  is_adjective = grammar.is_at_thing(cursor) and not measure.any(token => is_unit(token.word))
+  if origin is :told and is_adjective { return none }
 
   leeway = dates.leeway_of(cursor.tokens[start..cursor.at])
   apart = size_of(measure, leeway).map(size => direction.apart(size))
@@ -56,7 +144,31 @@ fn measured_gap(edit cursor: Cursor) -> Gap? {
 fn read_direction(edit cursor: Cursor) -> (Direction, Origin)? {
   if cursor.accept("older than") { return (:before, :compared) }
   if cursor.accept("younger than") { return (:after, :compared) }
-  none
+  if cursor.accept_any(["later", "afterwards", "afterward", "thereafter"]) {
+    return (:after, if cursor.accept("than") { :named } else { :told })
+  }
+
+  if cursor.accept_any(["earlier", "previously", "beforehand"]) {
+    return (:before, if cursor.accept("than") { :named } else { :told })
+  }
+
+  // "Soon after 1820" is a date.
+  direction = try Direction.from_name(cursor.peek())
+  if dates.is_at_date(cursor, may_be_bare: false) { return none }
+  cursor.at += 1
+  is_after_that = cursor.peek() is "that" | "this"
+    and (is_at_end_of_gap(cursor.after(1)) or is_at_person(cursor.after(1)))
+  if is_after_that { cursor.at += 1 }
+  (direction, if is_after_that or is_at_end_of_gap(cursor) { :told } else { :named })
+}
+
+const words_after_gap =
+  word_set(". , ; : ! ( ) — and but when while where aged in at on near to of")
+
+// This is true after "the year before" if that doesn't go on to say before what.
+fn is_at_end_of_gap(cursor: Cursor) -> Bool {
+  words_after_gap.has(cursor.peek())
+    or (grammar.is_verb(cursor.peek()) and not cursor.is_capitalized())
 }
 
 // The most days that there are in one of these.
@@ -145,6 +257,10 @@ fn size_of(measure: [Token], said: Leeway) -> Range? {
 
   cursor.skip_any(["just", "only", "exactly", "precisely"])
   cursor.skip_any(about_words)
+  if cursor.accept_any(["the", "in the", "on the"]) {
+    return if cursor.after(1).is_done() { size_of_next(cursor.peek(), leeway) } else { any_size }
+  }
+
   if dates.is_number(cursor.peek(1)) and cursor.accept("some") { leeway.is_about = true }
 
   var ahead = copy cursor
@@ -215,7 +331,7 @@ fn size_of_days(days: Int) -> Range {
     every to in from..=from + days { includes(result, to / 365 - from / 365) }
   }
 
-  if days < 365 { Range { first: 0, last: 1 } } else { any_size }
+  if days < 365 { within_a_year } else { any_size }
 }
 
 // Returns words that go between two events, such as "1–3 years after".

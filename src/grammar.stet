@@ -14,7 +14,7 @@ import ./kinship { Kinship, Term }
 import ./limits { Range }
 import ./people { Mention, Person, Sex }
 import ./pronouns { Context, Mentioned }
-import ./words { Cursor, Leeway, Passage, Token, months, short_titles, word_set }
+import ./words { Cursor, Leeway, Passage, Token, months, short_titles, time_words, word_set }
 
 pub type Occasion =
   | wedding(Person, Person)

@@ -27,7 +27,7 @@ const detail_stops = word_set(
     + "seen shown struck sunk taught told torn"
 )
 
-fn is_verb(word: Str) -> Bool {
+pub fn is_verb(word: Str) -> Bool {
   irregular_verbs.has(word) or (word.ends_with("ed") and word.size > 3 and word != "aged")
 }
 
@@ -41,7 +41,7 @@ const linking_words =
   word_set("though although however anyway apart given yet then i we my our the his her their")
 
 // Whether the next word names or describes a thing, and doesn't carry the sentence on.
-fn is_at_thing(cursor: Cursor) -> Bool {
+pub fn is_at_thing(cursor: Cursor) -> Bool {
   word = cursor.peek()
   is_link = prepositions.has(word) or detail_stops.has(word) or linking_words.has(word)
   not (cursor.is_mark() or word.is_empty() or is_link or is_verb(word) or word.ends_with("ing"))

@@ -173,6 +173,11 @@ pub const months = word_set(
     + "jan feb mar apr jun jul aug sep sept oct nov dec"
 )
 
+pub const time_words = word_set(
+  "time day days week weeks month months year years morning evening spring summer autumn winter "
+    + "christmas easter monday tuesday wednesday thursday friday saturday sunday"
+)
+
 const short_forms: Set<Text> = word_set(
   "st mt co jr sr wm jno thos geo chas ca abt bef aft jan feb mar apr jun jul aug sep sept oct nov dec"
 )
