@@ -33,7 +33,8 @@ fn Reader.bury(edit self, subjects: [Person], edit scene: Scene) {
 
   // Several burials are no one moment, so the ages of a "when" stay apart from them.
   if subjects.size > 1 {
-    rest = Scene { several: subjects, buried: subjects }
+    rest = Scene { at: scene.at, several: subjects, buried: subjects }
+    @tell(scene)
     @state_scene(replace(edit scene, rest), is_own_occasion: false)
   }
 }

@@ -11,6 +11,11 @@ fn Reader.withdraw_false_couples(edit self) {
     if not @found.has(married) or not @were_two_weddings(couple) { continue }
 
     @remarks.push_unique(:two_weddings)
+    @pending_ties.retain(it => not it.events.has(couple.wedding))
+    for edit it in @told {
+      if it.event == couple.wedding { it.event = none }
+    }
+
     for fact in replace(edit @found, []) {
       match fact {
         :dated(event, years) if event == couple.wedding => @remarks.push(:unused(years.describe()))

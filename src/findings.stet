@@ -146,7 +146,19 @@ pub fn Findings.tally(self) -> Text {
 // Returns what one of a problem's sentences says that's part of the problem.
 pub fn Findings.reading_for(self, problem: Problem, sentence: Size) -> Text {
   own = problem.clues.filter(at => @clues[at].sentences.first() == sentence)
-  if own.is_empty() { return "this says who a later pronoun is" }
+  if own.is_empty() {
+    is_origin = problem.clues.any(at => {
+      @clues[at].sentences.first() == sentence + 1
+        and @story.sentences[sentence + 1].counts_back(@clues[at].fact)
+    })
+
+    return if is_origin {
+      "the next sentence counts from this"
+    } else {
+      "this says who a later pronoun is"
+    }
+  }
+
   own.map(at => @story.describe(@clues[at].fact)).join("; ")
 }
 

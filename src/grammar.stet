@@ -4,16 +4,26 @@
 //
 // A sentence is a row of clauses. A clause has an optional opening ("In 1845,"), its subjects, and
 // one or more predicates, each with details such as a date and an age.
-part burials, couples, noun_phrases, other_years, predicates, qualifiers, relations, strangers, ties
+part burials
+part counting
+part couples
+part noun_phrases
+part other_years
+part predicates
+part qualifiers
+part relations
+part strangers
+part ties
 
 import ./dates { Age, Date }
 import ./facts { Event, Fact }
-import ./gaps { Gap }
+import ./gaps { Direction, Gap }
 import ./guesses
 import ./kinship { Kinship, Term }
 import ./limits { Range }
 import ./people { Mention, Person, Sex }
 import ./pronouns { Context, Mentioned }
+import ./told { Told }
 import ./words { Cursor, Leeway, Passage, Token, months, short_titles, time_words, word_set }
 
 pub type Occasion =
@@ -22,7 +32,8 @@ pub type Occasion =
   | census
   // When this person did what several are said to have done.
   | own(Person)
-  | other
+  // Any other moment, and the first person who is known to have been there.
+  | other(Person)
 
 // What the writer may want to know about how a sentence was read.
 pub type Remark =
@@ -40,6 +51,18 @@ pub type Remark =
   | crowd
   | pronoun(Text, Person)
   | unclear_pronoun(Text)
+  // It isn't clear which event this gap counts from.
+  | unclear_gap(Text)
+
+// What was recognized in a sentence.
+pub data Reading {
+  facts: List<Fact>,
+  remarks: List<Remark>,
+  // The event of the sentence before that a gap counts from, and what that adds to that one's
+  // facts.
+  counts_from: Event?,
+  released: List<Fact>,
+}
 
 pub type Reader {
   mentions: [Mention],
@@ -48,6 +71,7 @@ pub type Reader {
   // A couple has one wedding, however many sentences speak of it.
   weddings: Map<(Person, Person), Event> = Map(),
   context: Context = Context {},
+  told_before: List<Told> = [],
   // The rest is for the sentence that's being read.
   cursor: Cursor,
   found: List<Fact> = [],
@@ -58,6 +82,14 @@ pub type Reader {
   // Ages such as ", aged 25," that are waiting for their clause's event.
   ages: List<(Person, Age)> = [],
   assumed_couples: List<AssumedCouple> = [],
+  may_have_gap: Bool = false,
+  told: List<Told> = [],
+  // These become facts at the end of the sentence, when it's known what else was told.
+  pending_ties: List<PendingTie> = [],
+  counts_from: Event? = none,
+  released: List<Fact> = [],
+  // The place of the first "was a miller", which is no event, but may be what "later" counts from.
+  job_at: Size? = none,
   // The latest predicate's scene, which a "when" may still add to.
   scene: Scene = Scene {},
   // The one person that a predicate has just ended with, and the place after them, for a "who".
@@ -73,6 +105,11 @@ type Scene {
   // The births, deaths or wedding that mark it. With none, it gets new occasions.
   events: List<Event> = [],
   dates: List<Date> = [],
+  ties: List<Tie> = [],
+  // Where it's first spoken of, and whether it's something that happened, and not just a state.
+  at: Size = 0,
+  is_deed: Bool = false,
+  is_aside: Bool = false,
   ages: List<(Person, Age)> = [],
   present: List<Person> = [],
   // Whether its predicate says nothing but an age.
@@ -105,33 +142,51 @@ pub fn Reader.new(mentions: [Mention]) -> Reader {
   Reader { mentions, cursor: Cursor { tokens: [] } }
 }
 
-pub fn Reader.read(edit self, passage: Passage) -> (List<Fact>, List<Remark>) {
+pub fn Reader.read(edit self, passage: Passage) -> Reading {
   from passage
 
-  (@cursor, @last_object) = (Cursor { tokens: passage.tokens }, none)
+  (@cursor, @last_object, @job_at) = (Cursor { tokens: passage.tokens }, none, none)
+  @may_have_gap = gaps.may_have_gap(passage.tokens)
   @withheld.clear()
   @context.next_sentence(passage.follows_blank_line)
+  @told_before = replace(edit @told, [])
+  if passage.follows_blank_line { @told_before.clear() }
+
   if find_hedge(passage.tokens) is some(hedge) {
     @remarks.push(:hedged(hedge))
     @context.current.has_stranger = true
+    @tell_unread(0)
   } else {
     @clauses()
     @withdraw_false_couples()
-    has_number = passage.tokens.any(token => dates.is_number(token.word))
-    has_tie = @found.any(fact => fact is :tied(..))
-    if (has_number or has_tie)
-        and (passage.doubt else guesses.find(passage.tokens)) is some(doubt) {
-      @found.retain(fact => fact is not :dated(..) | :tied(..) | :aged(..) | :alive(..))
-      if has_number { @remarks.push(:uncertain(doubt)) }
-      if has_tie { @remarks.push(:uncertain_gaps(doubt)) }
-    }
+    if not @heed_doubt(passage) { @state_ties() }
   }
 
   for fact in @found {
     if fact is :sex(person, sex) and not @sexes.has(person) { @sexes[person] = sex }
   }
 
-  (replace(edit @found, []), replace(edit @remarks, []))
+  Reading {
+    facts: replace(edit @found, []),
+    remarks: replace(edit @remarks, []),
+    counts_from: @counts_from.take(),
+    released: replace(edit @released, []),
+  }
+}
+
+// Returns whether a word of doubt has left the sentence's years, ages and gaps unread.
+fn Reader.heed_doubt(edit self, passage: Passage) -> Bool {
+  has_number = passage.tokens.any(token => dates.is_number(token.word))
+  has_tie = not @pending_ties.is_empty() or @found.any(fact => fact is :tied(..))
+  if not (has_number or has_tie) { return false }
+  doubt = (passage.doubt else guesses.find(passage.tokens)) else return false
+
+  @found.retain(fact => fact is not :dated(..) | :tied(..) | :aged(..) | :alive(..))
+  @pending_ties.clear()
+  @tell_unread(0)
+  if has_number { @remarks.push(:uncertain(doubt)) }
+  if has_tie { @remarks.push(:uncertain_gaps(doubt)) }
+  true
 }
 
 fn find_hedge(tokens: [Token]) -> Text? {
@@ -251,17 +306,25 @@ fn Reader.clause(edit self, is_same_time: Bool, is_inner: Bool) -> Bool {
   start = @mark()
   birth = if @cursor.at == 0 { @leading_birth() } else { none }
   opening = @opening()
-  is_other_time = opening.date is none and @cursor.accept_any(["after", "before"])
+  is_other_time = not opening.is_dated() and @cursor.accept_any(["after", "before"])
   is_main = not (is_inner or (is_other_time and start.at > 0))
   if is_main { @main_subjects.clear() }
-  if @inverted_relation() { return true }
+  if @inverted_relation() {
+    if opening.date is not none { @tell_unread(opening.at) }
+    return true
+  }
+
   if @subjects() is some(subjects) {
-    if birth is some(years) and subjects is [person] { @state(:dated(:birth(person), years)) }
+    if birth is some(years) and subjects is [person] {
+      @state(:dated(:birth(person), years))
+      @told.push(Told { at: 0, event: :birth(person), is_aside: true })
+    }
+
     @main_subjects = if is_main or subjects == @main_subjects { subjects } else { [] }
 
     // In "In 1845 A, who was born in Leeds, married B", the opening isn't about the birth.
     has_who = @accept_who(subjects)
-    if has_who and opening.date is some(date) { @drop_date(date) }
+    if has_who and opening.date is some(date) { @drop_date(date, opening.at) }
     if @predicates(
       subjects,
       if has_who { Opening {} } else { opening },
@@ -331,17 +394,23 @@ fn Reader.skip_to_break(edit self, is_leading: Bool = false) {
 }
 
 // What comes before the subject or the verb, as in "In 1845, at the age of 25,".
-type Opening { date: Date? = none, age: Age? = none }
+type Opening { at: Size = 0, date: Date? = none, ties: List<Tie> = [], age: Age? = none }
+
+fn Opening.is_dated(self) -> Bool { @date is not none or not @ties.is_empty() }
 
 fn Reader.opening(edit self) -> Opening {
   before = @cursor.behind(1)
-  var opening = Opening { age: @stated_age() }
+  at = @cursor.at
+  var opening = Opening { at, age: @stated_age() }
   if opening.age is not none { @cursor.skip_any([","]) }
-  opening.date = @opening_date(before)
+  @opening_tie(edit opening)
+  opening.date = opening.date else @opening_date(before)
   if opening.date is not none { @cursor.skip_any([",", ":"] + dates.census_verbs[..]) }
+  @opening_tie(edit opening)
   if opening.age is none and @stated_age() is some(age) {
     opening.age = age
     @cursor.skip_any([","])
+    @opening_tie(edit opening)
   }
 
   opening
@@ -381,6 +450,7 @@ fn Reader.skip_word(edit self) {
   }
 
   if is_at_stranger(@cursor) { @context.current.has_bystander = true }
+  if is_at_unread_time(@cursor) { @tell_unread(@cursor.at) }
   if @cursor.mention() is some(at) { @context.add_owner(@mentions[at].person) }
   @cursor.at += 1
 }
@@ -405,9 +475,15 @@ fn Reader.drop_ages(edit self) {
   for (_, age) in replace(edit @ages, []) { @drop_age(age) }
 }
 
-fn Reader.drop_age(edit self, age: Age) { @remarks.push(:unused("the age {age.describe()}")) }
+fn Reader.drop_age(edit self, age: Age) { @remarks.push(unused_age(age)) }
 
-fn Reader.drop_date(edit self, date: Date) { @remarks.push(:unused(date.years.describe())) }
+pub fn unused_age(age: Age) -> Remark { :unused("the age {age.describe()}") }
+
+// `at` is about where the date is.
+fn Reader.drop_date(edit self, date: Date, at: Size) {
+  @remarks.push(:unused(date.years.describe()))
+  @tell_unread(at)
+}
 
 fn Reader.add_scene(edit self, take scene: Scene, is_same_time: Bool) {
   // In "When A was 20, B had died", B may have died long before.
@@ -418,6 +494,9 @@ fn Reader.add_scene(edit self, take scene: Scene, is_same_time: Bool) {
     @scene = Scene {
       events: @scene.events + scene.events,
       dates: @scene.dates + scene.dates,
+      ties: @scene.ties + scene.ties,
+      at: @scene.at,
+      is_deed: true,
       ages: @scene.ages + scene.ages,
       present: @scene.present + scene.present,
       several: @scene.several + scene.several,
@@ -436,21 +515,26 @@ fn Reader.close_scene(edit self) {
   var scene = replace(edit @scene, Scene {})
   @settle_ages_of_the_dead(edit scene)
   if not scene.events.is_empty() or not scene.says_something() {
+    @tell(scene)
     return @state_scene(scene, is_own_occasion: false)
   }
 
   is_census = scene.dates.any(date => date.is_census)
+  var events = List<Event>()
   for (occasion, moment) in scene.moments() {
     event = @new_occasion(if is_census { :census } else { occasion })
     @state_scene(Scene { ..moment, events: [event] }, is_own_occasion: true)
+    events.push(event)
   }
+
+  @tell_events(scene, events)
 }
 
 // Gives each person a moment of their own if several are named together, so that no year is shared.
 fn Scene.moments(self) -> List<(Occasion, Scene)> {
-  if @several.is_empty() or @is_one_moment { return [(:other, self)] }
-
   everyone = Set.of(@ages.map(((person, _)) => person) + @present).keys()
+  if @several.is_empty() or @is_one_moment { return [(:other(everyone[0]), self)] }
+
   named = everyone.filter(person => @several.has(person))
   others = everyone.filter(person => not @several.has(person))
 
@@ -473,7 +557,7 @@ fn Scene.only_about(self, chosen: [Person]) -> Scene {
 fn Reader.state_scene(edit self, scene: Scene, is_own_occasion: Bool) {
   for date in scene.dates {
     if scene.events.is_empty() or (date.is_census and not is_own_occasion) {
-      @drop_date(date)
+      @drop_date(date, scene.at)
     } else {
       for event in scene.events { @state(:dated(event, date.years)) }
     }
@@ -500,7 +584,7 @@ fn Reader.state_scene(edit self, scene: Scene, is_own_occasion: Bool) {
 }
 
 fn Scene.says_something(self) -> Bool {
-  @ages.size > 1 or (@dates.size > 0 and @ages.size + @present.size > 0)
+  @ages.size > 1 or (@dates.size + @ties.size > 0 and @ages.size + @present.size > 0)
 }
 
 fn Reader.state(edit self, fact: Fact) {
@@ -518,6 +602,8 @@ type Mark {
   found: Size,
   withheld: Size,
   remarks: Size,
+  told: Size,
+  pending_ties: Size,
   ages: List<(Person, Age)>,
   mentioned: Mentioned,
 }
@@ -528,6 +614,8 @@ fn Reader.mark(self) -> Mark {
     found: @found.size,
     withheld: @withheld.size,
     remarks: @remarks.size,
+    told: @told.size,
+    pending_ties: @pending_ties.size,
     ages: @ages,
     mentioned: @context.current,
   }
@@ -538,6 +626,8 @@ fn Reader.rewind(edit self, mark: Mark) {
   @found.truncate(mark.found)
   @withheld.truncate(mark.withheld)
   @remarks.truncate(mark.remarks)
+  @told.truncate(mark.told)
+  @pending_ties.truncate(mark.pending_ties)
   @ages = mark.ages
   @context.current = mark.mentioned
 }

@@ -257,6 +257,10 @@ fn Reader.parenthesis(edit self, person: Person) -> Bool {
     leeway = @cursor.tokens[@cursor.at].leeway
     @state(:dated(:birth(person), dates.loosened(Range { first: born, last: born }, leeway)))
     @state(:dated(:death(person), dates.loosened(Range { first: died, last: died }, leeway)))
+    for event in [Event.birth(person), Event.death(person)] {
+      @told.push(Told { at: @cursor.at, event, is_aside: true })
+    }
+
     @cursor.at += 3
   }
 
@@ -283,6 +287,7 @@ fn Reader.parenthesis(edit self, person: Person) -> Bool {
 }
 
 fn Reader.date_of(edit self, event: Event) -> Bool {
+  @told.push(Told { at: @cursor.at, event, is_aside: true })
   date = read_date_and_rivals(edit @cursor, may_be_bare: true) else return false
   if not date.is_census { @state(:dated(event, date.years)) }
   not date.is_census

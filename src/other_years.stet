@@ -78,7 +78,7 @@ fn Reader.opening_date(edit self, before: Str) -> Date? {
   @cursor.at = ahead.at
   if date.years.overlap(end.years) is some(years) { return Date { years } }
 
-  @drop_date(date)
+  @drop_date(date, @cursor.at)
   @cursor.skip_any([","])
   none
 }

@@ -107,6 +107,7 @@ fn warning(remark: Remark) -> Text? {
     :two_weddings => "Not used as evidence that they married each other"
     :crowd => "Not read: a kinship phrase among more than {grammar.most_in_phrase} people"
     :unclear_pronoun(word) => "Who is “{word}”? Tag the person to say."
+    :unclear_gap(words) => "Not read: it isn't clear what “{words}” counts from"
     :pronoun(..) => none
   }
 }

@@ -72,6 +72,9 @@ fn Reader.predicates(edit self, subjects: [Person], opening: Opening, is_same_ti
     is_infancy = @cursor.peek(1) is "born" | "b" | "baptised" | "baptized" | "christened"
     follows_name = @follows_another(subjects, looks_past_years: is_infancy)
     joiners = [", and", "and", ","]
+
+    // The main verb is still to come in "A, who married B, died".
+    if has_who and @cursor.peek() == "," { @scene.is_aside = true }
     if not @further_predicate(
       subjects,
       joiners[..if follows_name and not has_who { 2 } else { 3 }],
@@ -89,7 +92,8 @@ fn Reader.further_predicate(edit self, subjects: [Person], joiners: [Str]) -> Bo
 }
 
 fn Reader.scene_from(edit self, subjects: [Person], opening: Opening) -> Scene {
-  var scene = Scene { ages: replace(edit @ages, []) }
+  at = if opening.is_dated() { opening.at } else { @cursor.at }
+  var scene = Scene { at, ties: opening.ties, ages: replace(edit @ages, []) }
   if subjects.size > 1 { scene.several = subjects }
   if opening.date is some(date) { scene.dates.push(date) }
   if opening.age is some(age) and subjects is [person] { scene.ages.push((person, age)) }
@@ -120,6 +124,7 @@ fn Reader.verb_phrase(edit self, subjects: [Person], edit scene: Scene) -> Bool 
     @cursor.at += 1
     scene.is_perfect = true
     for edit date in scene.dates { date.years.first = none }
+    scene.ties = scene.ties.filter_map(tie => tie.by_then())
     for (_, age) in replace(edit scene.ages, []) { @drop_age(age) }
   }
 
@@ -151,13 +156,14 @@ fn Reader.verb_phrase(edit self, subjects: [Person], edit scene: Scene) -> Bool 
   } else if has_be and @compared_births(subjects) {
     return true
   } else if not has_be and @had_relatives(subjects, edit scene) {
-    return true
+    scene.is_deed = true
   } else if has_be and (@stated_age() else dates.read_bare_age(edit @cursor)) is some(age) {
     scene.ages.extend(subjects.map(person => (person, age)))
     scene.is_only_age = true
     is_at_burial = subjects.size == 1 and @word_of_the_dead(@cursor.at) is not none
     _ = @details(subjects, edit scene, is_one_event: is_at_burial)
   } else if has_be and @cursor.peek() is "a" | "an" {
+    @job_at = @job_at else @cursor.at
     _ = @details(subjects, edit scene, may_be_bare: false, complement: :job)
   } else if @is_at_other_verb() {
     @other_verb(subjects, edit scene, is_passive: has_be)
@@ -175,6 +181,7 @@ fn Reader.is_at_other_verb(self) -> Bool {
 
 fn Reader.other_verb(edit self, subjects: [Person], edit scene: Scene, is_passive: Bool) {
   (start, verb) = (@cursor.at, @cursor.peek())
+  scene.is_deed = not verbs_of_state.has(verb)
   if verbs_of_the_living.has(verb) { scene.present = subjects }
   is_baptism = verb is "baptised" | "baptized" | "christened"
   is_lasting = lasting_verbs.has(verb)
@@ -340,11 +347,11 @@ fn Reader.details(
   }
 
   if dated is some(date) {
-    if is_unread { @drop_date(date) } else { scene.dates.push(date) }
+    if is_unread { @drop_date(date, start) } else { scene.dates.push(date) }
   }
 
   if not scene.dates.is_empty() and offers_other_time(@cursor) {
-    for date in replace(edit scene.dates, []) { @drop_date(date) }
+    for date in replace(edit scene.dates, []) { @drop_date(date, start) }
   }
 
   others

@@ -1,7 +1,7 @@
 // A story as it's been read: its people, its sentences, and the facts that were recognized in them.
 import ./facts { Clue, Event, Fact }
 import ./gaps
-import ./grammar { Occasion, Reader, Remark }
+import ./grammar { Occasion, Reader, Reading, Remark }
 import ./people { Cast, Person, Sex }
 import ./tags
 import ./words
@@ -13,6 +13,8 @@ pub data Sentence {
   remarks: List<Remark>,
   // Those whom it only calls by a pronoun, and the latest sentence that tags each of them.
   antecedents: Map<Person, Size>,
+  // The event of the sentence before that it counts from, as "two years later" may.
+  counts_from: Event?,
 }
 
 pub data Story {
@@ -40,7 +42,8 @@ pub fn Story.read(text: Str) -> Story {
       if token.mention is some(mention) { latest_tags[cast.mentions[mention].person] = at }
     }
 
-    (found, remarks) = reader.read(passage)
+    Reading { facts: found, remarks, counts_from, released } = reader.read(passage)
+    if not released.is_empty() { sentences[at - 1].add_facts(released) }
     antecedents = find_antecedents(remarks, latest_tags, at)
     sentences.push(Sentence {
       start: passage.start,
@@ -48,11 +51,20 @@ pub fn Story.read(text: Str) -> Story {
       facts: found,
       remarks,
       antecedents,
+      counts_from,
     })
   }
 
   (occasions, sexes) = (copy reader.occasions, copy reader.sexes)
   Story { text, cast, sentences, occasions, sexes }
+}
+
+// "A emigrated, aged 20" says nothing of any year until the next sentence counts from it.
+fn Sentence.add_facts(edit self, released: [Fact]) {
+  for fact in released {
+    @facts.push(fact)
+    if fact is :aged(_, _, age) { @remarks.retain(remark => remark != grammar.unused_age(age)) }
+  }
 }
 
 // Everyone whom a pronoun means has been tagged, in this sentence or an earlier one.
@@ -70,12 +82,25 @@ fn find_antecedents(
   antecedents
 }
 
-// Whether a clue's first sentence states it, and any others say who that one's pronouns are.
+// Whether a clue's first sentence states it, and any others say who that one's pronouns are. A tie
+// to an event of the sentence before also has that sentence, and may have its pronouns' too.
 pub spec fn is_from_sentence(story: Story, clue: Clue) -> Bool {
   clue.sentences.size > 0
     and story.sentences.get(clue.sentences[0]) is some(sentence)
     and sentence.facts.has(clue.fact)
-    and every at in clue.sentences[1..] { is_antecedent(sentence, at) }
+    and (if sentence.counts_back(clue.fact) { clue.sentences.has(clue.sentences[0] - 1) })
+    and every at in clue.sentences[1..] {
+      is_antecedent(sentence, at)
+        or (sentence.counts_back(clue.fact) and is_origin(story, clue.sentences[0] - 1, at))
+    }
+}
+
+pub fn Sentence.counts_back(self, fact: Fact) -> Bool {
+  fact is :tied(_, _, origin) and @counts_from == origin
+}
+
+pub spec fn is_origin(story: Story, previous: Int, at: Size) -> Bool {
+  at == previous or (story.sentences.get(previous) is some(told) and is_antecedent(told, at))
 }
 
 pub spec fn is_antecedent(sentence: Sentence, at: Size) -> Bool {
@@ -96,7 +121,9 @@ pub fn Story.clues(self) -> List<Clue> {
   var clues = List<Clue>()
   for at, sentence in @sentences {
     for fact in sentence.facts {
-      clues.push(Clue { fact, sentences: [at] + @antecedents_of(sentence, fact) })
+      var rests_on = [at] + @antecedents_of(sentence, fact)
+      if sentence.counts_back(fact) { rests_on += @origins_of(at - 1, fact) }
+      clues.push(Clue { fact, sentences: rests_on })
     }
   }
 
@@ -111,6 +138,15 @@ fn Story.antecedents_of(self, sentence: Sentence, fact: Fact) -> List<Size> {
   @people_in(fact).filter_map(person => sentence.antecedents.get(person))
 }
 
+// A tie rests on the sentence that it counts from, and on whoever "he" was in "He died".
+fn Story.origins_of(self, previous: Size, tie: Fact) -> List<Size> {
+  claim result.has(previous) and every at in result { is_origin(self, previous, at) }
+
+  :tied(_, _, origin) = tie else panic("only a tie counts from an event")
+  told = @sentences[previous]
+  [previous] + @people_at(origin).filter_map(person => told.antecedents.get(person))
+}
+
 pub fn Story.describe(self, fact: Fact) -> Text {
   match fact {
     :lived(person) => "{@title(person)} didn't die before being born"
@@ -118,7 +154,7 @@ pub fn Story.describe(self, fact: Fact) -> Text {
     :dated(:death(person), years) => "{@title(person)} died in {years.describe()}"
     :dated(event, years) => "{@describe_event(event)} was in {years.describe()}"
     :tied(event, apart, origin) =>
-      "{@describe_event(event)} was {gaps.describe(apart)} {@describe_event(origin)}"
+      "{@describe_event(event)} was {gaps.describe(apart)} {@describe_origin(origin)}"
     :aged(person, event, age) => "{@title(person)} was {age.describe()} at {@describe_event(event)}"
     :alive(person, event) => "{@title(person)} was alive at {@describe_event(event)}"
     :buried(person, _) => "{@title(person)} had died before the burial"
@@ -139,9 +175,17 @@ fn Story.describe_event(self, event: Event) -> Text {
       :burial(person) => "the burial of {@title(person)}"
       :census => "the census"
       :own(person) => "the event for {@title(person)}"
-      :other => "the event"
+      :other(_) => "the event"
     }
   }
+}
+
+fn Story.describe_origin(self, event: Event) -> Text {
+  if event is :occasion(number) and @occasions[number] is :other(person) {
+    return "the event just told of {@title(person)}"
+  }
+
+  @describe_event(event)
 }
 
 pub fn Story.title(self, person: Person) -> Text { @cast.title(person) }
@@ -163,7 +207,7 @@ fn Story.people_at(self, event: Event) -> List<Person> {
     :occasion(number) => match @occasions[number] {
       :wedding(a, b) => [a, b]
       :burial(person) | :own(person) => [person]
-      :census | :other => []
+      :census | :other(_) => []
     }
   }
 }

@@ -160,3 +160,100 @@ test "what only sounds like a comparison of births isn't one" {
   )
   expect ties(text) == []
 }
+
+test "a gap that opens a clause counts from the event just told" {
+  story = each(
+    "A died in 1850. Two years later B was born.",
+    "A died in 1850. Two years later, B was born.",
+    "A died in 1850, and two years later B was born.",
+    "A died in 1850; then, two years after, B was born.",
+    "A was a miller and died in 1850.\nTwo years later B was born.",
+    "A (d. 1850) was a miller. Two years later B was born.",
+    "A married C in 1850. Two years later they had a son, B.",
+    "A was 30 in 1850. Two years later B was born.",
+    "A was buried in 1850, in a tomb built by C. Two years later B was born.",
+    "A died in 1850 after a long illness. Two years later B was born.",
+  )
+  expect born(story, 2) == "1851–1853"
+}
+
+test "a tie narrows both ways, and a year beside it counts too" {
+  expect life("A died. Two years later B was born. B was born in 1852.", 1).ends_with("1849–1851")
+  opening = each("Two years later, in 1852,", "In 1852, two years later,", "Two years later (1852)")
+  story = "A died. {opening} B was born."
+  expect life(story, 1).ends_with("1849–1851") and born(story, 2) == "1852"
+}
+
+test "an event with no date can be counted from, and then its age is read" {
+  story = each(
+    "A emigrated, aged 20. The next year B died.",
+    "A, aged 20, emigrated; the next year B died.",
+  )
+  expect life("A was born in 1820.\n\n{story}", 2).ends_with("1841–1842")
+  expect Findings.of(tagged(story)).story.sentences.all(it => it.remarks.is_empty())
+  expect ties(story) == ["the death of B was 1 year after the event just told of A"]
+}
+
+test "each of several people has a year of their own within a gap" {
+  story =
+    "A died in 1850. Two years later B, aged 20, and C, aged 20, emigrated. B was born in 1830."
+  expect problems(story) == [] and born(story, 3) == "1830–1833"
+}
+
+test "a gap is unread unless just one event was told, with no year or gap unread" {
+  before = each(
+    "",
+    "A was born in 1820 and died in 1890.",
+    "A was born in 1820.\n\n",
+    "A was born in 1820. The mill burned in 1840.",
+    "A was born in 1820. He was a miller.",
+    "A was born in 1820. C was perhaps born in 1825.",
+    "A was born in 1820, at a guess.",
+    "A and C were baptised in the 1820s.",
+    "A and C were buried.",
+    "A and C both married in 1845.",
+    "A (1820–1890) was a miller.",
+    "A (born 1820) married C.",
+    "A was born in 1820 in a house of the 1700s.",
+    "A was born in 1820, two years after the fire.",
+    "A was born in 1820, and the mill burned.",
+    "A was born in 1820, and there was a fire.",
+    "A was born in 1820 and opened a shop.",
+    "A died in 1820. The mill burned, and",
+    "A died in 1820. C had two sons, D and E, and",
+    "A died in 1820. C, born in 1790, was a miller, and",
+    "Two years later A was born.",
+    "By 1851 A had married C.",
+    "In the 1851 census A was married to C.",
+  )
+  story = "{before} two years later B was born, and died in 1900."
+  expect life(story, 2) == "1900 or earlier, 1900" and ties(story) == []
+  expect remarks(story).has(:unclear_gap("two years later"))
+}
+
+test "a vague gap doesn't count past a job, and no event counts from itself" {
+  story = each(
+    "A died in 1890. B was a weaver and later emigrated.",
+    "A had a son, B. Two years later B was born.",
+    "A married B in 1845. Two years later they married at Otley.",
+    "A died in 1850. The same year B emigrated, C died.",
+  )
+  expect ties(story) == []
+}
+
+test "what had happened by a later time may be long before it" {
+  expect life("A died in 1850. Two years later B had died.", 2).ends_with("1853 or earlier")
+  expect life("A died in 1850. Two years earlier B had died.", 2).ends_with("1847–1849")
+}
+
+test "a problem is also shown with the sentence that a gap counts from" {
+  story = "A died at Otley. Two years later B died. A died in 1850. B died in _."
+  expect problems(story.replace("_", "1860")) == ["! [0, 1, 2, 3]"]
+  expect problems(story.replace("_", "1853")) == []
+  expect problems(
+    "A was a weaver. He died. Two years later B died. A died in 1850. B died in 1860."
+  ) == ["! [0, 1, 2, 3, 4]"]
+
+  found = Findings.of(tagged(story.replace("_", "1860")))
+  expect found.reading_for(found.problems[0], 0) == "the next sentence counts from this"
+}
