@@ -28,7 +28,7 @@ fn Reader.tell(edit self, scene: Scene) {
 }
 
 fn Reader.tell_events(edit self, scene: Scene, events: [Event]) {
-  is_dated = not (scene.dates.is_empty() and scene.ties.is_empty())
+  is_dated = scene.is_dated()
   for event in events {
     @told.push(Told { at: scene.at, event, is_dated, is_aside: scene.is_aside })
   }

@@ -80,7 +80,8 @@ fn Reader.says_whom(self, start: Cursor, couple: AssumedCouple) -> Bool {
       continue
     }
 
-    if skip_time_words(edit cursor) {
+    if gaps.is_at_whole_gap(cursor) and gaps.read(edit cursor) is not none
+        or skip_time_words(edit cursor) {
       position = :detail
       continue
     }

@@ -1,5 +1,6 @@
 // Reads dates and ages. Where words could mean more or fewer years, they're given the wider
 // meaning, and where they aren't understood to their end, they aren't read at all.
+import ./gaps
 import ./limits { Range, includes }
 import ./words { Cursor, Leeway, Token, months, word_set }
 
@@ -204,7 +205,7 @@ fn ends_number(cursor: Cursor) -> Bool {
   is_short_decade = cursor.peek(1).size == 3 and cursor.peek(1).ends_with("0s")
   if next is "and" | "to" | "," | "." | "—"
       and (cursor.peek(1).to_int() is not none or is_short_decade) {
-    return false
+    return next is "and" | "," and gaps.is_at_whole_gap(cursor.after(1))
   }
 
   if next == "to" and is_at_period(cursor.after(1)) { return false }
@@ -212,6 +213,7 @@ fn ends_number(cursor: Cursor) -> Bool {
   next is "" | "." | "," | ";" | ":" | "!" | "(" | ")" | "—"
     or words_after_number.has(next)
     or census_verbs.has(next)
+    or gaps.is_at_whole_gap(cursor)
 }
 
 fn is_at_period(start: Cursor) -> Bool {
@@ -288,6 +290,7 @@ pub fn read_bare_age(edit cursor: Cursor) -> Age? {
       or it.is_mark()
       or next is "and" | "but" | "when" | "while" | "according"
       or is_at_date(it, may_be_bare: false)
+      or gaps.is_at_whole_gap(it)
     is_at_occasion = next is "at" | "on" or (next == "in" and it.after(1).is_capitalized())
     is_count = age.most == 1 or units_in_a_year(last) is not none
     if is_plain or (is_at_occasion and not is_count) { age } else { none }

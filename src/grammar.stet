@@ -583,8 +583,10 @@ fn Reader.state_scene(edit self, scene: Scene, is_own_occasion: Bool) {
   }
 }
 
+fn Scene.is_dated(self) -> Bool { @dates.size + @ties.size > 0 }
+
 fn Scene.says_something(self) -> Bool {
-  @ages.size > 1 or (@dates.size + @ties.size > 0 and @ages.size + @present.size > 0)
+  @ages.size > 1 or (@is_dated() and @ages.size + @present.size > 0)
 }
 
 fn Reader.state(edit self, fact: Fact) {

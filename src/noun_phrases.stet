@@ -217,7 +217,7 @@ fn Reader.asides(edit self, person: Person, role: Role) {
     }
 
     if role is :subject and @relation_to_nobody([person], is_aside: true) { continue }
-    if not @description() {
+    if (role is :object and is_at_closed_gap(@cursor)) or not @description() {
       @rewind(before)
       break
     }
@@ -230,6 +230,12 @@ fn Reader.asides(edit self, person: Person, role: Role) {
 // This is true where an aside ends. A "born" would begin another.
 fn is_at_comma_before_verb(cursor: Cursor) -> Bool {
   cursor.peek() == "," and is_verb(cursor.peek(1)) and cursor.peek(1) != "born"
+}
+
+// "A year later" is no description in "married B, a year later, in 1845".
+fn is_at_closed_gap(start: Cursor) -> Bool {
+  var cursor = copy start
+  gaps.read(edit cursor)?.origin is some(:told) and cursor.is_mark()
 }
 
 // Passes over words such as "a miller of Leeds", up to the end of their phrase.

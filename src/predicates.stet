@@ -294,6 +294,9 @@ fn Reader.details(
   takes_both_ends = is_one_event or (@is_in_leading_when and subjects.size == 1)
   is_leading = @is_in_leading_when or subjects.is_empty()
   var others = List<Person>(), dated: Date? = none, is_unread = false
+
+  // Where the latest date, age or gap ends, and where the latest gap does.
+  var figure_end = start, gap_end: Size? = none
   loop {
     if edit dated is some(date) {
       if read_other_years(edit @cursor, date.years, may_be_each) is some(years) {
@@ -303,8 +306,9 @@ fn Reader.details(
 
     before = @mark()
     has_comma = @cursor.accept(",")
-    is_bare_allowed = may_be_bare and (has_comma or @cursor.at == start)
-    is_anothers_age = is_at_anothers_age(@cursor, complement, start)
+    follows_gap = gap_end == before.at
+    is_bare_allowed = (may_be_bare or follows_gap) and (has_comma or @cursor.at == start)
+    is_anothers_age = not follows_gap and is_at_anothers_age(@cursor, complement, start)
 
     // "A cottage of about 1600" has its own year.
     is_of_thing = @cursor.behind(1) == "of" or (@cursor.behind(1) == "from" and not is_lasting)
@@ -332,11 +336,23 @@ fn Reader.details(
         if may_be_each { is_unread = true }
         break
       }
+
+      figure_end = @cursor.at
     } else if subjects is [person]
-        and not @follows_noun(person, start)
+        and (follows_gap or not @follows_noun(person, start))
         and @stated_age() is some(age) {
       if is_anothers_age { @drop_age(age) } else { scene.ages.push((person, age)) }
-    } else if others.is_empty() and @people_after_to(start) is some(found) {
+      figure_end = @cursor.at
+    } else if @may_have_gap
+        and may_begin_gap(@cursor, start, follows_figure: figure_end == before.at)
+        and not (is_death and has_source_of_cause(@cursor.tokens[start..before.at]))
+        and @tie_after_verb(subjects, Spot { has_comma, is_leading, may_be_each, is_one_event })
+          is some(tie) {
+      if has_comma and not is_leading and may_open_next_clause(@cursor) { break }
+      scene.ties.push(tie)
+      if dated is none { dated = read_date_in_brackets(edit @cursor) }
+      (figure_end, gap_end) = (@cursor.at, @cursor.at)
+    } else if others.is_empty() and @people_after_to(gap_end else start) is some(found) {
       others = found
     } else if @is_at_filler(has_comma) and not @is_at_relative() {
       @skip_word()
@@ -347,11 +363,12 @@ fn Reader.details(
   }
 
   if dated is some(date) {
-    if is_unread { @drop_date(date, start) } else { scene.dates.push(date) }
+    if is_unread { @drop_date(date, @cursor.at) } else { scene.dates.push(date) }
   }
 
-  if not scene.dates.is_empty() and offers_other_time(@cursor) {
-    for date in replace(edit scene.dates, []) { @drop_date(date, start) }
+  if scene.is_dated() and offers_other_time(@cursor) {
+    for date in replace(edit scene.dates, []) { @drop_date(date, @cursor.at) }
+    scene.ties.clear()
   }
 
   others

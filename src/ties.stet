@@ -52,6 +52,103 @@ fn is_at_two_clauses(start: Cursor) -> Bool {
   false
 }
 
+// Whether a gap that begins here is the whole of its phrase, and dates the verb before `start`.
+// That isn't so in "for two years before", "by the next year" or "died at Leeds, Mary a year
+// later".
+fn may_begin_gap(cursor: Cursor, start: Size, follows_figure: Bool) -> Bool {
+  before = cursor.behind(1)
+  if follows_figure or before == "," { return true }
+
+  passed = cursor.tokens[start..cursor.at]
+  if passed.find_last_where(token => token.word == ",") is some(comma)
+      and passed[comma + 1].is_capitalized {
+    return false
+  }
+
+  if months.has(before) or (time_words.has(before) and not gaps.is_measure_word(before)) {
+    return passed.last_where(token => prepositions.has(token.word))?.word
+      is some("in" | "on" | "at")
+  }
+
+  passed.last()?.is_capitalized == true
+    or not (is_any_preposition(before)
+      or gaps.is_measure_word(before)
+      or dates.is_number(before)
+      or before is "no" | "early" | "late")
+}
+
+// What's known of the place where a gap may stand after its verb.
+type Spot {
+  has_comma: Bool,
+  // Whether it's in words that lead up to the main clause.
+  is_leading: Bool,
+  // Whether several people may each have a time of their own.
+  may_be_each: Bool,
+  is_one_event: Bool,
+}
+
+// Reads a gap among the details of a predicate.
+fn Reader.tie_after_verb(edit self, subjects: [Person], spot: Spot) -> Tie? {
+  start = @mark()
+  if gaps.read(edit @cursor) is some(Gap { apart: some(apart), origin: :told, is_bare }) {
+    tie = Tie { apart, at: start.at, end: @cursor.at, is_bare }
+    if @is_gap_back(tie, subjects, spot) and not @has_other_time(subjects, spot) { return tie }
+  }
+
+  @rewind(start)
+  none
+}
+
+// Whether the gap that was just passed dates its verb from the event just told.
+fn Reader.is_gap_back(self, tie: Tie, subjects: [Person], spot: Spot) -> Bool {
+  next = @cursor.peek()
+  is_closed =
+    (@cursor.is_mark() and next != "'s") or next is "and" | "but" | "when" | "while" | "aged"
+
+  // These are "at Leeds, later at York" and "married B, later a widow".
+  if spot.has_comma { return is_closed and not tie.is_bare }
+
+  // "A and B were born in the same year" compares them with each other.
+  words = @words_from(tie.at, tie.end)
+  if subjects.size > 1 and not spot.is_one_event and words.contains("the same") { return false }
+
+  is_in_life = next == "in" and @cursor.peek(1) == "life"
+  is_at_noun =
+    next is "the" | "'s" or (is_at_thing(@cursor) and @cursor.behind(1) is not "later" | "earlier")
+  is_closed or not (is_in_life or is_at_noun or is_verb(next) or gaps.is_at_person(@cursor))
+}
+
+// This is true before "or the year after", and before "and in 1830" if that may be someone's time.
+fn Reader.has_other_time(self, subjects: [Person], spot: Spot) -> Bool {
+  var ahead = copy @cursor
+  ahead.skip_any([",", "("])
+  if ahead.peek() == "or" { return true }
+  if not spot.may_be_each { return false }
+  if @is_at_vague_other_year(subjects) { return true }
+
+  ahead.at = @cursor.at
+  skip_place(edit ahead)
+  has_and = ahead.accept_any([", and", "and"])
+  skip_place(edit ahead)
+  has_and
+    and (dates.is_at_date(ahead, may_be_bare: true) or gaps.is_at_whole_gap(ahead))
+    and not is_at_clause(ahead)
+}
+
+// In "A died, two years later, in 1852, B left" and "A married, a year later, left", a gap between
+// commas may go with either verb.
+fn may_open_next_clause(start: Cursor) -> Bool {
+  var cursor = copy start
+  cursor.skip_any([","])
+  if dates.read_date(edit cursor, may_be_bare: true) is not none { cursor.skip_any([","]) }
+  if dates.read_stated_age(edit cursor) is not none { cursor.skip_any([","]) }
+
+  // The verb after "A, who died, two years later," is the main one.
+  follows_who = start.tokens[..start.at].any(token => token.word == "who")
+  is_verb_next = is_verb(cursor.peek()) and not cursor.is_capitalized() and not follows_who
+  is_verb_next or (gaps.is_at_person(cursor) and is_at_clause(cursor))
+}
+
 // Reads the end of "the following year (1846)".
 fn read_date_in_brackets(edit cursor: Cursor) -> Date? {
   cursor.attempt((edit it) => {

@@ -124,7 +124,13 @@ const measures: List<(Text, Text)> = [
 
 test "a measure gives its years" {
   (measure, years) = measures[each(0..measures.size)]
-  sentence = each("B was _ younger than A.", "A was _ older than B.")
+  sentence = each(
+    "B was _ younger than A.",
+    "A was _ older than B.",
+    "B was born _ later.",
+    "B was born at the mill _ afterwards.",
+    "_ later, B was born.",
+  )
   expect born("A was born in 1820. {sentence.replace("_", measure)}", 2) == years
 }
 
@@ -136,6 +142,10 @@ test "words of uncertainty loosen a gap from wherever they stand" {
     "B was ten years younger than A, _.",
     "B was ten years (_) younger than A.",
     "B was, _, ten years younger than A.",
+    "B was born ten years later _.",
+    "B was born ten years later, _, at Leeds.",
+    "_, B was born ten years later.",
+    "Ten years later (_) B was born.",
   )
   expect born("A was born in 1820. {sentence.replace("_", words)}", 2) == years
   expect born("A was born in 1820. B was a year younger than A, roughly.", 2) == "1820–1826"
@@ -256,4 +266,119 @@ test "a problem is also shown with the sentence that a gap counts from" {
 
   found = Findings.of(tagged(story.replace("_", "1860")))
   expect found.reading_for(found.problems[0], 0) == "the next sentence counts from this"
+}
+
+test "each event of a story counts from the one before" {
+  story = "A married B in 1845. Their son C was born the following year. "
+    + "C died three weeks later. Two years later B died, aged 30."
+  expect life(story, 3) == "1846, 1846–1847" and life(story, 2) == "1816–1820, 1847–1850"
+  expect ties(story).last() == "the death of B was 1–3 years after the death of C"
+}
+
+test "a later year narrows the event that it was counted from" {
+  story = "A, aged 20, married B in the 1840s, and died ten years later. A died in 1851."
+  expect born(story, 1) == "1819–1822"
+}
+
+test "the rest of a sentence counts when its gap is unclear or in doubt" {
+  before = each(
+    "A was born in 1820 and died in 1890.",
+    "A was born in 1820.\n\n",
+    "A was born in 1820. The mill burned in 1840.",
+    "A was born in 1820. C was perhaps born in 1825.",
+    "A and C were baptised in the 1820s.",
+  )
+  story = "{before} B was born two years later, and died in 1900."
+  expect life(story, 2) == "1900 or earlier, 1900"
+  expect remarks(story) == [:unclear_gap("two years later")]
+
+  guess = "A was born in 1820. B was born {each("two years later", "the next year")}, I think."
+  expect born(guess, 2) == "unknown" and remarks(guess).has(:uncertain_gaps("think"))
+}
+
+test "a gap after the verb is the same for two people, but each has their own year" {
+  story = "A died at Otley. B died two years later. A died in 1850. B died in _."
+  expect problems(story.replace("_", "1860")) == ["! [0, 1, 2, 3]"]
+  expect problems(story.replace("_", "1853")) == []
+
+  several =
+    "A died in 1850. B, aged 20, and C, aged 20, emigrated two years later. B was born in 1830."
+  expect problems(several) == [] and born(several, 3) == "1830–1833"
+}
+
+test "a year after the verb counts beside its gap" {
+  date = each(
+    "two years later, in 1847",
+    "two years later in 1847",
+    "two years later (1847)",
+    "in 1847, two years later",
+    "in 1847, 2 years later",
+    "in 1847 two years later",
+  )
+  story = "A was born. B was born {date}."
+  expect born(story, 1) == "1844–1846" and born(story, 2) == "1847"
+}
+
+test "the details that may follow a year may follow a gap" {
+  story = each(
+    "B died the following year aged 30.",
+    "B died aged 30 the following year.",
+    "B was 30 the following year.",
+    "B was 30 in the following year.",
+    "B married C the following year, aged 30.",
+    "B was 30 when C emigrated the following year.",
+    "When C emigrated, the following year, B was 30.",
+    "B and C, aged 28, married the next year, when [he #2] was 30.",
+  )
+  expect born("A died in 1850. {story}", 2) == "1820–1821"
+  expect born("A died in 1850. C was born the next year to B.", 2) == "1850 or earlier"
+  expect ties("A died. B married C, a year later.").size == 1
+  expect ties("A died. B and C married a fortnight later.").size == 1
+}
+
+test "a gap that may be about something else is unread" {
+  sentence = each(
+    "B died by the following year.",
+    "B died by early the following year.",
+    "B died by March the following year.",
+    "B died in the winter of that year.",
+    "B died two years later or so.",
+    "B died two years later at Leeds or the year after.",
+    "B died the following year at the latest.",
+    "B died two years later than expected.",
+    "B died two years after the fire.",
+    "B died the same year the mill burned.",
+    "B died of wounds from Waterloo two years earlier.",
+    "B died of wounds received two years earlier.",
+    "B died at Leeds, Mary two years later.",
+    "B died, two years later, C left.",
+    "B lived at Leeds for two years afterwards.",
+    "B lived at Leeds, two years later at York.",
+    "B and C were born in the same year.",
+    "B and C were born two years later and in 1860.",
+    "B and C were born the next year and the year after.",
+    "B and C both married two years later.",
+    "B opened a shop two years later.",
+  )
+  story = "A died in 1850. {sentence}"
+  expect ties(story) == [] and remarks(story).any(remark => remark is :unused(_))
+}
+
+test "later isn't always a gap" {
+  sentence = each(
+    "B married later in life.",
+    "B died in later years.",
+    "B was born at Otley, later part of Leeds.",
+    "B married C, later Lady Webb.",
+    "B later married C.",
+  )
+  expect ties("A died in 1850. {sentence}") == []
+}
+
+test "words of uncertainty about a gap leave the years of its sentence alone" {
+  expect life("A was born in 1820 and died ten years later at the latest.", 1)
+    == "1820, 1820 or later"
+  expect life("A was born in 1820 and died at least ten years later.", 1) == "1820, 1829 or later"
+  expect born("A was born in 1820. B was born in 1830 at the latest, two years later.", 2)
+    == "1821–1823"
 }
