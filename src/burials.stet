@@ -34,6 +34,7 @@ fn Reader.bury(edit self, subjects: [Person], edit scene: Scene) {
   // Several burials are no one moment, so the ages of a "when" stay apart from them.
   if subjects.size > 1 {
     rest = Scene { at: scene.at, several: subjects, buried: subjects }
+    @identify_origins(subjects, edit scene)
     @tell(scene)
     @state_scene(replace(edit scene, rest), is_own_occasion: false)
   }
@@ -89,7 +90,7 @@ fn Reader.whose_burial(self, noun: Cursor, subjects: [Person]) -> Whose {
   if before is "at" | "on" { return :own }
   if before is "his" | "her" and subjects is [person] and people.pronoun_sex(before) is some(sex) {
     if @sex_of(person) is some(known) and known != sex { return :anothers }
-    return if @context.may_mean_another(sex, person, it => @sex_of(it)) { :unclear } else { :own }
+    return if @context.may_mean_another(sex, [person], it => @sex_of(it)) { :unclear } else { :own }
   }
 
   // These are "B's burial", "the burial of B" and a tagged "her".

@@ -82,6 +82,8 @@ fn Reader.state_ties(edit self) {
   }
 }
 
+const words_for_events = word_set("born died married birth death wedding marriage")
+
 fn Reader.notice_unread_gaps(edit self) {
   var cursor = Cursor { tokens: @cursor.tokens }
   while not cursor.is_done() {
@@ -92,7 +94,11 @@ fn Reader.notice_unread_gaps(edit self) {
     }
 
     is_read = @pending_ties.any(it => it.tie.at < cursor.at and start < it.tie.end)
-    if is_read or gap.is_bare or gap.origin is :compared { continue }
+    if is_read or gap.origin is :compared { continue }
+
+    // "After a long illness" and "later married" aren't worth pointing out.
+    speaks_of_event = rest_of_part(cursor).any(token => words_for_events.has(token.word))
+    if gap.is_bare and not (gap.origin is :named and speaks_of_event) { continue }
     @remarks.push(:unused(@words_from(start, cursor.at)))
     @tell_unread(start)
   }
@@ -103,6 +109,8 @@ fn Reader.words_from(self, start: Size, end: Size) -> Text {
 }
 
 fn Reader.origin_of(edit self, pending: PendingTie) -> Event? {
+  if pending.tie.source is :event(named) { return named }
+
   earlier = @told.filter(it => it.at < pending.tie.at and not @is_own_telling(it, pending))
   if earlier.is_empty() { return @origin_before(pending) }
 

@@ -23,6 +23,13 @@ pub fn Direction.apart(self, size: Range) -> Range {
   }
 }
 
+// Returns on which side of the other event it is. "The same year" is on neither.
+pub fn direction_of(apart: Range) -> Direction? {
+  is_after = apart.first is some(first) and first >= 0
+  is_before = apart.last is some(last) and last <= 0
+  if is_after == is_before { none } else if is_after { :after } else { :before }
+}
+
 // What a gap counts from.
 pub type Origin =
   // The event that was just told, as in "two years later".

@@ -7,6 +7,7 @@
 part burials
 part counting
 part couples
+part named_events
 part noun_phrases
 part other_years
 part predicates
@@ -98,6 +99,10 @@ pub type Reader {
   main_subjects: List<Person> = [],
   // Whether the clause that's being read is a "when" that comes before its main clause.
   is_in_leading_when: Bool = false,
+  // Whether the words that are being read are those that a gap counts from.
+  is_in_named_event: Bool = false,
+  // The place after the latest "after B died" that was about someone other than its subject.
+  inner_clause_end: Size? = none,
 }
 
 // What's been said about one moment, or about the same moment in each of several lives.
@@ -145,7 +150,8 @@ pub fn Reader.new(mentions: [Mention]) -> Reader {
 pub fn Reader.read(edit self, passage: Passage) -> Reading {
   from passage
 
-  (@cursor, @last_object, @job_at) = (Cursor { tokens: passage.tokens }, none, none)
+  (@cursor, @last_object) = (Cursor { tokens: passage.tokens }, none)
+  (@job_at, @inner_clause_end) = (none, none)
   @may_have_gap = gaps.may_have_gap(passage.tokens)
   @withheld.clear()
   @context.next_sentence(passage.follows_blank_line)

@@ -60,6 +60,7 @@ fn Reader.predicates(edit self, subjects: [Person], opening: Opening, is_same_ti
     if opening.date is none or @ages.is_empty() { return false }
     var scene = @scene_from(subjects, opening)
     @notice_the_dead(subjects, @cursor.at, edit scene)
+    @identify_origins(subjects, edit scene)
     @add_scene(scene, is_same_time)
     return true
   }
@@ -85,6 +86,9 @@ fn Reader.predicates(edit self, subjects: [Person], opening: Opening, is_same_ti
 }
 
 fn Reader.further_predicate(edit self, subjects: [Person], joiners: [Str]) -> Bool {
+  // In "A left after B married C, and died", it may be B who died.
+  if @inner_clause_end == @cursor.at { return false }
+
   end = @mark()
   if @cursor.accept_any(joiners) and @predicate(subjects, @opening(), false) { return true }
   @rewind(end)
@@ -110,7 +114,12 @@ fn Reader.predicate(edit self, subjects: [Person], opening: Opening, is_same_tim
 
   scene.ages.append(replace(edit @ages, []))
   @notice_the_dead(subjects, start.at, edit scene)
+  ends_with_other_event = scene.ties.any(tie => tie.named()?.end == @cursor.at)
+  @identify_origins(subjects, edit scene)
   @add_scene(scene, is_same_time)
+
+  // In "A left after B died when C was 5", the "when" may be about either.
+  if ends_with_other_event and not @is_in_leading_when { @close_scene() }
   true
 }
 
@@ -242,10 +251,7 @@ fn Reader.wedding(edit self, subjects: [Person], edit scene: Scene) -> Bool {
   @cursor.skip_any(["each other"])
   if @objects(may_have_commas: false) is some(spouses) { couple += spouses }
   if couple.size == 1 and @cursor.peek() is "him" | "her" and not @is_at_relative() {
-    // This is "her" in "married her in 1845", and not in "married her neighbor".
-    var ahead = Cursor { ..@cursor, at: @cursor.at + 1 }
-    is_alone = clause_breaks.has(ahead.peek()) or ahead.accept_any(["in", "at", "on"])
-    if is_alone and @pronoun(subjects) is some(spouse) { couple += spouse }
+    if is_whole_pronoun(@cursor) and @pronoun(subjects) is some(spouse) { couple += spouse }
   }
 
   couple += @details(subjects, edit scene, complement: :object, is_one_event: true)
@@ -262,6 +268,14 @@ fn Reader.wedding(edit self, subjects: [Person], edit scene: Scene) -> Bool {
   }
 
   true
+}
+
+// This is true at "her" in "married her in 1845", and not in "married her neighbor".
+fn is_whole_pronoun(cursor: Cursor) -> Bool {
+  clause_breaks.has(cursor.peek(1))
+    or cursor.peek(1) is "in" | "at" | "on"
+    or cursor.peek(1) is "before" | "after"
+    or gaps.is_at_whole_gap(cursor.after(1))
 }
 
 fn Reader.marry(edit self, a: Person, b: Person) -> Event {
@@ -297,6 +311,8 @@ fn Reader.details(
 
   // Where the latest date, age or gap ends, and where the latest gap does.
   var figure_end = start, gap_end: Size? = none
+  is_birth_or_death = scene.events.first() is some(:birth(_) | :death(_))
+  spot = Spot { is_leading, may_be_each, is_one_event, is_birth_or_death }
   loop {
     if edit dated is some(date) {
       if read_other_years(edit @cursor, date.years, may_be_each) is some(years) {
@@ -305,7 +321,7 @@ fn Reader.details(
     }
 
     before = @mark()
-    has_comma = @cursor.accept(",")
+    has_comma = not @is_in_named_event and @cursor.accept(",")
     follows_gap = gap_end == before.at
     is_bare_allowed = (may_be_bare or follows_gap) and (has_comma or @cursor.at == start)
     is_anothers_age = not follows_gap and is_at_anothers_age(@cursor, complement, start)
@@ -343,15 +359,16 @@ fn Reader.details(
         and @stated_age() is some(age) {
       if is_anothers_age { @drop_age(age) } else { scene.ages.push((person, age)) }
       figure_end = @cursor.at
-    } else if @may_have_gap
+    } else if @may_read_gap()
         and may_begin_gap(@cursor, start, follows_figure: figure_end == before.at)
         and not (is_death and has_source_of_cause(@cursor.tokens[start..before.at]))
-        and @tie_after_verb(subjects, Spot { has_comma, is_leading, may_be_each, is_one_event })
-          is some(tie) {
-      if has_comma and not is_leading and may_open_next_clause(@cursor) { break }
-      scene.ties.push(tie)
-      if dated is none { dated = read_date_in_brackets(edit @cursor) }
-      (figure_end, gap_end) = (@cursor.at, @cursor.at)
+        and @tie_after_verb(subjects, Spot { ..spot, has_comma }) is some(tie) {
+      if not @add_tie(tie, Spot { ..spot, has_comma }, before, edit scene) { break }
+      figure_end = @cursor.at
+      if tie.source is :told {
+        if dated is none { dated = read_date_in_brackets(edit @cursor) }
+        (figure_end, gap_end) = (@cursor.at, @cursor.at)
+      }
     } else if others.is_empty() and @people_after_to(gap_end else start) is some(found) {
       others = found
     } else if @is_at_filler(has_comma) and not @is_at_relative() {

@@ -60,15 +60,15 @@ pub fn Context.one(self, sex: Sex, others: [Person], sex_of: fn(Person) -> Sex?)
   none
 }
 
-// Whether anyone else in this sentence or the one before it could be "he" or "she".
+// Whether anyone but these, in this sentence or the one before it, could be "he" or "she".
 pub fn Context.may_mean_another(
   self,
   sex: Sex,
-  person: Person,
+  known: [Person],
   sex_of: fn(Person) -> Sex?,
 ) -> Bool {
   [@current, @previous].any(mentioned => {
-    others = (mentioned.main + mentioned.background).filter(it => it != person)
+    others = (mentioned.main + mentioned.background).filter(it => not known.has(it))
     mentioned.has_stranger
       or mentioned.has_bystander
       or others.any(it => (sex_of(it) else sex) == sex)

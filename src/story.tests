@@ -525,12 +525,11 @@ test "a list of ages isn't read as its first, in words or in digits" {
 
 test "an age is still read before a number that isn't another" {
   expect read("A married B, in Leeds, aged twenty and thirty.") == "A married B"
-  text = each(
-    "A died aged 70, two years after B.",
-    "A died aged 70, over a year after B.",
-    "A died aged seventy and two sons mourned.",
-  )
-  expect read(text) == "A was 70 at the death of A"
+  expect read("A died aged seventy and two sons mourned.") == "A was 70 at the death of A"
+  (gap, apart) =
+    each(("two years", "1–3 years after"), ("over a year", "in the same year as, or after,"))
+  expect read("A died aged 70, {gap} after B.")
+    == "A was 70 at the death of A; the death of A was {apart} the death of B"
 }
 
 test "a when that opens a new part of the sentence is about what follows it" {

@@ -7,9 +7,29 @@ type Tie {
   at: Size,
   end: Size,
   is_bare: Bool,
+  source: Source = :told,
   // Whether it only says what had happened by then.
   is_by_then: Bool = false,
 }
+
+// What it counts from. The words for a named event are replaced once it's known whose that is.
+type Source = told | words(NamedEvent) | event(Event)
+
+fn Tie.named(self) -> NamedEvent? {
+  if @source is :words(named) { named } else { none }
+}
+
+// "After B died" is a clause like any other, if it follows a pause.
+fn Tie.is_own_clause(self) -> Bool { @is_bare and @named()?.is_clause == true }
+
+// Returns a tie whose clause is to be read again, with its own dates.
+fn Tie.without_dates(self) -> Tie {
+  named = @named() else return self
+  Tie { ..self, source: :words(NamedEvent { ..named, dates: [] }) }
+}
+
+// The event that a gap names has no gap of its own.
+fn Reader.may_read_gap(self) -> Bool { @may_have_gap and not @is_in_named_event }
 
 fn Tie.is_only_order(self) -> Bool {
   Direction.all.any(direction => @apart == direction.apart(gaps.any_size))
@@ -25,7 +45,7 @@ fn Tie.by_then(self) -> Tie? {
 
 // Reads a gap that comes before its subject or its verb.
 fn Reader.opening_tie(edit self, edit opening: Opening) {
-  if not @may_have_gap { return }
+  if not @may_read_gap() { return }
   start = @mark()
   @cursor.skip_any(["then"])
   at = @cursor.at
@@ -79,24 +99,62 @@ fn may_begin_gap(cursor: Cursor, start: Size, follows_figure: Bool) -> Bool {
 
 // What's known of the place where a gap may stand after its verb.
 type Spot {
-  has_comma: Bool,
+  has_comma: Bool = false,
   // Whether it's in words that lead up to the main clause.
   is_leading: Bool,
   // Whether several people may each have a time of their own.
   may_be_each: Bool,
   is_one_event: Bool,
+  is_birth_or_death: Bool,
 }
 
 // Reads a gap among the details of a predicate.
 fn Reader.tie_after_verb(edit self, subjects: [Person], spot: Spot) -> Tie? {
   start = @mark()
-  if gaps.read(edit @cursor) is some(Gap { apart: some(apart), origin: :told, is_bare }) {
-    tie = Tie { apart, at: start.at, end: @cursor.at, is_bare }
-    if @is_gap_back(tie, subjects, spot) and not @has_other_time(subjects, spot) { return tie }
+  if gaps.read(edit @cursor) is some(Gap { apart: some(apart), origin, is_bare }) {
+    var tie = Tie { apart, at: start.at, end: @cursor.at, is_bare }
+    is_read = match origin {
+      :told => @is_gap_back(tie, subjects, spot)
+      :named | :told_or_named => @name_origin(edit tie, spot)
+      :compared => false
+    }
+
+    if is_read and not @has_other_time(subjects, spot) { return tie }
   }
 
   @rewind(start)
   none
+}
+
+// Reads the event that a gap after a verb names.
+fn Reader.name_origin(edit self, edit tie: Tie, spot: Spot) -> Bool {
+  named = @named_event(is_opening: false, is_leading: spot.is_leading) else return false
+  tie.source = :words(named)
+
+  // "Was named after B" has no gap, and "after B died C left" opens the next clause.
+  is_at_subject = gaps.is_at_person(@cursor) and is_at_clause(@cursor)
+  (named.kind is not :alike or spot.is_birth_or_death) and not is_at_subject
+}
+
+// Gives a scene the tie that was just read, if it's sure to be the scene's. Returns whether more
+// details may follow. `before` is the place before the tie and its comma.
+fn Reader.add_tie(edit self, tie: Tie, spot: Spot, before: Mark, edit scene: Scene) -> Bool {
+  is_unsure = spot.has_comma and may_open_next_clause(@cursor)
+  if spot.has_comma and tie.is_own_clause() {
+    if not is_unsure { scene.ties.push(tie.without_dates()) }
+    @rewind(before)
+    return false
+  }
+
+  if is_unsure and not spot.is_leading {
+    for date in (tie.named()?.dates else []) { @drop_date(date, tie.at) }
+    return false
+  }
+
+  // What follows "after B died" or "after B's death" may be about B.
+  scene.ties.push(tie)
+  named = tie.named() else return true
+  named.kind is :alike and @cursor.peek() == ","
 }
 
 // Whether the gap that was just passed dates its verb from the event just told.
