@@ -103,6 +103,8 @@ pub type Reader {
   is_in_named_event: Bool = false,
   // The place after the latest "after B died" that was about someone other than its subject.
   inner_clause_end: Size? = none,
+  // An opening such as "In 1850, after B died", which is for the clause that comes next.
+  waiting: Opening? = none,
 }
 
 // What's been said about one moment, or about the same moment in each of several lives.
@@ -228,8 +230,10 @@ fn Reader.clauses(edit self) {
     }
 
     start = @cursor.at
+    begun = @take_waiting(is_next: link is :pause and joiners.all(token => token.word == ","))
+    is_same_time = link is :trailing_when or (follows_leading_when and link is :pause)
     is_read = not (follows_fragment and link is :pause and @skip_rest_of_list())
-      and @clause(link is :trailing_when or (follows_leading_when and link is :pause), is_inner)
+      and @clause(is_same_time, is_inner, is_fresh_start: link is :fresh_start, begun: begun)
     follows_leading_when = replace(edit @is_in_leading_when, false)
     @scene.is_leading_when = follows_leading_when
     if not is_read {
@@ -242,12 +246,26 @@ fn Reader.clauses(edit self) {
     }
 
     awaits_main_clause = follows_leading_when or (awaits_main_clause and not is_read)
-    if not (is_read and @cursor.peek() is "and" | "who") { @skip_to_break(awaits_main_clause) }
+    is_at_main_clause = @waiting is not none and gaps.is_at_person(@cursor)
+    if not (is_read and (@cursor.peek() is "and" | "who" or is_at_main_clause)) {
+      @skip_to_break(awaits_main_clause)
+    }
+
     follows_fragment = not is_read and not is_opening_phrase(@cursor.tokens[start..@cursor.at])
     if is_one_death and follows_leading_when { @scene.is_one_moment = true }
   }
 
+  _ = @take_waiting(is_next: false)
   @close_scene()
+}
+
+// Returns the opening that's waiting, if the clause that it's for `is_next`, and otherwise drops
+// it.
+fn Reader.take_waiting(edit self, is_next: Bool) -> Opening? {
+  opening = try @waiting.take()
+  if is_next and @cursor.peek() is not "after" | "before" { return opening }
+  @drop_opening(opening)
+  none
 }
 
 // This is true of "After the death of A" and "According to A".
@@ -308,10 +326,25 @@ fn is_at_untagged_death(start: Cursor) -> Bool {
 
 // Reads a clause. If it `is_same_time` as the one before, they may be one scene. If it
 // `is_inner`, that one may go on after it.
-fn Reader.clause(edit self, is_same_time: Bool, is_inner: Bool) -> Bool {
+fn Reader.clause(
+  edit self,
+  is_same_time: Bool,
+  is_inner: Bool,
+  is_fresh_start: Bool,
+  begun: Opening?,
+) -> Bool {
   start = @mark()
   birth = if @cursor.at == 0 { @leading_birth() } else { none }
-  opening = @opening()
+  var opening = @opening(begun), for_next: Opening? = none
+  if opening.awaits_clause {
+    // In "A left, after B died, C came", that may go with either.
+    if is_fresh_start or not @cursor.tokens[..start.at].any(token => is_verb(token.word)) {
+      for_next = Opening { ..replace(edit opening, Opening {}), awaits_clause: false }
+    } else {
+      _ = opening.ties.pop()
+    }
+  }
+
   is_other_time = not opening.is_dated() and @cursor.accept_any(["after", "before"])
   is_main = not (is_inner or (is_other_time and start.at > 0))
   if is_main { @main_subjects.clear() }
@@ -336,6 +369,7 @@ fn Reader.clause(edit self, is_same_time: Bool, is_inner: Bool) -> Bool {
       if has_who { Opening {} } else { opening },
       is_same_time and not (has_who or is_other_time),
     ) {
+      @waiting = for_next
       return true
     }
   }
@@ -400,26 +434,44 @@ fn Reader.skip_to_break(edit self, is_leading: Bool = false) {
 }
 
 // What comes before the subject or the verb, as in "In 1845, at the age of 25,".
-type Opening { at: Size = 0, date: Date? = none, ties: List<Tie> = [], age: Age? = none }
+type Opening {
+  at: Size = 0,
+  date: Date? = none,
+  ties: List<Tie> = [],
+  age: Age? = none,
+  // Whether it ends at a clause such as "after B died", which is still to be read.
+  awaits_clause: Bool = false,
+}
 
 fn Opening.is_dated(self) -> Bool { @date is not none or not @ties.is_empty() }
 
-fn Reader.opening(edit self) -> Opening {
+// Reads an opening, or goes on with one that was `begun` before a clause such as "after B died".
+fn Reader.opening(edit self, begun: Opening? = none, has_no_subject: Bool = false) -> Opening {
   before = @cursor.behind(1)
-  at = @cursor.at
-  var opening = Opening { at, age: @stated_age() }
-  if opening.age is not none { @cursor.skip_any([","]) }
-  @opening_tie(edit opening)
-  opening.date = opening.date else @opening_date(before)
-  if opening.date is not none { @cursor.skip_any([",", ":"] + dates.census_verbs[..]) }
-  @opening_tie(edit opening)
+  var opening = begun else Opening { at: @cursor.at }
+  @opening_age(edit opening)
+  @opening_tie(edit opening, has_no_subject)
+  if opening.date is none {
+    opening.date = @opening_date(before)
+    if opening.date is not none { @cursor.skip_any([",", ":"] + dates.census_verbs[..]) }
+  }
+
+  @opening_tie(edit opening, has_no_subject)
+  @opening_age(edit opening)
+  @opening_tie(edit opening, has_no_subject)
+  opening
+}
+
+fn Reader.opening_age(edit self, edit opening: Opening) {
   if opening.age is none and @stated_age() is some(age) {
     opening.age = age
     @cursor.skip_any([","])
-    @opening_tie(edit opening)
   }
+}
 
-  opening
+fn Reader.drop_opening(edit self, opening: Opening) {
+  if opening.date is some(date) { @drop_date(date, opening.at) }
+  if opening.age is some(age) { @drop_age(age) }
 }
 
 fn Reader.stated_age(edit self) -> Age? { dates.read_stated_age(edit @cursor) }

@@ -90,7 +90,10 @@ fn Reader.further_predicate(edit self, subjects: [Person], joiners: [Str]) -> Bo
   if @inner_clause_end == @cursor.at { return false }
 
   end = @mark()
-  if @cursor.accept_any(joiners) and @predicate(subjects, @opening(), false) { return true }
+  if @cursor.accept_any(joiners) and @predicate(subjects, @opening(has_no_subject: true), false) {
+    return true
+  }
+
   @rewind(end)
   false
 }

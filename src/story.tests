@@ -655,8 +655,11 @@ test "a list of relatives ends before the next clause or phrase" {
 }
 
 test "a list of subjects may follow an opening that ends in a name" {
-  opening = each("According to C", "After the death of C")
-  expect read("{opening}, A and B died in 1850.") == "A died in 1850; B died in 1850"
+  deaths = "A died in 1850; B died in 1850"
+  expect read("According to C, A and B died in 1850.") == deaths
+  order = "was in the same year as, or after, the death of C"
+  expect read("After the death of C, A and B died in 1850.")
+    == "{deaths}; the death of A {order}; the death of B {order}"
 }
 
 test "many lists of relatives in a row don't take for ever to read" {

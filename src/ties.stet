@@ -43,20 +43,70 @@ fn Tie.by_then(self) -> Tie? {
   Tie { ..self, apart: Range { last }, is_by_then: true }
 }
 
-// Reads a gap that comes before its subject or its verb.
-fn Reader.opening_tie(edit self, edit opening: Opening) {
-  if not @may_read_gap() { return }
+// Reads a gap that comes before its subject or, if it `has_no_subject`, just before its verb.
+fn Reader.opening_tie(edit self, edit opening: Opening, has_no_subject: Bool) {
+  if not @may_read_gap() or opening.awaits_clause { return }
   start = @mark()
+  tie = @tie_before_verb() else return @rewind(start)
+  if has_no_subject and not @is_plain_opening(tie, start) { return @rewind(start) }
+
+  if tie.is_own_clause() and not has_no_subject {
+    @rewind(start)
+    opening.ties.push(tie.without_dates())
+    opening.awaits_clause = true
+    return
+  }
+
+  // The year in "After B died in the flood of 1850," isn't the main clause's.
+  is_whole = @cursor.peek() == "," or gaps.is_at_person(@cursor) or is_verb(@cursor.peek())
+  if tie.named() is not none and not is_whole { return @rewind(start) }
+
+  opening.ties.push(tie)
+  if tie.source is :told and opening.date is none {
+    opening.date = read_date_in_brackets(edit @cursor)
+  }
+
+  @cursor.skip_any([","])
+}
+
+fn Reader.tie_before_verb(edit self) -> Tie? {
   @cursor.skip_any(["then"])
   at = @cursor.at
-  if gaps.read(edit @cursor) is some(Gap { apart: some(apart), origin, is_bare })
-      and (origin is :told or (origin is :told_or_named and not is_at_two_clauses(@cursor))) {
-    opening.ties.push(Tie { apart, at, end: @cursor.at, is_bare })
-    opening.date = opening.date else read_date_in_brackets(edit @cursor)
-    @cursor.skip_any([","])
-  } else {
-    @rewind(start)
+  Gap { apart, origin, is_bare } = try gaps.read(edit @cursor)
+  tie = Tie { apart: try apart, at, end: @cursor.at, is_bare }
+  match origin {
+    :told => return tie
+    :told_or_named if not is_at_two_clauses(@cursor) => return tie
+    :compared => return none
+    :named | :told_or_named => {}
   }
+
+  named = try @named_event(is_opening: true, is_leading: true)
+
+  // In "After B, C and D died", B is one of a list.
+  if named.kind is :alike and (is_bare or not @is_at_one_subject()) { return none }
+  Tie { ..tie, source: :words(named) }
+}
+
+fn Reader.is_at_one_subject(edit self) -> Bool {
+  start = @mark()
+  is_one = @cursor.accept(",") and @subjects() is some([_])
+  @rewind(start)
+  is_one
+}
+
+// Whether the verb after a named event is sure to be the earlier subject's, as it is in "A married
+// B, and a year after B died, married C". It isn't in "and after B died Mary married C".
+fn Reader.is_plain_opening(self, tie: Tie, start: Mark) -> Bool {
+  named = tie.named() else return true
+  last = @cursor.tokens[@cursor.at - 1]
+  has_no_details = last.mention is not none or last.word is "born" | "died" | "birth" | "death"
+  follows_and = @cursor.tokens[..start.at].last()?.word == "and"
+
+  // The pronoun in "and after he married C" is read with its own clause.
+  follows_and
+    and (has_no_details or dates.year_of(last.word) is not none)
+    and not (tie.is_own_clause() and named.who is :pronoun(_))
 }
 
 // This is true after "the same year" in "The same year A emigrated, B died".

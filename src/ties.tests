@@ -419,7 +419,13 @@ test "every way of naming an event goes with every gap" {
     ("shortly before", "1850 or earlier"),
     ("the year before", "1849"),
   )
-  sentence = each("A was born _.", "A was born at Leeds, _, and left.")
+  sentence = each(
+    "A was born _.",
+    "A was born at Leeds, _, and left.",
+    "_, A was born.",
+    "_ A was born.",
+    "F left, and _, F had a son, A.",
+  )
   expect born(known + sentence.replace("_", "{gap} {event}"), 1) == years
 }
 
@@ -433,7 +439,7 @@ test "the year that something happened is that year" {
     "the same year C died",
     "in the same year as B",
   )
-  expect born("{known}A was born {date}.", 1) == "1850"
+  expect born(known + each("A was born {date}.", "{date}, A was born."), 1) == "1850"
 }
 
 test "whatever has a date may count from a named event" {
@@ -533,4 +539,47 @@ test "a sentence that names an event tells of two, unless it only names a person
   next = "Two years later C was born."
   expect born("A died in 1850, two years after B. {next}", 3) == "1851–1853"
   expect born("A died in 1850, before {each("B died", "B's death")}. {next}", 3) == "unknown"
+}
+
+test "a named event may open a clause, with years of its own or of the verb's" {
+  story = each(
+    "After B died in 1850, A was born.",
+    "After B died in 1850, aged 70, A was born.",
+    "After B's death in 1850, A was born.",
+    "According to Gran, after B died in 1850, A was born.",
+    "Soon after B died of fever in 1850, A was born.",
+    "B died in 1850, and after he died A was born.",
+  )
+  expect born(story, 1) == "1850 or later"
+
+  both = each(
+    "In 1850, after B died, A was born.",
+    "In 1850, soon after B died, A was born.",
+    "Soon after B died, in 1850, A was born.",
+    "After the death of B, in 1850, A was born.",
+  )
+  expect born(both, 1) == "1850" and life(both, 2).ends_with(", 1850 or earlier")
+  expect life("B died in 1850. Two years after B, A died.", 1).ends_with("1851–1853")
+}
+
+test "a second verb may open with a named event, if nobody else can be its subject" {
+  expect ties("A married B, and a year after B died, married C.")
+    == ["the wedding of A and C was 0–2 years after the death of B"]
+  expect ties("A married B, and a year after B died Mary married C.") == []
+}
+
+test "an opening event that may go with another verb is unread" {
+  text = each(
+    "A left, after B died, C emigrated.",
+    "After B died, Mary married C.",
+    "After B died and C emigrated, A was born.",
+    "After B, C and D died, A was born.",
+    "Two years after B, C and D died, A was born.",
+    "Two years after B died in the flood of 1850, A was born.",
+    "After B died, A, who was born at Leeds, married C.",
+    "Two years later, after B emigrated, A left.",
+    "B was a miller. Two years before his death, A emigrated.",
+    "After B died.",
+  )
+  expect ties(text) == []
 }
