@@ -136,8 +136,9 @@ fn Reader.origin_of(edit self, pending: PendingTie) -> Event? {
 // In "had a son, C, who was born two years later", the birth is told twice.
 fn Reader.is_own_telling(self, telling: Told, pending: PendingTie) -> Bool {
   event = telling.event else return false
-  pending.events.has(event)
-    and (telling.at == pending.scene_at or (event is :birth(_) and not telling.is_dated))
+  is_repeated =
+    event is :birth(_) and (telling.is_aside or pending.is_aside or not telling.is_dated)
+  pending.events.has(event) and (telling.at == pending.scene_at or is_repeated)
 }
 
 // Returns the one event of the sentence before.

@@ -99,6 +99,8 @@ pub type Reader {
   main_subjects: List<Person> = [],
   // Whether the clause that's being read is a "when" that comes before its main clause.
   is_in_leading_when: Bool = false,
+  // Whether it's a "who" or an "after" that may have broken into its main clause.
+  is_in_interruption: Bool = false,
   // Whether the words that are being read are those that a gap counts from.
   is_in_named_event: Bool = false,
   // The place after the latest "after B died" that was about someone other than its subject.
@@ -215,6 +217,7 @@ fn find_hedge(tokens: [Token]) -> Text? {
 fn Reader.clauses(edit self) {
   var follows_leading_when = false, follows_fragment = false, awaits_main_clause = false
   while not @cursor.is_done() {
+    @is_in_interruption = false
     if @who_clause() { continue }
     link_start = @cursor.at
     link = @link()
@@ -346,6 +349,7 @@ fn Reader.clause(
   }
 
   is_other_time = not opening.is_dated() and @cursor.accept_any(["after", "before"])
+  @is_in_interruption = is_other_time
   is_main = not (is_inner or (is_other_time and start.at > 0))
   if is_main { @main_subjects.clear() }
   if @inverted_relation() {
@@ -354,9 +358,8 @@ fn Reader.clause(
   }
 
   if @subjects() is some(subjects) {
-    if birth is some(years) and subjects is [person] {
-      @state(:dated(:birth(person), years))
-      @told.push(Told { at: 0, event: :birth(person), is_aside: true })
+    if birth is some(scene) and subjects is [person] {
+      @state_aside(person, Scene { ..scene, events: [:birth(person)] })
     }
 
     @main_subjects = if is_main or subjects == @main_subjects { subjects } else { [] }
@@ -392,15 +395,15 @@ fn Reader.accept_who(edit self, subjects: [Person]) -> Bool {
 }
 
 // Reads "Born in Leeds in 1820," before a subject.
-fn Reader.leading_birth(edit self) -> Range? {
+fn Reader.leading_birth(edit self) -> Scene? {
   start = @mark()
-  var scene = Scene {}
+  var scene = Scene { events: [:birth(@stand_in())], is_aside: true }
   if @cursor.accept("born")
       and @details([], edit scene, is_one_event: true).is_empty()
       and @cursor.accept(",")
-      and scene.dates is [date]
-      and not date.is_census {
-    return date.years
+      and scene.is_dated()
+      and not scene.dates.any(date => date.is_census) {
+    return scene
   }
 
   @rewind(start)
@@ -412,6 +415,7 @@ fn Reader.leading_birth(edit self) -> Range? {
 fn Reader.who_clause(edit self) -> Bool {
   (person, end) = @last_object else return false
   if end != @cursor.at or not @cursor.accept_any([", who", "who"]) { return false }
+  @is_in_interruption = true
   if @predicate([person], Opening {}, false) {
     while @further_predicate([person], ["and"]) {}
   }

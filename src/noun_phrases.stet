@@ -208,7 +208,11 @@ fn Reader.asides(edit self, person: Person, role: Role) {
     if @cursor.accept("(") and @parenthesis(person) { continue }
     @rewind(before)
     if role is :inner or not @cursor.accept(",") { break }
-    if not (has_named_other and @cursor.peek() is "born" | "b") and @aside(person) { continue }
+    if not (has_named_other and @cursor.peek() is "born" | "b")
+        and @aside(person, may_have_commas: role is :subject) {
+      continue
+    }
+
     @rewind(before)
     @cursor.at += 1
     if not has_named_other and @relation_to_others([person], :inner) {
@@ -245,7 +249,7 @@ fn Reader.description(edit self) -> Bool {
   @cursor.peek() is "," | "." | ";"
 }
 
-fn Reader.aside(edit self, person: Person) -> Bool {
+fn Reader.aside(edit self, person: Person, may_have_commas: Bool) -> Bool {
   // "At the age of" speaks of the subject, even after another name.
   start = copy @cursor
   if @cursor.peek() != "at" and @stated_age() is some(age) {
@@ -254,7 +258,7 @@ fn Reader.aside(edit self, person: Person) -> Bool {
     return true
   }
 
-  @cursor.accept_any(["born", "b"]) and @date_of(:birth(person))
+  @cursor.accept_any(["born", "b"]) and @date_of(person, :birth(person), may_have_commas)
 }
 
 fn Reader.parenthesis(edit self, person: Person) -> Bool {
@@ -264,14 +268,16 @@ fn Reader.parenthesis(edit self, person: Person) -> Bool {
     @state(:dated(:birth(person), dates.loosened(Range { first: born, last: born }, leeway)))
     @state(:dated(:death(person), dates.loosened(Range { first: died, last: died }, leeway)))
     for event in [Event.birth(person), Event.death(person)] {
-      @told.push(Told { at: @cursor.at, event, is_aside: true })
+      @told.push(Told { at: @cursor.at, event, is_dated: true, is_aside: true })
     }
 
     @cursor.at += 3
   }
 
   (start, earlier_ages) = (@cursor.at, @ages.size)
-  while @aside(person) or (@cursor.accept_any(["died", "d"]) and @date_of(:death(person))) {
+  while @aside(person, may_have_commas: true)
+      or (@cursor.accept_any(["died", "d"])
+        and @date_of(person, :death(person), may_have_commas: true)) {
     @cursor.skip_any([",", ";"])
   }
 
@@ -292,9 +298,17 @@ fn Reader.parenthesis(edit self, person: Person) -> Bool {
   @cursor.accept(")")
 }
 
-fn Reader.date_of(edit self, event: Event) -> Bool {
-  @told.push(Told { at: @cursor.at, event, is_aside: true })
-  date = read_date_and_rivals(edit @cursor, may_be_bare: true) else return false
-  if not date.is_census { @state(:dated(event, date.years)) }
-  not date.is_census
+// Reads the date of a birth or a death that's told in passing.
+fn Reader.date_of(edit self, person: Person, event: Event, may_have_commas: Bool) -> Bool {
+  var scene = Scene { events: [event], at: @cursor.at, is_aside: true }
+  @date_and_gap([person], edit scene, may_have_commas)
+  is_read = scene.is_dated() and not scene.dates.any(date => date.is_census)
+  if is_read { @state_aside(person, scene) } else { @tell_unread(scene.at) }
+  is_read
+}
+
+fn Reader.state_aside(edit self, person: Person, take scene: Scene) {
+  @identify_origins([person], edit scene)
+  @tell(scene)
+  @state_scene(scene, is_own_occasion: false)
 }

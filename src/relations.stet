@@ -249,18 +249,15 @@ fn Reader.had_relatives(edit self, subjects: [Person], edit scene: Scene) -> Boo
   @relate(relatives, term, subjects)
   if relatives is [child] and term.kinship is :descendant(1) {
     // "In 1851 they had a son, C, aged 3" isn't about his birth, and nor is "a son at school".
-    end = @cursor.at
-    @cursor.skip_any([","])
-    date = read_date_and_rivals(edit @cursor, may_be_bare: false, is_leading: @is_in_leading_when)
-    if date is none and is_at_later_life(@cursor) {
-      @cursor.at = end
-      return true
-    }
+    (end, has_opening) = (@cursor.at, scene.is_dated())
+    @date_and_gap(subjects, edit scene, may_have_commas: true)
+    if @cursor.at == end and is_at_later_life(@cursor) { return true }
 
-    if date is some(found) { scene.dates.push(found) } else { @cursor.at = end }
+    // Nor is "In 1851 they had a son, C, born two years earlier".
+    has_own_gap = @pending_ties.any(it => it.events.has(:birth(child)))
     has_age = @ages.any(((person, _)) => person == child)
-    is_dated = not scene.dates.is_empty()
-    if not has_age and (@is_at_phrase_end() or not is_dated) { scene.events = [:birth(child)] }
+    if has_age or (has_own_gap and has_opening) { return true }
+    if @is_at_phrase_end() or scene.dates.is_empty() { scene.events = [:birth(child)] }
   }
 
   true
@@ -269,6 +266,7 @@ fn Reader.had_relatives(edit self, subjects: [Person], edit scene: Scene) -> Boo
 // In "In 1851 A had a son, B, in the army" or "a son, B, and a daughter, C", A has them by then.
 fn is_at_later_life(start: Cursor) -> Bool {
   var cursor = copy start
+  cursor.skip_any([","])
   if cursor.accept("and") {
     cursor.skip_any(["a", "an", "another", "one"])
     return kinship.read_term(edit cursor) is not none

@@ -583,3 +583,56 @@ test "an opening event that may go with another verb is unread" {
   )
   expect ties(text) == []
 }
+
+test "a birth or a death that's told in passing may have a gap" {
+  sentence = each(
+    "A, born _, was a miller.",
+    "A (born _) was a miller.",
+    "A (born _, died 1900) was a miller.",
+    "Born _, A was a miller.",
+    "A, who was born _, was a miller.",
+    "C had a son, A, _.",
+    "C had a son, A, born _.",
+    "C had a son, A, who was born _.",
+  )
+  date = each("two years later", "two years after B's birth", "two years after B was born")
+  story = "B was born in 1850. {sentence.replace("_", date)}"
+  expect born(story, 1) == "1851–1853"
+}
+
+test "such a gap may have a year beside it" {
+  sentence = each(
+    "A, born _, was a miller.",
+    "A (born _) was a miller.",
+    "Born _, A was a miller.",
+    "C had a son, A, _.",
+    "C had a son, A, born _.",
+  )
+  date = each("in 1852, two years later", "two years later, in 1852", "two years later (1852)")
+  expect born("B was born. {sentence.replace("_", date)}", 2) == "1849–1851"
+}
+
+test "a gap in passing counts from the event of its own clause" {
+  story = each(
+    "In 1850 B married A, born twenty years earlier.",
+    "In 1850 A (born twenty years earlier) married B.",
+    "B married A, who was born twenty years before B died in 1850.",
+    "A (died 1850, born twenty years earlier) was a miller.",
+    "A, born twenty years before B, was a miller. B was born in 1850.",
+  )
+  expect born("C died in 1900. {story}", 1) == "1829–1831"
+  expect life("A, born in 1820, died two years later.", 1) == "1820, 1821–1823"
+  expect ties("C died in 1900. In 1851 B had a son, A, born two years earlier.") == []
+  expect ties("B had a son, A, two years after C.") == []
+}
+
+test "a gap or a year after words about someone else may be the main verb's" {
+  sentence = each(
+    "A married B, born in 1820, two years later.",
+    "A married B, who was born in 1820, two years later.",
+    "A married B, born 25 years earlier, in 1845.",
+    "A emigrated, after B was born in 1820, two years later.",
+  )
+  story = "C died in 1843. {sentence} B was born in 1820."
+  expect problems(story).all(it => it.starts_with("?"))
+}
