@@ -366,8 +366,8 @@ fn Reader.details(
         and may_begin_gap(@cursor, start, follows_figure: figure_end == before.at)
         and not (is_death and has_source_of_cause(@cursor.tokens[start..before.at]))
         and @tie_after_verb(subjects, Spot { ..spot, has_comma }) is some(tie) {
-      if not @add_tie(tie, Spot { ..spot, has_comma }, before, edit scene) { break }
       figure_end = @cursor.at
+      if not @add_tie(tie, Spot { ..spot, has_comma }, before, edit scene) { break }
       if tie.source is :told {
         if dated is none { dated = read_date_in_brackets(edit @cursor) }
         (figure_end, gap_end) = (@cursor.at, @cursor.at)
@@ -386,6 +386,7 @@ fn Reader.details(
     if is_unread { @drop_date(date, @cursor.at) } else { scene.dates.push(date) }
   }
 
+  if is_one_event and figure_end == @cursor.at { @second_end(spot, edit scene) }
   if scene.is_dated() and offers_other_time(@cursor) {
     for date in replace(edit scene.dates, []) { @drop_date(date, @cursor.at) }
     scene.ties.clear()

@@ -243,6 +243,33 @@ fn Reader.add_tie(edit self, tie: Tie, spot: Spot, before: Mark, edit scene: Sce
   named.kind is :alike and @cursor.peek() == ","
 }
 
+// Reads the end of "after B died but before C was born" or "after B died and before 1830", if that
+// closes the sentence, and so can't open another clause.
+fn Reader.second_end(edit self, spot: Spot, edit scene: Scene) {
+  has_open_tie = scene.ties.last() is some(first)
+    and first.is_only_order()
+    and first.named() is some(named)
+    and named.end == @cursor.at
+    and named.dates.is_empty()
+  has_open_date =
+    scene.dates.last() is some(date) and (date.years.first is none or date.years.last is none)
+  if not (@may_read_gap() and (has_open_tie or has_open_date)) { return }
+
+  before = @mark()
+  if @cursor.accept_any([", but", "but", ", and", "and"]) and @cursor.peek() is "before" | "after" {
+    if has_open_tie and dates.read_date(edit @cursor, may_be_bare: false) is some(date) {
+      if is_at_full_stop(@cursor) { return scene.dates.push(date) }
+    } else if @tie_after_verb([], spot) is some(tie) and is_at_full_stop(@cursor) {
+      if not tie.is_own_clause() { return scene.ties.push(tie) }
+      scene.ties.push(tie.without_dates())
+    }
+  }
+
+  @rewind(before)
+}
+
+fn is_at_full_stop(cursor: Cursor) -> Bool { cursor.peek() is "." | "!" | ";" }
+
 // Whether the gap that was just passed dates its verb from the event just told.
 fn Reader.is_gap_back(self, tie: Tie, subjects: [Person], spot: Spot) -> Bool {
   next = @cursor.peek()

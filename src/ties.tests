@@ -636,3 +636,16 @@ test "a gap or a year after words about someone else may be the main verb's" {
   story = "C died in 1843. {sentence} B was born in 1820."
   expect problems(story).all(it => it.starts_with("?"))
 }
+
+test "either end of a date may be a named event" {
+  date = each(
+    "after B died but before C died",
+    "after B's death and before the death of C",
+    "before C died, but after B died",
+    "after 1849 but before C died",
+    "after B died but before 1861",
+  )
+  expect born("B died in 1850. C died in 1860. A was born {date}.", 1) == "1850–1860"
+  expect born("B died in 1850. A was born after B died, but before 1840 C left.", 1)
+    == "1850 or later"
+}
