@@ -228,9 +228,7 @@ fn Reader.other_verb(edit self, subjects: [Person], edit scene: Scene, is_passiv
 
 fn Reader.birth(edit self, subjects: [Person], edit scene: Scene) {
   scene.events = subjects.map(person => Event.birth(person))
-  main_count = @context.current.main.size
-  parents = @details(subjects, edit scene, is_one_event: subjects.size == 1)
-  @context.demote_after(main_count)
+  parents = @details(subjects, edit scene, is_one_event: subjects.size == 1, after_to: :parents)
 
   // "Ann, aged 30, was born in Leeds" quotes a record.
   for (person, age) in replace(edit scene.ages, []) {
@@ -257,7 +255,15 @@ fn Reader.wedding(edit self, subjects: [Person], edit scene: Scene) -> Bool {
     if is_whole_pronoun(@cursor) and @pronoun(subjects) is some(spouse) { couple += spouse }
   }
 
-  couple += @details(subjects, edit scene, complement: :object, is_one_event: true)
+  // They're the "their" in "before their son C was born".
+  if couple is [a, b] { @context.add_pair(a, b) }
+  couple += @details(
+    subjects,
+    edit scene,
+    complement: :object,
+    is_one_event: true,
+    after_to: :spouse,
+  )
   match couple {
     [_] => (scene.present, scene.is_one_moment) = (couple, true)
     [a, b] => {
@@ -290,6 +296,9 @@ fn Reader.marry(edit self, a: Person, b: Person) -> Event {
   wedding
 }
 
+// Who follows a verb's "to".
+type AfterTo = parents | spouse | anyone
+
 // Reads a predicate's date and age, passing over a place or a cause. Returns the people who come
 // after "to", such as a child's parents. If it `is_one_event`, both ends of a date count.
 fn Reader.details(
@@ -300,8 +309,9 @@ fn Reader.details(
   is_lasting: Bool = false,
   complement: Complement = :description,
   is_one_event: Bool = false,
+  after_to: AfterTo = :anyone,
 ) -> List<Person> {
-  start = @cursor.at
+  (start, main_count) = (@cursor.at, @context.current.main.size)
   is_death = scene.events.first() is some(:death(_))
 
   // Several years may be one for each, though those who "lived" somewhere did so in all of them.
@@ -374,6 +384,10 @@ fn Reader.details(
       }
     } else if others.is_empty() and @people_after_to(gap_end else start) is some(found) {
       others = found
+
+      // A pronoun may follow among the details, as in "after her brother C died".
+      if after_to is :parents { @context.demote_after(main_count) }
+      if (after_to, subjects, others[..]) is (:spouse, [a], [b]) { @context.add_pair(a, b) }
     } else if @is_at_filler(has_comma) and not @is_at_relative() {
       @skip_word()
     } else {

@@ -649,3 +649,13 @@ test "either end of a date may be a named event" {
   expect born("B died in 1850. A was born after B died, but before 1840 C left.", 1)
     == "1850 or later"
 }
+
+test "a pronoun in a named event knows of the wedding or the parents before it" {
+  story = each(
+    "D married E. A married B before their son C was born.",
+    "D married E. A was married to B before their son C was born.",
+    "A was B's son. A was born to B before his son C died.",
+  )
+  told = Findings.of(tagged(story)).story
+  expect told.clues().any(clue => untagged(told.describe(clue.fact)) == "C was the son of A")
+}
