@@ -42,7 +42,7 @@ pub type Origin =
   | compared
 
 pub data Gap {
-  // This is none if words such as "at the latest" make no sense of it.
+  // This is none if it's known to be a gap, but not how far it goes in which direction.
   apart: Range?,
   origin: Origin,
   // Whether it has no words for its size.
@@ -56,7 +56,7 @@ pub fn read(edit cursor: Cursor) -> Gap? {
 
 const key_words = word_set(
   "later earlier after before afterwards afterward thereafter previously beforehand following next "
-    + "previous preceding year month day than"
+    + "previous preceding year month day than within apart ago"
 )
 
 // Most sentences have no gap, and this is quick to tell so.
@@ -137,11 +137,15 @@ fn measured_gap(edit cursor: Cursor) -> Gap? {
   start = cursor.at
   if not skip_measure(edit cursor) { return none }
   measure = cursor.tokens[start..cursor.at]
-  (direction, origin) = try read_direction(edit cursor)
+  has_unit = measure.any(token => is_unit(token.word))
+  (direction, origin) = read_direction(edit cursor) else {
+    // "Within a year of B" and "two years apart" are gaps, but don't say which event came first.
+    is_gap = has_unit and (cursor.accept_any(["apart", "ago"]) or measure[0].word == "within")
+    return if is_gap { Gap { apart: none, origin: :named } } else { none }
+  }
 
   // "A much later house" has no gap, though "two years later still" has.
-  is_adjective = grammar.is_at_thing(cursor) and not measure.any(token => is_unit(token.word))
-  if origin is :told and is_adjective { return none }
+  if origin is :told and grammar.is_at_thing(cursor) and not has_unit { return none }
 
   leeway = dates.leeway_of(cursor.tokens[start..cursor.at])
   apart = size_of(measure, leeway).map(size => direction.apart(size))
@@ -206,7 +210,7 @@ const words_in_measure = word_set(
 )
 
 // These are only inside one.
-const links_in_measure = word_set("of or to than so odd - – — / ½")
+const links_in_measure = word_set("or to than so odd - – — / ½")
 
 pub fn is_measure_word(word: Str) -> Bool {
   is_unit(word) or vague_measures.has(word) or words_in_measure.has(word) or about_words.has(word)
@@ -217,6 +221,7 @@ pub fn is_measure_word(word: Str) -> Bool {
 fn skip_measure(edit cursor: Cursor) -> Bool {
   var has_unit = false, follows_count = false
   start = cursor.at
+  cursor.skip_any(["no more than", "no less than", "no fewer than"])
   loop {
     word = cursor.peek()
     is_link = cursor.at > start and (links_in_measure.has(word) or is_at_rest_of_count(cursor))
@@ -244,6 +249,7 @@ fn skip_measure(edit cursor: Cursor) -> Bool {
 // in "worked ten years and a year later".
 fn is_at_rest_of_count(cursor: Cursor) -> Bool {
   (before, after) = (cursor.behind(1), cursor.peek(1))
+  if cursor.peek() == "of" { return before is "couple" | "quarter" | "upwards" | "all" }
   if cursor.peek() == "." {
     return before.to_int() is not none and after.to_int() is not none
   }

@@ -111,6 +111,7 @@ const measures: List<(Text, Text)> = [
   ("a decade", "1820 or later"),
   ("much", "1820 or later"),
   ("more than ten years", "1820 or later"),
+  ("no more than ten years", "1820 or later"),
   ("nearly ten years", "1820 or later"),
   ("up to ten years", "1820 or later"),
   ("ten or twelve years", "1820 or later"),
@@ -338,6 +339,8 @@ test "the details that may follow a year may follow a gap" {
 
 test "a gap that may be about something else is unread" {
   sentence = each(
+    "B died within a year of A.",
+    "B and C died two years apart.",
     "B died by the following year.",
     "B died by early the following year.",
     "B died by March the following year.",
