@@ -205,7 +205,7 @@ const vague_measures = word_set(
 // These begin a measure, or are inside one.
 const words_in_measure = word_set(
   "a an the some few several many couple half quarter more less fewer over under nearly almost "
-    + "barely scarcely hardly exactly precisely at least most very good full fully whole hundred "
+    + "barely scarcely hardly exactly precisely at least most very short good full fully whole hundred "
     + "dozen up upwards within between in on during all"
 )
 
@@ -221,6 +221,7 @@ pub fn is_measure_word(word: Str) -> Bool {
 fn skip_measure(edit cursor: Cursor) -> Bool {
   var has_unit = false, follows_count = false
   start = cursor.at
+  if cursor.peek() == "while" { return false }
   cursor.skip_any(["no more than", "no less than", "no fewer than"])
   loop {
     word = cursor.peek()

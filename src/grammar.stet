@@ -99,6 +99,8 @@ pub type Reader {
   main_subjects: List<Person> = [],
   // Whether the clause that's being read is a "when" that comes before its main clause.
   is_in_leading_when: Bool = false,
+  // Whether it's an "after" or a "before" that comes there.
+  is_in_leading_after: Bool = false,
   // Whether it's a "who" or an "after" that may have broken into its main clause.
   is_in_interruption: Bool = false,
   // Whether the words that are being read are those that a gap counts from.
@@ -232,13 +234,18 @@ fn Reader.clauses(edit self) {
       @scene.is_one_moment = true
     }
 
+    // In "A left, after B died, C came", the "after" may go with either.
     start = @cursor.at
+    is_first = @may_have_gap
+      and (link is :fresh_start or not @cursor.tokens[..start].any(token => is_verb(token.word)))
     begun = @take_waiting(is_next: link is :pause and joiners.all(token => token.word == ","))
     is_same_time = link is :trailing_when or (follows_leading_when and link is :pause)
     is_read = not (follows_fragment and link is :pause and @skip_rest_of_list())
-      and @clause(is_same_time, is_inner, is_fresh_start: link is :fresh_start, begun: begun)
+      and @clause(is_same_time, is_inner, is_first, begun)
     follows_leading_when = replace(edit @is_in_leading_when, false)
     @scene.is_leading_when = follows_leading_when
+    is_leading_after = replace(edit @is_in_leading_after, false)
+      or (is_first and not is_read and is_at_named_gap(@cursor))
     if not is_read {
       // This is "when buried".
       if link is :trailing_when and @word_of_the_dead(@cursor.at) is not none {
@@ -248,7 +255,8 @@ fn Reader.clauses(edit self) {
       @close_scene()
     }
 
-    awaits_main_clause = follows_leading_when or (awaits_main_clause and not is_read)
+    awaits_main_clause =
+      follows_leading_when or is_leading_after or (awaits_main_clause and not is_read)
     is_at_main_clause = @waiting is not none and gaps.is_at_person(@cursor)
     if not (is_read and (@cursor.peek() is "and" | "who" or is_at_main_clause)) {
       @skip_to_break(awaits_main_clause)
@@ -328,20 +336,20 @@ fn is_at_untagged_death(start: Cursor) -> Bool {
 }
 
 // Reads a clause. If it `is_same_time` as the one before, they may be one scene. If it
-// `is_inner`, that one may go on after it.
+// `is_inner`, that one may go on after it. If it `is_first`, an "after" in it can't be about that
+// one.
 fn Reader.clause(
   edit self,
   is_same_time: Bool,
   is_inner: Bool,
-  is_fresh_start: Bool,
+  is_first: Bool,
   begun: Opening?,
 ) -> Bool {
   start = @mark()
   birth = if @cursor.at == 0 { @leading_birth() } else { none }
   var opening = @opening(begun), for_next: Opening? = none
   if opening.awaits_clause {
-    // In "A left, after B died, C came", that may go with either.
-    if is_fresh_start or not @cursor.tokens[..start.at].any(token => is_verb(token.word)) {
+    if is_first {
       for_next = Opening { ..replace(edit opening, Opening {}), awaits_clause: false }
     } else {
       _ = opening.ties.pop()
@@ -349,7 +357,7 @@ fn Reader.clause(
   }
 
   is_other_time = not opening.is_dated() and @cursor.accept_any(["after", "before"])
-  @is_in_interruption = is_other_time
+  (@is_in_interruption, @is_in_leading_after) = (is_other_time, is_other_time and is_first)
   is_main = not (is_inner or (is_other_time and start.at > 0))
   if is_main { @main_subjects.clear() }
   if @inverted_relation() {
@@ -369,7 +377,7 @@ fn Reader.clause(
     if has_who and opening.date is some(date) { @drop_date(date, opening.at) }
     if @predicates(
       subjects,
-      if has_who { Opening {} } else { opening },
+      if has_who { Opening { is_aside: true } } else { opening },
       is_same_time and not (has_who or is_other_time),
     ) {
       @waiting = for_next
@@ -445,6 +453,8 @@ type Opening {
   age: Age? = none,
   // Whether it ends at a clause such as "after B died", which is still to be read.
   awaits_clause: Bool = false,
+  // Whether the main verb is still to come, as in "A, who married B, died".
+  is_aside: Bool = false,
 }
 
 fn Opening.is_dated(self) -> Bool { @date is not none or not @ties.is_empty() }

@@ -301,7 +301,7 @@ fn Reader.parenthesis(edit self, person: Person) -> Bool {
 // Reads the date of a birth or a death that's told in passing.
 fn Reader.date_of(edit self, person: Person, event: Event, may_have_commas: Bool) -> Bool {
   var scene = Scene { events: [event], at: @cursor.at, is_aside: true }
-  @date_and_gap([person], edit scene, may_have_commas)
+  @date_and_gap([person], edit scene, is_aside: true, may_have_commas: may_have_commas)
   is_read = scene.is_dated() and not scene.dates.any(date => date.is_census)
   if is_read { @state_aside(person, scene) } else { @tell_unread(scene.at) }
   is_read

@@ -68,29 +68,35 @@ fn Reader.predicates(edit self, subjects: [Person], opening: Opening, is_same_ti
   // In "A was 20 when B left, and died in 1890", it may be A who died.
   if subjects != @main_subjects { return true }
 
+  var awaits_main_verb = has_who
   loop {
     // In "married B, died 1850" and "married B in 1845, born 1820", that could be about B.
     is_infancy = @cursor.peek(1) is "born" | "b" | "baptised" | "baptized" | "christened"
     follows_name = @follows_another(subjects, looks_past_years: is_infancy)
     joiners = [", and", "and", ","]
-
-    // The main verb is still to come in "A, who married B, died".
-    if has_who and @cursor.peek() == "," { @scene.is_aside = true }
+    awaits_main_verb = awaits_main_verb and (@cursor.peek() == "and" or @cursor.peek(1) == "and")
     if not @further_predicate(
       subjects,
       joiners[..if follows_name and not has_who { 2 } else { 3 }],
+      is_aside: awaits_main_verb,
     ) {
       return true
     }
   }
 }
 
-fn Reader.further_predicate(edit self, subjects: [Person], joiners: [Str]) -> Bool {
+fn Reader.further_predicate(
+  edit self,
+  subjects: [Person],
+  joiners: [Str],
+  is_aside: Bool = false,
+) -> Bool {
   // In "A left after B married C, and died", it may be B who died.
   if @inner_clause_end == @cursor.at { return false }
 
   end = @mark()
-  if @cursor.accept_any(joiners) and @predicate(subjects, @opening(has_no_subject: true), false) {
+  if @cursor.accept_any(joiners)
+      and @predicate(subjects, Opening { ..@opening(has_no_subject: true), is_aside }, false) {
     return true
   }
 
@@ -100,7 +106,13 @@ fn Reader.further_predicate(edit self, subjects: [Person], joiners: [Str]) -> Bo
 
 fn Reader.scene_from(edit self, subjects: [Person], opening: Opening) -> Scene {
   at = if opening.is_dated() { opening.at } else { @cursor.at }
-  var scene = Scene { at, ties: opening.ties, ages: replace(edit @ages, []) }
+  var scene = Scene {
+    at,
+    is_aside: opening.is_aside,
+    ties: opening.ties,
+    ages: replace(edit @ages, []),
+  }
+
   if subjects.size > 1 { scene.several = subjects }
   if opening.date is some(date) { scene.dates.push(date) }
   if opening.age is some(age) and subjects is [person] { scene.ages.push((person, age)) }
@@ -317,8 +329,9 @@ fn Reader.details(
   // Several years may be one for each, though those who "lived" somewhere did so in all of them.
   may_be_each = subjects.size > 1 and not is_lasting
 
-  // What one person does in an opening "when" is one event, whatever its verb.
-  takes_both_ends = is_one_event or (@is_in_leading_when and subjects.size == 1)
+  // What one person does in an opening "when" or "after" is one event, whatever its verb.
+  is_in_opening = @is_in_leading_when or @is_in_leading_after
+  takes_both_ends = is_one_event or (is_in_opening and subjects.size == 1)
   is_leading = @is_in_leading_when or subjects.is_empty()
   var others = List<Person>(), dated: Date? = none, is_unread = false
 
@@ -346,7 +359,7 @@ fn Reader.details(
         and dates.read_date(edit @cursor, is_bare_allowed) is some(date) {
       opens_next_clause = @cursor.peek() is "" | "he" | "she" | "they" and has_comma
       end = if takes_both_ends {
-        read_end_of_event(edit @cursor, date.years, is_leading)
+        read_end_of_event(edit @cursor, date.years, is_leading or is_in_opening)
       } else {
         none
       }

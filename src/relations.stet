@@ -250,7 +250,7 @@ fn Reader.had_relatives(edit self, subjects: [Person], edit scene: Scene) -> Boo
   if relatives is [child] and term.kinship is :descendant(1) {
     // "In 1851 they had a son, C, aged 3" isn't about his birth, and nor is "a son at school".
     (end, has_opening) = (@cursor.at, scene.is_dated())
-    @date_and_gap(subjects, edit scene, may_have_commas: true)
+    @date_and_gap(subjects, edit scene, is_aside: false, may_have_commas: true)
     if @cursor.at == end and is_at_later_life(@cursor) { return true }
 
     // Nor is "In 1851 they had a son, C, born two years earlier".

@@ -236,7 +236,8 @@ const vocabulary = [
   "son", "sons", "father", "first cousin", "wife", "of", "to", "and", "when", "who", "he", "her",
   "their", "they", "in 1850", "1850", "aged 5", "5", ",", ".", "'s", "(", ")", "-", "Leeds", "\n",
   "at the latest", "at least", "approx", "I think", "both", "sisters", "burial", "at", "or",
-  "twenty", "but", ";", "name",
+  "twenty", "but", ";", "name", "two years", "later", "after", "before", "the following year",
+  "the same year", "death", "his", "older than", "elder brother",
 ]
 
 test "any jumble of the grammar's words can be read" (choices: List<u8>) {

@@ -88,6 +88,11 @@ fn Reader.tie_before_verb(edit self) -> Tie? {
   Tie { ..tie, source: :words(named) }
 }
 
+fn is_at_named_gap(start: Cursor) -> Bool {
+  var cursor = copy start
+  gaps.read(edit cursor)?.origin is some(:named | :told_or_named)
+}
+
 fn Reader.is_at_one_subject(edit self) -> Bool {
   start = @mark()
   is_one = @cursor.accept(",") and @subjects() is some([_])
@@ -178,8 +183,13 @@ fn Reader.tie_after_verb(edit self, subjects: [Person], spot: Spot) -> Tie? {
 
 // Reads the date of one birth or death, its gap, or both, where no other details may stand. Unless
 // it `may_have_commas`, what follows one may be about the main verb.
-fn Reader.date_and_gap(edit self, subjects: [Person], edit scene: Scene, may_have_commas: Bool) {
-  is_aside = scene.is_aside
+fn Reader.date_and_gap(
+  edit self,
+  subjects: [Person],
+  edit scene: Scene,
+  is_aside: Bool,
+  may_have_commas: Bool,
+) {
   is_leading = @is_in_leading_when and not is_aside
   spot = Spot { is_leading, may_be_each: false, is_one_event: true, is_birth_or_death: is_aside }
   start = @cursor.at

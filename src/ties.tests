@@ -662,3 +662,26 @@ test "a pronoun in a named event knows of the wedding or the parents before it" 
   told = Findings.of(tagged(story)).story
   expect told.clues().any(clue => untagged(told.describe(clue.fact)) == "C was the son of A")
 }
+
+test "a while that begins a clause is no gap" {
+  expect ties("A left, aged 70, while before B's death, C emigrated.")
+    == ["the event was in the same year as, or before, the death of B"]
+  expect born("A left, aged 70, while before B's death, C emigrated in 1850.", 3)
+    == "1850 or earlier"
+}
+
+test "the main verb after a who doesn't count from it, if it may count from the sentence before" {
+  sentence = each(
+    "A, who died in 1880, married B two years earlier, and left.",
+    "A, who was born after B, married C two years later.",
+  )
+  expect remarks("D died in 1850. {sentence}").any(remark => remark is :unclear_gap(_))
+  expect life("D died. A, who was born in 1820 and died a year later, is buried here.", 1)
+    == "1820, 1820–1822"
+}
+
+test "a second end in an opening after isn't the date of the main clause" {
+  opening = each("Before B was buried", "Long before B emigrated", "Many years before B died")
+  text = "{opening} before 1836, but after 1833, A was born. A was born in 1800."
+  expect problems(text) == []
+}

@@ -441,6 +441,129 @@ fn Writer.false_friend(edit self) -> Text {
   }
 }
 
+// Words the time between two days, as far as "later" or "after" would come.
+fn Writer.measure(edit self, days: Int) -> Text {
+  rounded = (days + @rng.below(365)) / 365
+  years = "{@number(rounded)} years"
+  match @rng.below(12) {
+    0 => "about {@number(max(rounded + @rng.below(9) - 4, 0))} years"
+    1 => "at least {@number(@rng.below(rounded + 1))} years"
+    2 => "at most {@number(rounded + @rng.below(9))} years"
+    3 => "{@pick(["more than", "over", "well over", "upwards of"])} {@number(days / 730)} years"
+    4 => "{@pick(["less than", "under", "no more than"])} {@number(rounded + 9)} years"
+    5 => "{@number(days / 365)} years and {@number(days % 365 / 30)} months"
+    6 => @pick(["some time", "some years", "long", "{days / 3650}.5 decades"])
+    7 if days < 999 =>
+      @pick(["{days} days", "{days.ceil_div(7)} weeks", "{days.ceil_div(31)} months"])
+    else => years
+  }
+}
+
+// Words a day as it's counted from another, which is `named` or else has just been told.
+fn Writer.gap(edit self, day: Int, from: Int, named: Text?) -> Text {
+  (measure, is_after) = (@measure((day - from).abs()), day >= from)
+  calendar = if @rng.below(2) == 0 { year(day) - year(from) } else { 99 }
+  event = named else return match calendar {
+    0 => @pick(["the same year", "that year", "in that same year"])
+    1 => @pick(["the following year", "in the next year", "the year after"])
+    -1 => @pick(["the previous year", "the year before"])
+    _ if is_after => "{measure} {@pick(["later", "later", "afterwards"])}"
+    else => "{measure} {@pick(["earlier", "earlier", "previously"])}"
+  }
+
+  side = if is_after { "after" } else { "before" }
+  match calendar {
+    0 => "{@pick(["the year", "in the year that", "the same year as"])} {event}"
+    1 | -1 => "the year {side} {event}"
+    else => @pick(["{side} {event}", "{measure} {side} {event}"])
+  }
+}
+
+// Names someone's birth or death, or another thing that happened to them.
+fn Writer.named_event(edit self) -> (Text, Int) {
+  person = @anyone()
+  (life, who) = (copy @lives[person], tag(person))
+  match @rng.below(3) {
+    0 => (@pick(["{who} was born", "{who}'s birth", "the birth of {who}"]), life.born)
+    1 => (@pick(["{who} died", "{who}'s death", "the death of {who}"]), life.died)
+    else => {
+      event = @any_happening(person)
+
+      // The year in "a year after B had a son, C, in 1850, A left" is A's.
+      date = if event.words.ends_with(",") { "" } else { @pick(["", " {@date(event.day)}"]) }
+      ("{who} {event.words}{date}", event.day)
+    }
+  }
+}
+
+// Writes of something that happened, dated by a gap, and returns its day too.
+fn Writer.counted_clause(edit self, previous_day: Int?) -> (Text, Int) {
+  person = @anyone()
+  event = @any_happening(person)
+  who = if @rng.below(3) == 0 { @subject(person) } else { tag(person) }
+  (did, detail) = (event.words, @detail())
+  gap = if previous_day is some(from) and @rng.below(3) > 0 {
+    @gap(event.day, from, none)
+  } else {
+    (named, from) = @named_event()
+    @gap(event.day, from, named)
+  }
+
+  date = "in {year(event.day)}"
+  aged = event.age.map(years => ", at the age of {years}") else ""
+
+  // After a comma, "after B died" is a clause, and a year or an age that follows it is B's.
+  is_bare = gap.words().first() is some("after" | "before")
+  has_own_details = is_bare and did.ends_with(",")
+  words = match @rng.below(9) {
+    0 => "{who} {did}{detail} {gap}"
+    1 => "{who} {did} {date}, {gap}"
+    2 if not has_own_details => "{who} {did} {gap}, {date}"
+    3 => "{gap}, {who} {did}{detail}{aged}"
+    // Without a comma, the second end in "after 1820 but before 1830 A left" opens A's clause.
+    4 if not (gap.contains(" but ") or gap.contains(" and ")) =>
+      "{gap} {who} {did} {@date(event.day)}"
+    5 => "{date}, {gap}, {who} {did}"
+    6 => "{who} {did}, {gap}{if is_bare { "" } else { aged }}"
+    else => "{who} {did} {gap}{if has_own_details { "" } else { aged }}"
+  }
+
+  (words, event.day)
+}
+
+// Writes a few events in a row. Each gap that names none counts from the one before it.
+fn Writer.chain(edit self) -> Text {
+  var text = "", previous_day: Int? = none
+  for at in 0..2 + @rng.below(3) {
+    if at > 0 { text.add(@pick([". ", ". ", ", and ", "; "])) }
+    (person, day) = (@anyone(), 1700 * 365 + @rng.below(300 * 365))
+    event = @any_happening(person)
+    (words, told_day) = match @rng.below(8) {
+      0 => ("the mill {@pick(["burned", "was sold", "shut in {year(day)}"])}", day)
+      1 | 2 => ("{@subject(person)} {event.words} {@date(event.day)}{@detail()}", event.day)
+      3 => ("{tag(person)} {event.words}", event.day)
+      else => @counted_clause(previous_day)
+    }
+
+    // Being a miller is no event, so nobody would count from it.
+    previous_day = if words.contains("was a miller") { none } else { told_day }
+    text.add(words)
+  }
+
+  text
+}
+
+fn Writer.compared(edit self) -> Text {
+  (a, b) = (@anyone(), @anyone())
+  (days, who) = (@lives[a].born - @lives[b].born, tag(a))
+  side = if days < 0 { "older" } else { "younger" }
+  "{who} was {@pick(["", "{@measure(days.abs())} "])}{side} than {tag(b)}"
+}
+
+fn tidied(text: Str) -> Text {
+  "{text}.".replace(",,", ",").replace(",.", ".").replace(",;", ";")
+}
+
 fn Writer.sentence(edit self) -> Text {
   @couples.clear()
   var text = ""
@@ -458,13 +581,15 @@ fn Writer.sentence(edit self) -> Text {
       5 => @with_anothers_age()
       6 => @lingering_death()
       7 => @second_thought()
+      8 if @rng.below(2) == 0 => @compared()
+      8 => @counted_clause(none).0
       else => none
     }
 
     text.add(special else @clause())
   }
 
-  "{text}.".replace(",,", ",").replace(",.", ".").replace(",;", ";")
+  tidied(text)
 }
 
 // Returns what the program has taken from a sentence that isn't so, if anything.
@@ -511,6 +636,42 @@ test "a true sentence is never misread, however it's put together" (seed: u64) {
     sentence = writer.sentence()
     expect writer.misreading(sentence).map(wrong => "{wrong}: {sentence}") is none
   }
+}
+
+test "a true gap is never tied to the wrong event, or too tightly" (seed: u64) {
+  var writer = Writer.new(seed)
+  for _ in 0..30 {
+    writer.couples.clear()
+    whole = tidied(writer.chain())
+    story = if writer.rng.below(4) == 0 { writer.wrapped(whole) } else { whole }
+    expect writer.misreading(story).map(wrong => "{wrong}: {story}") is none
+  }
+}
+
+test "in a plain row of events, every gap is tied to the event before, and is true" (seed: u64) {
+  var writer = Writer.new(seed), text = "", previous_day: Int? = none
+  for person, life in copy writer.lives {
+    (did, day) = match writer.rng.below(5) {
+      0 => ("was born", life.born)
+      1 => ("died at Leeds", life.died)
+      2 => ("was buried", life.died + 9)
+      3 => ("was baptised", (life.born + life.died) / 2)
+      else => ("emigrated to York", (life.born + life.died) / 2)
+    }
+
+    gap = previous_day.map(from => writer.gap(day, from, none)) else ""
+    who = tag(person)
+
+    // Without its comma, "the year after A died" names an event.
+    pause = if gap.ends_with("after") or gap.ends_with("before") { "," } else { "" }
+    text.add(writer.pick(["{who} {did} {gap}. ", "{gap}{pause} {who} {did}. "]))
+    previous_day = day
+  }
+
+  expect writer.misreading(text).map(wrong => "{wrong}: {text}") is none
+  sentences = Findings.of(text).story.sentences
+  expect sentences[1..].filter(it => it.counts_from is none).map(it => Text(text[it.start..it.end]))
+    == []
 }
 
 test "most such sentences give a year, so that reading nothing wouldn't pass" {
