@@ -218,6 +218,7 @@ fn find_hedge(tokens: [Token]) -> Text? {
 
 fn Reader.clauses(edit self) {
   var follows_leading_when = false, follows_fragment = false, awaits_main_clause = false
+  var part_start = 0
   while not @cursor.is_done() {
     @is_in_interruption = false
     if @who_clause() { continue }
@@ -236,8 +237,9 @@ fn Reader.clauses(edit self) {
 
     // In "A left, after B died, C came", the "after" may go with either.
     start = @cursor.at
-    is_first = @may_have_gap
-      and (link is :fresh_start or not @cursor.tokens[..start].any(token => is_verb(token.word)))
+    if link is :fresh_start { part_start = start }
+    is_first =
+      @may_have_gap and not @cursor.tokens[part_start..start].any(token => is_verb(token.word))
     begun = @take_waiting(is_next: link is :pause and joiners.all(token => token.word == ","))
     is_same_time = link is :trailing_when or (follows_leading_when and link is :pause)
     is_read = not (follows_fragment and link is :pause and @skip_rest_of_list())
@@ -349,7 +351,7 @@ fn Reader.clause(
   birth = if @cursor.at == 0 { @leading_birth() } else { none }
   var opening = @opening(begun), for_next: Opening? = none
   if opening.awaits_clause {
-    if is_first {
+    if is_first and birth is none {
       for_next = Opening { ..replace(edit opening, Opening {}), awaits_clause: false }
     } else {
       _ = opening.ties.pop()
@@ -366,8 +368,12 @@ fn Reader.clause(
   }
 
   if @subjects() is some(subjects) {
-    if birth is some(scene) and subjects is [person] {
-      @state_aside(person, Scene { ..scene, events: [:birth(person)] })
+    if birth is some(scene) {
+      if subjects is [person] and not is_other_time {
+        @state_aside(person, Scene { ..scene, events: [:birth(person)] })
+      } else {
+        for date in scene.dates { @drop_date(date, 0) }
+      }
     }
 
     @main_subjects = if is_main or subjects == @main_subjects { subjects } else { [] }

@@ -15,6 +15,8 @@ type NamedEvent {
   is_clause: Bool = false,
   // The year in "after B died in 1850".
   dates: List<Date> = [],
+  // Whether its words are also read as a clause of their own.
+  is_reread: Bool = false,
   // The place after its last word.
   end: Size = 0,
 }
@@ -172,7 +174,7 @@ fn Reader.event_named(
 
   var others = @cannot_be_meant(named.kind, apart, subjects, scene)
   if named.kind is :wedding(:tagged(spouse)) { others.push(spouse) }
-  person = try @person_meant(named.who, named.kind, others)
+  person = try @person_meant(named.who, named, others)
   if subjects == [person] { @inner_clause_end = none }
 
   match named.kind {
@@ -182,7 +184,7 @@ fn Reader.event_named(
     :alike if scene.events.has(:death(subjects[0])) => :death(person)
     :alike => none
     :wedding(who) => {
-      spouse = try @person_meant(who, named.kind, [person])
+      spouse = try @person_meant(who, named, [person])
 
       // There was no wedding in "A died before he married B".
       has_died = [person, spouse].any(it => scene.events.has(:death(it)))
@@ -219,7 +221,7 @@ fn Reader.cannot_be_meant(
   }
 }
 
-fn Reader.person_meant(edit self, who: Who, kind: EventKind, others: [Person]) -> Person? {
+fn Reader.person_meant(edit self, who: Who, named: NamedEvent, others: [Person]) -> Person? {
   at = match who {
     :tagged(person) => return person
     :pronoun(place) => place
@@ -228,13 +230,14 @@ fn Reader.person_meant(edit self, who: Who, kind: EventKind, others: [Person]) -
   word = @cursor.tokens[at].word
   sex = people.pronoun_sex(word) else panic("it was read as a pronoun")
   person = @context.one(sex, others, it => @sex_of(it))
-  if person is some(meant) and not @has_rival(meant, sex, kind, others) {
+  if person is some(meant) and not @has_rival(meant, sex, named.kind, others) {
     @state(:sex(meant, sex))
     @remarks.push_unique(:pronoun(word, meant))
     if word is "he" | "she" { @context.current.main.push_unique(meant) }
     return meant
   }
 
+  if named.is_reread { return none }
   @remarks.push_unique(:unclear_pronoun(word))
   if word is "he" | "she" { @context.current.has_stranger = true }
   none

@@ -236,10 +236,13 @@ fn is_at_comma_before_verb(cursor: Cursor) -> Bool {
   cursor.peek() == "," and is_verb(cursor.peek(1)) and cursor.peek(1) != "born"
 }
 
-// "A year later" is no description in "married B, a year later, in 1845".
+// "A year later" is the verb's in "married B, a year later, in 1845", unless more asides follow it.
 fn is_at_closed_gap(start: Cursor) -> Bool {
   var cursor = copy start
-  gaps.read(edit cursor)?.origin is some(:told) and cursor.is_mark()
+  if not (gaps.read(edit cursor)?.origin is some(:told) and cursor.is_mark()) { return false }
+  if not cursor.accept(",") { return true }
+  cursor.skip_any(["the", "his", "her"])
+  cursor.peek() != "born" and kinship.read_term(edit cursor) is none
 }
 
 // Passes over words such as "a miller of Leeds", up to the end of their phrase.

@@ -129,7 +129,7 @@ fn Reader.predicate(edit self, subjects: [Person], opening: Opening, is_same_tim
 
   scene.ages.append(replace(edit @ages, []))
   @notice_the_dead(subjects, start.at, edit scene)
-  ends_with_other_event = scene.ties.any(tie => tie.named()?.end == @cursor.at)
+  ends_with_other_event = @is_after_named_event(scene)
   @identify_origins(subjects, edit scene)
   @add_scene(scene, is_same_time)
 

@@ -257,7 +257,8 @@ fn Reader.had_relatives(edit self, subjects: [Person], edit scene: Scene) -> Boo
     has_own_gap = @pending_ties.any(it => it.events.has(:birth(child)))
     has_age = @ages.any(((person, _)) => person == child)
     if has_age or (has_own_gap and has_opening) { return true }
-    if @is_at_phrase_end() or scene.dates.is_empty() { scene.events = [:birth(child)] }
+    has_ended = @is_at_phrase_end() or @is_after_named_event(scene)
+    if has_ended or scene.dates.is_empty() { scene.events = [:birth(child)] }
   }
 
   true

@@ -23,9 +23,13 @@ fn Tie.named(self) -> NamedEvent? {
 fn Tie.is_own_clause(self) -> Bool { @is_bare and @named()?.is_clause == true }
 
 // Returns a tie whose clause is to be read again, with its own dates.
-fn Tie.without_dates(self) -> Tie {
+fn Tie.to_be_reread(self) -> Tie {
   named = @named() else return self
-  Tie { ..self, source: :words(NamedEvent { ..named, dates: [] }) }
+  Tie { ..self, source: :words(NamedEvent { ..named, dates: [], is_reread: true }) }
+}
+
+fn Reader.is_after_named_event(self, scene: Scene) -> Bool {
+  scene.ties.any(tie => tie.named()?.end == @cursor.at)
 }
 
 // The event that a gap names has no gap of its own.
@@ -52,7 +56,7 @@ fn Reader.opening_tie(edit self, edit opening: Opening, has_no_subject: Bool) {
 
   if tie.is_own_clause() and not has_no_subject {
     @rewind(start)
-    opening.ties.push(tie.without_dates())
+    opening.ties.push(tie.to_be_reread())
     opening.awaits_clause = true
     return
   }
@@ -108,10 +112,11 @@ fn Reader.is_plain_opening(self, tie: Tie, start: Mark) -> Bool {
   has_no_details = last.mention is not none or last.word is "born" | "died" | "birth" | "death"
   follows_and = @cursor.tokens[..start.at].last()?.word == "and"
 
-  // The pronoun in "and after he married C" is read with its own clause.
+  // "And after he married C" and "and after B died, in 1850," are read as clauses of their own.
+  is_at_verb = is_verb(@cursor.peek()) or is_at_comma_before_verb(@cursor)
   follows_and
     and (has_no_details or dates.year_of(last.word) is not none)
-    and not (tie.is_own_clause() and named.who is :pronoun(_))
+    and not (tie.is_own_clause() and (named.who is :pronoun(_) or not is_at_verb))
 }
 
 // This is true after "the same year" in "The same year A emigrated, B died".
@@ -237,7 +242,7 @@ fn Reader.add_tie(edit self, tie: Tie, spot: Spot, before: Mark, edit scene: Sce
   // The gap in "A married B, who was born in 1820, two years later" may be the wedding's.
   is_unsure = spot.has_comma and (@is_in_interruption or may_open_next_clause(@cursor))
   if spot.has_comma and tie.is_own_clause() {
-    if not is_unsure { scene.ties.push(tie.without_dates()) }
+    if not is_unsure { scene.ties.push(tie.to_be_reread()) }
     @rewind(before)
     return false
   }
@@ -247,10 +252,21 @@ fn Reader.add_tie(edit self, tie: Tie, spot: Spot, before: Mark, edit scene: Sce
     return false
   }
 
-  // What follows "after B died" or "after B's death" may be about B.
   scene.ties.push(tie)
   named = tie.named() else return true
-  named.kind is :alike and @cursor.peek() == ","
+
+  // The year in "the year B died, 1850" is that of both.
+  is_same_year = tie.apart == Range { first: 0, last: 0 }
+  if is_same_year and @cursor.attempt(read_shared_year) is some(date) { scene.dates.push(date) }
+
+  // Anything else that follows "after B died" or "after B's death" may be about B.
+  if is_same_year { not named.is_clause } else { named.kind is :alike and @cursor.peek() == "," }
+}
+
+fn read_shared_year(edit cursor: Cursor) -> Date? {
+  cursor.skip_any([","])
+  date = try read_date_and_rivals(edit cursor, may_be_bare: true)
+  if may_open_next_clause(cursor) { none } else { date }
 }
 
 // Reads the end of "after B died but before C was born" or "after B died and before 1830", if that
@@ -271,7 +287,7 @@ fn Reader.second_end(edit self, spot: Spot, edit scene: Scene) {
       if is_at_full_stop(@cursor) { return scene.dates.push(date) }
     } else if @tie_after_verb([], spot) is some(tie) and is_at_full_stop(@cursor) {
       if not tie.is_own_clause() { return scene.ties.push(tie) }
-      scene.ties.push(tie.without_dates())
+      scene.ties.push(tie.to_be_reread())
     }
   }
 

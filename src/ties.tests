@@ -463,6 +463,7 @@ test "a year goes with the named event or with the verb, or else is unread" {
   expect born("A was born in 1852, after B died.", 2) == "1852 or earlier"
   expect born("A was born, after B died in 1850.", 1) == "1850 or later"
   expect born("A was born two years after B, in 1852.", 2) == "1849–1851"
+  expect born("A was born the year B died, in 1852, aged 70.", 1) == "1852"
   unsure = each(
     "A was born two years after B in 1852.",
     "A was born two years after B's death in 1852.",
@@ -682,6 +683,19 @@ test "the main verb after a who doesn't count from it, if it may count from the 
 
 test "a second end in an opening after isn't the date of the main clause" {
   opening = each("Before B was buried", "Long before B emigrated", "Many years before B died")
-  text = "{opening} before 1836, but after 1833, A was born. A was born in 1800."
+  text = "{each("", "C left; in 1800, ")}{opening} before 1836, but after 1833, A was born. A was born in 1800."
   expect problems(text) == []
+}
+
+test "what's read without a tie is still read beside one" {
+  expect born("B had a son, A, in 1847, two years after C's death at Leeds.", 1) == "1847"
+  expect born("B was a miller. A emigrated, after he married C in 1845.", 3) == "1845 or earlier"
+  expect born("A emigrated in the year of his death, 1850, aged 70.", 1) == "1779–1780"
+  expect life("A left, and after B died, in 1840, emigrated.", 2).ends_with(", 1840")
+  expect born("A married B, a year later, daughter of C. C was born in 1800.", 2) == "1801 or later"
+}
+
+test "an opening birth isn't that of someone in an after" {
+  text = "Born in 1820, after B died, A married C."
+  expect born(text, 2) == "unknown" and ties(text) == [] and remarks(text).has(:unused("1820"))
 }
