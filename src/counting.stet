@@ -82,7 +82,23 @@ fn Reader.state_ties(edit self) {
   }
 }
 
-const words_for_events = word_set("born died married birth death wedding marriage")
+// This is true after the "before" of "before his father died" and "before B's wedding".
+fn speaks_of_event(cursor: Cursor) -> Bool {
+  rest = cursor.tokens[cursor.at..]
+  rest[..rest.find_where(token => clause_breaks.has(token.word)) else rest.size].any(token => {
+    token.word is "born" | "died" | "married" | "birth" | "death" | "wedding" | "marriage"
+  })
+}
+
+// Whether the unread words that open a sentence may tell of an event, though they have no verb
+// that's known, as in "After the war, ..." and "The mill shut, and ...". They end at `end`.
+fn may_open_with_event(end: Cursor) -> Bool {
+  var ahead = copy end
+  opening = end.tokens[..end.at]
+  not opening.any(token => is_verb(token.word))
+    and (ahead.accept_any([", and", ", but", "but", ";", ", then"])
+      or opening.first()?.word is some("after" | "before" | "following"))
+}
 
 fn Reader.notice_unread_gaps(edit self) {
   var cursor = Cursor { tokens: @cursor.tokens }
@@ -97,8 +113,7 @@ fn Reader.notice_unread_gaps(edit self) {
     if is_read or gap.origin is :compared { continue }
 
     // "After a long illness" and "later married" aren't worth pointing out.
-    speaks_of_event = rest_of_part(cursor).any(token => words_for_events.has(token.word))
-    if gap.is_bare and not (gap.origin is :named and speaks_of_event) { continue }
+    if gap.is_bare and not (gap.origin is :named and speaks_of_event(cursor)) { continue }
     @remarks.push(:unused(@words_from(start, cursor.at)))
     @tell_unread(start)
   }
@@ -143,6 +158,8 @@ fn Reader.is_own_telling(self, telling: Told, pending: PendingTie) -> Bool {
 
 // Returns the one event of the sentence before.
 fn Reader.origin_before(edit self, pending: PendingTie) -> Event? {
+  if @opens_with_unread { return none }
+
   // In "A was a miller and later emigrated", that's later than being a miller.
   is_after_job = @job_at is some(at) and at < pending.tie.at
   if is_after_job and pending.tie.is_only_order() { return none }

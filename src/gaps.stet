@@ -206,7 +206,7 @@ const vague_measures = word_set(
 const words_in_measure = word_set(
   "a an the some few several many couple half quarter more less fewer over under nearly almost "
     + "barely scarcely hardly exactly precisely at least most very short good full fully whole hundred "
-    + "dozen up upwards within between in on during all"
+    + "dozen up upwards within between in on during all best easily say"
 )
 
 // These are only inside one.
@@ -265,8 +265,11 @@ fn is_at_rest_of_count(cursor: Cursor) -> Bool {
 // Returns how many calendar years a measure allows.
 fn size_of(measure: [Token], said: Leeway) -> Range? {
   var cursor = Cursor { tokens: measure }, leeway = said
-  if cursor.accept("at least") { leeway.may_be_more = true }
-  if cursor.accept("at most") { leeway.may_be_less = true }
+  if cursor.accept_any(["at least", "at the least", "at the very least"]) {
+    leeway.may_be_more = true
+  }
+
+  if cursor.accept_any(["at most", "at the most", "at the very most"]) { leeway.may_be_less = true }
   if leeway.may_be_less and leeway.may_be_more { return none }
 
   cursor.skip_any(["just", "only", "exactly", "precisely"])

@@ -91,6 +91,8 @@ pub type Reader {
   released: List<Fact> = [],
   // The place of the first "was a miller", which is no event, but may be what "later" counts from.
   job_at: Size? = none,
+  // Whether it opens with unread words that a gap may count from.
+  opens_with_unread: Bool = false,
   // The latest predicate's scene, which a "when" may still add to.
   scene: Scene = Scene {},
   // The one person that a predicate has just ended with, and the place after them, for a "who".
@@ -157,7 +159,7 @@ pub fn Reader.read(edit self, passage: Passage) -> Reading {
   from passage
 
   (@cursor, @last_object) = (Cursor { tokens: passage.tokens }, none)
-  (@job_at, @inner_clause_end) = (none, none)
+  (@job_at, @inner_clause_end, @opens_with_unread) = (none, none, false)
   @may_have_gap = gaps.may_have_gap(passage.tokens)
   @withheld.clear()
   @context.next_sentence(passage.follows_blank_line)
@@ -265,6 +267,7 @@ fn Reader.clauses(edit self) {
     }
 
     follows_fragment = not is_read and not is_opening_phrase(@cursor.tokens[start..@cursor.at])
+    if start == 0 and not is_read { @opens_with_unread = may_open_with_event(@cursor) }
     if is_one_death and follows_leading_when { @scene.is_one_moment = true }
   }
 

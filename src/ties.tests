@@ -97,6 +97,8 @@ const measures: List<(Text, Text)> = [
   ("at least ten years", "1829 or later"),
   ("at least a year", "1820 or later"),
   ("at most ten years", "1820–1831"),
+  ("at the very most ten years", "1820–1831"),
+  ("at best ten years", "1820 or later"),
   ("about ten years", "1825–1835"),
   ("roughly ten years", "1825–1835"),
   ("some ten years", "1825–1835"),
@@ -184,6 +186,7 @@ test "a gap that opens a clause counts from the event just told" {
     "A was 30 in 1850. Two years later B was born.",
     "A was buried in 1850, in a tomb built by C. Two years later B was born.",
     "A died in 1850 after a long illness. Two years later B was born.",
+    "After a long illness, A died in 1850. According to Gran, two years later B was born.",
   )
   expect born(story, 2) == "1851–1853"
 }
@@ -231,6 +234,8 @@ test "a gap is unread unless just one event was told, with no year or gap unread
     "A was born in 1820, and there was a fire.",
     "A was born in 1820 and opened a shop.",
     "A died in 1820. The mill burned, and",
+    "A died in 1820. The mill shut, and",
+    "A died in 1820. After the war,",
     "A died in 1820. C had two sons, D and E, and",
     "A died in 1820. C, born in 1790, was a miller, and",
     "Two years later A was born.",
