@@ -23,4 +23,12 @@ In the 1851 census, [Mary #4] was 29.
 [Ann #2] died in the 1830s, aged 65 or 66.
 [Joe #7] died in 1890 at the latest, aged 70 at least.
 
+One event can be dated from another:
+
+[Ned #5] married [Mary #4]. Their son [Sam #8] was born the following year.
+[Mary #4] died three years after [Ned #5].
+[Kit #9] was born before [Will #6] died.
+Two years after the death of [Ann #2], [Kit #9] emigrated.
+[Kit #9] was about two years older than her younger brother [Joe #7].
+
 The panel below the story shows what was understood. A sentence with a word such as "perhaps" or "not" is never used as evidence, so that's how to keep a clue that you don't trust.

@@ -51,3 +51,13 @@ test "a wrong tag that a pronoun stands for" {
   ])
   expect found.has((2, "[John Hale #2]"))
 }
+
+test "a wrong tag in the sentence that a gap counts from" {
+  found = suggestions([
+    "[John Hale #1] died in 1820.",
+    "[John Hale #2] died in 1850.",
+    "[John #1] died at Otley.",
+    "[Ann #3] died two years later, in 1852.",
+  ])
+  expect found.has((2, "[John #2]"))
+}

@@ -704,3 +704,15 @@ test "an opening birth isn't that of someone in an after" {
   text = "Born in 1820, after B died, A married C."
   expect born(text, 2) == "unknown" and ties(text) == [] and remarks(text).has(:unused("1820"))
 }
+
+test "a tie gives likely years and doubts, as other clues do" {
+  story = "A was the mother of B. B was born two years after C. C was born in 1850."
+  expect Findings.of(tagged(story)).likely_years(:birth(0)).describe() == "1795–1840"
+  expect problems("A was born. Ten years later A married B.") == ["? [0, 1]"]
+}
+
+test "a thousand births may each count from the last" {
+  rest = List.filled_by(999, at => "[P{at + 2} #{at + 2}] was born the following year.").join(" ")
+  expect born("[P1 #1] was born in 1000. {rest}", 1000) == "1999"
+  expect born("[P1 #1] was born. {rest} [P1000 #1000] was born in 1999.", 1) == "1000"
+}

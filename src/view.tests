@@ -274,3 +274,29 @@ test "closing the picker keeps what was pasted into it" {
   _ = desk.press("@\x1b[200~[Ann #1] left.\r\rShe  wrote.\x1b[201~\x1b")
   expect desk.app.text() == "@[Ann #1] left.\n\nShe  wrote."
 }
+
+test "the panel shows a tie with its gap and the event that it counts from" {
+  var desk = Desk.new(
+    "[Tom #1] married [Ann #2] in 1845. Their son [John #3] was born the following year. "
+      + "[John #3] died three weeks later. Two years later [Ann #2] died, aged 30.",
+    (80, 24),
+  )
+  screen = desk.press("")
+  expect screen.contains("• the death of Ann #2 was 1–3 years after the death of John #3")
+  expect screen.contains("Born 1816–1820") and screen.contains("Died 1847–1850")
+}
+
+test "the panel says why a gap wasn't read" {
+  var desk =
+    Desk.new("[John #1] was born in 1820 and died in 1890. [Mary #2] was born two years later")
+  expect desk.press("").contains("Not read: it isn't clear what “two years later” counts from")
+  expect desk.press(", I think").contains("because of “think”: its gaps and order")
+}
+
+test "every gap in the help is read" {
+  (_, some(examples)) = help.cut_text("dated from another:") else panic("the help has no gaps")
+  for line in examples.lines().filter(it => it.contains("#")) {
+    desk = Desk.new(line)
+    expect desk.app.findings.clues.any(clue => clue.fact is :tied(..))
+  }
+}

@@ -82,8 +82,21 @@ fn export_thousand(relatives: Str) {
   if page.count("<tr id=") != 1000 { panic("the export lacks some of the {relatives}") }
 }
 
+fn export_chain_of_births() {
+  rest = List.filled_by(999, at => "[P{at + 2} #{at + 2}] was born the following year.").join(" ")
+  start = Clock.monotonic()
+  page = edit_and_export("[P1 #1] was born in 1000. {rest}", (_, edit _) => {})
+  taken = Clock.monotonic() - start
+  if taken >= 2s {
+    panic("a chain of 1,000 births took {taken} to open and export")
+  }
+
+  if not page.contains("1999") { panic("the export lacks the last birth's year") }
+}
+
 fn main() {
   type_into_long_story()
   export_thousand("cousins")
   export_thousand("brothers")
+  export_chain_of_births()
 }
