@@ -88,7 +88,9 @@ pub spec fn is_from_sentence(story: Story, clue: Clue) -> Bool {
   clue.sentences.size > 0
     and story.sentences.get(clue.sentences[0]) is some(sentence)
     and sentence.facts.has(clue.fact)
-    and (if sentence.counts_back(clue.fact) { clue.sentences.has(clue.sentences[0] - 1) })
+    and (if sentence.counts_back(clue.fact) {
+      any at in clue.sentences { at + 1 == clue.sentences[0] }
+    })
     and every at in clue.sentences[1..] {
       is_antecedent(sentence, at)
         or (sentence.counts_back(clue.fact) and is_origin(story, clue.sentences[0] - 1, at))
