@@ -122,7 +122,9 @@ fn other_period(edit cursor: Cursor, before: Period) -> Period? {
   })
 }
 
-const parts_of_year = ["early", "mid", "late", "start", "end", "spring", "summer", "autumn", "fall"]
+pub const parts_of_year = [
+  "early", "mid", "late", "start", "end", "spring", "summer", "autumn", "fall",
+]
 
 // Moves past "the spring of" or "3 May", but not past a winter, which is in two years.
 pub fn skip_part_of_year(edit cursor: Cursor) {

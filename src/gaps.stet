@@ -51,6 +51,7 @@ pub data Gap {
 
 // Reads a gap, as far as the words for the event that it counts from.
 pub fn read(edit cursor: Cursor) -> Gap? {
+  if not may_be_at_gap(cursor) { return none }
   cursor.attempt(calendar_gap) else cursor.attempt(measured_gap)
 }
 
@@ -58,6 +59,27 @@ const key_words = word_set(
   "later earlier after before afterwards afterward thereafter previously beforehand following next "
     + "previous preceding year month day than within apart ago"
 )
+
+// All the words but numbers and units that can lead up to a gap's first key word.
+const leading_words = word_set("then no and of . that same older younger")
+  .union(vague_measures)
+  .union(words_in_measure)
+  .union(links_in_measure)
+  .union(months)
+  .union(Set.of((about_words[..] + dates.parts_of_year[..]).map(word => Text(word))))
+
+// A gap is looked for at nearly every word of a sentence that may have one, so this has to be
+// quick.
+pub fn may_be_at_gap(cursor: Cursor) -> Bool {
+  for token in cursor.tokens.last_items(max(cursor.tokens.size - cursor.at, 0)) {
+    if key_words.has(token.word) { return true }
+    if not (leading_words.has(token.word) or dates.is_number(token.word) or is_unit(token.word)) {
+      return false
+    }
+  }
+
+  false
+}
 
 // Most sentences have no gap, and this is quick to tell so.
 pub fn may_have_gap(tokens: [Token]) -> Bool { tokens.any(token => key_words.has(token.word)) }

@@ -33,7 +33,9 @@ fn Reader.is_after_named_event(self, scene: Scene) -> Bool {
 }
 
 // The event that a gap names has no gap of its own.
-fn Reader.may_read_gap(self) -> Bool { @may_have_gap and not @is_in_named_event }
+fn Reader.may_read_gap(self) -> Bool {
+  @may_have_gap and not @is_in_named_event and gaps.may_be_at_gap(@cursor)
+}
 
 fn Tie.is_only_order(self) -> Bool {
   Direction.all.any(direction => @apart == direction.apart(gaps.any_size))
@@ -279,7 +281,7 @@ fn Reader.second_end(edit self, spot: Spot, edit scene: Scene) {
     and named.dates.is_empty()
   has_open_date =
     scene.dates.last() is some(date) and (date.years.first is none or date.years.last is none)
-  if not (@may_read_gap() and (has_open_tie or has_open_date)) { return }
+  if not (has_open_tie or has_open_date) or not @may_have_gap or @is_in_named_event { return }
 
   before = @mark()
   if @cursor.accept_any([", but", "but", ", and", "and"]) and @cursor.peek() is "before" | "after" {
