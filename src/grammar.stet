@@ -101,10 +101,8 @@ pub type Reader {
   main_subjects: List<Person> = [],
   // Whether the clause that's being read is a "when" that comes before its main clause.
   is_in_leading_when: Bool = false,
-  // Whether it's an "after" or a "before" that comes there.
-  is_in_leading_after: Bool = false,
-  // Whether it's a "who" or an "after" that may have broken into its main clause.
-  is_in_interruption: Bool = false,
+  // How else it may stand to that clause.
+  subclause: Subclause? = none,
   // Whether the words that are being read are those that a gap counts from.
   is_in_named_event: Bool = false,
   // The place after the latest "after B died" that was about someone other than its subject.
@@ -112,6 +110,9 @@ pub type Reader {
   // An opening such as "In 1850, after B died", which is for the clause that comes next.
   waiting: Opening? = none,
 }
+
+// An "after" stands for a "before" too.
+type Subclause = leading_after | trailing_after | trailing_when | who
 
 // What's been said about one moment, or about the same moment in each of several lives.
 type Scene {
@@ -222,7 +223,7 @@ fn Reader.clauses(edit self) {
   var follows_leading_when = false, follows_fragment = false, awaits_main_clause = false
   var part_start = 0
   while not @cursor.is_done() {
-    @is_in_interruption = false
+    @subclause = none
     if @who_clause() { continue }
     link_start = @cursor.at
     link = @link()
@@ -239,7 +240,7 @@ fn Reader.clauses(edit self) {
 
     // In "A left, after B died, C came", the "after" may go with either.
     start = @cursor.at
-    if link is :fresh_start { part_start = start }
+    if link is :fresh_start | :trailing_when { part_start = start }
     is_first =
       @may_have_gap and not @cursor.tokens[part_start..start].any(token => is_verb(token.word))
     begun = @take_waiting(is_next: link is :pause and joiners.all(token => token.word == ","))
@@ -248,8 +249,8 @@ fn Reader.clauses(edit self) {
       and @clause(is_same_time, is_inner, is_first, begun)
     follows_leading_when = replace(edit @is_in_leading_when, false)
     @scene.is_leading_when = follows_leading_when
-    is_leading_after = replace(edit @is_in_leading_after, false)
-      or (is_first and not is_read and is_at_named_gap(@cursor))
+    is_leading_after =
+      @subclause is some(:leading_after) or (is_first and not is_read and is_at_named_gap(@cursor))
     if not is_read {
       // This is "when buried".
       if link is :trailing_when and @word_of_the_dead(@cursor.at) is not none {
@@ -362,7 +363,11 @@ fn Reader.clause(
   }
 
   is_other_time = not opening.is_dated() and @cursor.accept_any(["after", "before"])
-  (@is_in_interruption, @is_in_leading_after) = (is_other_time, is_other_time and is_first)
+  if is_same_time and is_inner { @subclause = :trailing_when }
+  if is_other_time {
+    @subclause = if is_first { :leading_after } else { :trailing_after }
+  }
+
   is_main = not (is_inner or (is_other_time and start.at > 0))
   if is_main { @main_subjects.clear() }
   if @inverted_relation() {
@@ -432,7 +437,7 @@ fn Reader.leading_birth(edit self) -> Scene? {
 fn Reader.who_clause(edit self) -> Bool {
   (person, end) = @last_object else return false
   if end != @cursor.at or not @cursor.accept_any([", who", "who"]) { return false }
-  @is_in_interruption = true
+  @subclause = :who
   if @predicate([person], Opening {}, false) {
     while @further_predicate([person], ["and"]) {}
   }
@@ -587,6 +592,13 @@ fn Reader.add_scene(edit self, take scene: Scene, is_same_time: Bool) {
     }
   } else {
     @close_scene()
+
+    // In "A emigrated when B died two years later", that doesn't count from the emigration.
+    is_trailing = @subclause is some(:trailing_when | :trailing_after)
+    if is_trailing and not scene.ties.is_empty() and not @told.is_empty() {
+      @tell_unread(scene.at - 1)
+    }
+
     @scene = scene
   }
 }

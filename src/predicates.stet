@@ -330,7 +330,7 @@ fn Reader.details(
   may_be_each = subjects.size > 1 and not is_lasting
 
   // What one person does in an opening "when" or "after" is one event, whatever its verb.
-  is_in_opening = @is_in_leading_when or @is_in_leading_after
+  is_in_opening = @is_in_leading_when or @subclause is some(:leading_after)
   takes_both_ends = is_one_event or (is_in_opening and subjects.size == 1)
   is_leading = @is_in_leading_when or subjects.is_empty()
   var others = List<Person>(), dated: Date? = none, is_unread = false

@@ -242,7 +242,8 @@ fn Reader.name_origin(edit self, edit tie: Tie, spot: Spot) -> Bool {
 // details may follow. `before` is the place before the tie and its comma.
 fn Reader.add_tie(edit self, tie: Tie, spot: Spot, before: Mark, edit scene: Scene) -> Bool {
   // The gap in "A married B, who was born in 1820, two years later" may be the wedding's.
-  is_unsure = spot.has_comma and (@is_in_interruption or may_open_next_clause(@cursor))
+  is_interruption = @subclause is some(:who | :leading_after | :trailing_after)
+  is_unsure = spot.has_comma and (is_interruption or may_open_next_clause(@cursor))
   if spot.has_comma and tie.is_own_clause() {
     if not is_unsure { scene.ties.push(tie.to_be_reread()) }
     @rewind(before)

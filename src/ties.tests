@@ -688,7 +688,7 @@ test "the main verb after a who doesn't count from it, if it may count from the 
 
 test "a second end in an opening after isn't the date of the main clause" {
   opening = each("Before B was buried", "Long before B emigrated", "Many years before B died")
-  text = "{each("", "C left; in 1800, ")}{opening} before 1836, but after 1833, A was born. A was born in 1800."
+  text = "{each("", "C left; in 1800, ", "C left when ")}{opening} before 1836, but after 1833, A was born. A was born in 1800."
   expect problems(text) == []
 }
 
@@ -715,4 +715,16 @@ test "a thousand births may each count from the last" {
   rest = List.filled_by(999, at => "[P{at + 2} #{at + 2}] was born the following year.").join(" ")
   expect born("[P1 #1] was born in 1000. {rest}", 1000) == "1999"
   expect born("[P1 #1] was born. {rest} [P1000 #1000] was born in 1999.", 1) == "1000"
+}
+
+test "a gap in a when or an after doesn't count from the clause that it dates" {
+  sentence = each(
+    "A emigrated when B died two years later.",
+    "A was living at York when, two years later, B died.",
+    "A married D, after B emigrated two years later.",
+  )
+  expect ties("C died in 1850. {sentence}") == []
+  expect ties("A moved to York in 1850, where he died two years later.").size == 1
+  expect life("C died in 1850. A was a miller when B died two years later.", 2)
+    .ends_with("1851–1853")
 }

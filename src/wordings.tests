@@ -542,6 +542,11 @@ fn Writer.chain(edit self) -> Text {
       0 => ("the mill {@pick(["burned", "was sold", "shut in {year(day)}"])}", day)
       1 | 2 => ("{@subject(person)} {event.words} {@date(event.day)}{@detail()}", event.day)
       3 => ("{tag(person)} {event.words}", event.day)
+      4 if @rng.below(2) == 0 => {
+        (inner, then) = @counted_clause(previous_day)
+        is_alive = @lives[person].born <= then <= @lives[person].died
+        ("{if is_alive { "{tag(person)} was living at York when " } else { "" }}{inner}", then)
+      }
       else => @counted_clause(previous_day)
     }
 
