@@ -126,7 +126,7 @@ fn Reader.words_from(self, start: Size, end: Size) -> Text {
 fn Reader.origin_of(edit self, pending: PendingTie) -> Event? {
   if pending.tie.source is :event(named) { return named }
 
-  earlier = @told.filter(it => it.at < pending.tie.at and not @is_own_telling(it, pending))
+  earlier = @told_ahead_of(pending)
   if earlier.is_empty() { return @origin_before(pending) }
 
   // In "C died. A, born in 1820, married two years later", that may count from C's death.
@@ -148,12 +148,22 @@ fn Reader.origin_of(edit self, pending: PendingTie) -> Event? {
   origin
 }
 
-// In "had a son, C, who was born two years later", the birth is told twice.
-fn Reader.is_own_telling(self, telling: Told, pending: PendingTie) -> Bool {
-  event = telling.event else return false
-  is_repeated =
-    event is :birth(_) and (telling.is_aside or pending.is_aside or not telling.is_dated)
-  pending.events.has(event) and (telling.at == pending.scene_at or is_repeated)
+// Returns what's told earlier in a gap's sentence, apart from what the gap itself dates.
+fn Reader.told_ahead_of(self, pending: PendingTie) -> List<Told> {
+  var earlier = @told.filter(it => {
+    is_own = it.at == pending.scene_at and it.event is some(event) and pending.events.has(event)
+    it.at < pending.tie.at and not is_own
+  })
+
+  // In "had a son, C, who was born two years later", the birth is told twice running.
+  if earlier.find_max_by(it => it.at) is some(at)
+      and earlier[at].event is some(:birth(person))
+      and pending.events.has(:birth(person))
+      and (earlier[at].is_aside or pending.is_aside or not earlier[at].is_dated) {
+    _ = earlier.remove(at)
+  }
+
+  earlier
 }
 
 // Returns the one event of the sentence before.
