@@ -62,9 +62,9 @@
 - Rival years for one event ("in 1820 at Leeds or in 1822 at York", "in 1820 (1822 in the census)")
   give a range that has both.
 - Both ends of "After 1820 but before 1830, ..." count for any event, since the date comes first,
-  and so they do for one person's deed in an opening "when". After a verb, the second is no end if
-  it may open a clause ("but before 1830 his father died"), or if more than a place's name parts it
-  from the first. "A and B married before 1820 and after 1830" is two weddings.
+  and so they do for one person's deed in an opening "when" or "after". After a verb, the second is
+  no end if it may open a clause ("but before 1830 his father died"), or if more than a place's name
+  parts it from the first. "A and B married before 1820 and after 1830" is two weddings.
 - A "when" after "and", "but", "then" or a semicolon is about the clause that follows it. "When A was
   20, B had died" doesn't date B's death.
 - "In 1851 A was married to B" is the wedding, unless the date is a census. "A was married to B
@@ -93,14 +93,29 @@
   them, and the next appears when that's resolved.
 
 **One event from another**
-- Whatever can have a date can have a gap instead, or as well. The two events then narrow each other.
-- A gap is in calendar years, and never less than 0. N years is N−1 to N+1, "the following year" is 1,
-  "the same year" is 0, and less than a year is 0 or 1. Any other gap, or none, gives only the order.
-- "At least" and "at most" keep one end of a gap, and "about" makes it N−5 to N+5. A word of doubt
-  leaves a sentence's gaps and order unread.
-- "Two years later" counts from the event told earlier in its sentence, or else in the one before,
-  never past a blank line. There must be just one there, and no unread year or gap.
-- "Older than", and an "elder", "older" or "younger" brother or sister, compare births.
+- "A few" days, weeks or months come to less than a year, but "some months" needn't. "Nearly", "over"
+  and "two or three" years give only the order, and "some ten years" means "about".
+- "At the latest" or "at the earliest" leaves a gap unread, and so does "or" after it, or "by", "for"
+  or "within" before it.
+- An event counts as told even with no year, as in "A emigrated". What can't have a date by itself,
+  such as "A opened a shop", is an event that nothing can count from. "Was a miller" is none, but a
+  "later" with no size doesn't count past it. "A later married B" has no gap.
+- A gap is unclear after "By 1851 A had married", after an opening such as "After the war,", and in a
+  "when" about an event of its own sentence ("A emigrated when B died two years later").
+- In "A, born in 1820, married two years later", the gap counts from the birth only if the sentence
+  before tells of no event. Otherwise it's unclear.
+- "Two years later A had died" means by then. "A and B were born in the same year" isn't read.
+- A year straight after "after B died" is B's. After "two years after B" and a comma, it's the
+  subject's. Otherwise a year or an age that follows a named event is unread, unless it's "the year
+  that", or a bare "after" follows a comma or opens the sentence, and so has a clause of its own.
+- A gap between commas that could go with either of two verbs is unread. "The year after B died"
+  always names an event, so write "The year after, B died" for the other meaning.
+- "After B married C" makes a couple, but "A died before he married B" doesn't.
+- The pronoun in a named event isn't someone that it can't be, so in "B died. A emigrated after his
+  death" it's B. With "before", it could be either, and is unread.
+- Either end of one event's date may be a named event ("after B died but before 1830"), if the second
+  ends the sentence.
+- "Eldest" and "youngest" compare nobody, and nor does "older than B when he died".
 
 **Relatives**
 - Parents are birth parents: at most two, and not of one sex. Step-relatives and in-laws aren't

@@ -36,11 +36,11 @@ A date may have two ends, as in "after 1820 but before 1830", in either order an
 they leave no year, the date is unread. For anything else, write "between".
 
 If a sentence has a word of doubt, such as "guess", "estimated", "think" or "more or less", all of
-its years and ages are left unread, and the panel says so. The rest of it is still read. The limit
-is that these words are a fixed list, in [src/guesses.stet](src/guesses.stet). Doubt that's worded
-another way ("in 1820, going by Gran") or put in another sentence isn't noticed, and the
-number is read as exact. A listed word counts even when it's about something else, unless it's in
-a name or a place, or gives an amount ("estimated at £500").
+its years, ages and gaps are left unread, and the panel says so. The rest of it is still read. The
+limit is that these words are a fixed list, in [src/guesses.stet](src/guesses.stet). Doubt that's
+worded another way ("in 1820, going by Gran") or put in another sentence isn't noticed, and the
+number is read as exact. A listed word counts even when it's about something else, unless it's in a
+name or a place, or gives an amount ("estimated at £500").
 
 "Aged 60" is left unread straight after a phrase with "a" or "an" that's a verb's object or follows
 "with", as in "employed a cobbler of Leeds" and "lodged with an old carter", unless it describes the
@@ -58,6 +58,40 @@ A year is also left unread if "or" goes on to another time, with or without a pl
 in "in 1820 at Leeds or a year later". The limit is that the time is known by words such as "later",
 "soon after", "the year before" and "the following spring". "In 1820 at Leeds or during the war" is
 read as 1820, as "at Leeds or York" is.
+
+### One event from another
+Whatever can have a date can be dated from another event, at the start of its clause or after the
+verb. Each then narrows the other, and the panel shows the gap and the event that it counts from.
+
+- **An event that you name:** "before (or after) B was born", "B died", "B married C", "B's birth",
+  "his death" or "the death of B", with or without a gap, or "the year that B died". "A died two years
+  after B" means B's death, and likewise with "was born". Other wordings, such as "after their
+  wedding" and "after B and C married", aren't read.
+- **The event just told:** "two years later (or earlier)", "the following year", "the year before",
+  "the same year" and their like.
+- **Births compared:** "A was (three years) older than B", and an "elder" or "younger" brother or
+  sister.
+
+| Words | Calendar years |
+|-|-|
+| N years | N−1 to N+1 |
+| about N years | N−5 to N+5 |
+| at least (or at most) N years | just that end of those |
+| the following year, the same year | 1, 0 |
+| days, weeks or months that come to less than a year | 0 or 1 |
+| any other gap, or none | only the order, and it may be the same year |
+
+No gap is less than 0. A word of doubt leaves a sentence's gaps and order unread.
+
+"Two years later" counts from the event told earlier in its sentence or, if there's none, in the
+sentence before, never past a blank line. If there isn't exactly one event there, or a year or a gap
+there was left unread, the panel says that it isn't clear what the gap counts from. So one unread gap
+also stops those that follow from it.
+
+The limit is that an event with no year may go unnoticed, if it's only a noun, or has a verb that
+isn't known, or is inside a description. So after "A was born in 1820, and the mill shut" or "A was
+born in 1820 in a house that burned down", the gap counts from A's birth. It also counts from there
+if you meant an event further back. Name the event to be sure.
 
 ### Relatives and groups
 A kinship phrase is left unread if an ordinal comes before "great", since a "second great-grandson"
@@ -117,8 +151,15 @@ on `Findings.of`, in [src/findings.stet](src/findings.stet).
 - Every statement of a parent, a spouse or a sex is in the tree, or else in a listed contradiction.
   The tree has no parent or couple that no statement gives, and nobody in it has more than two
   parents, or two of one sex.
-- Each problem lists the sentences of its statements, and no others but those that were found to say
-  who a pronoun is. Finding those is only tested.
+- Each problem lists the sentences of its statements, and for a gap that was found to count from the
+  sentence before, that one too. It lists no others but those that were found to say who a pronoun is.
+  Finding those is only tested.
+- Of the events that were noticed where a gap looks, one is chosen only if there's no other, and
+  nothing unread. Noticing them, and where the gap looks, are only tested.
+- The calendar years for a count of years are just those within its margin. A margin of one allows
+  any two days that are within a year of that count apart, and the years for a count of days allow any
+  two days that are no further apart, taking a year as 365 days. Reading the count and choosing the
+  margin are only tested.
 - The check of a kinship phrase never finds an aunt, an uncle, a niece or a nephew impossible, however
   much of the tree is known.
 - The export has a row for everyone, with their ranges, and every contradiction and doubt, with its
@@ -137,10 +178,10 @@ on `Findings.of`, in [src/findings.stet](src/findings.stet).
 
 **Only tested**
 - Reading sentences and pronouns. Made-up families are told in true sentences, some of which are put
-  together at random from events, dates, ages, asides, untagged people and joining words, and wrapped
-  at any space. They never get a contradiction or a range that misses the truth, even with guesses
-  and words of uncertainty, nor a couple who didn't marry each other. But English has more turns than
-  the grammar knows, as the limits above show. So keep an eye on the panel.
+  together at random from events, dates, gaps, ages, asides, untagged people and joining words, and
+  wrapped at any space. They never get a contradiction or a range that misses the truth, even with
+  guesses and words of uncertainty, nor a couple who didn't marry each other. But English has more
+  turns than the grammar knows, as the limits above show. So keep an eye on the panel.
 - That a sentence about several people gives each the years that a sentence of their own would.
 - That a contradiction blames no more sentences than it needs, and the wording of its headline.
 - The rest of checking kinship phrases, including when one is called a contradiction, the likely
@@ -150,4 +191,5 @@ on `Findings.of`, in [src/findings.stet](src/findings.stet).
 - The editor and the rest of saving, including with a failing disk or two editors on one file.
 
 The whole story is read again at each key. That took 7 ms with 500 people in 13,000 words, and
-80 ms with 5,000 people in 130,000 words, or half a second if those had 1,000 contradictions.
+80 ms with 5,000 people in 130,000 words, or half a second if those had 1,000 contradictions. A
+chain of 1,000 births, each "the following year", took 15 ms, or 90 ms if only the last had a year.
