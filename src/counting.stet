@@ -159,7 +159,7 @@ fn Reader.told_ahead_of(self, pending: PendingTie) -> List<Told> {
   if earlier.find_max_by(it => it.at) is some(at)
       and earlier[at].event is some(:birth(person))
       and pending.events.has(:birth(person))
-      and (earlier[at].is_aside or pending.is_aside or not earlier[at].is_dated) {
+      and (earlier[at].is_aside or pending.is_aside) {
     _ = earlier.remove(at)
   }
 

@@ -438,8 +438,8 @@ fn Reader.who_clause(edit self) -> Bool {
   (person, end) = @last_object else return false
   if end != @cursor.at or not @cursor.accept_any([", who", "who"]) { return false }
   @subclause = :who
-  if @predicate([person], Opening {}, false) {
-    while @further_predicate([person], ["and"]) {}
+  if @predicate([person], Opening { is_aside: true }, false) {
+    while @further_predicate([person], ["and"], is_aside: true) {}
   }
 
   @skip_to_break()
@@ -467,7 +467,7 @@ type Opening {
   age: Age? = none,
   // Whether it ends at a clause such as "after B died", which is still to be read.
   awaits_clause: Bool = false,
-  // Whether the main verb is still to come, as in "A, who married B, died".
+  // Whether its verb is only told in passing, as in "A, who married B, died".
   is_aside: Bool = false,
 }
 

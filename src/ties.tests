@@ -253,6 +253,7 @@ test "a vague gap doesn't count past a job, and no event counts from itself" {
     "A had a son, B. Two years later B was born.",
     "A married B in 1845. Two years later they married at Otley.",
     "A died in 1850. The same year B emigrated, C died.",
+    "C died. A was born; the same year A was born at the mill.",
     "A was born to B; A, who died in 1840, was born at Leeds the same year.",
   )
   expect ties(story) == []
