@@ -262,7 +262,7 @@ fn Reader.clauses(edit self) {
 
     awaits_main_clause =
       follows_leading_when or is_leading_after or (awaits_main_clause and not is_read)
-    is_at_main_clause = @waiting is not none and gaps.is_at_person(@cursor)
+    is_at_main_clause = @waiting is not none and is_at_main_subject(@cursor)
     if not (is_read and (@cursor.peek() is "and" | "who" or is_at_main_clause)) {
       @skip_to_break(awaits_main_clause)
     }

@@ -64,7 +64,7 @@ fn Reader.opening_tie(edit self, edit opening: Opening, has_no_subject: Bool) {
   }
 
   // The year in "After B died in the flood of 1850," isn't the main clause's.
-  is_whole = @cursor.peek() == "," or gaps.is_at_person(@cursor) or is_verb(@cursor.peek())
+  is_whole = @cursor.peek() == "," or is_at_main_subject(@cursor) or is_verb(@cursor.peek())
   if tie.named() is not none and not is_whole { return @rewind(start) }
 
   opening.ties.push(tie)
@@ -73,6 +73,17 @@ fn Reader.opening_tie(edit self, edit opening: Opening, has_no_subject: Bool) {
   }
 
   @cursor.skip_any([","])
+}
+
+// This is true at A in "After B died A left", but not in "After B died at the house of A".
+fn is_at_main_subject(cursor: Cursor) -> Bool {
+  last = cursor.tokens[cursor.at - 1]
+  has_ended = last.word is "" | "born" | "died" | "killed" | "away" | "birth" | "death" | "him"
+      | "her"
+    or (last.is_capitalized and not titles.has(last.word))
+    or dates.is_number(last.word)
+    or last.word == ")"
+  has_ended and gaps.is_at_person(cursor)
 }
 
 fn Reader.tie_before_verb(edit self) -> Tie? {

@@ -591,6 +591,8 @@ test "an opening event that may go with another verb is unread" {
     "Two years later, after B emigrated, A left.",
     "B was a miller. Two years before his death, A emigrated.",
     "After B died.",
+    "After B died at the house of C, and D emigrated.",
+    "Soon after B was born next door to C, and D emigrated.",
   )
   expect ties(text) == []
 }
