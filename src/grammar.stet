@@ -262,12 +262,20 @@ fn Reader.clauses(edit self) {
 
     awaits_main_clause =
       follows_leading_when or is_leading_after or (awaits_main_clause and not is_read)
+    read_end = @cursor.at
     is_at_main_clause = @waiting is not none and is_at_main_subject(@cursor)
     if not (is_read and (@cursor.peek() is "and" | "who" or is_at_main_clause)) {
       @skip_to_break(awaits_main_clause)
     }
 
-    follows_fragment = not is_read and not is_opening_phrase(@cursor.tokens[start..@cursor.at])
+    // A name is still to come after the unread end of "A left before B had a son,".
+    follows_fragment = if is_read {
+      kinship.is_kin_word(@cursor.behind(1))
+        and @cursor.tokens[read_end..@cursor.at].any(token => token.word == "had")
+    } else {
+      not is_opening_phrase(@cursor.tokens[start..@cursor.at])
+    }
+
     if start == 0 and not is_read { @opens_with_unread = may_open_with_event(@cursor) }
     if is_one_death and follows_leading_when { @scene.is_one_moment = true }
   }

@@ -732,3 +732,7 @@ test "a gap in a when or an after doesn't count from the clause that it dates" {
   expect life("C died in 1850. A was a miller when B died two years later.", 2)
     .ends_with("1851–1853")
 }
+
+test "a child in an unread event isn't a subject of the next verb" {
+  expect life("A left before B had a son, C, and D died in 1850.", 3) == "unknown, unknown"
+}
