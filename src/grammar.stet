@@ -260,12 +260,11 @@ fn Reader.clauses(edit self) {
       @close_scene()
     }
 
-    awaits_main_clause =
-      follows_leading_when or is_leading_after or (awaits_main_clause and not is_read)
+    awaits_main_clause = follows_leading_when or (awaits_main_clause and not is_read)
     read_end = @cursor.at
     is_at_main_clause = @waiting is not none and is_at_main_subject(@cursor)
     if not (is_read and (@cursor.peek() is "and" | "who" or is_at_main_clause)) {
-      @skip_to_break(awaits_main_clause)
+      @skip_to_break(awaits_main_clause or is_leading_after)
     }
 
     // A name is still to come after the unread end of "A left before B had a son,".

@@ -697,6 +697,7 @@ test "a second end in an opening after isn't the date of the main clause" {
 }
 
 test "what's read without a tie is still read beside one" {
+  expect born("Before the war, after 1820 but before 1830, A was born.", 1) == "1829 or earlier"
   expect born("B had a son, A, in 1847, two years after C's death at Leeds.", 1) == "1847"
   expect born("B was a miller. A emigrated, after he married C in 1845.", 3) == "1845 or earlier"
   expect born("A emigrated in the year of his death, 1850, aged 70.", 1) == "1779–1780"
