@@ -72,7 +72,13 @@ fn Reader.predicates(edit self, subjects: [Person], opening: Opening, is_same_ti
   loop {
     // In "married B, died 1850" and "married B in 1845, born 1820", that could be about B.
     is_infancy = @cursor.peek(1) is "born" | "b" | "baptised" | "baptized" | "christened"
-    follows_name = @follows_another(subjects, looks_past_years: is_infancy)
+
+    // So could the verb in "After A was baptised B, born in 1820 at York, married C".
+    may_be_main_verb = @subclause is some(:leading_after)
+      and dates.year_of(@cursor.behind(1)) is none
+      and @latest_tagged() is some(latest)
+      and not subjects.has(latest)
+    follows_name = may_be_main_verb or @follows_another(subjects, looks_past_years: is_infancy)
     joiners = [", and", "and", ","]
     awaits_main_verb = awaits_main_verb and (@cursor.peek() == "and" or @cursor.peek(1) == "and")
     if not @further_predicate(

@@ -737,3 +737,8 @@ test "a gap in a when or an after doesn't count from the clause that it dates" {
 test "a child in an unread event isn't a subject of the next verb" {
   expect life("A left before B had a son, C, and D died in 1850.", 3) == "unknown, unknown"
 }
+
+test "the main verb isn't given to the subject of an opening after" {
+  text = "After A was baptised B, born in 1827 at York, wed C in 1850."
+  expect Findings.of(tagged(text)).clues.all(clue => clue.fact is not :married(..))
+}
