@@ -565,6 +565,37 @@ fn Writer.compared(edit self) -> Text {
   "{who} was {@pick(["", "{@measure(days.abs())} "])}{side} than {tag(b)}"
 }
 
+// Says how two people are related, in words that give the sex of neither.
+fn Writer.relation(edit self, a: Size, b: Size) -> Text? {
+  (life, other) = (copy @lives[a], copy @lives[b])
+  if a == b { return none }
+  if parents_of(life).has(b) { return "{tag(a)} was born to {tag(b)}" }
+  if parents_of(other).has(a) { return "{tag(a)} had a child, {tag(b)}" }
+  if parents_of(life).first_where(it => parents_of(other).has(it)) is some(parent) {
+    both = "{tag(a)} and {tag(b)} were"
+    return @pick(["{both} siblings", "{both} children of {tag(parent)}"])
+  }
+
+  if @lives.find_where(it => parents_of(it).has(a) and parents_of(it).has(b)) is some(child) {
+    return "{tag(child)} was born to {tag(a)} and {tag(b)}"
+  }
+
+  if max(life.born, other.born) > min(life.died, other.died) { return none }
+  @couples.push((a, b))
+  "{tag(a)} married {tag(b)}"
+}
+
+// Writes of two relatives, goes on with one of them, and then has a pronoun for either.
+fn Writer.either_relative(edit self) -> Text? {
+  (named, other) = (@anyone(), @anyone())
+  relation = try @relation(named, other)
+  meant = if @rng.below(2) == 0 { named } else { other }
+  (first, last) = (@any_happening(named), @any_happening(meant))
+  he = @by_sex(meant, "she", "he")
+  "{relation}. It rained. {tag(named)} {first.words} {@date(first.day)}"
+    + "{@pick([". ", ", and ", "; "])}{he} {last.words} {@date(last.day)}"
+}
+
 fn tidied(text: Str) -> Text {
   "{text}.".replace(",,", ",").replace(",.", ".").replace(",;", ";")
 }
@@ -649,6 +680,15 @@ test "a true gap is never tied to the wrong event, or too tightly" (seed: u64) {
     writer.couples.clear()
     whole = tidied(writer.chain())
     story = if writer.rng.below(4) == 0 { writer.wrapped(whole) } else { whole }
+    expect writer.misreading(story).map(wrong => "{wrong}: {story}") is none
+  }
+}
+
+test "a pronoun for either of two relatives is never taken for the other" (seed: u64) {
+  var writer = Writer.new(seed)
+  for _ in 0..20 {
+    writer.couples.clear()
+    story = tidied(writer.either_relative() else continue)
     expect writer.misreading(story).map(wrong => "{wrong}: {story}") is none
   }
 }
