@@ -1,12 +1,7 @@
 # Notes
 
 ## Open questions about the spec
-- Does a sentence that names an event to count from tell of two? For now "A was born before B died"
-  and "after B's death" do, so a "two years later" after them is unread. "A died three years after B"
-  tells only of A's death.
-- Rule 8 and a gap: in "C died. A and B emigrated two years later", A's year narrows C's death, since
-  they're tied, and that narrows B's year. For now that's allowed, as it rules out no possible year.
-- In "A was born two years after B died, in 1850", whose year is it? For now it's unread.
+None.
 
 ## Rules that must always hold
 1. Two people are never merged because their names match. Only the number in a tag says who it is.
@@ -100,6 +95,9 @@
 - An event counts as told even with no year, as in "A emigrated". What can't have a date by itself,
   such as "A opened a shop", is an event that nothing can count from. "Was a miller" is none, but a
   "later" with no size doesn't count past it. "A later married B" has no gap.
+- "A was born before B died" and "after B's death" tell of two events, so a "two years later" after
+  them is unread. "A died three years after B" tells only of A's death.
+- In "C died. A and B emigrated two years later", A's year narrows C's death, and that narrows B's.
 - A gap is unclear after "By 1851 A had married", after an opening such as "After the war,", and in a
   "when" about an event of its own sentence ("A emigrated when B died two years later").
 - In "A, born in 1820, married two years later", the gap counts from the birth only if the sentence
@@ -107,7 +105,8 @@
 - "Two years later A had died" means by then. "A and B were born in the same year" isn't read.
 - A year straight after "after B died" is B's. After "two years after B" and a comma, it's the
   subject's. Otherwise a year or an age that follows a named event is unread, unless it's "the year
-  that", or a bare "after" follows a comma or opens the sentence, and so has a clause of its own.
+  that", or a bare "after" follows a comma or opens the sentence, and so has a clause of its own. So
+  the year in "A was born two years after B died, in 1850" is unread.
 - A gap between commas that could go with either of two verbs is unread. "The year after B died"
   always names an event, so write "The year after, B died" for the other meaning.
 - "After B married C" makes a couple, but "A died before he married B" doesn't.
