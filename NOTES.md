@@ -1,7 +1,11 @@
 # Notes
 
 ## Open questions about the spec
-None.
+- Can a pronoun "also mean" a relative whom its own sentence shows it isn't? For now it can't, so
+  after "A married B" these are still read: "A died two years after him" and "After A died, his widow
+  B married C".
+- Is someone with no tag a relative? For now they aren't, so after "A married Mary" the "he" of "A was
+  a miller. He died" is still A.
 
 ## Rules that must always hold
 1. Two people are never merged because their names match. Only the number in a tag says who it is.
@@ -18,6 +22,8 @@ None.
    except by narrowing the event that the gap counts from.
 9. A date told from another event is tied to that event alone, or else is unread. A problem that
    rests on it is also shown with the sentence that it counts from.
+10. An untagged pronoun is never the first word to give someone's sex if it could as well mean their
+    relative in that paragraph, except a "his" or "her" in their own clause.
 
 ## Other rules
 **Years**
@@ -146,6 +152,9 @@ None.
 - A pronoun is read only if one person, or one couple, fits it in its own sentence or else the one
   before. It never reaches past a blank line. It then says what sex that person is. A problem that
   rests on it is also shown with the latest sentence that tags them.
+- For rule 10, a half-brother is a brother, and so is another child or sibling of the same person.
+  One's own clause takes in "A and his brother B left" and "With his son B, A left", but not
+  "A left after (or when) his son B died", where B is the subject.
 - After a "his", "her" or "their" that isn't understood, a "son" is still male, a wedding of his own
   still counts, and "Their children A and B married" still makes no couple. A later "he" is unread.
   So is such a relative at the end of a list that follows the verb ("born to B and his wife C").

@@ -93,6 +93,24 @@ isn't known, or is inside a description. So after "A was born in 1820, and the m
 born in 1820 in a house that burned down", the gap counts from A's birth. It also counts from there
 if you meant an event further back. Name the event to be sure.
 
+### Pronouns
+"He", "she", "him", "his" or "her" goes to the one person who fits it in its own sentence, or else in
+the one before. A name never says what sex someone is. So a pronoun is left unread, and the panel asks
+who it is, when both of these are so:
+
+- No earlier word of the story has given the sex of the person that it would go to.
+- Its paragraph has already given that person a spouse, parent, child, brother or sister, or another
+  parent of their child, who isn't known to be of the other sex.
+
+After "A married B", that leaves "he" unread in "B died, and he married C", and also in "A was a
+miller. He died in 1890". A "his" or "her" is still read in the clause whose subject is that person,
+as in "A died at the house of his son C". To be sure, tag the pronoun, as in `[he #1]`, or give each
+person's sex early, with a word such as "son" or "wife".
+
+The limit is that a relative from an earlier paragraph isn't thought of, and nor is anyone else when
+the person's sex is known and fits. Nor is a relative who has no tag, or whose relation isn't
+understood.
+
 ### Relatives and groups
 A kinship phrase is left unread if an ordinal comes before "great", since a "second great-grandson"
 may be the second to be born or a great-great-grandson. Write out each "great" to have it checked.

@@ -12,10 +12,12 @@ part noun_phrases
 part other_years
 part predicates
 part qualifiers
+part referents
 part relations
 part strangers
 part ties
 
+import ./close_kin { CloseKin }
 import ./dates { Age, Date }
 import ./facts { Event, Fact }
 import ./gaps { Direction, Gap }
@@ -73,6 +75,8 @@ pub type Reader {
   weddings: Map<(Person, Person), Event> = Map(),
   context: Context = Context {},
   told_before: List<Told> = [],
+  // What the earlier sentences of this paragraph have said.
+  paragraph_kin: CloseKin = CloseKin.new(),
   // The rest is for the sentence that's being read.
   cursor: Cursor,
   found: List<Fact> = [],
@@ -80,6 +84,8 @@ pub type Reader {
   // for a couple.
   withheld: List<Withheld> = [],
   remarks: List<Remark> = [],
+  // The places of the pronouns that could as well mean a relative.
+  doubtful_pronouns: List<Size> = [],
   // Ages such as ", aged 25," that are waiting for their clause's event.
   ages: List<(Person, Age)> = [],
   assumed_couples: List<AssumedCouple> = [],
@@ -163,9 +169,13 @@ pub fn Reader.read(edit self, passage: Passage) -> Reading {
   (@job_at, @inner_clause_end, @opens_with_unread) = (none, none, false)
   @may_have_gap = gaps.may_have_gap(passage.tokens)
   @withheld.clear()
+  @doubtful_pronouns.clear()
   @context.next_sentence(passage.follows_blank_line)
   @told_before = replace(edit @told, [])
-  if passage.follows_blank_line { @told_before.clear() }
+  if passage.follows_blank_line {
+    @told_before.clear()
+    @paragraph_kin = CloseKin.new()
+  }
 
   if find_hedge(passage.tokens) is some(hedge) {
     @remarks.push(:hedged(hedge))
@@ -177,6 +187,7 @@ pub fn Reader.read(edit self, passage: Passage) -> Reading {
     if not @heed_doubt(passage) { @state_ties() }
   }
 
+  @paragraph_kin.add(@found)
   for fact in @found {
     if fact is :sex(person, sex) and not @sexes.has(person) { @sexes[person] = sex }
   }
@@ -534,8 +545,9 @@ fn end_of_date(start: Cursor) -> Size? {
 
 fn Reader.skip_word(edit self) {
   word = @cursor.peek()
-  is_unclear =
-    word is "he" | "she" | "they" or (word is "his" | "her" | "their" and @names_relative())
+  is_unclear = word is "he" | "she" | "they"
+    or (word is "his" | "her" | "their" and @names_relative())
+    or @is_at_doubtful_pronoun()
   if is_unclear { @remarks.push(:unclear_pronoun(word)) }
   if dates.year_of(word) is not none or kinship.is_kin_word(word) { @remarks.push(:unused(word)) }
   if is_unclear or kinship.is_kin_word(word) or @is_at_untagged_name() {

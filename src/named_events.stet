@@ -229,7 +229,7 @@ fn Reader.person_meant(edit self, who: Who, named: NamedEvent, others: [Person])
 
   word = @cursor.tokens[at].word
   sex = people.pronoun_sex(word) else panic("it was read as a pronoun")
-  person = @context.one(sex, others, it => @sex_of(it))
+  person = @referent(at, others)
   if person is some(meant) and not @has_rival(meant, sex, named.kind, others) {
     @state(:sex(meant, sex))
     @remarks.push_unique(:pronoun(word, meant))

@@ -153,7 +153,7 @@ fn Reader.pronoun(edit self, others: [Person]) -> List<Person>? {
   word = @cursor.peek()
   var meant = List<Person>()
   if people.pronoun_sex(word) is some(sex) {
-    meant = [try @context.one(sex, others, person => @sex_of(person))]
+    meant = [try @referent(@cursor.at, others)]
     @state(:sex(meant[0], sex))
   } else {
     (a, b) = try @context.two(others)

@@ -105,17 +105,20 @@ const pronoun_uses = [
   "A left. HIS cousin C was born in 1855.",
   "A left. HIS father was C.",
   "A left. C was HIS son.",
-  "A left. C was born at the house of HIS uncle F.",
+  "A left, and there was a fire at the house of HIS uncle F.",
   "A left, and HIS son C took the mill.",
   "A left, and in 1850 HIS son C, a weaver, took the mill.",
+  "A left and HIS sons C, F and G stayed.",
+  "A died in 1850, and HIS son C in 1860.",
+  "When A died, a letter went to HIS son C.",
   "A left; the mill passed to HIS son C.",
   "A left and the mill went to HIS son C.",
   "A grew ill, and HIS son C grew up at York.",
   "A left when HIS son C was 5.",
   "A left before HIS son C was born.",
   "When A left HIS son C was 5.",
-  "A's mill passed to HIS son C.",
-  "The mill passed to A and then to HIS son C.",
+  "A left, and A's mill passed to HIS son C.",
+  "In 1850 the mill passed to A and then to HIS son C.",
 ]
 
 // Each has a "his" or "her" in a clause whose subject is A.
@@ -131,6 +134,7 @@ const own_clauses = [
   "A married HIS cousin C, emigrated, and died in 1890.",
   "A married C, HIS cousin, in 1860.",
   "A had HIS son C baptised in 1850.",
+  "A lived at Otley, a town loved by HIS uncle C.",
   "A grew up with HIS brother C.",
   "A and HIS brother C emigrated in 1850.",
   "A and C, HIS sister, emigrated in 1850.",
@@ -189,6 +193,16 @@ test "nobody else is thought of" {
     "D was born to B.\n\nA had a daughter, D.",
   )
   expect is_taken_for_a(opening, "A left. He died in 1890.")
+}
+
+test "a relative is no rival where the sentence shows that they can't be meant" {
+  expect readings("{wedding} A died two years after him.") == ["him B"]
+  expect readings("A married B, who was ten years younger than him.") == ["him A"]
+  expect readings("{wedding} After A died, his widow{each(" B", ", B,")} married C.") == ["his A"]
+}
+
+test "the panel doesn't ask about a pronoun that would say nothing" {
+  expect readings("{wedding} A left, and the mill passed to his friend.") == []
 }
 
 test "a his or her in its own clause is read as if there were no relative" {

@@ -99,10 +99,19 @@ pub fn expect_truth(found: Findings, lives: [Life]) {
 test "a true story has no contradiction, and its ranges include the true years" (seed: u64) {
   var rng = random.new(seed)
   lives = invent_lives(edit rng)
-  found = Findings.of(true_sentences(edit rng, lives).join(" "))
-  unread = found.story.sentences.filter(sentence => sentence.facts.is_empty())
-  expect unread.map(sentence => Text(found.story.text[sentence.start..sentence.end])) == []
-  expect_truth(found, lives)
+  sentences = true_sentences(edit rng, lives)
+  for separator in [" ", "\n\n"] {
+    found = Findings.of(sentences.join(separator))
+
+    // In one paragraph, the "he" of "A was 20 when he married B" may be a relative of A.
+    unread = found.story.sentences.filter(sentence => {
+      is_asked = sentence.remarks.any(remark => remark is :unclear_pronoun("he" | "she"))
+      sentence.facts.is_empty() and not (is_asked and separator == " ")
+    })
+
+    expect unread.map(sentence => Text(found.story.text[sentence.start..sentence.end])) == []
+    expect_truth(found, lives)
+  }
 }
 
 pub fn pick(edit rng: random.Rng, choices: [Str]) -> Text { choices[rng.below(choices.size)] }
