@@ -210,3 +210,29 @@ test "a his or her in its own clause is read as if there were no relative" {
   expect is_taken_for_a(wedding, clause)
   expect tree("{wedding} It rained. {clause}") == tree("{wedding}\n\n{clause}")
 }
+
+test "whoever marries after a death isn't the one who died" {
+  story = "{wedding} B died in 1850, and two years later he married C."
+  expect tree(story) == ["A married B", "A married C", "A was male"]
+  expect life(story, 1).1 == "1851 or later" and life(story, 3).0 == "1853 or earlier"
+
+  named = "{wedding} After B died in 1850, he married C."
+  expect tree(named) == tree(story) and life(named, 1).1 == "1850 or later"
+  expect tree("{wedding} Two years after B's death he married C.") == tree(story)
+
+  // A isn't in this sentence or the one before it.
+  expect tree("{wedding} B died in 1850. Two years later he married C.") == ["A married B"]
+}
+
+test "nor is it if their sex fits, though the burial and the widow are theirs" {
+  story = "A was born in 1820. He was a miller. Two years after A died, he married B."
+  expect tree(story) == ["A was male"] and readings(story) == ["he A", "he?"]
+  expect life("After A died in 1850, he was buried at Otley, aged 70.", 1).0 == "1779–1780"
+  expect readings("After A died, his widow B married C.") == ["his A"]
+}
+
+test "a wedding whose year is after the death is still a contradiction" {
+  story = "A was born in 1820. He married B in 1845. A died in 1850. He married C in 1852."
+  expect Findings.of(tagged(story)).problems.map(it => "{it.severity.mark} {it.sentences}")
+    == ["! [2, 3]"]
+}
