@@ -596,6 +596,28 @@ fn Writer.either_relative(edit self) -> Text? {
     + "{@pick([". ", ", and ", "; "])}{he} {last.words} {@date(last.day)}"
 }
 
+// Writes of a death, and then has a pronoun for what someone else did after it. They may be of one
+// sex, and that may be known.
+fn Writer.survivor(edit self) -> Text? {
+  (dead, meant) = (@anyone(), @anyone())
+  (died, deed) = (@lives[dead].died, @any_happening(meant))
+  is_in_life = deed.day <= @lives[meant].died
+  if year(deed.day) <= year(died) or not is_in_life { return none }
+
+  (who, did) = (tag(dead), "{@by_sex(meant, "she", "he")} {deed.words}")
+  named = @gap(deed.day, died, @pick(["{who} died", "{who}'s death", "the death of {who}"]))
+  (told, later) = ("{who} died {date_words(edit @rng, died)}", @gap(deed.day, died, none))
+  @pick(["", "[{@by_sex(dead, "She", "He")} #{dead}] was a weaver. "])
+    + @pick(["{tag(meant)} met {who}. ", "{tag(meant)} left. "])
+    + @pick([
+      "{named}, {did}",
+      "{did} {named}",
+      "{told}, and {later}, {did}",
+      "{told}. {later}, {did}",
+      "{told}. {did} {later}",
+    ])
+}
+
 fn tidied(text: Str) -> Text {
   "{text}.".replace(",,", ",").replace(",.", ".").replace(",;", ";")
 }
@@ -689,6 +711,15 @@ test "a pronoun for either of two relatives is never taken for the other" (seed:
   for _ in 0..20 {
     writer.couples.clear()
     story = tidied(writer.either_relative() else continue)
+    expect writer.misreading(story).map(wrong => "{wrong}: {story}") is none
+  }
+}
+
+test "what someone did after a death is never given to the one who died" (seed: u64) {
+  var writer = Writer.new(seed)
+  for _ in 0..30 {
+    writer.couples.clear()
+    story = tidied(writer.survivor() else continue)
     expect writer.misreading(story).map(wrong => "{wrong}: {story}") is none
   }
 }
