@@ -6,6 +6,8 @@
   B married C".
 - Is someone with no tag a relative? For now they aren't, so after "A married Mary" the "he" of "A was
   a miller. He died" is still A.
+- Is having a child a deed under rule 11, though a father's may be born after he dies? For now it
+  is, so "he" is unread in "A died. The following year he had a son, B".
 
 ## Rules that must always hold
 1. Two people are never merged because their names match. Only the number in a tag says who it is.
@@ -24,6 +26,7 @@
    rests on it is also shown with the sentence that it counts from.
 10. An untagged pronoun is never the first word to give someone's sex if it could as well mean their
     relative in that paragraph, except a "his" or "her" in their own clause.
+11. The "he" or "she" who does something that's dated after a death is never the person who died.
 
 ## Other rules
 **Years**
@@ -155,6 +158,8 @@
 - For rule 10, a half-brother is a brother, and so is another child or sibling of the same person.
   One's own clause takes in "A and his brother B left" and "With his son B, A left", but not
   "A left after (or when) his son B died", where B is the subject.
+- For rule 11, "later that year" is after a death, and "the same year" isn't. A word of doubt makes no
+  difference. "After his death" rules out only someone whose death has just been told.
 - After a "his", "her" or "their" that isn't understood, a "son" is still male, a wedding of his own
   still counts, and "Their children A and B married" still makes no couple. A later "he" is unread.
   So is such a relative at the end of a list that follows the verb ("born to B and his wife C").

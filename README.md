@@ -111,6 +111,15 @@ The limit is that a relative from an earlier paragraph isn't thought of, and nor
 the person's sex is known and fits. Nor is a relative who has no tag, or whose relation isn't
 understood.
 
+The "he" or "she" who does something that's dated after a death is never the person who died, whatever
+their sex. So "A married B. After B died, he married C" marries A to both, and so does "B died, and two
+years later he married C". If nobody else fits, or several do, the pronoun is unread. A burial is
+still the dead person's, and so are "was honoured", "left a fortune" and "his widow".
+
+The limit is that it takes a gap that counts from the death. "B died in 1850. He married C in 1852" has
+none, and after "B died and was buried" it isn't clear what "two years later" counts from. Most verbs
+with "was", such as "was appointed", are also taken for what may be said of the dead.
+
 ### Relatives and groups
 A kinship phrase is left unread if an ordinal comes before "great", since a "second great-grandson"
 may be the second to be born or a great-great-grandson. Write out each "great" to have it checked.

@@ -16,6 +16,7 @@ part referents
 part relations
 part strangers
 part ties
+part trials
 
 import ./close_kin { CloseKin }
 import ./dates { Age, Date }
@@ -77,6 +78,8 @@ pub type Reader {
   told_before: List<Told> = [],
   // What the earlier sentences of this paragraph have said.
   paragraph_kin: CloseKin = CloseKin.new(),
+  // Whether it reads each pronoun as someone new.
+  is_trial: Bool = false,
   // The rest is for the sentence that's being read.
   cursor: Cursor,
   found: List<Fact> = [],
@@ -86,6 +89,10 @@ pub type Reader {
   remarks: List<Remark> = [],
   // The places of the pronouns that could as well mean a relative.
   doubtful_pronouns: List<Size> = [],
+  // The place of each "he" or "she" who does something after a death, and whose death that is.
+  survivors: List<(Size, Who)> = [],
+  // Who each pronoun was taken for, by its place.
+  referents: Map<Size, Person> = Map(),
   // Ages such as ", aged 25," that are waiting for their clause's event.
   ages: List<(Person, Age)> = [],
   assumed_couples: List<AssumedCouple> = [],
@@ -115,6 +122,8 @@ pub type Reader {
   inner_clause_end: Size? = none,
   // An opening such as "In 1850, after B died", which is for the clause that comes next.
   waiting: Opening? = none,
+  // In a trial, the gap of an opening whose main clause is still to come.
+  opening_gap: Tie? = none,
 }
 
 // An "after" stands for a "before" too.
@@ -146,6 +155,8 @@ type Scene {
   // Those whose burial it is, and those who might not have lived to see it.
   buried: List<Person> = [],
   may_be_dead: List<Person> = [],
+  // Whether its verb could be said of the dead, as "was honoured" could.
+  may_be_posthumous: Bool = false,
 }
 
 const hedges = word_set(
@@ -170,6 +181,7 @@ pub fn Reader.read(edit self, passage: Passage) -> Reading {
   @may_have_gap = gaps.may_have_gap(passage.tokens)
   @withheld.clear()
   @doubtful_pronouns.clear()
+  @referents.clear()
   @context.next_sentence(passage.follows_blank_line)
   @told_before = replace(edit @told, [])
   if passage.follows_blank_line {
@@ -182,6 +194,7 @@ pub fn Reader.read(edit self, passage: Passage) -> Reading {
     @context.current.has_stranger = true
     @tell_unread(0)
   } else {
+    @survivors = @find_survivors()
     @clauses()
     @withdraw_false_couples()
     if not @heed_doubt(passage) { @state_ties() }
@@ -252,6 +265,7 @@ fn Reader.clauses(edit self) {
     // In "A left, after B died, C came", the "after" may go with either.
     start = @cursor.at
     if link is :fresh_start | :trailing_when { part_start = start }
+    if link is :fresh_start and @cursor.peek() != "before" { @opening_gap = none }
     is_first =
       @may_have_gap and not @cursor.tokens[part_start..start].any(token => is_verb(token.word))
     begun = @take_waiting(is_next: link is :pause and joiners.all(token => token.word == ","))
@@ -262,6 +276,7 @@ fn Reader.clauses(edit self) {
     @scene.is_leading_when = follows_leading_when
     is_leading_after =
       @subclause is some(:leading_after) or (is_first and not is_read and is_at_named_gap(@cursor))
+    if is_read and @subclause is none and not follows_leading_when { @opening_gap = none }
     if not is_read {
       // This is "when buried".
       if link is :trailing_when and @word_of_the_dead(@cursor.at) is not none {

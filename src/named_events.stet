@@ -227,8 +227,9 @@ fn Reader.person_meant(edit self, who: Who, named: NamedEvent, others: [Person])
     :pronoun(place) => place
   }
 
-  word = @cursor.tokens[at].word
-  sex = people.pronoun_sex(word) else panic("it was read as a pronoun")
+  if @is_trial { return @stand_in_at(at) }
+
+  (word, sex) = (@cursor.tokens[at].word, @sex_at(at))
   person = @referent(at, others)
   if person is some(meant) and not @has_rival(meant, sex, named.kind, others) {
     @state(:sex(meant, sex))

@@ -135,6 +135,7 @@ fn Reader.predicate(edit self, subjects: [Person], opening: Opening, is_same_tim
 
   scene.ages.append(replace(edit @ages, []))
   @notice_the_dead(subjects, start.at, edit scene)
+  if @is_trial { @note_survivors(subjects, edit scene) }
   ends_with_other_event = @is_after_named_event(scene)
   @identify_origins(subjects, edit scene)
   @add_scene(scene, is_same_time)
@@ -212,6 +213,7 @@ fn Reader.is_at_other_verb(self) -> Bool {
 fn Reader.other_verb(edit self, subjects: [Person], edit scene: Scene, is_passive: Bool) {
   (start, verb) = (@cursor.at, @cursor.peek())
   scene.is_deed = not verbs_of_state.has(verb)
+  scene.may_be_posthumous = may_be_posthumous(@cursor, is_passive)
   if verbs_of_the_living.has(verb) { scene.present = subjects }
   is_baptism = verb is "baptised" | "baptized" | "christened"
   is_lasting = lasting_verbs.has(verb)

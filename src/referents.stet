@@ -1,19 +1,42 @@
 // Whom a "he" or "her" stands for. The nearest person who fits it may not be the one that's meant,
-// if nothing has given their sex yet.
+// if nothing has given their sex yet, or if they've just died.
 part of grammar
 
 // Returns who the pronoun at this place is, if that's clear. It can't be any of `others`.
 fn Reader.referent(edit self, at: Size, others: [Person]) -> Person? {
-  sex = people.pronoun_sex(@cursor.tokens[at].word) else panic("it was read as a pronoun")
-  person = try @context.one(sex, others, it => @sex_of(it))
+  if @is_trial { return @stand_in_at(at) }
+
+  (sex, ruled_out) = (@sex_at(at), others + @dead_before(at))
+  person = try @context.one(sex, ruled_out, it => @sex_of(it))
   if @sex_of(person) is none
-      and @has_relative_who_fits(person, sex, others + @relative_named(at))
+      and @has_relative_who_fits(person, sex, ruled_out + @relative_named(at))
       and not @is_in_own_clause(at, person) {
     @doubtful_pronouns.push_unique(at)
     return none
   }
 
+  @referents[at] = person
   person
+}
+
+fn Reader.sex_at(self, pronoun: Size) -> Sex {
+  people.pronoun_sex(@cursor.tokens[pronoun].word) else panic("it was read as a pronoun")
+}
+
+// Returns those who died before what the "he" or "she" at this place does.
+fn Reader.dead_before(self, pronoun: Size) -> List<Person> {
+  @survivors.filter(((at, _)) => at == pronoun).flat_map(((_, dead)) => match dead {
+    :tagged(person) => [person]
+    :pronoun(at) if @referents.get(at) is some(person) => [person]
+    // The "his" of "After his death he left" is read after the "he".
+    :pronoun(at) => @just_died().filter(it => (@sex_of(it) else @sex_at(at)) == @sex_at(at))
+  })
+}
+
+// Returns those whose deaths are told in this sentence so far, or in the one before it.
+fn Reader.just_died(self) -> List<Person> {
+  events = (@told_before + @told).filter_map(it => it.event) + @scene.events
+  events.filter_map(event => if event is :death(person) { person } else { none })
 }
 
 fn Reader.has_relative_who_fits(self, person: Person, sex: Sex, others: [Person]) -> Bool {

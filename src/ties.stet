@@ -54,6 +54,7 @@ fn Reader.opening_tie(edit self, edit opening: Opening, has_no_subject: Bool) {
   if not @may_read_gap() or opening.awaits_clause { return }
   start = @mark()
   tie = @tie_before_verb() else return @rewind(start)
+  if @is_trial and not has_no_subject { @opening_gap = tie }
   if has_no_subject and not @is_plain_opening(tie, start) { return @rewind(start) }
 
   if tie.is_own_clause() and not has_no_subject {

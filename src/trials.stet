@@ -1,0 +1,125 @@
+// Who "he" is may depend on words that come after it, as in "He married B two years later". So a
+// sentence may also be read as a trial, in which each pronoun is someone new. What's found about
+// those stand-ins is no evidence, but it shows whom a pronoun can't mean.
+part of grammar
+
+// Returns the facts that this sentence would have, whoever its pronouns are.
+fn Reader.trial(self) -> List<Fact> {
+  var reader = Reader {
+    mentions: @mentions,
+    cursor: Cursor { tokens: @cursor.tokens },
+    may_have_gap: @may_have_gap,
+    told_before: @told_before,
+    is_trial: true,
+  }
+
+  reader.clauses()
+  reader.withdraw_false_couples()
+  reader.state_ties()
+  reader.found
+}
+
+// Who the pronoun at this place is in a trial. No other word of the story has the same stand-in.
+fn Reader.stand_in_at(self, at: Size) -> Person { @stand_in() + 1 + @cursor.tokens[at].start }
+
+fn Reader.who_is(self, person: Person) -> Who {
+  at = @cursor.tokens.find_where(token => @stand_in() + 1 + token.start == person)
+  if at is some(place) { :pronoun(place) } else { :tagged(person) }
+}
+
+// Returns the place of each "he" or "she" who does something after a death, and whose death it is.
+fn Reader.find_survivors(self) -> List<(Size, Who)> {
+  if not @may_have_survivor() { return [] }
+
+  found = @trial()
+  var survivors = List<(Size, Who)>()
+  for tie in found {
+    :tied(event, apart, :death(dead)) = tie else continue
+    if gaps.direction_of(apart) != :after { continue }
+
+    // Both pronouns may be the dead in "He was 70 when he was buried a week later".
+    is_burial = found.any(fact => {
+      fact is :buried(person, burial) and burial == event and person > @stand_in()
+    })
+
+    if is_burial { continue }
+    for fact in found {
+      (:alive(person, then) | :aged(person, then, _)) = fact else continue
+      if then == event and @who_is(person) is :pronoun(at) { survivors.push((at, @who_is(dead))) }
+    }
+  }
+
+  survivors
+}
+
+// Most sentences need no trial, and this is quick to tell so.
+fn Reader.may_have_survivor(self) -> Bool {
+  @may_have_gap
+    and @cursor.tokens.any(token => token.word is "he" | "she")
+    and (@told_before.any(it => it.event is some(:death(_)))
+      or @cursor.tokens.any(token => token.word is "died" | "d" | "death" | "killed" | "away"))
+}
+
+// In a trial, has the subjects be alive at any deed that a gap dates, even one such as "opened a
+// shop" that can't have a year, or whose gap is too far from it to be read.
+fn Reader.note_survivors(edit self, subjects: [Person], edit scene: Scene) {
+  if not scene.buried.is_empty() {
+    @opening_gap = none
+    return
+  }
+
+  // The event that an opening names isn't dated from itself, and nor is its "when".
+  is_main = @subclause is none and not @is_in_leading_when
+  if is_main and @opening_gap is some(tie) { scene.ties.push(tie) }
+  if @may_have_gap and scene.ties.is_empty() and @gap_further_on() is some(tie) {
+    scene.ties.push(tie)
+  }
+
+  if scene.ties.is_empty() or scene.may_be_posthumous { return }
+
+  scene.present += subjects
+
+  // The gap in "was a miller long afterwards" doesn't count from being one.
+  if @job_at is some(at) and at >= scene.at { @job_at = none }
+
+  // "Later that year" comes after a death, as "the same year" needn't.
+  for edit tie in scene.ties {
+    if @cursor.tokens[tie.at].word == "later" { tie.apart = gaps.any_size }
+  }
+}
+
+// Finds the gap in "married B at the house of her father C two years later".
+fn Reader.gap_further_on(edit self) -> Tie? {
+  var ahead = copy @cursor
+  while not (gaps.is_at_whole_gap(ahead) or is_at_named_gap(ahead)) {
+    word = ahead.peek()
+    if is_verb(word) or (word != "," and clause_links.has(word)) { return none }
+    ahead.at += 1
+  }
+
+  start = @mark()
+  @cursor.at = ahead.at
+  tie = @tie_before_verb()
+  is_own = not may_open_next_clause(@cursor)
+  @rewind(start)
+  if is_own { tie } else { none }
+}
+
+// This is true at the verb in "was honoured", "left a fortune" and "left the mill to B", but not in
+// "was baptised", "left Otley" or "left the mill".
+fn may_be_posthumous(verb: Cursor, is_passive: Bool) -> Bool {
+  if is_passive { return not verbs_of_the_living.has(verb.peek()) }
+  if verb.peek() != "left" { return false }
+
+  var cursor = verb.after(1)
+  if cursor.peek() is "" | "a" | "an" | "no" or is_count(cursor.peek()) { return true }
+  while not clause_links.has(cursor.peek()) {
+    if words_of_bequest.has(cursor.peek()) or kinship.is_kin_word(cursor.peek()) { return true }
+    cursor.at += 1
+  }
+
+  false
+}
+
+const words_of_bequest =
+  word_set("to behind £ $ nothing everything little money debts fortune estate property will")
