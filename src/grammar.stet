@@ -89,8 +89,8 @@ pub type Reader {
   remarks: List<Remark> = [],
   // The places of the pronouns that could as well mean a relative.
   doubtful_pronouns: List<Size> = [],
-  // The place of each "he" or "she" who does something after a death, and whose death that is.
-  survivors: List<(Size, Who)> = [],
+  // The place of each "he" or "she" who does something after a death, and someone it can't be.
+  ruled_out: List<(Size, Who)> = [],
   // Who each pronoun was taken for, by its place.
   referents: Map<Size, Person> = Map(),
   // Ages such as ", aged 25," that are waiting for their clause's event.
@@ -194,7 +194,7 @@ pub fn Reader.read(edit self, passage: Passage) -> Reading {
     @context.current.has_stranger = true
     @tell_unread(0)
   } else {
-    @survivors = @find_survivors()
+    @ruled_out = @find_ruled_out()
     @clauses()
     @withdraw_false_couples()
     if not @heed_doubt(passage) { @state_ties() }

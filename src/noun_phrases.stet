@@ -38,7 +38,7 @@ fn Reader.people(
   are_names: Bool = false,
 ) -> List<Person>? {
   start = @cursor.at
-  var listed = try @member(role, are_names)
+  var listed = try @member(role, are_names, [])
   var count = listed.size, end = @mark()
   loop {
     // "The father of A, and C" is no list, though "A, aged 3, and C" is.
@@ -54,7 +54,7 @@ fn Reader.people(
       break
     }
 
-    listed += @member(role, are_names) else break
+    listed += @member(role, are_names, listed) else break
 
     // In "the son of A, and B died", B begins another clause.
     if role is not :subject and (is_at_predicate(@cursor) or is_at_own_relation(@cursor, start)) {
@@ -75,8 +75,8 @@ fn Reader.people(
   listed
 }
 
-fn Reader.member(edit self, role: Role, is_name: Bool) -> List<Person>? {
-  if is_name { [try @name(role)] } else { @person(role) }
+fn Reader.member(edit self, role: Role, is_name: Bool, listed: [Person]) -> List<Person>? {
+  if is_name { [try @name(role)] } else { @person(role, listed) }
 }
 
 // Any plain word after a name may be a verb, or lead to one, as in "grew up" and "soon left".
@@ -121,13 +121,14 @@ fn is_at_own_relation(start: Cursor, list_start: Size) -> Bool {
   cursor.peek() is "of" | "to" and is_repeated and cursor.mention(1) is not none
 }
 
-// Reads "A", "she" or "her cousin B". It returns several people for "A's sons B and C".
-fn Reader.person(edit self, role: Role) -> List<Person>? {
+// Reads "A", "she" or "her cousin B". It returns several people for "A's sons B and C". The
+// "she" of "A and she" isn't one of those who are `listed` already.
+fn Reader.person(edit self, role: Role, listed: [Person]) -> List<Person>? {
   start = @mark()
   if @relatives(role) is some(found) { return found }
   @rewind(start)
   if @name(role) is some(person) { return [person] }
-  if role is :subject and @cursor.peek() is "he" | "she" | "they" { @pronoun([]) } else { none }
+  if role is :subject and @cursor.peek() is "he" | "she" | "they" { @pronoun(listed) } else { none }
 }
 
 // Reads a tag and its asides, unless it only says whose something is.

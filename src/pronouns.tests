@@ -368,3 +368,10 @@ test "only a deed that's dated after the death rules anyone out" {
   )
   expect readings(story)[0].ends_with(" B")
 }
+
+test "the one who is left isn't taken to marry themselves" {
+  story = "{wedding} B had a cousin, C. After B died, {each("he married C", "C and he married")}."
+  expect tree(story) == ["A married B", "C was the cousin of B"] and readings(story) == ["he?"]
+  expect tree("{wedding} After B died, C and he married.").has("C married A")
+  expect readings("C left. After B died, he had a son, C.") == ["he?"]
+}

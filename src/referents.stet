@@ -6,7 +6,7 @@ part of grammar
 fn Reader.referent(edit self, at: Size, others: [Person]) -> Person? {
   if @is_trial { return @stand_in_at(at) }
 
-  (sex, ruled_out) = (@sex_at(at), others + @dead_before(at))
+  (sex, ruled_out) = (@sex_at(at), others + @ruled_out_at(at))
   person = try @context.one(sex, ruled_out, it => @sex_of(it))
   if @sex_of(person) is none
       and @has_relative_who_fits(person, sex, ruled_out + @relative_named(at))
@@ -23,9 +23,9 @@ fn Reader.sex_at(self, pronoun: Size) -> Sex {
   people.pronoun_sex(@cursor.tokens[pronoun].word) else panic("it was read as a pronoun")
 }
 
-// Returns those who died before what the "he" or "she" at this place does.
-fn Reader.dead_before(self, pronoun: Size) -> List<Person> {
-  @survivors.filter(((at, _)) => at == pronoun).flat_map(((_, dead)) => match dead {
+// Returns those whom a trial has shown that the pronoun at this place can't be.
+fn Reader.ruled_out_at(self, pronoun: Size) -> List<Person> {
+  @ruled_out.filter(((at, _)) => at == pronoun).flat_map(((_, who)) => match who {
     :tagged(person) => [person]
     :pronoun(at) if @referents.get(at) is some(person) => [person]
     // The "his" of "After his death he left" is read after the "he".

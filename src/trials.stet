@@ -27,25 +27,43 @@ fn Reader.who_is(self, person: Person) -> Who {
   if at is some(place) { :pronoun(place) } else { :tagged(person) }
 }
 
-// Returns the place of each "he" or "she" who does something after a death, and whose death it is.
-fn Reader.find_survivors(self) -> List<(Size, Who)> {
+// Returns the place of each "he" or "she" who does something after a death, with each person that
+// it can't be.
+fn Reader.find_ruled_out(self) -> List<(Size, Who)> {
   if not @may_have_survivor() { return [] }
 
   found = @trial()
-  var survivors = List<(Size, Who)>()
+  var ruled_out = List<(Size, Who)>()
+  for (survivor, dead) in @survivors_in(found) {
+    :pronoun(at) = @who_is(survivor) else continue
+    ruled_out.push((at, @who_is(dead)))
+
+    // Once B is ruled out in "B met C. After B died, he married C", C mustn't be next in line.
+    for fact in found {
+      (:married(a, b, _) | :related(a, _, b)) = fact else continue
+      other = if a == survivor { b } else if b == survivor { a } else { continue }
+      if other < @stand_in() { ruled_out.push((at, :tagged(other))) }
+    }
+  }
+
+  ruled_out
+}
+
+// Returns each person whom a trial finds alive after a death, and whose death that is.
+fn Reader.survivors_in(self, found: [Fact]) -> List<(Person, Person)> {
+  var survivors = List<(Person, Person)>()
   for tie in found {
     :tied(event, apart, :death(dead)) = tie else continue
-    if gaps.direction_of(apart) != :after { continue }
 
     // Both pronouns may be the dead in "He was 70 when he was buried a week later".
     is_burial = found.any(fact => {
       fact is :buried(person, burial) and burial == event and person > @stand_in()
     })
 
-    if is_burial { continue }
+    if is_burial or gaps.direction_of(apart) != :after { continue }
     for fact in found {
       (:alive(person, then) | :aged(person, then, _)) = fact else continue
-      if then == event and @who_is(person) is :pronoun(at) { survivors.push((at, @who_is(dead))) }
+      if then == event { survivors.push((person, dead)) }
     }
   }
 
