@@ -108,8 +108,8 @@ as in "A died at the house of his son C". To be sure, tag the pronoun, as in `[h
 person's sex early, with a word such as "son" or "wife".
 
 The limit is that a relative from an earlier paragraph isn't thought of, and nor is anyone else when
-the person's sex is known and fits. Nor is a relative who has no tag, or whose relation isn't
-understood.
+the person's sex is known and fits. Nor is a relative whose relation isn't understood, or who has no
+tag, though the unread "he" of "he married C" does count as C's husband.
 
 The "he" or "she" who does something that's dated after a death is never the person who died, whatever
 their sex. So "A married B. After B died, he married C" marries A to both, and so does "B died, and two

@@ -78,6 +78,8 @@ pub type Reader {
   told_before: List<Told> = [],
   // What the earlier sentences of this paragraph have said.
   paragraph_kin: CloseKin = CloseKin.new(),
+  // The sex of each stand-in among those kin.
+  stand_in_sexes: Map<Person, Sex> = Map(),
   // Whether it reads each pronoun as someone new.
   is_trial: Bool = false,
   // The rest is for the sentence that's being read.
@@ -201,6 +203,7 @@ pub fn Reader.read(edit self, passage: Passage) -> Reading {
   }
 
   @paragraph_kin.add(@found)
+  @add_unread_kin()
   for fact in @found {
     if fact is :sex(person, sex) and not @sexes.has(person) { @sexes[person] = sex }
   }

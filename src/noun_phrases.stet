@@ -156,6 +156,8 @@ fn Reader.pronoun(edit self, others: [Person]) -> List<Person>? {
   if people.pronoun_sex(word) is some(sex) {
     meant = [try @referent(@cursor.at, others)]
     @state(:sex(meant[0], sex))
+  } else if @is_trial {
+    meant = [@stand_in_at(@cursor.at)]
   } else {
     (a, b) = try @context.two(others)
     meant = [a, b]

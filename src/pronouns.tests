@@ -375,3 +375,24 @@ test "the one who is left isn't taken to marry themselves" {
   expect tree("{wedding} After B died, C and he married.").has("C married A")
   expect readings("C left. After B died, he had a son, C.") == ["he?"]
 }
+
+test "a third wedding doesn't go to the second wife, though the second was unread" {
+  opening = "{wedding} B died in 1850, and he married C in 1852."
+  expect tree("{opening} C died in 1860, and he married D in 1862.") == ["A married B"]
+  expect life("{opening} C was a weaver. She died in 1860.", 3).1 == "1860"
+}
+
+test "a relative counts even if they're only an unread pronoun" {
+  opening = each(
+    "He married A.",
+    "A married him in 1845.",
+    "He and A were siblings.",
+    "He had a child, A.",
+    "A was his child.",
+    "His sibling A left.",
+    "Her children A and B were born at Otley.",
+    "Their children A and B were born at Otley.",
+  )
+  expect readings("{opening} It rained. A left. He died in 1890.").last() == "he?"
+  expect readings("{opening}\n\nA left. He died in 1890.").last() == "he A"
+}

@@ -43,7 +43,8 @@ fn Reader.has_relative_who_fits(self, person: Person, sex: Sex, others: [Person]
   var in_sentence = CloseKin.new()
   in_sentence.add(@found)
   close_kin.relatives([@paragraph_kin, in_sentence], person).any(relative => {
-    relative != person and not others.has(relative) and (@sex_of(relative) else sex) == sex
+    known = @sex_of(relative) else @stand_in_sexes.get(relative)
+    relative != person and not others.has(relative) and (known else sex) == sex
   })
 }
 

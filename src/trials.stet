@@ -1,6 +1,7 @@
 // Who "he" is may depend on words that come after it, as in "He married B two years later". So a
 // sentence may also be read as a trial, in which each pronoun is someone new. What's found about
-// those stand-ins is no evidence, but it shows whom a pronoun can't mean.
+// those stand-ins is no evidence, but it shows whom a pronoun can't mean, and who has a relative
+// that's only a pronoun.
 part of grammar
 
 // Returns the facts that this sentence would have, whoever its pronouns are.
@@ -68,6 +69,31 @@ fn Reader.survivors_in(self, found: [Fact]) -> List<(Person, Person)> {
   }
 
   survivors
+}
+
+// "He married B" gives B a husband whom a later "he" may mean, even if it isn't clear who he is.
+fn Reader.add_unread_kin(edit self) {
+  may_have_any = @remarks.any(remark => remark is :unclear_pronoun(_))
+    or (@cursor.tokens.any(token => token.word is "him" | "her")
+      and @cursor.tokens.any(token => token.word is "married" | "wed"))
+  if not may_have_any { return }
+
+  for fact in @trial() {
+    match fact {
+      :sex(person, sex) if @is_unread(person) => @stand_in_sexes[person] = sex
+      :married(a, b, _) | :related(a, _, b) if @is_unread(a) or @is_unread(b) =>
+        @paragraph_kin.add([fact])
+      else => {}
+    }
+  }
+}
+
+// Whether this is the stand-in for a pronoun that was left unread.
+fn Reader.is_unread(self, person: Person) -> Bool {
+  :pronoun(at) = @who_is(person) else return false
+  word = @cursor.tokens[at].word
+  @remarks.has(:unclear_pronoun(word))
+    or not @remarks.any(remark => remark is :pronoun(said, _) and said == word)
 }
 
 // Most sentences need no trial, and this is quick to tell so.
