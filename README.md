@@ -207,7 +207,8 @@ on `Findings.of`, in [src/findings.stet](src/findings.stet).
 - Reading sentences and pronouns. Made-up families are told in true sentences, some of which are put
   together at random from events, dates, gaps, ages, asides, untagged people and joining words, and
   wrapped at any space. They never get a contradiction or a range that misses the truth, even with
-  guesses and words of uncertainty, nor a couple who didn't marry each other. But English has more
+  guesses and words of uncertainty, nor a couple who didn't marry each other. Some have a pronoun that
+  means either of two relatives, or someone who outlived another. But English has more
   turns than the grammar knows, as the limits above show. So keep an eye on the panel.
 - That a sentence about several people gives each the years that a sentence of their own would.
 - That a contradiction blames no more sentences than it needs, and the wording of its headline.

@@ -108,6 +108,16 @@ test "the sentence's reading is shown, with what wasn't understood" {
   expect desk.press(", perhaps").contains("Not used as evidence")
 }
 
+test "the panel asks about a pronoun that could be either spouse, and the tree has no husband" {
+  var desk = Desk.new(
+    "[Tom #1] married [Ann #2] in 1845. [Ann #2] died in 1850, and he married [Sue #3] in 1852."
+  )
+  screen = desk.press("")
+  expect screen.contains("Who is “he”? Tag the person to say.")
+  expect screen.contains("Ann #2 died in 1850") and screen.contains("0 contradictions")
+  expect screen.contains("● Sue #3") and not screen.contains("husband")
+}
+
 test "the panel says that a guessed year wasn't used" {
   var desk = Desk.new("[John #1] was born in 1820, at a guess.")
   screen = desk.press("")
