@@ -183,6 +183,8 @@ on `Findings.of`, in [src/findings.stet](src/findings.stet).
   Finding those is only tested.
 - Of the events that were noticed where a gap looks, one is chosen only if there's no other, and
   nothing unread. Noticing them, and where the gap looks, are only tested.
+- The person who is chosen for "he" or "she" is never one of those who were ruled out, or known to be
+  of the other sex. Who is ruled out, and whether a relative could be meant, are only tested.
 - The calendar years for a count of years are just those within its margin. A margin of one allows
   any two days that are within a year of that count apart, and the years for a count of days allow any
   two days that are no further apart, taking a year as 365 days. Reading the count and choosing the

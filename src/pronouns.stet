@@ -42,6 +42,8 @@ pub fn Context.demote_after(edit self, count: Size) {
 
 // Returns who "he" or "she" is. It can't be one of `others`, as in "A was her son".
 pub fn Context.one(self, sex: Sex, others: [Person], sex_of: fn(Person) -> Sex?) -> Person? {
+  claim if result is some(person) { not others.has(person) and (sex_of(person) else sex) == sex }
+
   for mentioned in [@current, @previous] {
     if mentioned.has_stranger or mentioned.has_bystander { return none }
     main = mentioned.main.filter(it => not others.has(it) and (sex_of(it) else sex) == sex)
