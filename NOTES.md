@@ -1,13 +1,7 @@
 # Notes
 
 ## Open questions about the spec
-- Can a pronoun "also mean" a relative whom its own sentence shows it isn't? For now it can't, so
-  after "A married B" these are still read: "A died two years after him" and "After A died, his widow
-  B married C".
-- Is someone with no tag a relative? For now they aren't, so after "A married Mary" the "he" of "A was
-  a miller. He died" is still A.
-- Is having a child a deed under rule 11, though a father's may be born after he dies? For now it
-  is, so "he" is unread in "A died. The following year he had a son, B".
+None.
 
 ## Rules that must always hold
 1. Two people are never merged because their names match. Only the number in a tag says who it is.
@@ -158,6 +152,12 @@
 - For rule 10, a half-brother is a brother, and so is another child or sibling of the same person.
   One's own clause takes in "A and his brother B left" and "With his son B, A left", but not
   "A left after (or when) his son B died", where B is the subject.
+- A pronoun can't "as well mean" a relative whom its own sentence shows it isn't, so after "A married
+  B" these are read: "A died two years after him" and "After A died, his widow B married C".
+- Someone with no tag is no relative, so after "A married Mary" the "he" of "A was a miller. He died"
+  is A.
+- Having a child is a deed under rule 11, so "he" is unread in "A died. The following year he had a
+  son, B".
 - For rule 11, "later that year" is after a death, and "the same year" isn't. A word of doubt makes no
   difference. "After his death" rules out only someone whose death has just been told.
 - After a "his", "her" or "their" that isn't understood, a "son" is still male, a wedding of his own
