@@ -1,7 +1,11 @@
 # Notes
 
 ## Open questions about the spec
-None.
+- Should Ctrl-N tag a name that a namesake has too? Rule 1 says that a matching name merges nobody. So
+  for now it's left plain if the namesake is tagged in that paragraph. If they're only in others, it's
+  tagged, and the message names them.
+- Is the "John" of "John Webb" a first name "alone"? For now it isn't, so Ctrl-N on John Hale leaves
+  it, and "Mrs John Hale" too. That also leaves "John Henry Hale", who may be the same man.
 
 ## Rules that must always hold
 1. Two people are never merged because their names match. Only the number in a tag says who it is.
@@ -21,6 +25,9 @@ None.
 10. An untagged pronoun is never the first word to give someone's sex if it could as well mean their
     relative in that paragraph, except a "his" or "her" in their own clause.
 11. The "he" or "she" who does something that's dated after a death is never the person who died.
+12. Ctrl-N only puts brackets and a number around words that are already there, and only in the
+    caret's paragraph.
+13. One Ctrl-Z takes back all that one Ctrl-N did, and Ctrl-R does it again.
 
 ## Other rules
 **Years**
@@ -183,6 +190,13 @@ None.
 - Up to three namesakes are suggested for a problem, and someone new if one tag may be two people.
 - Backspace after a tag removes all of it. Esc in the picker leaves what was typed as plain text, and
   until someone is chosen it's saved in that way too.
+- For Ctrl-N, a first name comes after any title, as in "Rev. John Hale". "Mr Hale", "J. Hale" and "The
+  miller" have none, so it's taken from another of that person's tags, if one has it. Someone who is
+  shown by a pronoun, or by words such as "his wife", has no name to look for.
+- A hyphen or an apostrophe joins a word, as in "Mary-Ann" and "O'Neil", except for "'s". A line of
+  only spaces is blank.
+- A name fits a namesake if one of their tags, anywhere in the story, has the same first name and all
+  of its words. So beside John Webb, "John" is left and "John Hale" is tagged.
 
 **Files**
 - If the story's file can't be saved, or something else has changed it, the story goes to a spare
