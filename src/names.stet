@@ -1,0 +1,55 @@
+// The names by which plain words may call a person.
+import unicode
+import ./people { Cast, Person }
+import ./words { short_titles, word_set }
+
+// Returns the name that a person is shown by and then their first name, or as much as they have.
+pub fn of(cast: Cast, person: Person) -> List<Text> {
+  shown = cast.name(person)
+  var names = List<Text>()
+  if unicode.words(shown).first() is some(word) and not pronouns.has(word.lower_ascii()) {
+    names.push(shown)
+  }
+
+  first = first_name(shown) else cast.labels[person].filter_map(label => first_name(label)).first()
+  if first is some(name) { names.push_unique(name) }
+  names
+}
+
+const pronouns = word_set("i me my we us our you your he him his she her they them their")
+const articles = word_set("the a an this that")
+
+// One word after these is a surname, as in "Mr Hale".
+const formal_titles = short_titles.union(
+  word_set(
+    "miss master mister madam widow lord lady doctor reverend professor captain colonel general major "
+      + "lieutenant sergeant corporal private"
+  )
+)
+
+// One word after these is a first name, as in "Aunt Mary".
+const familiar_titles = word_set(
+  "sir dame old young little uncle aunt auntie cousin brother sister father mother grandfather "
+    + "grandmother grandpa grandma granny great-aunt great-uncle"
+)
+
+fn title_key(word: Str) -> Text { word.trim_suffix(".").lower_ascii() }
+
+fn is_title(word: Str) -> Bool {
+  formal_titles.has(title_key(word)) or familiar_titles.has(title_key(word))
+}
+
+// This is none for "Mr Hale", "J. Hale" and "The miller".
+fn first_name(label: Str) -> Text? {
+  parts = unicode.words(label)
+  at = try parts.find_where(word => not is_title(word))
+  word = parts[at].trim_suffix(",")
+  is_surname = at > 0 and at == parts.size - 1 and formal_titles.has(title_key(parts[at - 1]))
+  is_initial = word.split('.').all(letters => letters.char_count() <= 1)
+  is_description = pronouns.has(word.lower_ascii())
+    or articles.has(word.lower_ascii())
+    or word.ends_with("'s")
+    or word.ends_with("’s")
+  if is_surname or is_initial or is_description or not people.is_name(word) { return none }
+  word
+}
