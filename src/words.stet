@@ -86,7 +86,7 @@ pub fn split(text: Str, lower: Str, mentions: [Mention]) -> List<Passage> {
   passages
 }
 
-fn is_word_char(char: Char) -> Bool {
+pub fn is_word_char(char: Char) -> Bool {
   char is 'a'..='z' | 'A'..='Z' | '0'..='9' or (Int(char) > 127 and unicode.is_letter(char))
 }
 

@@ -1,0 +1,112 @@
+// Finds where a paragraph names someone in plain words, so that they can all be tagged at once.
+import unicode
+import ./names
+import ./people { Cast, Mention }
+import ./tags
+import ./words
+
+pub data Span { start: Size, end: Size }
+
+// Returns the lines around an offset, up to a blank one on each side.
+pub fn paragraph_at(text: Str, offset: Size) -> Span {
+  var start = 0, at = 0
+  for line in text.split_inclusive('\n') {
+    if unicode.trim(line).is_empty() {
+      if at > offset { break }
+      start = at + line.size
+    }
+
+    at += line.size
+  }
+
+  Span { start, end: at }
+}
+
+// What was found in the paragraph of a tag.
+pub data Found {
+  paragraph: Span,
+  // The names that were looked for.
+  sought: List<Text>,
+  // The ones to tag, in order.
+  spans: List<Span> = [],
+}
+
+pub fn find(text: Str, cast: Cast, mention: Mention) -> Found {
+  paragraph = paragraph_at(text, mention.tag.start)
+  var found = Found { paragraph, sought: names.of(cast, mention.person) }
+  for plain in between_tags(paragraph, cast.mentions) {
+    var at = plain.start
+    while at < plain.end {
+      if found.sought.filter_map(name => match_at(text[..plain.end], at, name)).first()
+          is some(end) {
+        found.spans.push(Span { start: at, end })
+        at = end
+      } else {
+        at += 1
+      }
+    }
+  }
+
+  found
+}
+
+fn between_tags(paragraph: Span, mentions: [Mention]) -> List<Span> {
+  var spans = List<Span>(), start = paragraph.start
+  for mention in mentions.filter(it => paragraph.start <= it.tag.start < paragraph.end) {
+    spans.push(Span { start, end: mention.tag.start })
+    start = mention.tag.end
+  }
+
+  spans + [Span { start, end: paragraph.end }]
+}
+
+// Returns where the name ends if it's here as whole words, however they're spaced within the line.
+fn match_at(text: Str, start: Size, name: Str) -> Size? {
+  if text.get(start) != name.get(0) { return none }
+  var rest = text[start..]
+  for at, word in unicode.words(name) {
+    (gap, next) = unicode.split_prefix_where(rest, char => char.is_space() and char != '\n')
+    if at > 0 and gap.is_empty() { return none }
+    rest = try next.strip_prefix(word)
+  }
+
+  if ends_in_word(text[..start]) or goes_on_with_word(rest) { return none }
+  text.size - rest.size
+}
+
+// An accent may be a character of its own, after its letter.
+fn is_in_word(char: Char) -> Bool {
+  words.is_word_char(char) or unicode.category(char) is :nonspacing_mark | :spacing_mark
+}
+
+// These make one word of "Mary-Ann" and "O'Neil".
+fn is_joiner(char: Char) -> Bool {
+  char is '-' | '\u{2010}' | '\u{2011}' | '\u{ad}' | '\'' | '’'
+}
+
+fn ends_in_word(before: Str) -> Bool {
+  var rest = before
+  last = rest.next_back() else return false
+  is_in_word(last) or (is_joiner(last) and rest.next_back() is some(char) and is_in_word(char))
+}
+
+// This is false of "'s".
+fn goes_on_with_word(after: Str) -> Bool {
+  var rest = after
+  first = rest.next_char() else return false
+  if not is_joiner(first) { return is_in_word(first) }
+  (joined, _) = unicode.split_prefix_where(rest, is_in_word)
+  not joined.is_empty() and not (first is '\'' | '’' and joined is "s" | "S")
+}
+
+// Returns the part of a text that's `within`, with a tag around each span.
+pub fn with_tags(text: Str, within: Span, spans: [Span], number: Int) -> Text {
+  var tagged = "", at = within.start
+  for span in spans {
+    tagged.add(text[at..span.start])
+    tagged.add(tags.written(text[span.start..span.end], number))
+    at = span.end
+  }
+
+  tagged + text[at..within.end]
+}
