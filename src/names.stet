@@ -16,6 +16,19 @@ pub fn of(cast: Cast, person: Person) -> List<Text> {
   names
 }
 
+// Whether a name could be for someone with this label, as "John" and "John Hale" could be for
+// "John Henry Hale".
+pub fn fits(name: Str, label: Str) -> Bool {
+  keys = keys_of(label)
+  keys_of(name).all(key => keys.has(key)) and first_key(name) == first_key(label)
+}
+
+fn keys_of(name: Str) -> List<Text> { unicode.words(name).map(word => key_of(word)) }
+
+fn first_key(name: Str) -> Text? { first_name(name).map(word => key_of(word)) }
+
+fn key_of(word: Str) -> Text { unicode.name_key(word.trim_suffix(",").trim_suffix(".")) }
+
 const pronouns = word_set("i me my we us our you your he him his she her they them their")
 const articles = word_set("the a an this that")
 

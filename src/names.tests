@@ -26,3 +26,13 @@ test "a surname, an initial or a description isn't a first name" {
 test "a pronoun isn't a name" {
   expect names_from([each("he", "She", "I", "They", "his wife", "Her father")]).is_empty()
 }
+
+test "a name fits a label with the same first name and all of its words" {
+  expect fits(
+    each("John", "John Hale"),
+    each("John Hale", "JOHN HALE", "Rev. John Henry Hale, Jr."),
+  )
+  expect not fits("John Hale", each("John", "John Webb", "Ann Hale"))
+  expect not fits("John", each("Johnson", "Mary John", "John's wife", "the widow of John"))
+  expect fits("Mr Hale", "Mr. Hale") and not fits("Mr Hale", "Mrs Hale")
+}

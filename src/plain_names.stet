@@ -1,7 +1,7 @@
 // Finds where a paragraph names someone in plain words, so that they can all be tagged at once.
 import unicode
 import ./names
-import ./people { Cast, Mention }
+import ./people { Cast, Mention, Person }
 import ./tags
 import ./words
 
@@ -22,6 +22,11 @@ pub fn paragraph_at(text: Str, offset: Size) -> Span {
   Span { start, end: at }
 }
 
+// Why words that match a name may not be that person.
+pub type Doubt =
+  // The name also fits this person, who is tagged in the paragraph.
+  | namesake(Person)
+
 // What was found in the paragraph of a tag.
 pub data Found {
   paragraph: Span,
@@ -29,35 +34,69 @@ pub data Found {
   sought: List<Text>,
   // The ones to tag, in order.
   spans: List<Span> = [],
+  // The ones to leave as they are.
+  left: List<(Span, Doubt)> = [],
+  // Others in the story whom a name that's to be tagged might mean.
+  namesakes: List<Person> = [],
 }
 
 pub fn find(text: Str, cast: Cast, mention: Mention) -> Found {
   paragraph = paragraph_at(text, mention.tag.start)
-  var found = Found { paragraph, sought: names.of(cast, mention.person) }
-  for plain in between_tags(paragraph, cast.mentions) {
-    var at = plain.start
-    while at < plain.end {
-      if found.sought.filter_map(name => match_at(text[..plain.end], at, name)).first()
-          is some(end) {
-        found.spans.push(Span { start: at, end })
-        at = end
+  nearby = cast.mentions.filter(it => paragraph.start <= it.tag.start < paragraph.end)
+  others = Set.of(nearby.map(it => it.person)).keys().filter(it => it != mention.person)
+  sought = names.of(cast, mention.person)
+  rivals = sought.map(name => {
+    others.first_where(other => cast.labels[other].any(label => names.fits(name, label)))
+  })
+
+  var found = Found { paragraph, sought }, used = Set<Text>()
+  for plain in between_tags(paragraph, nearby) {
+    for (span, name) in matches_in(text, plain, sought) {
+      if rivals[name] is some(rival) {
+        found.left.push((span, :namesake(rival)))
       } else {
-        at += 1
+        found.spans.push(span)
+        used.add(sought[name])
       }
     }
   }
 
+  found.namesakes = namesakes_of(cast, mention.person, used.keys())
   found
+}
+
+// Someone who has only been tagged as "John" may be a John Hale too.
+fn namesakes_of(cast: Cast, person: Person, used: [Text]) -> List<Person> {
+  List.filled_by(cast.size(), other => Person(other)).filter(other => {
+    other != person and used.any(name => {
+      names.fits(cast.name(other), name) or cast.labels[other].any(label => names.fits(name, label))
+    })
+  })
 }
 
 fn between_tags(paragraph: Span, mentions: [Mention]) -> List<Span> {
   var spans = List<Span>(), start = paragraph.start
-  for mention in mentions.filter(it => paragraph.start <= it.tag.start < paragraph.end) {
+  for mention in mentions {
     spans.push(Span { start, end: mention.tag.start })
     start = mention.tag.end
   }
 
   spans + [Span { start, end: paragraph.end }]
+}
+
+// Returns each match, with the position of the first name in the list that it matches.
+fn matches_in(text: Str, within: Span, sought: [Text]) -> List<(Span, Size)> {
+  var matches = List<(Span, Size)>(), free = within.start
+  for start in within.start..within.end {
+    for at, name in sought {
+      if start >= free and match_at(text[..within.end], start, name) is some(end) {
+        matches.push((Span { start, end }, at))
+        free = end
+      }
+    }
+  }
+
+  matches
 }
 
 // Returns where the name ends if it's here as whole words, however they're spaced within the line.

@@ -65,3 +65,24 @@ test "a paragraph ends at a blank line, and not at a line break" {
   expect tagged("Ann.{blank}Ann,{line}[Ann #1],{line}Ann{blank}Ann")
     == "Ann.{blank}[Ann #1],{line}[Ann #1],{line}[Ann #1]{blank}Ann"
 }
+
+test "a name that fits someone else in the paragraph is left" {
+  text = "[John Hale #1] had a son, [{each("John Hale", "he")} #2]. John Hale left. John died."
+    + "\n\n[John Hale #2] was a miller."
+  expect tagged(text) == text
+  expect search(text).left.map(it => it.1) == [:namesake(1), :namesake(1)]
+}
+
+test "the whole name is tagged if only the first name is shared" {
+  other = each("John Webb", "John", "Old John", "Capt. John Webb")
+  expect tagged("[John Hale #1] met [{other} #2]. John Hale left. John died.")
+    == "[John Hale #1] met [{other} #2]. [John Hale #1] left. John died."
+}
+
+test "a namesake in another paragraph is noted, if a name that's tagged might be theirs" {
+  others = "\n\n[John Webb #2], [John #3], [John Hale #4], [Ann Hale #5]"
+  expect tagged("[John Hale #1] left. John died.{others}").contains("[John #1] died")
+  expect search("[John Hale #1] left. John died.{others}").namesakes == [1, 2, 3]
+  expect search("[John Hale #1] left. John Hale died.{others}").namesakes == [2, 3]
+  expect search("[John Hale #1] left.{others}").namesakes == []
+}
