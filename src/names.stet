@@ -48,7 +48,7 @@ const familiar_titles = word_set(
 
 fn title_key(word: Str) -> Text { word.trim_suffix(".").lower_ascii() }
 
-fn is_title(word: Str) -> Bool {
+pub fn is_title(word: Str) -> Bool {
   formal_titles.has(title_key(word)) or familiar_titles.has(title_key(word))
 }
 

@@ -1,9 +1,10 @@
 // Finds where a paragraph names someone in plain words, so that they can all be tagged at once.
 import unicode
+import ./longer_names
 import ./names
 import ./people { Cast, Mention, Person }
 import ./tags
-import ./words
+import ./words { is_in_word }
 
 pub data Span { start: Size, end: Size }
 
@@ -26,6 +27,10 @@ pub fn paragraph_at(text: Str, offset: Size) -> Span {
 pub type Doubt =
   // The name also fits this person, who is tagged in the paragraph.
   | namesake(Person)
+  | longer_name
+  | month
+  // A tag can't hold a line break.
+  | on_two_lines
 
 // What was found in the paragraph of a tag.
 pub data Found {
@@ -52,8 +57,8 @@ pub fn find(text: Str, cast: Cast, mention: Mention) -> Found {
   var found = Found { paragraph, sought }, used = Set<Text>()
   for plain in between_tags(paragraph, nearby) {
     for (span, name) in matches_in(text, plain, sought) {
-      if rivals[name] is some(rival) {
-        found.left.push((span, :namesake(rival)))
+      if doubt_about(text, plain, span, rivals[name]) is some(doubt) {
+        found.left.push((span, doubt))
       } else {
         found.spans.push(span)
         used.add(sought[name])
@@ -63,6 +68,16 @@ pub fn find(text: Str, cast: Cast, mention: Mention) -> Found {
 
   found.namesakes = namesakes_of(cast, mention.person, used.keys())
   found
+}
+
+// `rival` is someone else in the paragraph whom the name fits.
+fn doubt_about(text: Str, plain: Span, span: Span, rival: Person?) -> Doubt? {
+  name = text[span.start..span.end]
+  (before, after) = (text[plain.start..span.start], text[span.end..plain.end])
+  if longer_names.is_inside_one(before, name, after) { return :longer_name }
+  if longer_names.is_month(before, name, after) { return :month }
+  if rival is some(person) { return :namesake(person) }
+  if name.has('\n') { :on_two_lines } else { none }
 }
 
 // Someone who has only been tagged as "John" may be a John Hale too.
@@ -99,23 +114,18 @@ fn matches_in(text: Str, within: Span, sought: [Text]) -> List<(Span, Size)> {
   matches
 }
 
-// Returns where the name ends if it's here as whole words, however they're spaced within the line.
+// Returns where the name ends if it's here as whole words, however they're spaced.
 fn match_at(text: Str, start: Size, name: Str) -> Size? {
   if text.get(start) != name.get(0) { return none }
   var rest = text[start..]
   for at, word in unicode.words(name) {
-    (gap, next) = unicode.split_prefix_where(rest, char => char.is_space() and char != '\n')
+    (gap, next) = unicode.split_prefix_where(rest, char => char.is_space())
     if at > 0 and gap.is_empty() { return none }
     rest = try next.strip_prefix(word)
   }
 
   if ends_in_word(text[..start]) or goes_on_with_word(rest) { return none }
   text.size - rest.size
-}
-
-// An accent may be a character of its own, after its letter.
-fn is_in_word(char: Char) -> Bool {
-  words.is_word_char(char) or unicode.category(char) is :nonspacing_mark | :spacing_mark
 }
 
 // These make one word of "Mary-Ann" and "O'Neil".

@@ -86,3 +86,78 @@ test "a namesake in another paragraph is noted, if a name that's tagged might be
   expect search("[John Hale #1] left. John Hale died.{others}").namesakes == [2, 3]
   expect search("[John Hale #1] left.{others}").namesakes == []
 }
+
+fn doubts(text: Str) -> List<Doubt> { search(text).left.map(it => it.1) }
+
+test "part of a longer name is left" {
+  plain = each(
+    "John Webb",
+    "John H. Webb",
+    "John de Vere",
+    "John Hale-Webb",
+    "John Hale Webb",
+    "John May",
+    "Henry John",
+    "Henry John Hale",
+    "Wm. John Hale",
+    "H. John",
+    "Mrs John Hale",
+    "Mrs. John Hale",
+    "at St John's",
+    "St. John",
+    "At Henry John's",
+    "Tom looked at Henry John",
+    "Young John",
+    "John Hale junior",
+    "John, Jr.",
+    "John Hale the younger",
+    "[John Hale #2",
+    "John\nWebb",
+    "to Henry\r\nJohn",
+  )
+  text = "[John Hale #1] left. {plain} was there."
+  expect tagged(text) == text and doubts(text) == [:longer_name]
+}
+
+test "a capital before a name needn't be part of it" {
+  before = each(
+    "Then ",
+    "When ",
+    "Sadly ",
+    "In March ",
+    "On Monday ",
+    "At Otley ",
+    "Rev. ",
+    "Mr ",
+    "Uncle ",
+    "It was Otley. ",
+    "With Tom, ",
+    "Tom's ",
+    "He was born at Otley\n",
+    "He met Tom Webb\n",
+    "\nNotes\n",
+    "[Tom #2] ",
+  )
+  name = each("John", "John Hale")
+  expect tagged("[John Hale #1] left. {before}{name} died.").ends_with("{before}[{name} #1] died.")
+}
+
+test "a capital after a name needn't be part of it" {
+  after = each(". Tom", ", Tom", " I knew", "'s Tom", "\nHe left", " [Tom #2]", " of Otley")
+  name = each("John", "John Hale")
+  expect tagged("[John Hale #1] or {name}{after}") == "[John Hale #1] or [{name} #1]{after}"
+  expect tagged("[John Hale #1] or John Hale\nJohn died")
+    .ends_with("[John Hale #1]\n[John #1] died")
+}
+
+test "a month is left" {
+  date = each("in May", "on 3 May", "on the 21st May", "by May 1850")
+  text = "[May Hale #1] left {date}. In 1851 May died."
+  expect tagged(text) == "[May Hale #1] left {date}. In 1851 [May #1] died."
+  expect doubts(text) == [:month]
+}
+
+test "a name with a line break in it is left, since a tag can't hold one" {
+  text = "[John Hale #1] left, and John{each("\n", " \r\n")}Hale died."
+  expect tagged(text) == text and doubts(text) == [:on_two_lines]
+}

@@ -86,8 +86,13 @@ pub fn split(text: Str, lower: Str, mentions: [Mention]) -> List<Passage> {
   passages
 }
 
-pub fn is_word_char(char: Char) -> Bool {
+fn is_word_char(char: Char) -> Bool {
   char is 'a'..='z' | 'A'..='Z' | '0'..='9' or (Int(char) > 127 and unicode.is_letter(char))
+}
+
+// An accent may be a character of its own, after its letter.
+pub fn is_in_word(char: Char) -> Bool {
+  is_word_char(char) or unicode.category(char) is :nonspacing_mark | :spacing_mark
 }
 
 fn word_end(text: Str, start: Size) -> Size {
@@ -149,7 +154,7 @@ pub const short_titles = word_set("mr mrs ms dr rev revd prof hon capt col gen m
 fn is_closer(word: Str) -> Bool { word is "\"" | "'" | "”" | "’" | ")" }
 
 // Whether the period after a word belongs to it, and so doesn't end the sentence.
-fn is_abbreviation(word: Str, rest: Str) -> Bool {
+pub fn is_abbreviation(word: Str, rest: Str) -> Bool {
   after = rest.strip_prefix(".") else return false
   if short_titles.has(word) { return true }
   if word == "approx" { return not begins_sentence(after.trim_start()) }
