@@ -148,6 +148,7 @@ it's done to several, or its verb is one of a short list that last for years, su
 |-|-|
 | `@` | Tags someone |
 | Ctrl-T | Gives the tag at the caret to someone else |
+| Ctrl-N | Tags the person whose tag is at the caret wherever that paragraph names them in plain words |
 | Ctrl-F | Shows the relatives on the whole screen |
 | Ctrl-P | Goes through the contradictions and doubts, with their sentences and any namesake who would fit |
 | Ctrl-E | Exports the story, the tree and what's unresolved as a web page in the working folder, such as hale.txt.html |

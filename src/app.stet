@@ -6,6 +6,7 @@ import ./namesakes { Search, Suggestion }
 import ./page { Page }
 import ./people { Mention, Person }
 import ./picker { Picker }
+import ./plain_names
 import ./storage
 import ./tags
 
@@ -70,6 +71,7 @@ pub fn App.write(edit self, event: tui.Event) -> Bool {
       if @mention_at_caret()?.tag is some(tag) and tag.start < @caret() < tag.end => @retag()
     :key(:char('@'), :plain) => @mode = :picking(Picker.new(@findings.value, @caret(), none))
     :key(:char('t'), :ctrl) => @retag()
+    :key(:char('n'), :ctrl) => @tag_paragraph()
     :key(:char('f'), :ctrl) => if @person_at_caret() is some(person) {
       @mode = :viewing_relatives(person)
     }
@@ -87,10 +89,40 @@ pub fn App.write(edit self, event: tui.Event) -> Bool {
   true
 }
 
+const needs_tag = "Put the caret on a tag first."
+
 fn App.retag(edit self) {
   match @mention_at_caret() {
     some(mention) => @mode = :picking(Picker.new(@findings.value, @caret(), mention.tag))
-    none => @notice = "Put the caret on a tag first."
+    none => @notice = needs_tag
+  }
+}
+
+// Tags the person at the caret wherever that paragraph names them in plain words.
+fn App.tag_paragraph(edit self) {
+  mention = @mention_at_caret() else {
+    @notice = needs_tag
+    return
+  }
+
+  found = plain_names.find(@text(), @findings.story.cast, mention)
+  @notice = found.report(@text(), @findings.story.cast, mention.person)
+
+  // Even to end the undo step would change what Ctrl-Z does.
+  if found.spans.is_empty() { return }
+
+  (paragraph, number) = (found.paragraph, mention.tag.number)
+  caret = plain_names.caret_after(@caret(), found.spans, number)
+  known = @findings.count(:contradiction)
+  @replace(
+    paragraph.start,
+    paragraph.end,
+    plain_names.with_tags(@text(), paragraph, found.spans, number),
+  )
+
+  @move_to(caret)
+  if @findings.count(:contradiction) > known {
+    @notice.add(" There's a new contradiction: see Ctrl-P.")
   }
 }
 

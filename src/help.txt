@@ -2,6 +2,7 @@ Write your story in ordinary sentences, and tag each person. In [John Hale #3], 
 
 @       Tag someone. Type a name, or "she", then choose with ↑ ↓ and Enter.
 Ctrl-T  Give the tag at the caret to someone else.
+Ctrl-N  Tag the person at the caret wherever this paragraph names them.
 Ctrl-F  See the family of the person at the caret on the whole screen.
 Ctrl-P  Go through the contradictions and doubts.
 Ctrl-E  Export the story, its tree and what's unresolved as a web page.

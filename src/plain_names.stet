@@ -159,3 +159,47 @@ pub fn with_tags(text: Str, within: Span, spans: [Span], number: Int) -> Text {
 
   tagged + text[at..within.end]
 }
+
+// Returns where a caret that's on a tag belongs once the spans are tagged.
+pub fn caret_after(caret: Size, spans: [Span], number: Int) -> Size {
+  moved = caret + spans.count(span => span.start < caret) * tags.written("", number).size
+
+  // A caret between two tags counts as on the first, so it steps inside its own.
+  if spans.any(span => span.end == caret) { moved + 1 } else { moved }
+}
+
+// Returns the message for the writer. `text` is the story before it's tagged.
+pub fn Found.report(self, text: Str, cast: Cast, person: Person) -> Text {
+  title = cast.title(person)
+  if @sought.is_empty() { return "Nothing to tag: {title} has no name to look for." }
+  if @spans.is_empty() and @left.is_empty() {
+    return "Nothing to tag: this paragraph has no plain “{@sought.join("” or “")}”."
+  }
+
+  var report = if @spans.is_empty() {
+    "Nothing was tagged."
+  } else {
+    "Tagged {@spans.size.with_noun("name")} as {title}."
+  }
+
+  for doubt, left in @left.group_by(it => it.1) {
+    matched = Set.of(left.map(((span, _)) => text[span.start..span.end].words().list().join(" ")))
+    report.add(" Left {left.size} (“{matched.keys().join("”, “")}”) {doubt.reason(cast)}.")
+  }
+
+  if @namesakes.first() is some(first) {
+    more = if @namesakes.size > 1 { ", among others" } else { "" }
+    report.add(" Please check, as the story also has {cast.title(first)}{more}.")
+  }
+
+  report
+}
+
+fn Doubt.reason(self, cast: Cast) -> Text {
+  match self {
+    :namesake(other) => "that could be {cast.title(other)}, who is in this paragraph too"
+    :longer_name => "that may be part of a longer name"
+    :month => "that may be the month"
+    :on_two_lines => "split by a line break, which a tag can't hold"
+  }
+}

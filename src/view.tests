@@ -310,3 +310,124 @@ test "every gap in the help is read" {
     expect desk.app.findings.clues.any(clue => clue.fact is :tied(..))
   }
 }
+
+const tag_paragraph = "\x0e"
+const undo = "\x1a"
+const redo = "\x12"
+
+// Puts the caret just inside the last place that has these words.
+fn Desk.point_at(edit self, words: Str) {
+  (before, some(_)) = @app.text().cut_last_text(words) else panic("the story lacks {words}")
+  @app.move_to(before.size + 1)
+}
+
+fn Desk.pointing_at(text: Str, words: Str) -> Desk {
+  var desk = Desk.new(text)
+  desk.point_at(words)
+  desk
+}
+
+const old_paragraph =
+  "[John Hale #1] was born in 1820. John Hale was 30 in 1851. John died in 1890."
+
+test "Ctrl-N tags someone through a paragraph, as one step to undo and redo" {
+  tagged = "[John Hale #1] was born in 1820. [John Hale #1] was 30 in 1851. [John #1] died in 1890."
+  var desk = Desk.pointing_at(old_paragraph, "[John")
+  screen = desk.press(tag_paragraph)
+  expect desk.app.text() == tagged and desk.app.text_to_save() == tagged
+  expect screen.contains("Tagged 2 names as John Hale #1.") and screen.contains("Died 1890")
+  expect not desk.press(undo).contains("Died 1890") and desk.app.text() == old_paragraph
+  expect desk.press(redo).contains("Died 1890") and desk.app.text() == tagged
+}
+
+test "Ctrl-N tags names before the caret, which stays on its tag" {
+  var desk = Desk.pointing_at(
+    "Mary Lund was born in 1830. Mary married [Tom #3] in 1850. [Mary Lund #4] died in 1860.",
+    "[Mary",
+  )
+  screen = desk.press(tag_paragraph)
+  expect desk.app.text()
+    == "[Mary Lund #4] was born in 1830. [Mary #4] married [Tom #3] in 1850. [Mary Lund #4] died in 1860."
+  expect desk.app.editor.after_cursor == "Mary Lund #4] died in 1860."
+  expect screen.contains("Born 1830") and screen.lines().any(line => line.contains("═ Tom #3"))
+}
+
+test "Ctrl-N tags a possessive, and no part of a word" {
+  rest = " son [Tom #3] was born in 1850. She read the Annals to Annie."
+  var desk = Desk.pointing_at("[Ann Webb #2] was born in 1825. Ann's{rest}", "[Ann")
+  screen = desk.press(tag_paragraph)
+  expect desk.app.text() == "[Ann Webb #2] was born in 1825. [Ann #2]'s{rest}"
+  expect screen.contains("Tagged 1 name as") and screen.contains("Tom #3 b. 1850 son")
+}
+
+test "Ctrl-N works from a pronoun's tag, and only in its paragraph" {
+  (first, last) = ("[Ann Webb #2] was born in 1825. Ann was a weaver.", "Ann was buried at Otley.")
+  var desk = Desk.pointing_at(
+    "{first}\n\nIn 1880 [she #2] moved to Otley. Ann Webb died in 1885.\n\n{last}",
+    "[she",
+  )
+  expect desk.press(tag_paragraph).contains("Died 1885")
+  expect desk.app.text()
+    == "{first}\n\nIn 1880 [she #2] moved to Otley. [Ann Webb #2] died in 1885.\n\n{last}"
+}
+
+test "a contradiction that Ctrl-N brings out is shown at once" {
+  var desk = Desk.pointing_at("[John Hale #1] was born in 1820.\nJohn was 50 in 1851.", "[John")
+  screen = desk.press(tag_paragraph)
+  expect desk.app.findings.tally() == "1 contradiction, 0 doubts"
+  expect screen.contains("“[John Hale #1] was born in 1820.”")
+  expect screen.contains("“[John #1] was 50 in 1851.”") and screen.contains("a new contradiction")
+  expect desk.press(undo).contains("0 contradictions")
+}
+
+test "Ctrl-N with nothing to tag leaves nothing to undo" {
+  text = "[John Hale #1] was born in 1820. He was a miller."
+  var desk = Desk.new(text), without = Desk.new(text)
+  keys = " Yes.\x1b[1;5H"
+  expect desk.press(keys + tag_paragraph)
+    .contains("Nothing to tag: this paragraph has no plain “John Hale” or “John”.")
+  expect desk.app.text() == "{text} Yes."
+  expect desk.press(undo) == without.press(keys + undo) and desk.app.text() != "{text} Yes."
+  _ = desk.press(tag_paragraph + "\x1b[1;5H" + tag_paragraph + redo)
+  expect desk.app.text() == "{text} Yes."
+}
+
+test "Ctrl-N away from a tag changes nothing" {
+  var desk = Desk.pointing_at(old_paragraph, "born")
+  expect desk.press(tag_paragraph).contains("Put the caret on a tag")
+  expect desk.app.text() == old_paragraph and desk.app.editor.before_cursor.ends_with("was b")
+}
+
+test "Ctrl-N says what it left, and why" {
+  (text, notice) = each(
+    ("[she #1] left, and she died.", "Nothing to tag: she #1 has no name to look for."),
+    (
+      "[John Hale #1] had a son, [John Hale #2]. John Hale left. John died.",
+      "Nothing was tagged. Left 2 (“John Hale”, “John”) that could be John Hale #2, who is in this paragraph too.",
+    ),
+    (
+      "[John Hale #1] met John Webb. John left, and John\nHale died.",
+      "Tagged 1 name as John Hale #1. Left 1 (“John”) that may be part of a longer name. "
+        + "Left 1 (“John Hale”) split by a line break, which a tag can't hold.",
+    ),
+    ("[May #1] left in May.", "Nothing was tagged. Left 1 (“May”) that may be the month."),
+    (
+      "[John #1] left. John died.\n\n[John Webb #2] and [John #3].",
+      "Tagged 1 name as John #1. Please check, as the story also has John Webb #2, among others.",
+    ),
+  )
+
+  var desk = Desk.new(text, (80, 24))
+  screen = desk.press("\x1b[1;5H{tag_paragraph}")
+  expect desk.app.notice == notice and screen.words().list().join(" ").ends_with(notice)
+}
+
+test "the caret stays on its tag when a new one touches it" {
+  var desk = Desk.new("Ann[Ann Webb #1]")
+  desk.app.move_to(3)
+  _ = desk.press(tag_paragraph)
+  expect desk.app.text() == "[Ann #1][Ann Webb #1]"
+  expect desk.app.mention_at_caret()?.tag.label == "Ann Webb"
+}
+
+test "the help has Ctrl-N" { expect Desk.new("").press("\x07").contains("Ctrl-N  Tag") }
