@@ -1,5 +1,6 @@
 // A Session runs the view with no terminal.
 import ./mistakes { Muddle, Notice }
+import ./tags
 
 type Desk { app: App, session: ui.Session }
 
@@ -216,7 +217,8 @@ const looking_keys = [
 ]
 
 const writing_keys = [
-  "@", "John", "a", "2", "\r", "\x7f", "\x1b[3~", "\x0b", "\x19", "\x12", "é", "漢", "[", "#", ".",
+  "\x0e", "@", "John", "a", "2", "\r", "\x7f", "\x1b[3~", "\x0b", "\x19", "\x12", "é", "漢", "[",
+  "#", ".",
 ]
 
 fn Desk.press_each(edit self, keys: [Str], choices: [u8]) {
@@ -431,3 +433,125 @@ test "the caret stays on its tag when a new one touches it" {
 }
 
 test "the help has Ctrl-N" { expect Desk.new("").press("\x07").contains("Ctrl-N  Tag") }
+
+// Sentences for a story about John Hale #1, as typed and as Ctrl-N should leave them.
+const old_sentences: List<(Text, Text)> = [
+  ("John Hale was a miller.", "[John Hale #1] was a miller."),
+  ("Then John left.", "Then [John #1] left."),
+  ("It was John’s mill, said Zoë.", "It was [John #1]’s mill, said Zoë."),
+  ("[Ann #2] met\nJohn Hale.", "[Ann #2] met\n[John Hale #1]."),
+  ("[He #1] met John Webb.", "[He #1] met John Webb."),
+  ("He met Johnson and john.", "He met Johnson and john."),
+  ("[John #1] knew [John's wife #3].", "[John #1] knew [John's wife #3]."),
+]
+
+// Returns some of those sentences, as typed and as tagged.
+fn some_sentences(choices: [u8]) -> (Text, Text) {
+  var typed = "", tagged = ""
+  for choice in choices.first_items(8) {
+    (before, after) = old_sentences[Int(choice) % old_sentences.size]
+    gap = [" ", "\n", "\r\n"][Int(choice) % 3]
+    typed.add(before + gap)
+    tagged.add(after + gap)
+  }
+
+  (typed, tagged)
+}
+
+test "Ctrl-N tags just the names in its paragraph, from anywhere on the tag" (
+  earlier: List<u8>,
+  later: List<u8>,
+  elsewhere: List<u8>,
+  into_tag: u8,
+) {
+  (before, after, other) =
+    (some_sentences(earlier), some_sentences(later), some_sentences(elsewhere).0)
+  (top, tag, bottom) = ("[John Hale #1]. {other}\n\n", "[he #1]", "\n\n{other}")
+  var desk = Desk.new("{top}{before.0}{tag} left. {after.0}{bottom}")
+  offset = Int(into_tag) % (tag.size + 1)
+  desk.app.move_to(top.size + before.0.size + offset)
+  _ = desk.press(tag_paragraph)
+  expect desk.app.editor.before_cursor == "{top}{before.1}{tag[..offset]}"
+  expect desk.app.editor.after_cursor == "{tag[offset..]} left. {after.1}{bottom}"
+}
+
+const scraps = [
+  "John",
+  "John",
+  "Hale",
+  "John Hale",
+  " ",
+  " ",
+  ". ",
+  "\n",
+  "\r\n",
+  "\n\n",
+  "[",
+  "]",
+  "#",
+  " #1]",
+  "'s",
+  "-",
+  "é",
+  "\u{301}",
+  "\u{600}",
+  "\u{200d}",
+  "\u{a0}",
+  "[John #1]",
+  "[John Webb #2]",
+  "[Ann #3]",
+  "[# #4]",
+]
+
+// Returns a story with each tag replaced by its words.
+fn without_tags(text: Str) -> Text {
+  var plain = Text(text)
+  for tag in reverse tags.find_all(text) {
+    plain =
+      plain[..tag.start] + plain[tag.start + 1..tag.end].cut_last_text(" #").0 + plain[tag.end..]
+  }
+
+  plain
+}
+
+test "whatever the story, Ctrl-N only adds tags, and one undo takes them all back" (
+  choices: List<u8>,
+  place: u8,
+) {
+  pieces = choices.first_items(60).map(choice => scraps[Int(choice) % scraps.size])
+  split = Int(place) % (pieces.size + 1)
+  (before, after) = (pieces[..split].join(""), pieces[split..].join(""))
+  text = "John\n\n{before}[John Hale #1]{after}\n\nJohn"
+  var desk = Desk.new(text)
+  desk.app.move_to("John\n\n{before}[John".size)
+  _ = desk.press(tag_paragraph)
+  tagged = Text(desk.app.text())
+  expect without_tags(tagged) == without_tags(text)
+  expect tagged.starts_with("John\n\n") and tagged.ends_with("\n\nJohn")
+  expect desk.app.editor.after_cursor.starts_with(" Hale #1]")
+
+  // Every tag that was there still is, and each new one is for John Hale.
+  (was, now) = (tags.find_all(text), tags.find_all(tagged))
+  for tag in was + now {
+    (count_before, count_after) = (
+      was.count(it => it.label == tag.label and it.number == tag.number),
+      now.count(it => it.label == tag.label and it.number == tag.number),
+    )
+    expect count_after == count_before or (count_after > count_before and tag.number == 1)
+  }
+
+  _ = desk.press(undo)
+  expect desk.app.text() == text
+  _ = desk.press(redo)
+  expect desk.app.text() == tagged and desk.app.editor.after_cursor.starts_with(" Hale #1]")
+}
+
+test "Ctrl-N is a step of its own between typing" {
+  var desk = Desk.new("Ann met ")
+  _ = desk.press("\x1b[200~[Ann #1]\x1b[201~ x\x7f\x7f{tag_paragraph}!")
+  expect desk.app.text() == "[Ann #1] met [Ann #1]!"
+  _ = desk.press(undo)
+  expect desk.app.text() == "[Ann #1] met [Ann #1]"
+  _ = desk.press(undo)
+  expect desk.app.text() == "Ann met [Ann #1]"
+}
