@@ -150,14 +150,34 @@ fn goes_on_with_word(after: Str) -> Bool {
 
 // Returns the part of a text that's `within`, with a tag around each span.
 pub fn with_tags(text: Str, within: Span, spans: [Span], number: Int) -> Text {
+  // Every word is kept, in its place, and only brackets and the number are added.
+  claim result.bytes == bracketed(text.bytes, within.start, within.end, spans, " #{number}]".bytes)
+
   var tagged = "", at = within.start
-  for span in spans {
+  for done, span in spans {
+    invariant tagged.bytes
+      == bracketed(text.bytes, within.start, at, spans[..done], " #{number}]".bytes)
+
     tagged.add(text[at..span.start])
     tagged.add(tags.written(text[span.start..span.end], number))
     at = span.end
   }
 
   tagged + text[at..within.end]
+}
+
+// The text from `start` to `end`, with "[" before each span and `closing` after it.
+spec fn bracketed(text: [u8], start: Int, end: Int, spans: [Span], closing: [u8]) -> [u8] {
+  last = spans.last() else return stretch(text, start, end)
+  bracketed(text, start, last.start, spans[..spans.size - 1], closing)
+    + ['[']
+    + stretch(text, last.start, last.end)
+    + closing
+    + stretch(text, last.end, end)
+}
+
+spec fn stretch(text: [u8], start: Int, end: Int) -> [u8] {
+  if 0 <= start <= end <= text.size { text[start..end] } else { [] }
 }
 
 // Returns where a caret that's on a tag belongs once the spans are tagged.
