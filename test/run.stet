@@ -94,9 +94,25 @@ fn export_chain_of_births() {
   if not page.contains("1999") { panic("the export lacks the last birth's year") }
 }
 
+// The long story is one paragraph here, and has 5,000 plain names after it.
+fn tag_long_paragraph() {
+  story = "[Zoë Lund #9000] wrote this. " + long_story().replace("\n\n", " ")
+  _ = edit_and_export(
+    story + "Zoë Lund came. Then Zoë left. ".repeat(2500),
+    (terminal, edit screen) => {
+      terminal.add("\x1b[1;5H\x0e".bytes)
+      wait_for(terminal, edit screen, "Tagged 5,000 names")
+    },
+  )
+
+  tagged = story + "[Zoë Lund #9000] came. Then [Zoë #9000] left. ".repeat(2500)
+  if io.read_text("hale.txt") != tagged { panic("the story wasn't saved as it was tagged") }
+}
+
 fn main() {
   type_into_long_story()
   export_thousand("cousins")
   export_thousand("brothers")
   export_chain_of_births()
+  tag_long_paragraph()
 }
