@@ -22,6 +22,30 @@ who it is. If the name is already in the story, you choose between those people 
 That gives John 1820–1821, and then 1821. The panel below the story shows what each sentence was
 understood to say. A sentence with a word such as "perhaps" or "not" is never used as evidence.
 
+### Tagging a whole paragraph
+With the caret on a tag, Ctrl-N tags that person wherever the same paragraph has, in plain words, the
+name that they're shown by, or their first name alone. Only whole words with the same capitals count,
+and a paragraph ends at a blank line. One Ctrl-Z takes it all back.
+
+    [John Hale #1] was born in 1820. John's mill burned.
+    [John Hale #1] was born in 1820. [John #1]'s mill burned.
+
+A matching name isn't always the same person, so these are left for you to tag, and the message line
+counts them:
+
+- A name that also fits someone else who is tagged in that paragraph. If the namesake is only in other
+  paragraphs, the name is tagged, and you're asked to check.
+- What may be part of a longer name, as in "John Webb", "Mary Ann", "St John's", "Mrs John Hale",
+  "Young John" and "John Hale junior".
+- A name that may be the month, as in "in May" and "May 1850".
+- A name with a line break in it, which a tag can't hold.
+
+The limit is that a namesake who has no tag isn't known, so in "[John Hale #1] had a son, John" the
+son is taken for the father. Tag each namesake once first. A place or a word that's spelled like the
+name ("Will he come?") is tagged too, and "John" is taken for the first name of "Mrs John Hale". A word
+with a capital just before a name counts as part of it, unless it's a title, a place after "At" or
+"In", or on a fixed list of words such as "Then", in [src/longer_names.stet](src/longer_names.stet).
+
 ### Years and ages
 "In 1851 A was married to B" is the year of the wedding, and "In 1851 A had a son, B" that of B's
 birth. Years in brackets after a name, as in "A (1820–1890)", are always a life, and never a term of
@@ -169,6 +193,9 @@ on `Findings.of`, in [src/findings.stet](src/findings.stet).
   name in the picker never selects someone who is already in the story, and the number that's drawn
   for someone new is one that nobody has. Finding the tags in the text, and writing that number into
   a new one, are only tested.
+- The paragraph that Ctrl-N writes is the old one with just brackets and a number around the words
+  that were chosen. Finding the paragraph, choosing the words, putting it back in the story, the caret
+  and undo are only tested.
 - The range for a birth or a death includes every year that the statements allow. A statement is
   left out only if it's in a listed contradiction, and a parent counts as a mother only if one of the
   other statements calls her female.
@@ -224,3 +251,4 @@ on `Findings.of`, in [src/findings.stet](src/findings.stet).
 The whole story is read again at each key. That took 7 ms with 500 people in 13,000 words, and
 80 ms with 5,000 people in 130,000 words, or half a second if those had 1,000 contradictions. A
 chain of 1,000 births, each "the following year", took 15 ms, or 90 ms if only the last had a year.
+Ctrl-N took 70 ms to tag 5,000 names in a paragraph with 5,000 people.
