@@ -183,54 +183,65 @@ it's done to several, or its verb is one of a short list that last for years, su
 [NOTES.md](NOTES.md) has the finer rules.
 
 ## How sure it is
-The proofs begin with the statements that were recognized, which the panel shows, and end with the
-text of a range and the parts of the exported page. They don't rule out a panic.
+**Reading your sentences is only tested.** The proofs begin with the statements that were recognized,
+which the panel shows. So a misread sentence can still give a wrong year, a wrong relative or a false
+contradiction. [REVIEWS.md](REVIEWS.md) lists the known cases. Nor do the proofs cover drawing the
+screen and the tree, or rule out a crash.
+
 [src/facts.stet](src/facts.stet) says what each statement is taken to mean, and the main claims are
 on `Findings.of`, in [src/findings.stet](src/findings.stet).
 
-**Proved**
+**Proved, of tags**
 - Two tags are one person exactly when they have the same number, whatever their names. Typing a
-  name in the picker never selects someone who is already in the story, and the number that's drawn
-  for someone new is one that nobody has. Finding the tags in the text, and writing that number into
-  a new one, are only tested.
-- The paragraph that Ctrl-N writes is the old one with just brackets and a number around the words
-  that were chosen. Finding the paragraph, choosing the words, putting it back in the story, the caret
-  and undo are only tested.
+  name in the picker never selects someone who is already in the story, and someone new gets a number
+  that nobody has. Finding the tags in the text, and writing that number into a new one, are only
+  tested.
+- The paragraph that Ctrl-N writes is the old one with only brackets and a number added. The rest is
+  only tested: which paragraph, which words and whose number, putting it back in the story, the caret
+  and undo.
+
+**Proved, of the recognized statements**
 - The range for a birth or a death includes every year that the statements allow. A statement is
-  left out only if it's in a listed contradiction, and a parent counts as a mother only if one of the
-  other statements calls her female.
-- A range is printed as words that read back as that same range, and any likely years come after it.
-- If the statements make someone their own ancestor, at least one of those in the loop is in a listed
-  contradiction. When someone is said to be their own ancestor, or to have three parents, two fathers,
-  two mothers or both sexes, the statements that are blamed do say so.
+  left out only if it's in a listed contradiction. A parent counts as a mother only if a statement
+  that isn't left out calls her female.
+- A range is printed as just the years that were worked out, and any likely years come after it.
+- If the statements make someone their own ancestor, at least one of those statements is in a listed
+  contradiction.
+- When it reports that someone is their own ancestor, or has three parents, two fathers, two mothers
+  or both sexes, the statements that it blames do say so.
 - Every statement of a parent, a spouse or a sex is in the tree, or else in a listed contradiction.
   The tree has no parent or couple that no statement gives, and nobody in it has more than two
   parents, or two of one sex.
-- Each problem lists the sentences of its statements, and for a gap that was found to count from the
-  sentence before, that one too. It lists no others but those that were found to say who a pronoun is.
-  Finding those is only tested.
-- Of the events that were noticed where a gap looks, one is chosen only if there's no other, and
-  nothing unread. Noticing them, and where the gap looks, are only tested.
-- The person who is chosen for "he" or "she" is never one of those who were ruled out, or known to be
-  of the other sex. Who is ruled out, and whether a relative could be meant, are only tested.
-- The calendar years for a count of years are just those within its margin. A margin of one allows
-  any two days that are within a year of that count apart, and the years for a count of days allow any
-  two days that are no further apart, taking a year as 365 days. Reading the count and choosing the
-  margin are only tested.
-- The check of a kinship phrase never finds an aunt, an uncle, a niece or a nephew impossible, however
-  much of the tree is known.
-- The export has a row for everyone, with their ranges, and every contradiction and doubt, with its
-  headline and each of its sentences.
-- Loosening a date by its words of uncertainty keeps every year that it had. Which numbers those
-  words go with, and how far they loosen them, are only tested.
-- Putting two ends of a date together gives just the years that are within both, or else says that
-  there are none. Which two dates are the ends of one is only tested.
-- When the story is written, to its file or to a spare, it's called saved only if that succeeded. A
-  story that has been edited is never called saved without reading or writing its file.
+- Checking "aunt", "uncle", "niece" or "nephew" against the tree never finds it impossible, since a
+  marriage that you haven't mentioned could make it true.
+- Each problem lists the sentences of its statements. The only others that it lists are one that a gap
+  counts from, which is always there, and those that say who a pronoun is. Finding those is only
+  tested.
 
-**Checked on every call,** by checks that are proved to be enough
-- No clash of years is a false alarm: no years could make all of its statements true.
-- No clash is missed: some years make true all the statements that are in no listed contradiction.
+**Proved, of a few steps in reading**
+- "Two years later" is tied to an event only if that's the one event that was noticed before it, and
+  nothing there was left unread. Noticing events, and how far back to look, are only tested.
+- "He" or "she" is never taken for someone who was ruled out, or who was found to be of the other sex.
+  Who is ruled out, each person's sex, and whether it's the person that you meant, are only tested.
+- A gap in years allows just the calendar years within its margin, as in the table above. A gap in
+  years or days allows for whichever days of the year the events fell on, taking a year as 365 days.
+  Reading the number and choosing the margin are only tested.
+- A word such as "about" never takes a year out of a date. Which dates it widens, and by how much, are
+  only tested.
+- A date with two ends has just the years that are within both. Which two dates are the ends of one is
+  only tested.
+
+**Proved, of files**
+- The exported page has a row for everyone, with their ranges, and every contradiction and doubt, with
+  its headline and each of its sentences.
+- A write that fails, to the story's file or to a spare, never counts as saved. An edited story never
+  counts as saved without its file being read or written. That the file then holds your words is only
+  tested.
+
+**Checked each time the years are worked out.** It's proved that an answer which passes these checks is
+right for the recognized statements. One that failed would be an error, and wouldn't be shown.
+- No contradiction about years is a false alarm: no years could make all of its statements true.
+- No contradiction about years is missed: the statements that are in none can all be true together.
 - A range is no wider than it need be: those statements allow each year in it.
 
 **Only tested**
@@ -238,8 +249,8 @@ on `Findings.of`, in [src/findings.stet](src/findings.stet).
   together at random from events, dates, gaps, ages, asides, untagged people and joining words, and
   wrapped at any space. They never get a contradiction or a range that misses the truth, even with
   guesses and words of uncertainty, nor a couple who didn't marry each other. Some have a pronoun that
-  means either of two relatives, or someone who outlived another. But English has more
-  turns than the grammar knows, as the limits above show. So keep an eye on the panel.
+  means either of two relatives, or someone who outlived another. But English has more turns than
+  those tests try, and some common ones are misread. So keep an eye on the panel.
 - That a sentence about several people gives each the years that a sentence of their own would.
 - That a contradiction blames no more sentences than it needs, and the wording of its headline.
 - The rest of checking kinship phrases, including when one is called a contradiction, the likely
