@@ -114,3 +114,130 @@ panel shows, unless it happens to make a contradiction. A, B and C are tags.
 - **A couple who marry twice** are a contradiction, and **brothers born 200 years apart** raise no doubt.
 
 Also noticed: one sentence that lists 1,000 tags between commas takes 0.8 s a key, and 2,000 take 4 s.
+
+## 2027-01-09, second review, at baa058d
+
+The code is the same, so bugs 1 to 8 are still open, and these go on from there.
+
+**Tried:** where the first review didn't look. That's some 550 more sentences and passages, with "they"
+and "their", chains of relatives, lists and odd dates. Then, with the built program on a terminal: the
+picker, Ctrl-P's suggestions and their speed, the tree and the export; files with CRLF, a byte order
+mark or control characters; and 160 runs of 300 random keys, clicks, pastes and resizes, each undone to
+the very text that it began with. No words were lost, and nothing panicked. Each bug below was seen in
+the built program, with the input as the whole story.
+
+### Bugs, worst first
+
+**9. "They" for the children kills their parents.**
+
+    [Tom #1] married [Ann #2] in 1845. They had twins in 1846. They died in 1847.
+
+- Right: the last "they" is unread, since it fits the twins too. NOTES.md reads a pronoun only if one
+  couple fits, and not after someone with no tag. Nothing dates Tom's or Ann's death (rule 2).
+- Got: Tom and Ann both died in exactly 1847, with no warning.
+- Likewise, "They had two boys, but they died before 1850." With "They had three boys. They were born
+  between 1846 and 1850.", there are two false contradictions (rule 4).
+
+**10. A son's year of birth goes to his mother.**
+
+    [Tom #1] was the eldest son of [John #2] and [Ann #3], born in 1820.
+
+- Right: Tom was born in 1820, or the year is unread, as it is in "A, son of B, born 1790" (rule 2).
+- Got: Ann was born in 1820, and Tom in "1821 or later", with no warning. With ", born 1820, died 1890",
+  Ann gets both years, and is no longer his mother.
+
+**11. In "daughter of John, wife of Tom", the father is the wife.**
+
+    [Mary #1] was the daughter of [John #2], wife of [Tom #3] and mother of [Joe #4].
+
+- Right: Mary married Tom, or that part is unread, as it is in "A, wife of B, daughter of C, died".
+  Nobody said that John and Tom married (rule 7), and this is how an obituary is worded.
+- Got: the tree and the export marry John to Tom, with 0 contradictions and 0 doubts.
+- Likewise, "[Tom #1] was the son of [John #2], husband of [Mary #3], and father of [Joe #4]." marries
+  Mary to John. "[Mary #1] was the beloved wife of [Tom #2], mother of [Joe #3] and [Sam #4]." makes Tom
+  their mother, and Mary's "wife".
+
+**12. "Their sons" of two brothers have two fathers.**
+
+    [Tom #1] and [Will #2] were brothers. Their sons [Joe #3] and [Sam #4] were first cousins.
+
+- Right: no contradiction, since it can all be true (rule 4). It doesn't say whose son each is, like "A
+  and B both had sons, C and D" in NOTES.md.
+- Got: "Joe #3 would have two fathers", the same of Sam, and a doubt that they're cousins. The tree
+  gives both to Tom. So too for "[Tom #1] and his brother [Will #2] emigrated in 1850 with their sons
+  [Joe #3] and [Sam #4]."
+- "[Ann #1] and [Mary #2] were sisters. Their husbands [Tom #3] and [Will #4] were millers." marries Tom
+  to both sisters and Will to neither, with no warning (rule 7).
+
+**13. A title or a description hides the namesake, and a stranger is offered.** Press Ctrl-P, then `a`:
+
+    [Captain John Hale #1] was born in 1790. [Captain Peter Lund #2] was born in 1822. [John Hale #3] was born in 1821. [John Hale #1] was 29 in 1851.
+
+- Right: it suggests John Hale #3. Namesakes have the same first name (NOTES.md), which Ctrl-N takes to
+  be John here, and noticing them is what SPEC.md asks for.
+- Got: "Captain John Hale #1 may be Captain Peter Lund #2", which `a` writes into the story. #3 is never
+  offered.
+- "[Grandfather John Hale #2]" is missed too. So is a plain "[John Hale #2]" who has one other tag, "[The
+  eldest son #2]". He's then shown as "The eldest son" in place of his name, and "[Ann #1]" is "His wife"
+  after one "[His wife #1]".
+
+**14. An apprentice's age goes to his master.**
+
+    In 1834 [Tom #1] was apprenticed to [John #2], aged 14.
+
+- Right: Tom was 14, or the age is unread (rule 2).
+- Got: John was born in 1819–1820, with no warning. In "[Mary #1] lost her mother [Ann #2], aged 5, in
+  1825.", the mother is 5.
+
+**15. Other words are taken for a spouse or a parent** (rule 7). None raises a contradiction or a doubt.
+
+| Input | Right | Got |
+|-|-|-|
+| [Mary #1] married in secret unknown to her father [John #2]. | No couple | Mary married her father |
+| [Tom #1] married [Felix #2]' daughter. | No couple | Tom married Felix |
+| [Tom #1] married [John #2]‘s daughter. (The quote is turned, or is a backtick.) | No couple | Tom married John |
+| [Tom #1] was born in a cottage let to [John #2]. | No parent | John is Tom's parent |
+
+**16. "By 1851, aged 30, he had a son" puts the birth in 1851.**
+
+    [Tom #1] was born in 1821. By 1851 [Tom #1], aged 30, had a son, [Joe #2].
+
+- Right: Joe was born in 1851 or earlier. The age is Tom's in 1851, and not at the birth (rule 2).
+- Got: born in exactly 1851. Add "[Joe #2] was born in 1845.", and it's a false contradiction.
+
+**17. True sentences are called contradictions** (rule 4). Each is the whole story.
+
+| Input | Got |
+|-|-|
+| [Tom #1], son of [John #2] and [Ann #3], his wife, was born in 1820. | Tom "is called both male and female" |
+| [Tom #1] was born on 3 May 1820 and died on the same day in 1890. | "Out by 70 years" |
+| [Tom #1] was born in May 1820. [Ann #2] was born in the same month in 1822. | "Out by 2 years" |
+| [Tom #1] died in 1850 and was moved to Otley churchyard in 1900. | "Out by 50 years" |
+
+**18. Ctrl-Z drops to the shell from Ctrl-P, Ctrl-F and the help.** Open examples/hale.txt from a shell,
+and press Ctrl-P and then Ctrl-Z.
+
+- Right: it undoes, or does nothing. README.md and the help give Ctrl-Z only as undo.
+- Got: the editor vanishes, and the shell says "Stopped". Only `fg` brings it back. The last second's
+  typing isn't in the file until then, or until the terminal is closed.
+
+**19. A namesake suggestion can take minutes.** Take `long_story` from test/run.stet with 1,000 Johns
+(42,000 words), add "[John Hale #1000] was born in 1950.", and press Ctrl-P.
+
+- Right: "may be two people" within a few seconds, since the story is read in well under one.
+- Got: only "Trying namesakes…" for 199 s. With 250 Johns (10,000 words), it's 24 s.
+
+### Known gaps, for the owner to decide
+README.md or NOTES.md names or allows each of these. A and B are tags.
+
+- **A timeline with no periods is one sentence,** since a line that begins with a digit goes on from the
+  last. With "1820: A was born", "1845: A married B" and "1890: A died" on three lines, the wedding is
+  in 1890, and there's a false contradiction about his birth.
+- **A pronoun goes to the tagged person when it means a ship, or someone with no tag.** "A was a groom to
+  Lord Byron. He died in 1824" is A's death. "A sailed on the Lady Jane in 1850. She arrived in 1851"
+  makes A female.
+- **"Died after the 1800s"** is 1900 or later, though the decade may be meant.
+- **"Born in 1820 (prob.)"** is read as exact.
+
+Also noticed: an empty story says "Try: @John Hale was 30 in 1851." Typing just that, and Enter, makes
+one person called "John Hale was 30 in 1851."
