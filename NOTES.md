@@ -1,11 +1,7 @@
 # Notes
 
 ## Open questions about the spec
-- Should Ctrl-N tag a name that a namesake has too? Rule 1 says that a matching name merges nobody. So
-  for now it's left plain if the namesake is tagged in that paragraph. If they're only in others, it's
-  tagged, and the message names them.
-- Is the "John" of "John Webb" a first name "alone"? For now it isn't, so Ctrl-N on John Hale leaves
-  it, and "Mrs John Hale" too. That also leaves "John Henry Hale", who may be the same man.
+None.
 
 ## Rules that must always hold
 1. Two people are never merged because their names match. Only the number in a tag says who it is.
@@ -197,6 +193,10 @@
   only spaces is blank.
 - A name fits a namesake if one of their tags, anywhere in the story, has the same first name and all
   of its words. So beside John Webb, "John" is left and "John Hale" is tagged.
+- Ctrl-N leaves a name that fits a namesake who is tagged in that paragraph. If they're only in others,
+  it's tagged, and the message names them.
+- The "John" of "John Webb" or "Mrs John Hale" isn't a first name alone, so Ctrl-N on John Hale leaves
+  it. That also leaves "John Henry Hale", who may be the same man.
 
 **Files**
 - If the story's file can't be saved, or something else has changed it, the story goes to a spare
