@@ -618,6 +618,73 @@ fn Writer.survivor(edit self) -> Text? {
     ])
 }
 
+// Names one of a couple, and then the other as their husband or wife.
+fn Writer.couple(edit self, a: Size, b: Size) -> Text {
+  @couples.push((a, b))
+  (first, second) = if @rng.below(3) == 0 { (b, a) } else { (a, b) }
+  life = copy @lives[first]
+  about = @pick([
+    "",
+    "",
+    "",
+    " Hale",
+    " of Leeds",
+    " ({year(life.born)}–{year(life.died)})",
+    ", a miller,",
+    ", miller,",
+    ", a miller of Leeds",
+  ])
+  his_wife = "{@by_sex(first, "her", "his")} {@pick(["", "", "first ", "late "])}"
+    + @by_sex(second, "wife", "husband")
+  tag(first) + about + @pick([
+    " and {his_wife} {tag(second)}",
+    " and {his_wife}, {tag(second)},",
+    " by {his_wife} {tag(second)}",
+    " and {tag(second)}, {his_wife},",
+  ])
+}
+
+// Writes of someone's parents or grandparents as a couple.
+fn Writer.parentage(edit self) -> Text? {
+  person = @anyone()
+  life = copy @lives[person]
+  (who, born) = (tag(person), date_words(edit @rng, life.born))
+  son = @pick([@by_sex(person, "daughter", "son"), "child"])
+  if @rng.below(5) == 0 {
+    parent = copy @lives[try life.mother]
+    return "{who} was the grand{son} of {@couple(try parent.father, try parent.mother)}"
+  }
+
+  parents = @couple(try life.father, try life.mother)
+  @pick([
+    "{who} was the {son} of {parents}",
+    "{who} was the {son} of {parents} and died in {year(life.died)}",
+    "{who}, {son} of {parents}, was born {born}",
+    "{who}, who was the {son} of {parents}, was born {born}",
+    "{who} was born {born} to {parents}",
+    "{who} was born to {parents} {born}",
+    "{who} was baptised {born}, the {son} of {parents}",
+  ])
+}
+
+// Writes of a wedding with the child of someone who has just been named.
+fn Writer.cousin_wedding(edit self) -> Text? {
+  (person, spouse) = (@anyone(), @anyone())
+  (life, other) = (copy @lives[person], copy @lives[spouse])
+  elder = try parents_of(other).last()
+  if [spouse, elder].has(person) or max(life.born, other.born) > min(life.died, other.died) {
+    return none
+  }
+
+  @couples.push((person, spouse))
+  (who, he) = (tag(person), "[{@by_sex(person, "She", "He")} #{person}]")
+  whom = "{@by_sex(elder, "her", "his")} {@by_sex(spouse, "daughter", "son")} {tag(spouse)}"
+  @pick([
+    "{who} was the {@by_sex(person, "niece", "nephew")} of {tag(elder)} and",
+    "{tag(elder)} was a miller. {he}",
+  ]) + " {@pick(["married", "wed", "was married to", "was married at Leeds to"])} {whom}"
+}
+
 fn tidied(text: Str) -> Text {
   "{text}.".replace(",,", ",").replace(",.", ".").replace(",;", ";")
 }
@@ -720,6 +787,16 @@ test "what someone did after a death is never given to the one who died" (seed: 
   for _ in 0..30 {
     writer.couples.clear()
     story = tidied(writer.survivor() else continue)
+    expect writer.misreading(story).map(wrong => "{wrong}: {story}") is none
+  }
+}
+
+test "the tree has no couple or parent that true words about relatives don't give" (seed: u64) {
+  var writer = Writer.new(seed)
+  for _ in 0..30 {
+    writer.couples.clear()
+    words = if writer.rng.below(4) == 0 { writer.cousin_wedding() } else { writer.parentage() }
+    story = tidied(words else continue)
     expect writer.misreading(story).map(wrong => "{wrong}: {story}") is none
   }
 }
