@@ -136,6 +136,13 @@ None.
   different parents, and otherwise it waits.
 - Only the tree checks a kinship phrase, and not the years or other phrases. So brothers born 200
   years apart raise no doubt until their parents are given.
+- In "the son of B and his wife C", B may have brackets, a place or a trade after his name, and the "his"
+  may be tagged. It's no couple if B is known to be female. The same goes for "her husband".
+- In "the grandson of B and C, his wife", A is related only to B.
+- "By his wife C" is A's wife after "the father of B", or any other ancestor, aunt or uncle. So is ", and
+  his wife C" or ", by his wife C" after "A, son of B", unless "was" comes next.
+- "His wife" is unread if it follows B's death, a relative of B's or a phrase with no closing comma
+  ("B, a servant of Tom Webb and his wife C"), and in "and his wife C the daughter of D".
 - "A and B married" makes no couple if it has "both" or "each", goes on to say whom or to give a
   second year, or speaks of "wives", "weddings" and the like. Nor does it if the same sentence makes
   them siblings, or one the other's parent or ancestor. Its year and ages are then left unread.

@@ -144,6 +144,18 @@ The limit is that it takes a gap that counts from the death. "B died in 1850. He
 none, and after "B died and was buried" it isn't clear what "two years later" counts from. Most verbs
 with "was", such as "was appointed", are also taken for what may be said of the dead.
 
+### Parents
+After "the son (daughter, child) of" or "born to", these are a couple, and both are parents: "B and his
+wife C", "B by his (first) wife C" and "B and C, his wife", and likewise with "her husband". After
+another kinship word, such as "grandson of", they're a couple, and only B is A's relative. If C begins a
+clause, as in "A was the son of B, and his wife C was a weaver", she's A's wife, and so she is in "A was
+the father of B by his wife C". The limit is that the wife has to come straight after B and what's said
+of him. In "He was born to B in 1820 by his wife C", she may be taken for the son's, so tag that "his".
+
+In "married his daughter C", or a parent, brother or sister, the "his" is unread if it could be anyone
+but the one who marries her. The limit is that it takes "married" or "wed", so in "A was the nephew of B
+and lived with his daughter C" she's A's.
+
 ### Relatives and groups
 A kinship phrase is left unread if an ordinal comes before "great", since a "second great-grandson"
 may be the second to be born or a great-great-grandson. Write out each "great" to have it checked.

@@ -10,6 +10,7 @@ part couples
 part named_events
 part noun_phrases
 part other_years
+part parents
 part predicates
 part qualifiers
 part referents

@@ -1,6 +1,7 @@
 // The ways in which registers and obituaries say whose child someone was.
 import ./findings { Findings }
 import ./samples { tagged }
+import ./story { Story }
 
 fn letter_of(found: Findings, person: Size) -> Text { found.story.cast.name(person) }
 
@@ -29,8 +30,9 @@ fn lives(text: Str) -> List<Text> {
   })
 }
 
+// Everyone is described as if their sex weren't known.
 fn facts_in(text: Str) -> List<Text> {
-  story = Findings.of(tagged(text)).story
+  story = Story { ..Story.read(tagged(text)), sexes: Map() }
   story.clues().map(clue => samples.untagged(story.describe(clue.fact)))
 }
 
@@ -120,11 +122,17 @@ test "a spouse who begins a clause is the subject's" {
     "his wife C Webb of Leeds died in 1850",
     "his wife, C, died in 1850",
     "his wife C, a weaver, died in 1850",
+    "his wife C, née Webb, was a weaver",
     "his wife C, who was born in Leeds, was a weaver",
   )
   text = "A was the {each("son", "grandson")} of B{each("", ",")} and {clause}."
   expect tree(text).trim_suffix(" A<B") == "A+C"
   expect tree("A was the son of B, and C, his wife, was a weaver.") == "A+C A<B"
+}
+
+test "a date after the wife is no verb of hers" {
+  date = each("c. 1820", "circa 1820", "sometime in 1820", "early in 1820", "shortly after D died")
+  expect tree("A left. He was born to B and his wife C {date}.") == "B+C A<B A<C"
 }
 
 test "the wife by whom someone had children is his own" {

@@ -403,7 +403,7 @@ fn Reader.details(
         if dated is none { dated = read_date_in_brackets(edit @cursor) }
         (figure_end, gap_end) = (@cursor.at, @cursor.at)
       }
-    } else if others.is_empty() and @people_after_to(gap_end else start) is some(found) {
+    } else if others.is_empty() and @people_after_to(gap_end else start, after_to) is some(found) {
       others = found
 
       // A pronoun may follow among the details, as in "after her brother C died".
@@ -454,12 +454,17 @@ fn Reader.is_to_of_verb(self, details_start: Size) -> Bool {
       is some("in" | "at" | "on" | "near" | "of")
 }
 
-fn Reader.people_after_to(edit self, details_start: Size) -> List<Person>? {
+fn Reader.people_after_to(edit self, details_start: Size, after_to: AfterTo) -> List<Person>? {
   if @cursor.peek() != "to" or not @is_to_of_verb(details_start) { return none }
   start = @mark()
-  if @cursor.accept("to") and @objects(may_have_commas: false) is some(found) { return found }
-  @rewind(start)
-  none
+  @cursor.at += 1
+  found = match after_to {
+    :parents => @kin_named(:descendant(1), :object)
+    :spouse | :anyone => @objects(may_have_commas: false)
+  }
+
+  if found is none { @rewind(start) }
+  found
 }
 
 // A date after "her son" may be the son's.

@@ -171,10 +171,8 @@ fn Reader.term_and_others(edit self, relatives: [Person], role: Role) -> (Term, 
   is_cousin = term.kinship is :cousin(..) | :any_cousin
   if not (@cursor.accept("of") or (is_cousin and @cursor.accept("to"))) { return none }
 
-  // Nobody has more parents than "B and C" can list.
-  may_have_commas = term.kinship is not :descendant(1) | :spouse
   main_count = @context.current.main.size
-  others = if role is :inner { @people(role, may_have_commas) } else { @objects(may_have_commas) }
+  others = @kin_named(term.kinship, role)
   @context.demote_after(main_count)
   (term, try others)
 }
