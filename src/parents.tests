@@ -161,3 +161,18 @@ test "a later pronoun is still the son's" {
 test "a daughter who is married to someone else is still her father's" {
   expect tree("A was the nephew of B and married his daughter C to D.") == "C<A"
 }
+
+const unknown_life = "unknown, unknown"
+
+test "a birth or a death after the parents, with only a comma, is nobody's" {
+  text = "A was the eldest son of B and C, {each("born in 1820", "born 1820, died 1890")}."
+  expect tree(text) == "A<B A<C"
+  expect lives(text) == [unknown_life, unknown_life, unknown_life]
+  expect lives("A was the son of B, born in 1790.") == [unknown_life, unknown_life]
+}
+
+test "a birth in brackets, after who, or after another relative is still theirs" {
+  text = each("A was the son of B (born 1790).", "A was the son of B, who was born in 1790.")
+  expect lives(text)[1].starts_with("1790,")
+  expect lives("A was the father of B, born in 1850.")[1].starts_with("1850,")
+}
