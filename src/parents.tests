@@ -176,3 +176,51 @@ test "a birth in brackets, after who, or after another relative is still theirs"
   expect lives(text)[1].starts_with("1790,")
   expect lives("A was the father of B, born in 1850.")[1].starts_with("1850,")
 }
+
+test "unread years leave all that the sentence would say without them" {
+  parents = each(
+    "B",
+    "B and C",
+    "B (1790–1850) and C (born 1795)",
+    "B and his wife C",
+    "B by his first wife C",
+    "B and C, his wife",
+  )
+  start = "A was the {each("son", "youngest daughter", "child")} of {parents}"
+  years = each(
+    ", born 1820",
+    ", b. 1820, d. 1890",
+    ", died in 1890",
+    ", born in 1820 and died in 1890",
+    ", born in 1820, died at Leeds in 1890",
+    ", born 1820, married D",
+  )
+  expect facts_in("{start}{years}.") == facts_in("{start}.")
+  remarks = Story.read(tagged("{start}{years}.")).sentences[0].remarks
+  expect remarks.any(remark => remark is :unused("1820" | "1890"))
+}
+
+test "what comes after an unread birth is still read" {
+  frame = each(
+    "A was the son of B_, and married D in 1845.",
+    "A was the son of B and C_ and married D in 1845.",
+    "A was the son of B and C_, and died in 1890.",
+    "A was the son of B and C_. He died in 1890.",
+    "A was the son of B_ and C.",
+    "A was the son of B_, and his wife C.",
+    "A was the son of B_, son of D.",
+  )
+  expect facts_in(filled(frame, ", born in 1820")) == facts_in(filled(frame, ""))
+}
+
+test "years that can only be one person's are still read" {
+  (text, fact) = each(
+    ("A was born in 1820, the son of B, born in 1790.", "B was born in 1790"),
+    ("A was the grandson of B, born in 1760.", "B was born in 1760"),
+    ("A was the son of B, and C, born in 1820, married D.", "C was born in 1820"),
+    ("A was the son of B and C, born in 1820, was a weaver.", "C was born in 1820"),
+    ("A was the son of B, and his wife C, born 1820, died 1890.", "C died in 1890"),
+    ("A, who was the son of B and C, died in 1890.", "A died in 1890"),
+  )
+  expect facts_in(text).has(fact)
+}

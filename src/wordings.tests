@@ -667,6 +667,37 @@ fn Writer.parentage(edit self) -> Text? {
   ])
 }
 
+// Names someone's parents, and then gives the years of the child or of the last parent.
+fn Writer.years_after_parents(edit self) -> Text? {
+  person = @anyone()
+  life = copy @lives[person]
+  (father, mother) = (try life.father, try life.mother)
+  parents = match @rng.below(4) {
+    0 => tag(mother)
+    1 => "{tag(father)} and {tag(mother)}"
+    2 => "{tag(father)}, born {year(@lives[father].born)} and {tag(mother)}"
+    else => {
+      @couples.push((father, mother))
+      wife = tag(mother)
+      tag(father) + @pick([" and his wife {wife}", " by his wife {wife}", " and {wife}, his wife"])
+    }
+  }
+
+  meant = copy @lives[if @rng.below(2) == 0 { person } else { mother }]
+  (born, died) = (date_words(edit @rng, meant.born), date_words(edit @rng, meant.died))
+  son = @pick(["", "eldest ", "natural "]) + @pick([@by_sex(person, "daughter", "son"), "child"])
+  "{tag(person)} was{@pick(["", "", " baptised at Otley,"])} the {son} of {parents}"
+    + @pick(["", "", " (of Otley)"])
+    + @pick([
+      ", born {born}",
+      ", b. {year(meant.born)}, d. {year(meant.died)}",
+      ", born {born}, died {died}",
+      ", born {born} and died {died}",
+      ", born at Leeds {born}, died at York {died}",
+      ", died {died}",
+    ])
+}
+
 // Writes of a wedding with the child of someone who has just been named.
 fn Writer.cousin_wedding(edit self) -> Text? {
   (person, spouse) = (@anyone(), @anyone())
@@ -797,6 +828,15 @@ test "the tree has no couple or parent that true words about relatives don't giv
     writer.couples.clear()
     words = if writer.rng.below(4) == 0 { writer.cousin_wedding() } else { writer.parentage() }
     story = tidied(words else continue)
+    expect writer.misreading(story).map(wrong => "{wrong}: {story}") is none
+  }
+}
+
+test "years that may be a child's or a parent's are never given to the wrong one" (seed: u64) {
+  var writer = Writer.new(seed)
+  for _ in 0..30 {
+    writer.couples.clear()
+    story = tidied(writer.years_after_parents() else continue)
     expect writer.misreading(story).map(wrong => "{wrong}: {story}") is none
   }
 }
