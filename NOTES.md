@@ -87,6 +87,10 @@ None.
   the death of one parent, grandparent or named person ("when their father died").
 - "C was 40 when A and B emigrated in the 1850s" means only that C was 40 at some time in the 1850s.
 - With no date, C's age in "A, aged 20, and B, aged 18, emigrated when C was 40" holds for each.
+- In "A was the son of B, born in 1820 and died in 1890", both years are unread, and so is any verb that
+  a comma joins on ("born 1820, married C"). With ", and died" or "and married", the verb is A's. C begins
+  a clause in "the son of B and C, born 1820, was a weaver".
+- The birth is also unread after "was baptised, the son of B", but it's B's after "was born, the son of B".
 - A couple has one wedding, so two different years for it are a contradiction.
 - Likely years assume a parent of 13 to 80, a mother of at most 55, a spouse of at least 14 and a
   life of at most 110 years. A story that can't meet those gets a doubt.

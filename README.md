@@ -156,6 +156,13 @@ In "married his daughter C", or a parent, brother or sister, the "his" is unread
 but the one who marries her. The limit is that it takes "married" or "wed", so in "A was the nephew of B
 and lived with his daughter C" she's A's.
 
+After "was the son (daughter, child) of" one parent or two, a birth or a death that follows with only a
+comma is unread, since it may be the child's or the parent's. The parents still count. Write "B (born
+1790)" or "B, who was born in 1790" for the parent. The limit is that it takes those words: in "A was the
+grandson of B, born in 1820" the birth is B's, and so it is in "A was born to B, born in 1790". A mother
+who isn't read as one still gets the years if a verb follows them, as in "the son of B of Leeds and C,
+born 1820, died 1890".
+
 ### Relatives and groups
 A kinship phrase is left unread if an ordinal comes before "great", since a "second great-grandson"
 may be the second to be born or a great-great-grandson. Write out each "great" to have it checked.

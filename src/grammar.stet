@@ -121,7 +121,8 @@ pub type Reader {
   subclause: Subclause? = none,
   // Whether the words that are being read are those that a gap counts from.
   is_in_named_event: Bool = false,
-  // The place after the latest "after B died" that was about someone other than its subject.
+  // The place after the latest words, such as "after B died", that may be about someone other than
+  // their subject.
   inner_clause_end: Size? = none,
   // An opening such as "In 1850, after B died", which is for the clause that comes next.
   waiting: Opening? = none,

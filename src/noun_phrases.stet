@@ -4,14 +4,15 @@ part of grammar
 const titles = short_titles.union(word_set("miss old young little"))
 
 // Where a list of people stands. Those who are `inner` are inside an aside, as B is in "A, son of
-// B, aged 25", so what comes after them isn't theirs.
-type Role = subject | object | inner
+// B, aged 25", so what comes after them isn't theirs. After B in "A was the son of B", it may be
+// either's.
+type Role = subject | object(Lead?) | inner
 
 fn Reader.subjects(edit self) -> List<Person>? { @people(:subject, may_have_commas: true) }
 
 fn Reader.objects(edit self, may_have_commas: Bool) -> List<Person>? {
   start = @mark()
-  listed = @people(:object, may_have_commas) else {
+  listed = @people(:object(lead_before(@cursor)), may_have_commas) else {
     @rewind(start)
     return none
   }
@@ -207,13 +208,20 @@ fn Reader.asides(edit self, person: Person, role: Role) {
   start = @cursor.at
 
   // In "A, son of B, son of C" or "A, son of B, born 1790", the last part could be about either.
-  var has_named_other = false
+  var has_named_other = false, has_unread_birth = false
+  is_parent = role is :object(some(lead)) and lead.may_date_child()
   loop {
     before = @mark()
     if @cursor.accept("(") and @parenthesis(person) { continue }
     @rewind(before)
     if role is :inner or not @cursor.accept(",") { break }
-    if not (has_named_other and @cursor.peek() is "born" | "b")
+    is_birth = @cursor.peek() is "born" | "b"
+    if is_birth and is_parent {
+      if not has_named_other and @unread_birth() {
+        has_unread_birth = true
+        continue
+      }
+    } else if not (is_birth and has_named_other)
         and @aside(person, may_have_commas: role is :subject) {
       continue
     }
@@ -226,14 +234,18 @@ fn Reader.asides(edit self, person: Person, role: Role) {
     }
 
     if role is :subject and @relation_to_nobody([person], is_aside: true) { continue }
-    if (role is :object and is_at_closed_gap(@cursor)) or not @description() {
+    if (role is :object(_) and is_at_closed_gap(@cursor)) or not @description() {
       @rewind(before)
       break
     }
   }
 
   if role is :inner or @cursor.at == start { return }
-  if is_at_comma_before_verb(@cursor) { @cursor.at += 1 }
+  if is_parent and goes_on_with_life(@cursor, has_unread_birth) {
+    @inner_clause_end = @cursor.at
+  } else if is_at_comma_before_verb(@cursor) {
+    @cursor.at += 1
+  }
 }
 
 // This is true where an aside ends. A "born" would begin another.

@@ -1,10 +1,11 @@
-// After "A was the son of B", a "his" may be B's, though A is the subject.
+// What follows "A was the son of B" may be about either of them.
 part of grammar
 
 // Reads those to whom A is this relative, after "the son of" or "born to". B's wife is among them
 // only if A is their child, since a grandfather's wife needn't be a grandmother.
-fn Reader.kin_named(edit self, relation: Kinship, role: Role) -> List<Person>? {
+fn Reader.kin_named(edit self, relation: Kinship, is_inner: Bool) -> List<Person>? {
   start = @mark()
+  role: Role = if is_inner { :inner } else { :object(lead_before(@cursor)) }
   if @couple_named(relation, role) is some(found) {
     return if relation is :descendant(1) { found } else { [found[0]] }
   }
@@ -13,7 +14,7 @@ fn Reader.kin_named(edit self, relation: Kinship, role: Role) -> List<Person>? {
 
   // Nobody has more parents than "B and C" can list.
   may_have_commas = relation is not :descendant(1) | :spouse
-  if role is :inner { @people(role, may_have_commas) } else { @objects(may_have_commas) }
+  if is_inner { @people(role, may_have_commas) } else { @objects(may_have_commas) }
 }
 
 // Reads "B and his wife C", "B by his wife C" or "B and C, his wife". Returns B, and then C if it's
@@ -109,9 +110,15 @@ fn Reader.spouse_of(edit self, owner: Person, role: Role) -> Spouse? {
     return Spouse { person, term, pronoun, owners_sex, is_set_off: @cursor.peek(1) != "died" }
   }
 
-  is_set_off = @cursor.accept(",")
+  has_comma = @cursor.accept(",")
   [person] = try @named(term, role) else return none
-  Spouse { person, term, pronoun, owners_sex, is_set_off }
+  Spouse {
+    person,
+    term,
+    pronoun,
+    owners_sex,
+    is_set_off: has_comma and @cursor.behind(1).is_empty(),
+  }
 }
 
 // This is false in "C, his wife's sister" and "C, his wife D".
@@ -139,7 +146,7 @@ fn CouplePhrase.whose_spouse(self, end: Cursor) -> Whose {
   has_no_verb =
     is_at_own_relation(end, @start) or (end.peek() == "the" and kinship.is_kin_word(end.peek(1)))
   has_ended = end.is_mark() or (end.peek() == "and" and is_verb(end.peek(1)))
-  has_more = has_no_verb or (link.behind(2).is_empty() and not has_ended)
+  has_more = has_no_verb or (@has_pause(end.tokens) and not has_ended)
   if link.peek() == "and" and (@is_at_own_verb(end) or (has_comma and has_more)) { return :own }
 
   // The comma may close the aside, as in "D met A, son of B, and his wife C".
@@ -147,7 +154,13 @@ fn CouplePhrase.whose_spouse(self, end: Cursor) -> Whose {
     return if has_noun { :unclear } else { :own }
   }
 
-  if is_vague or has_no_verb { :unclear } else { :anothers }
+  may_have_verb = @has_pause(end.tokens) and end.peek() == "," and is_at_thing(end.after(1))
+  if is_vague or has_no_verb or may_have_verb { :unclear } else { :anothers }
+}
+
+// Whether there's a comma before the "and" that closes no aside of B's.
+fn CouplePhrase.has_pause(self, tokens: [Token]) -> Bool {
+  tokens[@start..@link].find_where(token => token.word == ",") == @link - @start - 1
 }
 
 // This is true at the end of "A, son of B, and his wife C, was born", which is of one person.
@@ -172,7 +185,9 @@ fn CouplePhrase.is_at_own_verb(self, end: Cursor) -> Bool {
   }
 
   if @is_aside or cursor.peek() != "," { return false }
-  if is_at_comma_before_verb(cursor) { return @is_set_off }
+  if is_at_comma_before_verb(cursor) {
+    return @is_set_off or (@has_pause(end.tokens) and not cursor.behind(1).is_empty())
+  }
 
   // A verb may still follow an aside.
   cursor.at += 1
@@ -228,4 +243,81 @@ fn follows_married(cursor: Cursor) -> Bool {
   }
 
   verb is "married" | "wed" | "marrying" | "marry" | "m"
+}
+
+// The "was the son of" that leads up to some names. In "was born in 1820, the son of", A's birth
+// has been told.
+type Lead { term: Term, is_birth_told: Bool }
+
+fn Lead.may_date_child(self) -> Bool { @term.kinship is :descendant(1) and not @is_birth_told }
+
+// Looks back from a name, so that it's found in "was the natural son of" too, which isn't read.
+fn lead_before(name: Cursor) -> Lead? {
+  (start, term) = try term_before(first_of_pair(name))
+  for at in reverse 0..start {
+    cursor = Cursor { ..name, at }
+    word = cursor.peek()
+    if is_be(word) or word is "born" | "baptised" | "baptized" | "christened" {
+      return Lead { term, is_birth_told: word == "born" }
+    }
+
+    is_adjective = at == start - 1 or cursor.behind(1) is "a" | "the" or cursor.is_capitalized()
+    if (is_verb(word) and not is_adjective) or (word != "," and clause_breaks.has(word)) { break }
+  }
+
+  none
+}
+
+// Goes back from C to B in "of B of Leeds and C" and "of B by his wife C", which may not have been
+// read as a pair. "Of B, and C" is none.
+fn first_of_pair(name: Cursor) -> Cursor {
+  from name
+
+  is_joined = name.behind(1) is "and" | "by" | "wife" | "husband"
+  if not is_joined or (name.behind(2) == "," and name.behind(3).is_empty()) { return name }
+  for at in reverse 0..name.at {
+    cursor = Cursor { ..name, at }
+    word = cursor.peek()
+    if is_at_verb_form(cursor) or (word != "," and clause_breaks.has(word)) { break }
+    if cursor.mention() is not none { return cursor }
+  }
+
+  name
+}
+
+// This is enough for "eldest surviving first cousin three times removed".
+const most_in_term = 7
+
+// Returns the term that ends just before a name's "of", and where it begins.
+fn term_before(name: Cursor) -> (Size, Term)? {
+  if name.behind(1) is not "of" | "to" { return none }
+  end = name.at - 1
+  for start in max(end - most_in_term, 0)..end {
+    var cursor = Cursor { ..name, at: start }
+    if kinship.read_term(edit cursor) is some(term) and cursor.at == end { return (start, term) }
+  }
+
+  none
+}
+
+// Passes over the "born in 1820" of "A was the son of B, born in 1820".
+fn Reader.unread_birth(edit self) -> Bool {
+  @cursor.at += 1
+  var scene = Scene { events: [:birth(@stand_in())], at: @cursor.at, is_aside: true }
+  @date_and_gap([@stand_in()], edit scene, is_aside: true, may_have_commas: false)
+  for date in scene.dates { @drop_date(date, scene.at) }
+  if scene.dates.is_empty() { @tell_unread(scene.at) }
+  scene.is_dated()
+}
+
+// Whether a verb that follows a parent's asides could as well be the child's, as in ", born 1820,
+// died 1890". With "was" or "had", the parent begins a clause instead.
+fn goes_on_with_life(cursor: Cursor, has_unread_birth: Bool) -> Bool {
+  is_death = cursor.peek(1) is "died" | "d"
+  if not has_unread_birth {
+    return cursor.behind(1) == ")" and cursor.peek() == "," and is_death
+  }
+
+  is_participle = not is_be(cursor.peek(1)) and cursor.peek(1) != "had"
+  is_death or (is_at_comma_before_verb(cursor) and is_participle)
 }

@@ -146,6 +146,7 @@ test "a wife who may be either man's is nobody's, and the rest is still read" {
     ", a servant of Tom Webb and his wife C",
     ", died 1850, and his wife C",
     " and his wife C the daughter of Will",
+    ", and his wife C, a weaver, grew old",
     ", son of D, by his wife C",
   )
   text = "A was the son of B{ending}."
@@ -198,6 +199,11 @@ test "unread years leave all that the sentence would say without them" {
   expect facts_in("{start}{years}.") == facts_in("{start}.")
   remarks = Story.read(tagged("{start}{years}.")).sentences[0].remarks
   expect remarks.any(remark => remark is :unused("1820" | "1890"))
+}
+
+test "nor is the birth a mother's who isn't read as one" {
+  parents = each("son of B of Leeds and C", "son of B, a miller, and C", "natural son of B and C")
+  expect lives("A was the {parents}, born in 1820.") == [unknown_life, unknown_life, unknown_life]
 }
 
 test "what comes after an unread birth is still read" {

@@ -180,7 +180,7 @@ fn Reader.verb_phrase(edit self, subjects: [Person], edit scene: Scene) -> Bool 
   } else if @cursor.accept_any(["married", "wed", "m"]) {
     scene.is_long_since = is_perfect and has_be
     return @wedding(subjects, edit scene)
-  } else if has_be and (@relation_to_others(subjects, :object) or @relation_among(subjects)) {
+  } else if has_be and (@relation_to_others(subjects) or @relation_among(subjects)) {
     return true
   } else if has_be and @relation_to_nobody(subjects, is_aside: false) {
     return true
@@ -263,7 +263,7 @@ fn Reader.birth(edit self, subjects: [Person], edit scene: Scene) {
 // Reads the end of "was born in 1850, the son of B".
 fn Reader.trailing_relation(edit self, subjects: [Person]) {
   end = @mark()
-  if not (@cursor.accept(",") and @relation_to_others(subjects, :object)) { @rewind(end) }
+  if not (@cursor.accept(",") and @relation_to_others(subjects)) { @rewind(end) }
 }
 
 fn Reader.wedding(edit self, subjects: [Person], edit scene: Scene) -> Bool {
@@ -459,7 +459,7 @@ fn Reader.people_after_to(edit self, details_start: Size, after_to: AfterTo) -> 
   start = @mark()
   @cursor.at += 1
   found = match after_to {
-    :parents => @kin_named(:descendant(1), :object)
+    :parents => @kin_named(:descendant(1), is_inner: false)
     :spouse | :anyone => @objects(may_have_commas: false)
   }
 

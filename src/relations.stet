@@ -132,12 +132,12 @@ fn Reader.named(edit self, term: Term, role: Role) -> List<Person>? {
 
   person = try @name(role)
   if is_taken_back(@cursor) { return none }
-  if role is :object { @note_object(person) }
+  if role is :object(_) { @note_object(person) }
   [person]
 }
 
 // Reads "the son of B and C" or "B's cousin", which describes `relatives`.
-fn Reader.relation_to_others(edit self, relatives: [Person], role: Role) -> Bool {
+fn Reader.relation_to_others(edit self, relatives: [Person], role: Role = :object(none)) -> Bool {
   start = @mark()
   if @term_and_others(relatives, role) is some((term, others))
       and term.is_plural == (relatives.size > 1) {
@@ -172,7 +172,7 @@ fn Reader.term_and_others(edit self, relatives: [Person], role: Role) -> (Term, 
   if not (@cursor.accept("of") or (is_cousin and @cursor.accept("to"))) { return none }
 
   main_count = @context.current.main.size
-  others = @kin_named(term.kinship, role)
+  others = @kin_named(term.kinship, is_inner: role is :inner)
   @context.demote_after(main_count)
   (term, try others)
 }
@@ -290,5 +290,5 @@ fn Reader.relatives_had(edit self, subjects: [Person]) -> (Term, List<Person>)? 
   @cursor.skip_any(["a", "an", "another", "one"])
   term = try kinship.read_term(edit @cursor)
   @cursor.skip_any([",", ":", "named", "called"])
-  (term, try @named(term, :object))
+  (term, try @named(term, :object(none)))
 }
