@@ -230,3 +230,15 @@ test "years that can only be one person's are still read" {
   )
   expect facts_in(text).has(fact)
 }
+
+test "a second kinship phrase that may be the subject's isn't the first relative's" {
+  expect tree("A was the daughter of B, wife of C and mother of D.") == "A<B"
+  expect tree("A was the son of B, husband of C, and father of D.") == "A<B"
+  obituary = "A was the beloved wife of B, mother of C and D."
+  expect tree(obituary) == "A+B" and not facts_in(obituary).has("B was female")
+}
+
+test "a second kinship phrase is the first relative's if it's of the other sex, or a lineage" {
+  expect tree("A was the wife of B, son of C.") == "A+B B<C"
+  expect tree("A was the son of B, son of C.") == "A<B B<C"
+}
