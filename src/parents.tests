@@ -242,3 +242,36 @@ test "a second kinship phrase is the first relative's if it's of the other sex, 
   expect tree("A was the wife of B, son of C.") == "A+B B<C"
   expect tree("A was the son of B, son of C.") == "A<B B<C"
 }
+
+const female_terms = ["daughter", "wife", "mother", "sister", "granddaughter", "niece"]
+const male_terms = ["son", "husband", "father", "half-brother", "grandson", "uncle"]
+
+test "whose a second kinship phrase is goes by its two words alone" {
+  terms = female_terms[..] + male_terms[..] + ["child", "first cousin once removed"]
+  (first, second) = (terms[each(0..terms.size)], terms[each(0..terms.size)])
+  is_opposite = (female_terms.has(first) and male_terms.has(second))
+    or (male_terms.has(first) and female_terms.has(second))
+  is_read = is_opposite or (first == second and first is "son" | "daughter")
+  of_b = if is_read { facts_in("B was the {second} of C.") } else { [] }
+  expect facts_in("A was the {first} of B, {second} of C, and died in 1890.")
+    == of_b + facts_in("A was the {first} of B and died in 1890.")
+}
+
+test "an unread second phrase is pointed out, and leaves the next pronoun as it was" {
+  text = "A was the daughter of B and C, wife of D (born 1815). She died in 1890."
+  expect tree(text) == "A<B A<C"
+  expect facts_in(text).has("A died in 1890") and facts_in(text).has("D was born in 1815")
+  expect Story.read(tagged(text)).sentences[0].remarks == [:unused("wife")]
+}
+
+test "a stepfather or a father-in-law isn't the wife either" {
+  term = each("stepdaughter", "step-daughter", "goddaughter", "daughter-in-law")
+  expect tree("A was the {term} of B, wife of C.") == ""
+  expect tree("A was the {term} of B, son of C.") == "B<C"
+}
+
+test "a phrase that can't be the subject's is still the first relative's" {
+  expect facts_in("A was the wife of B, her cousin.").has("B was the cousin of A")
+  expect facts_in("A and D were the sons of B, brother of C.").has("B was the sibling of C")
+  expect tree("A was a miller and met the son of B, husband of C.") == "B+C"
+}

@@ -698,6 +698,39 @@ fn Writer.years_after_parents(edit self) -> Text? {
     ])
 }
 
+// Says what someone was to another, as in "wife of B".
+fn Writer.standing(edit self, person: Size, other: Size) -> Text? {
+  (life, their) = (copy @lives[person], copy @lives[other])
+  if person == other { return none }
+  term = if parents_of(life).has(other) {
+    @by_sex(person, "daughter", "son")
+  } else if parents_of(their).has(person) {
+    @by_sex(person, "mother", "father")
+  } else if parents_of(life).any(it => parents_of(their).has(it)) {
+    @pick([@by_sex(person, "sister", "brother"), "sibling"])
+  } else if max(life.born, their.born) <= min(life.died, their.died) {
+    @couples.push((person, other))
+    @by_sex(person, "wife", "husband")
+  } else {
+    return none
+  }
+
+  "{@pick(["", "", "the ", "beloved "])}{term} of {tag(other)}"
+}
+
+// Lists what someone was to several others.
+fn Writer.obituary(edit self) -> Text? {
+  person = @anyone()
+  var phrases = List<Text>()
+  for _ in 0..2 + @rng.below(2) { phrases.push(try @standing(person, @anyone())) }
+
+  // By the owner's rule, "son of B, son of C" is a lineage.
+  if phrases.count(it => it.contains("son of") or it.contains("daughter of")) > 1 { return none }
+  opening = @pick(["was", "was", "was the loving", "was born in {year(@lives[person].born)},"])
+  first = phrases[0].trim_prefix("the ") + @pick(["", "", ", a weaver", " (of Otley)"])
+  "{tag(person)} {opening} {first}, {phrases[1..].join(@pick([", ", " and ", ", and "]))}"
+}
+
 // Writes of a wedding with the child of someone who has just been named.
 fn Writer.cousin_wedding(edit self) -> Text? {
   (person, spouse) = (@anyone(), @anyone())
@@ -837,6 +870,15 @@ test "years that may be a child's or a parent's are never given to the wrong one
   for _ in 0..30 {
     writer.couples.clear()
     story = tidied(writer.years_after_parents() else continue)
+    expect writer.misreading(story).map(wrong => "{wrong}: {story}") is none
+  }
+}
+
+test "what someone was to several others is never said of one of those" (seed: u64) {
+  var writer = Writer.new(seed)
+  for _ in 0..30 {
+    writer.couples.clear()
+    story = tidied(writer.obituary() else continue)
     expect writer.misreading(story).map(wrong => "{wrong}: {story}") is none
   }
 }
