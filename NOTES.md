@@ -90,7 +90,8 @@ None.
 - In "A was the son of B, born in 1820 and died in 1890", both years are unread, and so is any verb that
   a comma joins on ("born 1820, married C"). With ", and died" or "and married", the verb is A's. C begins
   a clause in "the son of B and C, born 1820, was a weaver".
-- The birth is also unread after "was baptised, the son of B", but it's B's after "was born, the son of B".
+- The birth is also unread after "was baptised (buried), the son of B" and "died, the son of B", but it's
+  B's after "was born, the son of B".
 - A couple has one wedding, so two different years for it are a contradiction.
 - Likely years assume a parent of 13 to 80, a mother of at most 55, a spouse of at least 14 and a
   life of at most 110 years. A story that can't meet those gets a doubt.
@@ -147,6 +148,9 @@ None.
   his wife C" or ", by his wife C" after "A, son of B", unless "was" comes next.
 - "His wife" is unread if it follows B's death, a relative of B's or a phrase with no closing comma
   ("B, a servant of Tom Webb and his wife C"), and in "and his wife C the daughter of D".
+- A second kinship phrase is also unread after "was born (baptised, buried), the daughter of B" or
+  "died, the daughter of B", after a step-relative or an in-law, and if either word has no sex, as "child"
+  and "cousin" haven't. After "A and D were the sons of B", one for a single person is B's.
 - "A and B married" makes no couple if it has "both" or "each", goes on to say whom or to give a
   second year, or speaks of "wives", "weddings" and the like. Nor does it if the same sentence makes
   them siblings, or one the other's parent or ancestor. Its year and ages are then left unread.

@@ -163,6 +163,12 @@ grandson of B, born in 1820" the birth is B's, and so it is in "A was born to B,
 who isn't read as one still gets the years if a verb follows them, as in "the son of B of Leeds and C,
 born 1820, died 1890".
 
+When "A was the ... of B" goes on with a comma and a second such phrase, that one is unread, as in "A
+was the daughter of B, wife of C". It's about B if the two words are of opposite sexes ("the wife of B,
+son of C"), or are both "son" or both "daughter". That loses "the daughter of B, wife of C" even when B
+is the wife, so write "B, who was the wife of C". The limit is that both phrases take a kinship word and
+an "of": in "the daughter of B, C's wife" and "the housekeeper of B, wife of C", B is the wife.
+
 ### Relatives and groups
 A kinship phrase is left unread if an ordinal comes before "great", since a "second great-grandson"
 may be the second to be born or a great-great-grandson. Write out each "great" to have it checked.

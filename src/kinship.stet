@@ -74,6 +74,18 @@ pub fn is_kin_word(word: Str) -> Bool {
   nouns.has(word.trim_prefix("grand").trim_prefix("step").trim_prefix("god"))
 }
 
+// Returns where a word such as "stepson" or "son-in-law" begins, if it has just been passed. Its
+// term has its sex, and the vaguest kinship.
+pub fn unread_term_before(cursor: Cursor) -> (Size, Term)? {
+  is_in_law = (cursor.behind(2), cursor.behind(1)) == ("in", "law")
+  size = if is_in_law { 3 } else { 1 }
+  word = cursor.behind(size)
+  noun = word.trim_prefix("step").trim_prefix("god")
+  if noun == word and not is_in_law { return none }
+  term = try nouns.get(noun)
+  (cursor.at - size, Term { ..term, kinship: :any_cousin })
+}
+
 pub fn read_term(edit cursor: Cursor) -> Term? {
   cursor.attempt((edit it) => {
     var ordinal: Size? = none, has_ordinal = false, born: Direction? = none

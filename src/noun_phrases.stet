@@ -209,7 +209,8 @@ fn Reader.asides(edit self, person: Person, role: Role) {
 
   // In "A, son of B, son of C" or "A, son of B, born 1790", the last part could be about either.
   var has_named_other = false, has_unread_birth = false
-  is_parent = role is :object(some(lead)) and lead.may_date_child()
+  lead = if role is :object(before) { before } else { none }
+  is_parent = lead?.may_date_child() == true
   loop {
     before = @mark()
     if @cursor.accept("(") and @parenthesis(person) { continue }
@@ -228,7 +229,7 @@ fn Reader.asides(edit self, person: Person, role: Role) {
 
     @rewind(before)
     @cursor.at += 1
-    if not has_named_other and @relation_to_others([person], :inner) {
+    if not has_named_other and @relation_to_others([person], :inner, lead) {
       has_named_other = true
       continue
     }

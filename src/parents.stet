@@ -251,13 +251,21 @@ type Lead { term: Term, is_birth_told: Bool }
 
 fn Lead.may_date_child(self) -> Bool { @term.kinship is :descendant(1) and not @is_birth_told }
 
+// Whether a second term, for one person, could be about A too. "The son of B, son of C" is a
+// lineage.
+fn Lead.may_go_on_with(self, second: Term) -> Bool {
+  if @term.is_plural { return false }
+  (some(sex), some(second_sex)) = (@term.sex, second.sex) else return true
+  sex == second_sex and not (@term.kinship is :descendant(1) and second.kinship is :descendant(1))
+}
+
 // Looks back from a name, so that it's found in "was the natural son of" too, which isn't read.
 fn lead_before(name: Cursor) -> Lead? {
   (start, term) = try term_before(first_of_pair(name))
   for at in reverse 0..start {
     cursor = Cursor { ..name, at }
     word = cursor.peek()
-    if is_be(word) or word is "born" | "baptised" | "baptized" | "christened" {
+    if is_be(word) or word is "born" | "baptised" | "baptized" | "christened" | "died" | "buried" {
       return Lead { term, is_birth_told: word == "born" }
     }
 
@@ -288,10 +296,14 @@ fn first_of_pair(name: Cursor) -> Cursor {
 // This is enough for "eldest surviving first cousin three times removed".
 const most_in_term = 7
 
-// Returns the term that ends just before a name's "of", and where it begins.
+// Returns the term that ends just before a name's "of" or "of the late", and where it begins.
 fn term_before(name: Cursor) -> (Size, Term)? {
-  if name.behind(1) is not "of" | "to" { return none }
-  end = name.at - 1
+  end = try name.tokens.first_items(name.at).find_last_where(token => {
+    token.word is not "the" | "late" and not titles.has(token.word)
+  })
+
+  if name.tokens[end].word is not "of" | "to" { return none }
+  if kinship.unread_term_before(Cursor { ..name, at: end }) is some(found) { return found }
   for start in max(end - most_in_term, 0)..end {
     var cursor = Cursor { ..name, at: start }
     if kinship.read_term(edit cursor) is some(term) and cursor.at == end { return (start, term) }

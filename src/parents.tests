@@ -270,6 +270,12 @@ test "a stepfather or a father-in-law isn't the wife either" {
   expect tree("A was the {term} of B, son of C.") == "B<C"
 }
 
+test "nor is a father whose own phrase isn't read" {
+  opening =
+    each("was the dear daughter of", "was the daughter of the late", "died, the daughter of")
+  expect tree("A {opening} B, wife of C.") == ""
+}
+
 test "a phrase that can't be the subject's is still the first relative's" {
   expect facts_in("A was the wife of B, her cousin.").has("B was the cousin of A")
   expect facts_in("A and D were the sons of B, brother of C.").has("B was the sibling of C")

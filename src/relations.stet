@@ -136,12 +136,24 @@ fn Reader.named(edit self, term: Term, role: Role) -> List<Person>? {
   [person]
 }
 
-// Reads "the son of B and C" or "B's cousin", which describes `relatives`.
-fn Reader.relation_to_others(edit self, relatives: [Person], role: Role = :object(none)) -> Bool {
+// Reads "the son of B and C" or "B's cousin", which describes `relatives`. If they come after a
+// `lead`, it may describe its subject instead.
+fn Reader.relation_to_others(
+  edit self,
+  relatives: [Person],
+  role: Role = :object(none),
+  lead: Lead? = none,
+) -> Bool {
   start = @mark()
+  is_possessive = gaps.is_at_person(@cursor)
   if @term_and_others(relatives, role) is some((term, others))
       and term.is_plural == (relatives.size > 1) {
-    @relate(relatives, term, others)
+    if lead?.may_go_on_with(term) == true and not is_possessive {
+      @remarks.push(:unused(term.kinship.describe(term.sex)))
+    } else {
+      @relate(relatives, term, others)
+    }
+
     return true
   }
 
