@@ -452,3 +452,21 @@ test "a relative of both still does" {
   )
   expect couples(story) == []
 }
+
+test "a year isn't taken from the sentence after an abbreviation" {
+  text =
+    "[Tom #1] was born in {each("Albany, N.Y.", "the U.S.", "Mill St.")} In 1851 he moved to Leeds."
+  expect born(text, 1) == "1851 or earlier" and died(text) == "1851 or later"
+  expect died("A died in World War I. In 1920 his widow sold the farm.") == "unknown"
+}
+
+test "a year isn't taken from the line after one with no period" {
+  text = "A was born at sea\nIn 1845 A married B"
+  expect born(text, 1) == "1845 or earlier"
+  expect Findings.of(tagged(text)).family.members[0].spouses.size == 1
+}
+
+test "a sentence still goes on past an abbreviation or a line break" {
+  place = each("in Albany, N.Y. ", "in St. Albans ", "at sea\n")
+  expect born("A was born {place}in 1851.", 1) == "1851"
+}
