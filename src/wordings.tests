@@ -1024,6 +1024,27 @@ test "a true sentence is never misread, wherever its line is wrapped" (seed: u64
   }
 }
 
+test "a sentence that plainly opens is read by itself, however the one before it ends" (seed: u64) {
+  var writer = Writer.new(seed)
+  for _ in 0..20 {
+    (a, b) = (writer.anyone(), writer.anyone())
+    (first, next) = (writer.any_happening(a), writer.any_happening(b))
+    place = writer.pick(["Albany, N.Y", "the U.S", "Mill St", "Ward I", "Kent Co", "the mill"])
+    ended = "{tag(a)} {first.words} in {place}"
+    (date, he) = (date_words(edit writer.rng, next.day), writer.by_sex(b, "She", "He"))
+    opened = writer.pick([
+      "{date[..1].upper_ascii()}{date[1..]} {tag(b)} {next.words}.",
+      "{writer.pick(["By", "Around", "On 3 May"])} {year(next.day)}, {tag(b)} {next.words}.",
+      "{writer.pick(["Two years later", "The following year"])}, {tag(b)} {next.words}.",
+      "{he} {next.words} {date}.",
+    ])
+
+    // An exclamation mark always ends a sentence.
+    stop = writer.pick([". ", ".", ".\n", "\n", "\r\n"])
+    expect facts_of(ended + stop + opened) == facts_of("{ended}! {opened}")
+  }
+}
+
 // Each relates A to whoever is named at the "_".
 const relating = [
   "A married _",

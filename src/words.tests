@@ -54,3 +54,15 @@ test "tokens are in order, and every tag is one" (before: Text, after: Text) {
 test "a file from Windows reads the same" {
   expect sentences("\u{feff}[A #1] was born\r\nin 1820.\r\n") == ["@ was born in 1820 ."]
 }
+
+test "any period or line break ends a sentence before an opener" {
+  ending = each("in N.Y. ", "with Mr. ", "in 1820.", "(in N.Y.) ", "of\n", "at Leeds,\r\n")
+  opener = each("In", "On", "By", "Around", "He", "She", "They", "After", "The", "Two")
+  expect sentences("[A #1] was {ending}{opener} x").map(it => it.ends_with(" x")) == [false, true]
+}
+
+test "a word is no opener without just one capital, or if it begins a name" {
+  next = each("in 1851", "IN 1851", "Inverness", "Hebden", "The Hague", "Seven Dials", "A Smith")
+  expect sentences("[A #1] was born {each("at St. ", "at\n")}{next}").size == 1
+  expect sentences("[A #1] was born at sea In 1851").size == 1
+}
