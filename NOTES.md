@@ -192,8 +192,12 @@ None.
   verb is one of giving.
 - A line break ends a sentence, unless it follows a comma, a word such as "of" or "that", or any word
   in small letters after a tag, or the next line begins with a small letter, a digit, "(" or "—",
-  or it's inside a date, or before the last word of a name that "or" follows.
-- The period of an abbreviation ends a sentence, unless it's a common one such as "Col." or "Wm."
+  or it's inside a date, or before the last word of a name that "or" follows. Before an opener such as
+  "In", it always does.
+- The period of an abbreviation ends a sentence, unless it's a common one such as "Col." or "Wm." and no
+  opener follows.
+- "The", "Early" and a number such as "Two" are openers only if no capital or tag comes next, so "The
+  Hague" isn't one. "A" and "I" never are, since they may be initials.
 
 **Tags**
 - A tag's number has at most nine digits. A number isn't given out twice in a session.

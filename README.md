@@ -46,6 +46,15 @@ name ("Will he come?") is tagged too, and "John" is taken for the first name of 
 with a capital just before a name counts as part of it, unless it's a title, a place after "At" or
 "In", or on a fixed list of words such as "Then", in [src/longer_names.stet](src/longer_names.stet).
 
+### Where a sentence ends
+The period of a common abbreviation doesn't end a sentence, and nor does a line break that seems only to
+wrap one. But any period or line break does if the next word is an opener written with one capital, such
+as "In", "On", "By", "Around" or "He". So "A was born in Albany, N.Y. In 1851 he moved" is two sentences,
+and "in Albany, N.Y. in 1851" is one. That loses "b. About 1820" too, so write "b. about 1820". The limit
+is that the openers are a fixed list, in [src/words.stet](src/words.stet). Before any other word, a year
+or "IN", the sentences may still run together, so "A was born in Albany, N.Y. Back in 1851, he moved" is
+a birth in 1851.
+
 ### Years and ages
 "In 1851 A was married to B" is the year of the wedding, and "In 1851 A had a son, B" that of B's
 birth. Years in brackets after a name, as in "A (1820–1890)", are always a life, and never a term of

@@ -46,7 +46,7 @@ pub fn split(text: Str, lower: Str, mentions: [Mention]) -> List<Passage> {
   require lower.size == text.size
 
   var passages = List<Passage>(), next_mention = 0, at = 0
-  var previous_end = 0, has_stopped = false
+  var previous_end = 0, has_stopped = false, follows_period = false
   while text.bytes.decode_char(at) is some((char, char_size)) {
     var token = Token { start: at, end: at + char_size, word: lower[at..at + char_size] }
     if mentions.get(next_mention) is some(mention) and mention.tag.start == at {
@@ -70,13 +70,18 @@ pub fn split(text: Str, lower: Str, mentions: [Mention]) -> List<Passage> {
     is_wrapped = line_breaks == 1
       and passages.last() is some(begun)
       and continues_line(begun.tokens, token, text[token.end..])
-    has_ended = (has_stopped and not gap.is_empty()) or (line_breaks > 0 and not is_wrapped)
+    has_ended = (has_stopped and not gap.is_empty())
+      or (line_breaks > 0 and not is_wrapped)
+      or ((follows_period or line_breaks > 0) and is_opener(token, text))
     if passages.is_empty() or has_ended {
       passages.push(Passage { start: at, end: at, tokens: [], follows_blank_line: line_breaks > 1 })
     }
 
     has_stopped = token.word is "." | "!" | "?" or (has_stopped and is_closer(token.word))
-    if is_abbreviation(token.word, text[token.end..]) { token.end += 1 }
+    is_abbreviated = is_abbreviation(token.word, text[token.end..])
+    if is_abbreviated { token.end += 1 }
+    follows_period =
+      is_abbreviated or token.word == "." or (follows_period and is_closer(token.word))
     (at, previous_end) = (token.end, token.end)
     edit passage = passages[passages.size - 1]
     passage.end = token.end
@@ -137,6 +142,27 @@ fn continues_line(so_far: [Token], next: Token, rest: Str) -> Bool {
     or next.word.get(0) is some('0'..='9')
     or next.word is "(" | "—"
 }
+
+// Whether a word begins a sentence after any period or line break, as "In" does after "N.Y."
+fn is_opener(token: Token, text: Str) -> Bool {
+  has_one_capital =
+    token.is_capitalized and text.bytes[token.start + 1..token.end] == token.word.bytes[1..]
+  if not has_one_capital { return false }
+  next = text[token.end..].trim_start().chars.first()
+  is_name_next = next is some(char) and (char == '[' or unicode.is_upper(char))
+  openers.has(token.word) or (openers_unless_in_name.has(token.word) and not is_name_next)
+}
+
+const openers = word_set(
+  "in on at by around about circa between from after before during since until within throughout "
+    + "as when while then later afterwards soon shortly sometime eventually meanwhile he she they "
+    + "it we his her their my our this that these there born baptised baptized married died buried"
+)
+
+// These may also begin a name, such as "The Hague" or "Seven Dials".
+const openers_unless_in_name = word_set(
+  "the early late next some several one two three four five six seven eight nine ten twenty"
+)
 
 fn is_small(token: Token) -> Bool {
   token.word.get(0) is some('a'..='z') and not token.is_capitalized
