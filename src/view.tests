@@ -424,6 +424,67 @@ test "Ctrl-N says what it left, and why" {
   expect desk.app.notice == notice and screen.words().list().join(" ").ends_with(notice)
 }
 
+const to_start = "\x1b[1;5H"
+
+test "Ctrl-N tags nothing while a name follows a word for a relative" {
+  (sentence, relative) = each(
+    ("His son John was born in 1850. John Hale died in 1890.", "son"),
+    ("John Hale's father, John, died in 1830.", "father"),
+    ("John and Mary had a son, John, in 1847.", "son"),
+    ("He had a son named John.", "son"),
+    ("He had two sons, William and John.", "sons"),
+    ("Uncle John died in 1830.", "Uncle"),
+  )
+  text = "[John Hale #1] was born in 1820. {sentence}"
+  var desk = Desk.new(text)
+  _ = desk.press(" Yes.{to_start}{tag_paragraph}")
+  expect desk.app.text() == "{text} Yes."
+  expect desk.app.notice
+    == "Nothing was tagged. Tag the “John” after “{relative}” first, as it may be someone else."
+
+  // The last step to undo is still the typing.
+  _ = desk.press(undo)
+  expect desk.app.text().size < "{text} Yes.".size
+}
+
+test "Ctrl-N goes ahead once the relative is tagged, or if they have another name" {
+  (typed, tagged) = each(
+    (
+      "His son [John #2] was born in 1850. John Hale died in 1890.",
+      "His son [John #2] was born in 1850. [John Hale #1] died in 1890.",
+    ),
+    (
+      "His son William was a miller. John died in 1890.",
+      "His son William was a miller. [John #1] died in 1890.",
+    ),
+  )
+  var desk = Desk.new("[John Hale #1] was born in 1820. {typed}")
+  _ = desk.press(to_start + tag_paragraph)
+  expect desk.app.text() == "[John Hale #1] was born in 1820. {tagged}"
+}
+
+test "Ctrl-N leaves and counts a name with senior in brackets" {
+  start = "[John Hale #1] was born in 1820. John Hale ({each("senior", "junior")}) died in 1830."
+  var desk = Desk.new("{start} John died in 1890.")
+  screen = desk.press(to_start + tag_paragraph)
+  expect desk.app.text() == "{start} [John #1] died in 1890."
+  expect screen.contains("Left 1 (“John Hale”)") and screen.contains("Died 1890")
+}
+
+test "Ctrl-N doesn't take a husband's first name for his wife's" {
+  start = "[Mrs John Hale #1] was born in 1820. John died in 1850."
+  var desk = Desk.new("{start} Mrs John Hale died in 1890.")
+  expect desk.press(to_start + tag_paragraph).contains("Died 1890")
+  expect desk.app.text() == "{start} [Mrs John Hale #1] died in 1890."
+}
+
+test "for Ctrl-N, a Mrs is still a namesake" {
+  text = "[Ann Webb #1] met [Mrs Ann Hale #2]. Ann died in 1890."
+  var desk = Desk.new(text)
+  expect desk.press(to_start + tag_paragraph).contains("could be Mrs Ann Hale #2")
+  expect desk.app.text() == text
+}
+
 test "the caret stays on its tag when a new one touches it" {
   var desk = Desk.new("Ann[Ann Webb #1]")
   desk.app.move_to(3)
