@@ -1,3 +1,5 @@
+import random
+
 // Searches from the story's first tag.
 fn search(text: Str) -> Found {
   cast = Cast.of(tags.find_all(text))
@@ -160,4 +162,98 @@ test "a month is left" {
 test "a name with a line break in it is left, since a tag can't hold one" {
   text = "[John Hale #1] left, and John{each("\n", " \r\n")}Hale died."
   expect tagged(text) == text and doubts(text) == [:on_two_lines]
+}
+
+const relative_words = [
+  "son",
+  "Sons",
+  "father",
+  "grandfather",
+  "Uncle",
+  "great-uncle",
+  "half-brother",
+  "stepson",
+  "godson",
+  "son-in-law",
+  "cousin",
+  "second cousin once removed",
+  "children",
+  "widower",
+  "twins",
+  "namesake",
+  "Grandpa",
+]
+
+const links = [
+  " ", "\n", ", ", ",\r\n", ": ", " (", " — ", " named ", ", called ", " also named ", ", also ",
+  ", who was named ", " whom they called ", " named “", ", the late ", ", young ", ", the Rev. ",
+]
+
+const other_names = [
+  "William",
+  "Wm. Hale",
+  "Mary-Ann O'Neil",
+  "Zoe\u{308}",
+  "[Tom #2]",
+  "May",
+  "Tom (1850–1851)",
+  "Jan van Dyck",
+]
+
+test "a name after a word for a relative stops all tagging, however they're joined" (seed: u64) {
+  var rng = random.new(seed)
+  (relative, link) = (relative_words[rng.below(relative_words.size)], links[rng.below(links.size)])
+  var list = ""
+  for _ in 0..rng.below(4) {
+    list.add(other_names[rng.below(other_names.size)])
+    list.add([", ", " and ", ", and ", " & ", ",\n"][rng.below(5)])
+  }
+
+  name = ["John", "John Hale", "John's mill"][rng.below(3)]
+  text = "[John Hale #1] left. Then John died. It was his {relative}{link}{list}{name}."
+
+  // A name that's left anyway, like the "John" of "Sons John", stops nothing.
+  expect tagged(text).ends_with("{name}.")
+  expect tagged(text) == text or doubts(text) == [:longer_name]
+}
+
+test "a word for a relative stops nothing if the name is no part of its phrase" {
+  before = each(
+    "He had a son. ",
+    "Tom was the son of ",
+    "He had a son, and ",
+    "His wife and ",
+    "His son William died, and ",
+    "His son William; ",
+    "His son's friend ",
+    "He lost his wife\nThen ",
+    "His son William (a friend of ",
+    "The parson ",
+    "[His son #2] and ",
+  )
+  expect tagged("[John Hale #1] left. {before}John died.").ends_with("{before}[John #1] died.")
+}
+
+test "a relative stops nothing from another paragraph, or with a name that's left" {
+  other = each("\n\nHis son John died.", " His son John Webb died.", " His son\n\nJohn died.")
+  expect tagged("[John Hale #1] left. John died.{other}")
+    == "[John Hale #1] left. [John #1] died.{other}"
+}
+
+test "a title that's part of the name stops nothing" {
+  expect tagged("[Uncle John #1] left. Uncle John died.").ends_with("[Uncle John #1] died.")
+}
+
+test "a word that tells namesakes apart does so in brackets too" {
+  word = each("junior", "Senior", "jr", "Snr.", "the elder", "the Younger")
+  suffix = each(" _", ", _", " (_)", "(_)", ", (_)", " [_]", "\n(_)").replace("_", word)
+  text = "[John Hale #1] left. {each("John", "John Hale")}{suffix} died."
+  expect tagged(text) == text and doubts(text) == [:longer_name]
+}
+
+test "no part of a Mrs is looked for alone, though another tag may give her first name" {
+  label = each("Mrs", "Mrs.", "MRS", "Old Mrs") + each(" John Hale", " Rev. John Hale")
+  text = "[{label} #1] left. John died. Ann died."
+  expect tagged(text) == text
+  expect tagged("{text} [Ann #1]") == "[{label} #1] left. John died. [Ann #1] died. [Ann #1]"
 }
