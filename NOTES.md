@@ -208,6 +208,10 @@ None.
 - For Ctrl-N, a first name comes after any title, as in "Rev. John Hale". "Mr Hale", "J. Hale" and "The
   miller" have none, so it's taken from another of that person's tags, if one has it. Someone who is
   shown by a pronoun, or by words such as "his wife", has no name to look for.
+- A tag counts as beginning "Mrs" after another title too, as in "Old Mrs John Hale".
+- For Ctrl-N, words for relatives take in step-relatives, godchildren, in-laws and a few such as "Gran",
+  "twin" and "heir". A list of names may have tags and brackets in it. A name that's left anyway, as in
+  "his son John Webb", stops nothing.
 - A hyphen or an apostrophe joins a word, as in "Mary-Ann" and "O'Neil", except for "'s". A line of
   only spaces is blank.
 - A name fits a namesake if one of their tags, anywhere in the story, has the same first name and all

@@ -36,15 +36,23 @@ counts them:
 - A name that also fits someone else who is tagged in that paragraph. If the namesake is only in other
   paragraphs, the name is tagged, and you're asked to check.
 - What may be part of a longer name, as in "John Webb", "Mary Ann", "St John's", "Mrs John Hale",
-  "Young John" and "John Hale junior".
+  "Young John", "John Hale junior" and "John Hale (senior)".
 - A name that may be the month, as in "in May" and "May 1850".
 - A name with a line break in it, which a tag can't hold.
 
-The limit is that a namesake who has no tag isn't known, so in "[John Hale #1] had a son, John" the
-son is taken for the father. Tag each namesake once first. A place or a word that's spelled like the
-name ("Will he come?") is tagged too, and "John" is taken for the first name of "Mrs John Hale". A word
-with a capital just before a name counts as part of it, unless it's a title, a place after "At" or
-"In", or on a fixed list of words such as "Then", in [src/longer_names.stet](src/longer_names.stet).
+If a name that it would tag follows a word for a relative, Ctrl-N tags nothing, and tells you to tag
+that one first, even if it's the same man. The name may be in a list of names, or after a comma, "named"
+or "called", as in "Uncle John", "a son named John" and "two sons, William and John".
+
+No first name is looked for in a tag that begins "Mrs", since it may be her husband's. That loses the
+"Ann" of "Mrs Ann Hale", unless another of her tags has it. She still counts as any other Ann's namesake.
+
+The limit is that any other namesake who has no tag isn't known. So John Hale is also given the "John"
+of "his father was John", "John, his son", "had a boy, John" and "his sons William, a miller, and John".
+Tag each namesake once first. A place or a word that's spelled like the name ("Will he come?") is tagged
+too, and so is the "John" of a "Mrs [John Hale #1]" whose title is outside her tag. A word with a capital
+just before a name counts as part of it, unless it's a title, a place after "At" or "In", or on a fixed
+list of words such as "Then", in [src/longer_names.stet](src/longer_names.stet).
 
 ### Where a sentence ends
 The period of a common abbreviation doesn't end a sentence, and nor does a line break that seems only to

@@ -55,7 +55,9 @@ fn has_later_part(name: Str, after: Str) -> Bool {
 
 // These tell namesakes apart, as does the number of a tag that has lost a bracket.
 fn has_suffix(after: Str) -> Bool {
-  (word, rest) = next_word(after.trim_prefix(","))
+  (_, suffix) =
+    unicode.split_prefix_where(after.trim_prefix(","), char => char.is_space() or char is '(' | '[')
+  (word, rest) = next_word(suffix)
   suffixes.has(word.lower_ascii())
     or (word == "the" and next_word(rest).0.lower_ascii() is "elder" | "younger")
     or after.starts_with(" #")
@@ -76,11 +78,11 @@ fn is_capitalized(word: Str) -> Bool {
   word.chars.first() is some(first) and unicode.is_upper(first)
 }
 
-fn may_be_name(word: Str) -> Bool {
-  is_capitalized(word) and not common_words.has(word.lower_ascii())
-}
+fn may_be_name(word: Str) -> Bool { is_capitalized(word) and not is_common(word) }
 
-const particles = word_set("de du la le van von ap")
+pub fn is_common(word: Str) -> Bool { common_words.has(word.lower_ascii()) }
+
+pub const particles = word_set("de du la le van von ap")
 const suffixes = word_set("jr jnr jun junr junior sr snr sen senr senior")
 
 // These may have a capital without being anyone's name.

@@ -11,7 +11,8 @@ pub fn of(cast: Cast, person: Person) -> List<Text> {
     names.push(shown)
   }
 
-  first = first_name(shown) else cast.labels[person].filter_map(label => first_name(label)).first()
+  first = own_first_name(shown)
+    else cast.labels[person].filter_map(label => own_first_name(label)).first()
   if first is some(name) { names.push_unique(name) }
   names
 }
@@ -50,6 +51,13 @@ fn title_key(word: Str) -> Text { word.trim_suffix(".").lower_ascii() }
 
 pub fn is_title(word: Str) -> Bool {
   formal_titles.has(title_key(word)) or familiar_titles.has(title_key(word))
+}
+
+// The one in "Mrs John Hale" may be her husband's.
+fn own_first_name(label: Str) -> Text? {
+  parts = unicode.words(label)
+  titles = parts[..try parts.find_where(word => not is_title(word))]
+  if titles.any(title => title_key(title) == "mrs") { none } else { first_name(label) }
 }
 
 // This is none for "Mr Hale", "J. Hale" and "The miller".

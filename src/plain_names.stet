@@ -1,5 +1,6 @@
 // Finds where a paragraph names someone in plain words, so that they can all be tagged at once.
 import unicode
+import ./kin_names
 import ./longer_names
 import ./names
 import ./people { Cast, Mention, Person }
@@ -32,6 +33,9 @@ pub type Doubt =
   // A tag can't hold a line break.
   | on_two_lines
 
+// A name that follows a word such as "son". If it's a namesake's, any of the others may be too.
+pub data Relative { word: Span, name: Span }
+
 // What was found in the paragraph of a tag.
 pub data Found {
   paragraph: Span,
@@ -43,6 +47,8 @@ pub data Found {
   left: List<(Span, Doubt)> = [],
   // Others in the story whom a name that's to be tagged might mean.
   namesakes: List<Person> = [],
+  // If there's one of these, nothing is to be tagged.
+  relative: Relative? = none,
 }
 
 pub fn find(text: Str, cast: Cast, mention: Mention) -> Found {
@@ -66,8 +72,24 @@ pub fn find(text: Str, cast: Cast, mention: Mention) -> Found {
     }
   }
 
+  if first_relative(text, cast, found) is some(relative) {
+    return Found { paragraph, sought, relative }
+  }
+
   found.namesakes = namesakes_of(cast, mention.person, used.keys())
   found
+}
+
+// Returns the first name that's to be tagged and that follows a word for a relative.
+fn first_relative(text: Str, cast: Cast, found: Found) -> Relative? {
+  lower = text.lower_ascii()
+  tokens = words.split(text, lower, cast.mentions)
+    .flat_map(passage => passage.tokens)
+    .filter(token => found.paragraph.start <= token.start < found.paragraph.end)
+  word_before = kin_names.find(tokens)
+  name = try found.spans.first_where(span => word_before.has(span.start))
+  word = tokens[word_before[name.start]]
+  Relative { word: Span { start: word.start, end: word.end }, name }
 }
 
 // `rival` is someone else in the paragraph whom the name fits.
@@ -192,6 +214,11 @@ pub fn caret_after(caret: Size, spans: [Span], number: Int) -> Size {
 pub fn Found.report(self, text: Str, cast: Cast, person: Person) -> Text {
   title = cast.title(person)
   if @sought.is_empty() { return "Nothing to tag: {title} has no name to look for." }
+  if @relative is some(Relative { word, name }) {
+    return "Nothing was tagged. Tag the “{name.quote(text)}” after “{word.quote(text)}” first, "
+      + "as it may be someone else."
+  }
+
   if @spans.is_empty() and @left.is_empty() {
     return "Nothing to tag: this paragraph has no plain “{@sought.join("” or “")}”."
   }
@@ -203,7 +230,7 @@ pub fn Found.report(self, text: Str, cast: Cast, person: Person) -> Text {
   }
 
   for doubt, left in @left.group_by(it => it.1) {
-    matched = Set.of(left.map(((span, _)) => text[span.start..span.end].words().list().join(" ")))
+    matched = Set.of(left.map(((span, _)) => span.quote(text)))
     report.add(" Left {left.size} (“{matched.keys().join("”, “")}”) {doubt.reason(cast)}.")
   }
 
@@ -214,6 +241,9 @@ pub fn Found.report(self, text: Str, cast: Cast, person: Person) -> Text {
 
   report
 }
+
+// Returns its words on one line.
+fn Span.quote(self, text: Str) -> Text { text[@start..@end].words().list().join(" ") }
 
 fn Doubt.reason(self, cast: Cast) -> Text {
   match self {

@@ -131,7 +131,7 @@ test "a capital before a name needn't be part of it" {
     "At Otley ",
     "Rev. ",
     "Mr ",
-    "Uncle ",
+    "Sir ",
     "It was Otley. ",
     "With Tom, ",
     "Tom's ",
