@@ -145,7 +145,8 @@ None.
   may be tagged. It's no couple if B is known to be female. The same goes for "her husband".
 - In "the grandson of B and C, his wife", A is related only to B.
 - "By his wife C" is A's wife after "the father of B", or any other ancestor, aunt or uncle. So is ", and
-  his wife C" or ", by his wife C" after "A, son of B", unless "was" comes next.
+  his wife C" or ", by his wife C" after "A, son of B", unless "was" comes next, and any wife after "the
+  husband of B".
 - "His wife" is unread if it follows B's death, a relative of B's or a phrase with no closing comma
   ("B, a servant of Tom Webb and his wife C"), and in "and his wife C the daughter of D".
 - A second kinship phrase is also unread after "was born (baptised, buried), the daughter of B" or

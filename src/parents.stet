@@ -25,8 +25,9 @@ fn Reader.couple_named(edit self, relation: Kinship, role: Role) -> List<Person>
   (name_end, has_named_other) = (@cursor.at, @latest_tagged() != person)
   link = try link_after_name(@cursor)
 
-  // In "the father of B by his wife C", she's A's.
-  if start.tokens[link].word == "by" and relation is :ancestor(_) | :aunt(_) { return none }
+  // She's A's in "the father of B by his wife C" and "the husband of B and his second wife C".
+  is_by_own = start.tokens[link].word == "by" and relation is :ancestor(_) | :aunt(_)
+  if is_by_own or relation is :spouse { return none }
 
   while @cursor.at < link { @skip_word() }
   @cursor.at += 1
@@ -228,7 +229,7 @@ fn Reader.kin_as_spouse(edit self, role: Role) -> List<Person>? {
   named = try @named(term, role)
 
   // A father "married his daughter C to D".
-  if @cursor.peek() == "to" { return none }
+  if @cursor.peek() == "to" and is_at_married_to(@cursor) { return none }
   @remarks.push(:unclear_pronoun(word))
   @withhold(named, term, [@stand_in()])
   named

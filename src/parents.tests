@@ -141,6 +141,10 @@ test "the wife by whom someone had children is his own" {
   expect tree("A, son of B, and his wife C emigrated in 1850.") == "A+C A<B"
 }
 
+test "a husband's second wife is his own" {
+  expect tree("A was the husband of B and his second wife C.") == "A+B A+C"
+}
+
 test "a wife who may be either man's is nobody's, and the rest is still read" {
   ending = each(
     ", a servant of Tom Webb and his wife C",
@@ -161,6 +165,7 @@ test "a later pronoun is still the son's" {
 
 test "a daughter who is married to someone else is still her father's" {
   expect tree("A was the nephew of B and married his daughter C to D.") == "C<A"
+  expect tree("A was the nephew of B and married his daughter C to the joy of all.") == "A+C"
 }
 
 const unknown_life = "unknown, unknown"
