@@ -7,6 +7,7 @@
 part burials
 part counting
 part couples
+part leads
 part named_events
 part noun_phrases
 part other_years

@@ -126,8 +126,11 @@ fn is_at_own_relation(start: Cursor, list_start: Size) -> Bool {
 // "she" of "A and she" isn't one of those who are `listed` already.
 fn Reader.person(edit self, role: Role, listed: [Person]) -> List<Person>? {
   start = @mark()
-  if @kin_as_spouse(role) is some(found) { return found }
-  @rewind(start)
+  if @cursor.peek() is "his" | "her" and follows_married(@cursor) {
+    if @kin_as_spouse(role) is some(found) { return found }
+    @rewind(start)
+  }
+
   if @relatives(role) is some(found) { return found }
   @rewind(start)
   if @name(role) is some(person) { return [person] }
