@@ -170,7 +170,8 @@ None.
   rests on it is also shown with the latest sentence that tags them.
 - For rule 10, a half-brother is a brother, and so is another child or sibling of the same person.
   One's own clause takes in "A and his brother B left" and "With his son B, A left", but not
-  "A left after (or when) his son B died", where B is the subject.
+  "A left after (or when) his son B died", where B is the subject. The "his" of "the son of B and his
+  wife C" is B's own.
 - A pronoun can't "as well mean" a relative whom its own sentence shows it isn't, so after "A married
   B" these are read: "A died two years after him" and "After A died, his widow B married C".
 - Someone with no tag is no relative, so after "A married Mary" the "he" of "A was a miller. He died"
@@ -181,7 +182,7 @@ None.
   difference. "After his death" rules out only someone whose death has just been told.
 - After a "his", "her" or "their" that isn't understood, a "son" is still male, a wedding of his own
   still counts, and "Their children A and B married" still makes no couple. A later "he" is unread.
-  So is such a relative at the end of a list that follows the verb ("born to B and his wife C").
+  So is such a relative at the end of a list that follows the verb ("born to B and his brother C").
 - After a clause about someone else, as in "A was 20 when B left, and died in 1890", a verb with no
   subject is left unread. So is a "who" that could be either, as in "A, son of B, who died".
 - An age, a birth or a pronoun that follows someone with no tag is left unread, as in "A married Mary,

@@ -136,8 +136,9 @@ if you meant an event further back. Name the event to be sure.
 
 ### Pronouns
 "He", "she", "him", "his" or "her" goes to the one person who fits it in its own sentence, or else in
-the one before. A name never says what sex someone is. So a pronoun is left unread, and the panel asks
-who it is, when both of these are so:
+the one before, apart from the "his" of "B and his wife C" (see [Parents](#parents)). A name never says
+what sex someone is. So a pronoun is left unread, and the panel asks who it is, when both of these are
+so:
 
 - No earlier word of the story has given the sex of the person that it would go to.
 - Its paragraph has already given that person a spouse, parent, child, brother or sister, or another
@@ -177,7 +178,7 @@ After "was the son (daughter, child) of" one parent or two, a birth or a death t
 comma is unread, since it may be the child's or the parent's. The parents still count. Write "B (born
 1790)" or "B, who was born in 1790" for the parent. The limit is that it takes those words: in "A was the
 grandson of B, born in 1820" the birth is B's, and so it is in "A was born to B, born in 1790". A mother
-who isn't read as one still gets the years if a verb follows them, as in "the son of B of Leeds and C,
+who isn't read as one still gets the years if a verb follows them, as in "the son of B, a miller, and C,
 born 1820, died 1890".
 
 When "A was the ... of B" goes on with a comma and a second such phrase, that one is unread, as in "A
@@ -291,8 +292,9 @@ right for the recognized statements. One that failed would be an error, and woul
   together at random from events, dates, gaps, ages, asides, untagged people and joining words, and
   wrapped at any space. They never get a contradiction or a range that misses the truth, even with
   guesses and words of uncertainty, nor a couple who didn't marry each other. Some have a pronoun that
-  means either of two relatives, or someone who outlived another. But English has more turns than
-  those tests try, and some common ones are misread. So keep an eye on the panel.
+  means either of two relatives, or someone who outlived another, and some are worded as registers and
+  obituaries are. But English has more turns than those tests try, and some common ones are misread.
+  So keep an eye on the panel.
 - That a sentence about several people gives each the years that a sentence of their own would.
 - That a contradiction blames no more sentences than it needs, and the wording of its headline.
 - The rest of checking kinship phrases, including when one is called a contradiction, the likely
@@ -304,4 +306,4 @@ right for the recognized statements. One that failed would be an error, and woul
 The whole story is read again at each key. That took 7 ms with 500 people in 13,000 words, and
 80 ms with 5,000 people in 130,000 words, or half a second if those had 1,000 contradictions. A
 chain of 1,000 births, each "the following year", took 15 ms, or 90 ms if only the last had a year.
-Ctrl-N took 70 ms to tag 5,000 names in a paragraph with 5,000 people.
+Ctrl-N took 90 ms to tag 5,000 names in a paragraph with 5,000 people.

@@ -1,5 +1,9 @@
 # Reviews
 
+**Fixed since:** bugs 1, 3, 10 and 11, the "(senior)" of bug 7, the first row of bug 17, and the three
+examples under "Ctrl-N merges a namesake who has no tag". README.md gives each rule and its limit. The
+rest are still open.
+
 ## 2027-01-09, at e202fcf
 
 **Tried:** some 500 sentences of the kind that family histories have, and 12 million garbled ones,

@@ -17,6 +17,7 @@ Sentences like these are recognized:
 [Mary #4] was born to [John #3] between 1820 and 1825.
 [Will #6] died after 1850 but before 1860.
 [Ned #5], son of [Will #6], was baptised before March 1823.
+[Joe #7] was the son of [Will #6] and his wife [Sue #10].
 In the 1851 census, [Mary #4] was 29.
 [Ned #5] was 40 when [John #3] died.
 [Mary #4] married her first cousin [Ned #5].
