@@ -1,18 +1,5 @@
-import ./samples { tagged, untagged }
-
-// Returns each problem's mark, headline and sentences.
-fn problems(text: Str) -> List<Text> {
-  found = Findings.of(tagged(text)).problems
-  found.map(it => "{it.severity.mark} {untagged(it.headline)} {it.sentences}")
-}
-
-fn born(text: Str, number: Int) -> Text {
-  findings = Findings.of(tagged(text))
-  person = findings.story.cast.numbers.find(number) else panic("they aren't in the story")
-  findings.years(:birth(person)).describe()
-}
-
-fn died(text: Str) -> Text { Findings.of(tagged(text)).years(:death(0)).describe() }
+import ./answers { born, couples, died, life, problems }
+import ./samples { tagged }
 
 test "clues from several sentences narrow a birth year" {
   expect born("A was 30 in 1851.", 1) == "1820–1821"
@@ -98,7 +85,9 @@ test "at the latest means that year or earlier" {
 
 test "at the earliest means that year or later" {
   story = "A died in 1851 at the earliest. In the 1861 census, A was 70."
-  expect problems(story) == [] and born(story, 1) == "1790–1791" and died(story) == "1861 or later"
+  expect problems(story) == []
+    and born(story, 1) == "1790–1791"
+    and died(story, 1) == "1861 or later"
 }
 
 test "at least and at most leave an age open" {
@@ -114,18 +103,6 @@ test "approximately means about" {
   expect problems(story) == [] and born(story, 1) == "1816–1817" and born(story, 2) == "1815–1825"
 }
 
-fn couples(text: Str) -> List<Text> {
-  findings = Findings.of(tagged(text))
-  var found = List<Text>()
-  for person, member in findings.family.members {
-    for spouse in member.spouses.filter(link => link.person > person) {
-      found.push(untagged("{findings.title(person)} and {findings.title(spouse.person)}"))
-    }
-  }
-
-  found
-}
-
 test "two weddings aren't one couple" {
   story = "A and his sister B both married in 1845. A married C in 1845. "
     + "D and E married sisters in 1850."
@@ -136,13 +113,6 @@ test "brothers aren't a couple, but cousins may be" {
   story = "A and his brother B were married in 1845. C and his cousin D married in 1846."
   expect couples(story) == ["C and D"]
   expect born(story, each(3, 4)) == "1846 or earlier"
-}
-
-// Returns someone's possible years of birth and of death.
-fn life(text: Str, number: Int) -> Text {
-  findings = Findings.of(tagged(text))
-  person = findings.story.cast.numbers.find(number) else panic("they aren't in the story")
-  [Event.birth(person), Event.death(person)].map(it => findings.years(it).describe()).join(", ")
 }
 
 test "a child who died young doesn't narrow the others who were baptised" {
@@ -163,7 +133,7 @@ test "brothers may be apprenticed at one age in different years" {
 
 test "enlisting at one age doesn't mean being born in one year" {
   story = "A and B were 20 when they enlisted. A was born in 1820."
-  expect born(story, 2) == "unknown" and died(story) == "1840 or later"
+  expect born(story, 2) == "unknown" and died(story, 1) == "1840 or later"
 }
 
 test "each one's age is their age in their own year" {
@@ -370,8 +340,8 @@ test "an age after the subject's own job, an illness or a place is still theirs"
 
 test "the year of a battle isn't that of a death from its wounds" {
   story = "A died of wounds from Waterloo in 1815. A married B in 1816."
-  expect problems(story) == [] and died(story) == "1816 or later"
-  expect died("A died of cholera at Leeds in 1849.") == "1849"
+  expect problems(story) == [] and died(story, 1) == "1816 or later"
+  expect died("A died of cholera at Leeds in 1849.", 1) == "1849"
 }
 
 test "a place doesn't hide that the year may be another" {
@@ -398,7 +368,7 @@ test "both ends of a date count, unless they leave no year" {
 
 test "a second end doesn't date the next verb, if that has a year of its own" {
   story = "A {each("was born", "emigrated")} after 1820 and before 1830, died in 1890."
-  expect problems(story) == [] and died(story) == "1890"
+  expect problems(story) == [] and died(story, 1) == "1890"
 }
 
 test "relatives are dated, and linked to nobody, when it isn't clear whose they are" {
@@ -456,8 +426,8 @@ test "a relative of both still does" {
 test "a year isn't taken from the sentence after an abbreviation" {
   text =
     "[Tom #1] was born in {each("Albany, N.Y.", "the U.S.", "Mill St.")} In 1851 he moved to Leeds."
-  expect born(text, 1) == "1851 or earlier" and died(text) == "1851 or later"
-  expect died("A died in World War I. In 1920 his widow sold the farm.") == "unknown"
+  expect born(text, 1) == "1851 or earlier" and died(text, 1) == "1851 or later"
+  expect died("A died in World War I. In 1920 his widow sold the farm.", 1) == "unknown"
 }
 
 test "a year isn't taken from the line after one with no period" {

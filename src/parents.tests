@@ -1,40 +1,8 @@
 // The ways in which registers and obituaries say whose child someone was.
+import ./answers { lives, neutral_facts_of, tree }
 import ./findings { Findings }
-import ./samples { tagged }
+import ./samples { filled, tagged }
 import ./story { Story }
-
-fn letter_of(found: Findings, person: Size) -> Text { found.story.cast.name(person) }
-
-// Returns the tree's couples, as "B+C", and then each child with a parent, as "A<B".
-fn tree(text: Str) -> Text {
-  found = Findings.of(tagged(text))
-  expect found.count(:contradiction) == 0
-  var couples = List<Text>(), children = List<Text>()
-  for person, member in found.family.members {
-    who = letter_of(found, person)
-    for spouse in member.spouses.map(link => letter_of(found, link.person)) {
-      if who < spouse { couples.push("{who}+{spouse}") }
-    }
-
-    for link in member.parents { children.push("{who}<{letter_of(found, link.person)}") }
-  }
-
-  (couples.sorted() + children.sorted()).join(" ")
-}
-
-// Returns each person's possible years of birth and of death, in the order of the story.
-fn lives(text: Str) -> List<Text> {
-  found = Findings.of(tagged(text))
-  List.filled_by(found.story.cast.size(), person => {
-    "{found.years(:birth(person)).describe()}, {found.years(:death(person)).describe()}"
-  })
-}
-
-// Everyone is described as if their sex weren't known.
-fn facts_in(text: Str) -> List<Text> {
-  story = Story { ..Story.read(tagged(text)), sexes: Map() }
-  story.clues().map(clue => samples.untagged(story.describe(clue.fact)))
-}
 
 test "a father and his wife are a couple, and both are parents" {
   text = each(
@@ -84,10 +52,6 @@ const couple_wordings = [
   "B and [his #2] wife C",
 ]
 
-fn filled(frame: Str, words: Str) -> Text {
-  frame.replace("_", words).replace(",,", ",").replace(",.", ".")
-}
-
 test "a couple who are parents say all that their two names would" {
   frame = each(
     "A was the son of _.",
@@ -101,7 +65,9 @@ test "a couple who are parents say all that their two names would" {
     "A and D were the sons of _.",
   )
   text = filled(frame, couple_wordings[each(0..couple_wordings.size)])
-  expect facts_in(filled(frame, "B and C")).filter(fact => not facts_in(text).has(fact)) == []
+  expect neutral_facts_of(filled(frame, "B and C"))
+      .filter(fact => not neutral_facts_of(text).has(fact))
+    == []
   expect tree(text).replace("B+C ", "") == tree(filled(frame, "B and C"))
   expect tree(text).contains("B+C")
 }
@@ -111,8 +77,10 @@ test "after any other kinship word, a couple are only a couple" {
     .replace("_", each("grandson", "great-granddaughter", "niece", "brother", "cousin") + " of _")
   text = filled(frame, couple_wordings[each(0..couple_wordings.size)])
   expect tree(text) == "B+C"
-  expect facts_in(filled(frame, "B")).filter(fact => not facts_in(text).has(fact)) == []
-  expect not facts_in(text).any(fact => fact.starts_with("A was the") and fact.ends_with(" C"))
+  expect neutral_facts_of(filled(frame, "B")).filter(fact => not neutral_facts_of(text).has(fact))
+    == []
+  expect not neutral_facts_of(text)
+    .any(fact => fact.starts_with("A was the") and fact.ends_with(" C"))
 }
 
 test "a spouse who begins a clause is the subject's" {
@@ -201,7 +169,7 @@ test "unread years leave all that the sentence would say without them" {
     ", born in 1820, died at Leeds in 1890",
     ", born 1820, married D",
   )
-  expect facts_in("{start}{years}.") == facts_in("{start}.")
+  expect neutral_facts_of("{start}{years}.") == neutral_facts_of("{start}.")
   remarks = Story.read(tagged("{start}{years}.")).sentences[0].remarks
   expect remarks.any(remark => remark is :unused("1820" | "1890"))
 }
@@ -221,7 +189,7 @@ test "what comes after an unread birth is still read" {
     "A was the son of B_, and his wife C.",
     "A was the son of B_, son of D.",
   )
-  expect facts_in(filled(frame, ", born in 1820")) == facts_in(filled(frame, ""))
+  expect neutral_facts_of(filled(frame, ", born in 1820")) == neutral_facts_of(filled(frame, ""))
 }
 
 test "years that can only be one person's are still read" {
@@ -233,14 +201,14 @@ test "years that can only be one person's are still read" {
     ("A was the son of B, and his wife C, born 1820, died 1890.", "C died in 1890"),
     ("A, who was the son of B and C, died in 1890.", "A died in 1890"),
   )
-  expect facts_in(text).has(fact)
+  expect neutral_facts_of(text).has(fact)
 }
 
 test "a second kinship phrase that may be the subject's isn't the first relative's" {
   expect tree("A was the daughter of B, wife of C and mother of D.") == "A<B"
   expect tree("A was the son of B, husband of C, and father of D.") == "A<B"
   obituary = "A was the beloved wife of B, mother of C and D."
-  expect tree(obituary) == "A+B" and not facts_in(obituary).has("B was female")
+  expect tree(obituary) == "A+B" and not neutral_facts_of(obituary).has("B was female")
 }
 
 test "a second kinship phrase is the first relative's if it's of the other sex, or a lineage" {
@@ -257,15 +225,16 @@ test "whose a second kinship phrase is goes by its two words alone" {
   is_opposite = (female_terms.has(first) and male_terms.has(second))
     or (male_terms.has(first) and female_terms.has(second))
   is_read = is_opposite or (first == second and first is "son" | "daughter")
-  of_b = if is_read { facts_in("B was the {second} of C.") } else { [] }
-  expect facts_in("A was the {first} of B, {second} of C, and died in 1890.")
-    == of_b + facts_in("A was the {first} of B and died in 1890.")
+  of_b = if is_read { neutral_facts_of("B was the {second} of C.") } else { [] }
+  expect neutral_facts_of("A was the {first} of B, {second} of C, and died in 1890.")
+    == of_b + neutral_facts_of("A was the {first} of B and died in 1890.")
 }
 
 test "an unread second phrase is pointed out, and leaves the next pronoun as it was" {
   text = "A was the daughter of B and C, wife of D (born 1815). She died in 1890."
   expect tree(text) == "A<B A<C"
-  expect facts_in(text).has("A died in 1890") and facts_in(text).has("D was born in 1815")
+  expect neutral_facts_of(text).has("A died in 1890")
+    and neutral_facts_of(text).has("D was born in 1815")
   expect Story.read(tagged(text)).sentences[0].remarks == [:unused("wife")]
 }
 
@@ -282,7 +251,7 @@ test "nor is a father whose own phrase isn't read" {
 }
 
 test "a phrase that can't be the subject's is still the first relative's" {
-  expect facts_in("A was the wife of B, her cousin.").has("B was the cousin of A")
-  expect facts_in("A and D were the sons of B, brother of C.").has("B was the sibling of C")
+  expect neutral_facts_of("A was the wife of B, her cousin.").has("B was the cousin of A")
+  expect neutral_facts_of("A and D were the sons of B, brother of C.").has("B was the sibling of C")
   expect tree("A was a miller and met the son of B, husband of C.") == "B+C"
 }

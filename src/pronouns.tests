@@ -1,80 +1,55 @@
 // Stories in which a pronoun could be taken for the wrong person.
-import ./facts { Event }
-import ./findings { Findings }
+import ./answers { blamed, born, died, facts_of, kin_facts, readings }
 import ./people { Sex }
-import ./samples { tagged, untagged }
+import ./samples { filled }
 
 const wedding = "A married B in 1845."
 
-// Returns who each pronoun is taken for, as in "he A", or "he?" if the panel asks.
-fn readings(text: Str) -> List<Text> {
-  story = Findings.of(tagged(text)).story
-  story.sentences.flat_map(it => it.remarks).filter_map(remark => match remark {
-    :pronoun(word, person) => untagged("{word} {story.title(person)}")
-    :unclear_pronoun(word) => "{word}?"
-    else => none
-  })
-}
-
-// Returns a story's couples, relations and sexes. It has to have no contradiction.
-fn tree(text: Str) -> List<Text> {
-  found = Findings.of(tagged(text))
-  expect found.count(:contradiction) == 0
-  stated = found.clues.filter(clue => clue.fact is :married(..) | :related(..) | :sex(..))
-  Set.of(stated.map(clue => untagged(found.story.describe(clue.fact)))).keys().sorted()
-}
-
-// Returns someone's possible years of birth and of death.
-fn life(text: Str, number: Int) -> (Text, Text) {
-  found = Findings.of(tagged(text))
-  person = found.story.cast.numbers.find(number) else panic("they aren't in the story")
-  (found.years(Event.birth(person)).describe(), found.years(Event.death(person)).describe())
-}
-
 test "a dead wife isn't taken for he, and a tag says who is" {
   story = "{wedding} B died in 1850, and he married C in 1852."
-  expect tree(story) == ["A married B"] and readings(story) == ["he?"]
-  expect life(story, 2).1 == "1850"
+  expect kin_facts(story) == ["A married B"] and readings(story) == ["he?"]
+  expect died(story, 2) == "1850"
 
   mended = story.replace(" he ", " [he #1] ")
-  expect tree(mended) == ["A married B", "A married C", "A was male"]
-  expect life(mended, 1).1 == "1852 or later"
+  expect kin_facts(mended) == ["A married B", "A married C", "A was male"]
+  expect died(mended, 1) == "1852 or later"
 }
 
 test "one spouse isn't given the other's death or son" {
   story = "{wedding} B was 30 when he died in 1850."
-  expect [1, 2].all(number => life(story, number).1 == "1845 or later")
-  expect tree(story) == ["A married B"] and readings(story) == ["he?"]
+  expect [1, 2].all(number => died(story, number) == "1845 or later")
+  expect kin_facts(story) == ["A married B"] and readings(story) == ["he?"]
 
   with_son = "{wedding} B died in 1850. His son C was born in 1855."
-  expect tree(with_son) == ["A married B", "C was male"] and readings(with_son) == ["his?"]
-  expect life(with_son, 3).0 == "1855"
+  expect kin_facts(with_son) == ["A married B", "C was male"] and readings(with_son) == ["his?"]
+  expect born(with_son, 3) == "1855"
 }
 
 test "a parent isn't taken for their child, or for the child's other parent" {
   opening = "A was the daughter of B. B died in 1840."
   story = "{opening} She married C in 1845."
-  expect tree(story) == ["A was female", "A was the daughter of B"]
-  expect life(story, 2).1 == "1840" and life(story, 1).0 == "1841 or earlier"
-  expect life("{opening} He was buried at Otley, aged 70.", 2).0 == "1769–1770"
+  expect kin_facts(story) == ["A was female", "A was the daughter of B"]
+  expect died(story, 2) == "1840" and born(story, 1) == "1841 or earlier"
+  expect born("{opening} He was buried at Otley, aged 70.", 2) == "1769–1770"
 
   parents = "C was the daughter of A and B. B died in 1830, and he married D in 1832."
-  expect tree(parents) == ["C was female", "C was the daughter of A", "C was the daughter of B"]
-  expect life(parents, 2).1 == "1830"
+  expect kin_facts(parents)
+    == ["C was female", "C was the daughter of A", "C was the daughter of B"]
+  expect died(parents, 2) == "1830"
 }
 
 test "a relative counts only in their own paragraph" {
   story = "{wedding} A was a miller. He died in 1890."
-  expect life(story, 1).1 == "1845 or later" and readings(story) == ["he?"]
-  expect life("{wedding}\n\nA was a miller. He died in 1890.", 1).1 == "1890"
+  expect died(story, 1) == "1845 or later" and readings(story) == ["he?"]
+  expect died("{wedding}\n\nA was a miller. He died in 1890.", 1) == "1890"
 }
 
 test "a pronoun is still read in its own clause, or if no relative fits it" {
-  expect tree("{wedding} A died in 1890 at the house of his son C.").has("C was the son of A")
+  expect kin_facts("{wedding} A died in 1890 at the house of his son C.").has("C was the son of A")
   story =
     "A was born in 1820. He married B in 1845. B was born at Otley. She died in 1850, aged 30."
-  expect life(story, 2).0 == "1819–1820"
-  expect life("A was born in 1820. B was born in 1825. He died in 1890.", 2).1 == "1890"
+  expect born(story, 2) == "1819–1820"
+  expect died("A was born in 1820. B was born in 1825. He died in 1890.", 2) == "1890"
 }
 
 // Each makes A and B close relatives, and gives the sex of neither.
@@ -162,7 +137,7 @@ fn is_taken_for_a(opening: Str, ending: Str) -> Bool {
   [reading] = readings(story) else panic("it has one pronoun, and not {readings(story)}: {story}")
   if not reading.ends_with("?") { return true }
 
-  about_a = tree(story).filter(fact => fact.contains("A") and not tree(opening).has(fact))
+  about_a = kin_facts(story).filter(fact => fact.contains("A") and not kin_facts(opening).has(fact))
   expect about_a == []
   false
 }
@@ -208,33 +183,32 @@ test "the panel doesn't ask about a pronoun that would say nothing" {
 test "a his or her in its own clause is read as if there were no relative" {
   clause = with_pronouns(own_clauses[each(0..own_clauses.size)], each(Sex.all))
   expect is_taken_for_a(wedding, clause)
-  expect tree("{wedding} It rained. {clause}") == tree("{wedding}\n\n{clause}")
+  expect kin_facts("{wedding} It rained. {clause}") == kin_facts("{wedding}\n\n{clause}")
 }
 
 test "whoever marries after a death isn't the one who died" {
   story = "{wedding} B died in 1850, and two years later he married C."
-  expect tree(story) == ["A married B", "A married C", "A was male"]
-  expect life(story, 1).1 == "1851 or later" and life(story, 3).0 == "1853 or earlier"
+  expect kin_facts(story) == ["A married B", "A married C", "A was male"]
+  expect died(story, 1) == "1851 or later" and born(story, 3) == "1853 or earlier"
 
   named = "{wedding} After B died in 1850, he married C."
-  expect tree(named) == tree(story) and life(named, 1).1 == "1850 or later"
-  expect tree("{wedding} Two years after B's death he married C.") == tree(story)
+  expect kin_facts(named) == kin_facts(story) and died(named, 1) == "1850 or later"
+  expect kin_facts("{wedding} Two years after B's death he married C.") == kin_facts(story)
 
   // A isn't in this sentence or the one before it.
-  expect tree("{wedding} B died in 1850. Two years later he married C.") == ["A married B"]
+  expect kin_facts("{wedding} B died in 1850. Two years later he married C.") == ["A married B"]
 }
 
 test "nor is it if their sex fits, though the burial and the widow are theirs" {
   story = "A was born in 1820. He was a miller. Two years after A died, he married B."
-  expect tree(story) == ["A was male"] and readings(story) == ["he A", "he?"]
-  expect life("After A died in 1850, he was buried at Otley, aged 70.", 1).0 == "1779–1780"
+  expect kin_facts(story) == ["A was male"] and readings(story) == ["he A", "he?"]
+  expect born("After A died in 1850, he was buried at Otley, aged 70.", 1) == "1779–1780"
   expect readings("After A died, his widow B married C.") == ["his A"]
 }
 
 test "a wedding whose year is after the death is still a contradiction" {
   story = "A was born in 1820. He married B in 1845. A died in 1850. He married C in 1852."
-  expect Findings.of(tagged(story)).problems.map(it => "{it.severity.mark} {it.sentences}")
-    == ["! [2, 3]"]
+  expect blamed(story) == ["! [2, 3]"]
 }
 
 // Each dates a deed after B's death. A is the only other person who is near enough to be meant.
@@ -295,32 +269,25 @@ const said_of_the_dead = [
   "HE left six children",
 ]
 
-fn filled(frame: Str, deed: Str, sex: Sex) -> Text {
-  with_pronouns(frame.replace("_", deed), sex).replace(",,", ",").replace(",.", ".")
-}
+fn with_deed(frame: Str, deed: Str, sex: Sex) -> Text { with_pronouns(filled(frame, deed), sex) }
 
 test "a deed after a death goes to the one other who fits, or else to nobody" {
   frame = after_death[each(0..after_death.size)]
   (deed, sex) = (deeds_of_the_living[each(0..deeds_of_the_living.size)], each(Sex.all))
   (known, he) = (sex_told(2, each(none, sex)), with_pronouns("HE", sex))
-  sentence = filled(frame, deed, sex)
+  sentence = with_deed(frame, deed, sex)
   expect readings("{known}{wedding} {sentence}") == ["{he} A"]
   expect readings("{known}B was a weaver. {sentence}") == ["{he}?"]
   expect readings("{known}A met D. {sentence}") == ["{he}?"]
 
   // It's then read just as if it had been tagged.
-  with_tag = filled(frame, deed.replace("HE", "[HE #1]"), sex)
-  expect stated("{known}{wedding} {sentence}") == stated("{known}{wedding} {with_tag}")
-}
-
-fn stated(text: Str) -> List<Text> {
-  story = Findings.of(tagged(text)).story
-  story.clues().map(clue => story.describe(clue.fact))
+  with_tag = with_deed(frame, deed.replace("HE", "[HE #1]"), sex)
+  expect facts_of("{known}{wedding} {sentence}") == facts_of("{known}{wedding} {with_tag}")
 }
 
 test "a gap from the sentence before rules out its dead too" {
   deed = deeds_of_the_living[each(0..deeds_of_the_living.size)]
-  sentence = filled(each("Two years later _.", "_ the following year."), deed, :male)
+  sentence = with_deed(each("Two years later _.", "_ the following year."), deed, :male)
   known = sex_told(2, each(none, Sex.male))
   expect readings("{known}B died in 1850. {sentence}") == ["he?"]
   expect readings("{known}A was 30 when B died in 1850. {sentence}") == ["he A"]
@@ -333,12 +300,12 @@ test "a death that's told with a pronoun rules that person out too" {
     "B died in 1850. After his death he married C.",
     "B died in 1850, and he married C after his death.",
   )
-  expect tree("{sex_told(2, :male)}B was a weaver. {sentence}") == ["B was male"]
+  expect kin_facts("{sex_told(2, :male)}B was a weaver. {sentence}") == ["B was male"]
 }
 
 test "a burial and the like are the dead person's, wherever the gap is" {
   (frame, deed) = (after_death[each(0..after_death.size)], each(0..said_of_the_dead.size))
-  story = "{sex_told(2, :male)}B was a weaver. {filled(frame, said_of_the_dead[deed], :male)}"
+  story = "{sex_told(2, :male)}B was a weaver. {with_deed(frame, said_of_the_dead[deed], :male)}"
   expect readings(story) == ["he B"]
 }
 
@@ -349,7 +316,7 @@ test "a burial stays the dead person's, with whatever else is said of them" {
     "After B died in 1850, he was 70 at his burial.",
     "After B died in 1850, he was buried at Otley, aged 70, and had a memorial.",
   )
-  expect life(story, 2).0 == "1779–1780"
+  expect born(story, 2) == "1779–1780"
 }
 
 test "only a deed that's dated after the death rules anyone out" {
@@ -371,15 +338,15 @@ test "only a deed that's dated after the death rules anyone out" {
 
 test "the one who is left isn't taken to marry themselves" {
   story = "{wedding} B had a cousin, C. After B died, {each("he married C", "C and he married")}."
-  expect tree(story) == ["A married B", "C was the cousin of B"] and readings(story) == ["he?"]
-  expect tree("{wedding} After B died, C and he married.").has("C married A")
+  expect kin_facts(story) == ["A married B", "C was the cousin of B"] and readings(story) == ["he?"]
+  expect kin_facts("{wedding} After B died, C and he married.").has("C married A")
   expect readings("C left. After B died, he had a son, C.") == ["he?"]
 }
 
 test "a third wedding doesn't go to the second wife, though the second was unread" {
   opening = "{wedding} B died in 1850, and he married C in 1852."
-  expect tree("{opening} C died in 1860, and he married D in 1862.") == ["A married B"]
-  expect life("{opening} C was a weaver. She died in 1860.", 3).1 == "1860"
+  expect kin_facts("{opening} C died in 1860, and he married D in 1862.") == ["A married B"]
+  expect died("{opening} C was a weaver. She died in 1860.", 3) == "1860"
 }
 
 test "a relative counts even if they're only an unread pronoun" {

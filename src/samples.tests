@@ -25,3 +25,8 @@ pub fn untagged(text: Str) -> Text {
 
   out
 }
+
+// Puts words at the "_" of a sentence, without doubling a comma.
+pub fn filled(frame: Str, words: Str) -> Text {
+  frame.replace("_", words).replace(",,", ",").replace(",.", ".")
+}

@@ -1,16 +1,6 @@
+import ./answers { remarks, said }
 import ./findings
-import ./samples { tagged, untagged }
-
-// Returns the facts of a story, apart from who is male or female.
-fn read(text: Str) -> Text {
-  story = Story.read(tagged(text))
-  found = story.clues().filter(clue => clue.fact is not :sex(..))
-  untagged(found.map(clue => story.describe(clue.fact)).join("; "))
-}
-
-fn remarks(text: Str) -> List<Remark> {
-  Story.read(tagged(text)).sentences.flat_map(sentence => sentence.remarks)
-}
+import ./samples { tagged }
 
 test "births" {
   text = each(
@@ -22,19 +12,19 @@ test "births" {
     "According to B, A was born in 1820.",
     "A, born in 1820, was a miller.",
   )
-  expect read(text) == "A was born in 1820"
-  expect read("A and B were born in the 1820s.")
+  expect said(text) == "A was born in 1820"
+  expect said("A and B were born in the 1820s.")
     == "A was born in 1820–1829; B was born in 1820–1829"
 }
 
 test "deaths and burials" {
-  expect read("A (1820–1890)") == "A was born in 1820; A died in 1890"
-  expect read("A was born in 1820 and died of fever in 1890.")
+  expect said("A (1820–1890)") == "A was born in 1820; A died in 1890"
+  expect said("A was born in 1820 and died of fever in 1890.")
     == "A was born in 1820; A died in 1890"
-  expect read("By 1890 A had died.") == "A died in 1890 or earlier"
-  expect read(each("A died in 1890, aged 70.", "A died aged seventy in 1890."))
+  expect said("By 1890 A had died.") == "A died in 1890 or earlier"
+  expect said(each("A died in 1890, aged 70.", "A died aged seventy in 1890."))
     == "A died in 1890; A was 70 at the death of A"
-  expect read("A was buried in 1890, aged 70.")
+  expect said("A was buried in 1890, aged 70.")
     == "A was 70 at the death of A; A had died before the burial; the burial of A was in 1890"
 }
 
@@ -45,11 +35,11 @@ test "weddings" {
     "In 1845 A and B were married at St. Mary's.",
     "A was married in 1845 to B.",
   )
-  expect read(text) == "A married B; {wedding} was in 1845"
-  expect read("A, aged 25, married B, aged 21.")
+  expect said(text) == "A married B; {wedding} was in 1845"
+  expect said("A, aged 25, married B, aged 21.")
     == "A married B; A was 25 at {wedding}; B was 21 at {wedding}"
-  expect read("A married B at the age of 25.") == "A married B; A was 25 at {wedding}"
-  expect read("A married B and C married D.") == "A married B; C married D"
+  expect said("A married B at the age of 25.") == "A married B; A was 25 at {wedding}"
+  expect said("A married B and C married D.") == "A married B; C married D"
   expect Story.read(tagged("A married B. B married A in 1845.")).occasions.size == 1
 }
 
@@ -59,14 +49,14 @@ test "ages at dated events" {
     "A opened the mill in 1851, aged 30.",
     "At the age of 30, A emigrated to Canada in 1851.",
   )
-  expect read(text) == "the event was in 1851; A was 30 at the event"
+  expect said(text) == "the event was in 1851; A was 30 at the event"
   census = each(
     "In the 1851 census, A was thirty years old.",
     "The 1851 census lists A, aged 30.",
     "The census of 1851 gives A as 30.",
   )
-  expect read(census) == "the census was in 1851; A was 30 at the census"
-  expect read("A was baptised in 1820.") == "the event was in 1820; A was alive at the event"
+  expect said(census) == "the census was in 1851; A was 30 at the census"
+  expect said("A was baptised in 1820.") == "the event was in 1820; A was alive at the event"
 }
 
 test "when ties an age to another clause's event" {
@@ -75,7 +65,7 @@ test "when ties an age to another clause's event" {
     "B died in 1850, when A was 5.",
     "When B died in 1850, A was 5.",
   )
-  expect read(text) == "B died in 1850; A was 5 at the death of B"
+  expect said(text) == "B died in 1850; A was 5 at the death of B"
 }
 
 test "what could mean something else isn't read" {
@@ -95,7 +85,7 @@ test "what could mean something else isn't read" {
     "A was born before moving to York in 1850.",
     "A died in the house that was new when B was 5.",
   )
-  expect read(text) == ""
+  expect said(text) == ""
 }
 
 test "a doubtful or negative sentence isn't read, and says why" {
@@ -105,7 +95,7 @@ test "a doubtful or negative sentence isn't read, and says why" {
     "Perhaps A died in 1850.",
     "A died in 1850?",
   )
-  expect read(text) == "" and remarks(text) is [:hedged(_)]
+  expect said(text) == "" and remarks(text) is [:hedged(_)]
 }
 
 test "a year or an age that's in no fact is pointed out" {
@@ -121,17 +111,17 @@ test "parents and children" {
     "B and C had a son, A.",
     "The son of B and C was A.",
   )
-  expect read(text) == "A was the son of B; A was the son of C"
-  expect read(each("B was the father of A.", "A's father was B.", "B was A's father."))
+  expect said(text) == "A was the son of B; A was the son of C"
+  expect said(each("B was the father of A.", "A's father was B.", "B was A's father."))
     == "B was the father of A"
-  expect read("A's parents were B and C.") == "B was the parent of A; C was the parent of A"
-  expect read("A was the mother of B, C and D.")
+  expect said("A's parents were B and C.") == "B was the parent of A; C was the parent of A"
+  expect said("A was the mother of B, C and D.")
     == "A was the mother of B; A was the mother of C; A was the mother of D"
-  expect read("A had two sons: B and C.") == "B was the son of A; C was the son of A"
+  expect said("A had two sons: B and C.") == "B was the son of A; C was the son of A"
 }
 
 test "a birth may name the parents" {
-  expect read(each("A was born to B in 1850.", "A was born in 1850 to B."))
+  expect said(each("A was born to B in 1850.", "A was born in 1850 to B."))
     == "B was the parent of A; A was born in 1850"
   text = each(
     "A was born in 1850, the son of B.",
@@ -140,7 +130,7 @@ test "a birth may name the parents" {
     "In 1850 B gave birth to a son, A.",
     "B's son, A, was born in 1850.",
   )
-  expect read(text) == "A was the son of B; A was born in 1850"
+  expect said(text) == "A was the son of B; A was born in 1850"
 }
 
 test "other relatives" {
@@ -150,19 +140,19 @@ test "other relatives" {
     "C met B's first cousin A.",
     "The letter mentions A, B's first cousin.",
   )
-  expect read(text) == "A was the first cousin of B"
-  expect read(each("A was the widow of B.", "B's second wife was A.")) == "A married B"
+  expect said(text) == "A was the first cousin of B"
+  expect said(each("A was the widow of B.", "B's second wife was A.")) == "A married B"
 }
 
 test "each detail goes to the person that it's about" {
-  expect read("A, son of B, aged 25, married C, daughter of D, in 1845.")
+  expect said("A, son of B, aged 25, married C, daughter of D, in 1845.")
     == "A was the son of B; C was the daughter of D; A married C; "
       + "the wedding of A and C was in 1845; A was 25 at the wedding of A and C"
-  expect read("A was the son of B and C died in 1850.") == "A was the son of B; C died in 1850"
-  expect read("A, a miller, married B, who died in 1870.") == "A married B; B died in 1870"
-  expect read("A, who married B, died in 1870.") == "A married B; A died in 1870"
-  expect read("A was a miller and died in 1870.") == "A died in 1870"
-  expect read("In 1851 A had a son, B, aged 3.")
+  expect said("A was the son of B and C died in 1850.") == "A was the son of B; C died in 1850"
+  expect said("A, a miller, married B, who died in 1870.") == "A married B; B died in 1870"
+  expect said("A, who married B, died in 1870.") == "A married B; A died in 1870"
+  expect said("A was a miller and died in 1870.") == "A died in 1870"
+  expect said("In 1851 A had a son, B, aged 3.")
     == "B was the son of A; the event was in 1851; B was 3 at the event"
 }
 
@@ -174,7 +164,7 @@ test "a detail that could be about either person isn't read" {
     "B's son A's wife died in 1850. B had a son, A.",
     "The friend of A, son of B, who died in 1850, came.",
   )
-  expect read(text) == "A was the son of B"
+  expect said(text) == "A was the son of B"
 }
 
 test "what only sounds like a relation isn't one" {
@@ -187,23 +177,23 @@ test "what only sounds like a relation isn't one" {
     "A's son died in 1850.",
     "A married B's daughter.",
   )
-  expect read(text) == "" and not remarks(text).is_empty()
+  expect said(text) == "" and not remarks(text).is_empty()
 }
 
 test "a pronoun is the one person that it can be" {
-  expect read("A was born in Leeds. She died in 1890.") == "A died in 1890"
-  expect read("A married her first cousin B.") == "B was the first cousin of A; A married B"
-  expect read("A married B, his cousin, in 1845.").starts_with("B was the cousin of A; A married B")
-  expect read("A was the son of B. He died in 1890.").ends_with("A died in 1890")
-  expect read("A was the daughter of B. He died in 1890.").ends_with("B died in 1890")
-  expect read("A died in 1890. B was her son.").ends_with("B was the son of A")
-  expect read("A was born in Leeds. B married her.") == "B married A"
-  expect read("A was 25 when he married B.") == "A married B; A was 25 at the wedding of A and B"
+  expect said("A was born in Leeds. She died in 1890.") == "A died in 1890"
+  expect said("A married her first cousin B.") == "B was the first cousin of A; A married B"
+  expect said("A married B, his cousin, in 1845.").starts_with("B was the cousin of A; A married B")
+  expect said("A was the son of B. He died in 1890.").ends_with("A died in 1890")
+  expect said("A was the daughter of B. He died in 1890.").ends_with("B died in 1890")
+  expect said("A died in 1890. B was her son.").ends_with("B was the son of A")
+  expect said("A was born in Leeds. B married her.") == "B married A"
+  expect said("A was 25 when he married B.") == "A married B; A was 25 at the wedding of A and B"
   expect remarks("A left. She died.") == [:pronoun("she", 0)]
 }
 
 test "they are the latest couple" {
-  expect read("A married B. They had a son, C. Their daughter D died young.")
+  expect said("A married B. They had a son, C. Their daughter D died young.")
     == "A married B; C was the son of A; C was the son of B; "
       + "D was the daughter of A; D was the daughter of B"
 }
@@ -218,17 +208,17 @@ test "a pronoun that could be someone else is nobody" {
     "A and B met C, D and E. They died in 1890.",
     "A met B and her cousin C.",
   )
-  expect read(text) == "" and remarks(text).any(remark => remark is :unclear_pronoun(_))
+  expect said(text) == "" and remarks(text).any(remark => remark is :unclear_pronoun(_))
 }
 
 test "a tagged pronoun is never in doubt" {
-  expect read("A met B. [She #2] died in 1890.") == "B died in 1890"
-  expect read("A met B and [her #2] cousin C.") == "C was the cousin of B"
+  expect said("A met B. [She #2] died in 1890.") == "B died in 1890"
+  expect said("A met B and [her #2] cousin C.") == "C was the cousin of B"
 }
 
 test "a name between commas isn't the subject" {
-  expect read("A, a friend of the vicar, B, died in 1850.") == ""
-  expect read("B left. A, his wife, and C stayed.") == ""
+  expect said("A, a friend of the vicar, B, died in 1850.") == ""
+  expect said("B left. A, his wife, and C stayed.") == ""
 }
 
 const vocabulary = [
@@ -242,7 +232,7 @@ const vocabulary = [
 
 test "any jumble of the grammar's words can be read" (choices: List<u8>) {
   text = choices.map(choice => vocabulary[Int(choice) % vocabulary.size]).join(" ")
-  _ = read(text)
+  _ = said(text)
   _ = findings.Findings.of(tagged(text))
 }
 
@@ -251,7 +241,7 @@ test "any jumble of words after a wedding can be read" (choices: List<u8>) {
     "in 1850", "aged 5", "at the latest", "at least", "approx", ",", "(", ")", "—", "and", "to",
     "the", "of", "his", "sister", "B", "was", "Leeds",
   ]
-  _ = read("A and B married " + choices.map(it => pieces[Int(it) % pieces.size]).join(" "))
+  _ = said("A and B married " + choices.map(it => pieces[Int(it) % pieces.size]).join(" "))
 }
 
 test "words that change what a date or a relation means" {
@@ -264,19 +254,19 @@ test "words that change what a date or a relation means" {
     "B and C adopted their son A.",
     "The claim, A was born in 1820, is wrong.",
   )
-  expect read(text) == ""
-  expect read("A married B again in 1860.") == "A married B"
-  expect read("In 1851 A, aged 30, had married B.")
+  expect said(text) == ""
+  expect said("A married B again in 1860.") == "A married B"
+  expect said("In 1851 A, aged 30, had married B.")
     == "A married B; the wedding of A and B was in 1851 or earlier"
 }
 
 test "phrases from parish records and censuses" {
-  expect read("Born in Leeds in 1820, A was the son of B.")
+  expect said("Born in Leeds in 1820, A was the son of B.")
     == "A was born in 1820; A was the son of B"
-  expect read("A had a son, B, who died in 1850.") == "B was the son of A; B died in 1850"
-  expect read("A was baptised 3 May 1820, the son of B.")
+  expect said("A had a son, B, who died in 1850.") == "B was the son of A; B died in 1850"
+  expect said("A was baptised 3 May 1820, the son of B.")
     == "A was the son of B; the event was in 1820; A was alive at the event"
-  expect read("In 1851 A was still living with his brother B, aged 20.")
+  expect said("In 1851 A was still living with his brother B, aged 20.")
     == "B was the brother of A; the event was in 1851; B was 20 at the event; A was alive at the event"
 }
 
@@ -301,12 +291,12 @@ test "ordinary detail leaves a year as it is" {
     ", at least 70 years old",
     " at the oldest farm in Otley",
   )
-  expect read("A died in 1820{detail}.") == "A died in 1820"
-  expect read("A died aged 70, at least 3 miles from home.") == "A was 70 at the death of A"
+  expect said("A died in 1820{detail}.") == "A died in 1820"
+  expect said("A died aged 70, at least 3 miles from home.") == "A was 70 at the death of A"
 }
 
 test "a word of doubt leaves a sentence's years and ages unread, and the rest is still read" {
-  expect read("In 1845, I think, A married her cousin B.") == "B was the cousin of A; A married B"
+  expect said("In 1845, I think, A married her cousin B.") == "B was the cousin of A; A married B"
   text = each(
     "A was born in 1820 (circa).",
     "A was born in 1820 (est.).",
@@ -316,7 +306,7 @@ test "a word of doubt leaves a sentence's years and ages unread, and the rest is
     "A was baptised in 1820 (+/- 2).",
     "A was buried aged seventy, at a guess.",
   )
-  expect not read(text).contains("18") and not read(text).contains("70")
+  expect not said(text).contains("18") and not said(text).contains("70")
   expect remarks(text).any(remark => remark is :uncertain(_))
   expect remarks("I think A was a miller.") == []
 }
@@ -354,11 +344,11 @@ test "a year's words of uncertainty count wherever they stand, in every kind of 
     ("approx", "about 1820"),
     ("roughly", "about 1820"),
   )
-  expected = read(sentence.replace("_", meaning))
+  expected = said(sentence.replace("_", meaning))
   expect expected.contains("182")
   for placing in placings {
     for date in ["in 1820", "on 3 May 1820"] {
-      expect read(placed(sentence, date, words, placing)) == expected
+      expect said(placed(sentence, date, words, placing)) == expected
     }
   }
 }
@@ -380,28 +370,28 @@ test "an age's words of uncertainty count wherever they stand" {
     ("approx", "25–35"),
     ("roughly", "25–35"),
   )
-  expected = read(sentence.replace("_", "30")).replace("was 30", "was {meaning}")
+  expected = said(sentence.replace("_", "30")).replace("was 30", "was {meaning}")
   expect expected.contains(meaning)
   for placing in placings {
     for age in ["30", "thirty years"] {
-      expect read(placed(sentence, age, words, placing)) == expected
+      expect said(placed(sentence, age, words, placing)) == expected
     }
   }
 }
 
 test "words of uncertainty go with the number that they're beside" {
-  expect read("A died in 1890, aged 70 (approx).")
+  expect said("A died in 1890, aged 70 (approx).")
     == "A died in 1890; A was 65–75 at the death of A"
-  expect read("A was born in 1820 and died in 1890 at the earliest.")
+  expect said("A was born in 1820 and died in 1890 at the earliest.")
     == "A was born in 1820; A died in 1890 or later"
-  expect read("A (b. 1820 at the latest, d. 1890) was a miller.")
+  expect said("A (b. 1820 at the latest, d. 1890) was a miller.")
     == "A was born in 1820 or earlier; A died in 1890"
-  expect read("A was 5 at most when B died in 1850 at the latest.")
+  expect said("A was 5 at most when B died in 1850 at the latest.")
     == "B died in 1850 or earlier; A was 0–5 at the death of B"
-  expect read("A was 30 in 1851{each("", ",")} at most.")
+  expect said("A was 30 in 1851{each("", ",")} at most.")
     == "the event was in 1851; A was 0–30 at the event"
-  expect read("In 1851, roughly, A was 30.") == "the event was in 1846–1856; A was 30 at the event"
-  expect read("A was born in 1820 approx. He died in 1890.")
+  expect said("In 1851, roughly, A was 30.") == "the event was in 1846–1856; A was 30 at the event"
+  expect said("A was born in 1820 approx. He died in 1890.")
     == "A was born in 1815–1825; A died in 1890"
 }
 
@@ -412,19 +402,19 @@ test "words that might go with several numbers loosen them all" {
     "A died aged 70 approximately in 1890.",
     "Roughly, A died in 1890, aged 70.",
   )
-  expect read(text) == "A died in 1885–1895; A was 65–75 at the death of A"
+  expect said(text) == "A died in 1885–1895; A was 65–75 at the death of A"
   lifetime =
     each("A (1820–1890, approx) was a miller.", "A was born in 1820 and died in 1890, roughly.")
-  expect read("A, born in 1820, at the latest died in 1890.")
+  expect said("A, born in 1820, at the latest died in 1890.")
     == "A was born in 1820 or earlier; A died in 1890 or earlier"
-  expect read(lifetime) == "A was born in 1815–1825; A died in 1885–1895"
+  expect said(lifetime) == "A was born in 1815–1825; A died in 1885–1895"
 }
 
 test "words of uncertainty add to those of a date" {
-  expect read(each("A was born about 1820 at the latest.", "A was born by roughly 1820."))
+  expect said(each("A was born about 1820 at the latest.", "A was born by roughly 1820."))
     == "A was born in 1825 or earlier"
-  expect read("A was born in 1820 (roughly at the latest)") == "A was born in 1825 or earlier"
-  expect read("A was born between 1820 and 1825, approximately.") == "A was born in 1815–1830"
+  expect said("A was born in 1820 (roughly at the latest)") == "A was born in 1825 or earlier"
+  expect said("A was born between 1820 and 1825, approximately.") == "A was born in 1815–1830"
 }
 
 test "words that make no sense of their number leave it unread, and say so" {
@@ -436,12 +426,12 @@ test "words that make no sense of their number leave it unread, and say so" {
     "At the latest, A died aged 70.",
     "In 1851 A was thirty, at most thirty-five.",
   )
-  expect read(text) == "" and remarks(text).any(remark => remark is :uncertain(_))
+  expect said(text) == "" and remarks(text).any(remark => remark is :uncertain(_))
 }
 
 test "two weddings leave their year and ages unread, and the rest is still read" {
   text = "A, aged 25, and his sister B both married in 1845 and died in 1890."
-  expect read(text) == "B was the sister of A; A died in 1890; B died in 1890"
+  expect said(text) == "B was the sister of A; A died in 1890; B died in 1890"
   expect remarks(text).last_items(3) == [:two_weddings, :unused("1845"), :unused("the age 25")]
 }
 
@@ -464,7 +454,7 @@ test "what doesn't say that two people married each other makes no couple" {
     "A and B married in 1845; she was his sister.",
     "A married prior to B.",
   )
-  expect not read(text).contains("A married B")
+  expect not said(text).contains("A married B")
 }
 
 test "ordinary detail leaves a couple as it is" {
@@ -485,12 +475,12 @@ test "ordinary detail leaves a couple as it is" {
     "A, son of C, and B, daughter of D, married in 1845.",
     "A married his sister B.",
   )
-  expect read(text).contains("A married B") and not remarks(text).has(:two_weddings)
+  expect said(text).contains("A married B") and not remarks(text).has(:two_weddings)
 }
 
 test "people who are named together each have an event" {
   text = each("A and B emigrated in 1850.", "In 1850 A and B emigrated together.")
-  expect read(text)
+  expect said(text)
     == "the event for A was in 1850; A was alive at the event for A; "
       + "the event for B was in 1850; B was alive at the event for B"
   ages = each(
@@ -499,13 +489,13 @@ test "people who are named together each have an event" {
     "A and B were both 14 when their fathers died.",
     "When the smith took them on, A and B were 14.",
   )
-  expect read(ages) == "A was 14 at the event for A; B was 14 at the event for B"
+  expect said(ages) == "A was 14 at the event for A; B was 14 at the event for B"
 }
 
 test "when several die, each one's age is at their own death" {
   text = each("A and B were 20 when they died.", "A, aged 20, and B, aged 20, died.")
-  expect read(text) == "A was 20 at the death of A; B was 20 at the death of B"
-  expect read("C was 20 when A and B died.") == ""
+  expect said(text) == "A was 20 at the death of A; B was 20 at the death of B"
+  expect said("C was 20 when A and B died.") == ""
 }
 
 test "a list of ages isn't read as its first, in words or in digits" {
@@ -520,33 +510,33 @@ test "a list of ages isn't read as its first, in words or in digits" {
     "aged 20 and aged 30",
     "twenty years old and thirty years old",
   )
-  expect read("In 1851 A and B were {ages}.") == ""
-  expect read("A and B were {ages} {each("after", "about")} 1851.") == ""
+  expect said("In 1851 A and B were {ages}.") == ""
+  expect said("A and B were {ages} {each("after", "about")} 1851.") == ""
 }
 
 test "an age is still read before a number that isn't another" {
-  expect read("A married B, in Leeds, aged twenty and thirty.") == "A married B"
-  expect read("A died aged seventy and two sons mourned.") == "A was 70 at the death of A"
+  expect said("A married B, in Leeds, aged twenty and thirty.") == "A married B"
+  expect said("A died aged seventy and two sons mourned.") == "A was 70 at the death of A"
   (gap, apart) =
     each(("two years", "1–3 years after"), ("over a year", "in the same year as, or after,"))
-  expect read("A died aged 70, {gap} after B.")
+  expect said("A died aged 70, {gap} after B.")
     == "A was 70 at the death of A; the death of A was {apart} the death of B"
 }
 
 test "a when that opens a new part of the sentence is about what follows it" {
   link = each(", and", " and", ";", ", but", ", then", ", and then")
-  expect read("A was born in 1820{link} when she was 20 she left.") == "A was born in 1820"
-  expect read("A was 20 in 1850{link} when B died, C was 3.")
+  expect said("A was born in 1820{link} when she was 20 she left.") == "A was born in 1820"
+  expect said("A was 20 in 1850{link} when B died, C was 3.")
     == "the event was in 1850; A was 20 at the event; C was 3 at the death of B"
 }
 
 test "what had already happened isn't at the time of a when" {
   text = "When A was 20, B had died."
-  expect read(text) == "" and remarks(text) == [:unused("the age 20")]
+  expect said(text) == "" and remarks(text) == [:unused("the age 20")]
   at_once =
     each("When A was 20, B died.", "B had died when A was 20.", "When B had died, A was 20.")
-  expect read(at_once) == "A was 20 at the death of B"
-  expect read("A and B were 20 when they had enlisted in 1850.")
+  expect said(at_once) == "A was 20 at the death of B"
+  expect said("A and B were 20 when they had enlisted in 1850.")
     .starts_with("the event for A was in 1850; A was 20")
 }
 
@@ -558,18 +548,18 @@ test "a to that belongs to another word names no parent and no spouse" {
     "A was born a rival to B.",
     "A was married with a toast to B.",
   )
-  expect read(text) == ""
+  expect said(text) == ""
   place = each("", " at the mill", " in Leeds", " prematurely", " at the top of the lane")
-  expect read("A was born{place} to B.") == "B was the parent of A"
+  expect said("A was born{place} to B.") == "B was the parent of A"
 }
 
 test "a second clause without its verb adds nobody to the first" {
   ending = each("and C the wife of D", "and C D's wife", "and C of D")
-  expect read("A was the wife of B {ending}.") == "A married B"
-  expect read("A was the father of B, and C of D.") == "A was the father of B"
-  expect read("A was born to B and C to D.") == "B was the parent of A"
-  expect read("A sent A's sons B and C to D.") == "B was the son of A; C was the son of A"
-  expect read("A was the son of B and C{each(" his wife", " of Leeds", " the weaver")}.")
+  expect said("A was the wife of B {ending}.") == "A married B"
+  expect said("A was the father of B, and C of D.") == "A was the father of B"
+  expect said("A was born to B and C to D.") == "B was the parent of A"
+  expect said("A sent A's sons B and C to D.") == "B was the son of A; C was the son of A"
+  expect said("A was the son of B and C{each(" his wife", " of Leeds", " the weaver")}.")
     .starts_with("A was the son of B; A was the son of C")
 }
 
@@ -580,12 +570,12 @@ test "a figure of speech makes no relative" {
     "A was B's second mother.",
     "A was B's brother in arms.",
   )
-  expect read(text) == ""
+  expect said(text) == ""
 }
 
 test "a year that belongs to a thing isn't the person's" {
   thing = each("the mill rebuilt", "a cottage put up", "the house burnt down", "a barn torn down")
-  expect read("A {each("was born", "died", "lived")} in {thing} in 1700.") == ""
+  expect said("A {each("was born", "died", "lived")} in {thing} in 1700.") == ""
 }
 
 test "rival years for one event are all allowed" {
@@ -594,21 +584,21 @@ test "rival years for one event are all allowed" {
     "A was born in 1820 (1822 in the census).",
     "A was born in 1820 according to the census, but in 1822 according to her stone.",
   )
-  expect read(text) == "A was born in 1820–1822"
+  expect said(text) == "A was born in 1820–1822"
   other = each(
     "A (born in 1820 at Leeds or in 1822 at York) was a miller.",
     "A, born in 1820 (1822 in the census), was a miller.",
     "B had a son, A, in 1820 (1822 in the register).",
     "A was born in 1820 at Leeds or in 1822 in the house that B sold.",
   )
-  expect read(other).ends_with("A was born in 1820–1822")
-  expect read("A was born in 1820 but in 1822 was sent to York.") == "A was born in 1820"
+  expect said(other).ends_with("A was born in 1820–1822")
+  expect said("A was born in 1820 but in 1822 was sent to York.") == "A was born in 1820"
 }
 
 test "having a child in some year isn't always their birth" {
   ending = each("in the army", "at school", "living at York", "and a daughter, C")
-  expect read("In 1851 A had a son, B, {ending}.") == "B was the son of A"
-  expect read("In 1851 A had a son, B, {each("in Leeds", "who left", "and moved")}.")
+  expect said("In 1851 A had a son, B, {ending}.") == "B was the son of A"
+  expect said("In 1851 A had a son, B, {each("in Leeds", "who left", "and moved")}.")
     == "B was the son of A; B was born in 1851"
 }
 
@@ -622,7 +612,7 @@ test "a line break or a title doesn't cut off the start of a sentence" {
     "Perhaps Sgt. A was born in 1820.",
     "A was born in 1820 in Co. Cork, perhaps.",
   )
-  expect read(text) == ""
+  expect said(text) == ""
 }
 
 test "a name that's only part of a longer phrase isn't the relative" {
@@ -641,7 +631,7 @@ test "a name that's only part of a longer phrase isn't the relative" {
     "A and B were the fathers of C and D.",
     "A and B both had sons, C and D.",
   )
-  expect read(text) == ""
+  expect said(text) == ""
 }
 
 test "a list of relatives ends before the next clause or phrase" {
@@ -650,16 +640,16 @@ test "a list of relatives ends before the next clause or phrase" {
     "B was the father of A and C grew up elsewhere.",
     "B, father of A, and C, a weaver, left.",
   )
-  expect read(text) == "B was the father of A"
-  expect not read("A met [his #1] sons B, C and [his #1] nephew D.").contains("D was the son")
-  expect not read("Tom had a daughter, A, and B died in 1850.").contains("A died")
+  expect said(text) == "B was the father of A"
+  expect not said("A met [his #1] sons B, C and [his #1] nephew D.").contains("D was the son")
+  expect not said("Tom had a daughter, A, and B died in 1850.").contains("A died")
 }
 
 test "a list of subjects may follow an opening that ends in a name" {
   deaths = "A died in 1850; B died in 1850"
-  expect read("According to C, A and B died in 1850.") == deaths
+  expect said("According to C, A and B died in 1850.") == deaths
   order = "was in the same year as, or after, the death of C"
-  expect read("After the death of C, A and B died in 1850.")
+  expect said("After the death of C, A and B died in 1850.")
     == "{deaths}; the death of A {order}; the death of B {order}"
 }
 
@@ -679,8 +669,8 @@ test "what follows a clause about someone else isn't said of them" {
     "B, son of A, who died in 1890, was a miller.",
     "B and A, who died in 1890, had a son.",
   )
-  expect not read(text).contains("B died")
-  expect read("When A was 20, after B died, she left.") == ""
+  expect not said(text).contains("B died")
+  expect said("When A was 20, after B died, she left.") == ""
 }
 
 test "what's said of someone who isn't tagged isn't given to someone who is" {
@@ -695,7 +685,7 @@ test "what's said of someone who isn't tagged isn't given to someone who is" {
     "A worked on B's farm. She was born in 1820.",
     "[She #3] left, and [he #1] worked on B's farm. She was born in 1820.",
   )
-  expect not read(text).contains("20")
+  expect not said(text).contains("20")
 }
 
 test "a thing, a place or the subject's own trade takes nobody's age or pronoun" {
@@ -706,11 +696,11 @@ test "a thing, a place or the subject's own trade takes nobody's age or pronoun"
     "died in a Leeds inn",
     "sailed for Canada",
   )
-  expect read("In 1851 A {deed}, aged 20.").contains("A was 20")
-  expect read(
+  expect said("In 1851 A {deed}, aged 20.").contains("A was 20")
+  expect said(
     "A {each("was a servant", "worked as a maid", "became a vicar", "opened a shop")}. She died in 1890."
   ) == "A died in 1890"
-  expect read("A married Mary Webb in 1845, aged 20, died in 1890.")
+  expect said("A married Mary Webb in 1845, aged 20, died in 1890.")
     .ends_with("A was 20 at the event; A died in 1890")
 }
 
@@ -731,37 +721,37 @@ test "a number isn't read without the words that change its meaning" {
     "A was born in 1820, Gran thinks.",
     "A was born in 1820, going by family legend.",
   )
-  expect read(text) == ""
-  expect read("A was born in 1820—1825.") == "A was born in 1820–1825"
-  expect read("A was born on 1820-05-03.") == "A was born in 1820"
+  expect said(text) == ""
+  expect said("A was born in 1820—1825.") == "A was born in 1820–1825"
+  expect said("A was born on 1820-05-03.") == "A was born in 1820"
 }
 
 test "the end of an unread date doesn't open the next clause" {
   date = each("in 1776—1779", "in 1776 — 1779", "on March 3, 1779")
-  expect read("The mill was built {date}, A was 25.") == ""
+  expect said("The mill was built {date}, A was 25.") == ""
 }
 
 test "ordinary detail leaves two people their year, and their they" {
   detail = each(", after a long illness", ", a year later", ", following their uncle")
-  expect read("A and B died in 1850{detail}.") == "A died in 1850; B died in 1850"
-  expect read("A and B were married by the vicar. They had a son, C.")
+  expect said("A and B died in 1850{detail}.") == "A died in 1850; B died in 1850"
+  expect said("A and B were married by the vicar. They had a son, C.")
     .ends_with("C was the son of B")
-  expect read("A married B. D married a local girl and they had a son, C.") == "A married B"
+  expect said("A married B. D married a local girl and they had a son, C.") == "A married B"
 }
 
 test "an age that's left unread after an object is pointed out, and the rest is still read" {
   text = "A bought a farm, aged 60, in 1851 and died in 1860."
-  expect read(text) == "the event was in 1851; A was alive at the event; A died in 1860"
+  expect said(text) == "the event was in 1851; A was alive at the event; A died in 1860"
   expect remarks(text) == [:unused("the age 60")]
-  expect read("A, a lodger with a carter, aged 60, died in 1860.") == "A died in 1860"
-  expect not read("A married in 1851 a cobbler, aged 60.").contains("60")
-  expect read("A opened a shop in 1851, aged 60.").contains("A was 60")
+  expect said("A, a lodger with a carter, aged 60, died in 1860.") == "A died in 1860"
+  expect not said("A married in 1851 a cobbler, aged 60.").contains("60")
+  expect said("A opened a shop in 1851, aged 60.").contains("A was 60")
 }
 
 test "a year that may be a cause's is pointed out, and the rest is still read" {
   cause = each("died of wounds", "was killed by a fever", "died of Asiatic cholera")
   text = "In 1820 A {cause} from Waterloo in 1815, aged 30."
-  expect read(text) == "A died in 1820; A was 30 at the death of A"
+  expect said(text) == "A died in 1820; A was 30 at the death of A"
   expect remarks(text) == [:unused("1815")]
 }
 
@@ -776,8 +766,8 @@ test "a from that follows no cause of death leaves the year as it is" {
     "on the voyage from India",
     "at the home of friends from cholera",
   )
-  expect read("A died {detail} in 1849.").starts_with("A died in 1849")
-  expect read("A died in 1849 of wounds from Waterloo in 1815.") == "A died in 1849"
+  expect said("A died {detail} in 1849.").starts_with("A died in 1849")
+  expect said("A died in 1849 of wounds from Waterloo in 1815.") == "A died in 1849"
 }
 
 test "a year with another time after its place is unread, and says so" {
@@ -791,8 +781,8 @@ test "a year with another time after its place is unread, and says so" {
     "A died in 1820 of fever or a year later.",
     "A was 30 in 1820 at Leeds or a year later.",
   )
-  expect read(text) == "" and remarks(text).has(:unused("1820"))
-  expect read("A married B in 1820 at Leeds or soon after.") == "A married B"
+  expect said(text) == "" and remarks(text).has(:unused("1820"))
+  expect said("A married B in 1820 at Leeds or soon after.") == "A married B"
 }
 
 test "an or that offers no other time leaves the year as it is" {
@@ -810,7 +800,7 @@ test "an or that offers no other time leaves the year as it is" {
     ", two or three years later than B",
     ", shortly before or after the move",
   )
-  expect read("A died in 1849{detail}.").starts_with("A died in 1849")
+  expect said("A died in 1849{detail}.").starts_with("A died in 1849")
 }
 
 test "a date that opens the next clause is no second end" {
@@ -823,26 +813,26 @@ test "a date that opens the next clause is no second end" {
     ", and before 1830, at the age of 20 and over, B, who was a miller, left",
     ", and before 1830, moved to York",
   )
-  expect read("A died after 1820{next}.").starts_with("A died in 1821 or later")
-  expect read("A lived at York after 1820 and before 1830, and after 1825 B died.")
+  expect said("A died after 1820{next}.").starts_with("A died in 1821 or later")
+  expect said("A lived at York after 1820 and before 1830, and after 1825 B died.")
     .ends_with("B died in 1826 or later")
 }
 
 test "two ends aren't one date for several people, or for what goes on for years" {
-  expect not read("A and B were born before 1830 and after 1820.").contains("182")
-  expect read("A lived at York before 1820 and after 1830.").starts_with("the event was in 1819 or")
-  expect read("A and B married before 1820 and after 1830.") == ""
-  expect read("A and B married after 1820 but before 1830 to sisters.") == ""
+  expect not said("A and B were born before 1830 and after 1820.").contains("182")
+  expect said("A lived at York before 1820 and after 1830.").starts_with("the event was in 1819 or")
+  expect said("A and B married before 1820 and after 1830.") == ""
+  expect said("A and B married after 1820 but before 1830 to sisters.") == ""
 }
 
 test "an unclear his or their is pointed out, and only its link is left unread" {
   expect remarks("His son A was born in 1820.") == [:unclear_pronoun("his")]
-  expect read("A was his son and died in 1890.") == "A died in 1890"
-  expect read("His son A married B in 1845.") == "A married B; the wedding of A and B was in 1845"
-  expect read("Their parents A and B married.") == "A married B"
-  expect read("In 1851 A and B visited his son C, aged 3.").contains("C was 3")
-  expect read("His son A was born in 1820. He died in 1821.") == "A was born in 1820"
-  expect read("A was born to B and his brother C in 1825.") == "B was the parent of A"
+  expect said("A was his son and died in 1890.") == "A died in 1890"
+  expect said("His son A married B in 1845.") == "A married B; the wedding of A and B was in 1845"
+  expect said("Their parents A and B married.") == "A married B"
+  expect said("In 1851 A and B visited his son C, aged 3.").contains("C was 3")
+  expect said("His son A was born in 1820. He died in 1821.") == "A was born in 1820"
+  expect said("A was born to B and his brother C in 1825.") == "B was the parent of A"
   expect Story.read(tagged("Their daughter A left.")).sexes.get(0) == :female
   expect Story.read(tagged("His mother, A and B left.")).sexes.is_empty()
 }
@@ -857,7 +847,7 @@ test "relatives of nobody known aren't taken for a couple" {
     "A and B, his sister,",
     "A and B were their children and",
   )
-  expect read("The vicar came, and {who} married in 1845.") == ""
+  expect said("The vicar came, and {who} married in 1845.") == ""
 }
 
 test "a clue rests on the tag of everyone it names, whichever of them is a pronoun" {
@@ -886,5 +876,5 @@ test "a clue rests on the tag of everyone it names, whichever of them is a prono
 
 test "the second end of an unread when doesn't date its main clause" {
   deed = each("the sexton dug her grave", "A, the elder, was given a funeral")
-  expect read("When {deed} before 1857{each("", ",")} but after 1852, [she #1] was 60.") == ""
+  expect said("When {deed} before 1857{each("", ",")} but after 1852, [she #1] was 60.") == ""
 }

@@ -1,34 +1,7 @@
 // Stories in which one event is dated from another.
-import ./facts { Event }
+import ./answers { blamed, born, last_remarks, life, ties }
 import ./findings { Findings }
-import ./grammar { Remark }
 import ./samples { tagged, untagged }
-
-// Returns the ties of a story, as the panel words them.
-fn ties(text: Str) -> List<Text> {
-  story = Findings.of(tagged(text)).story
-  found = story.clues().filter(clue => clue.fact is :tied(..))
-  found.map(clue => untagged(story.describe(clue.fact)))
-}
-
-// Returns the remarks on a story's last sentence.
-fn remarks(text: Str) -> List<Remark> {
-  Findings.of(tagged(text)).story.sentences.last()?.remarks else []
-}
-
-// Returns someone's possible years of birth and of death.
-fn life(text: Str, number: Int) -> Text {
-  findings = Findings.of(tagged(text))
-  person = findings.story.cast.numbers.find(number) else panic("they aren't in the story")
-  [Event.birth(person), Event.death(person)].map(it => findings.years(it).describe()).join(", ")
-}
-
-fn born(text: Str, number: Int) -> Text { life(text, number).cut(',').0 }
-
-// Returns each problem's mark and sentences.
-fn problems(text: Str) -> List<Text> {
-  Findings.of(tagged(text)).problems.map(it => "{it.severity.mark} {it.sentences}")
-}
 
 test "an elder or younger brother or sister orders two births, however it's put" {
   frame = each(
@@ -48,8 +21,8 @@ test "an elder or younger brother or sister orders two births, however it's put"
 
 test "an order of births can be contradicted, but not by the same year" {
   story = "A was born in 1820. B was A's younger brother."
-  expect problems("{story} B was born in 1819.") == ["! [0, 1, 2]"]
-  expect problems("{story} B was born in 1820.") == []
+  expect blamed("{story} B was born in 1819.") == ["! [0, 1, 2]"]
+  expect blamed("{story} B was born in 1820.") == []
   expect ties(story) == ["the birth of B was in the same year as, or after, the birth of A"]
 }
 
@@ -67,7 +40,7 @@ test "no other elder compares two births" {
 
 test "a word of doubt leaves the order unread, and the brother is still read" {
   text = "A was B's elder brother, I think."
-  expect ties(text) == [] and remarks(text) == [:uncertain_gaps("think")]
+  expect ties(text) == [] and last_remarks(text) == [:uncertain_gaps("think")]
   expect Findings.of(tagged(text)).clues.any(clue => clue.fact is :related(..))
 }
 
@@ -75,7 +48,7 @@ test "births are compared by their gaps" {
   story = "A was born in 1820. B was three years older than A. C was A's younger brother. "
     + "C was at most five years younger than B. D was about two years younger than A. "
     + "E was the elder daughter of A."
-  expect problems(story) == []
+  expect blamed(story) == []
   expect [2, 3, 4, 5].map(number => born(story, number))
     == ["1816–1818", "1820–1824", "1820–1827", "1821 or later"]
 }
@@ -211,7 +184,7 @@ test "an event with no date can be counted from, and then its age is read" {
 test "each of several people has a year of their own within a gap" {
   story =
     "A died in 1850. Two years later B, aged 20, and C, aged 20, emigrated. B was born in 1830."
-  expect problems(story) == [] and born(story, 3) == "1830–1833"
+  expect blamed(story) == [] and born(story, 3) == "1830–1833"
 }
 
 test "a gap is unread unless just one event was told, with no year or gap unread" {
@@ -244,7 +217,7 @@ test "a gap is unread unless just one event was told, with no year or gap unread
   )
   story = "{before} two years later B was born, and died in 1900."
   expect life(story, 2) == "1900 or earlier, 1900" and ties(story) == []
-  expect remarks(story).has(:unclear_gap("two years later"))
+  expect last_remarks(story).has(:unclear_gap("two years later"))
 }
 
 test "a vague gap doesn't count past a job, and no event counts from itself" {
@@ -266,11 +239,10 @@ test "what had happened by a later time may be long before it" {
 
 test "a problem is also shown with the sentence that a gap counts from" {
   story = "A died at Otley. Two years later B died. A died in 1850. B died in _."
-  expect problems(story.replace("_", "1860")) == ["! [0, 1, 2, 3]"]
-  expect problems(story.replace("_", "1853")) == []
-  expect problems(
-    "A was a weaver. He died. Two years later B died. A died in 1850. B died in 1860."
-  ) == ["! [0, 1, 2, 3, 4]"]
+  expect blamed(story.replace("_", "1860")) == ["! [0, 1, 2, 3]"]
+  expect blamed(story.replace("_", "1853")) == []
+  expect blamed("A was a weaver. He died. Two years later B died. A died in 1850. B died in 1860.")
+    == ["! [0, 1, 2, 3, 4]"]
 
   found = Findings.of(tagged(story.replace("_", "1860")))
   expect found.reading_for(found.problems[0], 0) == "the next sentence counts from this"
@@ -298,20 +270,20 @@ test "the rest of a sentence counts when its gap is unclear or in doubt" {
   )
   story = "{before} B was born two years later, and died in 1900."
   expect life(story, 2) == "1900 or earlier, 1900"
-  expect remarks(story) == [:unclear_gap("two years later")]
+  expect last_remarks(story) == [:unclear_gap("two years later")]
 
   guess = "A was born in 1820. B was born {each("two years later", "the next year")}, I think."
-  expect born(guess, 2) == "unknown" and remarks(guess).has(:uncertain_gaps("think"))
+  expect born(guess, 2) == "unknown" and last_remarks(guess).has(:uncertain_gaps("think"))
 }
 
 test "a gap after the verb is the same for two people, but each has their own year" {
   story = "A died at Otley. B died two years later. A died in 1850. B died in _."
-  expect problems(story.replace("_", "1860")) == ["! [0, 1, 2, 3]"]
-  expect problems(story.replace("_", "1853")) == []
+  expect blamed(story.replace("_", "1860")) == ["! [0, 1, 2, 3]"]
+  expect blamed(story.replace("_", "1853")) == []
 
   several =
     "A died in 1850. B, aged 20, and C, aged 20, emigrated two years later. B was born in 1830."
-  expect problems(several) == [] and born(several, 3) == "1830–1833"
+  expect blamed(several) == [] and born(several, 3) == "1830–1833"
 }
 
 test "a year after the verb counts beside its gap" {
@@ -371,7 +343,7 @@ test "a gap that may be about something else is unread" {
     "B opened a shop two years later.",
   )
   story = "A died in 1850. {sentence}"
-  expect ties(story) == [] and remarks(story).any(remark => remark is :unused(_))
+  expect ties(story) == [] and last_remarks(story).any(remark => remark is :unused(_))
 }
 
 test "later isn't always a gap" {
@@ -397,7 +369,7 @@ test "a gap counts from the birth, death or wedding that it names" {
   story = "A married B in 1845. B died in 1860. A died three years after B. "
     + "C was born before A died. C was born after the death of B. "
     + "D died a year before A married B. E was born in the year that D died. F was named after B."
-  expect problems(story) == []
+  expect blamed(story) == []
   expect life(story, 1).ends_with("1862–1864") and born(story, 3) == "1860–1864"
   expect life(story, 4).ends_with("1843–1845") and born(story, 5) == "1843–1845"
   expect life(story, 6) == "unknown, unknown"
@@ -476,7 +448,7 @@ test "a year goes with the named event or with the verb, or else is unread" {
     "A was born two years after B's death in 1852.",
     "A was born two years after B died, in 1852.",
   )
-  expect born(unsure, 1) == "unknown" and remarks(unsure) == [:unused("1852")]
+  expect born(unsure, 1) == "unknown" and last_remarks(unsure) == [:unused("1852")]
 }
 
 test "what follows a named event isn't given to the wrong person" {
@@ -519,7 +491,7 @@ test "a pronoun in a named event is the one person that it can be" {
     "A was born two years after his death.",
     "A married B two years before his death.",
   )
-  expect ties(unclear) == [] and remarks(unclear).has(:unclear_pronoun("his"))
+  expect ties(unclear) == [] and last_remarks(unclear).has(:unclear_pronoun("his"))
 }
 
 test "what only sounds like a named event isn't one" {
@@ -647,7 +619,7 @@ test "a gap or a year after words about someone else may be the main verb's" {
     "A emigrated, after B was born in 1820, two years later.",
   )
   story = "C died in 1843. {sentence} B was born in 1820."
-  expect problems(story).all(it => it.starts_with("?"))
+  expect blamed(story).all(it => it.starts_with("?"))
 }
 
 test "either end of a date may be a named event" {
@@ -685,7 +657,7 @@ test "the main verb after a who doesn't count from it, if it may count from the 
     "A, who died in 1880, married B two years earlier, and left.",
     "A, who was born after B, married C two years later.",
   )
-  expect remarks("D died in 1850. {sentence}").any(remark => remark is :unclear_gap(_))
+  expect last_remarks("D died in 1850. {sentence}").any(remark => remark is :unclear_gap(_))
   expect life("D died. A, who was born in 1820 and died a year later, is buried here.", 1)
     == "1820, 1820–1822"
 }
@@ -693,7 +665,7 @@ test "the main verb after a who doesn't count from it, if it may count from the 
 test "a second end in an opening after isn't the date of the main clause" {
   opening = each("Before B was buried", "Long before B emigrated", "Many years before B died")
   text = "{each("", "C left; in 1800, ", "C left when ")}{opening} before 1836, but after 1833, A was born. A was born in 1800."
-  expect problems(text) == []
+  expect blamed(text) == []
 }
 
 test "what's read without a tie is still read beside one" {
@@ -707,13 +679,13 @@ test "what's read without a tie is still read beside one" {
 
 test "an opening birth isn't that of someone in an after" {
   text = "Born in 1820, after B died, A married C."
-  expect born(text, 2) == "unknown" and ties(text) == [] and remarks(text).has(:unused("1820"))
+  expect born(text, 2) == "unknown" and ties(text) == [] and last_remarks(text).has(:unused("1820"))
 }
 
 test "a tie gives likely years and doubts, as other clues do" {
   story = "A was the mother of B. B was born two years after C. C was born in 1850."
   expect Findings.of(tagged(story)).likely_years(:birth(0)).describe() == "1795–1840"
-  expect problems("A was born. Ten years later A married B.") == ["? [0, 1]"]
+  expect blamed("A was born. Ten years later A married B.") == ["? [0, 1]"]
 }
 
 test "a thousand births may each count from the last" {

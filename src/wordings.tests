@@ -1,6 +1,7 @@
 // Puts true sentences together from parts, so that they come in wordings that nobody wrote out: any
 // event, with its date and age in any place, any aside, and any way of joining it to the next.
 import random
+import ./answers { facts_of }
 import ./findings { Findings }
 import ./samples { tagged }
 import ./true_stories {
@@ -922,18 +923,12 @@ test "most such sentences give a year, so that reading nothing wouldn't pass" {
   expect dated >= 140
 }
 
-// Returns the first person's possible years of birth and of death.
-fn first_life(text: Str) -> Text {
-  found = Findings.of(tagged(text))
-  "{found.years(:birth(0)).describe()}, {found.years(:death(0)).describe()}"
-}
-
 test "an age is the subject's unless it follows someone else, whatever the noun" (seed: u64) {
   var writer = Writer.new(seed)
   (alone, with_another) = (writer.deed_alone(), writer.deed_with_another())
-  expect first_life("In 1851 A {alone}, aged 60.").starts_with("1790–1791")
-  expect first_life("In 1851 A, aged 31, {with_another}, aged 60.").starts_with("1819–1820")
-  expect first_life("In 1851 A {with_another}, at the age of 60.").starts_with("1790–1791")
+  expect answers.life("In 1851 A {alone}, aged 60.", 1).starts_with("1790–1791")
+  expect answers.life("In 1851 A, aged 31, {with_another}, aged 60.", 1).starts_with("1819–1820")
+  expect answers.life("In 1851 A {with_another}, at the age of 60.", 1).starts_with("1790–1791")
 }
 
 // Each has one event, whose date goes at the "_".
@@ -955,11 +950,6 @@ const single_events = [
   "A and B were married _.",
   "B was 5 when A died _.",
 ]
-
-fn facts_of(text: Str) -> List<Text> {
-  story = Findings.of(tagged(text)).story
-  story.clues().map(clue => story.describe(clue.fact))
-}
 
 test "two ends say of one event just what a between would, if they leave a year" (seed: u64) {
   var writer = Writer.new(seed)
