@@ -3,6 +3,7 @@ import sockets { FakeSignals }
 import system { FakeDisk, FakeEnv, FakeLog, FakeStdin, FakeStdout }
 import tasks
 import unix { FakeTerminal }
+import ./keystrokes { ctrl_c, ctrl_e, ctrl_q, ctrl_s, escape, paste }
 
 with Env = FakeEnv { vars: Map(), arguments: ["hale.txt"] },
   Fs, Disk, FileInfo, FileControl = FakeDisk.new(),
@@ -12,13 +13,11 @@ with Env = FakeEnv { vars: Map(), arguments: ["hale.txt"] },
   Stdout, Console = FakeStdout.new(),
   Terminal = FakeTerminal.new()
 
-const quit = "\x11"
-
 test "Ctrl-Q or Ctrl-C saves and quits, and the terminal is put back" {
   // If the key were lost, the program would rightly keep running.
   run_as_written()
   io.save("hale.txt", "One.\r\n")
-  Stdin.after(1s, "Two.{each(quit, "\x03")}")
+  Stdin.after(1s, "Two.{each(ctrl_q, ctrl_c)}")
   expect main() == 0 and Terminal.mode is :normal
   expect io.read_text("hale.txt") == "One.\r\nTwo."
 }
@@ -36,7 +35,7 @@ test "a story that can't be saved anywhere is printed" {
   run_as_written()
   Fs.free_bytes = 0
   Stdin.after(100ms, "One.")
-  Stdin.after(3s, quit)
+  Stdin.after(3s, ctrl_q)
   expect main() == 1
   expect Stdout.out.contains("NOT SAVED") and Stdout.out.ends_with("One.\n")
 }
@@ -54,8 +53,8 @@ test "it says so if there's no terminal" {
 
 test "Ctrl-E exports the story as it is now" {
   run_as_written()
-  Stdin.after(1s, "@Ann\r was 30 in 1851.\x05")
-  Stdin.after(2s, quit)
+  Stdin.after(1s, "@Ann\r was 30 in 1851.{ctrl_e}")
+  Stdin.after(2s, ctrl_q)
   expect main() == 0 and Stdout.out.contains("Exported")
   expect io.read_text("./hale.txt.html").contains("1820–1821")
 }
@@ -63,15 +62,15 @@ test "Ctrl-E exports the story as it is now" {
 test "it says so if the export fails" {
   run_as_written()
   Fs.free_bytes = 0
-  Stdin.after(1s, "\x05")
-  Stdin.after(2s, quit)
+  Stdin.after(1s, ctrl_e)
+  Stdin.after(2s, ctrl_q)
   expect main() == 0 and Stdout.out.contains("Couldn't export")
 }
 
 test "words that were saved, and then written over by another program, are kept on quitting" {
   run_as_written()
   Stdin.after(100ms, "Mine.")
-  Stdin.after(5s, quit)
+  Stdin.after(5s, ctrl_q)
   (exit_code, _) = tasks.all(
     () => main(),
     () => {
@@ -87,7 +86,7 @@ test "words that were saved, and then written over by another program, are kept 
 test "words that follow an @ are kept on quitting" {
   run_as_written()
   Stdin.after(100ms, "Write to ann@example.org about the mill.")
-  Stdin.after(3s, quit)
+  Stdin.after(3s, ctrl_q)
   expect main() == 0
   expect io.read_text("hale.txt") == "Write to ann@example.org about the mill."
 }
@@ -101,8 +100,8 @@ const typing: List<(Text, Text)> = [
   ("]", "]"),
   ("#", "#"),
   ("é", "é"),
-  ("\x1b[200~one\r\rtwo\x1b[201~", "one\n\ntwo"),
-  ("\x1b[200~[Ann #1]\t left.\r\n\x1b[201~", "[Ann #1]\t left.\n"),
+  (paste("one\r\rtwo"), "one\n\ntwo"),
+  (paste("[Ann #1]\t left.\r\n"), "[Ann #1]\t left.\n"),
 ]
 
 type Ending = quit | escape_and_quit | signal
@@ -116,8 +115,8 @@ test "all that's typed is in the file within seconds, and after any ending" (
   words = "One. " + keys.map(it => it.1).join("")
   io.save("hale.txt", "One. ")
   Stdin.after(100ms, keys.map(it => it.0).join(""))
-  if ending is :escape_and_quit { Stdin.after(4s, "\x1b") }
-  if ending is :signal { Signals.after(5s, :term) } else { Stdin.after(5s, quit) }
+  if ending is :escape_and_quit { Stdin.after(4s, escape) }
+  if ending is :signal { Signals.after(5s, :term) } else { Stdin.after(5s, ctrl_q) }
   (_, meanwhile) = tasks.all(
     () => main(),
     () => {
@@ -132,8 +131,8 @@ test "all that's typed is in the file within seconds, and after any ending" (
 test "Ctrl-S puts back a story whose file was removed" {
   run_as_written()
   io.save("hale.txt", "Mine.")
-  Stdin.after(3s, "\x13")
-  Stdin.after(5s, quit)
+  Stdin.after(3s, ctrl_s)
+  Stdin.after(5s, ctrl_q)
   (exit_code, _) = tasks.all(
     () => main(),
     () => {

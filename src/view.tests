@@ -1,4 +1,9 @@
 // A Session runs the view with no terminal.
+import ./keystrokes {
+  backspace, click, ctrl_f, ctrl_g, ctrl_home, ctrl_k, ctrl_n, ctrl_p, ctrl_r, ctrl_t, ctrl_y,
+  ctrl_z, delete, down, end_key, escape, home_key, left, page_down, page_up, paste, right, up,
+  wheel_up,
+}
 import ./mistakes { Muddle, Notice }
 import ./tags
 
@@ -15,21 +20,19 @@ fn Desk.press(edit self, keys: Str) -> Text {
   @session.render((edit provider) => with ui.View = edit provider { show(edit app) }).text()
 }
 
-const up = "\x1b[A"
-
 test "typing, new lines, undo and redo" {
   var desk = Desk.new("")
   expect desk.press("one\rtwo{up}!").contains("one!")
   expect desk.app.text() == "one!\ntwo"
-  _ = desk.press("\x1a")
+  _ = desk.press(ctrl_z)
   expect desk.app.text() == "one\ntwo"
-  _ = desk.press("\x12")
+  _ = desk.press(ctrl_r)
   expect desk.app.text() == "one!\ntwo"
 }
 
 test "Backspace after a tag removes all of it" {
   var desk = Desk.new("See [Ann #12]")
-  _ = desk.press("\x7f")
+  _ = desk.press(backspace)
   expect desk.app.text() == "See "
 }
 
@@ -37,12 +40,9 @@ test "a click places the caret" {
   var desk = Desk.new("one two")
   screen = desk.press("")
   row = screen.lines().find_where(line => line.contains("one two")) else panic("it isn't shown")
-  _ = desk.press("\x1b[<0;6;{row + 1}M+")
+  _ = desk.press(click(6, row + 1) + "+")
   expect desk.app.text() == "one +two"
 }
-
-const down = "\x1b[B"
-const left = "\x1b[D"
 
 test "a name that nobody has becomes someone new" {
   var desk = Desk.new("")
@@ -61,19 +61,19 @@ test "a name that someone has is never taken for them without a choice" {
 
 test "a number isn't given out again after its tag is removed" {
   var desk = Desk.new("[Ann #1]")
-  _ = desk.press("\x7f@Ann\r")
+  _ = desk.press("{backspace}@Ann\r")
   expect desk.app.text() == "[Ann #2]"
 }
 
 test "a tag can be given to someone else" {
   var desk = Desk.new("[John #1] and [John #1]")
-  _ = desk.press(each("\x14", "{left}@") + "{up}\r")
+  _ = desk.press(each(ctrl_t, "{left}@") + "{up}\r")
   expect desk.app.text() == "[John #1] and [John #2]"
 }
 
 test "closing the picker keeps what was typed" {
   var desk = Desk.new("")
-  _ = desk.press("ann@example\x1b")
+  _ = desk.press("ann@example{escape}")
   expect desk.app.text() == "ann@example" and desk.app.mode is :writing
 }
 
@@ -92,7 +92,7 @@ test "the relatives are those of the person at the caret" {
 
   // This moves onto "her".
   expect desk.press(left.repeat(23)).contains("● Ann #4")
-  expect desk.press("\x1b[1;5H").contains("● Tom #1")
+  expect desk.press(ctrl_home).contains("● Tom #1")
 }
 
 test "the years narrow as a sentence is typed" {
@@ -143,8 +143,8 @@ test "the panel says that a kinship phrase has too many people" {
 test "Ctrl-F gives the relatives the whole screen" {
   var desk = Desk.new(family, (50, 14))
   expect not desk.press("").contains("● Ned")
-  expect desk.press("\x06").contains("● Ned")
-  expect desk.press("x\x1b").contains("married") and desk.app.text() == family
+  expect desk.press(ctrl_f).contains("● Ned")
+  expect desk.press("x{escape}").contains("married") and desk.app.text() == family
 }
 
 const confused = "[John Hale #1] was born in 1790.\n[John Hale #2] was born in 1822.\n"
@@ -169,18 +169,18 @@ test "a contradiction is shown below the story, with its sentences and a namesak
 
 test "a suggestion can be accepted, and undone" {
   var desk = Desk.new(confused)
-  _ = desk.press("\x10")
+  _ = desk.press(ctrl_p)
   expect desk.pause().contains("a) In sentence 2, John Hale #1 may be John Hale #2 (b. 1822)")
   expect desk.press("a").contains("0 contradictions")
   expect desk.app.text().ends_with("[John Hale #2] was 29 in 1851.")
-  expect desk.press("\x10").contains("no problems")
-  _ = desk.press("\x1a")
+  expect desk.press(ctrl_p).contains("no problems")
+  _ = desk.press(ctrl_z)
   expect desk.app.text() == confused
 }
 
 test "a digit goes to one of a problem's sentences" {
   var desk = Desk.new("{confused}\n[Ann #3] was the daughter of [Ann #3].")
-  expect desk.press("\x10").contains("Contradiction 2 of 2")
+  expect desk.press(ctrl_p).contains("Contradiction 2 of 2")
   expect desk.press("{up}").contains("2. [John Hale #1] was 29 in 1851.")
   _ = desk.press("92")
   expect desk.app.mode is :writing and desk.app.text()[desk.app.caret()..].contains("was 29")
@@ -189,7 +189,7 @@ test "a digit goes to one of a problem's sentences" {
 
 test "the help is shown, and each of its examples is understood in full" {
   var desk = Desk.new("")
-  expect desk.press("\x07").contains("Sentences like these are recognized")
+  expect desk.press(ctrl_g).contains("Sentences like these are recognized")
 
   (_, some(rest)) = help.cut_text("recognized:\n\n") else panic("the help has no examples")
   for sentence in App.new("", rest.cut_text("\n\n").0).findings.story.sentences {
@@ -197,31 +197,45 @@ test "the help is shown, and each of its examples is understood in full" {
   }
 }
 
-const looking_keys = [
+const looking_keys: List<Text> = [
   up,
   down,
   left,
-  "\x1b[C",
-  "\x1b[H",
-  "\x1b[F",
-  "\x1b[5~",
-  "\x1b[6~",
-  "\x1b[1;5H",
-  "\x06",
-  "\x07",
-  "\x10",
-  "\x14",
-  "\x1b",
-  "\x1b[<0;9;3M",
-  "\x1b[<64;9;3M",
+  right,
+  home_key,
+  end_key,
+  page_up,
+  page_down,
+  ctrl_home,
+  ctrl_f,
+  ctrl_g,
+  ctrl_p,
+  ctrl_t,
+  escape,
+  click(9, 3),
+  wheel_up(9, 3),
 ]
 
-const writing_keys = [
-  "\x0e", "@", "John", "a", "2", "\r", "\x7f", "\x1b[3~", "\x0b", "\x19", "\x12", "é", "漢", "[",
-  "#", ".",
+const writing_keys: List<Text> = [
+  ctrl_n,
+  "@",
+  "John",
+  "a",
+  "2",
+  "\r",
+  backspace,
+  delete,
+  ctrl_k,
+  ctrl_y,
+  ctrl_r,
+  "é",
+  "漢",
+  "[",
+  "#",
+  ".",
 ]
 
-fn Desk.press_each(edit self, keys: [Str], choices: [u8]) {
+fn Desk.press_each(edit self, keys: [Text], choices: [u8]) {
   for choice in choices.first_items(40) {
     @session.advance(1s)
     _ = @press(keys[Int(choice) % keys.size])
@@ -241,14 +255,14 @@ test "whatever is typed, the findings are of the text, and undo brings the story
   desk.press_each(looking_keys[..] + writing_keys[..], choices)
   expect desk.app.findings.story.text == desk.app.editor.text()
   desk.app.mode = :writing
-  _ = desk.press("\x1a".repeat(min(choices.size, 40) * 2))
+  _ = desk.press(ctrl_z.repeat(min(choices.size, 40) * 2))
   expect desk.app.text() == confused
 }
 
 test "Ctrl-T away from a tag changes nothing" {
   var desk = Desk.new("[Ann #1] left.")
-  expect desk.press("\x14").contains("Put the caret on a tag")
-  _ = desk.press("\x1b")
+  expect desk.press(ctrl_t).contains("Put the caret on a tag")
+  _ = desk.press(escape)
   expect desk.app.text() == "[Ann #1] left."
 }
 
@@ -263,7 +277,7 @@ test "going through many mistakes shows each once, with just its sentences" (see
   muddle = Muddle.new(seed)
   var desk = Desk.new(muddle.text, (120, 40)), notices = List<Notice>()
   count = desk.app.findings.problems.size
-  var screen = desk.press("\x10" + up.repeat(count))
+  var screen = desk.press(ctrl_p + up.repeat(count))
   for at in 0..count {
     (above, some(panel)) = screen.cut_text(" {at + 1} of {count} ") else panic("it isn't shown")
     lines = panel.replace("│", "").lines()[1..].map(line => Text(line.trim()))
@@ -283,7 +297,7 @@ test "typing at the end of any story leaves the rest as it was" (text: Text) {
 
 test "closing the picker keeps what was pasted into it" {
   var desk = Desk.new("")
-  _ = desk.press("@\x1b[200~[Ann #1] left.\r\rShe  wrote.\x1b[201~\x1b")
+  _ = desk.press("@" + paste("[Ann #1] left.\r\rShe  wrote.") + escape)
   expect desk.app.text() == "@[Ann #1] left.\n\nShe  wrote."
 }
 
@@ -313,10 +327,6 @@ test "every gap in the help is read" {
   }
 }
 
-const tag_paragraph = "\x0e"
-const undo = "\x1a"
-const redo = "\x12"
-
 // Puts the caret just inside the last place that has these words.
 fn Desk.point_at(edit self, words: Str) {
   (before, some(_)) = @app.text().cut_last_text(words) else panic("the story lacks {words}")
@@ -335,11 +345,11 @@ const old_paragraph =
 test "Ctrl-N tags someone through a paragraph, as one step to undo and redo" {
   tagged = "[John Hale #1] was born in 1820. [John Hale #1] was 30 in 1851. [John #1] died in 1890."
   var desk = Desk.pointing_at(old_paragraph, "[John")
-  screen = desk.press(tag_paragraph)
+  screen = desk.press(ctrl_n)
   expect desk.app.text() == tagged and desk.app.text_to_save() == tagged
   expect screen.contains("Tagged 2 names as John Hale #1.") and screen.contains("Died 1890")
-  expect not desk.press(undo).contains("Died 1890") and desk.app.text() == old_paragraph
-  expect desk.press(redo).contains("Died 1890") and desk.app.text() == tagged
+  expect not desk.press(ctrl_z).contains("Died 1890") and desk.app.text() == old_paragraph
+  expect desk.press(ctrl_r).contains("Died 1890") and desk.app.text() == tagged
 }
 
 test "Ctrl-N tags names before the caret, which stays on its tag" {
@@ -347,7 +357,7 @@ test "Ctrl-N tags names before the caret, which stays on its tag" {
     "Mary Lund was born in 1830. Mary married [Tom #3] in 1850. [Mary Lund #4] died in 1860.",
     "[Mary",
   )
-  screen = desk.press(tag_paragraph)
+  screen = desk.press(ctrl_n)
   expect desk.app.text()
     == "[Mary Lund #4] was born in 1830. [Mary #4] married [Tom #3] in 1850. [Mary Lund #4] died in 1860."
   expect desk.app.editor.after_cursor == "Mary Lund #4] died in 1860."
@@ -357,7 +367,7 @@ test "Ctrl-N tags names before the caret, which stays on its tag" {
 test "Ctrl-N tags a possessive, and no part of a word" {
   rest = " son [Tom #3] was born in 1850. She read the Annals to Annie."
   var desk = Desk.pointing_at("[Ann Webb #2] was born in 1825. Ann's{rest}", "[Ann")
-  screen = desk.press(tag_paragraph)
+  screen = desk.press(ctrl_n)
   expect desk.app.text() == "[Ann Webb #2] was born in 1825. [Ann #2]'s{rest}"
   expect screen.contains("Tagged 1 name as") and screen.contains("Tom #3 b. 1850 son")
 }
@@ -368,35 +378,35 @@ test "Ctrl-N works from a pronoun's tag, and only in its paragraph" {
     "{first}\n\nIn 1880 [she #2] moved to Otley. Ann Webb died in 1885.\n\n{last}",
     "[she",
   )
-  expect desk.press(tag_paragraph).contains("Died 1885")
+  expect desk.press(ctrl_n).contains("Died 1885")
   expect desk.app.text()
     == "{first}\n\nIn 1880 [she #2] moved to Otley. [Ann Webb #2] died in 1885.\n\n{last}"
 }
 
 test "a contradiction that Ctrl-N brings out is shown at once" {
   var desk = Desk.pointing_at("[John Hale #1] was born in 1820.\nJohn was 50 in 1851.", "[John")
-  screen = desk.press(tag_paragraph)
+  screen = desk.press(ctrl_n)
   expect desk.app.findings.tally() == "1 contradiction, 0 doubts"
   expect screen.contains("“[John Hale #1] was born in 1820.”")
   expect screen.contains("“[John #1] was 50 in 1851.”") and screen.contains("a new contradiction")
-  expect desk.press(undo).contains("0 contradictions")
+  expect desk.press(ctrl_z).contains("0 contradictions")
 }
 
 test "Ctrl-N with nothing to tag leaves nothing to undo" {
   text = "[John Hale #1] was born in 1820. He was a miller."
   var desk = Desk.new(text), without = Desk.new(text)
-  keys = " Yes.\x1b[1;5H"
-  expect desk.press(keys + tag_paragraph)
+  keys = " Yes.{ctrl_home}"
+  expect desk.press(keys + ctrl_n)
     .contains("Nothing to tag: this paragraph has no plain “John Hale” or “John”.")
   expect desk.app.text() == "{text} Yes."
-  expect desk.press(undo) == without.press(keys + undo) and desk.app.text() != "{text} Yes."
-  _ = desk.press(tag_paragraph + "\x1b[1;5H" + tag_paragraph + redo)
+  expect desk.press(ctrl_z) == without.press(keys + ctrl_z) and desk.app.text() != "{text} Yes."
+  _ = desk.press(ctrl_n + ctrl_home + ctrl_n + ctrl_r)
   expect desk.app.text() == "{text} Yes."
 }
 
 test "Ctrl-N away from a tag changes nothing" {
   var desk = Desk.pointing_at(old_paragraph, "born")
-  expect desk.press(tag_paragraph).contains("Put the caret on a tag")
+  expect desk.press(ctrl_n).contains("Put the caret on a tag")
   expect desk.app.text() == old_paragraph and desk.app.editor.before_cursor.ends_with("was b")
 }
 
@@ -420,11 +430,9 @@ test "Ctrl-N says what it left, and why" {
   )
 
   var desk = Desk.new(text, (80, 24))
-  screen = desk.press("\x1b[1;5H{tag_paragraph}")
+  screen = desk.press("{ctrl_home}{ctrl_n}")
   expect desk.app.notice == notice and screen.words().list().join(" ").ends_with(notice)
 }
-
-const to_start = "\x1b[1;5H"
 
 test "Ctrl-N tags nothing while a name follows a word for a relative" {
   (sentence, relative) = each(
@@ -437,13 +445,13 @@ test "Ctrl-N tags nothing while a name follows a word for a relative" {
   )
   text = "[John Hale #1] was born in 1820. {sentence}"
   var desk = Desk.new(text)
-  _ = desk.press(" Yes.{to_start}{tag_paragraph}")
+  _ = desk.press(" Yes.{ctrl_home}{ctrl_n}")
   expect desk.app.text() == "{text} Yes."
   expect desk.app.notice
     == "Nothing was tagged. Tag the “John” after “{relative}” first, as it may be someone else."
 
   // The last step to undo is still the typing.
-  _ = desk.press(undo)
+  _ = desk.press(ctrl_z)
   expect desk.app.text().size < "{text} Yes.".size
 }
 
@@ -459,14 +467,14 @@ test "Ctrl-N goes ahead once the relative is tagged, or if they have another nam
     ),
   )
   var desk = Desk.new("[John Hale #1] was born in 1820. {typed}")
-  _ = desk.press(to_start + tag_paragraph)
+  _ = desk.press(ctrl_home + ctrl_n)
   expect desk.app.text() == "[John Hale #1] was born in 1820. {tagged}"
 }
 
 test "Ctrl-N leaves and counts a name with senior in brackets" {
   start = "[John Hale #1] was born in 1820. John Hale ({each("senior", "junior")}) died in 1830."
   var desk = Desk.new("{start} John died in 1890.")
-  screen = desk.press(to_start + tag_paragraph)
+  screen = desk.press(ctrl_home + ctrl_n)
   expect desk.app.text() == "{start} [John #1] died in 1890."
   expect screen.contains("Left 1 (“John Hale”)") and screen.contains("Died 1890")
 }
@@ -474,26 +482,26 @@ test "Ctrl-N leaves and counts a name with senior in brackets" {
 test "Ctrl-N doesn't take a husband's first name for his wife's" {
   start = "[Mrs John Hale #1] was born in 1820. John died in 1850."
   var desk = Desk.new("{start} Mrs John Hale died in 1890.")
-  expect desk.press(to_start + tag_paragraph).contains("Died 1890")
+  expect desk.press(ctrl_home + ctrl_n).contains("Died 1890")
   expect desk.app.text() == "{start} [Mrs John Hale #1] died in 1890."
 }
 
 test "for Ctrl-N, a Mrs is still a namesake" {
   text = "[Ann Webb #1] met [Mrs Ann Hale #2]. Ann died in 1890."
   var desk = Desk.new(text)
-  expect desk.press(to_start + tag_paragraph).contains("could be Mrs Ann Hale #2")
+  expect desk.press(ctrl_home + ctrl_n).contains("could be Mrs Ann Hale #2")
   expect desk.app.text() == text
 }
 
 test "the caret stays on its tag when a new one touches it" {
   var desk = Desk.new("Ann[Ann Webb #1]")
   desk.app.move_to(3)
-  _ = desk.press(tag_paragraph)
+  _ = desk.press(ctrl_n)
   expect desk.app.text() == "[Ann #1][Ann Webb #1]"
   expect desk.app.mention_at_caret()?.tag.label == "Ann Webb"
 }
 
-test "the help has Ctrl-N" { expect Desk.new("").press("\x07").contains("Ctrl-N  Tag") }
+test "the help has Ctrl-N" { expect Desk.new("").press(ctrl_g).contains("Ctrl-N  Tag") }
 
 // Sentences for a story about John Hale #1, as typed and as Ctrl-N should leave them.
 const old_sentences: List<(Text, Text)> = [
@@ -531,7 +539,7 @@ test "Ctrl-N tags just the names in its paragraph, from anywhere on the tag" (
   var desk = Desk.new("{top}{before.0}{tag} left. {after.0}{bottom}")
   offset = Int(into_tag) % (tag.size + 1)
   desk.app.move_to(top.size + before.0.size + offset)
-  _ = desk.press(tag_paragraph)
+  _ = desk.press(ctrl_n)
   expect desk.app.editor.before_cursor == "{top}{before.1}{tag[..offset]}"
   expect desk.app.editor.after_cursor == "{tag[offset..]} left. {after.1}{bottom}"
 }
@@ -585,7 +593,7 @@ test "whatever the story, Ctrl-N only adds tags, and one undo takes them all bac
   text = "John\n\n{before}[John Hale #1]{after}\n\nJohn"
   var desk = Desk.new(text)
   desk.app.move_to("John\n\n{before}[John".size)
-  _ = desk.press(tag_paragraph)
+  _ = desk.press(ctrl_n)
   tagged = Text(desk.app.text())
   expect without_tags(tagged) == without_tags(text)
   expect tagged.starts_with("John\n\n") and tagged.ends_with("\n\nJohn")
@@ -601,18 +609,18 @@ test "whatever the story, Ctrl-N only adds tags, and one undo takes them all bac
     expect count_after == count_before or (count_after > count_before and tag.number == 1)
   }
 
-  _ = desk.press(undo)
+  _ = desk.press(ctrl_z)
   expect desk.app.text() == text
-  _ = desk.press(redo)
+  _ = desk.press(ctrl_r)
   expect desk.app.text() == tagged and desk.app.editor.after_cursor.starts_with(" Hale #1]")
 }
 
 test "Ctrl-N is a step of its own between typing" {
   var desk = Desk.new("Ann met ")
-  _ = desk.press("\x1b[200~[Ann #1]\x1b[201~ x\x7f\x7f{tag_paragraph}!")
+  _ = desk.press(paste("[Ann #1]") + " x{backspace}{backspace}{ctrl_n}!")
   expect desk.app.text() == "[Ann #1] met [Ann #1]!"
-  _ = desk.press(undo)
+  _ = desk.press(ctrl_z)
   expect desk.app.text() == "[Ann #1] met [Ann #1]"
-  _ = desk.press(undo)
+  _ = desk.press(ctrl_z)
   expect desk.app.text() == "Ann met [Ann #1]"
 }

@@ -6,6 +6,13 @@ import settings
 import tasks
 import extra/tui
 
+const ctrl_e = "\x05"
+const ctrl_n = "\x0e"
+const ctrl_q = "\x11"
+const ctrl_home = "\x1b[1;5H"
+
+fn paste(text: Str) -> Text { "\x1b[200~{text}\x1b[201~" }
+
 // Plays the program's output on `screen`, which is a terminal emulator, until that shows `text`.
 fn wait_for(terminal: net.Conn, edit screen: tui.Pane, text: Str) {
   while not screen.frame(0).text().contains(text) {
@@ -51,9 +58,9 @@ fn edit_and_export<E>(story: Str, use: fn(net.Conn, edit tui.Pane) fails E) -> T
   wait_for(terminal, edit screen, "0 contradictions, 0 doubts")
 
   use(terminal, edit screen)
-  terminal.add("\x05".bytes)
+  terminal.add(ctrl_e.bytes)
   wait_for(terminal, edit screen, "Exported")
-  terminal.add("\x11".bytes)
+  terminal.add(ctrl_q.bytes)
 
   // Read to the end, since it can't end while the terminal's buffer is full.
   while tasks.limit_waits(30s, () => terminal.next()) is not none {}
@@ -65,7 +72,7 @@ fn type_into_long_story() {
   story = long_story()
   added = "[John Hale #1] was the son of [John Hale #2500]."
   page = edit_and_export(story, (terminal, edit screen) => {
-    terminal.add("\x1b[200~{added}\x1b[201~".bytes)
+    terminal.add(paste(added).bytes)
     wait_for(terminal, edit screen, "John Hale #1 would be their own ancestor")
   })
 
@@ -100,7 +107,7 @@ fn tag_long_paragraph() {
   _ = edit_and_export(
     story + "Zoë Lund came. Then Zoë left. ".repeat(2500),
     (terminal, edit screen) => {
-      terminal.add("\x1b[1;5H\x0e".bytes)
+      terminal.add("{ctrl_home}{ctrl_n}".bytes)
       wait_for(terminal, edit screen, "Tagged 5,000 names")
     },
   )
