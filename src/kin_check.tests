@@ -1,3 +1,4 @@
+import ./answers { blamed }
 import ./facts { Clue }
 import ./samples { tagged }
 import ./story { Story }
@@ -121,4 +122,11 @@ test "the clues of an impossible phrase rule it out by themselves" (drawn: [(Few
       }
     }
   }
+}
+
+test "siblings are in doubt only if their known parents can't be a couple" {
+  story =
+    "[John #1] was the father of [Tom #2]. _ of [Sue #4]. [Tom #2] was the brother of [Sue #4]."
+  expect blamed(story.replace("_", "[Ann #3] was the mother")) == []
+  expect blamed(story.replace("_", "[Will #3] was the father")) == ["? [0, 1, 2]"]
 }

@@ -255,3 +255,9 @@ test "a phrase that can't be the subject's is still the first relative's" {
   expect neutral_facts_of("A and D were the sons of B, brother of C.").has("B was the sibling of C")
   expect tree("A was a miller and met the son of B, husband of C.") == "B+C"
 }
+
+test "nobody marries his own sister when she may be his uncle's" {
+  text = "[Tom #1] was the nephew of [John #2] and married his sister [Ann #3]."
+  expect tree(text) == "Ann+Tom" and Findings.of(text).problems == []
+  expect not neutral_facts_of(text).any(fact => fact.contains("sibling"))
+}

@@ -1,3 +1,5 @@
+import ./answers { lives, problems }
+
 fn found(text: Str) -> List<(Text, Int)> { find_all(text).map(tag => (tag.label, tag.number)) }
 
 test "a tag has a label and a number" {
@@ -14,4 +16,10 @@ test "other brackets are just text" {
 test "a written tag is found, whatever is around it" (before: Text, after: Text, number: u16) {
   tag = find_all(before + written("Ann", number) + after).first_where(it => it.start == before.size)
   expect tag?.number == Int(number)
+}
+
+test "a label may have a number sign of its own" {
+  text = "[Lodger #2 Tom #7] was born in 1820."
+  expect found(text) == [("Lodger #2 Tom", 7)]
+  expect lives(text) == ["1820, 1820 or later"] and problems(text) == []
 }

@@ -147,6 +147,16 @@ test "Ctrl-F gives the relatives the whole screen" {
   expect desk.press("x{escape}").contains("married") and desk.app.text() == family
 }
 
+test "Ctrl-F calls someone a half-sister only if her other parent is known" {
+  var desk = Desk.new(
+    "[Tom #1] was the son of [John #2] and [Ann #3]. "
+      + "[Sue #4] was the daughter of [John #2] and [Kate #5]. [Joe #6] was the son of [John #2]."
+  )
+  expect desk.press(ctrl_home).contains("0 contradictions, 0 doubts")
+  screen = desk.press(ctrl_f)
+  expect screen.contains("Sue #4 half-sister") and screen.contains("Joe #6 brother")
+}
+
 const confused = "[John Hale #1] was born in 1790.\n[John Hale #2] was born in 1822.\n"
   + "[John Hale #1] was 29 in 1851."
 
@@ -176,6 +186,25 @@ test "a suggestion can be accepted, and undone" {
   expect desk.press(ctrl_p).contains("no problems")
   _ = desk.press(ctrl_z)
   expect desk.app.text() == confused
+}
+
+test "a title doesn't hide a namesake, and goes with the tag that's changed" {
+  start = "[Sir John Hale #1] was born in 1790. [John Hale #2] was born in 1822. "
+  var desk = Desk.new("{start}[John Hale #1] was 29 in 1851.")
+  screen = desk.press(ctrl_p)
+  expect screen.contains("1 contradiction, 0 doubts") and screen.contains("out by 31 years")
+  expect desk.pause().contains("a) In sentence 2, Sir John Hale #1 may be John Hale #2")
+  expect desk.press("a").contains("0 contradictions, 0 doubts")
+  expect desk.app.text() == "{start}[John Hale #2] was 29 in 1851."
+}
+
+test "a sentence on two lines is quoted whole, and Enter goes to a problem's last sentence" {
+  var desk = Desk.new("[Tom #1] was born\nin 1820. [Tom #1] was 10 in 1851.")
+  screen = desk.press(ctrl_p)
+  expect screen.contains("1 contradiction, 0 doubts") and screen.contains("out by 20 years")
+  expect screen.contains("1. [Tom #1] was born in 1820.")
+  _ = desk.press("\r")
+  expect desk.app.mode is :writing and desk.app.editor.after_cursor == "[Tom #1] was 10 in 1851."
 }
 
 test "a digit goes to one of a problem's sentences" {

@@ -48,6 +48,13 @@ test "a resolved contradiction is gone from the export" {
   expect between(page, "Unresolved contradictions", "<h2>").contains("None.")
 }
 
+test "a sentence on two lines is quoted whole" {
+  page = render("Hales", Findings.of("[Tom #1] was born\nin 1820. [Tom #1] was 10 in 1851."))
+  notices = notices_in(between(page, "Unresolved contradictions", "<h2>"), is_doubt: false)
+  expect notices.map(it => it.sentences)
+    == [["[Tom #1] was born in 1820.", "[Tom #1] was 10 in 1851."]]
+}
+
 test "nothing that's written can become markup" {
   page = render("<script>", Findings.of("<script> [<script> #1] was the son of [<script> #1]."))
   expect not page.contains("<script")
