@@ -49,7 +49,7 @@ const verbs_of_state = word_set("was were is are has have named called stood")
 // This is true at a year, and at a verb that seems to tell of an event, as in "the mill burned".
 fn is_at_unread_time(cursor: Cursor) -> Bool {
   word = cursor.peek()
-  if dates.year_of(word.trim_suffix("s")) is not none { return true }
+  if numbers.year_of(word.trim_suffix("s")) is not none { return true }
   if word is "born" | "died" | "married" | "buried" { return true }
   if word is "was" | "were" { return cursor.behind(1) == "there" }
   if not is_verb(word) or verbs_of_state.has(word) or cursor.is_capitalized() { return false }

@@ -92,7 +92,7 @@ fn Reader.says_whom(self, start: Cursor, couple: AssumedCouple) -> Bool {
     }
 
     if word == "and" and position is :object and is_at_other_year(next) { return true }
-    if word is "'s" | "-" or (word == "and" and dates.is_number(next.peek())) {
+    if word is "'s" | "-" or (word == "and" and numbers.is_number(next.peek())) {
       // The phrase goes on.
     } else if token.is_mark() {
       if @is_at_one_of(next, couple) and next.peek(1) is "married" | "wed" { return true }
@@ -103,7 +103,7 @@ fn Reader.says_whom(self, start: Cursor, couple: AssumedCouple) -> Bool {
       if not (position is :detail and cursor.behind(1).is_empty()) { position = :aside }
     } else if prepositions.has(word) or word == "aged" {
       position = :detail
-    } else if dates.year_of(word) is not none {
+    } else if numbers.year_of(word) is not none {
       position = :object
     } else if ends_phrase(word) or (is_at_verb_form(cursor) and cursor.at > start.at) {
       return false
@@ -149,8 +149,6 @@ fn skip_time_words(edit cursor: Cursor) -> Bool {
   if is_time { cursor.at = ahead.at + 1 }
   is_time
 }
-
-fn is_count(word: Str) -> Bool { dates.is_number(word) and dates.year_of(word) is none }
 
 // This is the end of "in 1845 and 1847", but not of "in 1845 and in 1847 moved to York".
 fn is_at_other_year(start: Cursor) -> Bool {

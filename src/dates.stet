@@ -2,6 +2,7 @@
 // meaning, and where they aren't understood to their end, they aren't read at all.
 import ./gaps
 import ./limits { Range, includes }
+import ./numbers
 import ./words { Cursor, Leeway, Token, months, word_set }
 
 // How far off a year or an age may be when it's said to be "about" something.
@@ -35,10 +36,6 @@ const words_after_number = word_set(
 )
 
 pub const census_verbs = ["lists", "shows", "records", "gives"]
-
-pub fn year_of(word: Str) -> Int? {
-  if word.size == 4 and word[0] is '1' | '2' { word.to_int() } else { none }
-}
 
 // Reads a date such as "in 1820" or "before March 1851". With `may_be_bare`, "1820" will do.
 pub fn read_date(edit cursor: Cursor, may_be_bare: Bool) -> Date? {
@@ -142,7 +139,7 @@ fn period(edit cursor: Cursor) -> Period? {
   cursor.skip_any(about_words)
   has_article = cursor.accept("the")
   if cursor.accept("census of") or cursor.peek(1) == "census" {
-    year = try year_of(cursor.peek())
+    year = try numbers.year_of(cursor.peek())
     cursor.at += 1
     cursor.skip_any(["census"])
     return Period { first: year, last: year, is_whole: false, is_census: true }
@@ -159,38 +156,34 @@ fn period(edit cursor: Cursor) -> Period? {
   cursor.at += 1
   if word.strip_suffix("0s") is some(stem) {
     // "The 1800s" may be a decade or a century.
-    first = try year_of("{stem}0")
+    first = try numbers.year_of("{stem}0")
     return Period { first, last: first + (if first % 100 == 0 { 99 } else { 9 }), is_whole }
   }
 
   // In "the 1820 house", the year belongs to the house.
   if has_article and is_whole { return none }
-  year = try year_of(word)
+  year = try numbers.year_of(word)
   is_iso = cursor.peek() is "-" | "/"
     and cursor.peek(2) == cursor.peek()
-    and is_day(cursor.peek(1))
-    and is_day(cursor.peek(3))
+    and numbers.is_day(cursor.peek(1))
+    and numbers.is_day(cursor.peek(3))
   if is_iso { cursor.at += 4 }
   spill = if is_winter { 1 } else { 0 }
   Period { first: year - spill, last: year + spill, is_whole: is_whole and not is_iso }
 }
 
 fn skip_day_and_month(edit cursor: Cursor) {
-  if is_day(cursor.peek())
-      and is_day(cursor.peek(2))
+  if numbers.is_day(cursor.peek())
+      and numbers.is_day(cursor.peek(2))
       and cursor.peek(1) == "/"
       and cursor.peek(3) == "/" {
     cursor.at += 4
-  } else if is_day(cursor.peek()) {
+  } else if numbers.is_day(cursor.peek()) {
     month_at = if cursor.peek(1) == "of" { 2 } else { 1 }
     if months.has(cursor.peek(month_at)) { cursor.at += month_at + 1 }
   } else if months.has(cursor.peek()) {
-    cursor.at += if is_day(cursor.peek(1)) { 2 } else { 1 }
+    cursor.at += if numbers.is_day(cursor.peek(1)) { 2 } else { 1 }
   }
-}
-
-fn is_day(word: Str) -> Bool {
-  word.trim_end_chars(ascii_set("stndrh")).to_int() is some(1..=31)
 }
 
 fn Period.joined(self, other: Period) -> Period {
@@ -239,7 +232,7 @@ fn is_at_further_age(start: Cursor) -> Bool {
   cursor.skip_any(["aged", "age"])
   cursor.skip_any(["nearly", "almost", "over", "under"])
   cursor.skip_any(about_words)
-  if number(edit cursor) is none { return false }
+  if numbers.read(edit cursor) is none { return false }
 
   // "Aged 70, two years after his wife" has just one, and so does "aged 70, one of six".
   if units_in_a_year(cursor.peek()) is not none {
@@ -259,8 +252,8 @@ pub fn age_phrase(edit cursor: Cursor) -> Age? {
     start = it.at
     it.skip_any(["only", "just"])
     it.skip_any(about_words)
-    first = try number(edit it)
-    second = if it.accept("or") { try number(edit it) } else { first }
+    first = try numbers.read(edit it)
+    second = if it.accept("or") { try numbers.read(edit it) } else { first }
     stated = Range { first: min(first, second), last: max(first, second) }
     units = loosened(stated, leeway_of(it.tokens[start..it.at]))
 
@@ -318,31 +311,4 @@ table units_in_a_year(unit: Str) -> (Int, Int)? {
   "week" or "weeks"   => (52, 53)
   "day" or "days"     => (365, 366)
   else                => none
-}
-
-const small_numbers = [
-  "one", "two", "three", "four", "five", "six", "seven", "eight", "nine", "ten", "eleven", "twelve",
-  "thirteen", "fourteen", "fifteen", "sixteen", "seventeen", "eighteen", "nineteen",
-]
-
-const tens = ["twenty", "thirty", "forty", "fifty", "sixty", "seventy", "eighty", "ninety"]
-
-// Whether a word could be a year or an age, or begin one.
-pub fn is_number(word: Str) -> Bool { word.get(0) is some('0'..='9') or number_words.has(word) }
-
-const number_words = Set.of((small_numbers[..] + tens[..]).map(word => Text(word)))
-
-// Reads up to three digits, or a number below 100 in words.
-pub fn number(edit cursor: Cursor) -> Int? {
-  word = cursor.peek()
-  if tens.find(word) is some(ten) {
-    units = small_numbers[..9].find(cursor.peek(1))
-    cursor.at += if units is none { 1 } else { 2 }
-    return 20 + ten * 10 + (units.map(unit => unit + 1) else 0)
-  }
-
-  in_digits = if word.size <= 3 { word.to_int() } else { none }
-  value = try (in_digits else small_numbers.find(word).map(at => at + 1))
-  cursor.at += 1
-  value
 }

@@ -2,6 +2,7 @@
 import ./dates { about_margin, about_words }
 import ./grammar
 import ./limits { Range, includes }
+import ./numbers
 import ./words { Cursor, Leeway, Token, months, time_words, word_set }
 
 pub type Direction = before | after
@@ -73,7 +74,7 @@ const leading_words = word_set("then no and of . that same older younger")
 pub fn may_be_at_gap(cursor: Cursor) -> Bool {
   for token in cursor.tokens.last_items(max(cursor.tokens.size - cursor.at, 0)) {
     if key_words.has(token.word) { return true }
-    if not (leading_words.has(token.word) or dates.is_number(token.word) or is_unit(token.word)) {
+    if not (leading_words.has(token.word) or numbers.is_number(token.word) or is_unit(token.word)) {
       return false
     }
   }
@@ -254,7 +255,7 @@ fn skip_measure(edit cursor: Cursor) -> Bool {
       break
     }
 
-    follows_count = dates.number(edit cursor) is not none
+    follows_count = numbers.read(edit cursor) is not none
     if follows_count { continue }
     if not (is_link or is_measure_word(word)) { break }
     if is_unit(word) { has_unit = true }
@@ -300,7 +301,7 @@ fn size_of(measure: [Token], said: Leeway) -> Range? {
     return if cursor.after(1).is_done() { size_of_next(cursor.peek(), leeway) } else { any_size }
   }
 
-  if dates.is_number(cursor.peek(1)) and cursor.accept("some") { leeway.is_about = true }
+  if numbers.is_number(cursor.peek(1)) and cursor.accept("some") { leeway.is_about = true }
 
   var ahead = copy cursor
   if read_count(edit ahead) is some(count)
@@ -314,9 +315,9 @@ fn size_of(measure: [Token], said: Leeway) -> Range? {
 }
 
 fn read_count(edit cursor: Cursor) -> Int? {
-  count = if cursor.accept("a") { 1 } else { try dates.number(edit cursor) }
+  count = if cursor.accept("a") { 1 } else { try numbers.read(edit cursor) }
   if not cursor.accept("hundred") { return count }
-  100 * count + (if cursor.accept("and") { try dates.number(edit cursor) } else { 0 })
+  100 * count + (if cursor.accept("and") { try numbers.read(edit cursor) } else { 0 })
 }
 
 // Returns the years within a margin of a count. "At least" and "at most" keep just one end.

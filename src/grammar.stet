@@ -27,6 +27,7 @@ import ./gaps { Direction, Gap }
 import ./guesses
 import ./kinship { Kinship, Term }
 import ./limits { Range }
+import ./numbers { is_count }
 import ./people { Mention, Person, Sex }
 import ./pronouns { Context, Mentioned }
 import ./told { Told }
@@ -221,7 +222,7 @@ pub fn Reader.read(edit self, passage: Passage) -> Reading {
 
 // Returns whether a word of doubt has left the sentence's years, ages and gaps unread.
 fn Reader.heed_doubt(edit self, passage: Passage) -> Bool {
-  has_number = passage.tokens.any(token => dates.is_number(token.word))
+  has_number = passage.tokens.any(token => numbers.is_number(token.word))
   has_tie = not @pending_ties.is_empty() or @found.any(fact => fact is :tied(..))
   if not (has_number or has_tie) { return false }
   doubt = (passage.doubt else guesses.find(passage.tokens)) else return false
@@ -558,7 +559,7 @@ fn Reader.skip(edit self) {
 }
 
 fn end_of_date(start: Cursor) -> Size? {
-  if not (dates.is_number(start.peek()) or months.has(start.peek())) { return none }
+  if not (numbers.is_number(start.peek()) or months.has(start.peek())) { return none }
   var cursor = copy start
   _ = try dates.read_date(edit cursor, may_be_bare: true)
   cursor.at
@@ -570,7 +571,7 @@ fn Reader.skip_word(edit self) {
     or (word is "his" | "her" | "their" and @names_relative())
     or @is_at_doubtful_pronoun()
   if is_unclear { @remarks.push(:unclear_pronoun(word)) }
-  if dates.year_of(word) is not none or kinship.is_kin_word(word) { @remarks.push(:unused(word)) }
+  if numbers.year_of(word) is not none or kinship.is_kin_word(word) { @remarks.push(:unused(word)) }
   if is_unclear or kinship.is_kin_word(word) or @is_at_untagged_name() {
     @context.current.has_stranger = true
   }

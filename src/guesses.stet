@@ -1,5 +1,5 @@
 // Notices words that make a sentence's years and ages a guess, without saying how far off they are.
-import ./dates
+import ./numbers
 import ./words { Cursor, Phrases, Token, word_set }
 
 const doubts = Phrases.of(
@@ -38,7 +38,7 @@ pub fn find(tokens: [Token]) -> Text? {
 // "An estate estimated at £500" and "an estimated 40 acres" have a number of their own.
 fn is_valuation(cursor: Cursor) -> Bool {
   next = cursor.peek(if cursor.peek(1) == "at" { 2 } else { 1 })
-  is_amount = next is "£" | "$" | "€" or (dates.is_number(next) and dates.year_of(next) is none)
+  is_amount = next is "£" | "$" | "€" or numbers.is_count(next)
   cursor.peek() == "estimated" and is_amount
 }
 

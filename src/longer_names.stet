@@ -1,6 +1,7 @@
 // Judges from the words beside a name whether it's only part of another, as in "John Webb".
 import unicode
 import ./names
+import ./numbers
 import ./words { is_in_word, months, time_words, word_set }
 
 // `before` and `after` are the plain words on each side, as far as a tag or the paragraph's edge.
@@ -13,15 +14,10 @@ pub fn is_inside_one(before: Str, name: Str, after: Str) -> Bool {
 pub fn is_month(before: Str, name: Str, after: Str) -> Bool {
   (previous, next) = (last_word(before).1, next_word(after).0)
   months.has(name.lower_ascii())
-    and (previous.lower_ascii() == "in" or is_day(previous) or next.get(0) is some('0'..='9'))
+    and (previous.lower_ascii() == "in"
+      or numbers.is_day(previous)
+      or next.get(0) is some('0'..='9'))
 }
-
-// This is true of "3" and "21st".
-fn is_day(word: Str) -> Bool {
-  word.trim_end_chars(ordinal_letters).to_int() is some(1..=31)
-}
-
-const ordinal_letters = ascii_set("stndrh")
 
 fn has_earlier_part(before: Str, is_possessive: Bool) -> Bool {
   (line, gap) = unicode.split_suffix_where(before, char => char.is_space())

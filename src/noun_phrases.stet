@@ -83,7 +83,7 @@ fn Reader.member(edit self, role: Role, is_name: Bool, listed: [Person]) -> List
 // Any plain word after a name may be a verb, or lead to one, as in "grew up" and "soon left".
 fn is_at_predicate(cursor: Cursor) -> Bool {
   word = cursor.peek()
-  is_about_name = cursor.is_capitalized() or dates.is_number(word) or word is "a" | "an" | "née"
+  is_about_name = cursor.is_capitalized() or numbers.is_number(word) or word is "a" | "an" | "née"
   is_verb(word) or word == "then" or (is_at_thing(cursor) and not is_about_name)
 }
 
@@ -96,7 +96,7 @@ fn is_taken_back(start: Cursor) -> Bool {
     return true
   }
 
-  while not (cursor.is_mark() or is_verb(cursor.peek()) or dates.is_number(cursor.peek())) {
+  while not (cursor.is_mark() or is_verb(cursor.peek()) or numbers.is_number(cursor.peek())) {
     if cursor.peek() == "or" and (cursor.mention(1) else cursor.mention(2)) is not none {
       return true
     }
@@ -286,7 +286,7 @@ fn Reader.aside(edit self, person: Person, may_have_commas: Bool) -> Bool {
 }
 
 fn Reader.parenthesis(edit self, person: Person) -> Bool {
-  years = (dates.year_of(@cursor.peek()), dates.year_of(@cursor.peek(2)))
+  years = (numbers.year_of(@cursor.peek()), numbers.year_of(@cursor.peek(2)))
   if years is (some(born), some(died)) and @cursor.peek(1) is "-" | "–" and @cursor.peek(3) == ")" {
     leeway = @cursor.tokens[@cursor.at].leeway
     @state(:dated(:birth(person), dates.loosened(Range { first: born, last: born }, leeway)))

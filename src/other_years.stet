@@ -87,7 +87,7 @@ fn Reader.opening_date(edit self, before: Str) -> Date? {
 fn is_at_dated_verb(cursor: Cursor) -> Bool {
   cursor.peek() == ","
     and is_verb(cursor.peek(1))
-    and rest_of_part(cursor).any(token => dates.year_of(token.word) is not none)
+    and rest_of_part(cursor).any(token => numbers.year_of(token.word) is not none)
 }
 
 // Whether a subject or a verb follows a date. If the date `has_pause` before it, any noun with
@@ -190,7 +190,7 @@ fn offers_other_time(start: Cursor) -> Bool {
   var cursor = copy start, is_choice = false, has_place = false
   while not ends_details(cursor) {
     if is_choice and is_at_other_time(cursor, has_place) { return true }
-    if dates.year_of(cursor.peek()) is not none { return false }
+    if numbers.year_of(cursor.peek()) is not none { return false }
     if cursor.is_mark() { is_choice = false }
     if cursor.is_capitalized() { has_place = true }
     if cursor.peek() == "or" and not is_at_idle_or(cursor) {
@@ -238,7 +238,7 @@ fn is_at_other_time(cursor: Cursor, has_place: Bool) -> Bool {
       skip_time_words(edit ahead)
     }
     else => (before == "or" and skip_time_words(edit ahead))
-      or (dates.year_of(word) is not none and before != "of")
+      or (numbers.year_of(word) is not none and before != "of")
   }
 }
 

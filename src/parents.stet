@@ -67,7 +67,7 @@ fn link_after_name(start: Cursor) -> Size? {
   while cursor.peek() is not "and" | "by" {
     word = cursor.peek()
     if cursor.behind(1) == "," and is_life_word(word) { has_date = true }
-    is_number = dates.is_number(word)
+    is_number = numbers.is_number(word)
     is_dating = has_date and (is_life_word(word) or is_number or prepositions.has(word))
     is_describing = word is "," | "of" | "the" or (is_at_thing(cursor) and not is_number)
     if kinship.is_kin_word(word) or not (is_dating or is_describing) { return none }

@@ -75,7 +75,7 @@ fn Reader.predicates(edit self, subjects: [Person], opening: Opening, is_same_ti
 
     // So could the verb in "After A was baptised B, born in 1820 at York, married C".
     may_be_main_verb = @subclause is some(:leading_after)
-      and dates.year_of(@cursor.behind(1)) is none
+      and numbers.year_of(@cursor.behind(1)) is none
       and @latest_tagged() is some(latest)
       and not subjects.has(latest)
     follows_name = may_be_main_verb or @follows_another(subjects, looks_past_years: is_infancy)

@@ -38,7 +38,7 @@ type FigureKind = date(Date) | age | amount | gap
 // A qualifier that makes no sense of its number becomes the passage's `doubt`.
 pub fn place_qualifiers(edit passage: Passage) {
   if not passage.tokens.any(token => looseness_of(token.word) is not none) { return }
-  if not passage.tokens.any(token => dates.is_number(token.word))
+  if not passage.tokens.any(token => numbers.is_number(token.word))
       and not find_figures(passage.tokens).any(figure => figure.kind is :gap) {
     return
   }
@@ -109,7 +109,7 @@ fn read_looseness(edit cursor: Cursor) -> Looseness? {
   if has_at == (looseness is :about) { return none }
 
   is_before_date = dates.is_at_date(cursor, may_be_bare: true)
-  is_before_number = dates.is_number(cursor.peek())
+  is_before_number = numbers.is_number(cursor.peek())
   is_before_thing = is_at_thing(cursor) and not is_before_number
   is_elsewhere = match looseness {
     // "At the earliest opportunity"
@@ -131,7 +131,7 @@ fn read_looseness(edit cursor: Cursor) -> Looseness? {
 }
 
 fn follows_year(cursor: Cursor) -> Bool {
-  dates.year_of(cursor.behind(if cursor.behind(1) is "," | "and" { 2 } else { 1 })) is not none
+  numbers.year_of(cursor.behind(if cursor.behind(1) is "," | "and" { 2 } else { 1 })) is not none
 }
 
 // Whether the commas in "was, at most, 30" or "A, at the latest, died" break into a phrase.
@@ -172,7 +172,7 @@ fn figure_at(start: Cursor) -> Figure? {
   } else if (dates.read_stated_age(edit cursor) else dates.age_phrase(edit cursor)) is not none {
     :age
   } else {
-    _ = try dates.number(edit cursor)
+    _ = try numbers.read(edit cursor)
     if is_at_thing(cursor) { cursor.at += 1 }
     :amount
   }

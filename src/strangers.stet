@@ -51,7 +51,7 @@ fn is_be(word: Str) -> Bool { word is "was" | "were" | "is" | "are" | "been" }
 fn Reader.follows_another(self, subjects: [Person], looks_past_years: Bool = false) -> Bool {
   for at in reverse 0..@cursor.at {
     cursor = Cursor { ..@cursor, at }
-    is_year = dates.year_of(cursor.peek()) is not none
+    is_year = numbers.year_of(cursor.peek()) is not none
     if is_at_verb_form(cursor) or (is_year and not looks_past_years) { return false }
 
     is_name = cursor.is_capitalized()
@@ -144,5 +144,5 @@ fn names_master(job: [Token]) -> Bool {
 
   parts = job[..end else job.size].split_where(token => token.word is "of" | "to")
   parts[1..].any(part => part.count(token => token.is_capitalized) > 1)
-    and not job.any(token => dates.year_of(token.word) is not none)
+    and not job.any(token => numbers.year_of(token.word) is not none)
 }

@@ -82,7 +82,7 @@ fn is_at_main_subject(cursor: Cursor) -> Bool {
   has_ended = last.word is "" | "born" | "died" | "killed" | "away" | "birth" | "death" | "him"
       | "her"
     or (last.is_capitalized and not titles.has(last.word))
-    or dates.is_number(last.word)
+    or numbers.is_number(last.word)
     or last.word == ")"
   has_ended and gaps.is_at_person(cursor)
 }
@@ -129,7 +129,7 @@ fn Reader.is_plain_opening(self, tie: Tie, start: Mark) -> Bool {
   // "And after he married C" and "and after B died, in 1850," are read as clauses of their own.
   is_at_verb = is_verb(@cursor.peek()) or is_at_comma_before_verb(@cursor)
   follows_and
-    and (has_no_details or dates.year_of(last.word) is not none)
+    and (has_no_details or numbers.year_of(last.word) is not none)
     and not (tie.is_own_clause() and (named.who is :pronoun(_) or not is_at_verb))
 }
 
@@ -167,7 +167,7 @@ fn may_begin_gap(cursor: Cursor, start: Size, follows_figure: Bool) -> Bool {
   passed.last()?.is_capitalized == true
     or not (is_any_preposition(before)
       or gaps.is_measure_word(before)
-      or dates.is_number(before)
+      or numbers.is_number(before)
       or before is "no" | "early" | "late")
 }
 
