@@ -54,8 +54,6 @@ fn Reader.settle_ages_of_the_dead(edit self, edit scene: Scene) {
   scene.present.retain(person => not scene.may_be_dead.has(person))
 }
 
-type Whose = own | anothers | unclear
-
 // Looks for words such as "at her burial" in a predicate that began at `start`, and in whatever
 // follows it in its clause.
 fn Reader.notice_the_dead(edit self, subjects: [Person], start: Size, edit scene: Scene) {

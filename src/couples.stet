@@ -133,52 +133,12 @@ fn is_at_married_to(cursor: Cursor) -> Bool {
   not is_feeling and cursor.behind(1) is not "according" | "prior" | "next" | "close" | "near"
 }
 
-fn begins_noun(token: Token) -> Bool {
-  token.word is "a" | "an" | "the" | "his" | "her" | "their"
-    or is_count(token.word)
-    or (token.is_capitalized and token.word != "i")
-}
-
-const words_before_time = word_set("the that this same next following last a few some")
-
-// Moves past words such as "the following spring" or "two years".
-fn skip_time_words(edit cursor: Cursor) -> Bool {
-  var ahead = copy cursor
-  while words_before_time.has(ahead.peek()) or is_count(ahead.peek()) { ahead.at += 1 }
-  is_time = time_words.has(ahead.peek()) or months.has(ahead.peek())
-  if is_time { cursor.at = ahead.at + 1 }
-  is_time
-}
-
 // This is the end of "in 1845 and 1847", but not of "in 1845 and in 1847 moved to York".
 fn is_at_other_year(start: Cursor) -> Bool {
   var cursor = copy start
   if dates.read_date(edit cursor, may_be_bare: true) is none { return false }
   cursor.skip_any([","])
   not is_at_clause(cursor)
-}
-
-fn ends_phrase(word: Str) -> Bool {
-  clause_breaks.has(word)
-    or word is "and" | "or" | "who" | "which" | "because" | "so" | "though" | "although"
-}
-
-// This is false in "the meeting house" and "widowed sisters".
-fn is_at_verb_form(cursor: Cursor) -> Bool {
-  Token { word, is_capitalized, .. } = cursor.tokens[cursor.at]
-  is_other = is_capitalized or prepositions.has(word) or word == "widowed"
-  (is_verb(word) or word.ends_with("ing")) and not is_other and cursor.behind(1) is not "a" | "the"
-}
-
-// Whether there's a verb before the next break.
-fn is_at_clause(start: Cursor) -> Bool {
-  var cursor = copy start
-  while not clause_breaks.has(cursor.peek()) and cursor.peek() != "who" {
-    if is_at_verb_form(cursor) { return true }
-    cursor.at += 1
-  }
-
-  false
 }
 
 // This is true at a tag, at "sisters" and at "Mary and Jane".

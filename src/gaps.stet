@@ -1,8 +1,8 @@
 // Reads how far one event is from another. That's a range of calendar years, negative for "before".
 import ./dates { about_margin, about_words }
-import ./grammar
 import ./limits { Range, includes }
 import ./numbers
+import ./syntax { is_at_person, is_at_thing, is_verb }
 import ./words { Cursor, Leeway, Token, months, time_words, word_set }
 
 pub type Direction = before | after
@@ -135,11 +135,6 @@ fn read_same_year(edit cursor: Cursor) -> Origin? {
   if cursor.accept_any(["of", "when"]) or is_at_person(cursor) { :named } else { none }
 }
 
-pub fn is_at_person(cursor: Cursor) -> Bool {
-  cursor.peek() is "" | "he" | "she" | "they" | "his" | "her" | "their"
-    or cursor.mention(1) is not none and words.short_titles.has(cursor.peek())
-}
-
 fn same_year(phrase: [Token]) -> Range? {
   leeway = dates.leeway_of(phrase)
   if leeway.may_be_less or leeway.may_be_more { return none }
@@ -168,7 +163,7 @@ fn measured_gap(edit cursor: Cursor) -> Gap? {
   }
 
   // "A much later house" has no gap, though "two years later still" has.
-  if origin is :told and grammar.is_at_thing(cursor) and not has_unit { return none }
+  if origin is :told and is_at_thing(cursor) and not has_unit { return none }
 
   leeway = dates.leeway_of(cursor.tokens[start..cursor.at])
   apart = size_of(measure, leeway).map(size => direction.apart(size))
@@ -201,8 +196,7 @@ const words_after_gap =
 
 // This is true after "the year before" if that doesn't go on to say before what.
 fn is_at_end_of_gap(cursor: Cursor) -> Bool {
-  words_after_gap.has(cursor.peek())
-    or (grammar.is_verb(cursor.peek()) and not cursor.is_capitalized())
+  words_after_gap.has(cursor.peek()) or (is_verb(cursor.peek()) and not cursor.is_capitalized())
 }
 
 // The most days that there are in one of these.

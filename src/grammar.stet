@@ -30,6 +30,12 @@ import ./limits { Range }
 import ./numbers { is_count }
 import ./people { Mention, Person, Sex }
 import ./pronouns { Context, Mentioned }
+import ./syntax {
+  begins_noun, clause_breaks, clause_links, detail_stops, ends_part, ends_phrase,
+  is_any_preposition, is_at_clause, is_at_clause_verb, is_at_comma_before_verb, is_at_person,
+  is_at_predicate, is_at_thing, is_at_verb_form, is_be, is_verb, last_stop, prepositions,
+  skip_time_words,
+}
 import ./told { Told }
 import ./words { Cursor, Leeway, Passage, Token, months, short_titles, time_words, word_set }
 
@@ -60,6 +66,9 @@ pub type Remark =
   | unclear_pronoun(Text)
   // It isn't clear which event this gap counts from.
   | unclear_gap(Text)
+
+// Whether a burial or a wife that's spoken of is the subject's own.
+type Whose = own | anothers | unclear
 
 // What was recognized in a sentence.
 pub data Reading {
@@ -172,8 +181,6 @@ const hedges = word_set(
     + "mistakenly wrong false untrue doubtful doubted adopt adopts adopted adopting adoption "
     + "adoptive foster fostered fostering"
 )
-
-const clause_breaks = word_set(", ; : . — but when while where")
 
 pub fn Reader.new(mentions: [Mention]) -> Reader {
   Reader { mentions, cursor: Cursor { tokens: [] } }

@@ -80,13 +80,6 @@ fn Reader.member(edit self, role: Role, is_name: Bool, listed: [Person]) -> List
   if is_name { [try @name(role)] } else { @person(role, listed) }
 }
 
-// Any plain word after a name may be a verb, or lead to one, as in "grew up" and "soon left".
-fn is_at_predicate(cursor: Cursor) -> Bool {
-  word = cursor.peek()
-  is_about_name = cursor.is_capitalized() or numbers.is_number(word) or word is "a" | "an" | "née"
-  is_verb(word) or word == "then" or (is_at_thing(cursor) and not is_about_name)
-}
-
 // Whether the words after a relative or a name make it mean something else, as in "B by marriage"
 // and "B of Leeds or C of York".
 fn is_taken_back(start: Cursor) -> Bool {
@@ -250,11 +243,6 @@ fn Reader.asides(edit self, person: Person, role: Role) {
   } else if is_at_comma_before_verb(@cursor) {
     @cursor.at += 1
   }
-}
-
-// This is true where an aside ends. A "born" would begin another.
-fn is_at_comma_before_verb(cursor: Cursor) -> Bool {
-  cursor.peek() == "," and is_verb(cursor.peek(1)) and cursor.peek(1) != "born"
 }
 
 // "A year later" is the verb's in "married B, a year later, in 1845", unless more asides follow it.

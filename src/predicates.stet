@@ -11,42 +11,6 @@ const verbs_of_the_living = word_set(
 const lasting_verbs =
   word_set("lived living alive worked working had kept ran held owned farmed served")
 
-const irregular_verbs = word_set(
-  "was were is are had has have born wed became began bought brought built came drew fell fought "
-    + "found gave given held kept left lost made met ran sent sold stood took taken went won wrote "
-    + "written"
-)
-
-// A date that comes after one of these words may belong to something other than the predicate.
-const detail_stops = word_set(
-  "and or but so than that which who whom whose where when while he she they it after before since "
-    + "until till prior because like unlike aged age again anniversary centenary memory "
-    // These are verbs, as in "the mill rebuilt in 1850", but too rarely a predicate to be read as
-    // one.
-    + "begun blown broken burnt caught done drawn dug got grown hung known laid paid put rebuilt "
-    + "seen shown struck sunk taught told torn"
-)
-
-pub fn is_verb(word: Str) -> Bool {
-  irregular_verbs.has(word) or (word.ends_with("ed") and word.size > 3 and word != "aged")
-}
-
-const prepositions = word_set(
-  "in at on of to into from near by with without for as during about around between within under "
-    + "over through via per against despite according following before after since until till upon "
-    + "outside among amid"
-)
-
-const linking_words =
-  word_set("though although however anyway apart given yet then i we my our the his her their")
-
-// Whether the next word names or describes a thing, and doesn't carry the sentence on.
-pub fn is_at_thing(cursor: Cursor) -> Bool {
-  word = cursor.peek()
-  is_link = prepositions.has(word) or detail_stops.has(word) or linking_words.has(word)
-  not (cursor.is_mark() or word.is_empty() or is_link or is_verb(word) or word.ends_with("ing"))
-}
-
 // Reads predicates such as "was born in 1820 and died in 1890".
 fn Reader.predicates(edit self, subjects: [Person], opening: Opening, is_same_time: Bool) -> Bool {
   has_who = @cursor.tokens[@cursor.at - 1].word == "who"

@@ -274,13 +274,6 @@ fn reach_from_afar(
   (from, at + (tokens[at..].find_where(ends_part) else tokens.size - at))
 }
 
-fn ends_part(token: Token) -> Bool { token.word is ";" | "and" | "but" | "when" | "while" | "who" }
-
-// Returns the place after the last token before `at` that's a stop.
-fn last_stop(tokens: [Token], at: Size, is_stop: fn(Token) -> Bool) -> Size {
-  tokens[..at].find_last_where(is_stop).map(stop => stop + 1) else 0
-}
-
 fn is_census(figure: Figure) -> Bool { figure.kind is :date(date) and date.is_census }
 
 // Whether one number comes straight after another of its kind.

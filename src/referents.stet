@@ -91,26 +91,16 @@ fn Reader.is_in_own_clause(self, pronoun: Size, person: Person) -> Bool {
   is_subject
 }
 
-const clause_links = clause_breaks.union(
-  word_set("and after before until since because so that which though although")
-)
-
 fn follows_preposition(cursor: Cursor) -> Bool {
   before = cursor.behind(if titles.has(cursor.behind(1)) { 2 } else { 1 })
   is_any_preposition(before) and not clause_links.has(before)
-}
-
-// This is true at a known verb, and at one such as "grew" if it follows a tag.
-fn is_at_clause_verb(cursor: Cursor) -> Bool {
-  if cursor.behind(1).is_empty() { return is_at_predicate(cursor) }
-  is_verb(cursor.peek()) and is_at_verb_form(cursor)
 }
 
 // This is true at "his son B, a miller, left" and "the mill passed", but not at "his cousin, and
 // left" or "the next year left".
 fn is_at_new_subject(start: Cursor) -> Bool {
   var cursor = copy start, is_in_aside = false
-  begins_subject = gaps.is_at_person(cursor) or cursor.peek() is "it" | "there" | "the" | "a" | "an"
+  begins_subject = is_at_person(cursor) or cursor.peek() is "it" | "there" | "the" | "a" | "an"
   if not begins_subject or follows_preposition(cursor) or skip_time_words(edit cursor) {
     return false
   }
@@ -125,7 +115,7 @@ fn is_at_new_subject(start: Cursor) -> Bool {
       is_in_list = cursor.behind(1).is_empty() and cursor.mention(1) is not none
       if not is_in_list { is_in_aside = not is_in_aside }
     } else if cursor.peek() == "and" {
-      if not gaps.is_at_person(cursor.after(1)) or cursor.behind(1) == "," { return false }
+      if not is_at_person(cursor.after(1)) or cursor.behind(1) == "," { return false }
     } else if clause_links.has(cursor.peek()) {
       return false
     } else if is_at_clause_verb(cursor) and not is_in_aside {

@@ -145,7 +145,7 @@ fn Reader.relation_to_others(
   lead: Lead? = none,
 ) -> Bool {
   start = @mark()
-  is_possessive = gaps.is_at_person(@cursor)
+  is_possessive = is_at_person(@cursor)
   if @term_and_others(relatives, role) is some((term, others))
       and term.is_plural == (relatives.size > 1) {
     if lead?.may_go_on_with(term) == true and not is_possessive {

@@ -44,8 +44,6 @@ fn describes_subject(noun: Cursor) -> Bool {
   false
 }
 
-fn is_be(word: Str) -> Bool { word is "was" | "were" | "is" | "are" | "been" }
-
 // Whether anyone but the subjects has been named since the last verb. A year parts them from what
 // follows, as in "married B in 1845, aged 20", unless this `looks_past_years`.
 fn Reader.follows_another(self, subjects: [Person], looks_past_years: Bool = false) -> Bool {
@@ -121,13 +119,6 @@ fn is_at_noun_phrase_break(cursor: Cursor) -> Bool {
   if word == "," { return not cursor.after(1).is_capitalized() }
   word.get(0) is not some('a'..='z') or is_any_preposition(word) or is_verb(word)
 }
-
-const rarer_prepositions = word_set(
-  "aboard board above across along behind below beneath beside beyond down inside off onto "
-    + "opposite past round toward towards"
-)
-
-fn is_any_preposition(word: Str) -> Bool { prepositions.has(word) or rarer_prepositions.has(word) }
 
 // This is true at the noun in "a year later" and "a mile away", but not in "a day labourer".
 fn is_at_measure(cursor: Cursor) -> Bool {

@@ -84,7 +84,7 @@ fn is_at_main_subject(cursor: Cursor) -> Bool {
     or (last.is_capitalized and not titles.has(last.word))
     or numbers.is_number(last.word)
     or last.word == ")"
-  has_ended and gaps.is_at_person(cursor)
+  has_ended and is_at_person(cursor)
 }
 
 fn Reader.tie_before_verb(edit self) -> Tie? {
@@ -137,7 +137,7 @@ fn Reader.is_plain_opening(self, tie: Tie, start: Mark) -> Bool {
 fn is_at_two_clauses(start: Cursor) -> Bool {
   var cursor = copy start, has_verb = false
   while not cursor.is_done() and not (has_verb and ends_part(cursor.tokens[cursor.at])) {
-    is_subject = gaps.is_at_person(cursor) and (cursor.behind(1) == "," or is_verb(cursor.peek(1)))
+    is_subject = is_at_person(cursor) and (cursor.behind(1) == "," or is_verb(cursor.peek(1)))
     if has_verb and is_subject and is_at_clause(cursor) { return true }
     if is_at_verb_form(cursor) { has_verb = true }
     cursor.at += 1
@@ -218,7 +218,7 @@ fn Reader.date_and_gap(
     is_first = before.at == start
     has_comma = may_have_commas and not (is_aside and is_first) and @cursor.accept(",")
     if date is none and read_date_and_rivals(edit @cursor, is_aside, is_leading) is some(found) {
-      if not is_first and gaps.is_at_person(@cursor) {
+      if not is_first and is_at_person(@cursor) {
         @rewind(before)
         break
       }
@@ -246,7 +246,7 @@ fn Reader.name_origin(edit self, edit tie: Tie, spot: Spot) -> Bool {
   tie.source = :words(named)
 
   // "Was named after B" has no gap, and "after B died C left" opens the next clause.
-  is_at_subject = gaps.is_at_person(@cursor) and is_at_clause(@cursor)
+  is_at_subject = is_at_person(@cursor) and is_at_clause(@cursor)
   (named.kind is not :alike or spot.is_birth_or_death) and not is_at_subject
 }
 
@@ -327,7 +327,7 @@ fn Reader.is_gap_back(self, tie: Tie, subjects: [Person], spot: Spot) -> Bool {
   is_in_life = next == "in" and @cursor.peek(1) == "life"
   is_at_noun =
     next is "the" | "'s" or (is_at_thing(@cursor) and @cursor.behind(1) is not "later" | "earlier")
-  is_closed or not (is_in_life or is_at_noun or is_verb(next) or gaps.is_at_person(@cursor))
+  is_closed or not (is_in_life or is_at_noun or is_verb(next) or is_at_person(@cursor))
 }
 
 // This is true before "or the year after", and before "and in 1830" if that may be someone's time.
@@ -358,7 +358,7 @@ fn may_open_next_clause(start: Cursor) -> Bool {
   // The verb after "A, who died, two years later," is the main one.
   follows_who = start.tokens[..start.at].any(token => token.word == "who")
   is_verb_next = is_verb(cursor.peek()) and not cursor.is_capitalized() and not follows_who
-  is_verb_next or (gaps.is_at_person(cursor) and is_at_clause(cursor))
+  is_verb_next or (is_at_person(cursor) and is_at_clause(cursor))
 }
 
 // Reads the end of "the following year (1846)".
