@@ -16,9 +16,8 @@ const verbs_of_memory =
   word_set("buried interred cremated reburied exhumed mourned remembered recalled commemorated")
 
 // With any other verb, as in "painted B, aged 20", B needn't have been that age at the time.
-const verbs_done_to_the_living = word_set(
-  "apprenticed baptised baptized christened brought sent took met visited joined employed hired "
-    + "nursed left lost had"
+const verbs_done_to_the_living = baptism_verbs.union(
+  word_set("apprenticed brought sent took met visited joined employed hired nursed left lost had")
 )
 
 // Makes the scene the burial of these people.

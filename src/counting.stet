@@ -86,7 +86,7 @@ fn Reader.state_ties(edit self) {
 fn speaks_of_event(cursor: Cursor) -> Bool {
   rest = cursor.tokens[cursor.at..]
   rest[..rest.find_where(token => clause_breaks.has(token.word)) else rest.size].any(token => {
-    token.word is "born" | "died" | "married" | "birth" | "death" | "wedding" | "marriage"
+    life_words.is_birth_or_death(token.word) or token.word is "married" | "wedding" | "marriage"
   })
 }
 

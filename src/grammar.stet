@@ -26,6 +26,7 @@ import ./facts { Event, Fact }
 import ./gaps { Direction, Gap }
 import ./guesses
 import ./kinship { Kinship, Term }
+import ./life_words { baptism_verbs, born_words, death_phrases, died_words }
 import ./limits { Range }
 import ./numbers { is_count }
 import ./people { Mention, Person, Sex }
@@ -385,7 +386,7 @@ fn is_at_untagged_death(start: Cursor) -> Bool {
     while cursor.is_capitalized() { cursor.at += 1 }
   }
 
-  cursor.at > start.at and cursor.accept_any(["died", "passed away", "was killed"])
+  cursor.at > start.at and cursor.accept_any(death_phrases)
 }
 
 // Reads a clause. If it `is_same_time` as the one before, they may be one scene. If it

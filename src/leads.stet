@@ -21,7 +21,7 @@ fn lead_before(name: Cursor) -> Lead? {
   for at in reverse 0..start {
     cursor = Cursor { ..name, at }
     word = cursor.peek()
-    if is_be(word) or word is "born" | "baptised" | "baptized" | "christened" | "died" | "buried" {
+    if is_be(word) or baptism_verbs.has(word) or word is "born" | "died" | "buried" {
       return Lead { term, is_birth_told: word == "born" }
     }
 
@@ -81,7 +81,7 @@ fn Reader.unread_birth(edit self) -> Bool {
 // Whether a verb that follows a parent's asides could as well be the child's, as in ", born 1820,
 // died 1890". With "was" or "had", the parent begins a clause instead.
 fn goes_on_with_life(cursor: Cursor, has_unread_birth: Bool) -> Bool {
-  is_death = cursor.peek(1) is "died" | "d"
+  is_death = died_words.has(cursor.peek(1))
   if not has_unread_birth {
     return cursor.behind(1) == ")" and cursor.peek() == "," and is_death
   }

@@ -95,7 +95,7 @@ fn Reader.event_as_clause_or_name(edit self, is_leading: Bool) -> NamedEvent? {
 
   kind: EventKind = if @cursor.accept_any(["was born", "had been born"]) {
     :birth
-  } else if @cursor.accept_any(["died", "had died", "passed away", "was killed"]) {
+  } else if @cursor.accept_any(death_phrases) or @cursor.accept("had died") {
     :death
   } else if @cursor.accept_any(["married", "had married", "wed", "was married to"]) {
     :wedding(try @one_person(["him", "her"]))

@@ -212,7 +212,7 @@ fn Reader.asides(edit self, person: Person, role: Role) {
     if @cursor.accept("(") and @parenthesis(person) { continue }
     @rewind(before)
     if role is :inner or not @cursor.accept(",") { break }
-    is_birth = @cursor.peek() is "born" | "b"
+    is_birth = born_words.has(@cursor.peek())
     if is_birth and is_parent {
       if not has_named_other and @unread_birth() {
         has_unread_birth = true
@@ -270,7 +270,7 @@ fn Reader.aside(edit self, person: Person, may_have_commas: Bool) -> Bool {
     return true
   }
 
-  @cursor.accept_any(["born", "b"]) and @date_of(person, :birth(person), may_have_commas)
+  @cursor.accept_any(born_words) and @date_of(person, :birth(person), may_have_commas)
 }
 
 fn Reader.parenthesis(edit self, person: Person) -> Bool {
@@ -288,13 +288,13 @@ fn Reader.parenthesis(edit self, person: Person) -> Bool {
 
   (start, earlier_ages) = (@cursor.at, @ages.size)
   while @aside(person, may_have_commas: true)
-      or (@cursor.accept_any(["died", "d"])
+      or (@cursor.accept_any(died_words)
         and @date_of(person, :death(person), may_have_commas: true)) {
     @cursor.skip_any([",", ";"])
   }
 
   // In "(died 1890, aged 70)" and "(aged 30 in 1851)", the age isn't at the clause's event.
-  has_died = @cursor.tokens[start..@cursor.at].any(token => token.word is "died" | "d")
+  has_died = @cursor.tokens[start..@cursor.at].any(token => died_words.has(token.word))
   is_whole = @cursor.peek() == ")" or @cursor.behind(1) is "," | ";"
   for (_, age) in @ages.split_off(earlier_ages) {
     if not is_whole {

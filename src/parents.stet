@@ -77,7 +77,7 @@ fn link_after_name(start: Cursor) -> Size? {
   cursor.at
 }
 
-fn is_life_word(word: Str) -> Bool { word is "born" | "b" | "died" | "d" }
+fn is_life_word(word: Str) -> Bool { born_words.has(word) or died_words.has(word) }
 
 type Spouse {
   person: Person,

@@ -2,9 +2,11 @@
 part of grammar
 
 // Whoever did these was alive at the time, which isn't so of "was remembered" or "left a fortune".
-const verbs_of_the_living = word_set(
-  "baptised baptized christened emigrated immigrated sailed arrived settled moved enlisted "
-    + "apprenticed graduated retired lived living alive worked working bought signed witnessed"
+const verbs_of_the_living = baptism_verbs.union(
+  word_set(
+    "emigrated immigrated sailed arrived settled moved enlisted apprenticed graduated retired lived "
+      + "living alive worked working bought signed witnessed"
+  )
 )
 
 // These go on for years, so "when C lived at Otley" is no one moment.
@@ -35,7 +37,7 @@ fn Reader.predicates(edit self, subjects: [Person], opening: Opening, is_same_ti
   var awaits_main_verb = has_who
   loop {
     // In "married B, died 1850" and "married B in 1845, born 1820", that could be about B.
-    is_infancy = @cursor.peek(1) is "born" | "b" | "baptised" | "baptized" | "christened"
+    is_infancy = born_words.has(@cursor.peek(1)) or baptism_verbs.has(@cursor.peek(1))
 
     // So could the verb in "After A was baptised B, born in 1820 at York, married C".
     may_be_main_verb = @subclause is some(:leading_after)
@@ -127,10 +129,9 @@ fn Reader.verb_phrase(edit self, subjects: [Person], edit scene: Scene) -> Bool 
   @cursor.skip_any(adverbs)
   if verbs_of_the_living.has(@cursor.peek(1)) { @cursor.skip_any(["still"]) }
 
-  if @cursor.accept_any(["born", "b"]) {
+  if @cursor.accept_any(born_words) {
     @birth(subjects, edit scene)
-  } else if @cursor.accept_any(["died", "d", "passed away"])
-      or (has_be and @cursor.accept("killed")) {
+  } else if life_words.accept_dying(edit @cursor, has_be) {
     scene.events = subjects.map(person => Event.death(person))
 
     // In "died a hero of Waterloo in 1815", the year may be the battle's.
@@ -179,7 +180,7 @@ fn Reader.other_verb(edit self, subjects: [Person], edit scene: Scene, is_passiv
   scene.is_deed = not verbs_of_state.has(verb)
   scene.may_be_posthumous = may_be_posthumous(@cursor, is_passive)
   if verbs_of_the_living.has(verb) { scene.present = subjects }
-  is_baptism = verb is "baptised" | "baptized" | "christened"
+  is_baptism = baptism_verbs.has(verb)
   is_lasting = lasting_verbs.has(verb)
   is_in_memory = verbs_of_memory.has(verb)
   complement = complement_of(verb, is_passive)

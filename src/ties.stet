@@ -79,8 +79,9 @@ fn Reader.opening_tie(edit self, edit opening: Opening, has_no_subject: Bool) {
 // This is true at A in "After B died A left", but not in "After B died at the house of A".
 fn is_at_main_subject(cursor: Cursor) -> Bool {
   last = cursor.tokens[cursor.at - 1]
-  has_ended = last.word is "" | "born" | "died" | "killed" | "away" | "birth" | "death" | "him"
-      | "her"
+  has_ended = last.word is "" | "him" | "her"
+    or life_words.is_birth_or_death(last.word)
+    or life_words.ends_death(last.word)
     or (last.is_capitalized and not titles.has(last.word))
     or numbers.is_number(last.word)
     or last.word == ")"
@@ -123,7 +124,7 @@ fn Reader.is_at_one_subject(edit self) -> Bool {
 fn Reader.is_plain_opening(self, tie: Tie, start: Mark) -> Bool {
   named = tie.named() else return true
   last = @cursor.tokens[@cursor.at - 1]
-  has_no_details = last.mention is not none or last.word is "born" | "died" | "birth" | "death"
+  has_no_details = last.mention is not none or life_words.is_birth_or_death(last.word)
   follows_and = @cursor.tokens[..start.at].last()?.word == "and"
 
   // "And after he married C" and "and after B died, in 1850," are read as clauses of their own.

@@ -101,7 +101,9 @@ fn Reader.may_have_survivor(self) -> Bool {
   @may_have_gap
     and @cursor.tokens.any(token => token.word is "he" | "she")
     and (@told_before.any(it => it.event is some(:death(_)))
-      or @cursor.tokens.any(token => token.word is "died" | "d" | "death" | "killed" | "away"))
+      or @cursor.tokens.any(
+        token => died_words.has(token.word) or life_words.ends_death(token.word)
+      ))
 }
 
 // In a trial, has the subjects be alive at any deed that a gap dates, even one such as "opened a
