@@ -37,8 +37,9 @@ import ./syntax {
   is_at_predicate, is_at_thing, is_at_verb_form, is_be, is_verb, last_stop, prepositions,
   skip_time_words,
 }
+import ./titles
 import ./told { Told }
-import ./words { Cursor, Leeway, Passage, Token, months, short_titles, time_words, word_set }
+import ./words { Cursor, Leeway, Passage, Token, months, time_words, word_set }
 
 pub type Occasion =
   | wedding(Person, Person)
@@ -597,12 +598,15 @@ fn Reader.names_relative(self) -> Bool {
 }
 
 const words_before_place = word_set("in at on near of from to the , 's")
-const sentence_openers = word_set("in at on by after before according during later then when")
+
+// Any other first word of a sentence may be a name.
+const first_words_not_names = word_set("in at on by after before according during later then when")
 
 // A capital may begin a name, unless it seems to begin a place or the sentence.
 fn Reader.is_at_untagged_name(self) -> Bool {
   token = @cursor.tokens[@cursor.at]
-  previous = @cursor.tokens.get(@cursor.at - 1) else return not sentence_openers.has(token.word)
+  previous =
+    @cursor.tokens.get(@cursor.at - 1) else return not first_words_not_names.has(token.word)
   token.is_capitalized and not previous.is_capitalized and not words_before_place.has(previous.word)
 }
 

@@ -55,7 +55,7 @@ const most_in_term = 7
 // Returns the term that ends just before a name's "of" or "of the late", and where it begins.
 fn term_before(name: Cursor) -> (Size, Term)? {
   end = try name.tokens.first_items(name.at).find_last_where(token => {
-    token.word is not "the" | "late" and not titles.has(token.word)
+    token.word is not "the" | "late" and not titles.before_tag.has(token.word)
   })
 
   if name.tokens[end].word is not "of" | "to" { return none }

@@ -1,7 +1,8 @@
-// The names by which plain words may call a person.
+// A person's names: those that Ctrl-N looks for in plain words, and the one that makes a namesake.
 import unicode
 import ./people { Cast, Person }
-import ./words { short_titles, word_set }
+import ./titles
+import ./words { word_set }
 
 // Returns the name that a person is shown by and then their first name, or as much as they have.
 pub fn of(cast: Cast, person: Person) -> List<Text> {
@@ -33,39 +34,26 @@ fn key_of(word: Str) -> Text { unicode.name_key(word.trim_suffix(",").trim_suffi
 const pronouns = word_set("i me my we us our you your he him his she her they them their")
 const articles = word_set("the a an this that")
 
-// One word after these is a surname, as in "Mr Hale".
-const formal_titles = short_titles.union(
-  word_set(
-    "miss master mister madam widow lord lady doctor reverend professor captain colonel general major "
-      + "lieutenant sergeant corporal private"
-  )
-)
-
-// One word after these is a first name, as in "Aunt Mary".
-const familiar_titles = word_set(
-  "sir dame old young little uncle aunt auntie cousin brother sister father mother grandfather "
-    + "grandmother grandpa grandma granny great-aunt great-uncle"
-)
-
 fn title_key(word: Str) -> Text { word.trim_suffix(".").lower_ascii() }
 
 pub fn is_title(word: Str) -> Bool {
-  formal_titles.has(title_key(word)) or familiar_titles.has(title_key(word))
+  titles.formal.has(title_key(word)) or titles.familiar.has(title_key(word))
 }
 
 // The one in "Mrs John Hale" may be her husband's.
 fn own_first_name(label: Str) -> Text? {
   parts = unicode.words(label)
-  titles = parts[..try parts.find_where(word => not is_title(word))]
-  if titles.any(title => title_key(title) == "mrs") { none } else { first_name(label) }
+  before_name = parts[..try parts.find_where(word => not is_title(word))]
+  if before_name.any(title => title_key(title) == "mrs") { none } else { first_name(label) }
 }
 
-// This is none for "Mr Hale", "J. Hale" and "The miller".
+// Returns a first name that's safe for Ctrl-N to tag, as it's written. This is none for "Mr Hale",
+// "J. Hale" and "The miller".
 fn first_name(label: Str) -> Text? {
   parts = unicode.words(label)
   at = try parts.find_where(word => not is_title(word))
   word = parts[at].trim_suffix(",")
-  is_surname = at > 0 and at == parts.size - 1 and formal_titles.has(title_key(parts[at - 1]))
+  is_surname = at > 0 and at == parts.size - 1 and titles.formal.has(title_key(parts[at - 1]))
   is_initial = word.split('.').all(letters => letters.char_count() <= 1)
   is_description = pronouns.has(word.lower_ascii())
     or articles.has(word.lower_ascii())
@@ -73,4 +61,13 @@ fn first_name(label: Str) -> Text? {
     or word.ends_with("’s")
   if is_surname or is_initial or is_description or not people.is_name(word) { return none }
   word
+}
+
+// Returns what two people have to share for Ctrl-P to try one for the other. That only suggests, so
+// it's rougher than `first_name`: it's "hale" for "Mr Hale", and "j" for "J. Hale". It also knows
+// fewer titles, so it's "captain" for "Captain John Hale".
+pub fn namesake_key(name: Str) -> Text? {
+  if not people.is_name(name) { return none }
+  keys = name.words().map(word => unicode.name_key(word.trim_chars(".")))
+  keys.first_where(key => not titles.for_namesakes.has(key))
 }

@@ -36,3 +36,15 @@ test "a name fits a label with the same first name and all of its words" {
   expect not fits("John", each("Johnson", "Mary John", "John's wife", "the widow of John"))
   expect fits("Mr Hale", "Mr. Hale") and not fits("Mr Hale", "Mrs Hale")
 }
+
+test "Ctrl-N and Ctrl-P don't always take the same word for a first name" {
+  (label, first, key): (Str, Text?, Text?) = each(
+    ("Rev. John Hale", "John", "john"),
+    ("Sir John Hale", "John", "john"),
+    ("Captain John Hale", "John", "captain"),
+    ("Mr Hale", none, "hale"),
+    ("J. Hale", none, "j"),
+    ("the miller", none, none),
+  )
+  expect first_name(label) == first and namesake_key(label) == key
+}

@@ -2,9 +2,9 @@
 // and reading the story again. It only suggests. Nothing changes until the writer accepts.
 import unicode
 import ./findings { Findings, Problem }
+import ./names
 import ./people { Cast, Person }
 import ./tags
-import ./words { short_titles, word_set }
 
 // Give this mention to a namesake, or to someone new if that's none.
 pub data Suggestion { sentence: Size, mention: Size, namesake: Person? }
@@ -25,13 +25,13 @@ const bytes_per_step = 100_000
 pub fn Search.new(findings: Findings, problem: Problem) -> Search {
   cast = findings.story.cast
   suspects = suspects_of(findings, problem)
-  first_names = List.filled_by(cast.size(), person => first_name(cast.name(person)))
+  keys = List.filled_by(cast.size(), person => names.namesake_key(cast.name(person)))
   var swaps = List<Suggestion>(), splits = List<Suggestion>()
   for suspect in suspects {
     person = cast.mentions[suspect.mention].person
-    if first_names[person] is none { continue }
-    for other, name in first_names {
-      if other != person and name == first_names[person] {
+    if keys[person] is none { continue }
+    for other, key in keys {
+      if other != person and key == keys[person] {
         swaps.push(Suggestion { ..suspect, namesake: other })
       }
     }
@@ -70,14 +70,6 @@ fn likelihood(findings: Findings, swap: Suggestion) -> Int {
   is_same_name =
     unicode.equals_no_case(cast.name(namesake), cast.name(cast.mentions[swap.mention].person))
   (if is_same_name { 1_000_000 } else { 0 }) - spread
-}
-
-const titles = short_titles.union(word_set("miss sir old young little uncle aunt"))
-
-fn first_name(name: Str) -> Text? {
-  if not people.is_name(name) { return none }
-  keys = name.words().map(word => unicode.name_key(word.trim_chars(".")))
-  keys.first_where(key => not titles.has(key))
 }
 
 pub fn Search.is_done(self) -> Bool { @untried.is_empty() }

@@ -1,8 +1,6 @@
 // The words that stand for people, and what's said of them in passing.
 part of grammar
 
-const titles = short_titles.union(word_set("miss old young little"))
-
 // Where a list of people stands. Those who are `inner` are inside an aside, as B is in "A, son of
 // B, aged 25", so what comes after them isn't theirs. After B in "A was the son of B", it may be
 // either's.
@@ -140,7 +138,7 @@ fn Reader.name(edit self, role: Role) -> Person? {
 
 // This is true at "A's", at "A Hale's", and at a tagged "his" or "John's".
 fn Reader.is_at_owner(self) -> Bool {
-  var ahead = @cursor.after(if titles.has(@cursor.peek()) { 1 } else { 0 })
+  var ahead = @cursor.after(if titles.before_tag.has(@cursor.peek()) { 1 } else { 0 })
   label = @mentions[ahead.mention() else return false].tag.label.lower_ascii()
   ahead.at += 1
   if label == "his" or (label == "her" and is_at_thing(ahead)) { return true }
@@ -191,7 +189,7 @@ fn Reader.owners(edit self, others: [Person] = []) -> List<Person>? {
 }
 
 fn Reader.tagged(edit self) -> Person? {
-  ahead = if titles.has(@cursor.peek()) { 1 } else { 0 }
+  ahead = if titles.before_tag.has(@cursor.peek()) { 1 } else { 0 }
   Mention { tag, person } = @mentions[try @cursor.mention(ahead)]
   @cursor.at += ahead + 1
   if people.pronoun_sex(tag.label.lower_ascii()) is some(sex) { @state(:sex(person, sex)) }

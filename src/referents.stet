@@ -92,7 +92,7 @@ fn Reader.is_in_own_clause(self, pronoun: Size, person: Person) -> Bool {
 }
 
 fn follows_preposition(cursor: Cursor) -> Bool {
-  before = cursor.behind(if titles.has(cursor.behind(1)) { 2 } else { 1 })
+  before = cursor.behind(if titles.before_tag.has(cursor.behind(1)) { 2 } else { 1 })
   is_any_preposition(before) and not clause_links.has(before)
 }
 

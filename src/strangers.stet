@@ -11,7 +11,7 @@ const person_words = word_set(
 
 fn is_person_word(token: Token) -> Bool {
   word = token.word
-  is_place = token.is_capitalized and not titles.has(word)
+  is_place = token.is_capitalized and not titles.before_tag.has(word)
   not is_place
     and (person_words.has(word) or ["man", "maid", "smith"].any(end => word.ends_with(end)))
 }

@@ -10,7 +10,8 @@
 // - `is_at_clause_verb` is `is_at_predicate` after a tag, and elsewhere takes only what both of the
 //   first two do. Use it to look along words for a verb that has a subject, as "-ing" hasn't.
 import ./numbers { is_count }
-import ./words { Cursor, Token, months, short_titles, time_words, word_set }
+import ./titles
+import ./words { Cursor, Token, months, time_words, word_set }
 
 const irregular_verbs = word_set(
   "was were is are had has have born wed became began bought brought built came drew fell fought "
@@ -128,7 +129,7 @@ pub fn begins_noun(token: Token) -> Bool {
 // This is true at a tag, at "Mr" before one, and at "he" or "his".
 pub fn is_at_person(cursor: Cursor) -> Bool {
   cursor.peek() is "" | "he" | "she" | "they" | "his" | "her" | "their"
-    or cursor.mention(1) is not none and short_titles.has(cursor.peek())
+    or cursor.mention(1) is not none and titles.short.has(cursor.peek())
 }
 
 const words_before_time = word_set("the that this same next following last a few some")

@@ -82,7 +82,7 @@ fn is_at_main_subject(cursor: Cursor) -> Bool {
   has_ended = last.word is "" | "him" | "her"
     or life_words.is_birth_or_death(last.word)
     or life_words.ends_death(last.word)
-    or (last.is_capitalized and not titles.has(last.word))
+    or (last.is_capitalized and not titles.before_tag.has(last.word))
     or numbers.is_number(last.word)
     or last.word == ")"
   has_ended and is_at_person(cursor)

@@ -1,6 +1,7 @@
 // Splits a story into sentences, and those into the tokens that the grammar reads.
 import unicode
 import ./people { Mention }
+import ./titles
 
 pub data Token {
   start: Size,
@@ -120,7 +121,7 @@ fn is_inside_word(lower: Str, at: Size) -> Bool {
 // A line break ends a sentence, as after a heading, unless the sentence plainly goes on.
 fn continues_line(so_far: [Token], next: Token, rest: Str) -> Bool {
   last = so_far[so_far.size - 1]
-  is_open = open_words.has(last.word) or short_titles.has(last.word)
+  is_open = open_words.has(last.word) or titles.short.has(last.word)
 
   // "In the 1851 census" goes on, but "The 1851 census" is a heading.
   is_in_census = last.word == "census" and so_far.last_items(4)[0].word is "in" | "at"
@@ -175,14 +176,12 @@ const open_words = word_set(
     + "possibly probably not was were had"
 )
 
-pub const short_titles = word_set("mr mrs ms dr rev revd prof hon capt col gen maj lt sgt cpl pte")
-
 fn is_closer(word: Str) -> Bool { word is "\"" | "'" | "”" | "’" | ")" }
 
 // Whether the period after a word belongs to it, and so doesn't end the sentence.
 pub fn is_abbreviation(word: Str, rest: Str) -> Bool {
   after = rest.strip_prefix(".") else return false
-  if short_titles.has(word) { return true }
+  if titles.short.has(word) { return true }
   if word == "approx" { return not begins_sentence(after.trim_start()) }
   is_short_form = (word.size == 1 and word[0].is_letter()) or short_forms.has(word)
   is_short_form and not after.trim_start().starts_with("[")
