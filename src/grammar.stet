@@ -128,10 +128,7 @@ pub type Reader {
   last_object: (Person, Size)? = none,
   // The subjects of the latest clause that wasn't inside another, until one inside it has others.
   main_subjects: List<Person> = [],
-  // Whether the clause that's being read is a "when" that comes before its main clause.
-  is_in_leading_when: Bool = false,
-  // How else it may stand to that clause.
-  subclause: Subclause? = none,
+  clause_kind: ClauseKind = :main,
   // Whether the words that are being read are those that a gap counts from.
   is_in_named_event: Bool = false,
   // The place after the latest words, such as "after B died", that may be about someone other than
@@ -143,8 +140,34 @@ pub type Reader {
   opening_gap: Tie? = none,
 }
 
-// An "after" stands for a "before" too.
-type Subclause = leading_after | trailing_after | trailing_when | who
+// How a clause stands to the main one. An "after" stands for a "before" too, and it `is_in_when` if
+// it opens a leading "when", as in "When after B died A left, C was 5".
+type ClauseKind =
+  | main
+  // "When B died, A left"
+  | leading_when
+  // "A left when B died"
+  | trailing_when
+  // "After B died, A left"
+  | leading_after(is_in_when: Bool)
+  // "A left, after B died"
+  | trailing_after(is_in_when: Bool)
+  // "A married B, who died"
+  | who
+
+fn ClauseKind.is_in_leading_when(self) -> Bool {
+  self is :leading_when | :leading_after(true) | :trailing_after(true)
+}
+
+// The words that are passed over at the end of a leading "when" aren't read as part of it.
+fn ClauseKind.past_leading_when(self) -> ClauseKind {
+  match self {
+    :leading_when => :main
+    :leading_after(_) => :leading_after(false)
+    :trailing_after(_) => :trailing_after(false)
+    :main | :trailing_when | :who => self
+  }
+}
 
 // What's been said about one moment, or about the same moment in each of several lives.
 type Scene {
@@ -263,14 +286,15 @@ fn Reader.clauses(edit self) {
   var follows_leading_when = false, follows_fragment = false, awaits_main_clause = false
   var part_start = 0
   while not @cursor.is_done() {
-    @subclause = none
+    @clause_kind = :main
     if @who_clause() { continue }
     link_start = @cursor.at
     link = @link()
     joiners = @cursor.tokens[link_start..@cursor.at]
     is_inner = link_start > 0 and joiners.any(token => token.word is "when" | "while" | "where")
     is_when = link is :leading_when | :trailing_when
-    @is_in_leading_when = link is :leading_when
+    if link is :leading_when { @clause_kind = :leading_when }
+    if link is :trailing_when { @clause_kind = :trailing_when }
 
     // Such a clause isn't read, but it makes one moment of the ages before it or after it.
     is_one_death = is_when and is_at_untagged_death(@cursor)
@@ -288,11 +312,12 @@ fn Reader.clauses(edit self) {
     is_same_time = link is :trailing_when or (follows_leading_when and link is :pause)
     is_read = not (follows_fragment and link is :pause and @skip_rest_of_list())
       and @clause(is_same_time, is_inner, is_first, begun)
-    follows_leading_when = replace(edit @is_in_leading_when, false)
+    follows_leading_when = link is :leading_when
+    @clause_kind = @clause_kind.past_leading_when()
     @scene.is_leading_when = follows_leading_when
     is_leading_after =
-      @subclause is some(:leading_after) or (is_first and not is_read and is_at_named_gap(@cursor))
-    if is_read and @subclause is none and not follows_leading_when { @opening_gap = none }
+      @clause_kind is :leading_after(_) or (is_first and not is_read and is_at_named_gap(@cursor))
+    if is_read and @clause_kind is :main and not follows_leading_when { @opening_gap = none }
     if not is_read {
       // This is "when buried".
       if link is :trailing_when and @word_of_the_dead(@cursor.at) is not none {
@@ -412,9 +437,9 @@ fn Reader.clause(
   }
 
   is_other_time = not opening.is_dated() and @cursor.accept_any(["after", "before"])
-  if is_same_time and is_inner { @subclause = :trailing_when }
   if is_other_time {
-    @subclause = if is_first { :leading_after } else { :trailing_after }
+    is_in_when = @clause_kind is :leading_when
+    @clause_kind = if is_first { :leading_after(is_in_when) } else { :trailing_after(is_in_when) }
   }
 
   is_main = not (is_inner or (is_other_time and start.at > 0))
@@ -486,7 +511,7 @@ fn Reader.leading_birth(edit self) -> Scene? {
 fn Reader.who_clause(edit self) -> Bool {
   (person, end) = @last_object else return false
   if end != @cursor.at or not @cursor.accept_any([", who", "who"]) { return false }
-  @subclause = :who
+  @clause_kind = :who
   if @predicate([person], Opening { is_aside: true }, false) {
     while @further_predicate([person], ["and"], is_aside: true) {}
   }
@@ -647,7 +672,7 @@ fn Reader.add_scene(edit self, take scene: Scene, is_same_time: Bool) {
     @close_scene()
 
     // In "A emigrated when B died two years later", that doesn't count from the emigration.
-    is_trailing = @subclause is some(:trailing_when | :trailing_after)
+    is_trailing = @clause_kind is :trailing_when | :trailing_after(_)
     if is_trailing and not scene.ties.is_empty() and not @told.is_empty() {
       @tell_unread(scene.at - 1)
     }

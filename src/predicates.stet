@@ -40,7 +40,7 @@ fn Reader.predicates(edit self, subjects: [Person], opening: Opening, is_same_ti
     is_infancy = born_words.has(@cursor.peek(1)) or baptism_verbs.has(@cursor.peek(1))
 
     // So could the verb in "After A was baptised B, born in 1820 at York, married C".
-    may_be_main_verb = @subclause is some(:leading_after)
+    may_be_main_verb = @clause_kind is :leading_after(_)
       and numbers.year_of(@cursor.behind(1)) is none
       and @latest_tagged() is some(latest)
       and not subjects.has(latest)
@@ -107,7 +107,7 @@ fn Reader.predicate(edit self, subjects: [Person], opening: Opening, is_same_tim
   @add_scene(scene, is_same_time)
 
   // In "A left after B died when C was 5", the "when" may be about either.
-  if ends_with_other_event and not @is_in_leading_when { @close_scene() }
+  if ends_with_other_event and not @clause_kind.is_in_leading_when() { @close_scene() }
   true
 }
 
@@ -303,9 +303,9 @@ fn Reader.details(
   may_be_each = subjects.size > 1 and not is_lasting
 
   // What one person does in an opening "when" or "after" is one event, whatever its verb.
-  is_in_opening = @is_in_leading_when or @subclause is some(:leading_after)
+  is_in_opening = @clause_kind.is_in_leading_when() or @clause_kind is :leading_after(_)
   takes_both_ends = is_one_event or (is_in_opening and subjects.size == 1)
-  is_leading = @is_in_leading_when or subjects.is_empty()
+  is_leading = @clause_kind.is_in_leading_when() or subjects.is_empty()
   var others = List<Person>(), dated: Date? = none, is_unread = false
 
   // Where the latest date, age or gap ends, and where the latest gap does.

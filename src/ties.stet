@@ -210,7 +210,7 @@ fn Reader.date_and_gap(
   is_aside: Bool,
   may_have_commas: Bool,
 ) {
-  is_leading = @is_in_leading_when and not is_aside
+  is_leading = @clause_kind.is_in_leading_when() and not is_aside
   spot = Spot { is_leading, may_be_each: false, is_one_event: true, is_birth_or_death: is_aside }
   start = @cursor.at
   var date: Date? = none
@@ -255,7 +255,7 @@ fn Reader.name_origin(edit self, edit tie: Tie, spot: Spot) -> Bool {
 // details may follow. `before` is the place before the tie and its comma.
 fn Reader.add_tie(edit self, tie: Tie, spot: Spot, before: Mark, edit scene: Scene) -> Bool {
   // The gap in "A married B, who was born in 1820, two years later" may be the wedding's.
-  is_interruption = @subclause is some(:who | :leading_after | :trailing_after)
+  is_interruption = @clause_kind is :who | :leading_after(_) | :trailing_after(_)
   is_unsure = spot.has_comma and (is_interruption or may_open_next_clause(@cursor))
   if spot.has_comma and tie.is_own_clause() {
     if not is_unsure { scene.ties.push(tie.to_be_reread()) }

@@ -115,8 +115,7 @@ fn Reader.note_survivors(edit self, subjects: [Person], edit scene: Scene) {
   }
 
   // The event that an opening names isn't dated from itself, and nor is its "when".
-  is_main = @subclause is none and not @is_in_leading_when
-  if is_main and @opening_gap is some(tie) { scene.ties.push(tie) }
+  if @clause_kind is :main and @opening_gap is some(tie) { scene.ties.push(tie) }
   if @may_have_gap and scene.ties.is_empty() and @gap_further_on() is some(tie) {
     scene.ties.push(tie)
   }
