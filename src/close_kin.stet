@@ -3,33 +3,38 @@
 import ./facts { Fact }
 import ./kinship { Kinship }
 import ./people { Person }
+import ./pronouns { Who }
 
-// For each person, what they are and to whom.
-pub type CloseKin { links: Map<Person, List<(Kinship, Person)>> }
+// For each person or unread pronoun, what they are and to whom.
+pub type CloseKin { links: Map<Who, List<(Kinship, Who)>> }
 
 pub fn CloseKin.new() -> CloseKin { CloseKin { links: Map() } }
 
 pub fn CloseKin.add(edit self, found: [Fact]) {
   for fact in found {
-    match fact {
-      :married(a, b, _) => @link(a, :spouse, b)
-      :related(a, kinship, b)
-        if kinship is :ancestor(1) | :descendant(1) | :sibling | :half_sibling =>
-          @link(a, kinship, b)
-      else => {}
-    }
+    if close_relation(fact) is some((a, kinship, b)) { @link(:tagged(a), kinship, :tagged(b)) }
   }
 }
 
-fn CloseKin.link(edit self, a: Person, kinship: Kinship, b: Person) {
+// Returns what one person is to another, if a fact makes them close kin.
+pub fn close_relation(fact: Fact) -> (Person, Kinship, Person)? {
+  match fact {
+    :married(a, b, _) => (a, :spouse, b)
+    :related(a, kinship, b)
+      if kinship is :ancestor(1) | :descendant(1) | :sibling | :half_sibling => (a, kinship, b)
+    else => none
+  }
+}
+
+pub fn CloseKin.link(edit self, a: Who, kinship: Kinship, b: Who) {
   @links.get_or_insert(a, []).push((kinship, b))
   @links.get_or_insert(b, []).push((kinship.reversed(), a))
 }
 
 // Returns a person's spouses, parents, children, brothers and sisters, and the other parents of
 // their children, by all of these `sources` together.
-pub fn relatives(sources: [read CloseKin], person: Person) -> List<Person> {
-  var found = List<Person>()
+pub fn relatives(sources: [read CloseKin], person: Who) -> List<Who> {
+  var found = List<Who>()
   for (kinship, other) in links_of(sources, person) {
     found.push(other)
 
@@ -43,6 +48,6 @@ pub fn relatives(sources: [read CloseKin], person: Person) -> List<Person> {
   found
 }
 
-fn links_of(sources: [read CloseKin], person: Person) -> List<(Kinship, Person)> {
+fn links_of(sources: [read CloseKin], person: Who) -> List<(Kinship, Who)> {
   sources.flat_map(it => it.links.get(person) else [])
 }

@@ -30,7 +30,7 @@ import ./life_words { baptism_verbs, born_words, death_phrases, died_words }
 import ./limits { Range }
 import ./numbers { is_count }
 import ./people { Mention, Person, Sex }
-import ./pronouns { Context, Mentioned }
+import ./pronouns { Context, Mentioned, Who }
 import ./syntax {
   begins_noun, clause_breaks, clause_links, detail_stops, ends_part, ends_phrase,
   is_any_preposition, is_at_clause, is_at_clause_verb, is_at_comma_before_verb, is_at_person,
@@ -92,8 +92,8 @@ pub type Reader {
   told_before: List<Told> = [],
   // What the earlier sentences of this paragraph have said.
   paragraph_kin: CloseKin = CloseKin.new(),
-  // The sex of each stand-in among those kin.
-  stand_in_sexes: Map<Person, Sex> = Map(),
+  // The sex of each unread pronoun among those kin.
+  pronoun_sexes: Map<Who, Sex> = Map(),
   // Whether it reads each pronoun as someone new.
   is_trial: Bool = false,
   // The rest is for the sentence that's being read.
@@ -138,6 +138,8 @@ pub type Reader {
   waiting: Opening? = none,
   // In a trial, the gap of an opening whose main clause is still to come.
   opening_gap: Tie? = none,
+  // In a trial, the new person whom each pronoun is read as, by its place.
+  stand_ins: Map<Size, Person> = Map(),
 }
 
 // How a clause stands to the main one. An "after" stands for a "before" too, and it `is_in_when` if
@@ -493,7 +495,7 @@ fn Reader.accept_who(edit self, subjects: [Person]) -> Bool {
 // Reads "Born in Leeds in 1820," before a subject.
 fn Reader.leading_birth(edit self) -> Scene? {
   start = @mark()
-  var scene = Scene { events: [:birth(@stand_in())], is_aside: true }
+  var scene = Scene { events: [:birth(@nobody())], is_aside: true }
   if @cursor.accept("born")
       and @details([], edit scene, is_one_event: true).is_empty()
       and @cursor.accept(",")
@@ -768,6 +770,9 @@ fn Reader.new_occasion(edit self, occasion: Occasion) -> Event {
   @occasions.push(occasion)
   :occasion(@occasions.size - 1)
 }
+
+// Someone who isn't in the story, for words that are read but make no fact.
+fn Reader.nobody(self) -> Person { @mentions.size }
 
 // A point in the reading that can be gone back to.
 type Mark {

@@ -71,8 +71,8 @@ fn term_before(name: Cursor) -> (Size, Term)? {
 // Passes over the "born in 1820" of "A was the son of B, born in 1820".
 fn Reader.unread_birth(edit self) -> Bool {
   @cursor.at += 1
-  var scene = Scene { events: [:birth(@stand_in())], at: @cursor.at, is_aside: true }
-  @date_and_gap([@stand_in()], edit scene, is_aside: true, may_have_commas: false)
+  var scene = Scene { events: [:birth(@nobody())], at: @cursor.at, is_aside: true }
+  @date_and_gap([@nobody()], edit scene, is_aside: true, may_have_commas: false)
   for date in scene.dates { @drop_date(date, scene.at) }
   if scene.dates.is_empty() { @tell_unread(scene.at) }
   scene.is_dated()

@@ -1,15 +1,12 @@
 // The birth, death or wedding that a gap names, as in "two years after B died".
 part of grammar
 
-// Who "he" is may depend on the verb that the gap dates, so it's kept as its place until that's
-// read.
-type Who = tagged(Person) | pronoun(Size)
-
 // It's `alike` in "died two years after B", where B's event is of the same kind as the subject's.
 type EventKind = birth | death | wedding(spouse: Who) | alike
 
 type NamedEvent {
   kind: EventKind,
+  // Who "he" is may depend on the verb that the gap dates, so a pronoun waits until that's read.
   who: Who,
   // Whether it has a verb, as "B died" has and "B's death" hasn't.
   is_clause: Bool = false,
@@ -63,7 +60,7 @@ fn Reader.event_as_noun(edit self, is_opening: Bool) -> NamedEvent? {
 fn Reader.owner_of_event(edit self) -> Who? {
   if @cursor.peek() is "his" | "her" {
     @cursor.at += 1
-    return :pronoun(@cursor.at - 1)
+    return @pronoun_at(@cursor.at - 1)
   }
 
   if @cursor.mention() is not none and @owners() is some([person]) { :tagged(person) } else { none }
@@ -78,7 +75,7 @@ fn Reader.one_person(edit self, pronouns: [Str]) -> Who? {
   word = @cursor.peek()
   if not pronouns.has(word) or (word == "her" and not is_whole_pronoun(@cursor)) { return none }
   @cursor.at += 1
-  :pronoun(@cursor.at - 1)
+  @pronoun_at(@cursor.at - 1)
 }
 
 // Reads "B was born", "B died", "B married C", or just "B".
@@ -127,8 +124,8 @@ fn Reader.dates_of_named(edit self, kind: EventKind) -> List<Date> {
   // The year in "died a hero of Waterloo in 1815" may be the battle's.
   if @cursor.peek() is "a" | "an" { return [] }
 
-  var scene = Scene { events: if kind is :death { [:death(@stand_in())] } else { [] } }
-  _ = @details([@stand_in()], edit scene)
+  var scene = Scene { events: if kind is :death { [:death(@nobody())] } else { [] } }
+  _ = @details([@nobody()], edit scene)
   @ages += scene.ages
   scene.dates
 }
@@ -170,7 +167,7 @@ fn Reader.event_named(
 ) -> Event? {
   // "His death" may be anyone's in "was praised after his death", which has no date to tie.
   has_no_time = scene.events.is_empty() and scene.ages.is_empty() and scene.present.is_empty()
-  if has_no_time and named.who is :pronoun(_) { return none }
+  if has_no_time and named.who is :pronoun(..) { return none }
 
   var others = @cannot_be_meant(named.kind, apart, subjects, scene)
   if named.kind is :wedding(:tagged(spouse)) { others.push(spouse) }
@@ -224,7 +221,7 @@ fn Reader.cannot_be_meant(
 fn Reader.person_meant(edit self, who: Who, named: NamedEvent, others: [Person]) -> Person? {
   at = match who {
     :tagged(person) => return person
-    :pronoun(place) => place
+    :pronoun(place, _) => place
   }
 
   if @is_trial { return @stand_in_at(at) }

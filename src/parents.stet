@@ -230,7 +230,7 @@ fn Reader.kin_as_spouse(edit self, role: Role) -> List<Person>? {
   // A father "married his daughter C to D".
   if @cursor.peek() == "to" and is_at_married_to(@cursor) { return none }
   @remarks.push(:unclear_pronoun(word))
-  @withhold(named, term, [@stand_in()])
+  @withhold(named, term, [@nobody()])
   named
 }
 

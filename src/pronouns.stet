@@ -2,6 +2,10 @@
 // could be two people is nobody, and the writer can tag it.
 import ./people { Person, Sex }
 
+// Someone who is known, or a pronoun that isn't yet anyone. `at` is the pronoun's place in its
+// sentence, and its `offset` in the story's text tells it from those of other sentences.
+pub type Who = tagged(Person) | pronoun(at: Size, offset: Size)
+
 // Who a sentence has mentioned so far.
 pub data Mentioned {
   main: List<Person> = [],

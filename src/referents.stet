@@ -19,6 +19,8 @@ fn Reader.referent(edit self, at: Size, others: [Person]) -> Person? {
   person
 }
 
+fn Reader.pronoun_at(self, at: Size) -> Who { :pronoun(at, @cursor.tokens[at].start) }
+
 fn Reader.sex_at(self, pronoun: Size) -> Sex {
   people.pronoun_sex(@cursor.tokens[pronoun].word) else panic("it was read as a pronoun")
 }
@@ -27,9 +29,9 @@ fn Reader.sex_at(self, pronoun: Size) -> Sex {
 fn Reader.ruled_out_at(self, pronoun: Size) -> List<Person> {
   @ruled_out.filter(((at, _)) => at == pronoun).flat_map(((_, who)) => match who {
     :tagged(person) => [person]
-    :pronoun(at) if @referents.get(at) is some(person) => [person]
+    :pronoun(at, _) if @referents.get(at) is some(person) => [person]
     // The "his" of "After his death he left" is read after the "he".
-    :pronoun(at) => @just_died().filter(it => (@sex_of(it) else @sex_at(at)) == @sex_at(at))
+    :pronoun(at, _) => @just_died().filter(it => (@sex_of(it) else @sex_at(at)) == @sex_at(at))
   })
 }
 
@@ -42,10 +44,12 @@ fn Reader.just_died(self) -> List<Person> {
 fn Reader.has_relative_who_fits(self, person: Person, sex: Sex, others: [Person]) -> Bool {
   var in_sentence = CloseKin.new()
   in_sentence.add(@found)
-  close_kin.relatives([@paragraph_kin, in_sentence], person).any(relative => {
-    known = @sex_of(relative) else @stand_in_sexes.get(relative)
-    relative != person and not others.has(relative) and (known else sex) == sex
-  })
+  close_kin.relatives([@paragraph_kin, in_sentence], :tagged(person))
+    .any(relative => match relative {
+      :tagged(other) =>
+        other != person and not others.has(other) and (@sex_of(other) else sex) == sex
+      :pronoun(..) => (@pronoun_sexes.get(relative) else sex) == sex
+    })
 }
 
 // Returns B at the "his" of "his widow B", which can't be B's.

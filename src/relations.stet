@@ -62,11 +62,8 @@ fn Reader.withhold(
 
 fn Reader.withhold_crowd(edit self, relatives: [Person], term: Term) {
   @remarks.push_unique(:crowd)
-  @withhold(relatives, term, [@stand_in()])
+  @withhold(relatives, term, [@nobody()])
 }
-
-// Someone who isn't in the story, for a relation that's withheld.
-fn Reader.stand_in(self) -> Person { @mentions.size }
 
 // Reads "A's cousin B" or "A's sons, B and C,", and returns the relatives.
 fn Reader.relatives(edit self, role: Role) -> List<Person>? {
@@ -100,14 +97,14 @@ fn Reader.relatives(edit self, role: Role) -> List<Person>? {
 }
 
 // Reads a "his", "her" or "their" that isn't understood. Returns whom it may mean: someone just
-// named, or a stand-in for anyone else. They're only for relations that are withheld.
+// named, or `nobody` for anyone else. They're only for relations that are withheld.
 fn Reader.unclear_owners(edit self) -> List<Person>? {
   word = @cursor.peek()
   if word is not "his" | "her" | "their" { return none }
   @cursor.at += 1
   @remarks.push(:unclear_pronoun(word))
   @context.current.has_stranger = true
-  @context.current.main.last_items(2) + [@stand_in()]
+  @context.current.main.last_items(2) + [@nobody()]
 }
 
 // Reads "his son" after "A was", or in "A, his son, died", when it isn't clear whose son he is.

@@ -131,7 +131,7 @@ fn Reader.is_plain_opening(self, tie: Tie, start: Mark) -> Bool {
   is_at_verb = is_verb(@cursor.peek()) or is_at_comma_before_verb(@cursor)
   follows_and
     and (has_no_details or numbers.year_of(last.word) is not none)
-    and not (tie.is_own_clause() and (named.who is :pronoun(_) or not is_at_verb))
+    and not (tie.is_own_clause() and (named.who is :pronoun(..) or not is_at_verb))
 }
 
 // This is true after "the same year" in "The same year A emigrated, B died".

@@ -4,8 +4,14 @@
 // that's only a pronoun.
 part of grammar
 
-// Returns the facts that this sentence would have, whoever its pronouns are.
-fn Reader.trial(self) -> List<Fact> {
+// The facts that a sentence would have, whoever its pronouns are. A fact can only hold a person, so
+// each pronoun has a stand-in there. `who` turns that back into the pronoun, and no stand-in
+// outlasts its trial.
+type Trial { facts: List<Fact>, pronouns: Map<Person, Who> }
+
+fn Trial.who(self, person: Person) -> Who { @pronouns.get(person) else :tagged(person) }
+
+fn Reader.trial(self) -> Trial {
   var reader = Reader {
     mentions: @mentions,
     cursor: Cursor { tokens: @cursor.tokens },
@@ -17,15 +23,15 @@ fn Reader.trial(self) -> List<Fact> {
   reader.clauses()
   reader.withdraw_false_couples()
   reader.state_ties()
-  reader.found
+  var pronouns = Map<Person, Who>()
+  for at, stand_in in reader.stand_ins { pronouns[stand_in] = @pronoun_at(at) }
+  Trial { facts: reader.found, pronouns }
 }
 
-// Who the pronoun at this place is in a trial. No other word of the story has the same stand-in.
-fn Reader.stand_in_at(self, at: Size) -> Person { @stand_in() + 1 + @cursor.tokens[at].start }
-
-fn Reader.who_is(self, person: Person) -> Who {
-  at = @cursor.tokens.find_where(token => @stand_in() + 1 + token.start == person)
-  if at is some(place) { :pronoun(place) } else { :tagged(person) }
+// In a trial, returns the new person whom the pronoun at this place is read as.
+fn Reader.stand_in_at(edit self, at: Size) -> Person {
+  unused = @nobody() + 1 + @stand_ins.size
+  @stand_ins.get_or_insert(at, unused)
 }
 
 // Returns the place of each "he" or "she" who does something after a death, with each person that
@@ -33,36 +39,36 @@ fn Reader.who_is(self, person: Person) -> Who {
 fn Reader.find_ruled_out(self) -> List<(Size, Who)> {
   if not @may_have_survivor() { return [] }
 
-  found = @trial()
+  trial = @trial()
   var ruled_out = List<(Size, Who)>()
-  for (survivor, dead) in @survivors_in(found) {
-    :pronoun(at) = @who_is(survivor) else continue
-    ruled_out.push((at, @who_is(dead)))
+  for (survivor, dead) in trial.survivors() {
+    :pronoun(at, _) = trial.who(survivor) else continue
+    ruled_out.push((at, trial.who(dead)))
 
     // Once B is ruled out in "B met C. After B died, he married C", C mustn't be next in line.
-    for fact in found {
+    for fact in trial.facts {
       (:married(a, b, _) | :related(a, _, b)) = fact else continue
-      other = if a == survivor { b } else if b == survivor { a } else { continue }
-      if other < @stand_in() { ruled_out.push((at, :tagged(other))) }
+      other = trial.who(if a == survivor { b } else if b == survivor { a } else { continue })
+      if other is :tagged(_) { ruled_out.push((at, other)) }
     }
   }
 
   ruled_out
 }
 
-// Returns each person whom a trial finds alive after a death, and whose death that is.
-fn Reader.survivors_in(self, found: [Fact]) -> List<(Person, Person)> {
+// Returns each person who is alive after a death, and whose death that is.
+fn Trial.survivors(self) -> List<(Person, Person)> {
   var survivors = List<(Person, Person)>()
-  for tie in found {
+  for tie in @facts {
     :tied(event, apart, :death(dead)) = tie else continue
 
     // Both pronouns may be the dead in "He was 70 when he was buried a week later".
-    is_burial = found.any(fact => {
-      fact is :buried(person, burial) and burial == event and person > @stand_in()
+    is_burial = @facts.any(fact => {
+      fact is :buried(person, burial) and burial == event and @who(person) is :pronoun(..)
     })
 
     if is_burial or gaps.direction_of(apart) != :after { continue }
-    for fact in found {
+    for fact in @facts {
       (:alive(person, then) | :aged(person, then, _)) = fact else continue
       if then == event { survivors.push((person, dead)) }
     }
@@ -78,19 +84,20 @@ fn Reader.add_unread_kin(edit self) {
       and @cursor.tokens.any(token => token.word is "married" | "wed"))
   if not may_have_any { return }
 
-  for fact in @trial() {
-    match fact {
-      :sex(person, sex) if @is_unread(person) => @stand_in_sexes[person] = sex
-      :married(a, b, _) | :related(a, _, b) if @is_unread(a) or @is_unread(b) =>
-        @paragraph_kin.add([fact])
-      else => {}
+  trial = @trial()
+  for fact in trial.facts {
+    if fact is :sex(person, sex) and @is_unread(trial.who(person)) {
+      @pronoun_sexes[trial.who(person)] = sex
+    } else if close_kin.close_relation(fact) is some((a, kinship, b)) {
+      (first, second) = (trial.who(a), trial.who(b))
+      if @is_unread(first) or @is_unread(second) { @paragraph_kin.link(first, kinship, second) }
     }
   }
 }
 
-// Whether this is the stand-in for a pronoun that was left unread.
-fn Reader.is_unread(self, person: Person) -> Bool {
-  :pronoun(at) = @who_is(person) else return false
+// Whether this is a pronoun of this sentence that was left unread.
+fn Reader.is_unread(self, who: Who) -> Bool {
+  :pronoun(at, _) = who else return false
   word = @cursor.tokens[at].word
   @remarks.has(:unclear_pronoun(word))
     or not @remarks.any(remark => remark is :pronoun(said, _) and said == word)
