@@ -5,7 +5,7 @@ part of grammar
 type PendingTie { tie: Tie, events: List<Event>, scene_at: Size, is_aside: Bool }
 
 // Something is here that no gap can count from or past.
-fn Reader.tell_unread(edit self, at: Size) { @told.push(Told { at }) }
+fn Reader.tell_unread(edit self, at: Size) { @draft.told.push(Told { at }) }
 
 // Records a scene that gets no new occasions from its own words.
 fn Reader.tell(edit self, scene: Scene) {
@@ -24,17 +24,22 @@ fn Reader.tell(edit self, scene: Scene) {
   event = @new_occasion(occasion)
   var held = scene.ages.map(((person, age)) => Fact.aged(person, event, age))
   held += scene.present.map(person => Fact.alive(person, event))
-  @told.push(Told { at: scene.at, event, is_aside: scene.is_aside, held })
+  @draft.told.push(Told { at: scene.at, event, is_aside: scene.is_aside, held })
 }
 
 fn Reader.tell_events(edit self, scene: Scene, events: [Event]) {
   is_dated = scene.is_dated()
   for event in events {
-    @told.push(Told { at: scene.at, event, is_dated, is_aside: scene.is_aside })
+    @draft.told.push(Told { at: scene.at, event, is_dated, is_aside: scene.is_aside })
   }
 
   for tie in scene.ties {
-    @pending_ties.push(PendingTie { tie, events, scene_at: scene.at, is_aside: scene.is_aside })
+    @draft.pending_ties.push(PendingTie {
+      tie,
+      events,
+      scene_at: scene.at,
+      is_aside: scene.is_aside,
+    })
   }
 
   // After "By 1851 A had married", a gap may count from 1851, and not from the wedding.
@@ -69,11 +74,11 @@ fn is_at_unread_time(cursor: Cursor) -> Bool {
 
 // Turns the sentence's ties into facts, and points out the gaps that are in none.
 fn Reader.state_ties(edit self) {
-  if not @may_have_gap { return }
+  if not @sentence.may_have_gap { return }
   @notice_unread_gaps()
-  for pending in replace(edit @pending_ties, []).sorted_by(it => it.tie.at) {
+  for pending in replace(edit @draft.pending_ties, []).sorted_by(it => it.tie.at) {
     origin = @origin_of(pending) else {
-      @remarks.push(:unclear_gap(@words_from(pending.tie.at, pending.tie.end)))
+      @draft.remarks.push(:unclear_gap(@words_from(pending.tie.at, pending.tie.end)))
       @tell_unread(pending.tie.at)
       continue
     }
@@ -109,12 +114,12 @@ fn Reader.notice_unread_gaps(edit self) {
       continue
     }
 
-    is_read = @pending_ties.any(it => it.tie.at < cursor.at and start < it.tie.end)
+    is_read = @draft.pending_ties.any(it => it.tie.at < cursor.at and start < it.tie.end)
     if is_read or gap.origin is :compared { continue }
 
     // "After a long illness" and "later married" aren't worth pointing out.
     if gap.is_bare and not (gap.origin is :named and speaks_of_event(cursor)) { continue }
-    @remarks.push(:unused(@words_from(start, cursor.at)))
+    @draft.remarks.push(:unused(@words_from(start, cursor.at)))
     @tell_unread(start)
   }
 }
@@ -131,17 +136,17 @@ fn Reader.origin_of(edit self, pending: PendingTie) -> Event? {
 
   // In "C died. A, born in 1820, married two years later", that may count from C's death.
   is_in_passing = earlier.all(it => it.is_aside) and not pending.is_aside
-  if is_in_passing and not @told_before.is_empty() { return none }
+  if is_in_passing and not @paragraph.told_before.is_empty() { return none }
 
   origin = try told.only_event(earlier)
   if pending.events.has(origin) { return none }
   for fact in earlier.flat_map(it => it.held) {
     @state(fact)
-    if fact is :aged(_, _, age) { @remarks.retain(remark => remark != unused_age(age)) }
+    if fact is :aged(_, _, age) { @draft.remarks.retain(remark => remark != unused_age(age)) }
   }
 
   // They mustn't be stated again for the next sentence.
-  for edit it in @told {
+  for edit it in @draft.told {
     if it.event == origin { it.held.clear() }
   }
 
@@ -150,7 +155,7 @@ fn Reader.origin_of(edit self, pending: PendingTie) -> Event? {
 
 // Returns what's told earlier in a gap's sentence, apart from what the gap itself dates.
 fn Reader.told_ahead_of(self, pending: PendingTie) -> List<Told> {
-  var earlier = @told.filter(it => {
+  var earlier = @draft.told.filter(it => {
     is_own = it.at == pending.scene_at and it.event is some(event) and pending.events.has(event)
     it.at < pending.tie.at and not is_own
   })
@@ -168,19 +173,19 @@ fn Reader.told_ahead_of(self, pending: PendingTie) -> List<Told> {
 
 // Returns the one event of the sentence before.
 fn Reader.origin_before(edit self, pending: PendingTie) -> Event? {
-  if @opens_with_unread { return none }
+  if @sentence.opens_with_unread { return none }
 
   // In "A was a miller and later emigrated", that's later than being a miller.
-  is_after_job = @job_at is some(at) and at < pending.tie.at
+  is_after_job = @sentence.job_at is some(at) and at < pending.tie.at
   if is_after_job and pending.tie.is_only_order() { return none }
 
   // In "A had a son, C. C was born two years later", the birth can't count from itself. If it had
   // a date of its own, two people have been given one tag.
-  origin = try told.only_event(@told_before)
-  is_told_twice = origin is :occasion(_) or not @told_before.any(it => it.is_dated)
+  origin = try told.only_event(@paragraph.told_before)
+  is_told_twice = origin is :occasion(_) or not @paragraph.told_before.any(it => it.is_dated)
   if pending.events.has(origin) and is_told_twice { return none }
 
-  @counts_from = origin
-  for edit it in @told_before { @released.append(replace(edit it.held, [])) }
+  @sentence.counts_from = origin
+  for edit it in @paragraph.told_before { @sentence.released.append(replace(edit it.held, [])) }
   origin
 }

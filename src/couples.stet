@@ -6,21 +6,22 @@ part of grammar
 type AssumedCouple { a: Person, b: Person, wedding: Event, verb_end: Size }
 
 fn Reader.withdraw_false_couples(edit self) {
-  for couple in replace(edit @assumed_couples, []) {
+  for couple in replace(edit @sentence.assumed_couples, []) {
     married = Fact.married(couple.a, couple.b, couple.wedding)
-    if not @found.has(married) or not @were_two_weddings(couple) { continue }
+    if not @draft.found.has(married) or not @were_two_weddings(couple) { continue }
 
-    @remarks.push_unique(:two_weddings)
-    @pending_ties.retain(it => not it.events.has(couple.wedding))
-    for edit it in @told {
+    @draft.remarks.push_unique(:two_weddings)
+    @draft.pending_ties.retain(it => not it.events.has(couple.wedding))
+    for edit it in @draft.told {
       if it.event == couple.wedding { it.event = none }
     }
 
-    for fact in replace(edit @found, []) {
+    for fact in replace(edit @draft.found, []) {
       match fact {
-        :dated(event, years) if event == couple.wedding => @remarks.push(:unused(years.describe()))
+        :dated(event, years) if event == couple.wedding =>
+          @draft.remarks.push(:unused(years.describe()))
         :aged(_, event, age) if event == couple.wedding => @drop_age(age)
-        else => if fact != married { @found.push(fact) }
+        else => if fact != married { @draft.found.push(fact) }
       }
     }
   }
@@ -161,8 +162,8 @@ fn is_close(kinship: Kinship) -> Bool {
 // both.
 fn Reader.may_be_close_kin(self, couple: AssumedCouple) -> Bool {
   [couple.a, couple.b].any(not_meant => {
-    var possible = @withheld.filter(it => it.owner != not_meant).map(it => it.fact)
-    possible.extend(@found)
+    var possible = @draft.withheld.filter(it => it.owner != not_meant).map(it => it.fact)
+    possible.extend(@draft.found)
     are_close_kin(possible, couple)
   })
 }

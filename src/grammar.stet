@@ -14,6 +14,7 @@ part other_years
 part parents
 part predicates
 part qualifiers
+part reader
 part referents
 part relations
 part strangers
@@ -80,66 +81,6 @@ pub data Reading {
   // facts.
   counts_from: Event?,
   released: List<Fact>,
-}
-
-pub type Reader {
-  mentions: [Mention],
-  pub readonly occasions: List<Occasion> = [],
-  pub readonly sexes: Map<Person, Sex> = Map(),
-  // A couple has one wedding, however many sentences speak of it.
-  weddings: Map<(Person, Person), Event> = Map(),
-  context: Context = Context {},
-  told_before: List<Told> = [],
-  // What the earlier sentences of this paragraph have said.
-  paragraph_kin: CloseKin = CloseKin.new(),
-  // The sex of each unread pronoun among those kin.
-  pronoun_sexes: Map<Who, Sex> = Map(),
-  // Whether it reads each pronoun as someone new.
-  is_trial: Bool = false,
-  // The rest is for the sentence that's being read.
-  cursor: Cursor,
-  found: List<Fact> = [],
-  // Relations that may be meant. They're no evidence, but they can keep two people from being taken
-  // for a couple.
-  withheld: List<Withheld> = [],
-  remarks: List<Remark> = [],
-  // The places of the pronouns that could as well mean a relative.
-  doubtful_pronouns: List<Size> = [],
-  // The place of each "he" or "she" who does something after a death, and someone it can't be.
-  ruled_out: List<(Size, Who)> = [],
-  // Who each pronoun was taken for, by its place.
-  referents: Map<Size, Person> = Map(),
-  // Ages such as ", aged 25," that are waiting for their clause's event.
-  ages: List<(Person, Age)> = [],
-  assumed_couples: List<AssumedCouple> = [],
-  may_have_gap: Bool = false,
-  told: List<Told> = [],
-  // These become facts at the end of the sentence, when it's known what else was told.
-  pending_ties: List<PendingTie> = [],
-  counts_from: Event? = none,
-  released: List<Fact> = [],
-  // The place of the first "was a miller", which is no event, but may be what "later" counts from.
-  job_at: Size? = none,
-  // Whether it opens with unread words that a gap may count from.
-  opens_with_unread: Bool = false,
-  // The latest predicate's scene, which a "when" may still add to.
-  scene: Scene = Scene {},
-  // The one person that a predicate has just ended with, and the place after them, for a "who".
-  last_object: (Person, Size)? = none,
-  // The subjects of the latest clause that wasn't inside another, until one inside it has others.
-  main_subjects: List<Person> = [],
-  clause_kind: ClauseKind = :main,
-  // Whether the words that are being read are those that a gap counts from.
-  is_in_named_event: Bool = false,
-  // The place after the latest words, such as "after B died", that may be about someone other than
-  // their subject.
-  inner_clause_end: Size? = none,
-  // An opening such as "In 1850, after B died", which is for the clause that comes next.
-  waiting: Opening? = none,
-  // In a trial, the gap of an opening whose main clause is still to come.
-  opening_gap: Tie? = none,
-  // In a trial, the new person whom each pronoun is read as, by its place.
-  stand_ins: Map<Size, Person> = Map(),
 }
 
 // How a clause stands to the main one. An "after" stands for a "before" too, and it `is_in_when` if
@@ -209,63 +150,47 @@ const hedges = word_set(
     + "adoptive foster fostered fostering"
 )
 
-pub fn Reader.new(mentions: [Mention]) -> Reader {
-  Reader { mentions, cursor: Cursor { tokens: [] } }
-}
-
 pub fn Reader.read(edit self, passage: Passage) -> Reading {
   from passage
 
-  (@cursor, @last_object) = (Cursor { tokens: passage.tokens }, none)
-  (@job_at, @inner_clause_end, @opens_with_unread) = (none, none, false)
-  @may_have_gap = gaps.may_have_gap(passage.tokens)
-  @withheld.clear()
-  @doubtful_pronouns.clear()
-  @referents.clear()
-  @context.next_sentence(passage.follows_blank_line)
-  @told_before = replace(edit @told, [])
-  if passage.follows_blank_line {
-    @told_before.clear()
-    @paragraph_kin = CloseKin.new()
-  }
-
+  @begin_sentence(passage)
   if find_hedge(passage.tokens) is some(hedge) {
-    @remarks.push(:hedged(hedge))
+    @draft.remarks.push(:hedged(hedge))
     @context.current.has_stranger = true
     @tell_unread(0)
   } else {
-    @ruled_out = @find_ruled_out()
+    @sentence.ruled_out = @find_ruled_out()
     @clauses()
     @withdraw_false_couples()
     if not @heed_doubt(passage) { @state_ties() }
   }
 
-  @paragraph_kin.add(@found)
+  @paragraph.kin.add(@draft.found)
   @add_unread_kin()
-  for fact in @found {
-    if fact is :sex(person, sex) and not @sexes.has(person) { @sexes[person] = sex }
+  for fact in @draft.found {
+    if fact is :sex(person, sex) and not @story.sexes.has(person) { @story.sexes[person] = sex }
   }
 
   Reading {
-    facts: replace(edit @found, []),
-    remarks: replace(edit @remarks, []),
-    counts_from: @counts_from.take(),
-    released: replace(edit @released, []),
+    facts: replace(edit @draft.found, []),
+    remarks: replace(edit @draft.remarks, []),
+    counts_from: @sentence.counts_from.take(),
+    released: replace(edit @sentence.released, []),
   }
 }
 
 // Returns whether a word of doubt has left the sentence's years, ages and gaps unread.
 fn Reader.heed_doubt(edit self, passage: Passage) -> Bool {
   has_number = passage.tokens.any(token => numbers.is_number(token.word))
-  has_tie = not @pending_ties.is_empty() or @found.any(fact => fact is :tied(..))
+  has_tie = not @draft.pending_ties.is_empty() or @draft.found.any(fact => fact is :tied(..))
   if not (has_number or has_tie) { return false }
   doubt = (passage.doubt else guesses.find(passage.tokens)) else return false
 
-  @found.retain(fact => fact is not :dated(..) | :tied(..) | :aged(..) | :alive(..))
-  @pending_ties.clear()
+  @draft.found.retain(fact => fact is not :dated(..) | :tied(..) | :aged(..) | :alive(..))
+  @draft.pending_ties.clear()
   @tell_unread(0)
-  if has_number { @remarks.push(:uncertain(doubt)) }
-  if has_tie { @remarks.push(:uncertain_gaps(doubt)) }
+  if has_number { @draft.remarks.push(:uncertain(doubt)) }
+  if has_tie { @draft.remarks.push(:uncertain_gaps(doubt)) }
   true
 }
 
@@ -288,42 +213,45 @@ fn Reader.clauses(edit self) {
   var follows_leading_when = false, follows_fragment = false, awaits_main_clause = false
   var part_start = 0
   while not @cursor.is_done() {
-    @clause_kind = :main
+    @clause = ClauseState {}
     if @who_clause() { continue }
     link_start = @cursor.at
     link = @link()
     joiners = @cursor.tokens[link_start..@cursor.at]
     is_inner = link_start > 0 and joiners.any(token => token.word is "when" | "while" | "where")
     is_when = link is :leading_when | :trailing_when
-    if link is :leading_when { @clause_kind = :leading_when }
-    if link is :trailing_when { @clause_kind = :trailing_when }
+    if link is :leading_when { @clause.kind = :leading_when }
+    if link is :trailing_when { @clause.kind = :trailing_when }
 
     // Such a clause isn't read, but it makes one moment of the ages before it or after it.
     is_one_death = is_when and is_at_untagged_death(@cursor)
-    if is_one_death and link is :trailing_when and @scene.is_only_age {
-      @scene.is_one_moment = true
+    if is_one_death and link is :trailing_when and @sentence.scene.is_only_age {
+      @sentence.scene.is_one_moment = true
     }
 
     // In "A left, after B died, C came", the "after" may go with either.
     start = @cursor.at
     if link is :fresh_start | :trailing_when { part_start = start }
-    if link is :fresh_start and @cursor.peek() != "before" { @opening_gap = none }
-    is_first =
-      @may_have_gap and not @cursor.tokens[part_start..start].any(token => is_verb(token.word))
+    if link is :fresh_start and @cursor.peek() != "before" { @sentence.opening_gap = none }
+    is_first = @sentence.may_have_gap
+      and not @cursor.tokens[part_start..start].any(token => is_verb(token.word))
     begun = @take_waiting(is_next: link is :pause and joiners.all(token => token.word == ","))
     is_same_time = link is :trailing_when or (follows_leading_when and link is :pause)
     is_read = not (follows_fragment and link is :pause and @skip_rest_of_list())
-      and @clause(is_same_time, is_inner, is_first, begun)
+      and @read_clause(is_same_time, is_inner, is_first, begun)
     follows_leading_when = link is :leading_when
-    @clause_kind = @clause_kind.past_leading_when()
-    @scene.is_leading_when = follows_leading_when
+    @clause.kind = @clause.kind.past_leading_when()
+    @sentence.scene.is_leading_when = follows_leading_when
     is_leading_after =
-      @clause_kind is :leading_after(_) or (is_first and not is_read and is_at_named_gap(@cursor))
-    if is_read and @clause_kind is :main and not follows_leading_when { @opening_gap = none }
+      @clause.kind is :leading_after(_) or (is_first and not is_read and is_at_named_gap(@cursor))
+    if is_read and @clause.kind is :main and not follows_leading_when {
+      @sentence.opening_gap = none
+    }
+
     if not is_read {
       // This is "when buried".
       if link is :trailing_when and @word_of_the_dead(@cursor.at) is not none {
-        @scene.may_be_dead += @scene.ages.map(((person, _)) => person)
+        @sentence.scene.may_be_dead += @sentence.scene.ages.map(((person, _)) => person)
       }
 
       @close_scene()
@@ -331,7 +259,7 @@ fn Reader.clauses(edit self) {
 
     awaits_main_clause = follows_leading_when or (awaits_main_clause and not is_read)
     read_end = @cursor.at
-    is_at_main_clause = @waiting is not none and is_at_main_subject(@cursor)
+    is_at_main_clause = @sentence.waiting is not none and is_at_main_subject(@cursor)
     if not (is_read and (@cursor.peek() is "and" | "who" or is_at_main_clause)) {
       @skip_to_break(awaits_main_clause or is_leading_after)
     }
@@ -344,8 +272,8 @@ fn Reader.clauses(edit self) {
       not is_opening_phrase(@cursor.tokens[start..@cursor.at])
     }
 
-    if start == 0 and not is_read { @opens_with_unread = may_open_with_event(@cursor) }
-    if is_one_death and follows_leading_when { @scene.is_one_moment = true }
+    if start == 0 and not is_read { @sentence.opens_with_unread = may_open_with_event(@cursor) }
+    if is_one_death and follows_leading_when { @sentence.scene.is_one_moment = true }
   }
 
   _ = @take_waiting(is_next: false)
@@ -355,7 +283,7 @@ fn Reader.clauses(edit self) {
 // Returns the opening that's waiting, if the clause that it's for `is_next`, and otherwise drops
 // it.
 fn Reader.take_waiting(edit self, is_next: Bool) -> Opening? {
-  opening = try @waiting.take()
+  opening = try @sentence.waiting.take()
   if is_next and @cursor.peek() is not "after" | "before" { return opening }
   @drop_opening(opening)
   none
@@ -420,7 +348,7 @@ fn is_at_untagged_death(start: Cursor) -> Bool {
 // Reads a clause. If it `is_same_time` as the one before, they may be one scene. If it
 // `is_inner`, that one may go on after it. If it `is_first`, an "after" in it can't be about that
 // one.
-fn Reader.clause(
+fn Reader.read_clause(
   edit self,
   is_same_time: Bool,
   is_inner: Bool,
@@ -440,12 +368,12 @@ fn Reader.clause(
 
   is_other_time = not opening.is_dated() and @cursor.accept_any(["after", "before"])
   if is_other_time {
-    is_in_when = @clause_kind is :leading_when
-    @clause_kind = if is_first { :leading_after(is_in_when) } else { :trailing_after(is_in_when) }
+    is_in_when = @clause.kind is :leading_when
+    @clause.kind = if is_first { :leading_after(is_in_when) } else { :trailing_after(is_in_when) }
   }
 
   is_main = not (is_inner or (is_other_time and start.at > 0))
-  if is_main { @main_subjects.clear() }
+  if is_main { @story.main_subjects.clear() }
   if @inverted_relation() {
     if opening.date is not none { @tell_unread(opening.at) }
     return true
@@ -460,7 +388,7 @@ fn Reader.clause(
       }
     }
 
-    @main_subjects = if is_main or subjects == @main_subjects { subjects } else { [] }
+    @story.main_subjects = if is_main or subjects == @story.main_subjects { subjects } else { [] }
 
     // In "In 1845 A, who was born in Leeds, married B", the opening isn't about the birth.
     has_who = @accept_who(subjects)
@@ -470,7 +398,7 @@ fn Reader.clause(
       if has_who { Opening { is_aside: true } } else { opening },
       is_same_time and not (has_who or is_other_time),
     ) {
-      @waiting = for_next
+      @sentence.waiting = for_next
       return true
     }
   }
@@ -511,9 +439,9 @@ fn Reader.leading_birth(edit self) -> Scene? {
 // Reads the end of "married B, who was born in 1825 and died in 1870". After a comma, a further
 // predicate could be about either person.
 fn Reader.who_clause(edit self) -> Bool {
-  (person, end) = @last_object else return false
+  (person, end) = @sentence.last_object else return false
   if end != @cursor.at or not @cursor.accept_any([", who", "who"]) { return false }
-  @clause_kind = :who
+  @clause.kind = :who
   if @predicate([person], Opening { is_aside: true }, false) {
     while @further_predicate([person], ["and"], is_aside: true) {}
   }
@@ -590,7 +518,7 @@ fn Reader.skip(edit self) {
   }
 
   // In "a friend of B, who died", it isn't clear who did.
-  @last_object = none
+  @sentence.last_object = none
   @drop_ages()
 }
 
@@ -606,8 +534,11 @@ fn Reader.skip_word(edit self) {
   is_unclear = word is "he" | "she" | "they"
     or (word is "his" | "her" | "their" and @names_relative())
     or @is_at_doubtful_pronoun()
-  if is_unclear { @remarks.push(:unclear_pronoun(word)) }
-  if numbers.year_of(word) is not none or kinship.is_kin_word(word) { @remarks.push(:unused(word)) }
+  if is_unclear { @draft.remarks.push(:unclear_pronoun(word)) }
+  if numbers.year_of(word) is not none or kinship.is_kin_word(word) {
+    @draft.remarks.push(:unused(word))
+  }
+
   if is_unclear or kinship.is_kin_word(word) or @is_at_untagged_name() {
     @context.current.has_stranger = true
   }
@@ -638,54 +569,55 @@ fn Reader.is_at_untagged_name(self) -> Bool {
 }
 
 fn Reader.drop_ages(edit self) {
-  for (_, age) in replace(edit @ages, []) { @drop_age(age) }
+  for (_, age) in replace(edit @draft.ages, []) { @drop_age(age) }
 }
 
-fn Reader.drop_age(edit self, age: Age) { @remarks.push(unused_age(age)) }
+fn Reader.drop_age(edit self, age: Age) { @draft.remarks.push(unused_age(age)) }
 
 pub fn unused_age(age: Age) -> Remark { :unused("the age {age.describe()}") }
 
 // `at` is about where the date is.
 fn Reader.drop_date(edit self, date: Date, at: Size) {
-  @remarks.push(:unused(date.years.describe()))
+  @draft.remarks.push(:unused(date.years.describe()))
   @tell_unread(at)
 }
 
 fn Reader.add_scene(edit self, take scene: Scene, is_same_time: Bool) {
   // In "When A was 20, B had died", B may have died long before.
-  is_past =
-    (@scene.is_leading_when and scene.is_perfect) or @scene.is_long_since or scene.is_long_since
-  if is_same_time and (scene.is_only_age or @scene.is_only_age) and not is_past {
-    compares_ages = [@scene, scene].all(it => it.is_only_age and it.dates.is_empty())
-    @scene = Scene {
-      events: @scene.events + scene.events,
-      dates: @scene.dates + scene.dates,
-      ties: @scene.ties + scene.ties,
-      at: @scene.at,
+  is_past = (@sentence.scene.is_leading_when and scene.is_perfect)
+    or @sentence.scene.is_long_since
+    or scene.is_long_since
+  if is_same_time and (scene.is_only_age or @sentence.scene.is_only_age) and not is_past {
+    compares_ages = [@sentence.scene, scene].all(it => it.is_only_age and it.dates.is_empty())
+    @sentence.scene = Scene {
+      events: @sentence.scene.events + scene.events,
+      dates: @sentence.scene.dates + scene.dates,
+      ties: @sentence.scene.ties + scene.ties,
+      at: @sentence.scene.at,
       is_deed: true,
-      ages: @scene.ages + scene.ages,
-      present: @scene.present + scene.present,
-      several: @scene.several + scene.several,
-      buried: @scene.buried + scene.buried,
-      may_be_dead: @scene.may_be_dead + scene.may_be_dead,
-      is_one_moment: @scene.is_one_moment or scene.is_one_moment or compares_ages,
+      ages: @sentence.scene.ages + scene.ages,
+      present: @sentence.scene.present + scene.present,
+      several: @sentence.scene.several + scene.several,
+      buried: @sentence.scene.buried + scene.buried,
+      may_be_dead: @sentence.scene.may_be_dead + scene.may_be_dead,
+      is_one_moment: @sentence.scene.is_one_moment or scene.is_one_moment or compares_ages,
     }
   } else {
     @close_scene()
 
     // In "A emigrated when B died two years later", that doesn't count from the emigration.
-    is_trailing = @clause_kind is :trailing_when | :trailing_after(_)
-    if is_trailing and not scene.ties.is_empty() and not @told.is_empty() {
+    is_trailing = @clause.kind is :trailing_when | :trailing_after(_)
+    if is_trailing and not scene.ties.is_empty() and not @draft.told.is_empty() {
       @tell_unread(scene.at - 1)
     }
 
-    @scene = scene
+    @sentence.scene = scene
   }
 }
 
 // Turns the scene into facts.
 fn Reader.close_scene(edit self) {
-  var scene = replace(edit @scene, Scene {})
+  var scene = replace(edit @sentence.scene, Scene {})
   @settle_ages_of_the_dead(edit scene)
   if not scene.events.is_empty() or not scene.says_something() {
     @tell(scene)
@@ -760,52 +692,4 @@ fn Scene.is_dated(self) -> Bool { @dates.size + @ties.size > 0 }
 
 fn Scene.says_something(self) -> Bool {
   @ages.size > 1 or (@is_dated() and @ages.size + @present.size > 0)
-}
-
-fn Reader.state(edit self, fact: Fact) {
-  if not @found.has(fact) { @found.push(fact) }
-}
-
-fn Reader.new_occasion(edit self, occasion: Occasion) -> Event {
-  @occasions.push(occasion)
-  :occasion(@occasions.size - 1)
-}
-
-// Someone who isn't in the story, for words that are read but make no fact.
-fn Reader.nobody(self) -> Person { @mentions.size }
-
-// A point in the reading that can be gone back to.
-type Mark {
-  at: Size,
-  found: Size,
-  withheld: Size,
-  remarks: Size,
-  told: Size,
-  pending_ties: Size,
-  ages: List<(Person, Age)>,
-  mentioned: Mentioned,
-}
-
-fn Reader.mark(self) -> Mark {
-  Mark {
-    at: @cursor.at,
-    found: @found.size,
-    withheld: @withheld.size,
-    remarks: @remarks.size,
-    told: @told.size,
-    pending_ties: @pending_ties.size,
-    ages: @ages,
-    mentioned: @context.current,
-  }
-}
-
-fn Reader.rewind(edit self, mark: Mark) {
-  @cursor.at = mark.at
-  @found.truncate(mark.found)
-  @withheld.truncate(mark.withheld)
-  @remarks.truncate(mark.remarks)
-  @told.truncate(mark.told)
-  @pending_ties.truncate(mark.pending_ties)
-  @ages = mark.ages
-  @context.current = mark.mentioned
 }

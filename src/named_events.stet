@@ -22,8 +22,8 @@ type NamedEvent {
 // and if it `is_leading`, the main clause may follow them.
 fn Reader.named_event(edit self, is_opening: Bool, is_leading: Bool) -> NamedEvent? {
   start = @mark()
-  @ages.clear()
-  @is_in_named_event = true
+  @draft.ages.clear()
+  @clause.is_in_named_event = true
   var named = @event_as_noun(is_opening)
   if named is none {
     @rewind(Mark { ..start, ages: [] })
@@ -32,7 +32,7 @@ fn Reader.named_event(edit self, is_opening: Bool, is_leading: Bool) -> NamedEve
 
   // The age in "after B, aged 70" may be anyone's.
   @drop_ages()
-  (@ages, @last_object, @is_in_named_event) = (start.ages, none, false)
+  (@draft.ages, @sentence.last_object, @clause.is_in_named_event) = (start.ages, none, false)
   named.map(it => NamedEvent { ..it, end: @cursor.at })
 }
 
@@ -126,7 +126,7 @@ fn Reader.dates_of_named(edit self, kind: EventKind) -> List<Date> {
 
   var scene = Scene { events: if kind is :death { [:death(@nobody())] } else { [] } }
   _ = @details([@nobody()], edit scene)
-  @ages += scene.ages
+  @draft.ages += scene.ages
   scene.dates
 }
 
@@ -138,7 +138,7 @@ fn Reader.identify_origins(edit self, subjects: [Person], edit scene: Scene) {
       continue
     }
 
-    if named.is_clause { @inner_clause_end = named.end }
+    if named.is_clause { @sentence.inner_clause_end = named.end }
     origin = @event_named(named, tie.apart, subjects, scene) else {
       for date in named.dates { @drop_date(date, tie.at) }
       continue
@@ -172,7 +172,7 @@ fn Reader.event_named(
   var others = @cannot_be_meant(named.kind, apart, subjects, scene)
   if named.kind is :wedding(:tagged(spouse)) { others.push(spouse) }
   person = try @person_meant(named.who, named, others)
-  if subjects == [person] { @inner_clause_end = none }
+  if subjects == [person] { @sentence.inner_clause_end = none }
 
   match named.kind {
     :birth => :birth(person)
@@ -203,7 +203,7 @@ fn Reader.cannot_be_meant(
     match event {
       :birth(person) => born.push(person)
       :death(person) => dying.push(person)
-      :occasion(number) => if @occasions[number] is :wedding(a, b) { there += [a, b] }
+      :occasion(number) => if @story.occasions[number] is :wedding(a, b) { there += [a, b] }
     }
   }
 
@@ -230,13 +230,13 @@ fn Reader.person_meant(edit self, who: Who, named: NamedEvent, others: [Person])
   person = @referent(at, others)
   if person is some(meant) and not @has_rival(meant, sex, named.kind, others) {
     @state(:sex(meant, sex))
-    @remarks.push_unique(:pronoun(word, meant))
+    @draft.remarks.push_unique(:pronoun(word, meant))
     if word is "he" | "she" { @context.current.main.push_unique(meant) }
     return meant
   }
 
   if named.is_reread { return none }
-  @remarks.push_unique(:unclear_pronoun(word))
+  @draft.remarks.push_unique(:unclear_pronoun(word))
   if word is "he" | "she" { @context.current.has_stranger = true }
   none
 }
@@ -244,7 +244,7 @@ fn Reader.person_meant(edit self, who: Who, named: NamedEvent, others: [Person])
 // In "B died. A emigrated two years before his death", that may be B's, though A is nearer.
 fn Reader.has_rival(self, person: Person, sex: Sex, kind: EventKind, others: [Person]) -> Bool {
   if not @context.may_mean_another(sex, [person] + others, it => @sex_of(it)) { return false }
-  @sex_of(person) is none or @told_before.any(it => match (kind, it.event) {
+  @sex_of(person) is none or @paragraph.told_before.any(it => match (kind, it.event) {
     (_, none) => true
     (:birth, some(:birth(other))) | (:death, some(:death(other))) =>
       other != person and (@sex_of(other) else sex) == sex

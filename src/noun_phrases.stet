@@ -21,7 +21,7 @@ fn Reader.objects(edit self, may_have_commas: Bool) -> List<Person>? {
 
 // A "who" that comes next is this person, unless an aside has named another.
 fn Reader.note_object(edit self, person: Person) {
-  if @latest_tagged() == person { @last_object = (person, @cursor.at) }
+  if @latest_tagged() == person { @sentence.last_object = (person, @cursor.at) }
 }
 
 fn Reader.latest_tagged(self) -> Person? {
@@ -162,7 +162,7 @@ fn Reader.pronoun(edit self, others: [Person]) -> List<Person>? {
   }
 
   for person in meant {
-    @remarks.push_unique(:pronoun(word, person))
+    @draft.remarks.push_unique(:pronoun(word, person))
     @context.current.main.push_unique(person)
   }
 
@@ -171,7 +171,7 @@ fn Reader.pronoun(edit self, others: [Person]) -> List<Person>? {
 }
 
 fn Reader.sex_of(self, person: Person) -> Sex? {
-  @sexes.get(person) else Sex.all.first_where(sex => @found.has(:sex(person, sex)))
+  @story.sexes.get(person) else Sex.all.first_where(sex => @draft.found.has(:sex(person, sex)))
 }
 
 // Reads "A's", "her" or "their", and returns the people that it means.
@@ -237,7 +237,7 @@ fn Reader.asides(edit self, person: Person, role: Role) {
 
   if role is :inner or @cursor.at == start { return }
   if is_parent and goes_on_with_life(@cursor, has_unread_birth) {
-    @inner_clause_end = @cursor.at
+    @sentence.inner_clause_end = @cursor.at
   } else if is_at_comma_before_verb(@cursor) {
     @cursor.at += 1
   }
@@ -264,7 +264,12 @@ fn Reader.aside(edit self, person: Person, may_have_commas: Bool) -> Bool {
   start = copy @cursor
   if @cursor.peek() != "at" and @stated_age() is some(age) {
     // The age in "A, a lodger with a carter, aged 60," may be the carter's.
-    if follows_object(start, :description) { @drop_age(age) } else { @ages.push((person, age)) }
+    if follows_object(start, :description) {
+      @drop_age(age)
+    } else {
+      @draft.ages.push((person, age))
+    }
+
     return true
   }
 
@@ -278,13 +283,13 @@ fn Reader.parenthesis(edit self, person: Person) -> Bool {
     @state(:dated(:birth(person), dates.loosened(Range { first: born, last: born }, leeway)))
     @state(:dated(:death(person), dates.loosened(Range { first: died, last: died }, leeway)))
     for event in [Event.birth(person), Event.death(person)] {
-      @told.push(Told { at: @cursor.at, event, is_dated: true, is_aside: true })
+      @draft.told.push(Told { at: @cursor.at, event, is_dated: true, is_aside: true })
     }
 
     @cursor.at += 3
   }
 
-  (start, earlier_ages) = (@cursor.at, @ages.size)
+  (start, earlier_ages) = (@cursor.at, @draft.ages.size)
   while @aside(person, may_have_commas: true)
       or (@cursor.accept_any(died_words)
         and @date_of(person, :death(person), may_have_commas: true)) {
@@ -294,13 +299,13 @@ fn Reader.parenthesis(edit self, person: Person) -> Bool {
   // In "(died 1890, aged 70)" and "(aged 30 in 1851)", the age isn't at the clause's event.
   has_died = @cursor.tokens[start..@cursor.at].any(token => died_words.has(token.word))
   is_whole = @cursor.peek() == ")" or @cursor.behind(1) is "," | ";"
-  for (_, age) in @ages.split_off(earlier_ages) {
+  for (_, age) in @draft.ages.split_off(earlier_ages) {
     if not is_whole {
       @drop_age(age)
     } else if has_died {
       @state(:aged(person, :death(person), age))
     } else {
-      @ages.push((person, age))
+      @draft.ages.push((person, age))
     }
   }
 

@@ -44,15 +44,18 @@ fn Reader.couple_named(edit self, relation: Kinship, role: Role) -> List<Person>
   if whose is :own { return none }
 
   // The verb in "A was the son of B and C, his wife, died 1890" may be about either.
-  if not phrase.is_aside and is_at_comma_before_verb(@cursor) { @inner_clause_end = @cursor.at }
+  if not phrase.is_aside and is_at_comma_before_verb(@cursor) {
+    @sentence.inner_clause_end = @cursor.at
+  }
+
   if spouse.pronoun is some(word) {
     if whose is :unclear or has_named_other {
-      @remarks.push(:unclear_pronoun(word))
+      @draft.remarks.push(:unclear_pronoun(word))
       @withhold([spouse.person], spouse.term, [person])
       return [person]
     }
 
-    @remarks.push_unique(:pronoun(word, person))
+    @draft.remarks.push_unique(:pronoun(word, person))
   }
 
   @state(:sex(person, spouse.owners_sex))
@@ -229,7 +232,7 @@ fn Reader.kin_as_spouse(edit self, role: Role) -> List<Person>? {
 
   // A father "married his daughter C to D".
   if @cursor.peek() == "to" and is_at_married_to(@cursor) { return none }
-  @remarks.push(:unclear_pronoun(word))
+  @draft.remarks.push(:unclear_pronoun(word))
   @withhold(named, term, [@nobody()])
   named
 }

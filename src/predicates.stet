@@ -20,10 +20,10 @@ fn Reader.predicates(edit self, subjects: [Person], opening: Opening, is_same_ti
     // "The 1851 census lists A, aged 30" has no verb after the name.
     if @cursor.accept("as")
         and (@stated_age() else dates.read_bare_age(edit @cursor)) is some(age) {
-      @ages.extend(subjects.map(person => (person, age)))
+      @draft.ages.extend(subjects.map(person => (person, age)))
     }
 
-    if opening.date is none or @ages.is_empty() { return false }
+    if opening.date is none or @draft.ages.is_empty() { return false }
     var scene = @scene_from(subjects, opening)
     @notice_the_dead(subjects, @cursor.at, edit scene)
     @identify_origins(subjects, edit scene)
@@ -32,7 +32,7 @@ fn Reader.predicates(edit self, subjects: [Person], opening: Opening, is_same_ti
   }
 
   // In "A was 20 when B left, and died in 1890", it may be A who died.
-  if subjects != @main_subjects { return true }
+  if subjects != @story.main_subjects { return true }
 
   var awaits_main_verb = has_who
   loop {
@@ -40,7 +40,7 @@ fn Reader.predicates(edit self, subjects: [Person], opening: Opening, is_same_ti
     is_infancy = born_words.has(@cursor.peek(1)) or baptism_verbs.has(@cursor.peek(1))
 
     // So could the verb in "After A was baptised B, born in 1820 at York, married C".
-    may_be_main_verb = @clause_kind is :leading_after(_)
+    may_be_main_verb = @clause.kind is :leading_after(_)
       and numbers.year_of(@cursor.behind(1)) is none
       and @latest_tagged() is some(latest)
       and not subjects.has(latest)
@@ -64,7 +64,7 @@ fn Reader.further_predicate(
   is_aside: Bool = false,
 ) -> Bool {
   // In "A left after B married C, and died", it may be B who died.
-  if @inner_clause_end == @cursor.at { return false }
+  if @sentence.inner_clause_end == @cursor.at { return false }
 
   end = @mark()
   if @cursor.accept_any(joiners)
@@ -82,7 +82,7 @@ fn Reader.scene_from(edit self, subjects: [Person], opening: Opening) -> Scene {
     at,
     is_aside: opening.is_aside,
     ties: opening.ties,
-    ages: replace(edit @ages, []),
+    ages: replace(edit @draft.ages, []),
   }
 
   if subjects.size > 1 { scene.several = subjects }
@@ -99,7 +99,7 @@ fn Reader.predicate(edit self, subjects: [Person], opening: Opening, is_same_tim
     return false
   }
 
-  scene.ages.append(replace(edit @ages, []))
+  scene.ages.append(replace(edit @draft.ages, []))
   @notice_the_dead(subjects, start.at, edit scene)
   if @is_trial { @note_survivors(subjects, edit scene) }
   ends_with_other_event = @is_after_named_event(scene)
@@ -107,7 +107,7 @@ fn Reader.predicate(edit self, subjects: [Person], opening: Opening, is_same_tim
   @add_scene(scene, is_same_time)
 
   // In "A left after B died when C was 5", the "when" may be about either.
-  if ends_with_other_event and not @clause_kind.is_in_leading_when() { @close_scene() }
+  if ends_with_other_event and not @clause.kind.is_in_leading_when() { @close_scene() }
   true
 }
 
@@ -159,7 +159,7 @@ fn Reader.verb_phrase(edit self, subjects: [Person], edit scene: Scene) -> Bool 
     is_at_burial = subjects.size == 1 and @word_of_the_dead(@cursor.at) is not none
     _ = @details(subjects, edit scene, is_one_event: is_at_burial)
   } else if has_be and @cursor.peek() is "a" | "an" {
-    @job_at = @job_at else @cursor.at
+    @sentence.job_at = @sentence.job_at else @cursor.at
     _ = @details(subjects, edit scene, may_be_bare: false, complement: :job)
   } else if @is_at_other_verb() {
     @other_verb(subjects, edit scene, is_passive: has_be)
@@ -255,7 +255,7 @@ fn Reader.wedding(edit self, subjects: [Person], edit scene: Scene) -> Bool {
       wedding = @marry(a, b)
       scene.events = [wedding]
       if subjects.size == 2 {
-        @assumed_couples.push(AssumedCouple { a, b, wedding, verb_end })
+        @sentence.assumed_couples.push(AssumedCouple { a, b, wedding, verb_end })
       }
     }
     else => return false
@@ -274,8 +274,8 @@ fn is_whole_pronoun(cursor: Cursor) -> Bool {
 
 fn Reader.marry(edit self, a: Person, b: Person) -> Event {
   couple = (min(a, b), max(a, b))
-  wedding = @weddings.get(couple) else @new_occasion(:wedding(a, b))
-  @weddings[couple] = wedding
+  wedding = @story.weddings.get(couple) else @new_occasion(:wedding(a, b))
+  @story.weddings[couple] = wedding
   @context.add_pair(a, b)
   @state(:married(a, b, wedding))
   wedding
@@ -303,9 +303,9 @@ fn Reader.details(
   may_be_each = subjects.size > 1 and not is_lasting
 
   // What one person does in an opening "when" or "after" is one event, whatever its verb.
-  is_in_opening = @clause_kind.is_in_leading_when() or @clause_kind is :leading_after(_)
+  is_in_opening = @clause.kind.is_in_leading_when() or @clause.kind is :leading_after(_)
   takes_both_ends = is_one_event or (is_in_opening and subjects.size == 1)
-  is_leading = @clause_kind.is_in_leading_when() or subjects.is_empty()
+  is_leading = @clause.kind.is_in_leading_when() or subjects.is_empty()
   var others = List<Person>(), dated: Date? = none, is_unread = false
 
   // Where the latest date, age or gap ends, and where the latest gap does.
@@ -320,7 +320,7 @@ fn Reader.details(
     }
 
     before = @mark()
-    has_comma = not @is_in_named_event and @cursor.accept(",")
+    has_comma = not @clause.is_in_named_event and @cursor.accept(",")
     follows_gap = gap_end == before.at
     is_bare_allowed = (may_be_bare or follows_gap) and (has_comma or @cursor.at == start)
     is_anothers_age = not follows_gap and is_at_anothers_age(@cursor, complement, start)

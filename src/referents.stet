@@ -11,11 +11,11 @@ fn Reader.referent(edit self, at: Size, others: [Person]) -> Person? {
   if @sex_of(person) is none
       and @has_relative_who_fits(person, sex, ruled_out + @relative_named(at))
       and not @is_in_own_clause(at, person) {
-    @doubtful_pronouns.push_unique(at)
+    @sentence.doubtful_pronouns.push_unique(at)
     return none
   }
 
-  @referents[at] = person
+  @sentence.referents[at] = person
   person
 }
 
@@ -27,9 +27,9 @@ fn Reader.sex_at(self, pronoun: Size) -> Sex {
 
 // Returns those whom a trial has shown that the pronoun at this place can't be.
 fn Reader.ruled_out_at(self, pronoun: Size) -> List<Person> {
-  @ruled_out.filter(((at, _)) => at == pronoun).flat_map(((_, who)) => match who {
+  @sentence.ruled_out.filter(((at, _)) => at == pronoun).flat_map(((_, who)) => match who {
     :tagged(person) => [person]
-    :pronoun(at, _) if @referents.get(at) is some(person) => [person]
+    :pronoun(at, _) if @sentence.referents.get(at) is some(person) => [person]
     // The "his" of "After his death he left" is read after the "he".
     :pronoun(at, _) => @just_died().filter(it => (@sex_of(it) else @sex_at(at)) == @sex_at(at))
   })
@@ -37,18 +37,19 @@ fn Reader.ruled_out_at(self, pronoun: Size) -> List<Person> {
 
 // Returns those whose deaths are told in this sentence so far, or in the one before it.
 fn Reader.just_died(self) -> List<Person> {
-  events = (@told_before + @told).filter_map(it => it.event) + @scene.events
+  events =
+    (@paragraph.told_before + @draft.told).filter_map(it => it.event) + @sentence.scene.events
   events.filter_map(event => if event is :death(person) { person } else { none })
 }
 
 fn Reader.has_relative_who_fits(self, person: Person, sex: Sex, others: [Person]) -> Bool {
   var in_sentence = CloseKin.new()
-  in_sentence.add(@found)
-  close_kin.relatives([@paragraph_kin, in_sentence], :tagged(person))
+  in_sentence.add(@draft.found)
+  close_kin.relatives([@paragraph.kin, in_sentence], :tagged(person))
     .any(relative => match relative {
       :tagged(other) =>
         other != person and not others.has(other) and (@sex_of(other) else sex) == sex
-      :pronoun(..) => (@pronoun_sexes.get(relative) else sex) == sex
+      :pronoun(..) => (@paragraph.pronoun_sexes.get(relative) else sex) == sex
     })
 }
 
@@ -79,7 +80,9 @@ fn Reader.is_in_own_clause(self, pronoun: Size, person: Person) -> Bool {
       has_who = cursor.peek(1) == "who" or (cursor.peek(1), cursor.peek(2)) == (",", "who")
       may_be_subject = not (has_verb or follows_preposition(cursor) or cursor.peek(1) == "'s")
       if may_be_subject or (has_who and at < pronoun) { is_subject = true }
-    } else if token.word == "they" and not has_verb and @remarks.has(:pronoun("they", person)) {
+    } else if token.word == "they"
+        and not has_verb
+        and @draft.remarks.has(:pronoun("they", person)) {
       is_subject = true
     }
 
@@ -135,6 +138,6 @@ fn is_at_new_subject(start: Cursor) -> Bool {
 // Whether the next word is a pronoun that was left unread since it may mean a relative, and that
 // would have said something, as the "his" of "at his farm" wouldn't.
 fn Reader.is_at_doubtful_pronoun(self) -> Bool {
-  @doubtful_pronouns.has(@cursor.at)
+  @sentence.doubtful_pronouns.has(@cursor.at)
     and (@cursor.peek() == "him" or is_whole_pronoun(@cursor) or @is_at_relative())
 }

@@ -14,7 +14,7 @@ fn Reader.relate(edit self, relatives: [Person], term: Term, others: [Person]) {
   if is_crowd(relatives, others) { return @withhold_crowd(relatives, term) }
 
   if term.is_ambiguous {
-    @remarks.push_unique(:unused("an ordinal before “great”"))
+    @draft.remarks.push_unique(:unused("an ordinal before “great”"))
     return @withhold(relatives, term, others)
   }
 
@@ -25,7 +25,7 @@ fn Reader.relate(edit self, relatives: [Person], term: Term, others: [Person]) {
     if term.sex is some(sex) { @state(:sex(relative, sex)) }
     for other in others {
       if is_unclear {
-        @remarks.push_unique(:unused("whose {term.kinship.describe(term.sex)} each was"))
+        @draft.remarks.push_unique(:unused("whose {term.kinship.describe(term.sex)} each was"))
       } else if term.kinship is :spouse {
         _ = @marry(relative, other)
       } else {
@@ -55,13 +55,13 @@ fn Reader.withhold(
     if term.sex is some(sex) { @state(:sex(relative, sex)) }
     for other in others {
       fact = Fact.related(relative, term.kinship, other)
-      @withheld.push(Withheld { fact, owner: if is_one_owner { other } else { none } })
+      @draft.withheld.push(Withheld { fact, owner: if is_one_owner { other } else { none } })
     }
   }
 }
 
 fn Reader.withhold_crowd(edit self, relatives: [Person], term: Term) {
-  @remarks.push_unique(:crowd)
+  @draft.remarks.push_unique(:crowd)
   @withhold(relatives, term, [@nobody()])
 }
 
@@ -102,7 +102,7 @@ fn Reader.unclear_owners(edit self) -> List<Person>? {
   word = @cursor.peek()
   if word is not "his" | "her" | "their" { return none }
   @cursor.at += 1
-  @remarks.push(:unclear_pronoun(word))
+  @draft.remarks.push(:unclear_pronoun(word))
   @context.current.has_stranger = true
   @context.current.main.last_items(2) + [@nobody()]
 }
@@ -146,7 +146,7 @@ fn Reader.relation_to_others(
   if @term_and_others(relatives, role) is some((term, others))
       and term.is_plural == (relatives.size > 1) {
     if lead?.may_go_on_with(term) == true and not is_possessive {
-      @remarks.push(:unused(term.kinship.describe(term.sex)))
+      @draft.remarks.push(:unused(term.kinship.describe(term.sex)))
     } else {
       @relate(relatives, term, others)
     }
@@ -261,8 +261,8 @@ fn Reader.had_relatives(edit self, subjects: [Person], edit scene: Scene) -> Boo
     if @cursor.at == end and is_at_later_life(@cursor) { return true }
 
     // Nor is "In 1851 they had a son, C, born two years earlier".
-    has_own_gap = @pending_ties.any(it => it.events.has(:birth(child)))
-    has_age = @ages.any(((person, _)) => person == child)
+    has_own_gap = @draft.pending_ties.any(it => it.events.has(:birth(child)))
+    has_age = @draft.ages.any(((person, _)) => person == child)
     if has_age or (has_own_gap and has_opening) { return true }
     has_ended = @is_at_phrase_end() or @is_after_named_event(scene)
     if has_ended or scene.dates.is_empty() { scene.events = [:birth(child)] }

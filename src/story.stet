@@ -55,7 +55,7 @@ pub fn Story.read(text: Str) -> Story {
     })
   }
 
-  (occasions, sexes) = (copy reader.occasions, copy reader.sexes)
+  (occasions, sexes) = (copy reader.story.occasions, copy reader.story.sexes)
   Story { text, cast, sentences, occasions, sexes }
 }
 

@@ -34,7 +34,7 @@ fn Reader.is_after_named_event(self, scene: Scene) -> Bool {
 
 // The event that a gap names has no gap of its own.
 fn Reader.may_read_gap(self) -> Bool {
-  @may_have_gap and not @is_in_named_event and gaps.may_be_at_gap(@cursor)
+  @sentence.may_have_gap and not @clause.is_in_named_event and gaps.may_be_at_gap(@cursor)
 }
 
 fn Tie.is_only_order(self) -> Bool {
@@ -54,7 +54,7 @@ fn Reader.opening_tie(edit self, edit opening: Opening, has_no_subject: Bool) {
   if not @may_read_gap() or opening.awaits_clause { return }
   start = @mark()
   tie = @tie_before_verb() else return @rewind(start)
-  if @is_trial and not has_no_subject { @opening_gap = tie }
+  if @is_trial and not has_no_subject { @sentence.opening_gap = tie }
   if has_no_subject and not @is_plain_opening(tie, start) { return @rewind(start) }
 
   if tie.is_own_clause() and not has_no_subject {
@@ -210,7 +210,7 @@ fn Reader.date_and_gap(
   is_aside: Bool,
   may_have_commas: Bool,
 ) {
-  is_leading = @clause_kind.is_in_leading_when() and not is_aside
+  is_leading = @clause.kind.is_in_leading_when() and not is_aside
   spot = Spot { is_leading, may_be_each: false, is_one_event: true, is_birth_or_death: is_aside }
   start = @cursor.at
   var date: Date? = none
@@ -255,7 +255,7 @@ fn Reader.name_origin(edit self, edit tie: Tie, spot: Spot) -> Bool {
 // details may follow. `before` is the place before the tie and its comma.
 fn Reader.add_tie(edit self, tie: Tie, spot: Spot, before: Mark, edit scene: Scene) -> Bool {
   // The gap in "A married B, who was born in 1820, two years later" may be the wedding's.
-  is_interruption = @clause_kind is :who | :leading_after(_) | :trailing_after(_)
+  is_interruption = @clause.kind is :who | :leading_after(_) | :trailing_after(_)
   is_unsure = spot.has_comma and (is_interruption or may_open_next_clause(@cursor))
   if spot.has_comma and tie.is_own_clause() {
     if not is_unsure { scene.ties.push(tie.to_be_reread()) }
@@ -295,7 +295,11 @@ fn Reader.second_end(edit self, spot: Spot, edit scene: Scene) {
     and named.dates.is_empty()
   has_open_date =
     scene.dates.last() is some(date) and (date.years.first is none or date.years.last is none)
-  if not (has_open_tie or has_open_date) or not @may_have_gap or @is_in_named_event { return }
+  if not (has_open_tie or has_open_date)
+      or not @sentence.may_have_gap
+      or @clause.is_in_named_event {
+    return
+  }
 
   before = @mark()
   if @cursor.accept_any([", but", "but", ", and", "and"]) and @cursor.peek() is "before" | "after" {
@@ -378,7 +382,7 @@ fn Reader.compared_births(edit self, subjects: [Person]) -> Bool {
       and @compared_with(subjects) is some(others)
       and @is_at_end_of_comparison() {
     if is_crowd(subjects, others) {
-      @remarks.push_unique(:crowd)
+      @draft.remarks.push_unique(:crowd)
       return true
     }
 

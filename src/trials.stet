@@ -14,24 +14,24 @@ fn Trial.who(self, person: Person) -> Who { @pronouns.get(person) else :tagged(p
 fn Reader.trial(self) -> Trial {
   var reader = Reader {
     mentions: @mentions,
-    cursor: Cursor { tokens: @cursor.tokens },
-    may_have_gap: @may_have_gap,
-    told_before: @told_before,
     is_trial: true,
+    paragraph: ParagraphState { told_before: @paragraph.told_before },
+    sentence: SentenceState { may_have_gap: @sentence.may_have_gap },
+    cursor: Cursor { tokens: @cursor.tokens },
   }
 
   reader.clauses()
   reader.withdraw_false_couples()
   reader.state_ties()
   var pronouns = Map<Person, Who>()
-  for at, stand_in in reader.stand_ins { pronouns[stand_in] = @pronoun_at(at) }
-  Trial { facts: reader.found, pronouns }
+  for at, stand_in in reader.sentence.stand_ins { pronouns[stand_in] = @pronoun_at(at) }
+  Trial { facts: reader.draft.found, pronouns }
 }
 
 // In a trial, returns the new person whom the pronoun at this place is read as.
 fn Reader.stand_in_at(edit self, at: Size) -> Person {
-  unused = @nobody() + 1 + @stand_ins.size
-  @stand_ins.get_or_insert(at, unused)
+  unused = @nobody() + 1 + @sentence.stand_ins.size
+  @sentence.stand_ins.get_or_insert(at, unused)
 }
 
 // Returns the place of each "he" or "she" who does something after a death, with each person that
@@ -79,7 +79,7 @@ fn Trial.survivors(self) -> List<(Person, Person)> {
 
 // "He married B" gives B a husband whom a later "he" may mean, even if it isn't clear who he is.
 fn Reader.add_unread_kin(edit self) {
-  may_have_any = @remarks.any(remark => remark is :unclear_pronoun(_))
+  may_have_any = @draft.remarks.any(remark => remark is :unclear_pronoun(_))
     or (@cursor.tokens.any(token => token.word is "him" | "her")
       and @cursor.tokens.any(token => token.word is "married" | "wed"))
   if not may_have_any { return }
@@ -87,10 +87,10 @@ fn Reader.add_unread_kin(edit self) {
   trial = @trial()
   for fact in trial.facts {
     if fact is :sex(person, sex) and @is_unread(trial.who(person)) {
-      @pronoun_sexes[trial.who(person)] = sex
+      @paragraph.pronoun_sexes[trial.who(person)] = sex
     } else if close_kin.close_relation(fact) is some((a, kinship, b)) {
       (first, second) = (trial.who(a), trial.who(b))
-      if @is_unread(first) or @is_unread(second) { @paragraph_kin.link(first, kinship, second) }
+      if @is_unread(first) or @is_unread(second) { @paragraph.kin.link(first, kinship, second) }
     }
   }
 }
@@ -99,15 +99,15 @@ fn Reader.add_unread_kin(edit self) {
 fn Reader.is_unread(self, who: Who) -> Bool {
   :pronoun(at, _) = who else return false
   word = @cursor.tokens[at].word
-  @remarks.has(:unclear_pronoun(word))
-    or not @remarks.any(remark => remark is :pronoun(said, _) and said == word)
+  @draft.remarks.has(:unclear_pronoun(word))
+    or not @draft.remarks.any(remark => remark is :pronoun(said, _) and said == word)
 }
 
 // Most sentences need no trial, and this is quick to tell so.
 fn Reader.may_have_survivor(self) -> Bool {
-  @may_have_gap
+  @sentence.may_have_gap
     and @cursor.tokens.any(token => token.word is "he" | "she")
-    and (@told_before.any(it => it.event is some(:death(_)))
+    and (@paragraph.told_before.any(it => it.event is some(:death(_)))
       or @cursor.tokens.any(
         token => died_words.has(token.word) or life_words.ends_death(token.word)
       ))
@@ -117,13 +117,13 @@ fn Reader.may_have_survivor(self) -> Bool {
 // shop" that can't have a year, or whose gap is too far from it to be read.
 fn Reader.note_survivors(edit self, subjects: [Person], edit scene: Scene) {
   if not scene.buried.is_empty() {
-    @opening_gap = none
+    @sentence.opening_gap = none
     return
   }
 
   // The event that an opening names isn't dated from itself, and nor is its "when".
-  if @clause_kind is :main and @opening_gap is some(tie) { scene.ties.push(tie) }
-  if @may_have_gap and scene.ties.is_empty() and @gap_further_on() is some(tie) {
+  if @clause.kind is :main and @sentence.opening_gap is some(tie) { scene.ties.push(tie) }
+  if @sentence.may_have_gap and scene.ties.is_empty() and @gap_further_on() is some(tie) {
     scene.ties.push(tie)
   }
 
@@ -132,7 +132,7 @@ fn Reader.note_survivors(edit self, subjects: [Person], edit scene: Scene) {
   scene.present += subjects
 
   // The gap in "was a miller long afterwards" doesn't count from being one.
-  if @job_at is some(at) and at >= scene.at { @job_at = none }
+  if @sentence.job_at is some(at) and at >= scene.at { @sentence.job_at = none }
 
   // "Later that year" comes after a death, as "the same year" needn't.
   for edit tie in scene.ties {
