@@ -264,7 +264,7 @@ fn Reader.leading_birth(edit self) -> Scene? {
   start = @mark()
   var scene = Scene { events: [:birth(@nobody())], is_aside: true }
   if @cursor.accept("born")
-      and @details([], edit scene, is_one_event: true).is_empty()
+      and @details([], edit scene, Verb { is_one_event: true }).is_empty()
       and @cursor.accept(",")
       and scene.is_dated()
       and not scene.dates.any(date => date.is_census) {

@@ -8,6 +8,7 @@ part burials
 part clauses
 part counting
 part couples
+part details
 part leads
 part named_events
 part noun_phrases

@@ -125,7 +125,7 @@ fn Reader.dates_of_named(edit self, kind: EventKind) -> List<Date> {
   if @cursor.peek() is "a" | "an" { return [] }
 
   var scene = Scene { events: if kind is :death { [:death(@nobody())] } else { [] } }
-  _ = @details([@nobody()], edit scene)
+  _ = @details([@nobody()], edit scene, Verb {})
   @draft.ages += scene.ages
   scene.dates
 }

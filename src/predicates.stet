@@ -137,10 +137,10 @@ fn Reader.verb_phrase(edit self, subjects: [Person], edit scene: Scene) -> Bool 
     // In "died a hero of Waterloo in 1815", the year may be the battle's.
     is_hero = @cursor.peek() is "a" | "an" and (@cursor.peek(2) == "of" or @cursor.peek(3) == "of")
     if not is_hero {
-      _ = @details(subjects, edit scene, is_one_event: subjects.size == 1)
+      _ = @details(subjects, edit scene, Verb { is_one_event: subjects.size == 1 })
     }
   } else if has_be and @cursor.accept_any(burial_verbs) {
-    _ = @details(subjects, edit scene, is_one_event: subjects.size == 1)
+    _ = @details(subjects, edit scene, Verb { is_one_event: subjects.size == 1 })
     @bury(subjects, edit scene)
   } else if @cursor.accept_any(["married", "wed", "m"]) {
     scene.is_long_since = is_perfect and has_be
@@ -157,10 +157,10 @@ fn Reader.verb_phrase(edit self, subjects: [Person], edit scene: Scene) -> Bool 
     scene.ages.extend(subjects.map(person => (person, age)))
     scene.is_only_age = true
     is_at_burial = subjects.size == 1 and @word_of_the_dead(@cursor.at) is not none
-    _ = @details(subjects, edit scene, is_one_event: is_at_burial)
+    _ = @details(subjects, edit scene, Verb { is_one_event: is_at_burial })
   } else if has_be and @cursor.peek() is "a" | "an" {
     @sentence.job_at = @sentence.job_at else @cursor.at
-    _ = @details(subjects, edit scene, may_be_bare: false, complement: :job)
+    _ = @details(subjects, edit scene, Verb { may_be_bare: false, complement: :job })
   } else if @is_at_other_verb() {
     @other_verb(subjects, edit scene, is_passive: has_be)
   } else {
@@ -190,14 +190,12 @@ fn Reader.other_verb(edit self, subjects: [Person], edit scene: Scene, is_passiv
     and @cursor.accept("with")
 
   objects = @objects(may_have_commas: false) else []
-  others = @details(
-    subjects,
-    edit scene,
+  others = @details(subjects, edit scene, Verb {
     may_be_bare: is_baptism,
-    is_lasting: is_lasting,
-    complement: complement,
+    is_lasting,
+    complement,
     is_one_event: is_baptism and subjects.size == 1 and objects.size <= 1,
-  )
+  })
 
   // "Buried in 1851" needs no "was" to be done to the subject.
   if is_in_memory and (is_passive or objects.is_empty()) { scene.may_be_dead += subjects }
@@ -213,7 +211,8 @@ fn Reader.other_verb(edit self, subjects: [Person], edit scene: Scene, is_passiv
 
 fn Reader.birth(edit self, subjects: [Person], edit scene: Scene) {
   scene.events = subjects.map(person => Event.birth(person))
-  parents = @details(subjects, edit scene, is_one_event: subjects.size == 1, after_to: :parents)
+  parents =
+    @details(subjects, edit scene, Verb { is_one_event: subjects.size == 1, after_to: :parents })
 
   // "Ann, aged 30, was born in Leeds" quotes a record.
   for (person, age) in replace(edit scene.ages, []) {
@@ -242,13 +241,12 @@ fn Reader.wedding(edit self, subjects: [Person], edit scene: Scene) -> Bool {
 
   // They're the "their" in "before their son C was born".
   if couple is [a, b] { @context.add_pair(a, b) }
-  couple += @details(
-    subjects,
-    edit scene,
+  couple += @details(subjects, edit scene, Verb {
     complement: :object,
     is_one_event: true,
     after_to: :spouse,
-  )
+  })
+
   match couple {
     [_] => (scene.present, scene.is_one_moment) = (couple, true)
     [a, b] => {
@@ -279,170 +277,4 @@ fn Reader.marry(edit self, a: Person, b: Person) -> Event {
   @context.add_pair(a, b)
   @state(:married(a, b, wedding))
   wedding
-}
-
-// Who follows a verb's "to".
-type AfterTo = parents | spouse | anyone
-
-// Reads a predicate's date and age, passing over a place or a cause. Returns the people who come
-// after "to", such as a child's parents. If it `is_one_event`, both ends of a date count.
-fn Reader.details(
-  edit self,
-  subjects: [Person],
-  edit scene: Scene,
-  may_be_bare: Bool = true,
-  is_lasting: Bool = false,
-  complement: Complement = :description,
-  is_one_event: Bool = false,
-  after_to: AfterTo = :anyone,
-) -> List<Person> {
-  (start, main_count) = (@cursor.at, @context.current.main.size)
-  is_death = scene.events.first() is some(:death(_))
-
-  // Several years may be one for each, though those who "lived" somewhere did so in all of them.
-  may_be_each = subjects.size > 1 and not is_lasting
-
-  // What one person does in an opening "when" or "after" is one event, whatever its verb.
-  is_in_opening = @clause.kind.is_in_leading_when() or @clause.kind is :leading_after(_)
-  takes_both_ends = is_one_event or (is_in_opening and subjects.size == 1)
-  is_leading = @clause.kind.is_in_leading_when() or subjects.is_empty()
-  var others = List<Person>(), dated: Date? = none, is_unread = false
-
-  // Where the latest date, age or gap ends, and where the latest gap does.
-  var figure_end = start, gap_end: Size? = none
-  is_birth_or_death = scene.events.first() is some(:birth(_) | :death(_))
-  spot = Spot { is_leading, may_be_each, is_one_event, is_birth_or_death }
-  loop {
-    if edit dated is some(date) {
-      if read_other_years(edit @cursor, date.years, may_be_each) is some(years) {
-        date.years = years
-      }
-    }
-
-    before = @mark()
-    has_comma = not @clause.is_in_named_event and @cursor.accept(",")
-    follows_gap = gap_end == before.at
-    is_bare_allowed = (may_be_bare or follows_gap) and (has_comma or @cursor.at == start)
-    is_anothers_age = not follows_gap and is_at_anothers_age(@cursor, complement, start)
-
-    // "A cottage of about 1600" has its own year.
-    is_of_thing = @cursor.behind(1) == "of" or (@cursor.behind(1) == "from" and not is_lasting)
-    if dated is none
-        and not is_of_thing
-        and dates.read_date(edit @cursor, is_bare_allowed) is some(date) {
-      opens_next_clause = @cursor.peek() is "" | "he" | "she" | "they" and has_comma
-      end = if takes_both_ends {
-        read_end_of_event(edit @cursor, date.years, is_leading or is_in_opening)
-      } else {
-        none
-      }
-
-      if end is none
-          and (opens_next_clause or (may_be_each and @is_at_vague_other_year(subjects))) {
-        @rewind(before)
-        break
-      }
-
-      years = date.years.overlap(end else Range {})
-      dated = Date { ..date, years: years else date.years }
-      is_unread =
-        years is none or (is_death and has_source_of_cause(@cursor.tokens[start..before.at]))
-      if end is none and skip_other_end(edit @cursor, date.years) {
-        if may_be_each { is_unread = true }
-        break
-      }
-
-      figure_end = @cursor.at
-    } else if subjects is [person]
-        and (follows_gap or not @follows_noun(person, start))
-        and @stated_age() is some(age) {
-      if is_anothers_age { @drop_age(age) } else { scene.ages.push((person, age)) }
-      figure_end = @cursor.at
-    } else if @may_read_gap()
-        and may_begin_gap(@cursor, start, follows_figure: figure_end == before.at)
-        and not (is_death and has_source_of_cause(@cursor.tokens[start..before.at]))
-        and @tie_after_verb(subjects, Spot { ..spot, has_comma }) is some(tie) {
-      figure_end = @cursor.at
-      if not @add_tie(tie, Spot { ..spot, has_comma }, before, edit scene) { break }
-      if tie.source is :told {
-        if dated is none { dated = read_date_in_brackets(edit @cursor) }
-        (figure_end, gap_end) = (@cursor.at, @cursor.at)
-      }
-    } else if others.is_empty() and @people_after_to(gap_end else start, after_to) is some(found) {
-      others = found
-
-      // A pronoun may follow among the details, as in "after her brother C died".
-      if after_to is :parents { @context.demote_after(main_count) }
-      if (after_to, subjects, others[..]) is (:spouse, [a], [b]) { @context.add_pair(a, b) }
-    } else if @is_at_filler(has_comma) and not @is_at_relative() {
-      @skip_word()
-    } else {
-      @rewind(before)
-      break
-    }
-  }
-
-  if dated is some(date) {
-    if is_unread { @drop_date(date, @cursor.at) } else { scene.dates.push(date) }
-  }
-
-  if is_one_event and figure_end == @cursor.at { @second_end(spot, edit scene) }
-  if scene.is_dated() and offers_other_time(@cursor) {
-    for date in replace(edit scene.dates, []) { @drop_date(date, @cursor.at) }
-    scene.ties.clear()
-  }
-
-  others
-}
-
-// In "bought a horse aged 5" and "married Mary, aged 20", the age may not be the subject's.
-fn Reader.follows_noun(self, subject: Person, details_start: Size) -> Bool {
-  previous = @cursor.tokens[@cursor.at - 1]
-  if @cursor.peek() is not "aged" | "age" or previous.word == "as" { return false }
-  if previous.mention is not none or @follows_another([subject]) { return true }
-  @cursor.at > details_start and not previous.is_capitalized and previous.word[0].is_letter()
-}
-
-const words_that_take_to =
-  word_set("next door close near nearest adjacent opposite previous due thanks heir")
-
-// Whether a "to" goes with the verb, as it does after a date or a place, and not with the word
-// before it, as in "born heir to B" or "married with a toast to B".
-fn Reader.is_to_of_verb(self, details_start: Size) -> Bool {
-  passed = @cursor.tokens[details_start..@cursor.at]
-  previous = passed.last() else return true
-  if previous.is_capitalized or previous.word.get(0) is not some('a'..='z') { return true }
-  if words_that_take_to.has(previous.word) { return false }
-  previous.word.ends_with("ly")
-    or previous.word is "young" | "old"
-    or passed.last_where(it => prepositions.has(it.word))?.word
-      is some("in" | "at" | "on" | "near" | "of")
-}
-
-fn Reader.people_after_to(edit self, details_start: Size, after_to: AfterTo) -> List<Person>? {
-  if @cursor.peek() != "to" or not @is_to_of_verb(details_start) { return none }
-  start = @mark()
-  @cursor.at += 1
-  found = match after_to {
-    :parents => @kin_named(:descendant(1), is_inner: false)
-    :spouse | :anyone => @objects(may_have_commas: false)
-  }
-
-  if found is none { @rewind(start) }
-  found
-}
-
-// A date after "her son" may be the son's.
-fn Reader.is_at_relative(self) -> Bool {
-  var ahead = copy @cursor
-  ahead.skip_any(["his", "her", "their"])
-  kinship.read_term(edit ahead) is not none or kinship.is_kin_word(ahead.peek())
-}
-
-fn Reader.is_at_filler(self, follows_comma: Bool) -> Bool {
-  token = @cursor.tokens.get(@cursor.at) else return false
-  if token.is_capitalized or token.word == "'s" { return true }
-  if follows_comma and token.word is not "in" | "at" | "near" { return false }
-  token.word.get(0) is some('a'..='z')
-    and not (detail_stops.has(token.word) or is_verb(token.word) or token.word.ends_with("ing"))
 }

@@ -201,46 +201,6 @@ fn Reader.tie_after_verb(edit self, subjects: [Person], spot: Spot) -> Tie? {
   none
 }
 
-// Reads the date of one birth or death, its gap, or both, where no other details may stand. Unless
-// it `may_have_commas`, what follows one may be about the main verb.
-fn Reader.date_and_gap(
-  edit self,
-  subjects: [Person],
-  edit scene: Scene,
-  is_aside: Bool,
-  may_have_commas: Bool,
-) {
-  is_leading = @clause.kind.is_in_leading_when() and not is_aside
-  spot = Spot { is_leading, may_be_each: false, is_one_event: true, is_birth_or_death: is_aside }
-  start = @cursor.at
-  var date: Date? = none
-  loop {
-    before = @mark()
-    is_first = before.at == start
-    has_comma = may_have_commas and not (is_aside and is_first) and @cursor.accept(",")
-    if date is none and read_date_and_rivals(edit @cursor, is_aside, is_leading) is some(found) {
-      if not is_first and is_at_person(@cursor) {
-        @rewind(before)
-        break
-      }
-
-      date = found
-    } else if @may_read_gap()
-        and @tie_after_verb(subjects, Spot { ..spot, has_comma }) is some(tie)
-        and not offers_other_time(@cursor) {
-      // The verb after an aside's last comma is the main one.
-      placed = Spot { ..spot, has_comma: has_comma and not is_aside }
-      if not @add_tie(tie, placed, before, edit scene) { break }
-      if date is none and tie.source is :told { date = read_date_in_brackets(edit @cursor) }
-    } else {
-      @rewind(before)
-      break
-    }
-  }
-
-  if date is some(found) { scene.dates.push(found) }
-}
-
 // Reads the event that a gap after a verb names.
 fn Reader.name_origin(edit self, edit tie: Tie, spot: Spot) -> Bool {
   named = @named_event(is_opening: false, is_leading: spot.is_leading) else return false
