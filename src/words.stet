@@ -274,8 +274,10 @@ pub fn Cursor.accept(edit self, phrase: Str) -> Bool {
 }
 
 pub fn Cursor.accept_any(edit self, phrases: [Str]) -> Bool {
+  // This is the reader's hottest loop, so the next word is only looked up once.
+  first_byte = @peek().get(0)
   for phrase in phrases {
-    if @accept(phrase) { return true }
+    if phrase.get(0) == first_byte and @accept(phrase) { return true }
   }
 
   false
