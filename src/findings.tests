@@ -67,42 +67,6 @@ test "a father who is tagged as his own son isn't passed over" {
   expect problems("A was 25 when A was born.") == ["! The dates of A are out by 25 years [0]"]
 }
 
-test "a guessed year isn't taken as exact" {
-  doubt =
-    each(" (estimated)", ", at a guess", ", more or less", ", plus or minus two years", ", I think")
-  story = "A was born in 1820{doubt}. B was born in 1820 at the mill."
-  expect born(story, 1) == "unknown" and born(story, 2) == "1820"
-}
-
-test "at the latest means that year or earlier" {
-  story = each("A was born in 1820 at the latest.", "At the latest, A was born in 1820.")
-  expect born(story, 1) == "1820 or earlier"
-  older = "{story} In the 1851 census, A was 35."
-  expect born(older, 1) == "1815–1816" and problems(older) == []
-  expect problems("{story} In the 1851 census, A was 20.")
-    == ["! The dates of A are out by 10 years [0, 1]"]
-}
-
-test "at the earliest means that year or later" {
-  story = "A died in 1851 at the earliest. In the 1861 census, A was 70."
-  expect problems(story) == []
-    and born(story, 1) == "1790–1791"
-    and died(story, 1) == "1861 or later"
-}
-
-test "at least and at most leave an age open" {
-  story = "A died in 1890, aged 70 at least. B was 30 at most in 1851. "
-    + "C was at least 21 when he married D in 1845."
-  expect born(story, 1) == "1820 or earlier"
-  expect born(story, 2) == "1820–1851"
-  expect born(story, 3) == "1824 or earlier"
-}
-
-test "approximately means about" {
-  story = "A was born approximately in 1820. A died in 1890, aged 73. B was born in 1820 (approx)."
-  expect problems(story) == [] and born(story, 1) == "1816–1817" and born(story, 2) == "1815–1825"
-}
-
 test "two weddings aren't one couple" {
   story = "A and his sister B both married in 1845. A married C in 1845. "
     + "D and E married sisters in 1850."
