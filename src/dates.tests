@@ -1,3 +1,5 @@
+import ./answers { said }
+
 fn date(phrase: Str) -> Text {
   lower = phrase.lower_ascii()
   passages = words.split(phrase, lower, [])
@@ -67,4 +69,51 @@ test "ages" {
   expect age("about 3") == (0, 8) and age("30 or 31 years of age") == (30, 31)
   expect age("3 months") == (0, 0) and age("eighteen months old") == (1, 1)
   expect age(each("6 feet", "one of them", "3 years older", "30 years in the army", "1851")) is none
+}
+
+test "a list of ages isn't read as its first, in words or in digits" {
+  ages = each(
+    "twenty and thirty",
+    "20 and thirty",
+    "twenty and 30",
+    "twenty to thirty",
+    "twenty, thirty and forty",
+    "20 and about 30",
+    "20 and nearly 30",
+    "aged 20 and aged 30",
+    "twenty years old and thirty years old",
+  )
+  expect said("In 1851 A and B were {ages}.") == ""
+  expect said("A and B were {ages} {each("after", "about")} 1851.") == ""
+}
+
+test "an age is still read before a number that isn't another" {
+  expect said("A married B, in Leeds, aged twenty and thirty.") == "A married B"
+  expect said("A died aged seventy and two sons mourned.") == "A was 70 at the death of A"
+  (gap, apart) =
+    each(("two years", "1–3 years after"), ("over a year", "in the same year as, or after,"))
+  expect said("A died aged 70, {gap} after B.")
+    == "A was 70 at the death of A; the death of A was {apart} the death of B"
+}
+
+test "a number isn't read without the words that change its meaning" {
+  text = each(
+    "In 1851 A was two years her senior.",
+    "In 1851 A was two years B's junior.",
+    "A was one in a million in 1851.",
+    "In 1851 A was three days before the mast.",
+    "A died aged 70 and over.",
+    "A died aged 30 (32 on her stone).",
+    "A was born in 1820 to about 1825.",
+    "A and B were born in the 1820s and 30s.",
+    "A and B were born in 1820 and two years later.",
+    "A and B died in 1850, B in 1860.",
+    "A was born in a cottage of about 1600.",
+    "A died a hero of Waterloo in 1815.",
+    "A was born in 1820, Gran thinks.",
+    "A was born in 1820, going by family legend.",
+  )
+  expect said(text) == ""
+  expect said("A was born in 1820—1825.") == "A was born in 1820–1825"
+  expect said("A was born on 1820-05-03.") == "A was born in 1820"
 }

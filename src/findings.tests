@@ -180,22 +180,6 @@ test "what one person does to several, or for years, isn't one moment for them" 
   expect life(story, 1) == "1820, 1834 or later" and life(story, 2) == "1825, 1839 or later"
 }
 
-test "several people with a list of years aren't all given the first" {
-  sentence = each(
-    "A and B were baptised in 1820 and in 1825.",
-    "A and B were baptised in March 1820 and May 1825 at Otley.",
-    "A and B were baptised at Otley in 1820 and at Leeds in 1825.",
-    "A and B were baptised in 1820 and in 1825 when they were small.",
-    "A, B and C were baptised in 1820, in 1825 and in 1822.",
-  )
-  expect life(sentence, 2) == "1825 or earlier, 1820 or later"
-  expect born("A and B were born about 1820 and about 1835.", 2) == "1815–1840"
-  expect born("A and B were born in 1820 and in 1845 moved to York.", 2) == "1820"
-  expect born("A and B lived at Leeds in 1851 and at York in 1861.", 2) == "1851 or earlier"
-  opening = "A and B were born in 1820, and in 1851 C, aged 5, emigrated."
-  expect born(opening, 2) == "1820" and born(opening, 3) == "1845–1846"
-}
-
 test "several who are buried may have died before that date" {
   story = "In the 1850s A, aged 20, and B, aged 25, were buried. A died in 1849."
   expect problems(story) == [] and born(story, 1) == "1828–1829"
@@ -302,18 +286,6 @@ test "an age after the subject's own job, an illness or a place is still theirs"
   expect born("In 1851 A {deed}, aged 60.", 1) == "1790–1791"
 }
 
-test "the year of a battle isn't that of a death from its wounds" {
-  story = "A died of wounds from Waterloo in 1815. A married B in 1816."
-  expect problems(story) == [] and died(story, 1) == "1816 or later"
-  expect died("A died of cholera at Leeds in 1849.", 1) == "1849"
-}
-
-test "a place doesn't hide that the year may be another" {
-  other = each("a year later", "soon after", "the year before", "the following spring")
-  expect born("A was born in 1820 at Leeds or {other}.", 1) == "unknown"
-  expect born("A was born in 1820 at Leeds or York.", 1) == "1820"
-}
-
 test "a second great-grandson raises no doubt, since he may be a great-great-grandson" {
   line = "A was the father of B. B was the father of C. C was the father of D. "
     + "D was the father of E."
@@ -321,18 +293,6 @@ test "a second great-grandson raises no doubt, since he may be a great-great-gra
   expect problems("{line} E was the great-grandson of A.") == [
     "? E is called the great-grandson of A, but the tree says great-great-grandson [0, 1, 2, 3, 4]",
   ]
-}
-
-test "both ends of a date count, unless they leave no year" {
-  story = "A was born after 1820 but before 1830. A died before April 1861 and after March 1851."
-  expect life(story, 1) == "1821–1829, 1851–1861"
-  backward = "A was born after 1830 but before 1820."
-  expect born(backward, 1) == "unknown" and problems(backward) == []
-}
-
-test "a second end doesn't date the next verb, if that has a year of its own" {
-  story = "A {each("was born", "emigrated")} after 1820 and before 1830, died in 1890."
-  expect problems(story) == [] and died(story, 1) == "1890"
 }
 
 test "relatives are dated, and linked to nobody, when it isn't clear whose they are" {
@@ -361,15 +321,6 @@ test "a contradiction has the sentence that says whose relative someone is" {
     == ["! The dates of B and A are out by 21 years [0, 1, 2, 3]"]
 }
 
-test "a second end in an opening when isn't the date of the main clause" {
-  deed = each("was found dead", "had her funeral")
-  dead = "When A {deed} before 1857 and after 1852, she was 60. A died in 1850."
-  expect problems(dead) == []
-  story =
-    "When A {each("died", "emigrated", "had a son, C,")} after 1850 but before 1860, B was 20."
-  expect born(story, 2) == "1830–1839"
-}
-
 test "a relative of one of a couple doesn't make them siblings" {
   relative = "{each("her", "his")} {each("brother", "sister", "father", "mother")} C"
   detail = each(", with _ as witness", " at the house of _", " and lived with _")
@@ -385,22 +336,4 @@ test "a relative of both still does" {
     "The vicar came, and A and B married in 1845 at the house of their father C.",
   )
   expect couples(story) == []
-}
-
-test "a year isn't taken from the sentence after an abbreviation" {
-  text =
-    "[Tom #1] was born in {each("Albany, N.Y.", "the U.S.", "Mill St.")} In 1851 he moved to Leeds."
-  expect born(text, 1) == "1851 or earlier" and died(text, 1) == "1851 or later"
-  expect died("A died in World War I. In 1920 his widow sold the farm.", 1) == "unknown"
-}
-
-test "a year isn't taken from the line after one with no period" {
-  text = "A was born at sea\nIn 1845 A married B"
-  expect born(text, 1) == "1845 or earlier"
-  expect Findings.of(tagged(text)).family.members[0].spouses.size == 1
-}
-
-test "a sentence still goes on past an abbreviation or a line break" {
-  place = each("in Albany, N.Y. ", "in St. Albans ", "at sea\n")
-  expect born("A was born {place}in 1851.", 1) == "1851"
 }

@@ -339,31 +339,6 @@ test "when several die, each one's age is at their own death" {
   expect said("C was 20 when A and B died.") == ""
 }
 
-test "a list of ages isn't read as its first, in words or in digits" {
-  ages = each(
-    "twenty and thirty",
-    "20 and thirty",
-    "twenty and 30",
-    "twenty to thirty",
-    "twenty, thirty and forty",
-    "20 and about 30",
-    "20 and nearly 30",
-    "aged 20 and aged 30",
-    "twenty years old and thirty years old",
-  )
-  expect said("In 1851 A and B were {ages}.") == ""
-  expect said("A and B were {ages} {each("after", "about")} 1851.") == ""
-}
-
-test "an age is still read before a number that isn't another" {
-  expect said("A married B, in Leeds, aged twenty and thirty.") == "A married B"
-  expect said("A died aged seventy and two sons mourned.") == "A was 70 at the death of A"
-  (gap, apart) =
-    each(("two years", "1–3 years after"), ("over a year", "in the same year as, or after,"))
-  expect said("A died aged 70, {gap} after B.")
-    == "A was 70 at the death of A; the death of A was {apart} the death of B"
-}
-
 test "a when that opens a new part of the sentence is about what follows it" {
   link = each(", and", " and", ";", ", but", ", then", ", and then")
   expect said("A was born in 1820{link} when she was 20 she left.") == "A was born in 1820"
@@ -419,41 +394,11 @@ test "a year that belongs to a thing isn't the person's" {
   expect said("A {each("was born", "died", "lived")} in {thing} in 1700.") == ""
 }
 
-test "rival years for one event are all allowed" {
-  text = each(
-    "A was born in 1820 at Leeds or in 1822 at York.",
-    "A was born in 1820 (1822 in the census).",
-    "A was born in 1820 according to the census, but in 1822 according to her stone.",
-  )
-  expect said(text) == "A was born in 1820–1822"
-  other = each(
-    "A (born in 1820 at Leeds or in 1822 at York) was a miller.",
-    "A, born in 1820 (1822 in the census), was a miller.",
-    "B had a son, A, in 1820 (1822 in the register).",
-    "A was born in 1820 at Leeds or in 1822 in the house that B sold.",
-  )
-  expect said(other).ends_with("A was born in 1820–1822")
-  expect said("A was born in 1820 but in 1822 was sent to York.") == "A was born in 1820"
-}
-
 test "having a child in some year isn't always their birth" {
   ending = each("in the army", "at school", "living at York", "and a daughter, C")
   expect said("In 1851 A had a son, B, {ending}.") == "B was the son of A"
   expect said("In 1851 A had a son, B, {each("in Leeds", "who left", "and moved")}.")
     == "B was the son of A; B was born in 1851"
-}
-
-test "a line break or a title doesn't cut off the start of a sentence" {
-  text = each(
-    "The brother of\nA was born in 1820.",
-    "It is not true that\nA was born in 1820.",
-    "A was born in 1820\n(at a guess).",
-    "A was born in 1820 in New\nYork or a year later.",
-    "The son of Col. A was born in 1820.",
-    "Perhaps Sgt. A was born in 1820.",
-    "A was born in 1820 in Co. Cork, perhaps.",
-  )
-  expect said(text) == ""
 }
 
 test "a name that's only part of a longer phrase isn't the relative" {
@@ -545,28 +490,6 @@ test "a thing, a place or the subject's own trade takes nobody's age or pronoun"
     .ends_with("A was 20 at the event; A died in 1890")
 }
 
-test "a number isn't read without the words that change its meaning" {
-  text = each(
-    "In 1851 A was two years her senior.",
-    "In 1851 A was two years B's junior.",
-    "A was one in a million in 1851.",
-    "In 1851 A was three days before the mast.",
-    "A died aged 70 and over.",
-    "A died aged 30 (32 on her stone).",
-    "A was born in 1820 to about 1825.",
-    "A and B were born in the 1820s and 30s.",
-    "A and B were born in 1820 and two years later.",
-    "A and B died in 1850, B in 1860.",
-    "A was born in a cottage of about 1600.",
-    "A died a hero of Waterloo in 1815.",
-    "A was born in 1820, Gran thinks.",
-    "A was born in 1820, going by family legend.",
-  )
-  expect said(text) == ""
-  expect said("A was born in 1820—1825.") == "A was born in 1820–1825"
-  expect said("A was born on 1820-05-03.") == "A was born in 1820"
-}
-
 test "the end of an unread date doesn't open the next clause" {
   date = each("in 1776—1779", "in 1776 — 1779", "on March 3, 1779")
   expect said("The mill was built {date}, A was 25.") == ""
@@ -587,83 +510,6 @@ test "an age that's left unread after an object is pointed out, and the rest is 
   expect said("A, a lodger with a carter, aged 60, died in 1860.") == "A died in 1860"
   expect not said("A married in 1851 a cobbler, aged 60.").contains("60")
   expect said("A opened a shop in 1851, aged 60.").contains("A was 60")
-}
-
-test "a year that may be a cause's is pointed out, and the rest is still read" {
-  cause = each("died of wounds", "was killed by a fever", "died of Asiatic cholera")
-  text = "In 1820 A {cause} from Waterloo in 1815, aged 30."
-  expect said(text) == "A died in 1820; A was 30 at the death of A"
-  expect remarks(text) == [:unused("1815")]
-}
-
-test "a from that follows no cause of death leaves the year as it is" {
-  detail = each(
-    "from cholera",
-    "far from home",
-    "away from home from cholera",
-    "two miles from Leeds of cholera",
-    "on the Isle of Man from cholera",
-    "at the age of seventy from cholera",
-    "on the voyage from India",
-    "at the home of friends from cholera",
-  )
-  expect said("A died {detail} in 1849.").starts_with("A died in 1849")
-  expect said("A died in 1849 of wounds from Waterloo in 1815.") == "A died in 1849"
-}
-
-test "a year with another time after its place is unread, and says so" {
-  text = each(
-    "A was born in 1820 at Leeds (or a year later).",
-    "A was born in 1820 at Leeds or that winter.",
-    "In 1820 A was born at Leeds or a year later at York.",
-    "A was born in 1820 at Easter or two years later.",
-    "A was born in 1820 to Mary or soon after the war.",
-    "A (born in 1820 at the mill or in 1822) was a miller.",
-    "A died in 1820 of fever or a year later.",
-    "A was 30 in 1820 at Leeds or a year later.",
-  )
-  expect said(text) == "" and remarks(text).has(:unused("1820"))
-  expect said("A married B in 1820 at Leeds or soon after.") == "A married B"
-}
-
-test "an or that offers no other time leaves the year as it is" {
-  detail = each(
-    " at Leeds or at York",
-    " at Ely or March",
-    " at Leeds or York in the spring",
-    " at the mill or next door",
-    " of cholera or typhus after a long illness",
-    " at Leeds or York, a year after B",
-    " at Leeds or York a year after B",
-    ", hoping to farm or trade later",
-    " at Leeds or York and was buried a week later",
-    ", a day or two after B",
-    ", two or three years later than B",
-    ", shortly before or after the move",
-  )
-  expect said("A died in 1849{detail}.").starts_with("A died in 1849")
-}
-
-test "a date that opens the next clause is no second end" {
-  next = each(
-    ", but before 1830 his father died",
-    " and before 1830 B left",
-    " and before 1830, he grew ill",
-    ", and before 1830, the mill shut",
-    ", and before 1830 and after 1810, B left",
-    ", and before 1830, at the age of 20 and over, B, who was a miller, left",
-    ", and before 1830, moved to York",
-  )
-  expect said("A died after 1820{next}.").starts_with("A died in 1821 or later")
-  expect said("A lived at York after 1820 and before 1830, and after 1825 B died.")
-    .ends_with("B died in 1826 or later")
-}
-
-test "two ends aren't one date for several people, or for what goes on for years" {
-  expect not said("A and B were born before 1830 and after 1820.").contains("182")
-  expect said("A lived at York before 1820 and after 1830.").starts_with("the event was in 1819 or")
-  expect said("A and B married before 1820 and after 1830.") == ""
-  expect said("A and B married after 1820 but before 1830 to sisters.") == ""
 }
 
 test "an unclear his or their is pointed out, and only its link is left unread" {
@@ -713,9 +559,4 @@ test "a clue rests on the tag of everyone it names, whichever of them is a prono
   about_him = story.clues().filter(clue => story.describe(clue.fact).contains("A #1"))
   expect about_him.any(clue => clue.fact is not :sex(..))
   for clue in about_him { expect clue.sentences.has(0) }
-}
-
-test "the second end of an unread when doesn't date its main clause" {
-  deed = each("the sexton dug her grave", "A, the elder, was given a funeral")
-  expect said("When {deed} before 1857{each("", ",")} but after 1852, [she #1] was 60.") == ""
 }

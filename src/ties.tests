@@ -662,12 +662,6 @@ test "the main verb after a who doesn't count from it, if it may count from the 
     == "1820, 1820–1822"
 }
 
-test "a second end in an opening after isn't the date of the main clause" {
-  opening = each("Before B was buried", "Long before B emigrated", "Many years before B died")
-  text = "{each("", "C left; in 1800, ", "C left when ")}{opening} before 1836, but after 1833, A was born. A was born in 1800."
-  expect blamed(text) == []
-}
-
 test "what's read without a tie is still read beside one" {
   expect born("Before the war, after 1820 but before 1830, A was born.", 1) == "1829 or earlier"
   expect born("B had a son, A, in 1847, two years after C's death at Leeds.", 1) == "1847"

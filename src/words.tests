@@ -1,4 +1,7 @@
+import ./answers { born, died, said }
+import ./findings { Findings }
 import ./people { Cast }
+import ./samples { tagged }
 import ./tags
 
 // Returns each sentence's tokens, with a space between them and @ for a tag.
@@ -65,4 +68,35 @@ test "a word is no opener without just one capital, or if it begins a name" {
   next = each("in 1851", "IN 1851", "Inverness", "Hebden", "The Hague", "Seven Dials", "A Smith")
   expect sentences("[A #1] was born {each("at St. ", "at\n")}{next}").size == 1
   expect sentences("[A #1] was born at sea In 1851").size == 1
+}
+
+test "a line break or a title doesn't cut off the start of a sentence" {
+  text = each(
+    "The brother of\nA was born in 1820.",
+    "It is not true that\nA was born in 1820.",
+    "A was born in 1820\n(at a guess).",
+    "A was born in 1820 in New\nYork or a year later.",
+    "The son of Col. A was born in 1820.",
+    "Perhaps Sgt. A was born in 1820.",
+    "A was born in 1820 in Co. Cork, perhaps.",
+  )
+  expect said(text) == ""
+}
+
+test "a year isn't taken from the sentence after an abbreviation" {
+  text =
+    "[Tom #1] was born in {each("Albany, N.Y.", "the U.S.", "Mill St.")} In 1851 he moved to Leeds."
+  expect born(text, 1) == "1851 or earlier" and died(text, 1) == "1851 or later"
+  expect died("A died in World War I. In 1920 his widow sold the farm.", 1) == "unknown"
+}
+
+test "a year isn't taken from the line after one with no period" {
+  text = "A was born at sea\nIn 1845 A married B"
+  expect born(text, 1) == "1845 or earlier"
+  expect Findings.of(tagged(text)).family.members[0].spouses.size == 1
+}
+
+test "a sentence still goes on past an abbreviation or a line break" {
+  place = each("in Albany, N.Y. ", "in St. Albans ", "at sea\n")
+  expect born("A was born {place}in 1851.", 1) == "1851"
 }
