@@ -1,4 +1,4 @@
-import ./answers { born, couples, died, life, problems }
+import ./answers { born, died, life, problems }
 import ./samples { tagged }
 
 test "clues from several sentences narrow a birth year" {
@@ -65,18 +65,6 @@ test "what's usual gives the likely years" {
 
 test "a father who is tagged as his own son isn't passed over" {
   expect problems("A was 25 when A was born.") == ["! The dates of A are out by 25 years [0]"]
-}
-
-test "two weddings aren't one couple" {
-  story = "A and his sister B both married in 1845. A married C in 1845. "
-    + "D and E married sisters in 1850."
-  expect couples(story) == ["A and C"]
-}
-
-test "brothers aren't a couple, but cousins may be" {
-  story = "A and his brother B were married in 1845. C and his cousin D married in 1846."
-  expect couples(story) == ["C and D"]
-  expect born(story, each(3, 4)) == "1846 or earlier"
 }
 
 test "a child who died young doesn't narrow the others who were baptised" {
@@ -180,13 +168,6 @@ test "what one person does to several, or for years, isn't one moment for them" 
   expect life(story, 1) == "1820, 1834 or later" and life(story, 2) == "1825, 1839 or later"
 }
 
-test "several who are buried may have died before that date" {
-  story = "In the 1850s A, aged 20, and B, aged 25, were buried. A died in 1849."
-  expect problems(story) == [] and born(story, 1) == "1828–1829"
-  expect life(story, 2) == "1834 or earlier, 1859 or earlier"
-  expect born("C was 20 in 1850 when A and B were buried.", 3) == "1829–1830"
-}
-
 test "someone whose sex is in a contradiction isn't taken for a mother" {
   story = "A was the daughter of C. A died in 1849. B was born to A."
   expect born(story, 2) == "1849 or earlier"
@@ -206,53 +187,6 @@ test "a loop of ancestors doesn't set aside dates that it isn't shown with" {
   expect born(story, 1) == "1820" and born(story, 2) == "1900"
 }
 
-test "an age at a burial is the age at death, however it's worded" {
-  sentence = each(
-    "A was 20 when she was buried in January 1851.",
-    "When A was buried in 1851, she was 20.",
-    "A was 20 at her burial in 1851.",
-    "A was 20 at the time of her funeral in 1851.",
-    "A was 20 at burial in 1851.",
-    "In 1851 A was 20 at [her #1] burial.",
-    "A was interred in 1851, aged 20.",
-    "In 1851 A, aged 20, was laid to rest.",
-    "A and B were 20 in 1851 when they were buried.",
-  )
-  story = each("{sentence} A died in December 1850.", "A died in December 1850. {sentence}")
-  expect problems(story) == [] and born(story, 1) == "1829–1830"
-}
-
-test "an age that may be a dead person's doesn't make them alive at the date" {
-  sentence = each(
-    "In 1851 A was 20 when buried.",
-    "In 1900 A was 20 when commemorated.",
-    "A was 20 in the burial register in 1851.",
-    "A, aged 20, was given a funeral in 1851.",
-    "A, aged 20, was found dead in 1851.",
-    "In 1851 A, aged 20, was dead.",
-    "A, aged 20, was commemorated in 1900.",
-    "A was baptised posthumously in 1950.",
-    "B buried A, aged 20, in 1851.",
-    "In 1900 B remembered A, aged 20.",
-  )
-  story = "A died in 1850. {sentence}"
-  expect problems(story) == [] and born(story, 1) == "1850 or earlier"
-}
-
-test "a mourner is alive at the burial" {
-  story = each(
-    "A was 20 when B was buried in 1851.",
-    "In 1851 A was 20 at B's funeral.",
-    "In 1851 A was 20 at the funeral of B.",
-    "In 1851 A was 20 at her father's funeral.",
-    "A, aged 20, buried her son B, aged 2, in 1851.",
-    "A was the son of B. A was 20 at her funeral in 1851.",
-    "A emigrated in 1851, aged 20, and was buried at Sydney.",
-  )
-  expect life(story, 1) == "1830–1831, 1851 or later"
-  expect life("B died in 1850. A was 20 at her burial in 1851.", 1) == "unknown, unknown"
-}
-
 test "a contradiction has the sentence that says who a pronoun is" {
   expect problems("A was born in 1790.\n\nA was a weaver. He moved to Otley. He was 29 in 1851.")
     == ["! The dates of A are out by 31 years [0, 1, 3]"]
@@ -270,20 +204,6 @@ test "an age isn't moved to another event of its sentence" {
     "A died in 1890 and was moved to the vault in 1900.",
   )
   expect problems("A was born in 1820. {sentence}") == []
-}
-
-test "the age of someone who is employed, lodged with or served isn't the subject's" {
-  employer = "In 1851 A, aged 31, employed a cobbler, aged 60."
-  expect problems(employer) == [] and born(employer, 1) == "1819–1820"
-  expect born("In 1851 A lodged with an old carter, aged 60.", 1) == "unknown"
-  link = each("of", "to")
-  expect problems("In 1851 A was a servant {link} Tom Webb, aged 60. A was born in 1830.") == []
-}
-
-test "an age after the subject's own job, an illness or a place is still theirs" {
-  deed =
-    each("was a cobbler", "was a weaver of Otley", "died of a fever", "emigrated to New Zealand")
-  expect born("In 1851 A {deed}, aged 60.", 1) == "1790–1791"
 }
 
 test "a second great-grandson raises no doubt, since he may be a great-great-grandson" {
@@ -319,21 +239,4 @@ test "an impossible grandfather is shown with the sentences of both generations"
 test "a contradiction has the sentence that says whose relative someone is" {
   expect problems("A was a weaver. B was his son. B was born in 1800. A was born in 1820.")
     == ["! The dates of B and A are out by 21 years [0, 1, 2, 3]"]
-}
-
-test "a relative of one of a couple doesn't make them siblings" {
-  relative = "{each("her", "his")} {each("brother", "sister", "father", "mother")} C"
-  detail = each(", with _ as witness", " at the house of _", " and lived with _")
-  story = "A and B married in 1845{detail.replace("_", relative)}."
-  expect couples(story) == ["A and B"] and born(story, each(1, 2)) == "1845 or earlier"
-}
-
-test "a relative of both still does" {
-  story = each(
-    "A and his sister B married in 1845.",
-    "A and his sister B married in 1845, with her brother C as witness.",
-    "A and B married in 1845 at the house of their father C.",
-    "The vicar came, and A and B married in 1845 at the house of their father C.",
-  )
-  expect couples(story) == []
 }

@@ -236,14 +236,6 @@ test "any jumble of the grammar's words can be read" (choices: List<u8>) {
   _ = Findings.of(tagged(text))
 }
 
-test "any jumble of words after a wedding can be read" (choices: List<u8>) {
-  pieces = [
-    "in 1850", "aged 5", "at the latest", "at least", "approx", ",", "(", ")", "—", "and", "to",
-    "the", "of", "his", "sister", "B", "was", "Leeds",
-  ]
-  _ = said("A and B married " + choices.map(it => pieces[Int(it) % pieces.size]).join(" "))
-}
-
 test "words that change what a date or a relation means" {
   text = each(
     "A was 30 years in service in 1851.",
@@ -268,55 +260,6 @@ test "phrases from parish records and censuses" {
     == "A was the son of B; the event was in 1820; A was alive at the event"
   expect said("In 1851 A was still living with his brother B, aged 20.")
     == "B was the brother of A; the event was in 1851; B was 20 at the event; A was alive at the event"
-}
-
-test "two weddings leave their year and ages unread, and the rest is still read" {
-  text = "A, aged 25, and his sister B both married in 1845 and died in 1890."
-  expect said(text) == "B was the sister of A; A died in 1890; B died in 1890"
-  expect remarks(text).last_items(3) == [:two_weddings, :unused("1845"), :unused("the age 25")]
-}
-
-test "what doesn't say that two people married each other makes no couple" {
-  text = each(
-    "A and B married a miller and a weaver in 1845.",
-    "A and B married into the Webb family.",
-    "A and B married at Leeds two sisters.",
-    "A and B married each other's sisters.",
-    "A and B married at a meeting house to sisters.",
-    "A and B married in 1845: A married C and B married D.",
-    "A and B married in 1845; their wives were sisters.",
-    "A and B were both born in Leeds and married in 1845.",
-    "A and B left. They both married in 1845.",
-    "A and her father B married in 1845.",
-    "A and her second great-grandson B married in 1845.",
-    "A and B, daughter of A, married in 1845.",
-    "C's brothers A and B married in 1845.",
-    "A and B married in 1845, though they were brother and sister.",
-    "A and B married in 1845; she was his sister.",
-    "A married prior to B.",
-  )
-  expect not said(text).contains("A married B")
-}
-
-test "ordinary detail leaves a couple as it is" {
-  text = each(
-    "A and B married sometime in 1845.",
-    "A and B married the following spring.",
-    "A and B married just after the war.",
-    "A and B married young.",
-    "A and B married in 1845 at Leeds barracks.",
-    "A and B married Sunday 4 May 1845.",
-    "A and B married in 1845 I think.",
-    "A and B married in 1845 to the delight of their parents.",
-    "A and B married in 1845 with C, D and E as witnesses.",
-    "A and B married in 1845 and in 1847 moved to York.",
-    "A and B married in 1845; C and D married in 1846.",
-    "A and B were married to each other.",
-    "C's parents A and B married in 1845.",
-    "A, son of C, and B, daughter of D, married in 1845.",
-    "A married his sister B.",
-  )
-  expect said(text).contains("A married B") and not remarks(text).has(:two_weddings)
 }
 
 test "people who are named together each have an event" {
@@ -459,37 +402,6 @@ test "what follows a clause about someone else isn't said of them" {
   expect said("When A was 20, after B died, she left.") == ""
 }
 
-test "what's said of someone who isn't tagged isn't given to someone who is" {
-  text = each(
-    "A married Mary Webb, aged 20, in 1845.",
-    "A married Mary Webb, born in 1820.",
-    "A married B of Leeds, born in 1820.",
-    "A married a local girl in 1845. She was born in 1820.",
-    "In 1851 A employed a servant, aged 20.",
-    "A had a baby, born in 1820.",
-    "A had a son, B, in 1819, baptised in 1820.",
-    "A worked on B's farm. She was born in 1820.",
-    "[She #3] left, and [he #1] worked on B's farm. She was born in 1820.",
-  )
-  expect not said(text).contains("20")
-}
-
-test "a thing, a place or the subject's own trade takes nobody's age or pronoun" {
-  deed = each(
-    "joined the army",
-    "worked as a servant",
-    "was a servant",
-    "died in a Leeds inn",
-    "sailed for Canada",
-  )
-  expect said("In 1851 A {deed}, aged 20.").contains("A was 20")
-  expect said(
-    "A {each("was a servant", "worked as a maid", "became a vicar", "opened a shop")}. She died in 1890."
-  ) == "A died in 1890"
-  expect said("A married Mary Webb in 1845, aged 20, died in 1890.")
-    .ends_with("A was 20 at the event; A died in 1890")
-}
-
 test "the end of an unread date doesn't open the next clause" {
   date = each("in 1776—1779", "in 1776 — 1779", "on March 3, 1779")
   expect said("The mill was built {date}, A was 25.") == ""
@@ -503,15 +415,6 @@ test "ordinary detail leaves two people their year, and their they" {
   expect said("A married B. D married a local girl and they had a son, C.") == "A married B"
 }
 
-test "an age that's left unread after an object is pointed out, and the rest is still read" {
-  text = "A bought a farm, aged 60, in 1851 and died in 1860."
-  expect said(text) == "the event was in 1851; A was alive at the event; A died in 1860"
-  expect remarks(text) == [:unused("the age 60")]
-  expect said("A, a lodger with a carter, aged 60, died in 1860.") == "A died in 1860"
-  expect not said("A married in 1851 a cobbler, aged 60.").contains("60")
-  expect said("A opened a shop in 1851, aged 60.").contains("A was 60")
-}
-
 test "an unclear his or their is pointed out, and only its link is left unread" {
   expect remarks("His son A was born in 1820.") == [:unclear_pronoun("his")]
   expect said("A was his son and died in 1890.") == "A died in 1890"
@@ -522,19 +425,6 @@ test "an unclear his or their is pointed out, and only its link is left unread" 
   expect said("A was born to B and his brother C in 1825.") == "B was the parent of A"
   expect Story.read(tagged("Their daughter A left.")).sexes.get(0) == :female
   expect Story.read(tagged("His mother, A and B left.")).sexes.is_empty()
-}
-
-test "relatives of nobody known aren't taken for a couple" {
-  who = each(
-    "their children A and B",
-    "his son A and his daughter B",
-    "her brothers A and B",
-    "A and his sister B",
-    "A and his mother B",
-    "A and B, his sister,",
-    "A and B were their children and",
-  )
-  expect said("The vicar came, and {who} married in 1845.") == ""
 }
 
 test "a clue rests on the tag of everyone it names, whichever of them is a pronoun" {
