@@ -1,4 +1,4 @@
-import ./answers { blamed }
+import ./answers { blamed, problems }
 import ./facts { Clue }
 import ./samples { tagged }
 import ./story { Story }
@@ -129,4 +129,18 @@ test "siblings are in doubt only if their known parents can't be a couple" {
     "[John #1] was the father of [Tom #2]. _ of [Sue #4]. [Tom #2] was the brother of [Sue #4]."
   expect blamed(story.replace("_", "[Ann #3] was the mother")) == []
   expect blamed(story.replace("_", "[Will #3] was the father")) == ["? [0, 1, 2]"]
+}
+
+// A's parents and grandparents are all known.
+const pedigree = "A was born to B and C. B was born to D and E. C was born to F and G."
+
+test "an uncle who is no blood relative may be an aunt's husband" {
+  parents = "H was born to [Bob #9] and [Kit #10]."
+  phrase = each("H was the uncle of A.", "A was the nephew of H.")
+  expect problems("{pedigree} {parents} {phrase}") == []
+}
+
+test "an impossible grandfather is shown with the sentences of both generations" {
+  expect problems("{pedigree} H was the grandfather of A.")
+    == ["! H can't be the grandfather of A: the tree gives them different ancestors [0, 1, 2, 3]"]
 }

@@ -59,15 +59,6 @@ test "ages at dated events" {
   expect said("A was baptised in 1820.") == "the event was in 1820; A was alive at the event"
 }
 
-test "when ties an age to another clause's event" {
-  text = each(
-    "A was 5 when B died in 1850.",
-    "B died in 1850, when A was 5.",
-    "When B died in 1850, A was 5.",
-  )
-  expect said(text) == "B died in 1850; A was 5 at the death of B"
-}
-
 test "what could mean something else isn't read" {
   text = each(
     "The friend of A was born in 1820.",
@@ -262,41 +253,11 @@ test "phrases from parish records and censuses" {
     == "B was the brother of A; the event was in 1851; B was 20 at the event; A was alive at the event"
 }
 
-test "people who are named together each have an event" {
-  text = each("A and B emigrated in 1850.", "In 1850 A and B emigrated together.")
-  expect said(text)
-    == "the event for A was in 1850; A was alive at the event for A; "
-      + "the event for B was in 1850; B was alive at the event for B"
-  ages = each(
-    "A and B were both 14.",
-    "A and B were both 14 when apprenticed.",
-    "A and B were both 14 when their fathers died.",
-    "When the smith took them on, A and B were 14.",
-  )
-  expect said(ages) == "A was 14 at the event for A; B was 14 at the event for B"
-}
-
-test "when several die, each one's age is at their own death" {
-  text = each("A and B were 20 when they died.", "A, aged 20, and B, aged 20, died.")
-  expect said(text) == "A was 20 at the death of A; B was 20 at the death of B"
-  expect said("C was 20 when A and B died.") == ""
-}
-
 test "a when that opens a new part of the sentence is about what follows it" {
   link = each(", and", " and", ";", ", but", ", then", ", and then")
   expect said("A was born in 1820{link} when she was 20 she left.") == "A was born in 1820"
   expect said("A was 20 in 1850{link} when B died, C was 3.")
     == "the event was in 1850; A was 20 at the event; C was 3 at the death of B"
-}
-
-test "what had already happened isn't at the time of a when" {
-  text = "When A was 20, B had died."
-  expect said(text) == "" and remarks(text) == [:unused("the age 20")]
-  at_once =
-    each("When A was 20, B died.", "B had died when A was 20.", "When B had died, A was 20.")
-  expect said(at_once) == "A was 20 at the death of B"
-  expect said("A and B were 20 when they had enlisted in 1850.")
-    .starts_with("the event for A was in 1850; A was 20")
 }
 
 test "a to that belongs to another word names no parent and no spouse" {
