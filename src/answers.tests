@@ -119,3 +119,12 @@ pub fn tree(text: Str) -> Text {
 
   (couples.sorted() + children.sorted()).join(" ")
 }
+
+// Whether a story relates A to the person with this number.
+pub fn is_related(text: Str, number: Int) -> Bool {
+  story = story_of(text)
+  story.clues().any(clue => {
+    (:related(a, _, b) | :married(a, b, _)) = clue.fact else return false
+    [a, b].map(person => story.cast.numbers[person]).sorted() == [1, number]
+  })
+}

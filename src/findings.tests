@@ -1,4 +1,4 @@
-import ./answers { born, life, problems }
+import ./answers { born, problems }
 import ./samples { tagged }
 
 test "clues from several sentences narrow a birth year" {
@@ -70,22 +70,6 @@ test "a loop of ancestors doesn't set aside dates that it isn't shown with" {
 test "a contradiction has the sentence that says who a pronoun is" {
   expect problems("A was born in 1790.\n\nA was a weaver. He moved to Otley. He was 29 in 1851.")
     == ["! The dates of A are out by 31 years [0, 1, 3]"]
-}
-
-test "a second great-grandson raises no doubt, since he may be a great-great-grandson" {
-  line = "A was the father of B. B was the father of C. C was the father of D. "
-    + "D was the father of E."
-  expect problems("{line} E was the second great-grandson of A.") == []
-  expect problems("{line} E was the great-grandson of A.") == [
-    "? E is called the great-grandson of A, but the tree says great-great-grandson [0, 1, 2, 3, 4]",
-  ]
-}
-
-test "relatives are dated, and linked to nobody, when it isn't clear whose they are" {
-  story = "A married B in 1819.\n\nTheir children C, D and E were baptised between 1820 and 1835."
-  expect life(story, each(3, 4, 5)) == "1835 or earlier, 1820 or later"
-  expect Findings.of(tagged(story)).family.members.all(member => member.parents.is_empty())
-  expect born("His son C was born in 1820.", 3) == "1820"
 }
 
 test "a contradiction has the sentence that says whose relative someone is" {

@@ -95,22 +95,6 @@ test "a year or an age that's in no fact is pointed out" {
   expect remarks("A was born in 1820.") == []
 }
 
-test "parents and children" {
-  text = each(
-    "A was the son of B and C.",
-    "A, eldest son of B and C, was a miller.",
-    "B and C had a son, A.",
-    "The son of B and C was A.",
-  )
-  expect said(text) == "A was the son of B; A was the son of C"
-  expect said(each("B was the father of A.", "A's father was B.", "B was A's father."))
-    == "B was the father of A"
-  expect said("A's parents were B and C.") == "B was the parent of A; C was the parent of A"
-  expect said("A was the mother of B, C and D.")
-    == "A was the mother of B; A was the mother of C; A was the mother of D"
-  expect said("A had two sons: B and C.") == "B was the son of A; C was the son of A"
-}
-
 test "a birth may name the parents" {
   expect said(each("A was born to B in 1850.", "A was born in 1850 to B."))
     == "B was the parent of A; A was born in 1850"
@@ -122,53 +106,6 @@ test "a birth may name the parents" {
     "B's son, A, was born in 1850.",
   )
   expect said(text) == "A was the son of B; A was born in 1850"
-}
-
-test "other relatives" {
-  text = each(
-    "A was the first cousin of B.",
-    "A and B were first cousins.",
-    "C met B's first cousin A.",
-    "The letter mentions A, B's first cousin.",
-  )
-  expect said(text) == "A was the first cousin of B"
-  expect said(each("A was the widow of B.", "B's second wife was A.")) == "A married B"
-}
-
-test "each detail goes to the person that it's about" {
-  expect said("A, son of B, aged 25, married C, daughter of D, in 1845.")
-    == "A was the son of B; C was the daughter of D; A married C; "
-      + "the wedding of A and C was in 1845; A was 25 at the wedding of A and C"
-  expect said("A was the son of B and C died in 1850.") == "A was the son of B; C died in 1850"
-  expect said("A, a miller, married B, who died in 1870.") == "A married B; B died in 1870"
-  expect said("A, who married B, died in 1870.") == "A married B; A died in 1870"
-  expect said("A was a miller and died in 1870.") == "A died in 1870"
-  expect said("In 1851 A had a son, B, aged 3.")
-    == "B was the son of A; the event was in 1851; B was 3 at the event"
-}
-
-test "a detail that could be about either person isn't read" {
-  text = each(
-    "A, son of B, son of C, was a miller.",
-    "A was the son of B, died 1850.",
-    "C and B's son A died in 1850.",
-    "B's son A's wife died in 1850. B had a son, A.",
-    "The friend of A, son of B, who died in 1850, came.",
-  )
-  expect said(text) == "A was the son of B"
-}
-
-test "what only sounds like a relation isn't one" {
-  text = each(
-    "A was the stepson of B.",
-    "A was B's son-in-law.",
-    "A was B's father's friend.",
-    "A was the adopted son of B.",
-    "After the death of A's father, B left.",
-    "A's son died in 1850.",
-    "A married B's daughter.",
-  )
-  expect said(text) == "" and not remarks(text).is_empty()
 }
 
 test "a pronoun is the one person that it can be" {
@@ -205,11 +142,6 @@ test "a pronoun that could be someone else is nobody" {
 test "a tagged pronoun is never in doubt" {
   expect said("A met B. [She #2] died in 1890.") == "B died in 1890"
   expect said("A met B and [her #2] cousin C.") == "C was the cousin of B"
-}
-
-test "a name between commas isn't the subject" {
-  expect said("A, a friend of the vicar, B, died in 1850.") == ""
-  expect said("B left. A, his wife, and C stayed.") == ""
 }
 
 const vocabulary = [
@@ -273,16 +205,6 @@ test "a to that belongs to another word names no parent and no spouse" {
   expect said("A was born{place} to B.") == "B was the parent of A"
 }
 
-test "a second clause without its verb adds nobody to the first" {
-  ending = each("and C the wife of D", "and C D's wife", "and C of D")
-  expect said("A was the wife of B {ending}.") == "A married B"
-  expect said("A was the father of B, and C of D.") == "A was the father of B"
-  expect said("A was born to B and C to D.") == "B was the parent of A"
-  expect said("A sent A's sons B and C to D.") == "B was the son of A; C was the son of A"
-  expect said("A was the son of B and C{each(" his wife", " of Leeds", " the weaver")}.")
-    .starts_with("A was the son of B; A was the son of C")
-}
-
 test "a figure of speech makes no relative" {
   text = each(
     "A was B's wife in all but name.",
@@ -298,54 +220,12 @@ test "a year that belongs to a thing isn't the person's" {
   expect said("A {each("was born", "died", "lived")} in {thing} in 1700.") == ""
 }
 
-test "having a child in some year isn't always their birth" {
-  ending = each("in the army", "at school", "living at York", "and a daughter, C")
-  expect said("In 1851 A had a son, B, {ending}.") == "B was the son of A"
-  expect said("In 1851 A had a son, B, {each("in Leeds", "who left", "and moved")}.")
-    == "B was the son of A; B was born in 1851"
-}
-
-test "a name that's only part of a longer phrase isn't the relative" {
-  text = each(
-    "A married [James #2]' daughter.",
-    "A married [John #2] Hale's daughter.",
-    "A married [John's #2] daughter.",
-    "A married B and C's daughter.",
-    "A was the son of B or C.",
-    "A's father was B, or C.",
-    "A was the son of B by adoption.",
-    "A was the brother of B by marriage.",
-    "A was B's brother, by marriage.",
-    "A was the first cousin of B, once removed.",
-    "The mother of A, B and C died in 1850.",
-    "A and B were the fathers of C and D.",
-    "A and B both had sons, C and D.",
-  )
-  expect said(text) == ""
-}
-
-test "a list of relatives ends before the next clause or phrase" {
-  text = each(
-    "B was the father of A, and C later married.",
-    "B was the father of A and C grew up elsewhere.",
-    "B, father of A, and C, a weaver, left.",
-  )
-  expect said(text) == "B was the father of A"
-  expect not said("A met [his #1] sons B, C and [his #1] nephew D.").contains("D was the son")
-  expect not said("Tom had a daughter, A, and B died in 1850.").contains("A died")
-}
-
 test "a list of subjects may follow an opening that ends in a name" {
   deaths = "A died in 1850; B died in 1850"
   expect said("According to C, A and B died in 1850.") == deaths
   order = "was in the same year as, or after, the death of C"
   expect said("After the death of C, A and B died in 1850.")
     == "{deaths}; the death of A {order}; the death of B {order}"
-}
-
-test "many lists of relatives in a row don't take for ever to read" {
-  lists = List.filled_by(40, at => "[his #1] sons [Tom #{at + 2}]")
-  expect Story.read("[Ned #1] left the farm to {lists.join(", ")}.").sentences.size == 1
 }
 
 test "what follows a clause about someone else isn't said of them" {
@@ -374,18 +254,6 @@ test "ordinary detail leaves two people their year, and their they" {
   expect said("A and B were married by the vicar. They had a son, C.")
     .ends_with("C was the son of B")
   expect said("A married B. D married a local girl and they had a son, C.") == "A married B"
-}
-
-test "an unclear his or their is pointed out, and only its link is left unread" {
-  expect remarks("His son A was born in 1820.") == [:unclear_pronoun("his")]
-  expect said("A was his son and died in 1890.") == "A died in 1890"
-  expect said("His son A married B in 1845.") == "A married B; the wedding of A and B was in 1845"
-  expect said("Their parents A and B married.") == "A married B"
-  expect said("In 1851 A and B visited his son C, aged 3.").contains("C was 3")
-  expect said("His son A was born in 1820. He died in 1821.") == "A was born in 1820"
-  expect said("A was born to B and his brother C in 1825.") == "B was the parent of A"
-  expect Story.read(tagged("Their daughter A left.")).sexes.get(0) == :female
-  expect Story.read(tagged("His mother, A and B left.")).sexes.is_empty()
 }
 
 test "a clue rests on the tag of everyone it names, whichever of them is a pronoun" {

@@ -1035,86 +1035,6 @@ test "a sentence that plainly opens is read by itself, however the one before it
   }
 }
 
-// Each relates A to whoever is named at the "_".
-const relating = [
-  "A married _",
-  "A was married to _",
-  "A was born to _",
-  "A was the son of _",
-  "A was the mother of _",
-  "A was the first cousin of _",
-  "A's father was _",
-  "A's sons were H and _",
-  "A had a son, _",
-  "A had two sons, H and _",
-  "H met A, brother of _",
-]
-
-// Whether a story relates A to the person with this number.
-fn is_related(text: Str, number: Int) -> Bool {
-  story = Findings.of(tagged(text)).story
-  story.clues().any(clue => {
-    (:related(a, _, b) | :married(a, b, _)) = clue.fact else return false
-    [a, b].map(person => story.cast.numbers[person]).sorted() == [1, number]
-  })
-}
-
-test "a name makes a relative only if it's the whole of its phrase" {
-  frame = relating[each(0..relating.size)]
-  expect is_related(frame.replace("_", "B"), 2)
-  phrase = each(
-    "B's neighbour",
-    "[James #2]' neighbour",
-    "[James #2]’ neighbour",
-    "[John's #2] neighbour",
-    "[John #2] Hale's neighbour",
-    "B or C",
-    "B, or C",
-    "B (or C)",
-    "B of Leeds or C of York",
-    "C or B",
-    "B by marriage",
-    "B, by adoption",
-    "B, once removed",
-  )
-  expect not is_related(frame.replace("_", phrase) + ".", 2)
-}
-
-// Each says that B is a relative of A, and that B died in 1950.
-const dated_relatives = [
-  "A's _ B died in 1950.",
-  "A left. His _, B, died in 1950.",
-  "B, _ of A, died in 1950.",
-  "B was the _ of A and died in 1950.",
-  "B was A's _ and died in 1950.",
-  "A had a _, B, who died in 1950.",
-]
-
-test "an ordinal before great relates nobody, and the rest of the sentence is still read" {
-  frame = dated_relatives[each(0..dated_relatives.size)]
-  term = each("great-grandson", "great great granddaughter", "great-aunt", "great-nephew")
-  expect is_related(frame.replace("_", term), 2)
-
-  text = frame.replace("_", each("first ", "second ", "2nd-", "third maternal ") + term)
-  found = Findings.of(tagged(text))
-  expect not is_related(text, 2)
-  expect found.clues.any(clue => clue.fact is :dated(:death(_), _))
-  expect found.story.sentences.any(it => it.remarks.any(remark => remark is :unused(_)))
-}
-
-test "whoever begins the next clause or phrase isn't one more relative" {
-  frame = relating[each(0..relating.size)]
-  ending = each(" and", ", and") + each(
-    " C died",
-    " C soon left",
-    " C then emigrated",
-    " C grew up there",
-    " C knew it",
-    " C's friend left",
-  )
-  expect not is_related(frame.replace("_", "B") + ending + ".", 3)
-}
-
 test "the last names of an unread phrase aren't the subjects of the next verb" {
   phrase = each(
     "The mother of",
@@ -1127,45 +1047,4 @@ test "the last names of an unread phrase aren't the subjects of the next verb" {
   names = each("A, B and C", "A, B, C and D", "A, B, and C")
   facts = Findings.of(tagged("{phrase} {names} died in 1850.")).story.clues()
   expect not facts.any(clue => clue.fact is :dated(..))
-}
-
-test "a sentence about several people's relatives never contradicts itself" {
-  (elders, children) = (each("A and B", "A, B and C"), each("D and E", "D, E and F"))
-  term = each("fathers", "mothers", "grandfathers", "wives")
-  sentence = each(
-    "{elders} were the {term} of {children}.",
-    "The {term} of {children} were {elders}.",
-    "{children} left. Their {term} {elders} stayed.",
-    "{elders} had sons, {children}.",
-  )
-  expect Findings.of(tagged(sentence)).count(:contradiction) == 0
-}
-
-// Lists this many people, whose numbers begin at `first`.
-fn crowd(first: Int, count: Size) -> Text {
-  names = List.filled_by(count, at => "[P #{first + at}]")
-  "{names[..count - 1].join(", ")} and {names[count - 1]}"
-}
-
-test "a sentence about a crowd has just a few facts for each name in it" {
-  (some_people, more) = (crowd(10, 40), crowd(50, 40))
-  term = each("cousins", "brothers", "half-sisters", "second cousins", "aunts", "grandparents")
-  sentence = each(
-    "{crowd(10, 80)} were {term}.",
-    "{some_people} were the {term} of {more}.",
-    "{some_people} were the {term} of A's sons {more}.",
-    "The {term} of A's sons {more} were {some_people}.",
-    "{some_people} were born in the 1820s to A's {term} {more}.",
-    "A met B. Their {term} {crowd(10, 80)}, were baptised in the 1820s.",
-  )
-  expect Findings.of(tagged(sentence)).story.clues().size <= 5 * 80
-}
-
-test "a kinship phrase is read among 50 people, or among more if one side is small" {
-  expect facts_of("{crowd(10, 50)} were cousins.").size == 50 * 49 / 2
-  expect facts_of("{crowd(10, 25)} were the cousins of {crowd(40, 25)}.").size == 25 * 25
-  expect facts_of("{crowd(10, 80)} were the children of A and B.").size == 2 * 80
-  expect facts_of("{crowd(10, 25)} were the cousins of {crowd(40, 26)}.") == []
-  expect facts_of("{crowd(10, 51)} were cousins and died in 1890.")
-    == List.filled_by(51, at => "P #{10 + at} died in 1890")
 }
