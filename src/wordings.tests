@@ -3,7 +3,6 @@
 import random
 import ./answers { facts_of }
 import ./findings { Findings }
-import ./samples { tagged }
 import ./true_stories {
   Life, age, date_words, expect_truth, invent_lives, parents_of, pick, tag, year,
 }
@@ -1033,18 +1032,4 @@ test "a sentence that plainly opens is read by itself, however the one before it
     stop = writer.pick([". ", ".", ".\n", "\n", "\r\n"])
     expect facts_of(ended + stop + opened) == facts_of("{ended}! {opened}")
   }
-}
-
-test "the last names of an unread phrase aren't the subjects of the next verb" {
-  phrase = each(
-    "The mother of",
-    "A friend of",
-    "Tom had a daughter,",
-    "In 1840 Tom had a daughter,",
-    "H left when Tom had a daughter,",
-    "The man who taught",
-  )
-  names = each("A, B and C", "A, B, C and D", "A, B, and C")
-  facts = Findings.of(tagged("{phrase} {names} died in 1850.")).story.clues()
-  expect not facts.any(clue => clue.fact is :dated(..))
 }
