@@ -1,4 +1,4 @@
-import ./answers { born, died, problems, said }
+import ./answers { born, died, last_remarks, life, problems, said, ties }
 import ./findings { Findings }
 import ./samples { tagged }
 
@@ -56,4 +56,13 @@ test "the last names of an unread phrase aren't the subjects of the next verb" {
   names = each("A, B and C", "A, B, C and D", "A, B, and C")
   facts = Findings.of(tagged("{phrase} {names} died in 1850.")).story.clues()
   expect not facts.any(clue => clue.fact is :dated(..))
+}
+
+test "an opening birth isn't that of someone in an after" {
+  text = "Born in 1820, after B died, A married C."
+  expect born(text, 2) == "unknown" and ties(text) == [] and last_remarks(text).has(:unused("1820"))
+}
+
+test "a child in an unread event isn't a subject of the next verb" {
+  expect life("A left before B had a son, C, and D died in 1850.", 3) == "unknown, unknown"
 }

@@ -1,4 +1,5 @@
 import ./answers { said }
+import ./findings { Findings }
 import ./samples { tagged }
 import ./story { Story }
 
@@ -80,4 +81,9 @@ test "phrases from parish records and censuses" {
     == "A was the son of B; the event was in 1820; A was alive at the event"
   expect said("In 1851 A was still living with his brother B, aged 20.")
     == "B was the brother of A; the event was in 1851; B was 20 at the event; A was alive at the event"
+}
+
+test "the main verb isn't given to the subject of an opening after" {
+  text = "After A was baptised B, born in 1827 at York, wed C in 1850."
+  expect Findings.of(tagged(text)).clues.all(clue => clue.fact is not :married(..))
 }

@@ -1,4 +1,4 @@
-import ./answers { born, problems }
+import ./answers { blamed, born, problems }
 import ./findings { Findings }
 import ./samples { tagged }
 
@@ -27,4 +27,10 @@ test "what's usual gives the likely years" {
   findings = Findings.of(tagged("A was the mother of B. B was born in 1850."))
   expect findings.years(:birth(0)).describe() == "1849 or earlier"
   expect findings.likely_years(:birth(0)).describe() == "1794–1837"
+}
+
+test "a tie gives likely years and doubts, as other clues do" {
+  story = "A was the mother of B. B was born two years after C. C was born in 1850."
+  expect Findings.of(tagged(story)).likely_years(:birth(0)).describe() == "1795–1840"
+  expect blamed("A was born. Ten years later A married B.") == ["? [0, 1]"]
 }
