@@ -1,69 +1,162 @@
 # Kinfolk
 
-A terminal editor for family histories. You write sentences and tag the people in them. It narrows
-their birth years, draws the relatives of the person at the caret, checks phrases such as "her first
-cousin", and notices when two namesakes have been confused.
+Kinfolk is a terminal editor for family histories. You write ordinary sentences, and tag the people in
+them. From those sentences it works out the years in which each person could have been born and died,
+draws their relatives, and checks phrases such as "her first cousin". When the statements that it
+recognizes can't all be true, it shows you their sentences, and looks for a namesake whom you may have
+meant.
+
+## Write a story
+Build the program, and give it the name of a file. If the file doesn't exist, you start a new story.
 
     stet build
-    tmp/main examples/hale.txt
+    tmp/main story.txt
 
-The story is a plain text file, saved every second. Name one that doesn't exist to start afresh.
-The sample has one mistake: press Ctrl-P to see it, and then `a` to give the census entry to the
-right John Hale.
+The story is plain text, and it's saved every second. To tag someone, type `@` and their name. A tag
+looks like `[John Hale #1]`, and its number alone says who it is, so two people can share a name.
 
-A story that's a link to a file in another folder is refused. Give its real path instead.
+1. Type `@John Hale` and press Enter. Type a space and `was born in 1790.`, and press Enter.
+2. Type `@John Hale` again. That name is in the story now, so you have to say who you mean. Press ↑ for
+   someone new, and Enter. Type a space and `was born in 1822.`, and press Enter.
+3. Type `@John Hale` once more. Press ↓ twice for the first John, and Enter. Type a space and
+   `was 29 in 1851.`
 
-## Writing
-Type `@` and a name to tag someone. A tag looks like `[John Hale #3]`, and its number alone says
-who it is. If the name is already in the story, you choose between those people and someone new.
+The story now reads:
 
-    [John Hale #1] was 30 in 1851. He died in 1890, aged 68.
+    [John Hale #1] was born in 1790.
+    [John Hale #2] was born in 1822.
+    [John Hale #1] was 29 in 1851.
 
-That gives John 1820–1821, and then 1821. The panel below the story shows what each sentence was
-understood to say. A sentence with a word such as "perhaps" or "not" is never used as evidence.
+The panel beside the story shows the years and the relatives of the person at the caret. The panel below
+it shows what the sentence at the caret was understood to say. Keep an eye on that one, since some
+wordings are [misread](#known-misreadings). F1 lists the kinds of sentence that are recognized. A
+sentence with a word such as "perhaps" or "not" is never used as evidence.
 
-### Tagging a whole paragraph
-With the caret on a tag, Ctrl-N tags that person wherever the same paragraph has, in plain words, the
-name that they're shown by, or their first name alone. Only whole words with the same capitals count,
-and a paragraph ends at a blank line. One Ctrl-Z takes it all back.
+## Mend a contradiction
+A man who was born in 1790 wasn't 29 in 1851, so the foot of the screen says:
 
-    [John Hale #1] was born in 1820. John's mill burned.
-    [John Hale #1] was born in 1820. [John #1]'s mill burned.
+    ! The dates of John Hale #1 are out by 31 years
 
-A matching name isn't always the same person, so these are left for you to tag, and the message line
-counts them:
+Press Ctrl-P to see the two sentences that cause it. After a moment, it suggests a mend:
 
-- A name that also fits someone else who is tagged in that paragraph. If the namesake is only in other
-  paragraphs, the name is tagged, and you're asked to check.
-- What may be part of a longer name, as in "John Webb", "Mary Ann", "St John's", "Mrs John Hale",
-  "Young John", "John Hale junior" and "John Hale (senior)".
-- A name that may be the month, as in "in May" and "May 1850".
-- A name with a line break in it, which a tag can't hold.
+    a) In sentence 2, John Hale #1 may be John Hale #2 (b. 1822)
 
-If a name that it would tag follows a word for a relative, Ctrl-N tags nothing, and tells you to tag
-that one first, even if it's the same man. The name may be in a list of names, or after a comma, "named"
-or "called", as in "Uncle John", "a son named John" and "two sons, William and John".
+Press `a` to accept. The last tag becomes `[John Hale #2]`, and the contradiction goes. If no suggestion
+is right, press a sentence's number to go to it, and change its words or its tag yourself.
 
-No first name is looked for in a tag that begins "Mrs", since it may be her husband's. That loses the
-"Ann" of "Mrs Ann Hale", unless another of her tags has it. She still counts as any other Ann's namesake.
+Until you mend a contradiction, its statements don't count for anyone's years, and its people are marked
+"!". Something that's possible but unusual, such as a mother of 60, is only a doubt, and is marked "?".
 
-The limit is that any other namesake who has no tag isn't known. So John Hale is also given the "John"
-of "his father was John", "John, his son", "had a boy, John" and "his sons William, a miller, and John".
-Tag each namesake once first. A place or a word that's spelled like the name ("Will he come?") is tagged
-too, and so is the "John" of a "Mrs [John Hale #1]" whose title is outside her tag. A word with a capital
-just before a name counts as part of it, unless it's a title, a place after "At" or "In", or on a fixed
-list of words such as "Then", in [src/longer_names.stet](src/longer_names.stet).
+## Export it
+Press Ctrl-E. That writes story.txt.html in the working folder, in place of any earlier export. It's a
+web page with the story, the tree, everyone's years, and any contradictions and doubts that are left.
+Press Ctrl-Q to quit.
 
-### Where a sentence ends
-The period of a common abbreviation doesn't end a sentence, and nor does a line break that seems only to
-wrap one. But any period or line break does if the next word is an opener written with one capital, such
-as "In", "On", "By", "Around" or "He". So "A was born in Albany, N.Y. In 1851 he moved" is two sentences,
-and "in Albany, N.Y. in 1851" is one. That loses "b. About 1820" too, so write "b. about 1820". The limit
-is that the openers are a fixed list, in [src/words.stet](src/words.stet). Before any other word, a year
-or "IN", the sentences may still run together, so "A was born in Albany, N.Y. Back in 1851, he moved" is
-a birth in 1851.
+For a longer story, run `tmp/main examples/hale.txt`. It has one mistake, which Ctrl-P and then `a` mend.
+
+## Keys
+| Key | What it does |
+|-|-|
+| `@` | Tags someone |
+| Ctrl-T | Gives the tag at the caret to someone else |
+| Ctrl-N | Tags the person whose tag is at the caret wherever that paragraph names them in plain words |
+| Ctrl-F | Shows the relatives on the whole screen |
+| Ctrl-P | Goes through the contradictions and doubts, with their sentences and any namesake who would fit |
+| Ctrl-E | Exports the story, the tree and what's unresolved as a web page in the working folder, such as hale.txt.html |
+| Ctrl-Z, Ctrl-R | Undo and redo, while you're writing |
+| F1 or Ctrl-G | Help, with the kinds of sentence that are recognized |
+| Ctrl-Q | Saves and quits |
+
+## How sure it is
+**Reading your sentences is only tested.** The proofs begin with the statements that were recognized,
+which the panel shows. So a misread sentence can still give a wrong year, a wrong relative or a false
+contradiction. The known cases are [listed below](#known-misreadings). Nor do the proofs cover drawing
+the screen and the tree, or rule out a crash.
+
+[src/facts.stet](src/facts.stet) says what each statement is taken to mean, and the main claims are
+on `Findings.of`, in [src/findings.stet](src/findings.stet).
+
+**What is proved about tags**
+- Two tags are one person exactly when they have the same number, whatever their names. Typing a
+  name in the picker never selects someone who is already in the story, and someone new gets a number
+  that nobody has. Finding the tags in the text, and writing that number into a new one, are only
+  tested.
+- The paragraph that Ctrl-N writes is the old one with only brackets and a number added. The rest is
+  only tested: which paragraph, which words and whose number, putting it back in the story, the caret
+  and undo.
+
+**What is proved about the recognized statements**
+- The range for a birth or a death includes every year that the statements allow. A statement is
+  left out only if it's in a listed contradiction. A parent counts as a mother only if a statement
+  that isn't left out calls her female.
+- A range is printed as just the years that were worked out, and any likely years come after it.
+- If the statements make someone their own ancestor, at least one of those statements is in a listed
+  contradiction.
+- When it reports that someone is their own ancestor, or has three parents, two fathers, two mothers
+  or both sexes, the statements that it blames do say so.
+- Every statement of a parent, a spouse or a sex is in the tree, or else in a listed contradiction.
+  The tree has no parent or couple that no statement gives, and nobody in it has more than two
+  parents, or two of one sex.
+- Checking "aunt", "uncle", "niece" or "nephew" against the tree never finds it impossible, since a
+  marriage that you haven't mentioned could make it true.
+- Each problem lists the sentences of its statements. The only others that it lists are one that a gap
+  counts from, which is always there, and those that say who a pronoun is. Finding those is only
+  tested.
+
+**What is proved about a few steps in reading**
+- "Two years later" is tied to an event only if that's the one event that was noticed before it, and
+  nothing there was left unread. Noticing events, and how far back to look, are only tested.
+- "He" or "she" is never taken for someone who was ruled out, or who was found to be of the other sex.
+  Who is ruled out, each person's sex, and whether it's the person that you meant, are only tested.
+- A gap in years allows just the calendar years within its margin, as in the table below. A gap in
+  years or days allows for whichever days of the year the events fell on, taking a year as 365 days.
+  Reading the number and choosing the margin are only tested.
+- A word such as "about" never takes a year out of a date. Which dates it widens, and by how much, are
+  only tested.
+- A date with two ends has just the years that are within both. Which two dates are the ends of one is
+  only tested.
+
+**What is proved about files**
+- The exported page has a row for everyone, with their ranges, and every contradiction and doubt, with
+  its headline and each of its sentences.
+- A write that fails, to the story's file or to a spare, never counts as saved. An edited story never
+  counts as saved without its file being read or written. That the file then holds your words is only
+  tested.
+
+**What is checked each time the years are worked out**
+
+It's proved that an answer which passes these checks is right
+for the recognized statements. One that failed would be an error, and wouldn't be shown.
+- No contradiction about years is a false alarm: no years could make all of its statements true.
+- No contradiction about years is missed: the statements that are in none can all be true together.
+- A range is no wider than it need be: those statements allow each year in it.
+
+**What is only tested**
+- Reading sentences and pronouns. Made-up families are told in true sentences, some of which are put
+  together at random from events, dates, gaps, ages, asides, untagged people and joining words, and
+  wrapped at any space. They never get a contradiction or a range that misses the truth, even with
+  guesses and words of uncertainty, nor a couple who didn't marry each other. Some have a pronoun that
+  means either of two relatives, or someone who outlived another, and some are worded as registers and
+  obituaries are. But English has more turns than those tests try, and some common ones are misread.
+  So keep an eye on the panel.
+- That a sentence about several people gives each the years that a sentence of their own would.
+- That a contradiction blames no more sentences than it needs, and the wording of its headline.
+- The rest of checking kinship phrases, including when one is called a contradiction, the likely
+  years, the doubts and namesake suggestions.
+- Cutting a sentence out of the story to quote it, the "!" marks, and drawing the screen and the tree.
+- That the export has the whole story and the tree, and each problem under the right heading.
+- The editor and the rest of saving, including with a failing disk or two editors on one file.
+
+## The finer rules
+These say what the program does with the wordings that they name. Each stops at its limit, and at the
+[known misreadings](#known-misreadings). [NOTES.md](NOTES.md) has the smaller rules that aren't here.
 
 ### Years and ages
+Only years count, and never days or months, so an age of 30 in 1851 means a birth in 1820 or 1821. A
+range rests only on what can't be otherwise. A second range, marked "likely", assumes a parent of 13 to
+80, a mother of at most 55, a spouse of at least 14 and a life of at most 110 years. A story that can't
+meet those gets a doubt.
+
 "In 1851 A was married to B" is the year of the wedding, and "In 1851 A had a son, B" that of B's
 birth. Years in brackets after a name, as in "A (1820–1890)", are always a life, and never a term of
 office.
@@ -135,10 +228,10 @@ born in 1820 in a house that burned down", the gap counts from A's birth. It als
 if you meant an event further back. Name the event to be sure.
 
 ### Pronouns
-"He", "she", "him", "his" or "her" goes to the one person who fits it in its own sentence, or else in
-the one before, apart from the "his" of "B and his wife C" (see [Parents](#parents)). A name never says
-what sex someone is. So a pronoun is left unread, and the panel asks who it is, when both of these are
-so:
+"He", "she", "him", "his" or "her" goes to the one tagged person who seems to fit it in its own sentence,
+or else in the one before, apart from the "his" of "B and his wife C" (see [Parents](#parents)). A name
+never says what sex someone is. So a pronoun is left unread, and the panel asks who it is, when both of
+these are so:
 
 - No earlier word of the story has given the sex of the person that it would go to.
 - Its paragraph has already given that person a spouse, parent, child, brother or sister, or another
@@ -210,100 +303,141 @@ emigrated together" is read in the same way. A wedding is one event, and so is C
 were 20 when C died". What one person does is taken as one event too ("when C emigrated"), unless
 it's done to several, or its verb is one of a short list that last for years, such as "lived".
 
-### Keys
-| Key | What it does |
-|-|-|
-| `@` | Tags someone |
-| Ctrl-T | Gives the tag at the caret to someone else |
-| Ctrl-N | Tags the person whose tag is at the caret wherever that paragraph names them in plain words |
-| Ctrl-F | Shows the relatives on the whole screen |
-| Ctrl-P | Goes through the contradictions and doubts, with their sentences and any namesake who would fit |
-| Ctrl-E | Exports the story, the tree and what's unresolved as a web page in the working folder, such as hale.txt.html |
-| Ctrl-Z, Ctrl-R | Undo and redo |
-| F1 or Ctrl-G | Help, with the kinds of sentence that are recognized |
-| Ctrl-Q | Saves and quits |
+### Where a sentence ends
+The period of a common abbreviation doesn't end a sentence, and nor does a line break that seems only to
+wrap one. But any period or line break does if the next word is an opener written with one capital, such
+as "In", "On", "By", "Around" or "He". So "A was born in Albany, N.Y. In 1851 he moved" is two sentences,
+and "in Albany, N.Y. in 1851" is one. That loses "b. About 1820" too, so write "b. about 1820". The limit
+is that the openers are a fixed list, in [src/words.stet](src/words.stet). Before any other word, a year
+or "IN", the sentences may still run together, so "A was born in Albany, N.Y. Back in 1851, he moved" is
+a birth in 1851.
 
-[NOTES.md](NOTES.md) has the finer rules.
+### Tagging a whole paragraph
+With the caret on a tag, Ctrl-N tags that person wherever the same paragraph has, in plain words, the
+name that they're shown by, or their first name alone. Only whole words with the same capitals count,
+and a paragraph ends at a blank line. One Ctrl-Z takes it all back.
 
-## How sure it is
-**Reading your sentences is only tested.** The proofs begin with the statements that were recognized,
-which the panel shows. So a misread sentence can still give a wrong year, a wrong relative or a false
-contradiction. [REVIEWS.md](REVIEWS.md) lists the known cases. Nor do the proofs cover drawing the
-screen and the tree, or rule out a crash.
+    [John Hale #1] was born in 1820. John's mill burned.
+    [John Hale #1] was born in 1820. [John #1]'s mill burned.
 
-[src/facts.stet](src/facts.stet) says what each statement is taken to mean, and the main claims are
-on `Findings.of`, in [src/findings.stet](src/findings.stet).
+A matching name isn't always the same person, so these are left for you to tag, and the message line
+counts them:
 
-**Proved, of tags**
-- Two tags are one person exactly when they have the same number, whatever their names. Typing a
-  name in the picker never selects someone who is already in the story, and someone new gets a number
-  that nobody has. Finding the tags in the text, and writing that number into a new one, are only
-  tested.
-- The paragraph that Ctrl-N writes is the old one with only brackets and a number added. The rest is
-  only tested: which paragraph, which words and whose number, putting it back in the story, the caret
-  and undo.
+- A name that also fits someone else who is tagged in that paragraph. If the namesake is only in other
+  paragraphs, the name is tagged, and you're asked to check.
+- A name that's part of a longer one in these ways: "John Webb", "Mary Ann", "John de Vere", "St John's",
+  "Mrs John Hale", "Young John", "John Hale junior" and "John Hale (senior)".
+- A month's name that's straight after "in" or a day, or straight before a number, as in "in May",
+  "3 May" and "May 1850".
+- A name with a line break in it, which a tag can't hold.
 
-**Proved, of the recognized statements**
-- The range for a birth or a death includes every year that the statements allow. A statement is
-  left out only if it's in a listed contradiction. A parent counts as a mother only if a statement
-  that isn't left out calls her female.
-- A range is printed as just the years that were worked out, and any likely years come after it.
-- If the statements make someone their own ancestor, at least one of those statements is in a listed
-  contradiction.
-- When it reports that someone is their own ancestor, or has three parents, two fathers, two mothers
-  or both sexes, the statements that it blames do say so.
-- Every statement of a parent, a spouse or a sex is in the tree, or else in a listed contradiction.
-  The tree has no parent or couple that no statement gives, and nobody in it has more than two
-  parents, or two of one sex.
-- Checking "aunt", "uncle", "niece" or "nephew" against the tree never finds it impossible, since a
-  marriage that you haven't mentioned could make it true.
-- Each problem lists the sentences of its statements. The only others that it lists are one that a gap
-  counts from, which is always there, and those that say who a pronoun is. Finding those is only
-  tested.
+If a name that it would tag follows a word for a relative, Ctrl-N tags nothing, and tells you to tag
+that one first, even if it's the same man. The name may be in a list of names, or after a comma, "named"
+or "called", as in "Uncle John", "a son named John" and "two sons, William and John".
 
-**Proved, of a few steps in reading**
-- "Two years later" is tied to an event only if that's the one event that was noticed before it, and
-  nothing there was left unread. Noticing events, and how far back to look, are only tested.
-- "He" or "she" is never taken for someone who was ruled out, or who was found to be of the other sex.
-  Who is ruled out, each person's sex, and whether it's the person that you meant, are only tested.
-- A gap in years allows just the calendar years within its margin, as in the table above. A gap in
-  years or days allows for whichever days of the year the events fell on, taking a year as 365 days.
-  Reading the number and choosing the margin are only tested.
-- A word such as "about" never takes a year out of a date. Which dates it widens, and by how much, are
-  only tested.
-- A date with two ends has just the years that are within both. Which two dates are the ends of one is
-  only tested.
+No first name is looked for in a tag that begins "Mrs", since it may be her husband's. That loses the
+"Ann" of "Mrs Ann Hale", unless another of her tags has it. She still counts as any other Ann's namesake.
 
-**Proved, of files**
-- The exported page has a row for everyone, with their ranges, and every contradiction and doubt, with
-  its headline and each of its sentences.
-- A write that fails, to the story's file or to a spare, never counts as saved. An edited story never
-  counts as saved without its file being read or written. That the file then holds your words is only
-  tested.
+The limit is that any other namesake who has no tag isn't known. So John Hale is also given the "John"
+of "his father was John", "John, his son", "had a boy, John" and "his sons William, a miller, and John".
+Tag each namesake once first. A place or a word that's spelled like the name ("Will he come?") is tagged
+too, and so is the "John" of a "Mrs [John Hale #1]" whose title is outside her tag. A word with a capital
+just before a name counts as part of it, unless it's a title, a place after "At" or "In", or on a fixed
+list of words such as "Then", in [src/longer_names.stet](src/longer_names.stet).
 
-**Checked each time the years are worked out.** It's proved that an answer which passes these checks is
-right for the recognized statements. One that failed would be an error, and wouldn't be shown.
-- No contradiction about years is a false alarm: no years could make all of its statements true.
-- No contradiction about years is missed: the statements that are in none can all be true together.
-- A range is no wider than it need be: those statements allow each year in it.
+### Files
+A story that's a link to a file in another folder is refused. Give its real path instead.
 
-**Only tested**
-- Reading sentences and pronouns. Made-up families are told in true sentences, some of which are put
-  together at random from events, dates, gaps, ages, asides, untagged people and joining words, and
-  wrapped at any space. They never get a contradiction or a range that misses the truth, even with
-  guesses and words of uncertainty, nor a couple who didn't marry each other. Some have a pronoun that
-  means either of two relatives, or someone who outlived another, and some are worded as registers and
-  obituaries are. But English has more turns than those tests try, and some common ones are misread.
-  So keep an eye on the panel.
-- That a sentence about several people gives each the years that a sentence of their own would.
-- That a contradiction blames no more sentences than it needs, and the wording of its headline.
-- The rest of checking kinship phrases, including when one is called a contradiction, the likely
-  years, the doubts and namesake suggestions.
-- Cutting a sentence out of the story to quote it, the "!" marks, and drawing the screen and the tree.
-- That the export has the whole story and the tree, and each problem under the right heading.
-- The editor and the rest of saving, including with a failing disk or two editors on one file.
-
+### Speed
 The whole story is read again at each key. That took 7 ms with 500 people in 13,000 words, and
 80 ms with 5,000 people in 130,000 words, or half a second if those had 1,000 contradictions. A
 chain of 1,000 births, each "the following year", took 15 ms, or 90 ms if only the last had a year.
 Ctrl-N took 90 ms to tag 5,000 names in a paragraph with 5,000 people.
+
+Two things are slow. One sentence that lists 1,000 tags between commas takes nearly a second at each key.
+And Ctrl-P tries every namesake in turn, which took over three minutes with 1,000 Johns.
+
+## Known misreadings
+Each of these still gives a wrong answer. Most raise no warning, and only the panel shows them. A, B, C
+and D stand for tags. The limits that are named in [the finer rules](#the-finer-rules) are more of them.
+
+**A year goes to the wrong event**
+
+| You write | It's read as |
+|-|-|
+| A was born in Leeds, Died in 1890. | A birth in 1890, since a verb with a capital is passed over |
+| The cottage where A was born still stands in 2020. | A birth in 2020 |
+| The chapel where A married B shut in 1960. | A wedding in 1960 |
+| A was born in Leeds per his obituary in 1890. | A birth in 1890 |
+| A was married to B at the time of his death in 1890. | A wedding in 1890 |
+| A and B were married for fifty years in 1895. | A wedding in 1895 |
+| A was killed at 1100 on 1 July 1916. | A death in 1100 |
+| The widow of Ald. A died in 1890. | A's death, since "Ald." ends a sentence |
+| "1820: A was born" and "1845: A married B", on two lines with no periods | One sentence, with A born in both years |
+| A was born in 1820, and the mill shut. B died two years later. | Two years after A's birth |
+
+**A number is read too exactly, or as something else**
+
+| You write | It's read as |
+|-|-|
+| A was born in 1820, going by Gran. | Exactly 1820, and so too with "(prob.)" or "at Leeds or during the war" |
+| A died in 1890, aged two and a half months. | An age of two years |
+| A died after the 1800s. | 1900 or later, though the decade may be meant |
+| A (1820–1830) was the vicar. | A life, and not a term of office |
+| By 1851 A, aged 30, had a son, B. | A was 30 at B's birth, and not in 1851 |
+
+**An age or a pronoun goes to the wrong person**
+
+| You write | It's read as |
+|-|-|
+| A's mother B died when she was 5. | B died at 5 |
+| In 1834 A was apprenticed to B, aged 14. | B was 14 |
+| A lost her mother B, aged 5, in 1825. | B was 5 |
+| In 1850 A worked for a cobbler, aged 60. | A was 60 |
+| A married B. They had twins in 1846. They died in 1847. | A and B died in 1847 |
+| A's father B died in 1825. He married C in 1845. | B married C |
+| "B died, and he married C", when "A married B" is in an earlier paragraph | B was male, and married C |
+| A was a groom to Lord Byron. He died in 1824. | A died in 1824 |
+| A sailed on the Lady Jane in 1850. She arrived in 1851. | A was female |
+| A was the son of B, a miller, and C, born 1820, died 1890. | Those are C's years |
+
+**The tree gets a wrong spouse or parent**
+
+| You write | It's read as |
+|-|-|
+| A and B were brothers. Their sons C and D were first cousins. | C and D each had two fathers |
+| A and B were sisters. Their husbands C and D were millers. | C married both |
+| A married in secret unknown to her father B. | A married B |
+| A married [Felix #2]' daughter. | A married Felix |
+| A married B‘s daughter. | A married B, since the quote is turned |
+| A was born in a cottage let to B. | B was A's parent |
+| A left. He was born to B in 1820 by his wife C. | A married C |
+| A was the daughter of B, C's wife. | B married C |
+
+**True sentences are called a contradiction**
+
+| You write | It's read as |
+|-|-|
+| A was born on 3 May 1820 and died on the same day in 1890. | The same year, and so too with "the same month" |
+| A died in 1850 and was moved to Otley churchyard in 1900. | A was alive in 1900 |
+| A married B in 1845. A married B in 1850. | One wedding in two years, though they may have married twice |
+
+**Ctrl-N tags words that aren't that person**
+
+| You write | It tags |
+|-|-|
+| [June Hale #1] was born on the 3rd of June, 1820. | The month, and the year is then lost |
+| [Florence Hale #1] was born in Florence in 1820. | The place, and the year is then lost |
+| [John Hale #1] left. John van der Berg died. | That "John", and so too in "John de la Pole" and "John (Jack) Webb" |
+| [John Hale #1] left. His father was John. | The father |
+
+**Other known faults**
+- A title that isn't one of the few for namesakes, in [src/titles.stet](src/titles.stet), is taken for a
+  first name. So for "Captain John Hale", Ctrl-P suggests "Captain Peter Lund" and misses "John Hale".
+- A description with a capital can become the name that someone is shown by. After `[Ann #1]` and
+  `[His wife #1]`, she's "His wife", and isn't found as another Ann's namesake.
+- Brothers who were born 200 years apart raise no doubt until their parents are given.
+- On the screens of Ctrl-P, Ctrl-F and the help, Ctrl-Z stops the program and drops you to the shell.
+  Type `fg` to come back. The last second's typing isn't in the file until then.
+- An empty story says "Try: @John Hale was 30 in 1851." Press Enter after the name, or the whole
+  sentence becomes one person's name.

@@ -3,7 +3,7 @@ import sockets { FakeSignals }
 import system { FakeDisk, FakeEnv, FakeLog, FakeStdin, FakeStdout }
 import tasks
 import unix { FakeTerminal }
-import ./keystrokes { ctrl_c, ctrl_e, ctrl_q, ctrl_s, escape, paste }
+import ./keystrokes { ctrl_c, ctrl_e, ctrl_p, ctrl_q, ctrl_s, down, escape, paste, up }
 
 with Env = FakeEnv { vars: Map(), arguments: ["hale.txt"] },
   Fs, Disk, FileInfo, FileControl = FakeDisk.new(),
@@ -57,6 +57,23 @@ test "Ctrl-E exports the story as it is now" {
   Stdin.after(2s, ctrl_q)
   expect main() == 0 and Stdout.out.contains("Exported")
   expect io.read_text("./hale.txt.html").contains("1820–1821")
+}
+
+test "the README's first story can be written, mended and exported as it says" {
+  run_as_written()
+  Stdin.after(1s, "@John Hale\r was born in 1790.\r")
+  Stdin.after(2s, "@John Hale{up}\r was born in 1822.\r")
+  Stdin.after(3s, "@John Hale{down}{down}\r was 29 in 1851.")
+  Stdin.after(4s, ctrl_p)
+  Stdin.after(6s, "a{ctrl_e}")
+  Stdin.after(7s, ctrl_q)
+  expect main() == 0
+  expect io.read_text("hale.txt") == """
+    [John Hale #1] was born in 1790.
+    [John Hale #2] was born in 1822.
+    [John Hale #2] was 29 in 1851.
+    """
+  expect io.read_text("./hale.txt.html").contains("0 contradictions")
 }
 
 test "it says so if the export fails" {
