@@ -25,36 +25,36 @@ None.
     caret's paragraph.
 13. One Ctrl-Z takes back all that one Ctrl-N did, and Ctrl-R does it again.
 
+README.md lists the known misreadings, some of which break these rules today.
+
 ## Other rules
+These are the ones that neither SPEC.md nor README.md gives.
+
 **Years**
-- A range rests only on what can't be otherwise. What is merely usual gives a second range that is
-  marked "likely", and raises doubts, never contradictions.
-- Statements in a contradiction are set aside for the ranges, and the person is marked "!". That
-  includes the words that make someone female, and so a mother. No other statement is set aside.
-- Only years count, never days or months. An age of 30 in 1851 means a birth in 1820 or 1821.
 - "About" means within 5, for a year or an age. "Before 1820" ends at 1819, but "before March 1820"
   includes 1820. "The 1800s" is the century, and "the winter of 1820" is 1819–1821. A year has four
   digits and begins with 1 or 2.
 - "At the latest", "at the earliest" (each also with "very"), "at least" and "at most" include the
-  number itself. "Approximately", "approx" and "roughly" mean "about".
+  number itself. "Approximately", "approx" and "roughly" mean "about". If such words make no sense of
+  their number ("in 1820 at least", "after 1820 at the latest"), they count as a word of doubt. If
+  they're about something else ("at least six children"), they're ignored.
 - Those words go with the number that they touch, and with any other just before it that no comma or
   verb parts from it. Set off by commas, they go with each number in their part of the sentence. If
   they open that part they go with all later numbers, and if they close the sentence with all
   earlier ones, except that "was 30, roughly" is only about the age, and an opening "In 1851,
   roughly," about the year. A census year isn't made approximate if another number can be meant.
-- If they make no sense of their number ("in 1820 at least", "after 1820 at the latest"), they count
-  as a word of doubt. If they're about something else ("at least six children"), they're ignored.
 - A parent is born in an earlier year than their child. A child may be born the year after a father
   dies, but not after a mother does.
-- People are alive at their wedding, at any event where their age is given, and when they are
-  baptised, emigrate, work and the like. An age at a burial is the age at death.
-- A funeral, an interment, a cremation and being "laid to rest" count as a burial. An age is left
-  unread if its owner may have been dead, as in "was found dead", "was commemorated", "A buried B,
-  aged 2", or "at her burial" when "her" could be someone else.
+- People are alive at their wedding, at any event where their age is given, and when they are baptised,
+  emigrate, work and the like.
+- An age at a burial, a funeral, an interment, a cremation or being "laid to rest" is the age at death,
+  and so is that in "A (died 1890, aged 70)". An age is left unread if its owner may have been dead, as
+  in "was found dead", "was commemorated", "A buried B, aged 2", or "at her burial" when "her" could be
+  someone else.
 - The age of someone to whom a thing is done is read only with a short list of verbs, such as "met"
   and "apprenticed", and so not in "A painted B, aged 20".
-- In "A (died 1890, aged 70)", the age is at death. A census age is left unread beside a wedding or a
-  birth, and "had been married" doesn't date the wedding by a "when".
+- A census age is left unread beside a wedding or a birth, and "had been married" doesn't date the
+  wedding by a "when".
 - A list of ages ("twenty and thirty", "20 to 30", "70 and over") is left unread. So is a number that
   may be no age ("was two years her senior"), a year that may be a thing's ("a cottage of about 1600",
   "died a hero of Waterloo in 1815"), and several people's "in 1820 and soon after".
@@ -68,33 +68,18 @@ None.
   parts it from the first. "A and B married before 1820 and after 1830" is two weddings.
 - A "when" after "and", "but", "then" or a semicolon is about the clause that follows it. "When A was
   20, B had died" doesn't date B's death.
-- "In 1851 A was married to B" is the wedding, unless the date is a census. "A was married to B
-  during the 1850s" puts the wedding in that decade.
-- "In 1851 A had a son, B" is B's birth, unless it goes on "in the army", "at school", "living ..."
-  or "and a daughter".
-- Years in brackets straight after a name are always a life, even in "A (1820–1830) was the vicar".
-- Of people who are named together, each one's age is their age in their own year. Someone who can't
-  fit the date is a contradiction alone, and the date still counts for the rest.
+- A census doesn't date the wedding in "A was married to B", but "during the 1850s" does.
+- "In 1851 A had a son, B" isn't B's birth if it goes on "in the army", "at school", "living ..." or
+  "and a daughter".
+- Of people who are named together, someone who can't fit the date is a contradiction alone, and the
+  date still counts for the rest.
 - "A and B were baptised in 1820 and in 1825" gives each 1820–1825. With a verb that lasts, as in
   "lived at Leeds in 1851 and at York in 1861", the first year holds for both.
-- One event has one year: a couple's wedding, or what one person does in "A and B were 20 when C
-  died" or "when C emigrated". "A and B were 20 when C was 50" is one moment too, if it has
-  no date.
-- Each still has their own year if one person did it to them ("C apprenticed A and B", "when C sent
-  them to sea"), or if the "when" has a verb from a list of those that last for years, such as
-  "lived", "worked" and "kept". "C emigrated with A and B" is one event.
-- A "when" that isn't understood ("when the mill closed") may be another year for each, unless it's
-  the death of one parent, grandparent or named person ("when their father died").
+- "A and B were 20 when C was 50" is one moment if it has no date, and "C emigrated with A and B" is one
+  event. A "when" that isn't understood ("when the mill closed") may be another year for each, unless
+  it's the death of one parent, grandparent or named person ("when their father died").
 - "C was 40 when A and B emigrated in the 1850s" means only that C was 40 at some time in the 1850s.
 - With no date, C's age in "A, aged 20, and B, aged 18, emigrated when C was 40" holds for each.
-- In "A was the son of B, born in 1820 and died in 1890", both years are unread, and so is any verb that
-  a comma joins on ("born 1820, married C"). With ", and died" or "and married", the verb is A's. C begins
-  a clause in "the son of B and C, born 1820, was a weaver".
-- The birth is also unread after "was baptised (buried), the son of B" and "died, the son of B", but it's
-  B's after "was born, the son of B".
-- A couple has one wedding, so two different years for it are a contradiction.
-- Likely years assume a parent of 13 to 80, a mother of at most 55, a spouse of at least 14 and a
-  life of at most 110 years. A story that can't meet those gets a doubt.
 - Clues are taken in the story's order. One that conflicts in several ways is shown with one of
   them, and the next appears when that's resolved.
 
@@ -125,85 +110,86 @@ None.
   death" it's B. With "before", it could be either, and is unread.
 - Either end of one event's date may be a named event ("after B died but before 1830"), if the second
   ends the sentence.
-- "Eldest" and "youngest" compare nobody, and nor does "older than B when he died".
+- "Eldest", "youngest" and "elder daughter" compare nobody, and nor does "older than B when he died".
 
 **Relatives**
-- Parents are birth parents: at most two, and not of one sex. Step-relatives and in-laws aren't
-  read, and nor is "a second mother", or a sentence that speaks of adopting or fostering, or that has
-  "in all but name" or "in name only".
-- One parent's sex says nothing of the other's, so nobody is a mother until a word calls her female.
+- Parents are birth parents. Step-relatives and in-laws aren't read, and nor is "a second mother", or a
+  sentence that speaks of adopting or fostering, or that has "in all but name" or "in name only".
 - "To B" names a parent or a spouse only if it goes with the verb, and so not in "born next door to
   B". In "A was the wife of B and C the wife of D", only A and B are read.
-- Only parents, children and spouses build the tree. Any other phrase is checked against it, though
-  a grandparent also counts for years and for being one's own ancestor.
+- Only parents, children and spouses build the tree, though a grandparent also counts for years and for
+  being one's own ancestor. Any other phrase is checked against the tree alone, and not the years or
+  other phrases.
 - A phrase that the tree doesn't bear out is a contradiction only if every ancestor who could make
   it true is known. It's a doubt if the tree relates the two in another way, or gives siblings
   different parents, and otherwise it waits.
-- Only the tree checks a kinship phrase, and not the years or other phrases. So brothers born 200
-  years apart raise no doubt until their parents are given.
 - In "the son of B and his wife C", B may have brackets, a place or a trade after his name, and the "his"
   may be tagged. It's no couple if B is known to be female. The same goes for "her husband".
-- In "the grandson of B and C, his wife", A is related only to B.
-- "By his wife C" is A's wife after "the father of B", or any other ancestor, aunt or uncle. So is ", and
-  his wife C" or ", by his wife C" after "A, son of B", unless "was" comes next, and any wife after "the
-  husband of B".
+- "By his wife C" is A's wife after any ancestor, aunt or uncle, as it is after "the father of B". So is
+  ", and his wife C" or ", by his wife C" after "A, son of B", unless "was" comes next, and any wife
+  after "the husband of B".
 - "His wife" is unread if it follows B's death, a relative of B's or a phrase with no closing comma
   ("B, a servant of Tom Webb and his wife C"), and in "and his wife C the daughter of D".
-- A second kinship phrase is also unread after "was born (baptised, buried), the daughter of B" or
-  "died, the daughter of B", after a step-relative or an in-law, and if either word has no sex, as "child"
-  and "cousin" haven't. After "A and D were the sons of B", one for a single person is B's.
-- "A and B married" makes no couple if it has "both" or "each", goes on to say whom or to give a
-  second year, or speaks of "wives", "weddings" and the like. Nor does it if the same sentence makes
-  them siblings, or one the other's parent or ancestor. Its year and ages are then left unread.
-  "A married B" and "married each other" always make a couple. A "his" or "her" is one person's, so
-  "with her brother C as witness" doesn't make them siblings, even if it isn't clear whose he is.
+- The rules for what follows "was the son of B" also hold after "was baptised (buried), the son of B"
+  and "died, the son of B". After "was born, the son of B", a second kinship phrase is unread too, but a
+  birth is B's.
+- In "A was the son of B, born in 1820 and died in 1890", both years are unread, and so is any verb that
+  a comma joins on ("born 1820, married C"). With ", and died" or "and married", the verb is A's. C
+  begins a clause in "the son of B and C, born 1820, was a weaver".
+- A second kinship phrase is unread after a step-relative or an in-law too, and if either word has no
+  sex, as "child" and "cousin" haven't. After "A and D were the sons of B", one for a single person is
+  B's.
+- "A and B married" also makes no couple if it has "each", gives a second year, or speaks of "wives",
+  "weddings" and the like, or if the same sentence makes one the other's parent or ancestor. Whenever it
+  makes none, its year and ages are left unread. "Married each other" always makes a couple. A "his" or
+  "her" is one person's, so "with her brother C as witness" doesn't make them siblings, even if it isn't
+  clear whose he is.
 - "The wives of A and B were C and D" marries nobody, since it doesn't say whose wife each was. So
   too with "fathers", "mothers" and "A and B both had sons, C and D".
 - Nobody is made a relative by "B or C", "B by marriage", "B, once removed" or "B and C's son".
-- A "second great-grandson" is related to nobody, but he's still male, and his dates still count.
+- Someone whose kinship phrase is unread, as with "second great-grandson" or an unclear "his son", keeps
+  the sex that it gives, their dates and their own wedding.
 - A brother may be a half-brother, an uncle may be an aunt's husband, and a plain "cousin" may be of
   any degree.
 
 **Reading**
-- A pronoun is read only if one person, or one couple, fits it in its own sentence or else the one
-  before. It never reaches past a blank line. It then says what sex that person is. A problem that
-  rests on it is also shown with the latest sentence that tags them.
+- A pronoun never reaches past a blank line. "They" is read only if one couple fits it, in its own
+  sentence or else the one before. A "he" or "she" that's read says what sex that person is. A problem
+  that rests on a pronoun is also shown with the latest sentence that tags that person.
 - For rule 10, a half-brother is a brother, and so is another child or sibling of the same person.
   One's own clause takes in "A and his brother B left" and "With his son B, A left", but not
   "A left after (or when) his son B died", where B is the subject. The "his" of "the son of B and his
   wife C" is B's own.
 - A pronoun can't "as well mean" a relative whom its own sentence shows it isn't, so after "A married
   B" these are read: "A died two years after him" and "After A died, his widow B married C".
-- Someone with no tag is no relative, so after "A married Mary" the "he" of "A was a miller. He died"
-  is A.
-- Having a child is a deed under rule 11, so "he" is unread in "A died. The following year he had a
-  son, B".
-- For rule 11, "later that year" is after a death, and "the same year" isn't. A word of doubt makes no
+- For rule 11, having a child is a deed, so "he" is unread in "A died. The following year he had a son,
+  B". "Later that year" is after a death, and "the same year" isn't. A word of doubt makes no
   difference. "After his death" rules out only someone whose death has just been told.
-- After a "his", "her" or "their" that isn't understood, a "son" is still male, a wedding of his own
-  still counts, and "Their children A and B married" still makes no couple. A later "he" is unread.
-  So is such a relative at the end of a list that follows the verb ("born to B and his brother C").
+- After a "his", "her" or "their" that isn't understood, "Their children A and B married" makes no
+  couple, and a later "he" is unread. So is such a relative at the end of a list that follows the verb
+  ("born to B and his brother C").
 - After a clause about someone else, as in "A was 20 when B left, and died in 1890", a verb with no
-  subject is left unread. So is a "who" that could be either, as in "A, son of B, who died".
+  subject is left unread. So is a "who" that could be either, as in "A, son of B, who died". The second
+  verb of an opening "But after A left and died" is read only if the sentence before was about A and has
+  no period.
 - An age, a birth or a pronoun that follows someone with no tag is left unread, as in "A married Mary,
   aged 20". Such a person is known by a name, by "married", or by a list of nouns such as "servant".
-- The phrase with "a" or "an" that leaves "aged" unread goes on through "of", "from" and a name after
-  a comma. A year or any other preposition ends it, so "opened a shop in 1851, aged 60" is read, and
-  "employed a cobbler at Otley, aged 60" gives the employer's age. A time is no object ("emigrated a
-  year later"), and what follows a passive describes the subject ("was made a freeman"), unless the
-  verb is one of giving.
-- A line break ends a sentence, unless it follows a comma, a word such as "of" or "that", or any word
-  in small letters after a tag, or the next line begins with a small letter, a digit, "(" or "—",
-  or it's inside a date, or before the last word of a name that "or" follows. Before an opener such as
-  "In", it always does.
-- The period of an abbreviation ends a sentence, unless it's a common one such as "Col." or "Wm." and no
-  opener follows.
+- The phrase with "a" or "an" that leaves "aged" unread goes on through "of", "from" and a name after a
+  comma. A year or any other preposition ends it, so "opened a shop in 1851, aged 60" is read. A time is
+  no object ("emigrated a year later"), and what follows a passive describes the subject ("was made a
+  freeman"), unless the verb is one of giving.
+- A line break only wraps a sentence if it follows a comma, a word such as "of" or "that", or any word
+  in small letters after a tag, or the next line begins with a small letter, a digit, "(" or "—", or
+  it's inside a date, or before the last word of a name that "or" follows.
+- A tag is read as a subject after a short title such as "Mr", and after "Miss", "Old", "Young" or
+  "Little". After any other, as in "Widow A died", it isn't.
 - "The", "Early" and a number such as "Two" are openers only if no capital or tag comes next, so "The
   Hague" isn't one. "A" and "I" never are, since they may be initials.
 
 **Tags**
 - A tag's number has at most nine digits. A number isn't given out twice in a session.
-- A person is shown by their longest name. Namesakes are people with the same first name.
+- A person is shown by their label of the most words, and a label with a capital comes before one
+  without. For Ctrl-P, namesakes are people with the same first word after any title that it knows.
 - Up to three namesakes are suggested for a problem, and someone new if one tag may be two people.
 - Backspace after a tag removes all of it. Esc in the picker leaves what was typed as plain text, and
   until someone is chosen it's saved in that way too.
@@ -216,12 +202,9 @@ None.
   "his son John Webb", stops nothing.
 - A hyphen or an apostrophe joins a word, as in "Mary-Ann" and "O'Neil", except for "'s". A line of
   only spaces is blank.
-- A name fits a namesake if one of their tags, anywhere in the story, has the same first name and all
-  of its words. So beside John Webb, "John" is left and "John Hale" is tagged.
-- Ctrl-N leaves a name that fits a namesake who is tagged in that paragraph. If they're only in others,
-  it's tagged, and the message names them.
-- The "John" of "John Webb" or "Mrs John Hale" isn't a first name alone, so Ctrl-N on John Hale leaves
-  it. That also leaves "John Henry Hale", who may be the same man.
+- A name fits a namesake if one of their tags, anywhere in the story, has the same first name and all of
+  its words. So beside John Webb, "John" is left and "John Hale" is tagged. "John Henry Hale" is left as
+  a longer name, though he may be the same man.
 
 **Files**
 - If the story's file can't be saved, or something else has changed it, the story goes to a spare
@@ -229,4 +212,4 @@ None.
   Either way the screen says so, and the exit code is 1.
 - Once I've changed the story or pressed Ctrl-S, a change that something else makes is noticed within
   a second, with the same result. If the file has been removed, it's written again.
-- A file that isn't UTF-8 is refused. An export replaces the last one.
+- A file that isn't UTF-8 is refused.

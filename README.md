@@ -295,7 +295,7 @@ whose children they are. Tag the pronoun to say.
 
 "A and B married" means each other, unless the same sentence shows otherwise, as with "both
 married", "married sisters" or "A and his sister B". The panel then says so. To be sure of a couple,
-write "A married B".
+write "A married B". A couple has one wedding, so two different years for it are a contradiction.
 
 When several people did something, as in "A, B and C were baptised between 1820 and 1835", each has
 a year of their own within the date, and their own age in it. "Together" isn't understood: "A and B
