@@ -3,7 +3,15 @@
 // unread.
 //
 // A sentence is a row of clauses. A clause has an optional opening ("In 1845,"), its subjects, and
-// one or more predicates, each with details such as a date and an age.
+// one or more predicates, each with details such as a date and an age. These parts read it:
+// - qualifiers runs first, and takes out words such as "at the latest".
+// - clauses goes along the row, with noun_phrases for people, predicates for verbs and details for
+//   what follows those. scenes turns a clause into facts, and unread passes over all else.
+// - relations, parents, leads and couples say how people are related.
+// - other_years, burials and strangers notice a year or an age that isn't what it seems.
+// - ties, named_events and counting date one event from another.
+// - referents and trials say who a pronoun is.
+// - reader has what they all remember.
 part burials
 part clauses
 part counting
